@@ -1,0 +1,63 @@
+// The county's places and roads, and how long it takes to drive between them.
+import graph
+import unicode
+
+// A position in `County.places`.
+pub type PlaceId = Size
+
+// A neighborhood, or a junction or a station if nobody lives there. x runs east, and y north.
+pub data Place { name: Text, x: F64 = 0.0, y: F64 = 0.0, population: u32, is_post: Bool = true }
+
+// One direction of a road.
+pub data Road { from: PlaceId, to: PlaceId, milliseconds: u32 }
+
+pub type County {
+  pub readonly places: List<Place>,
+  pub readonly roads: List<Road>,
+  ids: Map<Text, PlaceId>,
+  outward: graph.Network,
+  inward: graph.Network,
+  costs: List<u32>,
+}
+
+// The quickest drives between `place` and every other, in the direction that was asked for.
+pub type Drives { pub readonly place: PlaceId, times: Frozen<List<Duration?>> }
+
+// Is none if no roads join the two.
+pub fn Drives.time(self, other: PlaceId) -> Duration? { try @times.value.get(other) }
+
+// Two names are the same if they have the same key, so case doesn't matter.
+pub fn name_key(name: Str) -> Text { unicode.name_key(name) }
+
+pub fn County.new(take places: List<Place>, take roads: List<Road>) -> County {
+  edges: List<(Int, Int)> = roads.map(road => (Int(road.from), Int(road.to)))
+  outward = graph.Network.from_edges(places.size, edges) else panic("a road joins known places")
+  var ids = Map<Text, PlaceId>()
+  for id, place in places { ids[name_key(place.name)] = id }
+  costs = roads.map(road => road.milliseconds)
+  County { places, roads, ids, inward: outward.reversed(), outward, costs }
+}
+
+pub fn County.find(self, name: Str) -> PlaceId? { @ids.get(name_key(name)) }
+
+pub fn County.population(self) -> Int { @places.sum(place => Int(place.population)) }
+
+pub fn County.drives_from(self, place: PlaceId) -> Drives {
+  claim result.place == place
+
+  quickest_drives(@outward, @costs, place)
+}
+
+// These differ from `drives_from` where there are one-way roads.
+pub fn County.drives_to(self, place: PlaceId) -> Drives {
+  claim result.place == place
+
+  quickest_drives(@inward, @costs, place)
+}
+
+fn quickest_drives(network: graph.Network, costs: [u32], place: PlaceId) -> Drives {
+  // allow(slow-guard): The list that it checks has one item.
+  paths = network.shortest_paths([Int(place)], costs)
+  times = List.filled_by(paths.node_count, to => paths.cost(to).map(ms => Duration.from_ms(ms)))
+  Drives { place, times: Frozen.of(times) }
+}

@@ -1,0 +1,20 @@
+import ./samples { Sketch, road }
+
+test "drives in both directions agree with the slow model" (sketch: Sketch) {
+  land = sketch.county()
+  minutes = sketch.minutes()
+  for from in 0..6 {
+    for to in 0..6 {
+      expected: Duration? = if minutes[from][to] < 1000 { 1m * minutes[from][to] } else { none }
+      expect land.drives_from(from).time(to) == expected
+      expect land.drives_to(to).time(from) == expected
+    }
+  }
+}
+
+test "a place is found whatever its case" {
+  places = [Place { name: "Ash", population: 1 }, Place { name: "Élan Park", population: 2 }]
+  land = County.new(copy places[..], [road(0, 1, 5)])
+  expect land.find("élan park") == 1 and land.find("Elm") is none
+  expect land.population() == 3
+}

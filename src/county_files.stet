@@ -1,0 +1,97 @@
+// Reads a county from its two CSV files. Any mistake refuses the whole county, since a missing road
+// or place would silently change the cover.
+import csv
+import ./county { County, Place, PlaceId, Road }
+
+pub data BadRow { line: Int, reason: Text }
+
+data PlaceRow { name: Text, x: F64, y: F64, population: u32, standby: Text? }
+data RoadRow { from: Text, to: Text, minutes: F64, one_way: Text? }
+
+PlaceRow is csv.Csv
+RoadRow is csv.Csv
+
+// Far beyond any map, and small enough that a distance can be squared.
+const max_coordinate = 1e12
+
+fn each_row<T: csv.Csv + Owned>(text: Str, optional: Str, use: fn(T, Int) fails BadRow) {
+  options = csv.RecordOptions { allow_missing: [optional], trim_cells: true }
+  {
+    var reader = csv.named_reader(text, ',')
+    while reader.next() { use(reader.decode<T>(options), reader.line) }
+  } catch e {
+    match e {
+      csv.ParseError(bad) => fail BadRow {
+        line: bad.line,
+        reason: "not valid CSV ({bad.kind.name})",
+      }
+      csv.RecordError(bad) => fail BadRow { line: bad.line, reason: "{bad.column}: {bad.message}" }
+      BadRow(bad) => fail bad
+    }
+  }
+}
+
+fn is_yes(cell: Text?, column: Str, line: Int) -> Bool {
+  word = cell else return false
+  match word.lower_ascii() {
+    "yes" => true
+    "no" | "" => false
+    else => fail BadRow { line, reason: "{column} has to be yes, no or blank" }
+  }
+}
+
+// If no place is marked as a standby post, every place is one.
+pub fn read_places(text: Str) -> List<Place> {
+  var places = List<Place>(), names = Set<Text>(), is_any_marked = false
+  each_row<PlaceRow>(text, "standby", (row, line) => {
+    if row.name.is_empty() { fail BadRow { line, reason: "a place needs a name" } }
+    if not names.add(county.name_key(row.name)) {
+      fail BadRow { line, reason: "{row.name} is listed twice" }
+    }
+
+    if not (row.x.abs() <= max_coordinate and row.y.abs() <= max_coordinate) {
+      fail BadRow { line, reason: "x or y is out of range" }
+    }
+
+    if row.standby is some(word) and not word.is_empty() { is_any_marked = true }
+    is_post = is_yes(row.standby, "standby", line)
+    places.push(Place { name: row.name, x: row.x, y: row.y, population: row.population, is_post })
+  })
+
+  if places.all(place => place.population == 0) {
+    fail BadRow { line: 1, reason: "no place has any residents" }
+  }
+
+  if not is_any_marked {
+    for edit place in places { place.is_post = true }
+  }
+
+  places
+}
+
+fn find_place(land: County, name: Str, line: Int) -> PlaceId {
+  land.find(name) else fail BadRow { line, reason: "there's no place called {name}" }
+}
+
+// Joins `places` by the roads in `text`.
+pub fn read_roads(text: Str, places: [Place]) -> County {
+  roadless = County.new(copy places, [])
+  var roads = List<Road>()
+  each_row<RoadRow>(text, "one_way", (row, line) => {
+    from = find_place(roadless, row.from, line)
+    to = find_place(roadless, row.to, line)
+    milliseconds = road_time(row.minutes)
+      else fail BadRow { line, reason: "minutes has to be from 0 to 71,582" }
+    roads.push(Road { from, to, milliseconds })
+    if not is_yes(row.one_way, "one_way", line) {
+      roads.push(Road { from: to, to: from, milliseconds })
+    }
+  })
+
+  County.new(copy places, roads)
+}
+
+fn road_time(minutes: F64) -> u32? {
+  if minutes < 0.0 { return none }
+  u32.of(try (minutes * 60_000.0).round().to_int())
+}

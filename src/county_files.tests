@@ -1,0 +1,51 @@
+const two_places = "name,x,y,population\nAsh,0,0,100\nBirch,1.5,-2,0\n"
+
+fn with_roads(rows: Str) -> County {
+  read_roads("from,to,minutes,one_way\n{rows}", read_places(two_places))
+}
+
+test "places are read by the names of their columns" {
+  places = read_places("population,name,note,y,x\r\n 7 ,\"Ash, North\",old,2,1\r\n")
+  expect places == [Place { name: "Ash, North", x: 1.0, y: 2.0, population: 7 }]
+}
+
+test "every place is a post unless the file says which are" {
+  expect read_places(two_places).all(place => place.is_post)
+  marked = read_places("name,x,y,population,standby\nA,0,0,1,Yes\nB,0,0,1,\nC,0,0,1,no\n")
+  expect marked.map(place => place.is_post) == [true, false, false]
+  expect not read_places("name,x,y,population,standby\nA,0,0,1,no\n")[0].is_post
+}
+
+test "a wrong place is refused with its line" {
+  row = each(
+    "ash,0,0,1",
+    ",0,0,1",
+    "C,0,0,-1",
+    "C,0,0,1.5",
+    "C,nan,0,1",
+    "C,0,1e300,1",
+    "C,0,0",
+    "\"C",
+  )
+  expect read_places("{two_places}{row}\n") fails BadRow { line: 4, .. }
+}
+
+test "a county needs residents" {
+  expect read_places(each("", "name,x,y,population\n", "name,x,y,population\nA,0,0,0\n")) fails _
+}
+
+test "a road runs both ways unless it's one way" {
+  expect with_roads("Ash,birch,2.5,\n").drives_from(1).time(0) == 150s
+  one_way = with_roads("Ash,Birch,0.1,yes\n")
+  expect one_way.drives_from(0).time(1) == 6s and one_way.drives_from(1).time(0) is none
+}
+
+test "a wrong road is refused with its line" {
+  row = each("Ash,Elm,1,", "Ash,Birch,-1,", "Ash,Birch,1e9,", "Ash,Birch,,", "Ash,Birch,1,maybe")
+  expect with_roads("Ash,Birch,1,\n{row}\n") fails BadRow { line: 3, .. }
+}
+
+test "no text makes the readers panic" (text: Text) {
+  _ = read_places("name,x,y,population\n{text}") catch _ {}
+  _ = with_roads(text) catch _ {}
+}
