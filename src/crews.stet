@@ -1,0 +1,106 @@
+// What each crew last reported, and which crews count as cover.
+import ./county { PlaceId }
+
+// How far ahead of our clock a sender's may run.
+pub const max_clock_skew = 1m
+
+// Where a free crew is, and where it has to be by the end of its shift.
+pub data Duty { place: PlaceId, base: PlaceId, shift_end: Moment }
+
+// `unclear` stands for a line that named the crew but couldn't be understood.
+pub type Status = free(Duty) | busy | resting | off | unclear
+
+pub data Report { crew: Text, at: Moment, status: Status }
+
+pub table Standing | label: Str {
+  free             | "free"
+  silent           | "silent"
+  unclear          | "unclear"
+  busy             | "busy"
+  resting          | "resting"
+  off              | "off duty"
+}
+
+// The question "who is cover at `at`, going by what we know `now`?" A forecast only ends shifts, so
+// silence is always judged now.
+pub data When { now: Moment, at: Moment, silent_after: Duration } where now <= at
+
+pub fn Report.standing(self, when: When) -> Standing {
+  match @status {
+    :free(duty) if duty.shift_end <= when.at => :off
+    :free(_) if when.now - @at > when.silent_after => :silent
+    :free(_) if @at - when.now > max_clock_skew => :unclear
+    :free(_) => :free
+    :busy => :busy
+    :resting => :resting
+    :off => :off
+    :unclear => :unclear
+  }
+}
+
+pub data FreeCrew { name: Text, duty: Duty }
+
+spec fn is_cover(report: Report, when: When) -> Bool {
+  report.status is :free(duty)
+    and duty.shift_end > when.at
+    and -max_clock_skew <= when.now - report.at <= when.silent_after
+}
+
+spec fn is_report_of(report: Report, crew: FreeCrew) -> Bool {
+  report.crew == crew.name and report.status is :free(duty) and duty == crew.duty
+}
+
+// `newest` has one report for each crew.
+pub fn free_crews(newest: [Report], when: When) -> List<FreeCrew> {
+  // A crew that's busy, resting, silent or off its shift is never cover, and every other one is.
+  claim every crew in result {
+    any report in newest { is_report_of(report, crew) and is_cover(report, when) }
+  }
+
+  claim every report in newest {
+    if is_cover(report, when) {
+      any crew in result { is_report_of(report, crew) }
+    }
+  }
+
+  claim result.size == newest.count(report => is_cover(report, when))
+
+  var found = List<FreeCrew>()
+  for report in newest {
+    if report.status is :free(duty) and report.standing(when) is :free {
+      found.push(FreeCrew { name: report.crew, duty })
+    }
+  }
+
+  found
+}
+
+// Each crew's newest report, by the key of its name.
+pub type Roster { pub readonly newest: Map<Text, Report> = Map() }
+
+pub fn Roster.new() -> Roster { Roster {} }
+
+// Of two reports with the same time, the one that's recorded later wins.
+pub fn Roster.record(edit self, report: Report) {
+  spec key = county.name_key(report.crew)
+
+  // A late report changes nothing, and any other becomes its crew's newest.
+  claim if (old @newest).get(key) is some(known) and known.at > report.at {
+    identical(self, old self)
+  } else {
+    @newest.get(key) == report
+  }
+
+  claim every other: Text {
+    if other != key { @newest.get(other) == (old @newest).get(other) }
+  }
+
+  name = county.name_key(report.crew)
+  if @newest.get(name) is some(known) and known.at > report.at { return }
+  @newest[name] = report
+}
+
+// In order of their crews' names.
+pub fn Roster.reports(self) -> List<Report> {
+  @newest.values().sorted_by(report => report.crew[..])
+}
