@@ -1,4 +1,5 @@
 // Small counties for the tests to share.
+import time
 import ./county { County, Place, Road }
 
 pub type Spot = Int where 0 <= it < 6
@@ -35,3 +36,30 @@ pub fn Sketch.minutes(self) -> List<List<Int>> {
 
   best
 }
+
+// Ash, Birch, Cedar and Dale lie along one road, 5, 5 and 10 minutes apart.
+pub fn valley() -> County {
+  places: List<Place> = [
+    Place { name: "Ash", x: 0.0, population: 1000 },
+    Place { name: "Birch", x: 5.0, population: 200 },
+    Place { name: "Cedar", x: 10.0, population: 30 },
+    Place { name: "Dale", x: 20.0, population: 4000 },
+  ]
+  one_way = [road(0, 1, 5), road(1, 2, 5), road(2, 3, 10)]
+  County.new(places, one_way.flat_map(there => [
+    there,
+    Road { ..there, from: there.to, to: there.from },
+  ]))
+}
+
+// A time on 8 January 2027, such as "12:00", as the status file writes it.
+pub fn stamp(clock: Str) -> Text { "2027-01-08T{clock}:00Z" }
+
+pub fn moment(clock: Str) -> Moment { time.parse(stamp(clock)) else panic("that's a time") }
+
+// A line that says a crew is free at its base.
+pub fn free_line(clock: Str, crew: Str, place: Str, shift_end: Str = "20:00") -> Text {
+  "{stamp(clock)},{crew},free,{place},{place},{stamp(shift_end)}\n"
+}
+
+pub fn busy_line(clock: Str, crew: Str) -> Text { "{stamp(clock)},{crew},busy\n" }
