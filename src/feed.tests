@@ -1,0 +1,100 @@
+import ./samples { busy_line, free_line, moment, stamp, valley }
+
+fn Feed.follow(edit self, contents: [u8], clock: Str) -> Text {
+  @update(copy contents, valley(), moment(clock))
+  @standings(clock)
+}
+
+fn Feed.standings(edit self, clock: Str) -> Text {
+  when = crews.When { now: moment(clock), at: moment(clock), silent_after: 30m }
+  @advance(when.now).map(report => "{report.crew} {report.standing(when).label}").join(", ")
+}
+
+fn two_free() -> Text {
+  free_line("12:00", "M1", "Ash") + free_line("12:00", "M2", "Dale")
+}
+
+test "added lines take effect" {
+  var feed = Feed.new(:live)
+  expect feed.follow("\u{feff}{two_free()}", "12:00") == "M1 free, M2 free"
+  expect feed.follow("\u{feff}{two_free()}{busy_line("12:05", "m1")}", "12:05")
+    == "M2 free, m1 busy"
+  expect feed.problem_count() == 0 and feed.standings("12:31") == "M2 silent, m1 busy"
+}
+
+test "a garbled line takes its crew out of cover until a good one comes" {
+  garbled = each(
+    "{stamp("12:05")},M1,bussy\n",
+    "12:05,M1,busy\n",
+    "M1,busy\n",
+    "{stamp("11:00")},M1,\n",
+    "{stamp("12:05")},\"M1,busy\n",
+    "{stamp("12:05")},M9,busy{busy_line("12:05", "M1")}",
+    free_line("12:05", "M1", "Elm"),
+    free_line("19:00", "M1", "Ash"),
+  )
+  var feed = Feed.new(:live)
+  expect feed.follow(two_free() + garbled, "12:05") == "M1 unclear, M2 free"
+  expect feed.problem_count() == 1 and feed.problem(0).line == 3
+  mended = two_free() + garbled + free_line("12:06", "M1", "Ash")
+  expect feed.follow(mended, "12:06") == "M1 free, M2 free"
+}
+
+test "a line with no ending can take a crew out of cover, but not put one in" {
+  var feed = Feed.new(:live)
+  expect feed.follow(two_free() + busy_line("12:05", "M1").trim(), "12:05") == "M1 unclear, M2 free"
+  expect feed.problem(0) == Problem { line: 3, reason: "it has no line ending yet" }
+
+  busy = two_free() + busy_line("12:05", "M1")
+  expect feed.follow(busy, "12:05") == "M1 busy, M2 free" and feed.problem_count() == 0
+  expect feed.follow(busy + free_line("12:06", "M1", "Ash").trim(), "12:06")
+    == "M1 unclear, M2 free"
+}
+
+test "a file that's edited, replaced or emptied is read again" {
+  var feed = Feed.new(:live)
+  _ = feed.follow(two_free() + "oops\n", "12:00")
+  expect feed.follow(two_free().replace("M1", "M3"), "12:00") == "M2 free, M3 free"
+  expect feed.problem_count() == 0 and feed.follow("", "12:00") == ""
+}
+
+test "a replayed line waits for its time" {
+  var feed = Feed.new(:replay)
+  contents = two_free() + busy_line("12:10", "M1") + "{stamp("12:20")},M2,bussy\n"
+  expect feed.follow(contents, "11:59") == ""
+  expect feed.standings("12:09") == "M1 free, M2 free"
+  expect feed.standings("12:10") == "M1 busy, M2 free"
+  expect feed.standings("12:20") == "M1 busy, M2 unclear"
+}
+
+type Few = Int where 0 <= it < 3
+data Line { minute: Few, crew: Few, is_free: Bool }
+
+fn Line.written(self) -> Text {
+  (clock, crew) = ("12:0{@minute}", "M{@crew}")
+  if @is_free { free_line(clock, crew, "Ash") } else { busy_line(clock, crew) }
+}
+
+test "however the file arrives, each crew is as its newest line says" (
+  lines: List<Line>,
+  pieces: List<u8>,
+  mode: Mode,
+) {
+  contents = lines.map(line => line.written()).join("")
+  var feed = Feed.new(mode), size = 0
+  for piece in pieces {
+    size = min(size + piece, contents.size)
+    _ = feed.follow(contents.bytes[..size], if mode is :live { "12:02" } else { "12:00" })
+  }
+
+  newest = [0, 1, 2].filter_map(crew => {
+    lines
+      .filter(line => line.crew == crew)
+      .sorted_by(line => line.minute)
+      .last()
+      .map(line => copy line)
+  })
+
+  expected = newest.map(line => "M{line.crew} {if line.is_free { "free" } else { "busy" }}")
+  expect feed.follow(contents, "12:02") == expected.join(", ") and feed.problem_count() == 0
+}
