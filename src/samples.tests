@@ -37,6 +37,19 @@ pub fn Sketch.minutes(self) -> List<List<Int>> {
   best
 }
 
+// The slow model of the covered total.
+pub fn Sketch.covered(self, spots: [Spot], target: Minutes) -> Int {
+  minutes = @minutes()
+  var reached = Set<Int>()
+  for spot in spots {
+    for area in 0..6 {
+      if minutes[spot][area] <= target { reached.add(area) }
+    }
+  }
+
+  reached.keys().sum(area => Int(@populations[area]))
+}
+
 // Ash, Birch, Cedar and Dale lie along one road, 5, 5 and 10 minutes apart.
 pub fn valley() -> County {
   places: List<Place> = [
