@@ -1,0 +1,30 @@
+// Free crews, with the drives that depend on where they are.
+import ./county { County, Drives }
+import ./crews { FreeCrew }
+
+pub type Unit {
+  pub readonly crew: FreeCrew,
+  pub readonly from_here: Drives,
+  pub readonly to_base: Drives,
+}
+  claim @from_here.place == @crew.duty.place and @to_base.place == @crew.duty.base
+
+// Finding drives is slow in a large county, so those of the `known` units are used again.
+pub fn locate(free: [FreeCrew], land: County, known: [Unit] = []) -> List<Unit> {
+  claim result.size == free.size
+  claim every i in 0..free.size { result[i].crew == free[i] }
+
+  var located = List<Unit>()
+  for crew in free {
+    (place, base) = (crew.duty.place, crew.duty.base)
+    from_here = known.first_where(unit => unit.from_here.place == place)?.from_here
+      else land.drives_from(place)
+    to_base =
+      known.first_where(unit => unit.to_base.place == base)?.to_base else land.drives_to(base)
+    located.push(Unit { crew, from_here, to_base })
+  }
+
+  located
+}
+
+pub fn stations(team: [Unit]) -> List<Drives> { team.map(unit => unit.from_here) }
