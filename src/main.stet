@@ -1,4 +1,4 @@
-// cover PLACES ROADS
+// cover PLACES ROADS STATUS
 //
 // Shows which neighborhoods are beyond quick reach of a free ambulance crew.
 import cli
@@ -6,21 +6,28 @@ import io
 import screen_io { ScreenIo }
 import system
 import terminal
+import zone
 import extra/term_ui as ui
-import ./county { County }
 import ./county_files
+import ./desk { Desk, Limits }
 import ./view
+
+type Span = Duration where it > 0s, "has to be above zero"
 
 // Shows the gaps in ambulance cover on a live map.
 data Options {
-  places: cli.File,  // a CSV file of name,x,y,population,standby
-  roads: cli.File,   // a CSV file of from,to,minutes,one_way
+  places: cli.File,          // a CSV file of name,x,y,population,standby
+  roads: cli.File,           // a CSV file of from,to,minutes,one_way
+  status: cli.File,          // the CSV file to follow, of time,crew,status,place,base,shift_end
+  target: Span = 8m,         // the longest drive that counts as cover
+  silent_after: Span = 30m,  // how long a free crew counts without a new report
 }
 
-Options is cli.Cli { places as "PLACES", roads as "ROADS" }
+Options is cli.Cli { places as "PLACES", roads as "ROADS", status as "STATUS" }
 
 // How long the program has to finish after a signal such as SIGTERM.
 const time_to_stop = 5s
+const poll_interval = 500ms
 
 type BadInput { message: Text }
 
@@ -31,17 +38,48 @@ fn parse_file<T: Owned>(file: cli.File, parse: fn(Str) -> T fails county_files.B
   }
 }
 
-fn load(options: Options) -> County {
+// The status file, and what it looked like when it was last read.
+type StatusFile { path: Path, stat: io.Stat? = none }
+
+fn StatusFile.poll(edit self, edit live: Desk) {
+  stat = io.stat(@path)
+  if stat is not none and stat == @stat { return live.tick(Clock.now()) }
+
+  // If the read fails, it's tried again next time.
+  @stat = none
+  if stat is some(found) and found.kind is not :file { fail io.error(@path, :not_file) }
+  contents = io.read(@path)
+  live.follow(contents, Clock.now())
+  @stat = stat
+}
+
+type State { live: Desk, status: StatusFile, screen: view.Screen }
+
+fn load(options: Options) -> State {
+  local = zone.local(system.time_zone()) catch e { fail BadInput { message: "{e}" } }
   places = parse_file(options.places, text => county_files.read_places(text))
-  parse_file(options.roads, text => county_files.read_roads(text, places))
+  land = parse_file(options.roads, text => county_files.read_roads(text, places))
+  limits = Limits { target: options.target, silent_after: options.silent_after }
+  var live = Desk.new(land, limits, :live, Clock.now())
+  var status = StatusFile { path: options.status.path() }
+  status.poll(edit live) catch e { fail BadInput { message: "{e.unquoted()}" } }
+  State { live, status, screen: view.Screen { local } }
+}
+
+fn State.show(edit self) {
+  if ui.every("poll", poll_interval) {
+    @status.poll(edit @live) catch e { @live.lose_file("{e.reason}", Clock.now()) }
+  }
+
+  view.show(@live, edit @screen)
 }
 
 // Takes over the terminal, runs the view until it ends, and then puts the terminal back. A panic
 // ends the program, since a map that had stopped following the crews would look like a true one.
-fn run_on_screen(land: County) -> ui.Ending {
+fn run_on_screen(edit state: State) -> ui.Ending {
   (ending, received) = terminal.full_screen(time_to_stop, screen => with ScreenIo = screen.io() {
     ui.run_without_undo(ui.Options { uses_mouse: false }, (edit provider) => {
-      with ui.View = edit provider { view.show(land) }
+      with ui.View = edit provider { state.show() }
     })
   })
 
@@ -52,11 +90,14 @@ fn run_on_screen(land: County) -> ui.Ending {
 
 fn main() -> u8 {
   options = cli.read<Options>("cover") catch e { return cli.report(e) }
-  land = load(options) catch e {
+  var state = load(options) catch e {
     return io.report(2, "cover: {system.unquoted_line(e.message)}")
   }
 
-  ending = run_on_screen(land) catch e { return io.report(1, "cover: can't use the terminal: {e}") }
+  ending = run_on_screen(edit state) catch e {
+    return io.report(1, "cover: can't use the terminal: {e}")
+  }
+
   match ending {
     :quit => 0
     :interrupted => 130  // as a shell reports Ctrl-C

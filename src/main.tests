@@ -1,17 +1,21 @@
 // These tests run the real main on a fake terminal. Time is simulated, so waiting takes no time.
 import sockets { FakeSignals }
 import system { FakeDisk, FakeEnv, FakeLog, FakeStdin, FakeStdout }
+import tasks
+import time
 import unix { FakeTerminal }
+import extra/tui
 
 fn disk_with_county() -> FakeDisk {
   var disk = FakeDisk.new()
   disk.write_file("places.csv", "name,x,y,population\nAsh,0,0,1000\nBirch,9,0,500\n")
   disk.write_file("roads.csv", "from,to,minutes\nAsh,Birch,10\n")
+  disk.write_file("status.csv", "time,crew,status,place,base,shift_end\n")
   disk
 }
 
-with Env = FakeEnv { arguments: ["places.csv", "roads.csv"] },
-  Fs, Disk = disk_with_county(),
+with Env = FakeEnv { arguments: ["places.csv", "roads.csv", "status.csv"] },
+  Fs, Disk, FileInfo, FileControl = disk_with_county(),
   Log = FakeLog.new(),
   Signals = FakeSignals.new(),
   Stdin = FakeStdin { input: [], stays_open: true },
@@ -48,4 +52,63 @@ test "a mistake in the county is reported with its file and line" {
   run_as_written()
   Fs.write_file("roads.csv", "from,to,minutes\nAsh,Elm,10\n")
   expect main() == 2 and Log.lines == ["cover: roads.csv:2: there's no place called Elm"]
+}
+
+test "a status file that isn't there at the start is a mistake" {
+  run_as_written()
+  _ = Fs.files.swap_remove("status.csv")
+  expect main() == 2 and Log.lines == ["cover: status.csv: no such file or folder"]
+}
+
+// Waits for the program to catch up, and returns what its terminal then shows.
+fn shown() -> Text {
+  _ = tasks.sleep(2s)
+  var pane = tui.Pane.new(80, 24, 0)
+  _ = pane.push(Stdout.out)
+  pane.frame(0).text()
+}
+
+fn add_line(crew: Str, cells: Str) {
+  line = "{time.format(Clock.now())},{crew},{cells}\n"
+  Fs.files["status.csv"].extend(line)
+}
+
+// Runs the program while `act` plays the world around it.
+fn while_running(act: concurrent fn()) {
+  run_as_written()
+  (code, _) = tasks.all(
+    () => main(),
+    () => {
+      act()
+      Stdin.after(1s, "q")
+    },
+  )
+  expect code == 0
+}
+
+test "the screen follows a file that's being written, removed and put back" {
+  while_running(() => {
+    shift_end = time.format(Clock.now() + 8h)
+    expect shown().contains(" 0 of 1,500")
+    add_line("M1", "free,Ash,Ash,{shift_end}")
+    add_line("M2", "free,Birch,Ash,{shift_end}")
+    expect shown().contains("1,500 of 1,500")
+    add_line("M1", "busy")
+    expect shown().contains(" 500 of 1,500")
+
+    contents = Fs.files.swap_remove("status.csv") else panic("it was there")
+    expect shown().contains(" 0 of 1,500") and shown().contains("status file is back")
+    Fs.write_file("status.csv", contents)
+    expect shown().contains(" 500 of 1,500") and not shown().contains("status file is back")
+  })
+}
+
+test "the options set the target and when a crew is silent" {
+  Env.arguments.append(["--target", "10m", "--silent-after", "1m"])
+  while_running(() => {
+    add_line("M1", "free,Ash,Ash,{time.format(Clock.now() + 8h)}")
+    expect shown().contains("1,500 of 1,500")
+    _ = tasks.sleep(1m)
+    expect shown().contains(" 0 of 1,500")
+  })
 }

@@ -1,0 +1,81 @@
+// The lists beside the map.
+import zone { Zone }
+import extra/term_ui as ui
+import extra/tui { Style }
+import ./county
+import ./crews { Report, Standing }
+import ./desk { Desk }
+import ./feed
+import ./words
+
+pub table Tab | key: Char | title: Str | if_empty: Str {
+  gaps        | 'g'       | "Gaps"     | "Every resident is covered."
+  crews       | 'c'       | "Crews"    | "No crew has reported."
+  problems    | 'p'       | "Problems" | "Every status line was understood."
+}
+
+const faint = Style { dim: true }
+
+pub fn Tab.size(self, desk: Desk) -> Size {
+  match self {
+    :gaps => desk.shown.gaps.size
+    :crews => desk.reports.size
+    :problems => desk.lines.problem_count()
+  }
+}
+
+// Draws the tab's list, and returns the item that's now selected.
+pub fn show(tab: Tab, selected: Size, desk: Desk, local: Zone) -> Size {
+  if tab.size(desk) == 0 {
+    ui.text(tab.if_empty)
+    ui.spacer()
+    return 0
+  }
+
+  ui.list(tab.name, tab.size(desk), selected, item => match tab {
+    :gaps => gap(desk, desk.shown.gaps[item])
+    :crews => crew(desk, desk.reports[item], local)
+    :problems => problem(desk.lines.problem(item))
+  })
+}
+
+fn heading(left: Str, right: Str, right_style: Style = Style {}) {
+  ui.row(gap: 1, () => {
+    ui.label(left, style: Style { bold: true }, width: :fill)
+    ui.label(right, style: right_style, width: :fixed(tui.display_width(right)))
+  })
+}
+
+fn gap(desk: Desk, area: county.PlaceId) {
+  place = desk.land.places[area]
+  heading(place.name, Int(place.population).with_commas())
+  nearest = match desk.shown.nearest(area) {
+    some((name, drive)) => "{name} is {words.minutes(drive)} away"
+    none => "no free crew can get there"
+  }
+
+  ui.label("  {nearest}", style: faint)
+}
+
+table standing_color(standing: Standing) -> tui.Color {
+  :free                     => :green
+  :silent or :unclear       => :yellow
+  :busy or :resting or :off => :usual
+}
+
+fn crew(desk: Desk, report: Report, local: Zone) {
+  standing = report.standing(desk.when())
+  heading(report.crew, standing.label, Style { color: standing_color(standing) })
+  detail = match report.status {
+    :free(duty) if standing is :free => {
+      "until {words.clock(local, duty.shift_end, desk.now)} at {desk.land.places[duty.place].name}"
+    }
+    :free(duty) if standing is :off => "shift end {words.clock(local, duty.shift_end, desk.now)}"
+    :unclear => "see Problems"
+    else => "last heard {words.clock(local, report.at, desk.now)}"
+  }
+
+  ui.label("  {detail}", style: faint)
+}
+
+fn problem(found: feed.Problem) { ui.text("Line {found.line}: {found.reason}") }

@@ -1,0 +1,46 @@
+// A Session runs the view with no terminal.
+import ./desk { Limits }
+import ./samples { busy_line, free_line, moment, valley }
+
+fn desk_with(lines: Str) -> Desk {
+  var made = Desk.new(valley(), Limits { target: 8m, silent_after: 30m }, :live, moment("12:00"))
+  made.follow(copy lines.bytes, moment("12:00"))
+  made
+}
+
+// Returns the text on the screen after these keys are typed, with each run of spaces as one.
+fn screen_after(take shown: Desk, keys: Str = "", size: (Int, Int) = (80, 24)) -> Text {
+  var screen = Screen { local: Zone.new_utc() }, session = ui.Session.new(size)
+  session.send_keys(keys)
+  frame =
+    session.render((edit provider) => with ui.View = edit provider { show(shown, edit screen) })
+  frame.text().lines().map(line => line.words().list().join(" ")).join("\n")
+}
+
+fn one_out() -> Text { free_line("11:55", "M1", "Ash") + busy_line("11:50", "M2") }
+
+test "the headline has the covered total" {
+  expected = "12:00:00 22.9% covered in 8 min: 1,200 of 5,230, 1 of 2 crews free\n"
+  expect screen_after(desk_with(one_out())).starts_with(expected)
+}
+
+test "a gap is listed with its nearest crew" {
+  text = screen_after(desk_with(one_out()), "g")
+  expect text.contains("Dale 4,000") and text.contains("M1 is 20 min away")
+  expect screen_after(desk_with(""), "g").contains("no free crew can get there")
+}
+
+test "the crews are listed with why they don't count" {
+  text = screen_after(desk_with(one_out() + free_line("11:00", "M3", "Dale")), "c")
+  expect text.contains("M1 free") and text.contains("until 20:00 at Ash")
+  expect text.contains("M2 busy")
+    and text.contains("M3 silent")
+    and text.contains("last heard 11:00")
+}
+
+test "a bad line is flagged on every tab, and can't send the terminal commands" {
+  shown = desk_with(one_out() + free_line("12:00", "M1", "\x1b[2J"))
+  expect screen_after(shown).contains("Problems 1!")
+  text = screen_after(shown, "p")
+  expect text.contains("Line 3: there's no place") and not text.contains("\x1b")
+}
