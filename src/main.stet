@@ -10,20 +10,25 @@ import zone
 import extra/term_ui as ui
 import ./county_files
 import ./desk { Desk, Limits }
+import ./feed
+import ./status_lines
 import ./view
 
 type Span = Duration where it > 0s, "has to be above zero"
 
 // Shows the gaps in ambulance cover on a live map.
 data Options {
-  places: cli.File,          // a CSV file of name,x,y,population,standby
-  roads: cli.File,           // a CSV file of from,to,minutes,one_way
-  status: cli.File,          // the CSV file to follow, of time,crew,status,place,base,shift_end
-  target: Span = 8m,         // the longest drive that counts as cover
+  places: cli.File,  // a CSV file of name,x,y,population,standby
+  roads: cli.File,  // a CSV file of from,to,minutes,one_way
+  status: cli.File,  // the CSV file to follow, of time,crew,status,place,base,shift_end
+  target: Span = 8m,  // the longest drive that counts as cover
   silent_after: Span = 30m,  // how long a free crew counts without a new report
+  replay: Text?,  // start the clock at TIME, such as 2027-01-08T17:40Z, and replay the file
 }
 
-Options is cli.Cli { places as "PLACES", roads as "ROADS", status as "STATUS" }
+Options is cli.Cli {
+  places as "PLACES", roads as "ROADS", status as "STATUS", replay as "--replay TIME"
+}
 
 // How long the program has to finish after a signal such as SIGTERM.
 const time_to_stop = 5s
@@ -41,34 +46,51 @@ fn parse_file<T: Owned>(file: cli.File, parse: fn(Str) -> T fails county_files.B
 // The status file, and what it looked like when it was last read.
 type StatusFile { path: Path, stat: io.Stat? = none }
 
-fn StatusFile.poll(edit self, edit live: Desk) {
+// `lead` is how far the desk's clock is ahead of the real one.
+fn StatusFile.poll(edit self, edit live: Desk, lead: Duration) {
   stat = io.stat(@path)
-  if stat is not none and stat == @stat { return live.tick(Clock.now()) }
+  if stat is not none and stat == @stat { return live.tick(Clock.now() + lead) }
 
   // If the read fails, it's tried again next time.
   @stat = none
   if stat is some(found) and found.kind is not :file { fail io.error(@path, :not_file) }
   contents = io.read(@path)
-  live.follow(contents, Clock.now())
+
+  // The clock is read after the file, so that no line is newer than it.
+  live.follow(contents, Clock.now() + lead)
   @stat = stat
 }
 
-type State { live: Desk, status: StatusFile, screen: view.Screen }
+type State { live: Desk, status: StatusFile, screen: view.Screen, lead: Duration }
 
 fn load(options: Options) -> State {
   local = zone.local(system.time_zone()) catch e { fail BadInput { message: "{e}" } }
   places = parse_file(options.places, text => county_files.read_places(text))
   land = parse_file(options.roads, text => county_files.read_roads(text, places))
   limits = Limits { target: options.target, silent_after: options.silent_after }
-  var live = Desk.new(land, limits, :live, Clock.now())
+  var lead = 0s
+  if options.replay is some(text) {
+    start = status_lines.parse_time(text)
+      else fail BadInput { message: "--replay should look like 2027-01-08T17:40Z" }
+    lead = start - Clock.now()
+  }
+
+  mode: feed.Mode = if options.replay is none { :live } else { :replay }
+  var live = Desk.new(land, limits, mode, Clock.now() + lead)
   var status = StatusFile { path: options.status.path() }
-  status.poll(edit live) catch e { fail BadInput { message: "{e.unquoted()}" } }
-  State { live, status, screen: view.Screen { local } }
+  status.poll(edit live, lead) catch e { fail BadInput { message: "{e.unquoted()}" } }
+  State { live, status, screen: view.Screen { local }, lead }
+}
+
+fn State.catch_up(edit self) {
+  @status.poll(edit @live, @lead) catch e { @live.lose_file("{e.reason}", Clock.now() + @lead) }
 }
 
 fn State.show(edit self) {
-  if ui.every("poll", poll_interval) {
-    @status.poll(edit @live) catch e { @live.lose_file("{e.reason}", Clock.now()) }
+  if ui.every("poll", poll_interval) { @catch_up() }
+  if @live.lines.mode is :replay and ui.is_pressed(:char('n'), help: "skip 5 min") {
+    @lead += 5m
+    @catch_up()
   }
 
   view.show(@live, edit @screen)

@@ -112,3 +112,30 @@ test "the options set the target and when a crew is silent" {
     expect shown().contains(" 0 of 1,500")
   })
 }
+
+test "a replay starts at its time, and n skips ahead" {
+  Env.arguments.append(["--replay", "2020-05-01T12:00Z"])
+  Fs.write_file(
+    "status.csv",
+    "2020-05-01T11:59Z,M1,free,Ash,Ash,2020-05-01T20:00Z\n2020-05-01T12:04Z,M1,busy\n",
+  )
+  while_running(() => {
+    expect shown().starts_with("REPLAY 12:00:0") and shown().contains("1,000 of 1,500")
+    Stdin.after(0s, "n")
+    expect shown().starts_with("REPLAY 12:05:0") and shown().contains(" 0 of 1,500")
+  })
+}
+
+test "n doesn't move a live clock" {
+  while_running(() => {
+    add_line("M1", "free,Ash,Ash,{time.format(Clock.now() + 3m)}")
+    Stdin.after(0s, "n")
+    expect shown().contains("1,000 of 1,500")
+  })
+}
+
+test "a wrong option is refused" {
+  run_as_written()
+  Env.arguments.push(each("--replay=noon", "--target=0m", "--silent-after=soon"))
+  expect main() == 2
+}

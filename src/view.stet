@@ -38,7 +38,11 @@ fn headline(desk: Desk, local: Zone) {
   (covered, everyone) = (desk.shown.covered, desk.land.population())
   ui.styled_text(
     runs: [
-      Run { text: "{local.format("%T", desk.now)}  " },
+      Run {
+        text: if desk.lines.mode is :replay { "REPLAY" } else { "LIVE" },
+        style: Style { reverse: true },
+      },
+      Run { text: " {local.format("%T", desk.now)} " },
       Run { text: "{words.percent(covered, everyone)} covered", style: strong },
       Run { text: " in {words.minutes(desk.limits.target)}: " },
       Run { text: "{covered.with_commas()} of {everyone.with_commas()}, " },

@@ -20,7 +20,7 @@ fn screen_after(take shown: Desk, keys: Str = "", size: (Int, Int) = (80, 24)) -
 fn one_out() -> Text { free_line("11:55", "M1", "Ash") + busy_line("11:50", "M2") }
 
 test "the headline has the covered total" {
-  expected = "12:00:00 22.9% covered in 8 min: 1,200 of 5,230, 1 of 2 crews free\n"
+  expected = "LIVE 12:00:00 22.9% covered in 8 min: 1,200 of 5,230, 1 of 2 crews free\n"
   expect screen_after(desk_with(one_out())).starts_with(expected)
 }
 
