@@ -6,6 +6,7 @@ import ./county
 import ./crews { Report, Standing }
 import ./desk { Desk }
 import ./feed
+import ./map { Marks }
 import ./words
 
 pub table Tab | key: Char | title: Str | if_empty: Str {
@@ -21,6 +22,17 @@ pub fn Tab.size(self, desk: Desk) -> Size {
     :gaps => desk.shown.gaps.size
     :crews => desk.reports.size
     :problems => desk.lines.problem_count()
+  }
+}
+
+pub fn Tab.marks(self, selected: Size, desk: Desk) -> Marks {
+  match self {
+    :gaps => Marks { focus: desk.shown.gaps.get(selected) }
+    :crews => match desk.reports.get(selected)?.status {
+      some(:free(duty)) => Marks { focus: duty.place }
+      else => Marks {}
+    }
+    :problems => Marks {}
   }
 }
 

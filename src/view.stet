@@ -4,14 +4,16 @@ import extra/term_ui as ui
 import extra/tui { Run, Style }
 import ./desk { Desk }
 import ./lists { Tab }
+import ./map
 import ./words
 
-const side_width = 34
+const side_width = 30
+const max_zoom = 6
 const strong = Style { bold: true }
 const alarm = Style { color: :red, bold: true, reverse: true }
 
 // What the coordinator has chosen to look at.
-pub data Screen { local: Zone, tab: Tab = :gaps, selected: Size = 0 }
+pub data Screen { local: Zone, tab: Tab = :gaps, selected: Size = 0, zoom: Size = 0 }
 
 // This runs again after every key or timer, so change the state only inside a handler.
 pub fn show(desk: Desk, edit screen: Screen) {
@@ -20,12 +22,25 @@ pub fn show(desk: Desk, edit screen: Screen) {
     ui.label(" No crew counts until the status file is back: {reason} ", style: alarm)
   }
 
-  ui.column(width: :fixed(side_width), height: :fill, () => {
-    tab_bar(desk, screen.tab)
-    ui.separator()
-    screen.selected = lists.show(screen.tab, screen.selected, desk, screen.local)
+  ui.row(height: :fill, gap: 1, () => {
+    ui.column(width: :fixed(side_width), () => {
+      tab_bar(desk, screen.tab)
+      ui.separator()
+      screen.selected = lists.show(screen.tab, screen.selected, desk, screen.local)
+    })
+
+    ui.column(width: :fill, () => {
+      marks = screen.tab.marks(screen.selected, desk)
+      ui.canvas((edit frame) => map.draw(edit frame, desk.land, desk.shown, marks, screen.zoom))
+      ui.styled_text(map.legend(), wraps: false)
+    })
   })
 
+  if ui.is_pressed(:char('+'), help: "zoom in") or ui.is_pressed(:char('=')) {
+    screen.zoom = min(screen.zoom + 1, max_zoom)
+  }
+
+  if ui.is_pressed(:char('-'), help: "out") { screen.zoom = max(screen.zoom - 1, 0) }
   for tab in Tab.all {
     if ui.is_pressed(:char(tab.key)) { (screen.tab, screen.selected) = (tab, 0) }
   }

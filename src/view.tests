@@ -44,3 +44,9 @@ test "a bad line is flagged on every tab, and can't send the terminal commands" 
   text = screen_after(shown, "p")
   expect text.contains("Line 3: there's no place") and not text.contains("\x1b")
 }
+
+test "+ zooms in on the selected gap, and - zooms out" {
+  expect screen_after(desk_with(one_out()), "g").contains("Ash")
+  expect not screen_after(desk_with(one_out()), "g+++").contains("Ash")
+  expect screen_after(desk_with(one_out()), "g+++---").contains("Ash")
+}

@@ -1,0 +1,36 @@
+import ./crews { Duty, FreeCrew }
+import ./samples { valley }
+import ./units
+
+// Draws the valley with a free crew at each of these places.
+fn drawn(places: [PlaceId], marks: Marks = Marks {}) -> Frame {
+  var free = List<FreeCrew>()
+  for number, place in places {
+    free.push(FreeCrew {
+      name: "M{number}",
+      duty: Duty { place, base: place, shift_end: Moment.epoch() },
+    })
+  }
+
+  var frame = Frame.new((60, 12))
+  draw(edit frame, valley(), Outlook.new(valley(), units.locate(free, valley()), 8m), marks, 0)
+  frame
+}
+
+// The pattern just north of each place, where no road or label is.
+fn patterns(frame: Frame) -> Text {
+  grid = Raster.new(valley(), frame.columns, frame.rows, 0, none)
+  rows = frame.text().lines().map(line => line.char_list())
+  valley().places.map(place => "{rows[grid.cell(place).1 - 2][grid.cell(place).0]}").join("")
+}
+
+test "each area is shaded by the number of crews in reach" {
+  expect patterns(drawn([])) == "////"
+  expect patterns(drawn([0, 0, 1])) == "▓▓░/"
+  expect patterns(drawn([0, 2, 3])) == "░▒░░"
+}
+
+test "crews that share a place share a label" {
+  text = drawn([0, 0, 1, 3, 3, 3]).text()
+  expect text.contains("M0+M1") and text.contains("M2") and text.contains("3 crews")
+}
