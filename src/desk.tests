@@ -39,3 +39,33 @@ test "nobody counts while the file can't be read" {
   desk.follow(two_free().into_bytes(), moment("12:02"))
   expect desk.shown.covered == 5200 and desk.outage is none
 }
+
+fn three_shifts() -> Text {
+  free_line("12:00", "M1", "Ash", "15:00")
+    + free_line("12:00", "M2", "Dale", "12:20")
+    + free_line("12:00", "M3", "Cedar", "15:00")
+}
+
+test "each shift end has its forecast" {
+  var desk = desk_with(three_shifts())
+  expect desk.shift_ends == [
+    ShiftEnd { at: moment("12:20"), leaving: ["M2"], covered: 1230 },
+    ShiftEnd { at: moment("15:00"), leaving: ["M1", "M3"], covered: 0 },
+  ]
+
+  desk.show_later()
+  expect desk.shown.gaps == [3] and desk.present.covered == 5230
+  for _ in 0..2 { desk.show_later() }
+  expect desk.chosen == moment("15:00") and desk.shown.covered == 0
+  for _ in 0..3 { desk.show_earlier() }
+  expect desk.chosen is none and desk.shown.covered == 5230
+}
+
+test "a forecast follows the file, and gives way to the present when its time comes" {
+  var desk = desk_with(three_shifts())
+  desk.show_later()
+  desk.follow((three_shifts() + busy_line("12:01", "M1")).into_bytes(), moment("12:01"))
+  expect desk.chosen == moment("12:20") and desk.shown.covered == 230
+  desk.tick(moment("12:20"))
+  expect desk.chosen is none and desk.shown.covered == 230
+}

@@ -60,7 +60,9 @@ fn heading(left: Str, right: Str, right_style: Style = Style {}) {
 
 fn gap(desk: Desk, area: county.PlaceId) {
   place = desk.land.places[area]
-  heading(place.name, Int(place.population).with_commas())
+  residents = Int(place.population).with_commas()
+  is_covered_now = desk.present.depths[area] > 0
+  heading(place.name, if is_covered_now { "new gap, {residents}" } else { residents })
   nearest = match desk.shown.nearest(area) {
     some((name, drive)) => "{name} is {words.minutes(drive)} away"
     none => "no free crew can get there"

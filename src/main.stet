@@ -93,7 +93,7 @@ fn State.show(edit self) {
     @catch_up()
   }
 
-  view.show(@live, edit @screen)
+  view.show(edit @live, edit @screen)
 }
 
 // Takes over the terminal, runs the view until it ends, and then puts the terminal back. A panic

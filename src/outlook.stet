@@ -1,6 +1,7 @@
 // The cover that one team of free crews gives.
 import ./county { County, PlaceId }
 import ./coverage
+import ./crews { FreeCrew }
 import ./units { Unit }
 
 pub type Outlook {
@@ -23,6 +24,8 @@ pub fn Outlook.new(land: County, take team: List<Unit>, target: Duration) -> Out
   gaps.sort_by(area => -Int(land.places[area].population))
   Outlook { team, depths, covered: coverage.total(land.places, stations, target), gaps }
 }
+
+pub fn Outlook.crews(self) -> List<FreeCrew> { @team.map(unit => unit.crew) }
 
 // The crew that would get to `area` first, and how long it would take.
 pub fn Outlook.nearest(self, area: PlaceId) -> (Text, Duration)? {

@@ -10,14 +10,16 @@ import ./words
 const side_width = 30
 const max_zoom = 6
 const strong = Style { bold: true }
+const forecast = Style { color: :magenta, bold: true, reverse: true }
 const alarm = Style { color: :red, bold: true, reverse: true }
 
 // What the coordinator has chosen to look at.
 pub data Screen { local: Zone, tab: Tab = :gaps, selected: Size = 0, zoom: Size = 0 }
 
 // This runs again after every key or timer, so change the state only inside a handler.
-pub fn show(desk: Desk, edit screen: Screen) {
+pub fn show(edit desk: Desk, edit screen: Screen) {
   headline(desk, screen.local)
+  timeline(desk, screen.local)
   if desk.outage is some(reason) {
     ui.label(" No crew counts until the status file is back: {reason} ", style: alarm)
   }
@@ -36,6 +38,9 @@ pub fn show(desk: Desk, edit screen: Screen) {
     })
   })
 
+  if ui.is_pressed(:right, help: "later") { desk.show_later() }
+  if ui.is_pressed(:left, help: "earlier") { desk.show_earlier() }
+  if desk.chosen is not none and ui.is_pressed(:escape, help: "now") { desk.show_present() }
   if ui.is_pressed(:char('+'), help: "zoom in") or ui.is_pressed(:char('=')) {
     screen.zoom = min(screen.zoom + 1, max_zoom)
   }
@@ -51,20 +56,39 @@ pub fn show(desk: Desk, edit screen: Screen) {
 
 fn headline(desk: Desk, local: Zone) {
   (covered, everyone) = (desk.shown.covered, desk.land.population())
-  ui.styled_text(
-    runs: [
-      Run {
-        text: if desk.lines.mode is :replay { "REPLAY" } else { "LIVE" },
-        style: Style { reverse: true },
-      },
-      Run { text: " {local.format("%T", desk.now)} " },
-      Run { text: "{words.percent(covered, everyone)} covered", style: strong },
-      Run { text: " in {words.minutes(desk.limits.target)}: " },
-      Run { text: "{covered.with_commas()} of {everyone.with_commas()}, " },
-      Run { text: "{desk.shown.team.size} of {desk.reports.size} crews free" },
-    ],
-    wraps: false,
-  )
+  mode = if desk.lines.mode is :replay { "REPLAY" } else { "LIVE" }
+  title = match desk.chosen {
+    some(at) => Run { text: "FORECAST for {words.clock(local, at, desk.now)}", style: forecast }
+    none => Run { text: "{mode} {local.format("%T", desk.now)}", style: Style { reverse: true } }
+  }
+
+  runs: List<Run> = [
+    title,
+    Run { text: " {words.percent(covered, everyone)} covered", style: strong },
+    Run { text: " in {words.minutes(desk.limits.target)}: " },
+    Run { text: "{covered.with_commas()} of {everyone.with_commas()}, " },
+    Run { text: "{desk.shown.team.size} of {desk.reports.size} crews free" },
+  ]
+  ui.styled_text(runs, wraps: false)
+}
+
+// The present, and then the shift ends from just before the one on show.
+fn timeline(desk: Desk, local: Zone) {
+  everyone = desk.land.population()
+  now = "Now {words.percent(desk.present.covered, everyone)}"
+  var runs: List<Run> = [Run { text: now, style: Style { bold: desk.chosen is none } }]
+  skipped = max(desk.shift_ends.count(end => end.at < desk.when().at) - 1, 0)
+  if skipped > 0 { runs.push(Run { text: " …" }) }
+  for end in desk.shift_ends[skipped..] {
+    who = if end.leaving.size > 2 { "{end.leaving.size} crews" } else { end.leaving.join("+") }
+    runs.push(Run { text: " → ", style: Style { dim: true } })
+    runs.push(Run {
+      text: "{words.clock(local, end.at, desk.now)} {who} off {words.percent(end.covered, everyone)}",
+      style: if end.at == desk.chosen { forecast } else { Style {} },
+    })
+  }
+
+  ui.styled_text(runs, wraps: false)
 }
 
 // Each title's first letter is its key.

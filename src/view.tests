@@ -12,8 +12,10 @@ fn desk_with(lines: Str) -> Desk {
 fn screen_after(take shown: Desk, keys: Str = "", size: (Int, Int) = (80, 24)) -> Text {
   var screen = Screen { local: Zone.new_utc() }, session = ui.Session.new(size)
   session.send_keys(keys)
-  frame =
-    session.render((edit provider) => with ui.View = edit provider { show(shown, edit screen) })
+  frame = session.render((edit provider) => with ui.View = edit provider {
+    show(edit shown, edit screen)
+  })
+
   frame.text().lines().map(line => line.words().list().join(" ")).join("\n")
 }
 
@@ -49,4 +51,18 @@ test "+ zooms in on the selected gap, and - zooms out" {
   expect screen_after(desk_with(one_out()), "g").contains("Ash")
   expect not screen_after(desk_with(one_out()), "g+++").contains("Ash")
   expect screen_after(desk_with(one_out()), "g+++---").contains("Ash")
+}
+
+const right = "\x1b[C"
+const left = "\x1b[D"
+
+test "the arrows step through the shift ends, and a forecast says that it's one" {
+  shown = desk_with(free_line("12:00", "M1", "Birch") + free_line("12:00", "M2", "Dale", "13:00"))
+  expect screen_after(shown).contains("Now 100.0% → 13:00 M2 off 23.5% → 20:00 M1 off 0.0%")
+
+  later = screen_after(shown, "g{right}")
+  expect later.starts_with("FORECAST for 13:00 23.5% covered")
+    and later.contains("Dale new gap, 4,000")
+  expect screen_after(shown, "{right}{left}").starts_with("LIVE")
+  expect screen_after(shown, "{right}{right}\x1b").starts_with("LIVE")
 }
