@@ -55,6 +55,30 @@ pub fn County.drives_to(self, place: PlaceId) -> Drives {
   quickest_drives(@inward, @costs, place)
 }
 
+// A standby post, and the inhabited places that a crew there could reach.
+pub data Post { place: PlaceId, areas: List<PlaceId> }
+
+// Each search stops at the target, so this is far quicker than `drives_from` for every post.
+pub fn County.posts(self, target: Duration) -> List<Post> {
+  var search = graph.Search.new(@outward.graph.node_count), found = List<Post>()
+  for place in 0..@places.size {
+    if not @places[place].is_post { continue }
+
+    var areas = List<PlaceId>()
+
+    // allow(slow-guard): The list that it checks has one item.
+    search.start([graph.Step { to: place, cost: 0 }])
+    while search.next() is some((area, ms)) and Duration.from_ms(ms) <= target {
+      if @places[area].population > 0 { areas.push(area) }
+      search.relax_out_edges(@outward, @costs, _ => 0)
+    }
+
+    found.push(Post { place, areas })
+  }
+
+  found
+}
+
 fn quickest_drives(network: graph.Network, costs: [u32], place: PlaceId) -> Drives {
   // allow(slow-guard): The list that it checks has one item.
   paths = network.shortest_paths([Int(place)], costs)

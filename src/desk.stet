@@ -1,8 +1,9 @@
 // All that the desk knows, kept in step with the status file and the clock. There are no ports
 // here, so the caller reads the file and says what time it is.
-import ./county { County }
+import ./county { County, Post }
 import ./coverage
 import ./crews { Report, When }
+import ./extra_crew
 import ./feed { Feed }
 import ./outlook { Outlook }
 import ./units { Unit }
@@ -15,6 +16,7 @@ pub data ShiftEnd { at: Moment, leaving: List<Text>, covered: Int }
 pub type Desk {
   pub readonly land: County,
   pub readonly limits: Limits,
+  posts: List<Post>,
   pub readonly lines: Feed,
   pub readonly now: Moment,
   // Why the status file can't be read, while it can't.
@@ -26,11 +28,14 @@ pub type Desk {
   // The time whose forecast is on show, or none for the present.
   pub readonly chosen: Moment? = none,
   pub readonly shown: Outlook,
+  pub readonly extra: extra_crew.Posting?,
 }
 
 pub fn Desk.new(take land: County, limits: Limits, mode: feed.Mode, now: Moment) -> Desk {
   shown = Outlook.new(land, [], limits.target)
-  Desk { land, limits, lines: Feed.new(mode), now, present: shown, shown }
+  posts = land.posts(limits.target)
+  extra = extra_crew.best(land.places, posts, shown.depths)
+  Desk { land, limits, posts, extra, lines: Feed.new(mode), now, present: shown, shown }
 }
 
 // `contents` is the whole status file.
@@ -84,6 +89,7 @@ fn Desk.forecast_shift_ends(self) -> List<ShiftEnd> {
 fn Desk.update_shown(edit self) {
   if crews.free_crews(@reports, @when()) != @shown.crews() {
     @shown = Outlook.new(@land, @team_at(@when().at), @limits.target)
+    @extra = extra_crew.best(@land.places, @posts, @shown.depths)
   }
 }
 

@@ -34,12 +34,17 @@ const focus_style = Style {
   underline: true,
 }
 
+pub const star = Run {
+  text: " ★ ",
+  style: Style { color: :numbered(16), background: :numbered(226) },
+}
+
 // With fewer cells than this for each road, the roads would hide the shading.
 const cells_per_road = 6
 const cells_per_name = 70
 
-// What the selected item of a list points out on the map.
-pub data Marks { focus: PlaceId? = none }
+// What is pointed out on the map, over the shading.
+pub data Marks { focus: PlaceId? = none, extra_crew: PlaceId? = none }
 
 pub fn legend() -> List<Run> {
   var runs = List<Run>()
@@ -158,6 +163,10 @@ fn Sheet.labels(edit self, edit frame: Frame, land: County, shown: Outlook, mark
     }
 
     @label(edit frame, land.places[place], name, crew_style, around)
+  }
+
+  if marks.extra_crew is some(id) {
+    @label(edit frame, land.places[id], star.text, star.style, around)
   }
 
   if marks.focus is some(id) {

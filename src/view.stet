@@ -29,10 +29,12 @@ pub fn show(edit desk: Desk, edit screen: Screen) {
       tab_bar(desk, screen.tab)
       ui.separator()
       screen.selected = lists.show(screen.tab, screen.selected, desk, screen.local)
+      ui.separator()
+      extra_crew(desk)
     })
 
     ui.column(width: :fill, () => {
-      marks = screen.tab.marks(screen.selected, desk)
+      marks = map.Marks { ..screen.tab.marks(screen.selected, desk), extra_crew: desk.extra?.place }
       ui.canvas((edit frame) => map.draw(edit frame, desk.land, desk.shown, marks, screen.zoom))
       ui.styled_text(map.legend(), wraps: false)
     })
@@ -89,6 +91,14 @@ fn timeline(desk: Desk, local: Zone) {
   }
 
   ui.styled_text(runs, wraps: false)
+}
+
+fn extra_crew(desk: Desk) {
+  ui.styled_text([map.star, Run { text: " One extra crew", style: strong }], wraps: false)
+  ui.text(match desk.extra {
+    some(best) => "at {desk.land.places[best.place].name} adds {best.gain.with_commas()}"
+    none => "adds nobody at any post"
+  })
 }
 
 // Each title's first letter is its key.

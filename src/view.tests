@@ -66,3 +66,10 @@ test "the arrows step through the shift ends, and a forecast says that it's one"
   expect screen_after(shown, "{right}{left}").starts_with("LIVE")
   expect screen_after(shown, "{right}{right}\x1b").starts_with("LIVE")
 }
+
+test "the best post for an extra crew is named, and follows the forecast" {
+  shown = desk_with(free_line("12:00", "M1", "Birch") + free_line("12:00", "M2", "Dale", "13:00"))
+  expect screen_after(shown).contains("adds nobody at any post")
+  expect screen_after(shown, right).contains("at Dale adds 4,000")
+  expect screen_after(shown, right).count("★") == 2
+}
