@@ -1,6 +1,7 @@
 // Small counties for the tests to share.
 import time
 import ./county { County, Place, Road }
+import ./crews { Duty, FreeCrew }
 
 pub type Spot = Int where 0 <= it < 6
 pub type Minutes = Int where 0 <= it <= 12
@@ -76,3 +77,8 @@ pub fn free_line(clock: Str, crew: Str, place: Str, shift_end: Str = "20:00") ->
 }
 
 pub fn busy_line(clock: Str, crew: Str) -> Text { "{stamp(clock)},{crew},busy\n" }
+
+// A free crew whose shift ends `minutes` after noon.
+pub fn crew(name: Str, place: Size, base: Size, minutes: Int) -> FreeCrew {
+  FreeCrew { name, duty: Duty { place, base, shift_end: moment("12:00") + 1m * minutes } }
+}

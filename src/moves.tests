@@ -1,0 +1,42 @@
+import ./crews { FreeCrew }
+import ./samples { crew, moment, valley }
+
+// Vets each crew's move to a place in turn, and returns the gains, with none for a refusal.
+fn gains(free: [FreeCrew], wanted: [(Size, PlaceId)]) -> List<Int?> {
+  land = valley()
+  team = units.locate(free, land)
+  setting = Setting { places: land.places, team, start: moment("12:00"), target: 8m }
+  var made = List<Move>(), found = List<Int?>()
+  for (unit, place) in wanted {
+    vetted = vet(setting, made, unit, land.drives_from(place))
+    found.push(vetted?.gain)
+    if vetted is some(move) { made.push(move) }
+  }
+
+  found
+}
+
+test "a move's gain is less the residents that it leaves behind" {
+  expect gains([crew("M1", 0, 0, 480)], [(0, 3)]) == [2800]
+  expect gains([crew("M1", 0, 0, 480), crew("M2", 0, 0, 480)], [(0, 3)]) == [4000]
+}
+
+test "a move that gains nothing, or loses, is refused" {
+  expect gains([crew("M1", 1, 1, 480)], [(0, 1), (0, 0), (0, 2)]) == [none, none, none]
+}
+
+test "the crew has to be back at its base before its shift ends, and not as it ends" {
+  expect gains([crew("M1", 0, 0, 40)], [(0, 3)]) == [none]
+  expect gains([crew("M1", 0, 0, 41)], [(0, 3)]) == [2800]
+  expect gains([crew("M1", 0, 3, 21)], [(0, 3)]) == [2800]
+}
+
+test "a crew moves once, and two aren't sent to the same gap" {
+  free = [crew("M1", 0, 0, 480), crew("M2", 0, 0, 480)]
+  expect gains(free, [(0, 3), (0, 1), (1, 3), (1, 1)]) == [4000, none, none, 30]
+}
+
+test "a move that only helps after another is refused, since it may be made alone" {
+  free = [crew("M1", 0, 0, 480), crew("M2", 2, 2, 480)]
+  expect gains(free, [(0, 3), (1, 1)]) == [3000, none]
+}
