@@ -1,0 +1,72 @@
+import ./crews { FreeCrew }
+import ./samples { Minutes, Sketch, Spot, crew, moment, valley }
+import ./units
+
+// Each move's crew, post and gain.
+fn planned(land: County, free: [FreeCrew], target: Duration) -> List<(Int, Int, Int)> {
+  team = units.locate(free, land)
+  setting = Setting { places: land.places, team, start: moment("12:00"), target }
+  plan(setting, land, land.posts(target))
+    .map(move => (Int(move.unit), Int(move.post.place), move.gain))
+}
+
+test "spare crews are spread over the gaps, largest first" {
+  free = [crew("M1", 0, 0, 480), crew("M2", 0, 0, 480), crew("M3", 0, 0, 480)]
+  expect planned(valley(), free, 8m) == [(0, 3, 4000), (1, 1, 30)]
+}
+
+test "the crew with time to return is the one that's sent" {
+  expect planned(valley(), [crew("M1", 1, 1, 30), crew("M2", 0, 0, 41)], 8m) == [(1, 3, 4000)]
+}
+
+test "there are no moves with no crews, or no gaps" {
+  expect planned(valley(), [], 8m).is_empty()
+  expect planned(valley(), [crew("M1", 1, 1, 480), crew("M2", 3, 3, 480)], 8m).is_empty()
+}
+
+type Remaining = Int where 1 <= it <= 40
+data Member { place: Spot, base: Spot, remaining: Remaining }
+
+// The slow model tries every crew at every post, and counts the residents afresh each time.
+fn model_plan(sketch: Sketch, team: [Member], target: Minutes) -> List<(Int, Int, Int)> {
+  minutes = sketch.minutes()
+  start: List<Spot> = team.map(member => member.place)
+  var spots = copy start, made = List<(Int, Int, Int)>()
+  loop {
+    var options = List<(Int, Int, Int, Int)>()
+    for unit, member in team {
+      for post in 0..6 {
+        var alone = copy start, next = copy spots
+        (alone[unit], next[unit]) = (post, post)
+        gain = sketch.covered(next, target) - sketch.covered(spots, target)
+        is_fit = sketch.posts[post]
+          and not made.any(earlier => earlier.0 == unit)
+          and minutes[member.place][post] + minutes[post][member.base] < member.remaining
+          and sketch.covered(alone, target) > sketch.covered(start, target)
+        if is_fit and gain > 0 {
+          options.push((-gain, minutes[member.place][post], post, unit))
+        }
+      }
+    }
+
+    (loss, _, post, unit) = options.min() else return made
+    made.push((unit, post, -loss))
+    spots[unit] = post
+  }
+}
+
+test "the plan agrees with the slow model" (
+  drawn: Sketch,
+  ring: [Minutes; 6],
+  team: [Member; 4],
+  target: Minutes,
+) {
+  // Few drawn counties are joined up enough for a move, so each is tried with a ring road too.
+  var sketch = drawn
+  if each(false, true) {
+    for from in 0..6 { sketch.roads.push((from, (from + 1) % 6, ring[from])) }
+  }
+
+  free = team.map(member => crew("M", member.place, member.base, member.remaining))
+  expect planned(sketch.county(), free, 1m * target) == model_plan(sketch, team, target)
+}
