@@ -1,9 +1,9 @@
 // All that the desk knows, kept in step with the status file and the clock. There are no ports
 // here, so the caller reads the file and says what time it is.
+import ./advice { Advice }
 import ./county { County, Post }
 import ./coverage
 import ./crews { Report, When }
-import ./extra_crew
 import ./feed { Feed }
 import ./outlook { Outlook }
 import ./units { Unit }
@@ -28,14 +28,14 @@ pub type Desk {
   // The time whose forecast is on show, or none for the present.
   pub readonly chosen: Moment? = none,
   pub readonly shown: Outlook,
-  pub readonly extra: extra_crew.Posting?,
+  pub readonly advice: Advice,
 }
 
 pub fn Desk.new(take land: County, limits: Limits, mode: feed.Mode, now: Moment) -> Desk {
   shown = Outlook.new(land, [], limits.target)
   posts = land.posts(limits.target)
-  extra = extra_crew.best(land.places, posts, shown.depths)
-  Desk { land, limits, posts, extra, lines: Feed.new(mode), now, present: shown, shown }
+  advice = Advice.new(land, posts, shown, now, limits.target)
+  Desk { land, limits, posts, advice, lines: Feed.new(mode), now, present: shown, shown }
 }
 
 // `contents` is the whole status file.
@@ -87,9 +87,11 @@ fn Desk.forecast_shift_ends(self) -> List<ShiftEnd> {
 }
 
 fn Desk.update_shown(edit self) {
-  if crews.free_crews(@reports, @when()) != @shown.crews() {
-    @shown = Outlook.new(@land, @team_at(@when().at), @limits.target)
-    @extra = extra_crew.best(@land.places, @posts, @shown.depths)
+  at = @when().at
+  has_team_changed = crews.free_crews(@reports, @when()) != @shown.crews()
+  if has_team_changed { @shown = Outlook.new(@land, @team_at(at), @limits.target) }
+  if has_team_changed or not @advice.holds_at(at) {
+    @advice = Advice.new(@land, @posts, @shown, at, @limits.target)
   }
 }
 

@@ -69,3 +69,60 @@ test "a forecast follows the file, and gives way to the present when its time co
   desk.tick(moment("12:20"))
   expect desk.chosen is none and desk.shown.covered == 230
 }
+
+test "a move is withdrawn once there's no time left for it" {
+  var desk = desk_with(free_line("12:00", "M1", "Ash", "12:45"))
+  desk.tick(moment("12:05") - 1ms)
+  expect desk.advice.suggestions.map(advised => advised.move.post.place) == [3]
+  desk.tick(moment("12:05"))
+  expect desk.advice.suggestions.map(advised => advised.move.post.place) == [1]
+}
+
+test "a forecast's moves set off at its time, and only use crews that are still on" {
+  lines = free_line("12:00", "M1", "Ash", "12:45") + free_line("12:00", "M2", "Dale", "12:20")
+  var desk = desk_with(lines)
+  desk.show_later()
+  expect desk.advice.suggestions.map(advised => (advised.crew.name, advised.move.gain))
+    == [("M1", 30)]
+}
+
+type Few = Int where 0 <= it < 4
+type Soon = Int where 0 <= it <= 60
+type Step = frees(Few, Few, Few, Soon) | calls(Few) | waits(Soon) | later | earlier
+
+// What the screen would say of each suggestion.
+fn Desk.summary(self) -> List<(Text, Int, Int, Moment)> {
+  @advice.suggestions.map(advised => {
+    (advised.crew.name, Int(advised.move.post.place), advised.move.gain, advised.leave_by())
+  })
+}
+
+test "nothing that the desk keeps goes stale" (steps: [Step; 12]) {
+  var desk = desk_with(""), lines = "", now = moment("12:00")
+  names = valley().places.map(place => place.name)
+  for step in steps {
+    match step {
+      :frees(crew, place, base, left) => {
+        lines.add("{now},M{crew},free,{names[place]},{names[base]},{now + 1m * left}\n")
+      }
+      :calls(crew) => lines.add("{now},M{crew},busy\n")
+      :waits(minutes) => now += 15s * minutes
+      :later => desk.show_later()
+      :earlier => desk.show_earlier()
+    }
+
+    desk.follow(copy lines.bytes, now)
+    var fresh = Desk.new(valley(), desk.limits, :live, now)
+    fresh.chosen = desk.chosen
+    fresh.follow(copy lines.bytes, now)
+    expect desk.shown.depths == fresh.shown.depths and desk.shift_ends == fresh.shift_ends
+    expect desk.summary() == fresh.summary() and desk.advice.extra == fresh.advice.extra
+    expect desk.lines.problem_count() == 0
+
+    for advised in desk.advice.suggestions {
+      won = advised.won.sum(area => Int(desk.land.places[area].population))
+      lost = advised.lost.sum(area => Int(desk.land.places[area].population))
+      expect won - lost == advised.move.gain
+    }
+  }
+}

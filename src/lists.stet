@@ -10,6 +10,7 @@ import ./map { Marks }
 import ./words
 
 pub table Tab | key: Char | title: Str | if_empty: Str {
+  moves       | 'm'       | "Moves"    | "No move would cover more residents and get its crew back in time."
   gaps        | 'g'       | "Gaps"     | "Every resident is covered."
   crews       | 'c'       | "Crews"    | "No crew has reported."
   problems    | 'p'       | "Problems" | "Every status line was understood."
@@ -19,6 +20,7 @@ const faint = Style { dim: true }
 
 pub fn Tab.size(self, desk: Desk) -> Size {
   match self {
+    :moves => desk.advice.suggestions.size
     :gaps => desk.shown.gaps.size
     :crews => desk.reports.size
     :problems => desk.lines.problem_count()
@@ -27,6 +29,15 @@ pub fn Tab.size(self, desk: Desk) -> Size {
 
 pub fn Tab.marks(self, selected: Size, desk: Desk) -> Marks {
   match self {
+    :moves => match desk.advice.suggestions.get(selected) {
+      some(chosen) => Marks {
+        focus: chosen.move.post.place,
+        coming_from: chosen.crew.duty.place,
+        won: chosen.won,
+        lost: chosen.lost,
+      }
+      none => Marks {}
+    }
     :gaps => Marks { focus: desk.shown.gaps.get(selected) }
     :crews => match desk.reports.get(selected)?.status {
       some(:free(duty)) => Marks { focus: duty.place }
@@ -45,6 +56,7 @@ pub fn show(tab: Tab, selected: Size, desk: Desk, local: Zone) -> Size {
   }
 
   ui.list(tab.name, tab.size(desk), selected, item => match tab {
+    :moves => suggestion(desk, item, local)
     :gaps => gap(desk, desk.shown.gaps[item])
     :crews => crew(desk, desk.reports[item], local)
     :problems => problem(desk.lines.problem(item))
@@ -56,6 +68,29 @@ fn heading(left: Str, right: Str, right_style: Style = Style {}) {
     ui.label(left, style: Style { bold: true }, width: :fill)
     ui.label(right, style: right_style, width: :fixed(tui.display_width(right)))
   })
+}
+
+fn suggestion(desk: Desk, number: Size, local: Zone) {
+  advised = desk.advice.suggestions[number]
+  (from, to) =
+    (desk.land.places[advised.crew.duty.place], desk.land.places[advised.move.post.place])
+  heading(
+    "{number + 1}. {advised.crew.name} to {to.name}",
+    "+{advised.move.gain.with_commas()}",
+    Style { color: :green },
+  )
+  ui.label("  {words.minutes(advised.move.drive_there)} from {from.name}", style: faint)
+
+  arrival = words.clock(local, desk.when().at + advised.move.drive_there, desk.now)
+  ui.label(
+    "  there {arrival}, leave by {words.clock(local, advised.leave_by(), desk.now)}",
+    style: faint,
+  )
+
+  uncovered = advised.lost.sum(area => Int(desk.land.places[area].population))
+  if uncovered > 0 {
+    ui.label("  but {uncovered.with_commas()} lose cover", style: Style { color: :yellow })
+  }
 }
 
 fn gap(desk: Desk, area: county.PlaceId) {

@@ -44,15 +44,35 @@ const cells_per_road = 6
 const cells_per_name = 70
 
 // What is pointed out on the map, over the shading.
-pub data Marks { focus: PlaceId? = none, extra_crew: PlaceId? = none }
+pub data Marks {
+  focus: PlaceId? = none,
+  extra_crew: PlaceId? = none,
+  // A move to `focus`, and the areas that it would win and lose.
+  coming_from: PlaceId? = none,
+  won: List<PlaceId> = [],
+  lost: List<PlaceId> = [],
+}
 
-pub fn legend() -> List<Run> {
+// An area that a move would change keeps its color, since the move hasn't been made.
+const won_mark = Run {
+  text: "+",
+  style: Style { color: :numbered(157), background: :numbered(Shade.gap.ground), bold: true },
+}
+
+const lost_mark = Run {
+  text: "x",
+  style: Style { color: :numbered(52), background: :numbered(Shade.one.ground), bold: true },
+}
+
+pub fn legend(marks: Marks) -> List<Run> {
   var runs = List<Run>()
   for shade in Shade.all {
     runs.push(Run { text: shade.pattern.repeat(2), style: shade.style() })
     runs.push(Run { text: " {shade.legend}  " })
   }
 
+  if not marks.won.is_empty() { runs.append([won_mark, Run { text: " won  " }]) }
+  if not marks.lost.is_empty() { runs.append([lost_mark, Run { text: " lost" }]) }
   runs
 }
 
@@ -68,8 +88,12 @@ pub fn draw(edit frame: Frame, land: County, shown: Outlook, marks: Marks, zoom:
     is_written: List.filled(cell_count, false),
   }
 
-  sheet.shade(edit frame, land, shown)
+  sheet.shade(edit frame, land, shown, marks)
   sheet.roads(edit frame, land)
+  if (marks.coming_from, marks.focus) is (some(from), some(to)) {
+    sheet.lines(edit frame, land, [(from, to)], focus_style.background)
+  }
+
   sheet.labels(edit frame, land, shown, marks)
 }
 
@@ -77,12 +101,21 @@ fn Sheet.put(self, edit frame: Frame, at: Size, text: Str, style: Style) {
   frame.put(at % @grid.columns, at / @grid.columns, text, style)
 }
 
-fn Sheet.shade(edit self, edit frame: Frame, land: County, shown: Outlook) {
+fn Sheet.shade(edit self, edit frame: Frame, land: County, shown: Outlook, marks: Marks) {
+  (won, lost) = (Set.of(marks.won), Set.of(marks.lost))
   for at, found in @grid.areas(land, shown.depths) {
     area = found else continue
     shade = shade_for(shown.depths[area])
     @grounds[at] = shade.style().background
-    @put(edit frame, at, shade.pattern, shade.style())
+    mark = if won.has(area) {
+      won_mark
+    } else if lost.has(area) {
+      lost_mark
+    } else {
+      Run { text: shade.pattern, style: shade.style() }
+    }
+
+    @put(edit frame, at, mark.text, Style { ..mark.style, background: @grounds[at] })
   }
 }
 

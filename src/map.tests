@@ -34,3 +34,7 @@ test "crews that share a place share a label" {
   text = drawn([0, 0, 1, 3, 3, 3]).text()
   expect text.contains("M0+M1") and text.contains("M2") and text.contains("3 crews")
 }
+
+test "the areas that a move would win and lose are marked" {
+  expect patterns(drawn([0], Marks { focus: 3, coming_from: 0, won: [3], lost: [0, 1] })) == "xx/+"
+}

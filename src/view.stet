@@ -7,14 +7,14 @@ import ./lists { Tab }
 import ./map
 import ./words
 
-const side_width = 30
+const side_width = 32
 const max_zoom = 6
 const strong = Style { bold: true }
 const forecast = Style { color: :magenta, bold: true, reverse: true }
 const alarm = Style { color: :red, bold: true, reverse: true }
 
 // What the coordinator has chosen to look at.
-pub data Screen { local: Zone, tab: Tab = :gaps, selected: Size = 0, zoom: Size = 0 }
+pub data Screen { local: Zone, tab: Tab = :moves, selected: Size = 0, zoom: Size = 0 }
 
 // This runs again after every key or timer, so change the state only inside a handler.
 pub fn show(edit desk: Desk, edit screen: Screen) {
@@ -34,9 +34,13 @@ pub fn show(edit desk: Desk, edit screen: Screen) {
     })
 
     ui.column(width: :fill, () => {
-      marks = map.Marks { ..screen.tab.marks(screen.selected, desk), extra_crew: desk.extra?.place }
+      marks = map.Marks {
+        ..screen.tab.marks(screen.selected, desk),
+        extra_crew: desk.advice.extra?.place,
+      }
+
       ui.canvas((edit frame) => map.draw(edit frame, desk.land, desk.shown, marks, screen.zoom))
-      ui.styled_text(map.legend(), wraps: false)
+      ui.styled_text(map.legend(marks), wraps: false)
     })
   })
 
@@ -95,7 +99,7 @@ fn timeline(desk: Desk, local: Zone) {
 
 fn extra_crew(desk: Desk) {
   ui.styled_text([map.star, Run { text: " One extra crew", style: strong }], wraps: false)
-  ui.text(match desk.extra {
+  ui.text(match desk.advice.extra {
     some(best) => "at {desk.land.places[best.place].name} adds {best.gain.with_commas()}"
     none => "adds nobody at any post"
   })

@@ -73,3 +73,19 @@ test "the best post for an extra crew is named, and follows the forecast" {
   expect screen_after(shown, right).contains("at Dale adds 4,000")
   expect screen_after(shown, right).count("★") == 2
 }
+
+test "a move says what it gains, who loses, and when the crew has to leave" {
+  text = screen_after(desk_with(one_out()))
+  expect text.contains("1. M1 to Dale +2,800") and text.contains("20 min from Ash")
+  expect text.contains("there 12:20, leave by 19:40") and text.contains("but 1,200 lose cover")
+  expect screen_after(desk_with("")).contains("No move would cover")
+}
+
+type Side = Int where 0 <= it <= 100
+type Press = Int where 0 <= it < 11
+
+test "no keys or size of screen make it panic" (presses: [Press; 8], columns: Side, rows: Side) {
+  keys = ["m", "g", "c", "p", "+", "-", left, right, "\x1b[A", "\x1b[B", "\x1b[F"]
+  shown = desk_with(one_out() + free_line("12:00", "M3", "Ash", "13:00") + "oops\n")
+  _ = screen_after(shown, presses.map(press => keys[press]).join(""), (columns, rows))
+}
