@@ -1,0 +1,96 @@
+// Runs the built program, PROGRAM, on a terminal of its own, with a large county and a real status
+// file that grows.
+import exec
+import io
+import net
+import settings
+import tasks
+import extra/tui
+
+// The county is a square of places, a minute apart, with ten residents and a standby post in each.
+const side = 100
+const crew_count = 100
+const old_line_count = 100_000
+
+fn write_county() {
+  var places = "name,x,y,population\n", roads = "from,to,minutes\n"
+  for x in 0..side {
+    for y in 0..side {
+      places.add("{x}/{y},{x},{y},10\n")
+      if x > 0 { roads.add("{x - 1}/{y},{x}/{y},1\n") }
+      if y > 0 { roads.add("{x}/{y - 1},{x}/{y},1\n") }
+    }
+  }
+
+  io.save("places.csv", places)
+  io.save("roads.csv", roads)
+}
+
+// The crews end up packed in a 10 by 10 block, so nearly all of them have a move to make. Each has
+// its own shift end.
+fn write_status() {
+  var lines = ""
+  now = Clock.now()
+  for n in 0..old_line_count {
+    lines.add("{now - 1s * (old_line_count - n)},M{n % crew_count},busy\n")
+  }
+
+  for n in 0..crew_count {
+    place = "{45 + n % 10}/{45 + n / 10}"
+    lines.add("{now},M{n},free,{place},{place},{now + 6h + 1m * n}\n")
+  }
+
+  io.save("status.csv", lines)
+}
+
+// Plays the program's output on `screen`, which is a terminal emulator, until that shows `text`.
+fn wait_for(terminal: net.Conn, edit screen: tui.Pane, text: Str) {
+  start = Clock.monotonic()
+  while not screen.frame(0).text().contains(text) {
+    output = tasks.limit_waits(60s, () => terminal.next()) catch _ { none }
+    if output is some(bytes) and Clock.monotonic() - start < 60s {
+      _ = screen.push(bytes)
+    } else {
+      panic("it didn't show {text}, but {screen.frame(0).text()}")
+    }
+  }
+
+  Console.print("{text} after {Clock.monotonic() - start}")
+}
+
+fn main() {
+  write_county()
+  write_status()
+  program = settings.program("PROGRAM") else panic("PROGRAM isn't set")
+  options = exec.Start {
+    input: :terminal,
+    output: :terminal,
+    rows: 40,
+    columns: 120,
+    input_permit: exec.any_input(),
+  }
+
+  :started(child) =
+    exec.start("{program} places.csv roads.csv status.csv", options) else panic("it didn't start")
+  terminal = Exec.stream(child, :input) else panic("it has no terminal")
+  var screen = tui.Pane.new(120, 40, 0)
+
+  // That's the block, 8 rows of 10 on each of its sides, and 28 places off each corner.
+  wait_for(terminal, edit screen, "5,320 of 100,000, 100 of 100 crews free")
+
+  // A lone crew reaches 145 places.
+  wait_for(terminal, edit screen, "+1,450")
+
+  // M0 is at a corner, and alone reaches the 9 places that are just 8 minutes outward from it.
+  io.append_lines("status.csv", "{Clock.now()},M0,busy\n")
+  wait_for(terminal, edit screen, "5,230 of 100,000, 99 of 100 crews free")
+  terminal.add("\x1b[C".bytes)
+  wait_for(terminal, edit screen, "98 of 100 crews free")
+  terminal.add("c".bytes)
+  wait_for(terminal, edit screen, "off duty")
+  terminal.add("q".bytes)
+
+  // Read to the end, since it can't end while the terminal's buffer is full.
+  while tasks.limit_waits(60s, () => terminal.next()) is not none {}
+  if not exec.wait_for_end(child) is :exited(0) { panic("it didn't end cleanly") }
+}
