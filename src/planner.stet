@@ -1,10 +1,10 @@
 // Chooses standby moves, by taking the one that gains most until none is left.
-import ./county { County, Drives, Place, Post }
+import ./county { County, Drives, Place, PlaceId, Post }
 import ./coverage
 import ./moves { Move, Setting, covered_after, is_sound }
 
-// A crew, and a position in the list of posts that it could get to and back from in time.
-data Candidate { unit: Size, post: Size, drive: Duration }
+// A crew, and a post that it could get to and back from in time.
+data Candidate { unit: Size, post: PlaceId, drive: Duration }
 
 // Which crews an area depends on.
 type Reliance = nobody | only(Size) | several
@@ -31,8 +31,11 @@ fn Scorer.new(places: [Place], stations: [Drives], target: Duration) -> Scorer {
   Scorer { reliance, at_stake }
 }
 
-// How the covered total would change if each crew went to `post`.
-fn Scorer.gains(self, places: [Place], post: Post) -> List<Int> {
+// Of the residents near a post, `won` have no cover, and `kept` has those that each crew alone
+// covers.
+data Tally { won: Int, kept: List<Int> }
+
+fn Scorer.tally(self, places: [Place], post: Post) -> Tally {
   var won = 0, kept = List.filled(@at_stake.size, 0)
   for area in post.areas {
     match @reliance[area] {
@@ -42,35 +45,51 @@ fn Scorer.gains(self, places: [Place], post: Post) -> List<Int> {
     }
   }
 
-  List.filled_by(kept.size, unit => won + kept[unit] - @at_stake[unit])
+  Tally { won, kept }
 }
 
-// The moves that would help if they were made alone, in order of their posts.
-fn helpful_moves(setting: Setting, posts: [Post]) -> List<Candidate> {
-  scorer = Scorer.new(setting.places, moves.stations_after(setting.team, []), setting.target)
-  var found = List<Candidate>()
-  for number, post in posts {
-    for unit, gain in scorer.gains(setting.places, post) {
-      if gain > 0
-          and moves.round_trip(setting.team[unit], post.place, setting.start) is some((drive, _)) {
-        found.push(Candidate { unit, post: number, drive })
-      }
-    }
-  }
+// How the covered total would change if `unit` went to the post. It's never more than `tally.won`.
+fn Scorer.gain(self, tally: Tally, unit: Size) -> Int {
+  tally.won + tally.kept[unit] - @at_stake[unit]
+}
 
-  found
+// For each post, the moves to it that would help if they were made alone, shortest drive first.
+fn helpful_moves(setting: Setting, posts: [Post]) -> List<List<Candidate>> {
+  scorer = Scorer.new(setting.places, moves.stations_after(setting.team, []), setting.target)
+  posts.map(post => {
+    tally = scorer.tally(setting.places, post)
+    var found = List<Candidate>()
+    for unit in 0..setting.team.size {
+      if scorer.gain(tally, unit) <= 0 { continue }
+      (drive, _) = moves.round_trip(setting.team[unit], post.place, setting.start) else continue
+      found.push(Candidate { unit, post: post.place, drive })
+    }
+
+    found.sort_by_int(candidate => candidate.drive.ms())
+    found
+  })
 }
 
 // The candidate that gains most after the `made` moves. A tie goes to the shorter drive.
-fn best_next(setting: Setting, posts: [Post], candidates: [Candidate], made: [Move]) -> Candidate? {
+fn best_next(
+  setting: Setting,
+  posts: [Post],
+  candidates: [List<Candidate>],
+  made: [Move],
+) -> Candidate? {
   scorer = Scorer.new(setting.places, moves.stations_after(setting.team, made), setting.target)
+  var has_moved = List.filled(setting.team.size, false)
+  for move in made { has_moved[move.unit] = true }
+
   var best: Candidate? = none, best_gain = 0
-  for at_one_post in candidates.chunks_by(candidate => candidate.post) {
-    gains = scorer.gains(setting.places, posts[at_one_post[0].post])
-    for candidate in at_one_post {
-      gain = gains[candidate.unit]
-      if gain > best_gain
-          or (gain == best_gain and best is some(rival) and candidate.drive < rival.drive) {
+  for number, post in posts {
+    if candidates[number].is_empty() { continue }
+    tally = scorer.tally(setting.places, post)
+    for candidate in candidates[number] {
+      // The rest are no nearer, so if this one couldn't win by gaining all it might, none can.
+      if not beats(tally.won, candidate, best_gain, best) { break }
+      gain = scorer.gain(tally, candidate.unit)
+      if not has_moved[candidate.unit] and beats(gain, candidate, best_gain, best) {
         (best, best_gain) = (candidate, gain)
       }
     }
@@ -79,21 +98,25 @@ fn best_next(setting: Setting, posts: [Post], candidates: [Candidate], made: [Mo
   best
 }
 
+fn beats(gain: Int, candidate: Candidate, best_gain: Int, best: Candidate?) -> Bool {
+  gain > best_gain or (gain == best_gain and best is some(rival) and candidate.drive < rival.drive)
+}
+
 pub fn plan(setting: Setting, land: County, posts: [Post]) -> List<Move> {
   claim every i in 0..result.size { is_sound(setting, result[..i], result[i]) }
 
   // Following the whole plan never leaves fewer people covered.
   claim covered_after(setting, result) >= covered_after(setting, []) + result.size
 
-  var candidates = helpful_moves(setting, posts), made = List<Move>()
+  candidates = helpful_moves(setting, posts)
+  var made = List<Move>()
   while best_next(setting, posts, candidates, made) is some(next) {
     invariant every i in 0..made.size { is_sound(setting, made[..i], made[i]) }
     invariant covered_after(setting, made) >= covered_after(setting, []) + made.size
 
-    move = moves.vet(setting, made, next.unit, land.drives_from(posts[next.post].place))
+    move = moves.vet(setting, made, next.unit, land.drives_from(next.post))
       else panic("the scorer only proposes sound moves")
     made.push(move)
-    candidates.retain(candidate => candidate.unit != next.unit)
   }
 
   made
