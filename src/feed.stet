@@ -50,11 +50,21 @@ fn Feed.read_line(edit self, line: [u8], land: County, now: Moment) {
 
   // If this were kept, it would outrank every true report until its time came.
   if @is_premature(report.at, now) { return @reject(line, "it's dated in the future", now) }
+  if @is_disputed(report) {
+    return @reject(line, "it's dated before an earlier line that says free", now)
+  }
+
   @accept(report, now)
 }
 
 fn Feed.is_premature(self, at: Moment, now: Moment) -> Bool {
   @mode is :live and at - now > crews.max_clock_skew
+}
+
+// Either this line is late or the free one has the wrong time, and there's no telling which.
+fn Feed.is_disputed(self, report: Report) -> Bool {
+  known = @in_file.newest.get(county.name_key(report.crew)) else return false
+  known.status is :free(_) and report.status is not :free(_) and report.at < known.at
 }
 
 fn Feed.is_due(self, report: Report, now: Moment) -> Bool { @mode is :live or report.at <= now }

@@ -32,6 +32,9 @@ test "a garbled line takes its crew out of cover until a good one comes" {
     "{stamp("12:05")},M9,busy{busy_line("12:05", "M1")}",
     free_line("12:05", "M1", "Elm"),
     free_line("19:00", "M1", "Ash"),
+    busy_line("11:59", "M1"),
+    "12:05 M1 busy\n",
+    "{stamp("12:05")};M1;busy\n",
   )
   var feed = Feed.new(:live)
   expect feed.follow(two_free() + garbled, "12:05") == "M1 unclear, M2 free"
@@ -58,6 +61,12 @@ test "a file that's edited, replaced or emptied is read again" {
   expect feed.problem_count() == 0 and feed.follow("", "12:00") == ""
 }
 
+test "a free line that was dated too late doesn't hide a call, even once its time has come" {
+  var feed = Feed.new(:live)
+  expect feed.follow(free_line("12:30", "M1", "Ash") + busy_line("12:05", "M1"), "12:31")
+    == "M1 unclear"
+}
+
 test "a replayed line waits for its time" {
   var feed = Feed.new(:replay)
   contents = two_free() + busy_line("12:10", "M1") + "{stamp("12:20")},M2,bussy\n"
@@ -75,7 +84,7 @@ fn Line.written(self) -> Text {
   if @is_free { free_line(clock, crew, "Ash") } else { busy_line(clock, crew) }
 }
 
-test "however the file arrives, each crew is as its newest line says" (
+test "however the file arrives, each crew is as its newest line says, unless that's disputed" (
   lines: List<Line>,
   pieces: List<u8>,
   mode: Mode,
@@ -87,14 +96,14 @@ test "however the file arrives, each crew is as its newest line says" (
     _ = feed.follow(contents.bytes[..size], if mode is :live { "12:02" } else { "12:00" })
   }
 
-  newest = [0, 1, 2].filter_map(crew => {
-    lines
-      .filter(line => line.crew == crew)
-      .sorted_by(line => line.minute)
-      .last()
-      .map(line => copy line)
+  expected = [0, 1, 2].filter_map(crew => {
+    own = lines.filter(line => line.crew == crew)
+    last_minute = try own.map(line => line.minute).max()
+    newest = try own.find_last_where(line => line.minute == last_minute)
+    if not own[newest].is_free { return "M{crew} busy" }
+    if own[newest..].all(line => line.is_free) { "M{crew} free" } else { "M{crew} unclear" }
   })
 
-  expected = newest.map(line => "M{line.crew} {if line.is_free { "free" } else { "busy" }}")
-  expect feed.follow(contents, "12:02") == expected.join(", ") and feed.problem_count() == 0
+  expect feed.follow(contents, "12:02") == expected.join(", ")
+  if lines.map(line => line.minute).is_sorted() { expect feed.problem_count() == 0 }
 }

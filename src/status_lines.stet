@@ -5,17 +5,20 @@ import ./county { County, PlaceId }
 import ./crews { Duty, Report }
 
 const column_count = 6
+const separators = ascii_set(",;\t\"")
 
 pub data BadLine { reason: Text }
 
 // An offset is required, since a local time happens twice on the night that the clocks go back.
 pub fn parse_time(text: Str) -> Moment? { (try zone.parse_iso8601(text)).moment() }
 
-// Splits a line at every comma, even if it isn't valid CSV, to find what a garbled one is about.
+// Splits a line in each way that it may have been meant, to find what a garbled one is about.
 pub fn loose_cells(line: [u8]) -> List<Text> {
   text = line.utf8_lossy()
   strict = cells_of(text) catch _ { List<Text>() }
-  strict + text.split(',').map(cell => Text(cell.trim().trim_chars("\"")))
+  strict
+    + text.split_in(separators).map(cell => Text(cell.trim()))
+    + text.words().map(word => Text(word))
 }
 
 fn cells_of(line: Str) -> List<Text> {
