@@ -53,7 +53,9 @@ fn StatusFile.poll(edit self, edit live: Desk, lead: Duration) {
 
   // If the read fails, it's tried again next time.
   @stat = none
-  if stat is some(found) and found.kind is not :file { fail io.error(@path, :not_file) }
+
+  // Reading a pipe or a device could wait for ever.
+  if stat is some(found) and found.kind is not :file | :folder { fail io.error(@path, :not_file) }
   contents = io.read(@path)
 
   // The clock is read after the file, so that no line is newer than it.

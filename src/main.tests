@@ -139,3 +139,25 @@ test "a wrong option is refused" {
   Env.arguments.push(each("--replay=noon", "--target=0m", "--silent-after=soon"))
   expect main() == 2
 }
+
+test "a folder isn't a status file" {
+  run_as_written()
+  Env.arguments[2] = "/tmp"
+  expect main() == 2 and Log.lines.any(line => line.contains("folder"))
+}
+
+const demo_places: [u8] = embed "../demo/places.csv"
+const demo_roads: [u8] = embed "../demo/roads.csv"
+const demo_status: [u8] = embed "../demo/status.csv"
+
+test "the demo loses the east of the county to a call, and suggests a move there" {
+  Fs.write_file("places.csv", demo_places)
+  Fs.write_file("roads.csv", demo_roads)
+  Fs.write_file("status.csv", demo_status)
+  Env.arguments.append(["--replay", "2027-01-08T17:40Z"])
+  while_running(() => {
+    expect shown().contains("80.4% covered") and not shown().contains("!")
+    Stdin.after(0s, "n")
+    expect shown().contains("59.3% covered") and shown().contains("1. M1 to Eastwick")
+  })
+}
