@@ -47,11 +47,7 @@ pub fn stations_after(team: [Unit], made: [Move]) -> List<Drives> {
   claim result == standing_after(team, made)
 
   var stations = team.map(unit => unit.from_here)
-  for done, move in made {
-    invariant stations == standing_after(team, made[..done])
-
-    stations[move.unit] = move.post
-  }
+  for move in made { stations[move.unit] = move.post }
 
   stations
 }

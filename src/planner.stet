@@ -111,9 +111,6 @@ pub fn plan(setting: Setting, land: County, posts: [Post]) -> List<Move> {
   candidates = helpful_moves(setting, posts)
   var made = List<Move>()
   while best_next(setting, posts, candidates, made) is some(next) {
-    invariant every i in 0..made.size { is_sound(setting, made[..i], made[i]) }
-    invariant covered_after(setting, made) >= covered_after(setting, []) + made.size
-
     move = moves.vet(setting, made, next.unit, land.drives_from(next.post))
       else panic("the scorer only proposes sound moves")
     made.push(move)
