@@ -20,3 +20,27 @@ SPEC.md leaves these open. Each has the answer that the program uses until the o
 5. No crew is sent where it can't get back to its base before its shift ends.
 6. No standby post would gain more from one extra crew than the one that's shown first.
 7. A status line that's late, garbled or half written never makes a crew look free.
+
+## Other rules
+- Names of crews and places match whatever their case. A misspelled crew is taken for a new one.
+- A crew's newest line by time is its status, and a tie goes to the later line in the file.
+- A line is a problem if it can't be parsed, has no line ending yet, is dated over a minute ahead of
+  a live clock, or takes a crew out of cover but is dated before that crew's free line. Each known
+  crew that it names is then unclear, and isn't cover, until its next good line.
+- Blank lines, lines that start with `#` and a header are skipped in the status file.
+- The status file is looked at twice a second. If it's edited or replaced, it's read from the top.
+  While it can't be read, no crew counts. It has to exist at the start.
+- A drive of exactly the target is within it. A return exactly at the shift's end is too late.
+- A free crew is cover until its shift ends, even if it's far from its base.
+- A forecast only ends shifts. It assumes no new calls, silences or moves, and its moves set off at
+  the forecast's time.
+- Moves are chosen one at a time, greatest gain first and then shortest drive, with at most one for
+  each crew. That may not be the best set. Make them one at a time or from the top down, since two
+  that skip one above them aren't checked together.
+- A move's gain is as of its arrival, against the crews that are free when it sets off. Cover along
+  the way isn't counted, and nor are other shifts that end during the drive.
+- The extra crew's post is for the crews as they stand, before any move.
+- A percentage is rounded down, and a drive time up.
+- A map cell that holds several places shows the worst covered. Labels and roads are left out where
+  there's no room for them.
+- It exits with 0 after q, 130 after Ctrl-C, 2 for a wrong option or file, and 1 with no terminal.
