@@ -150,14 +150,27 @@ const demo_places: [u8] = embed "../demo/places.csv"
 const demo_roads: [u8] = embed "../demo/roads.csv"
 const demo_status: [u8] = embed "../demo/status.csv"
 
-test "the demo loses the east of the county to a call, and suggests a move there" {
+fn replay_demo(start: Str) {
   Fs.write_file("places.csv", demo_places)
   Fs.write_file("roads.csv", demo_roads)
   Fs.write_file("status.csv", demo_status)
-  Env.arguments.append(["--replay", "2027-01-08T17:40Z"])
+  Env.arguments.append(["--replay", start])
+}
+
+test "the demo loses the east of the county to a call, and suggests a move there" {
+  replay_demo("2027-01-08T17:40Z")
   while_running(() => {
     expect shown().contains("80.4% covered") and not shown().contains("!")
     Stdin.after(0s, "n")
     expect shown().contains("59.3% covered") and shown().contains("1. M1 to Eastwick")
+  })
+}
+
+test "the demo's moves at 17:55 allow for M3 going off at 18:00" {
+  replay_demo("2027-01-08T17:55Z")
+  while_running(() => {
+    list = shown().lines().map(line => line.words().list().join(" ")).join("\n")
+    expect list.contains("1. M2 to Stonebridge +4,800") and not list.contains("\n3. ")
+    expect list.contains("2. M7 to Fernhill +1,000") and list.contains("but 1,900 lose cover")
   })
 }

@@ -59,11 +59,21 @@ pub fn valley() -> County {
     Place { name: "Cedar", x: 10.0, population: 30 },
     Place { name: "Dale", x: 20.0, population: 4000 },
   ]
-  one_way = [road(0, 1, 5), road(1, 2, 5), road(2, 3, 10)]
-  County.new(places, one_way.flat_map(there => [
-    there,
-    Road { ..there, from: there.to, to: there.from },
-  ]))
+  County.new(places, both_ways([road(0, 1, 5), road(1, 2, 5), road(2, 3, 10)]))
+}
+
+// Ash, Birch and Cedar are 10 minutes apart, so a crew only covers the one that it's in.
+pub fn three_towns() -> County {
+  places: List<Place> = [
+    Place { name: "Ash", x: 0.0, population: 10_000 },
+    Place { name: "Birch", x: 10.0, population: 500 },
+    Place { name: "Cedar", x: 20.0, population: 3000 },
+  ]
+  County.new(places, both_ways([road(0, 1, 10), road(1, 2, 10)]))
+}
+
+fn both_ways(roads: [Road]) -> List<Road> {
+  roads.flat_map(there => [there, Road { ..there, from: there.to, to: there.from }])
 }
 
 // A time on 8 January 2027, such as "12:00", as the status file writes it.

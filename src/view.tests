@@ -1,9 +1,10 @@
 // A Session runs the view with no terminal.
+import ./county { County }
 import ./desk { Limits }
-import ./samples { busy_line, free_line, moment, valley }
+import ./samples { busy_line, free_line, moment, three_towns, valley }
 
-fn desk_with(lines: Str) -> Desk {
-  var made = Desk.new(valley(), Limits { target: 8m, silent_after: 30m }, :live, moment("12:00"))
+fn desk_with(lines: Str, take land: County = valley()) -> Desk {
+  var made = Desk.new(land, Limits { target: 8m, silent_after: 30m }, :live, moment("12:00"))
   made.follow(copy lines.bytes, moment("12:00"))
   made
 }
@@ -79,6 +80,53 @@ test "a move says what it gains, who loses, and when the crew has to leave" {
   expect text.contains("1. M1 to Dale +2,800") and text.contains("20 min from Ash")
   expect text.contains("there 12:20, leave by 19:40") and text.contains("but 1,200 lose cover")
   expect screen_after(desk_with("")).contains("No move would cover")
+}
+
+// M1 is on until 20:00, and M2 until `m2_ends`.
+fn shift_change(m1_at: Str, m2_at: Str, m2_ends: Str) -> Desk {
+  lines = free_line("12:00", "M1", m1_at) + free_line("12:00", "M2", m2_at, m2_ends)
+  desk_with(lines, three_towns())
+}
+
+fn has_only_move(text: Str, move: Str) -> Bool {
+  text.contains("1. {move}") and not text.contains("\n2. ")
+}
+
+test "a crew isn't sent away from one that will have gone when it arrives" {
+  expect screen_after(shift_change("Ash", "Ash", "12:02")).contains("No move would cover")
+}
+
+test "a shift that ends exactly on arrival is over" {
+  text = screen_after(shift_change("Ash", "Ash", "12:20"))
+  expect has_only_move(text, "M1 to Birch +500") and text.contains("there 12:10, leave by 19:50")
+}
+
+test "a move goes once the clock puts its arrival at the end of a shift that it needs" {
+  var shown = shift_change("Ash", "Ash", "12:21")
+  expect has_only_move(screen_after(shown), "M1 to Cedar +3,000")
+  shown.tick(moment("12:01") - 1ms)
+  expect has_only_move(screen_after(shown), "M1 to Cedar +3,000")
+  shown.tick(moment("12:01"))
+  expect not screen_after(shown).contains("M1 to Cedar")
+  shown.tick(moment("12:02"))
+  expect has_only_move(screen_after(shown), "M1 to Birch +500")
+}
+
+test "a move takes over from a crew that will have gone, and the map marks it so" {
+  shown = shift_change("Birch", each("Ash", "Birch"), "12:05")
+  text = screen_after(shown)
+  expect has_only_move(text, "M1 to Ash +9,500") and text.contains("but 500 lose cover")
+
+  // Ash is west of Birch, and Cedar is still a gap.
+  expect text.contains("+x") and text.contains("x/") and text.contains("+ won x lost")
+}
+
+test "a forecast's moves allow for the shifts that end after it" {
+  lines = free_line("12:00", "M1", "Ash")
+    + free_line("12:00", "M2", "Ash", "13:05")
+    + free_line("12:00", "M3", "Birch", "13:00")
+  text = screen_after(desk_with(lines, three_towns()), right)
+  expect text.starts_with("FORECAST for 13:00") and text.contains("No move would cover")
 }
 
 type Side = Int where 0 <= it <= 100
