@@ -1,4 +1,4 @@
-import ./samples { busy_line, free_line, moment, valley }
+import ./samples { Member, Minutes, Sketch, Spot, busy_line, free_line, moment, still_on, valley }
 
 fn desk_with(lines: Str, clock: Str = "12:00") -> Desk {
   var desk = Desk.new(valley(), Limits { target: 8m, silent_after: 30m }, :live, moment(clock))
@@ -124,5 +124,55 @@ test "nothing that the desk keeps goes stale" (steps: [Step; 12]) {
       lost = advised.lost.sum(area => Int(desk.land.places[area].population))
       expect won - lost == advised.move.gain
     }
+  }
+}
+
+// Makes the listed moves from the top down, and counts who is covered as each one arrives.
+fn expect_true_moves(desk: Desk, sketch: Sketch, team: [Member], target: Minutes) {
+  minutes = sketch.minutes()
+  var made = copy team
+  for advised in desk.advice.suggestions {
+    unit = advised.crew.name.to_int() else panic("a crew is named by its position")
+    (member, post) = (team[unit], Spot(advised.move.post.place))
+    arrival = desk.when().at - moment("12:00") + 1m * minutes[member.place][post]
+    expect arrival + 1m * minutes[post][member.base] < 1m * member.remaining
+
+    var alone = copy team
+    alone[unit].place = post
+    expect sketch.covered(still_on(alone, arrival), target)
+      > sketch.covered(still_on(team, arrival), target)
+
+    before = still_on(made, arrival)
+    made[unit].place = post
+    after = still_on(made, arrival)
+    expect advised.move.gain > 0
+    expect sketch.covered(after, target) == sketch.covered(before, target) + advised.move.gain
+
+    (had, has) = (sketch.reached(before, target), sketch.reached(after, target))
+    expect Set.of(advised.won) == has.difference(had)
+    expect Set.of(advised.lost) == had.difference(has)
+  }
+}
+
+test "every listed move is true on arrival, in forecasts too, as the clock runs" (
+  drawn: Sketch,
+  ring: [Minutes; 6],
+  team: [Member; 4],
+  target: Minutes,
+  waits: [Soon; 12],
+) {
+  sketch = drawn.with_ring(ring)
+  var now = moment("12:00"), lines = ""
+  for unit, member in team {
+    lines.add("{now},{unit},free,P{member.place},P{member.base},{now + 1m * member.remaining}\n")
+  }
+
+  var desk = Desk.new(sketch.county(), Limits { target: 1m * target, silent_after: 1h }, :live, now)
+  desk.follow(lines.into_bytes(), now)
+  if each(false, true) { desk.show_later() }
+  for wait in waits {
+    expect_true_moves(desk, sketch, team, target)
+    now += 2s * wait
+    desk.tick(now)
   }
 }

@@ -29,13 +29,26 @@ pub spec fn covered_after(setting: Setting, made: [Move]) -> Int {
   residents_covered(setting.places, standing_after(setting.team, made), setting.target)
 }
 
+// Where the crews stand whose shifts end after `at`, once `made` have been made.
+spec fn on_shift(team: [Unit], made: [Move], at: Moment) -> [Drives] {
+  range_list(0, team.size)
+    .filter(unit => team[unit].crew.duty.shift_end > at)
+    .map(unit => standing_after(team, made)[unit])
+}
+
+pub spec fn covered_at(setting: Setting, made: [Move], at: Moment) -> Int {
+  residents_covered(setting.places, on_shift(setting.team, made, at), setting.target)
+}
+
 pub spec fn is_sound(setting: Setting, earlier: [Move], move: Move) -> Bool {
+  arrival = setting.start + move.drive_there
   move.unit < setting.team.size
     and earlier.all(other => other.unit != move.unit)
-    // It raises the total by just what it says, and also raises it if the others aren't made.
+    // On arrival it raises the total by just what it says, and also raises it if it's made alone.
     and move.gain > 0
-    and covered_after(setting, earlier + [move]) == covered_after(setting, earlier) + move.gain
-    and covered_after(setting, [move]) > covered_after(setting, [])
+    and covered_at(setting, earlier + [move], arrival)
+      == covered_at(setting, earlier, arrival) + move.gain
+    and covered_at(setting, [move], arrival) > covered_at(setting, [], arrival)
     // The crew can drive there, and then be at its base before its shift ends.
     and setting.team[move.unit].from_here.time(move.post.place) == move.drive_there
     and setting.team[move.unit].to_base.time(move.post.place) == move.drive_to_base

@@ -1,5 +1,5 @@
 import ./crews { FreeCrew }
-import ./samples { Minutes, Sketch, Spot, crew, moment, valley }
+import ./samples { Member, Minutes, Sketch, Spot, crew, moment, valley }
 import ./units
 
 // Each move's crew, post and gain.
@@ -23,9 +23,6 @@ test "there are no moves with no crews, or no gaps" {
   expect planned(valley(), [], 8m).is_empty()
   expect planned(valley(), [crew("M1", 1, 1, 480), crew("M2", 3, 3, 480)], 8m).is_empty()
 }
-
-type Remaining = Int where 1 <= it <= 40
-data Member { place: Spot, base: Spot, remaining: Remaining }
 
 // The slow model tries every crew at every post, and counts the residents afresh each time.
 fn model_plan(sketch: Sketch, team: [Member], target: Minutes) -> List<(Int, Int, Int)> {
@@ -61,12 +58,7 @@ test "the plan agrees with the slow model" (
   team: [Member; 4],
   target: Minutes,
 ) {
-  // Few drawn counties are joined up enough for a move, so each is tried with a ring road too.
-  var sketch = drawn
-  if each(false, true) {
-    for from in 0..6 { sketch.roads.push((from, (from + 1) % 6, ring[from])) }
-  }
-
+  sketch = if each(false, true) { drawn.with_ring(ring) } else { drawn }
   free = team.map(member => crew("M", member.place, member.base, member.remaining))
   expect planned(sketch.county(), free, 1m * target) == model_plan(sketch, team, target)
 }

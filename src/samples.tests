@@ -13,6 +13,15 @@ pub fn road(from: Size, to: Size, minutes: Int) -> Road {
   Road { from, to, milliseconds: u32(minutes * 60_000) }
 }
 
+// Few drawn counties are joined up enough for a move without a ring road.
+pub fn Sketch.with_ring(self, ring: [Minutes; 6]) -> Sketch {
+  Sketch { ..self, roads: @roads + List.filled_by(6, from => (from, (from + 1) % 6, ring[from])) }
+}
+
+// A generated crew, with the minutes of its shift that remain at noon.
+pub type Remaining = Int where 1 <= it <= 40
+pub data Member { place: Spot, base: Spot, remaining: Remaining }
+
 pub fn Sketch.county(self) -> County {
   places = List.filled_by(6, id => Place {
     name: "P{id}",
@@ -38,17 +47,27 @@ pub fn Sketch.minutes(self) -> List<List<Int>> {
   best
 }
 
-// The slow model of the covered total.
-pub fn Sketch.covered(self, spots: [Spot], target: Minutes) -> Int {
+// The slow model of the inhabited places that are covered.
+pub fn Sketch.reached(self, spots: [Spot], target: Minutes) -> Set<Size> {
   minutes = @minutes()
-  var reached = Set<Int>()
+  var reached = Set<Size>()
   for spot in spots {
     for area in 0..6 {
-      if minutes[spot][area] <= target { reached.add(area) }
+      if minutes[spot][area] <= target and @populations[area] > 0 { reached.add(area) }
     }
   }
 
-  reached.keys().sum(area => Int(@populations[area]))
+  reached
+}
+
+// The slow model of the covered total.
+pub fn Sketch.covered(self, spots: [Spot], target: Minutes) -> Int {
+  @reached(spots, target).keys().sum(area => Int(@populations[area]))
+}
+
+// Where the crews are whose shifts end more than `elapsed` after noon.
+pub fn still_on(team: [Member], elapsed: Duration) -> List<Spot> {
+  team.filter(member => 1m * member.remaining > elapsed).map(member => member.place)
 }
 
 // Ash, Birch, Cedar and Dale lie along one road, 5, 5 and 10 minutes apart.
