@@ -1,22 +1,14 @@
 # Notes
 
 ## Open questions
-SPEC.md leaves these open. Each has the answer that the program uses until the owner gives another.
-
-- **What is the service's target?** Eight minutes of driving, unless `--target` says otherwise. No
-  time is allowed for getting under way, so take that off the target.
-- **When is a crew silent?** When its newest report is more than 30 minutes old, unless
-  `--silent-after` says otherwise. So a crew that stays free has to keep saying so.
-- **Where does a crew return to?** Its base, which each report of a free crew names.
-- **Should a move allow a least time on standby?** None is asked for. A move says when the crew has
-  to leave again, and the coordinator judges whether it's worth making.
-- **Do relief crews count in a forecast?** No. A crew counts only once it has reported free.
+None.
 
 ## What must always hold
 1. A crew that's busy, resting, silent or past the end of its shift is never shown as cover.
 2. An area is shaded by just the free crews that can drive to it within the target.
 3. Each resident counts once in the covered total, however many crews are near.
-4. A suggested move always raises the covered total.
+4. A suggested move raises the covered total on arrival by just the number shown, allowing for every
+   shift that has ended by then.
 5. No crew is sent where it can't get back to its base before its shift ends.
 6. No standby post would gain more from one extra crew than the one that's shown first.
 7. A status line that's late, garbled or half written never makes a crew look free.
@@ -30,15 +22,23 @@ SPEC.md leaves these open. Each has the answer that the program uses until the o
 - Blank lines, lines that start with `#` and a header are skipped in the status file.
 - The status file is looked at twice a second. If it's edited or replaced, it's read from the top.
   While it can't be read, no crew counts. It has to exist at the start.
+- No time is allowed for getting under way, so take that off the target.
 - A drive of exactly the target is within it. A return exactly at the shift's end is too late.
 - A free crew is cover until its shift ends, even if it's far from its base.
 - A forecast only ends shifts. It assumes no new calls, silences or moves, and its moves set off at
-  the forecast's time.
+  the forecast's time. A relief crew counts only once it has reported free.
+- A crew returns to the base that its newest report names. A move needs no least time on standby. It
+  says when the crew has to leave again, and the coordinator judges whether it's worth making.
 - Moves are chosen one at a time, greatest gain first and then shortest drive, with at most one for
   each crew. That may not be the best set. Make them one at a time or from the top down, since two
   that skip one above them aren't checked together.
-- A move's gain is as of its arrival, against the crews that are free when it sets off. Cover along
-  the way isn't counted, and nor are other shifts that end during the drive.
+- A move is judged among the crews that are free when it sets off and whose shifts end after it
+  arrives. A shift that ends exactly on arrival is over. The order, the residents who lose cover and
+  the map's marks follow the same measure, in forecasts too.
+- The moves above it count as made, even if they'd arrive later, and it has to gain if it's made
+  alone too. Cover along the way isn't counted.
+- Every listed move and its numbers stay true as the clock runs. A move that becomes helpful, or the
+  best, only because time passes may take up to a minute to appear.
 - The extra crew's post is for the crews as they stand, before any move.
 - A percentage is rounded down, and a drive time up.
 - A map cell that holds several places shows the worst covered. Labels and roads are left out where

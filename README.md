@@ -26,6 +26,10 @@ free crew counts without a new line (30m), so a crew that stays free has to keep
 | n | Skips five minutes of a replay |
 | q | Quits |
 
+A move is judged at its arrival, without the crews whose shifts have ended by then, so it may take
+over from a crew that's about to go off. **Shifts that end after the arrival don't affect its gain,**
+even a minute after, so look at the forecasts for what follows.
+
 ## The files
 All three are CSV. The first two need a header, and a mistake in either stops the program.
 
@@ -45,13 +49,17 @@ Proved, given each crew's newest report and the drive times:
 - The covered total counts each resident in reach once, and nobody else.
 - Given the areas that each post reaches, no post would add more residents than the starred one.
 
-Checked whenever moves are planned, by a check that's proved: each move raises the total by the
-number shown once those above it are made, still raises it if it's made alone, and gets its crew
-back to base before its shift ends. The program would stop rather than show one that failed.
+Checked whenever moves are planned and at each tick of the clock, by a check that's proved. Among the
+crews whose shifts end after a move arrives, it raises the total by the number shown once those above
+it are made, wins and loses just the places that it names, and still raises the total if it's made
+alone. It also gets its crew back to base before its shift ends. If a listed move no longer passes,
+the moves are planned again. The program would stop rather than show a new one that failed.
 
 Only tested, against slow models: the drive times, the areas that a post reaches, following a file
 that arrives in pieces, and that the best move is the one listed first. Also only tested: parsing,
-bad lines, keeping the screen up to date, withdrawing a move that has run out of time, and drawing.
+bad lines, keeping the screen up to date, giving that check the right crews and time, finding a
+better move within a minute, and drawing.
 
 The screen waits while cover is worked out again after a change. That takes about 0.1 s for 2,500
-places and 40 crews, and 2 s for 10,000 places and 100 crews that all have a move to make.
+places and 40 crews, and 2 s for 10,000 places and 100 crews that all have a move to make. While a
+shift end is within a drive's time, that also happens every 50 s, and whenever a listed move changes.

@@ -20,11 +20,13 @@ pub type County {
   costs: List<u32>,
 }
 
+pub type DriveTime = Duration where it >= 0s
+
 // The quickest drives between `place` and every other, in the direction that was asked for.
-pub type Drives { pub readonly place: PlaceId, times: Frozen<List<Duration?>> }
+pub type Drives { pub readonly place: PlaceId, times: Frozen<List<DriveTime?>> }
 
 // Is none if no roads join the two.
-pub fn Drives.time(self, other: PlaceId) -> Duration? { try @times.value.get(other) }
+pub fn Drives.time(self, other: PlaceId) -> DriveTime? { try @times.value.get(other) }
 
 // Two names are the same if they have the same key, so case doesn't matter.
 pub fn name_key(name: Str) -> Text { unicode.name_key(name) }
@@ -82,6 +84,6 @@ pub fn County.posts(self, target: Duration) -> List<Post> {
 fn quickest_drives(network: graph.Network, costs: [u32], place: PlaceId) -> Drives {
   // allow(slow-guard): The list that it checks has one item.
   paths = network.shortest_paths([Int(place)], costs)
-  times = List.filled_by(paths.node_count, to => paths.cost(to).map(ms => Duration.from_ms(ms)))
+  times = List.filled_by(paths.node_count, to => paths.cost(to).map(ms => DriveTime(1ms * ms)))
   Drives { place, times: Frozen.of(times) }
 }

@@ -2,7 +2,7 @@
 // stands.
 import ./county { Drives, Place, PlaceId }
 
-spec fn is_in_reach(station: Drives, area: Int, target: Duration) -> Bool {
+pub spec fn is_in_reach(station: Drives, area: Int, target: Duration) -> Bool {
   area >= 0 and station.time(area) is some(drive) and drive <= target
 }
 

@@ -5,6 +5,7 @@ import ./county { County, Post }
 import ./coverage
 import ./crews { Report, When }
 import ./feed { Feed }
+import ./moves { Setting }
 import ./outlook { Outlook }
 import ./units { Unit }
 
@@ -90,7 +91,8 @@ fn Desk.update_shown(edit self) {
   at = @when().at
   has_team_changed = crews.free_crews(@reports, @when()) != @shown.crews()
   if has_team_changed { @shown = Outlook.new(@land, @team_at(at), @limits.target) }
-  if has_team_changed or not @advice.holds_at(at) {
+  setting = Setting { places: @land.places, team: @shown.team, start: at, target: @limits.target }
+  if has_team_changed or not @advice.holds_in(setting) {
     @advice = Advice.new(@land, @posts, @shown, at, @limits.target)
   }
 }

@@ -1,3 +1,4 @@
+import ./crews { FreeCrew }
 import ./samples { Member, Minutes, Sketch, Spot, busy_line, free_line, moment, still_on, valley }
 
 fn desk_with(lines: Str, clock: Str = "12:00") -> Desk {
@@ -78,6 +79,23 @@ test "a move is withdrawn once there's no time left for it" {
   expect desk.advice.suggestions.map(advised => advised.move.post.place) == [1]
 }
 
+test "a move that only time makes helpful appears within a minute" {
+  var desk = desk_with(free_line("12:00", "M1", "Ash") + free_line("12:00", "M2", "Dale", "12:21"))
+  desk.tick(moment("12:01") - 1ms)
+  expect desk.summary() == [("M1", 1, 30, moment("19:55"))]
+  desk.tick(moment("12:02"))
+  expect desk.summary() == [("M1", 3, 2800, moment("19:40"))]
+}
+
+test "a move's numbers change as soon as it would arrive after a shift end" {
+  var desk = desk_with(free_line("12:00", "M1", "Ash") + free_line("12:00", "M2", "Ash", "12:21"))
+  desk.tick(moment("12:01") - 1ms)
+  expect desk.summary() == [("M1", 3, 4000, moment("19:40")), ("M2", 1, 30, moment("12:16"))]
+  desk.tick(moment("12:01"))
+  expect desk.summary() == [("M1", 3, 2800, moment("19:40")), ("M2", 1, 30, moment("12:16"))]
+  expect desk.advice.suggestions[0].move.lost == [0, 1]
+}
+
 test "a forecast's moves set off at its time, and only use crews that are still on" {
   lines = free_line("12:00", "M1", "Ash", "12:45") + free_line("12:00", "M2", "Dale", "12:20")
   var desk = desk_with(lines)
@@ -99,6 +117,7 @@ fn Desk.summary(self) -> List<(Text, Int, Int, Moment)> {
 
 test "nothing that the desk keeps goes stale" (steps: [Step; 12]) {
   var desk = desk_with(""), lines = "", now = moment("12:00")
+  var recent = List<(Moment, List<FreeCrew>, List<(Text, Int, Int, Moment)>)>()
   names = valley().places.map(place => place.name)
   for step in steps {
     match step {
@@ -116,12 +135,17 @@ test "nothing that the desk keeps goes stale" (steps: [Step; 12]) {
     fresh.chosen = desk.chosen
     fresh.follow(copy lines.bytes, now)
     expect desk.shown.depths == fresh.shown.depths and desk.shift_ends == fresh.shift_ends
-    expect desk.summary() == fresh.summary() and desk.advice.extra == fresh.advice.extra
-    expect desk.lines.problem_count() == 0
+    expect desk.advice.extra == fresh.advice.extra and desk.lines.problem_count() == 0
+
+    // The moves may be the ones that the same crews were given less than a minute earlier.
+    (at, free) = (fresh.when().at, fresh.shown.crews())
+    recent.retain(((start, team, _)) => team == free and 0s <= at - start < 1m)
+    recent.push((at, free, fresh.summary()))
+    expect recent.any(((_, _, summary)) => summary == desk.summary())
 
     for advised in desk.advice.suggestions {
-      won = advised.won.sum(area => Int(desk.land.places[area].population))
-      lost = advised.lost.sum(area => Int(desk.land.places[area].population))
+      won = advised.move.won.sum(area => Int(desk.land.places[area].population))
+      lost = advised.move.lost.sum(area => Int(desk.land.places[area].population))
       expect won - lost == advised.move.gain
     }
   }
@@ -149,8 +173,8 @@ fn expect_true_moves(desk: Desk, sketch: Sketch, team: [Member], target: Minutes
     expect sketch.covered(after, target) == sketch.covered(before, target) + advised.move.gain
 
     (had, has) = (sketch.reached(before, target), sketch.reached(after, target))
-    expect Set.of(advised.won) == has.difference(had)
-    expect Set.of(advised.lost) == had.difference(has)
+    expect Set.of(advised.move.won) == has.difference(had)
+    expect Set.of(advised.move.lost) == had.difference(has)
   }
 }
 

@@ -33,8 +33,8 @@ pub fn Tab.marks(self, selected: Size, desk: Desk) -> Marks {
       some(chosen) => Marks {
         focus: chosen.move.post.place,
         coming_from: chosen.crew.duty.place,
-        won: chosen.won,
-        lost: chosen.lost,
+        won: chosen.move.won,
+        lost: chosen.move.lost,
       }
       none => Marks {}
     }
@@ -87,7 +87,7 @@ fn suggestion(desk: Desk, number: Size, local: Zone) {
     style: faint,
   )
 
-  uncovered = advised.lost.sum(area => Int(desk.land.places[area].population))
+  uncovered = advised.move.lost.sum(area => Int(desk.land.places[area].population))
   if uncovered > 0 {
     ui.label("  but {uncovered.with_commas()} lose cover", style: Style { color: :yellow })
   }

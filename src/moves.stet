@@ -1,16 +1,19 @@
 // What makes a standby move fit to suggest. Finding good ones is the planner's job.
-import ./county { Drives, Place, PlaceId }
-import ./coverage { residents_covered }
+import ./county { DriveTime, Drives, Place, PlaceId }
+import ./coverage { is_in_reach, residents_covered }
 import ./units { Unit }
 
 // Sends the crew at position `unit` of a team to `post`. `gain` is what that adds to the covered
-// total once the moves before it have been made.
+// total on arrival, once the moves before it have been made. `won` and `lost` are the inhabited
+// places that then gain and lose their only cover.
 pub data Move {
   unit: Size,
   post: Drives,
-  drive_there: Duration,
-  drive_to_base: Duration,
+  drive_there: DriveTime,
+  drive_to_base: DriveTime,
   gain: Int,
+  won: List<PlaceId>,
+  lost: List<PlaceId>,
 }
 
 // What's held fixed while moves are chosen. The crews would set off at `start`.
@@ -25,23 +28,39 @@ pub spec fn standing_after(team: [Unit], made: [Move]) -> [Drives] {
   if last.unit < team.size { before.with_item_at(last.unit, last.post) } else { before }
 }
 
-pub spec fn covered_after(setting: Setting, made: [Move]) -> Int {
-  residents_covered(setting.places, standing_after(setting.team, made), setting.target)
-}
-
-// Where the crews stand whose shifts end after `at`, once `made` have been made.
-spec fn on_shift(team: [Unit], made: [Move], at: Moment) -> [Drives] {
-  range_list(0, team.size)
+// The `stations` of the crews whose shifts end after `at`.
+spec fn on_shift(team: [Unit], stations: [Drives], at: Moment) -> [Drives] {
+  range_list(0, min(team.size, stations.size))
     .filter(unit => team[unit].crew.duty.shift_end > at)
-    .map(unit => standing_after(team, made)[unit])
+    .map(unit => stations[unit])
 }
 
+spec fn covered_from(setting: Setting, stations: [Drives], at: Moment) -> Int {
+  residents_covered(setting.places, on_shift(setting.team, stations, at), setting.target)
+}
+
+// The covered total at `at`, once `made` have been made.
 pub spec fn covered_at(setting: Setting, made: [Move], at: Moment) -> Int {
-  residents_covered(setting.places, on_shift(setting.team, made, at), setting.target)
+  covered_from(setting, standing_after(setting.team, made), at)
+}
+
+spec fn has_cover(setting: Setting, stations: [Drives], at: Moment, area: PlaceId) -> Bool {
+  on_shift(setting.team, stations, at).any(station => is_in_reach(station, area, setting.target))
+}
+
+// The inhabited places that have cover at `at` from `these` stations, and not from `those`.
+spec fn only_covered_from(setting: Setting, these: [Drives], those: [Drives], at: Moment) -> [Int] {
+  range_list(0, setting.places.size).filter(area => {
+    setting.places[area].population > 0
+      and has_cover(setting, these, at, area)
+      and not has_cover(setting, those, at, area)
+  })
 }
 
 pub spec fn is_sound(setting: Setting, earlier: [Move], move: Move) -> Bool {
   arrival = setting.start + move.drive_there
+  before = standing_after(setting.team, earlier)
+  after = standing_after(setting.team, earlier + [move])
   move.unit < setting.team.size
     and earlier.all(other => other.unit != move.unit)
     // On arrival it raises the total by just what it says, and also raises it if it's made alone.
@@ -49,11 +68,25 @@ pub spec fn is_sound(setting: Setting, earlier: [Move], move: Move) -> Bool {
     and covered_at(setting, earlier + [move], arrival)
       == covered_at(setting, earlier, arrival) + move.gain
     and covered_at(setting, [move], arrival) > covered_at(setting, [], arrival)
+    // It names just the places that then gain and lose cover.
+    and move.won == only_covered_from(setting, after, before, arrival)
+    and move.lost == only_covered_from(setting, before, after, arrival)
     // The crew can drive there, and then be at its base before its shift ends.
     and setting.team[move.unit].from_here.time(move.post.place) == move.drive_there
     and setting.team[move.unit].to_base.time(move.post.place) == move.drive_to_base
     and setting.start + move.drive_there + move.drive_to_base
       < setting.team[move.unit].crew.duty.shift_end
+}
+
+pub spec fn outruns_shift_ends(setting: Setting, move: Move) -> Bool {
+  every unit in setting.team { unit.crew.duty.shift_end > setting.start + move.drive_there }
+}
+
+pub proof fn steady_until_arrival(setting: Setting, made: [Move], move: Move) {
+  claim if outruns_shift_ends(setting, move) {
+    covered_at(setting, made, setting.start + move.drive_there)
+      == covered_at(setting, made, setting.start)
+  }
 }
 
 pub fn stations_after(team: [Unit], made: [Move]) -> List<Drives> {
@@ -65,15 +98,74 @@ pub fn stations_after(team: [Unit], made: [Move]) -> List<Drives> {
   stations
 }
 
-fn total_after(setting: Setting, made: [Move]) -> Int {
-  claim result == covered_after(setting, made)
+// Whether a crew other than `unit` covers `area` at `at`.
+fn has_other_cover(
+  setting: Setting,
+  stations: [Drives],
+  unit: Size,
+  at: Moment,
+  area: PlaceId,
+) -> Bool {
+  claim result == any other in 0..stations.size {
+    other != unit
+      and setting.team[other].crew.duty.shift_end > at
+      and is_in_reach(stations[other], area, setting.target)
+  }
 
-  coverage.total(setting.places, stations_after(setting.team, made), setting.target)
+  require stations.size == setting.team.size
+
+  for other, station in stations {
+    is_on = setting.team[other].crew.duty.shift_end > at
+    if other != unit and is_on and coverage.reaches(station, area, setting.target) { return true }
+  }
+
+  false
+}
+
+proof fn cover_by_position(setting: Setting, stations: [Drives], at: Moment, area: PlaceId) {
+  require stations.size == setting.team.size
+  claim has_cover(setting, stations, at, area) == any unit in 0..stations.size {
+    setting.team[unit].crew.duty.shift_end > at
+      and is_in_reach(stations[unit], area, setting.target)
+  }
+}
+
+data Effect { gain: Int, won: List<PlaceId>, lost: List<PlaceId> }
+
+// What it changes at `at` if `unit` is at `post`, and the rest of the team is at its `stations`.
+fn effect(setting: Setting, stations: [Drives], unit: Size, post: Drives, at: Moment) -> Effect {
+  require unit < stations.size == setting.team.size and setting.team[unit].crew.duty.shift_end > at
+  spec moved = stations.with_item_at(unit, post)
+  claim covered_from(setting, moved, at) == covered_from(setting, stations, at) + result.gain
+  claim result.won == only_covered_from(setting, moved, stations, at)
+  claim result.lost == only_covered_from(setting, stations, moved, at)
+
+  var gain = 0, won = List<PlaceId>(), lost = List<PlaceId>()
+  for area, place in setting.places {
+    proof cover_by_position(setting, stations, at, area)
+    proof cover_by_position(setting, moved, at, area)
+    spec others = has_other_cover(setting, stations, unit, at, area)
+    prove has_cover(setting, stations, at, area)
+      == (others or is_in_reach(stations[unit], area, setting.target))
+    prove has_cover(setting, moved, at, area) == (others or is_in_reach(post, area, setting.target))
+    is_near_post = coverage.reaches(post, area, setting.target)
+    if is_near_post == coverage.reaches(stations[unit], area, setting.target) { continue }
+    if place.population == 0 or has_other_cover(setting, stations, unit, at, area) { continue }
+    if is_near_post {
+      gain += place.population
+      won.push(area)
+    } else {
+      gain -= place.population
+      lost.push(area)
+    }
+  }
+
+  Effect { gain, won, lost }
 }
 
 // The drives to `post` and from there to base, if a crew that left at `start` would be back in
 // time.
-pub fn round_trip(unit: Unit, post: PlaceId, start: Moment) -> (Duration, Duration)? {
+pub fn round_trip(unit: Unit, post: PlaceId, start: Moment) -> (DriveTime, DriveTime)? {
   (there, back) = (try unit.from_here.time(post), try unit.to_base.time(post))
   if start + there + back < unit.crew.duty.shift_end { (there, back) } else { none }
 }
@@ -87,9 +179,23 @@ pub fn vet(setting: Setting, earlier: [Move], unit: Size, post: Drives) -> Move?
   if earlier.any(other => other.unit == unit) { return none }
   (drive_there, drive_to_base) = try round_trip(setting.team[unit], post.place, setting.start)
 
-  var stations = stations_after(setting.team, earlier)
-  stations[unit] = post
-  gain = coverage.total(setting.places, stations, setting.target) - total_after(setting, earlier)
-  move = Move { unit, post, drive_there, drive_to_base, gain }
-  if gain > 0 and total_after(setting, [move]) > total_after(setting, []) { move } else { none }
+  arrival = setting.start + drive_there
+  alone = effect(setting, stations_after(setting.team, []), unit, post, arrival)
+  Effect { gain, won, lost } =
+    effect(setting, stations_after(setting.team, earlier), unit, post, arrival)
+  if gain <= 0 or alone.gain <= 0 { return none }
+  Move { unit, post, drive_there, drive_to_base, gain, won, lost }
+}
+
+// Whether moves that were planned earlier could still be suggested just as they are.
+pub fn still_hold(setting: Setting, listed: [Move]) -> Bool {
+  claim if result {
+    every i in 0..listed.size { is_sound(setting, listed[..i], listed[i]) }
+  }
+
+  for i, move in listed {
+    if vet(setting, listed[..i], move.unit, move.post) != move { return false }
+  }
+
+  true
 }

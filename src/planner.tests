@@ -1,5 +1,5 @@
 import ./crews { FreeCrew }
-import ./samples { Member, Minutes, Sketch, Spot, crew, moment, valley }
+import ./samples { Member, Minutes, Sketch, crew, moment, still_on, valley }
 import ./units
 
 // Each move's crew, post and gain.
@@ -24,31 +24,31 @@ test "there are no moves with no crews, or no gaps" {
   expect planned(valley(), [crew("M1", 1, 1, 480), crew("M2", 3, 3, 480)], 8m).is_empty()
 }
 
-// The slow model tries every crew at every post, and counts the residents afresh each time.
+// The slow model tries every crew at every post, and counts afresh who is covered when it arrives.
 fn model_plan(sketch: Sketch, team: [Member], target: Minutes) -> List<(Int, Int, Int)> {
   minutes = sketch.minutes()
-  start: List<Spot> = team.map(member => member.place)
-  var spots = copy start, made = List<(Int, Int, Int)>()
+  var moved = copy team, made = List<(Int, Int, Int)>()
   loop {
     var options = List<(Int, Int, Int, Int)>()
     for unit, member in team {
       for post in 0..6 {
-        var alone = copy start, next = copy spots
-        (alone[unit], next[unit]) = (post, post)
-        gain = sketch.covered(next, target) - sketch.covered(spots, target)
+        var alone = copy team, next = copy moved
+        (alone[unit].place, next[unit].place) = (post, post)
+        drive = minutes[member.place][post]
+        gain = sketch.covered(still_on(next, 1m * drive), target)
+          - sketch.covered(still_on(moved, 1m * drive), target)
         is_fit = sketch.posts[post]
           and not made.any(earlier => earlier.0 == unit)
-          and minutes[member.place][post] + minutes[post][member.base] < member.remaining
-          and sketch.covered(alone, target) > sketch.covered(start, target)
-        if is_fit and gain > 0 {
-          options.push((-gain, minutes[member.place][post], post, unit))
-        }
+          and drive + minutes[post][member.base] < member.remaining
+          and sketch.covered(still_on(alone, 1m * drive), target)
+            > sketch.covered(still_on(team, 1m * drive), target)
+        if is_fit and gain > 0 { options.push((-gain, drive, post, unit)) }
       }
     }
 
     (loss, _, post, unit) = options.min() else return made
     made.push((unit, post, -loss))
-    spots[unit] = post
+    moved[unit].place = post
   }
 }
 
