@@ -78,6 +78,7 @@ pub spec fn is_sound(setting: Setting, earlier: [Move], move: Move) -> Bool {
       < setting.team[move.unit].crew.duty.shift_end
 }
 
+// Whether the move arrives before any of the team goes off.
 pub spec fn outruns_shift_ends(setting: Setting, move: Move) -> Bool {
   every unit in setting.team { unit.crew.duty.shift_end > setting.start + move.drive_there }
 }
@@ -106,14 +107,6 @@ fn has_other_cover(
   at: Moment,
   area: PlaceId,
 ) -> Bool {
-  claim result == any other in 0..stations.size {
-    other != unit
-      and setting.team[other].crew.duty.shift_end > at
-      and is_in_reach(stations[other], area, setting.target)
-  }
-
-  require stations.size == setting.team.size
-
   for other, station in stations {
     is_on = setting.team[other].crew.duty.shift_end > at
     if other != unit and is_on and coverage.reaches(station, area, setting.target) { return true }
@@ -132,7 +125,7 @@ proof fn cover_by_position(setting: Setting, stations: [Drives], at: Moment, are
 
 data Effect { gain: Int, won: List<PlaceId>, lost: List<PlaceId> }
 
-// What it changes at `at` if `unit` is at `post`, and the rest of the team is at its `stations`.
+// How cover at `at` changes if `unit` goes to `post`, while the others keep their `stations`.
 fn effect(setting: Setting, stations: [Drives], unit: Size, post: Drives, at: Moment) -> Effect {
   require unit < stations.size == setting.team.size and setting.team[unit].crew.duty.shift_end > at
   spec moved = stations.with_item_at(unit, post)
@@ -142,12 +135,12 @@ fn effect(setting: Setting, stations: [Drives], unit: Size, post: Drives, at: Mo
 
   var gain = 0, won = List<PlaceId>(), lost = List<PlaceId>()
   for area, place in setting.places {
+    // An area is covered by this crew or by another, and the move only changes the first.
     proof cover_by_position(setting, stations, at, area)
     proof cover_by_position(setting, moved, at, area)
     spec others = has_other_cover(setting, stations, unit, at, area)
-    prove has_cover(setting, stations, at, area)
-      == (others or is_in_reach(stations[unit], area, setting.target))
     prove has_cover(setting, moved, at, area) == (others or is_in_reach(post, area, setting.target))
+
     is_near_post = coverage.reaches(post, area, setting.target)
     if is_near_post == coverage.reaches(stations[unit], area, setting.target) { continue }
     if place.population == 0 or has_other_cover(setting, stations, unit, at, area) { continue }

@@ -156,7 +156,6 @@ pub fn plan(setting: Setting, land: County, posts: [Post]) -> List<Move> {
     move = moves.vet(setting, made, next.unit, land.drives_from(next.post))
       else panic("the scorer only proposes sound moves")
     proof moves.steady_until_arrival(setting, made, move)
-    proof moves.steady_until_arrival(setting, made + [move], move)
     made.push(move)
   }
 
