@@ -26,8 +26,18 @@ fn write_county() {
   io.save("roads.csv", roads)
 }
 
-// The crews end up packed in a 10 by 10 block, so nearly all of them have a move to make. Each has
-// its own shift end.
+// The crews are packed in a 10 by 10 block, so nearly all of them have a move to make. Their shifts
+// end a minute apart, from `first_end`.
+fn free_lines(now: Moment, first_end: Moment) -> Text {
+  var lines = ""
+  for n in 0..crew_count {
+    place = "{45 + n % 10}/{45 + n / 10}"
+    lines.add("{now},M{n},free,{place},{place},{first_end + 1m * n}\n")
+  }
+
+  lines
+}
+
 fn write_status() {
   var lines = ""
   now = Clock.now()
@@ -35,12 +45,7 @@ fn write_status() {
     lines.add("{now - 1s * (old_line_count - n)},M{n % crew_count},busy\n")
   }
 
-  for n in 0..crew_count {
-    place = "{45 + n % 10}/{45 + n / 10}"
-    lines.add("{now},M{n},free,{place},{place},{now + 6h + 1m * n}\n")
-  }
-
-  io.save("status.csv", lines)
+  io.save("status.csv", lines + free_lines(now, now + 6h))
 }
 
 // Plays the program's output on `screen`, which is a terminal emulator, until that shows `text`.
@@ -88,6 +93,13 @@ fn main() {
   wait_for(terminal, edit screen, "98 of 100 crews free")
   terminal.add("c".bytes)
   wait_for(terminal, edit screen, "off duty")
+
+  // Back in the present, shifts now end all through the drives.
+  terminal.add("\x1b[Dm".bytes)
+  wait_for(terminal, edit screen, "99 of 100 crews free")
+  io.append_lines("status.csv", free_lines(Clock.now(), Clock.now() + 10m))
+  wait_for(terminal, edit screen, "5,320 of 100,000, 100 of 100 crews free")
+  wait_for(terminal, edit screen, "+1,450")
   terminal.add("q".bytes)
 
   // Read to the end, since it can't end while the terminal's buffer is full.
