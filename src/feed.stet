@@ -88,12 +88,10 @@ fn Feed.reject(edit self, line: [u8], reason: Str, now: Moment) {
 // A line that can't be understood may have said that a crew is busy. So each crew that it names is
 // unclear, as of a time that none of the crew's earlier lines can outrank.
 fn Feed.doubts(self, line: [u8], now: Moment) -> List<Report> {
-  cells = status_lines.loose_cells(line)
-  stated = status_lines.parse_time(cells.first() else "")
   var found = List<Report>()
-  for cell in cells {
-    known = @in_file.newest.get(county.name_key(cell)) else continue
-    at = if stated is some(time) and not @is_premature(time, now) {
+  for mention in status_lines.mentions(line) {
+    known = @in_file.newest.get(county.name_key(mention.name)) else continue
+    at = if mention.at is some(time) and not @is_premature(time, now) {
       max(time, known.at)
     } else {
       known.at

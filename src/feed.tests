@@ -35,6 +35,7 @@ test "a garbled line takes its crew out of cover until a good one comes" {
     busy_line("11:59", "M1"),
     "12:05 M1 busy\n",
     "{stamp("12:05")};M1;busy\n",
+    "{stamp("12:05")},M1{busy_line("12:05", "M9")}",
   )
   var feed = Feed.new(:live)
   expect feed.follow(two_free() + garbled, "12:05") == "M1 unclear, M2 free"

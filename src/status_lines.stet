@@ -12,13 +12,41 @@ pub data BadLine { reason: Text }
 // An offset is required, since a local time happens twice on the night that the clocks go back.
 pub fn parse_time(text: Str) -> Moment? { (try zone.parse_iso8601(text)).moment() }
 
+// A cell of a garbled line, which may be a crew's name, and the time just before it.
+pub data Mention { name: Text, at: Moment? }
+
 // Splits a line in each way that it may have been meant, to find what a garbled one is about.
-pub fn loose_cells(line: [u8]) -> List<Text> {
+pub fn mentions(line: [u8]) -> List<Mention> {
   text = line.utf8_lossy()
   strict = cells_of(text) catch _ { List<Text>() }
-  strict
-    + text.split_in(separators).map(cell => Text(cell.trim()))
-    + text.words().map(word => Text(word))
+  loose = with_dates_apart(text).split_in(separators).map(cell => Text(cell.trim()))
+  var found = List<Mention>()
+  for cells in [strict, loose, text.words().map(word => Text(word))] {
+    var at: Moment? = none
+    for cell in cells {
+      if cell.is_empty() { continue }
+      found.push(Mention { name: cell, at })
+      at = parse_time(cell)
+    }
+  }
+
+  found
+}
+
+// A line that was cut off runs into the next, whose date would hide the name that it ended with.
+fn with_dates_apart(text: Str) -> Text {
+  var parted = List<u8>()
+  for at, byte in text.bytes {
+    if starts_with_date(text.bytes[at..]) { parted.push(',') }
+    parted.push(byte)
+  }
+
+  parted.utf8_lossy()
+}
+
+fn starts_with_date(bytes: [u8]) -> Bool {
+  [a, b, c, d, '-', e, f, '-', ..] = bytes else return false
+  [a, b, c, d, e, f].all(byte => byte.is_digit())
 }
 
 fn cells_of(line: Str) -> List<Text> {

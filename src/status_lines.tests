@@ -1,4 +1,4 @@
-import ./samples { moment, valley }
+import ./samples { busy_line, free_line, moment, stamp, valley }
 
 test "a free crew has a place, a base and a shift end" {
   line = "2027-01-08T13:00+01:00, M1 ,Free,birch,\"Ash\",2027-01-08T20:00:00Z\r"
@@ -37,7 +37,35 @@ test "a wrong line is refused" {
   expect parse(line, valley()) fails BadLine { .. }
 }
 
+// The times that `line` gives for the crew M1.
+fn times_for_m1(line: Str) -> Set<Moment?> {
+  Set.of(mentions(line).filter(mention => mention.name == "M1").map(mention => mention.at))
+}
+
+test "a crew in a garbled line has the time just before its name" {
+  line = each(
+    "{stamp("12:05")},M1,bussy",
+    "\"{stamp("12:05")}\",\"M1\",\"bussy\"",
+    "{stamp("12:05")};M1;busy",
+    "{stamp("12:05")} M1 busy",
+    "{stamp("12:05")},M1{stamp("12:09")},M2,busy",
+  )
+  expect times_for_m1(line).keys() == [moment("12:05")]
+  expect times_for_m1(each("M1,busy", "12:05,M1,busy", "{stamp("12:05")},M2,M1")).keys() == [none]
+}
+
+test "a line that's cut off anywhere and runs into the next is refused, and names both crews" {
+  whole = each(free_line("12:05", "M1", "Ash"), busy_line("12:05", "M1"))
+  next = each(free_line("12:06", "M2", "Ash"), busy_line("12:06", "M2")).trim()
+  for size in 1..whole.size {
+    line = whole.first_bytes(size) + next
+    expect parse(line, valley()) fails BadLine { .. }
+    expect mentions(line).has(Mention { name: "M2", at: moment("12:06") })
+    expect times_for_m1(line).has(moment("12:05")) == whole.first_bytes(size).contains("M1")
+  }
+}
+
 test "no bytes make it panic" (line: List<u8>) {
   _ = parse(line, valley()) catch _ { none }
-  _ = loose_cells(line)
+  _ = mentions(line)
 }
