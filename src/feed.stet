@@ -1,7 +1,8 @@
 // Follows the contents of the status file as it grows.
 import ./county { County }
 import ./crews { Report, Roster }
-import ./status_lines
+import ./ledger { Ledger }
+import ./status_lines { Mention }
 
 const byte_order_mark = "\u{feff}"
 
@@ -15,9 +16,9 @@ pub type Feed {
   // The whole lines that have been read, kept so that an edit to one is noticed.
   seen: List<u8> = [],
   line_count: Int = 0,
-  // The newest reports in the file, whether or not they've taken effect.
-  in_file: Roster = Roster.new(),
-  in_effect: Roster = Roster.new(),
+  in_file: Ledger = Ledger.new(),
+  // In a replay, the reports whose time has come, and the rest in the file's order.
+  replayed: Roster = Roster.new(),
   waiting: List<Report> = [],
   bad_lines: List<Problem> = [],
   // A last line with no ending may be half written, so it only puts the crews it names in doubt.
@@ -30,12 +31,16 @@ pub fn Feed.new(mode: Mode) -> Feed { Feed { mode } }
 pub fn Feed.update(edit self, take contents: List<u8>, land: County, now: Moment) {
   if not contents.starts_with(@seen) { self = Feed.new(@mode) }
 
+  // An added line is read as soon as it's written, but those that were there already may be old.
+  written: Moment? = if @mode is :live and not @seen.is_empty() { now } else { none }
   var start = @seen.size
   if start == 0 and contents.starts_with(byte_order_mark) { start = byte_order_mark.size }
   while contents[start..].find('\n') is some(length) {
-    @read_line(contents[start..start + length], land, now)
+    @read_line(contents[start..start + length], land, now, written)
     start += length + 1
   }
+
+  if @mode is :live and written is none { @in_file.keep_doubts_until(now) }
 
   rest = contents[start..]
   @unfinished = if rest.trim().is_empty() { none } else { @doubts(rest, now) }
@@ -43,78 +48,74 @@ pub fn Feed.update(edit self, take contents: List<u8>, land: County, now: Moment
   @seen = contents
 }
 
-fn Feed.read_line(edit self, line: [u8], land: County, now: Moment) {
+fn Feed.read_line(edit self, line: [u8], land: County, now: Moment, written: Moment?) {
   @line_count += 1
-  parsed = status_lines.parse(line, land) catch e { return @reject(line, e.reason, now) }
+  parsed = status_lines.parse(line, land) catch e {
+    return @reject(e.reason, status_lines.mentions(line), now, written)
+  }
+
   report = parsed else return
 
   // If this were kept, it would outrank every true report until its time came.
-  if @is_premature(report.at, now) { return @reject(line, "it's dated in the future", now) }
-  if @is_disputed(report) {
-    return @reject(line, "it's dated before an earlier line that says free", now)
+  if @is_premature(report.at, now) {
+    return @reject(
+      "it's dated in the future",
+      [Mention { name: report.crew, at: none }],
+      now,
+      written,
+    )
   }
 
-  @accept(report, now)
+  if @in_file.objection(report) is some(objection) { @note_problem(objection.reason) }
+  @queue_for_replay(@in_file.hear(report), report.at)
 }
 
 fn Feed.is_premature(self, at: Moment, now: Moment) -> Bool {
   @mode is :live and at - now > crews.max_clock_skew
 }
 
-// Either this line is late or the free one has the wrong time, and there's no telling which.
-fn Feed.is_disputed(self, report: Report) -> Bool {
-  known = @in_file.newest.get(county.name_key(report.crew)) else return false
-  known.status is :free(_) and report.status is not :free(_) and report.at < known.at
+fn Feed.stated_time(self, mention: Mention, now: Moment) -> Moment? {
+  at = try mention.at
+  if @is_premature(at, now) { none } else { at }
 }
 
-fn Feed.is_due(self, report: Report, now: Moment) -> Bool { @mode is :live or report.at <= now }
-
-fn Feed.accept(edit self, report: Report, now: Moment) {
-  @in_file.record(report)
-
-  // Reports with the same time have to take effect in the file's order.
-  if @waiting.is_empty() and @is_due(report, now) {
-    @in_effect.record(report)
-  } else {
-    @waiting.push(report)
-  }
-}
-
-fn Feed.reject(edit self, line: [u8], reason: Str, now: Moment) {
+fn Feed.note_problem(edit self, reason: Str) {
   @bad_lines.push(Problem { line: @line_count, reason })
-  for doubt in @doubts(line, now) { @accept(doubt, now) }
 }
 
-// A line that can't be understood may have said that a crew is busy. So each crew that it names is
-// unclear, as of a time that none of the crew's earlier lines can outrank.
-fn Feed.doubts(self, line: [u8], now: Moment) -> List<Report> {
-  var found = List<Report>()
-  for mention in status_lines.mentions(line) {
-    known = @in_file.newest.get(county.name_key(mention.name)) else continue
-    at = if mention.at is some(time) and not @is_premature(time, now) {
-      max(time, known.at)
-    } else {
-      known.at
-    }
-
-    found.push(Report { crew: known.crew, at, status: :unclear })
+fn Feed.reject(edit self, reason: Str, named: [Mention], now: Moment, written: Moment?) {
+  @note_problem(reason)
+  for mention in named {
+    stated = @stated_time(mention, now)
+    counted = @in_file.doubt(mention.name, stated, written) else continue
+    @queue_for_replay(counted, stated else counted.at)
   }
+}
 
-  found
+// A doubt that has been redated to outrank a free line also holds from its own `stated` time.
+fn Feed.queue_for_replay(edit self, counted: Report, stated: Moment) {
+  if @mode is :live { return }
+  if stated < counted.at { @waiting.push(Report { ..counted, at: stated }) }
+  @waiting.push(counted)
+}
+
+fn Feed.doubts(self, line: [u8], now: Moment) -> List<Report> {
+  status_lines.mentions(line)
+    .filter_map(mention => @in_file.unclear(mention.name, @stated_time(mention, now)))
 }
 
 // Lets the reports whose time has come take effect, and returns each crew's newest.
 pub fn Feed.advance(edit self, now: Moment) -> List<Report> {
   for report in @waiting {
-    if report.at <= now { @in_effect.record(report) }
+    if report.at <= now { @replayed.record(report) }
   }
 
   @waiting.retain(report => report.at > now)
 
-  var roster = copy @in_effect
+  var roster = if @mode is :live { copy @in_file.roster } else { copy @replayed }
   if @unfinished is some(doubts) {
     for doubt in doubts {
-      if @is_due(doubt, now) { roster.record(doubt) }
+      if @mode is :live or doubt.at <= now { roster.record(doubt) }
     }
   }
 

@@ -22,26 +22,69 @@ test "added lines take effect" {
   expect feed.problem_count() == 0 and feed.standings("12:31") == "M2 silent, m1 busy"
 }
 
-test "a garbled line takes its crew out of cover until a good one comes" {
-  garbled = each(
+// Lines that may have said that M1 was busy at 12:05.
+fn bad_lines() -> List<Text> {
+  [
     "{stamp("12:05")},M1,bussy\n",
     "12:05,M1,busy\n",
     "M1,busy\n",
-    "{stamp("11:00")},M1,\n",
     "{stamp("12:05")},\"M1,busy\n",
     "{stamp("12:05")},M9,busy{busy_line("12:05", "M1")}",
     free_line("12:05", "M1", "Elm"),
     free_line("19:00", "M1", "Ash"),
-    busy_line("11:59", "M1"),
     "12:05 M1 busy\n",
     "{stamp("12:05")};M1;busy\n",
     "{stamp("12:05")},M1{busy_line("12:05", "M9")}",
-  )
+  ]
+}
+
+test "a garbled line takes its crew out of cover until a good one comes" {
+  garbled = each(bad_lines() + ["{stamp("11:00")},M1,\n", busy_line("11:59", "M1")])
   var feed = Feed.new(:live)
   expect feed.follow(two_free() + garbled, "12:05") == "M1 unclear, M2 free"
   expect feed.problem_count() == 1 and feed.problem(0).line == 3
   mended = two_free() + garbled + free_line("12:06", "M1", "Ash")
   expect feed.follow(mended, "12:06") == "M1 free, M2 free"
+}
+
+test "a late free line doesn't undo a garbled one" {
+  var feed = Feed.new(:live)
+  if each(false, true) { _ = feed.follow(two_free(), "12:00") }
+  garbled = two_free() + each(bad_lines())
+  _ = feed.follow(garbled, "12:05")
+
+  late = garbled + free_line(each("11:58", "12:00", "12:04"), "m1", "Ash")
+  expect feed.follow(late, "12:06").lower_ascii().contains("m1 unclear")
+  expect feed.problem(0) == Problem { line: 4, reason: ledger.Objection.maybe_late.reason }
+  expect feed.follow(late + free_line("12:05", "M1", "Ash"), "12:06") == "M1 free, M2 free"
+}
+
+test "a late free line doesn't undo a garbled one that was its crew's first" {
+  var feed = Feed.new(:live)
+  garbled = each(bad_lines())
+  expect feed.follow(garbled, "12:05") == ""
+  expect feed.follow(garbled + free_line("12:04", "M1", "Ash"), "12:06") == "M1 unclear"
+}
+
+test "an old garbled line with no time is taken to be newer than the lines above it" {
+  (above, late, good) =
+    each((two_free(), "12:00", "12:01"), (busy_line("12:04", "M2"), "12:03", "12:04"))
+  mode = each(Mode.all)
+  var feed = Feed.new(mode), other = Feed.new(mode)
+  garbled = above + "M1,busy\n"
+  expect feed.follow(garbled + free_line(late, "M1", "Ash"), "12:20").starts_with("M1 unclear")
+  expect other.follow(garbled + free_line(good, "M1", "Ash"), "12:20").starts_with("M1 free")
+}
+
+test "a crew whose lines are always slow to arrive gets over a garbled one" {
+  var feed = Feed.new(:live), contents = two_free()
+  _ = feed.follow(contents, "12:00")
+  contents.add("M1,busy\n")
+  _ = feed.follow(contents, "12:05")
+  contents.add(free_line("12:04", "M1", "Ash"))
+  expect feed.follow(contents, "12:06") == "M1 unclear, M2 free"
+  contents.add(free_line("12:05", "M1", "Ash"))
+  expect feed.follow(contents, "12:07") == "M1 free, M2 free"
 }
 
 test "a line with no ending can take a crew out of cover, but not put one in" {
@@ -75,6 +118,15 @@ test "a replayed line waits for its time" {
   expect feed.standings("12:09") == "M1 free, M2 free"
   expect feed.standings("12:10") == "M1 busy, M2 free"
   expect feed.standings("12:20") == "M1 busy, M2 unclear"
+}
+
+test "in a replay, a call that's out of order counts from its own time" {
+  var feed = Feed.new(:replay)
+  call = each(busy_line("12:05", "M1"), "{stamp("12:05")},M1,bussy\n")
+  expect feed.follow(two_free() + free_line("12:10", "M1", "Ash") + call, "12:04")
+    == "M1 free, M2 free"
+  expect feed.standings("12:05") == "M1 unclear, M2 free"
+  expect feed.standings("12:10") == "M1 unclear, M2 free"
 }
 
 type Few = Int where 0 <= it < 3
