@@ -160,3 +160,66 @@ test "however the file arrives, each crew is as its newest line says, unless tha
   expect feed.follow(contents, "12:02") == expected.join(", ")
   if lines.map(line => line.minute).is_sorted() { expect feed.problem_count() == 0 }
 }
+
+type Lag = Int where 0 <= it <= 4
+type Cut = Int where 0 <= it <= 60
+
+// What happens to a line on its way to the file.
+type Damage = intact | misspelled | undated | postdated | semicolons | cut_off(Cut)
+
+// What a crew said, `lag` minutes before its line was written, which is `wait` after the last one.
+data Message { crew: Few, is_free: Bool, damage: Damage, wait: Few, lag: Lag }
+
+data Sent { message: Message, said_at: Moment, is_whole: Bool }
+
+fn Message.written(self, said_at: Moment) -> Text {
+  cells = if @is_free { "free,Ash,Ash,{stamp("20:00")}" } else { "busy" }
+  match @damage {
+    :intact => "{said_at},M{@crew},{cells}\n"
+    :misspelled => "{said_at},M{@crew},x{cells}\n"
+    :undated => "M{@crew},{cells}\n"
+    :postdated => "{said_at + 5h},M{@crew},{cells}\n"
+    :semicolons => "{said_at};M{@crew};{cells}\n"
+    :cut_off(size) => "{said_at},M{@crew}" + ",{cells}".first_bytes(size)
+  }
+}
+
+// This goes by when things were really said, which the file may not show.
+fn may_be_free(sent: [Sent], crew: Few) -> Bool {
+  own = sent.filter(each_sent => each_sent.message.crew == crew)
+  last_said = own.map(each_sent => each_sent.said_at).max() else return false
+  from = own.find_last_where(each_sent => each_sent.said_at == last_said and each_sent.is_whole)
+    else return false
+  own[from..].all(each_sent => each_sent.message.is_free and each_sent.is_whole)
+}
+
+test "no mix of late, garbled and half-written lines makes a crew look free" (
+  messages: [Message; 10],
+) {
+  var feed = Feed.new(:live), contents = "# a new day\n", now = moment("12:00"), sent = List<Sent>()
+  land = valley()
+  feed.update(copy contents.bytes, land, now)
+  for message in messages {
+    now += 1m * message.wait
+    said_at = now - 1m * message.lag
+
+    // With no date between them, two lines can run into a good one for a new crew, such as M0M1.
+    if message.damage is :undated and not contents.ends_with("\n") { contents.add(",?\n") }
+    is_whole = message.damage is :intact and contents.ends_with("\n")
+    contents.add(message.written(said_at))
+    sent.push(Sent { message, said_at, is_whole })
+    feed.update(copy contents.bytes, land, now)
+
+    reports = feed.advance(now)
+    for crew in 0..3 {
+      is_free = reports.any(report => report.crew == "M{crew}" and report.status is :free(_))
+      if is_free { expect may_be_free(sent, crew) }
+    }
+  }
+
+  // Whatever came before, a prompt good line counts.
+  now += 1s
+  contents.add("\n{now},M0,free,Ash,Ash,{stamp("20:00")}\n")
+  feed.update(contents.into_bytes(), land, now)
+  expect feed.advance(now).any(report => report.crew == "M0" and report.status is :free(_))
+}
