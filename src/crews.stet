@@ -1,5 +1,5 @@
 // What each crew last reported, and which crews count as cover.
-import ./county { PlaceId }
+import ./county { PlaceId, name_key }
 
 // How far ahead of our clock a sender's may run.
 pub const max_clock_skew = 1m
@@ -40,17 +40,22 @@ pub fn Report.standing(self, when: When) -> Standing {
 
 pub data FreeCrew { name: Text, duty: Duty }
 
-spec fn is_cover(report: Report, when: When) -> Bool {
+pub spec fn is_cover(report: Report, when: When) -> Bool {
   report.status is :free(duty)
     and duty.shift_end > when.at
     and -max_clock_skew <= when.now - report.at <= when.silent_after
 }
 
-spec fn is_report_of(report: Report, crew: FreeCrew) -> Bool {
+pub spec fn is_report_of(report: Report, crew: FreeCrew) -> Bool {
   report.crew == crew.name and report.status is :free(duty) and duty == crew.duty
 }
 
-// `newest` has one report for each crew.
+pub spec fn is_one_for_each_crew(reports: [Report]) -> Bool {
+  every i in 0..reports.size {
+    every j in 0..i { name_key(reports[i].crew) != name_key(reports[j].crew) }
+  }
+}
+
 pub fn free_crews(newest: [Report], when: When) -> List<FreeCrew> {
   // A crew that's busy, resting, silent or off its shift is never cover, and every other one is.
   claim every crew in result {
@@ -65,6 +70,13 @@ pub fn free_crews(newest: [Report], when: When) -> List<FreeCrew> {
 
   claim result.size == newest.count(report => is_cover(report, when))
 
+  // No crew is counted twice, even if its name has been written in two ways.
+  claim if is_one_for_each_crew(newest) {
+    every i in 0..result.size {
+      every j in 0..i { name_key(result[i].name) != name_key(result[j].name) }
+    }
+  }
+
   var found = List<FreeCrew>()
   for report in newest {
     if report.status is :free(duty) and report.standing(when) is :free {
@@ -77,12 +89,13 @@ pub fn free_crews(newest: [Report], when: When) -> List<FreeCrew> {
 
 // Each crew's newest report, by the key of its name.
 pub type Roster { pub readonly newest: Map<Text, Report> = Map() }
+  claim every key, report in @newest { key == name_key(report.crew) }
 
 pub fn Roster.new() -> Roster { Roster {} }
 
 // Of two reports with the same time, the one that's recorded later wins.
 pub fn Roster.record(edit self, report: Report) {
-  spec key = county.name_key(report.crew)
+  spec key = name_key(report.crew)
 
   // A late report changes nothing, and any other becomes its crew's newest.
   claim if (old @newest).get(key) is some(known) and known.at > report.at {
@@ -95,12 +108,16 @@ pub fn Roster.record(edit self, report: Report) {
     if other != key { @newest.get(other) == (old @newest).get(other) }
   }
 
-  name = county.name_key(report.crew)
+  name = name_key(report.crew)
   if @newest.get(name) is some(known) and known.at > report.at { return }
   @newest[name] = report
 }
 
 // In order of their crews' names.
 pub fn Roster.reports(self) -> List<Report> {
+  claim is_one_for_each_crew(result)
+  claim every report in result { @newest.get(name_key(report.crew)) == report }
+  claim every _, report in @newest { result.has(report) }
+
   @newest.values().sorted_by(report => report.crew[..])
 }
