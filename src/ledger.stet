@@ -9,6 +9,38 @@ pub table Objection | reason: Str {
   maybe_late        | "it says free, but may be older than a bad line above it"
 }
 
+// What the ledger has been told of a crew. `doubted` is a bad line that has `name` in it, and that
+// may have been written as late as `until`.
+pub type Event = heard(Report) | doubted(name: Text, until: Moment)
+
+// Whether `event` leaves a free line standing. `is_below` says that it came after that line.
+spec fn leaves_free(event: Event, is_below: Bool, free: Report) -> Bool {
+  match event {
+    :heard(other) => name_key(other.crew) != name_key(free.crew)
+      or (other.at <= free.at and (not is_below or other.status is :free(_)))
+    :doubted(name, until) =>
+      name_key(name) != name_key(free.crew) or (until <= free.at and not is_below)
+  }
+}
+
+// Rule 7. A good line said just this, and it wasn't late: no line about the crew may be newer. Nor
+// has any line since then been bad, or said that the crew isn't free.
+pub spec fn is_vouched_for(history: [Event], free: Report) -> Bool {
+  any own in 0..history.size {
+    history[own] == :heard(free)
+      and every other in 0..history.size { leaves_free(history[other], other > own, free) }
+  }
+}
+
+// Whether the ledger still knows enough of `event` to tell that a line is older.
+spec fn is_remembered(event: Event, roster: Roster, free_from: Map<Text, Moment>) -> Bool {
+  match event {
+    :heard(report) =>
+      roster.newest.get(name_key(report.crew)) is some(known) and known.at >= report.at
+    :doubted(name, until) => free_from.get(name_key(name)) is some(start) and start >= until
+  }
+}
+
 pub type Ledger {
   pub readonly roster: Roster = Roster.new(),
   // For the key of each name in a bad line, the earliest date that a free line can then have. It
@@ -16,7 +48,16 @@ pub type Ledger {
   free_from: Map<Text, Moment> = Map(),
   // The latest date of any report.
   latest: Moment = Moment.epoch(),
+  pub readonly history: ProofOnly<List<Event>> = proof_only([]),
 }
+  claim every _, report in @roster.newest {
+    if report.status is :free(_) { is_vouched_for(@history, report) }
+  }
+
+  claim every event in @history { is_remembered(event, @roster, @free_from) }
+  claim every event in @history {
+    if event is :heard(report) { report.at <= @latest }
+  }
 
 pub fn Ledger.new() -> Ledger { Ledger {} }
 
@@ -33,6 +74,15 @@ pub fn Ledger.objection(self, report: Report) -> Objection? {
 
 // Takes a line that was understood, and returns the report that it counts as.
 pub fn Ledger.hear(edit self, report: Report) -> Report {
+  claim @history == old @history + [:heard(report)]
+
+  // A line that's no older than the crew's last, or than a bad one that named it, is believed.
+  spec key = name_key(report.crew)
+  claim if ((old @roster).newest.get(key)?.at else report.at) <= report.at
+      and ((old @free_from).get(key) else report.at) <= report.at {
+    @roster.newest.get(key) == report
+  }
+
   counted = match @objection(report) {
     some(:disputed) => @unclear(report.crew, report.at) else panic("it disputes a known report")
     some(:maybe_late) => Report { ..report, status: :unclear }
@@ -41,6 +91,7 @@ pub fn Ledger.hear(edit self, report: Report) -> Report {
 
   @latest = max(@latest, report.at)
   @roster.record(counted)
+  @history = proof_only(@history + [:heard(report)])
   counted
 }
 
@@ -53,6 +104,16 @@ pub fn Ledger.unclear(self, name: Str, stated: Moment?) -> Report? {
 // Takes a name from a bad line, which may have said that the crew is busy. If the line gives no
 // time, it's taken to be newer than the lines above it, and as new as `written` if that's known.
 pub fn Ledger.doubt(edit self, name: Str, stated: Moment?, written: Moment?) -> Report? {
+  claim @history.size == (old @history).size + 1 and (old @history).is_prefix_of(@history)
+  claim @history.last() is some(:doubted(named, until)) and named == name and match stated {
+    some(at) => until == at
+    none => until >= (written else until) and every event in old @history {
+      if event is :heard(report) {
+        until >= report.at and (name_key(report.crew) != name_key(name) or until >= report.at + 1ms)
+      }
+    }
+  }
+
   key = name_key(name)
   var start = stated else max(@latest, written else @latest)
 
@@ -61,14 +122,17 @@ pub fn Ledger.doubt(edit self, name: Str, stated: Moment?, written: Moment?) -> 
     start = max(start, known.at + 1ms)
   }
 
+  counted = @unclear(name, stated)
+  if counted is some(report) { @roster.record(report) }
   @free_from[key] = max(start, @free_from.get(key) else start)
-  counted = try @unclear(name, stated)
-  @roster.record(counted)
+  @history = proof_only(@history + [:doubted(name, start)])
   counted
 }
 
 // A bad line that no good one has followed may have been written as late as `now`.
 pub fn Ledger.keep_doubts_until(edit self, now: Moment) {
+  claim @history == old @history
+
   for key, edit start in @free_from {
     if @roster.newest.get(key)?.status is none | some(:unclear) { start = max(start, now) }
   }
