@@ -40,7 +40,7 @@ pub fn Desk.new(take land: County, limits: Limits, mode: feed.Mode, now: Moment)
 }
 
 // `contents` is the whole status file.
-pub fn Desk.follow(edit self, take contents: List<u8>, now: Moment) {
+pub fn Desk.follow(edit self, contents: [u8], now: Moment) {
   @outage = none
   @lines.update(contents, @land, now)
   @tick(now)

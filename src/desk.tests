@@ -3,7 +3,7 @@ import ./samples { Member, Minutes, Sketch, Spot, busy_line, free_line, moment, 
 
 fn desk_with(lines: Str, clock: Str = "12:00") -> Desk {
   var desk = Desk.new(valley(), Limits { target: 8m, silent_after: 30m }, :live, moment(clock))
-  desk.follow(copy lines.bytes, moment(clock))
+  desk.follow(lines, moment(clock))
   desk
 }
 
@@ -130,10 +130,10 @@ test "nothing that the desk keeps goes stale" (steps: [Step; 12]) {
       :earlier => desk.show_earlier()
     }
 
-    desk.follow(copy lines.bytes, now)
+    desk.follow(lines, now)
     var fresh = Desk.new(valley(), desk.limits, :live, now)
     fresh.chosen = desk.chosen
-    fresh.follow(copy lines.bytes, now)
+    fresh.follow(lines, now)
     expect desk.shown.depths == fresh.shown.depths and desk.shift_ends == fresh.shift_ends
     expect desk.advice.extra == fresh.advice.extra and desk.lines.problem_count() == 0
 

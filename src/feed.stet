@@ -1,7 +1,7 @@
 // Follows the contents of the status file as it grows.
-import ./county { County }
+import ./county { County, name_key }
 import ./crews { Report, Roster }
-import ./ledger { Ledger }
+import ./ledger { Event, Ledger }
 import ./status_lines { Mention }
 
 const byte_order_mark = "\u{feff}"
@@ -24,31 +24,106 @@ pub type Feed {
   // A last line with no ending may be half written, so it only puts the crews it names in doubt.
   unfinished: List<Report>? = none,
 }
+  claim if @unfinished is some(doubts) {
+    every doubt in doubts { outranks(doubt, @in_file.roster) }
+  }
+
+spec fn outranks(doubt: Report, roster: Roster) -> Bool {
+  doubt.status is :unclear
+    and roster.newest.get(name_key(doubt.crew)) is some(known)
+    and doubt.at >= known.at
+}
 
 pub fn Feed.new(mode: Mode) -> Feed { Feed { mode } }
 
 // `contents` is the whole file. If it has done anything but grow, it's read again from the top.
-pub fn Feed.update(edit self, take contents: List<u8>, land: County, now: Moment) {
+pub fn Feed.update(edit self, contents: [u8], land: County, now: Moment) {
+  claim @mode == old @mode
+
+  // Every whole line has been read, and what's left only raises doubts.
+  claim @seen.is_prefix_of(contents) and not contents[@seen.size..].has('\n')
+  claim if not contents[@seen.size..].trim().is_empty() {
+    @unfinished == @doubts(contents[@seen.size..], now)
+  }
+
+  // Nothing is forgotten while the file only grows.
+  claim if contents.starts_with(old @seen) { (old @in_file.history).is_prefix_of(@in_file.history) }
+
+  // A line that's added to a live file is taken to have been written now.
+  claim before Feed.read_line(_, _, _, at, written) {
+    at == now
+      and if old @mode is :live and not (old @seen).is_empty() and contents.starts_with(old @seen) {
+        written == now
+      }
+  }
+
   if not contents.starts_with(@seen) { self = Feed.new(@mode) }
+  @unfinished = none
 
   // An added line is read as soon as it's written, but those that were there already may be old.
   written: Moment? = if @mode is :live and not @seen.is_empty() { now } else { none }
-  var start = @seen.size
-  if start == 0 and contents.starts_with(byte_order_mark) { start = byte_order_mark.size }
-  while contents[start..].find('\n') is some(length) {
-    @read_line(contents[start..start + length], land, now, written)
-    start += length + 1
+  if @seen.is_empty() and contents.starts_with(byte_order_mark) { @seen.extend(byte_order_mark) }
+  while contents[@seen.size..].find('\n') is some(length) {
+    invariant @seen.is_prefix_of(contents)
+
+    @read_line(contents[@seen.size..@seen.size + length], land, now, written)
   }
 
   if @mode is :live and written is none { @in_file.keep_doubts_until(now) }
 
-  rest = contents[start..]
+  rest = contents[@seen.size..]
   @unfinished = if rest.trim().is_empty() { none } else { @doubts(rest, now) }
-  contents.truncate(start)
-  @seen = contents
+}
+
+spec fn is_believable(at: Moment, mode: Mode, now: Moment) -> Bool {
+  mode is :replay or at - now <= 1m
+}
+
+// Whether `events` doubt each name, until the time beside it or else until the line was written.
+spec fn are_doubts_of(
+  events: [Event],
+  named: [Mention],
+  mode: Mode,
+  now: Moment,
+  written: Moment?,
+) -> Bool {
+  events.size == named.size and every i in 0..named.size {
+    events[i] is :doubted(name, until)
+      and name == named[i].name
+      and if named[i].at is some(at) and is_believable(at, mode, now) {
+        until == at
+      } else {
+        until >= (written else until)
+      }
+  }
 }
 
 fn Feed.read_line(edit self, line: [u8], land: County, now: Moment, written: Moment?) {
+  proved require not line.has('\n') and @unfinished is none
+  claim @mode == old @mode and @unfinished is none and @seen == old @seen + line + ['\n']
+
+  // The ledger is told just what the line says, or else to doubt everything that it names.
+  claim (old @in_file.history).is_prefix_of(@in_file.history)
+  spec told = (old @in_file.history).size
+  claim if status_lines.parse(line, land) returns parsed {
+    match parsed {
+      none => @in_file.history.size == told
+      some(report) if is_believable(report.at, @mode, now) =>
+        @in_file.history[told..] == [:heard(report)]
+      some(report) => are_doubts_of(
+        @in_file.history[told..],
+        [Mention { name: report.crew, at: none }],
+        @mode,
+        now,
+        written,
+      )
+    }
+  } else {
+    are_doubts_of(@in_file.history[told..], status_lines.mentions(line), @mode, now, written)
+  }
+
+  @seen.extend(line)
+  @seen.push('\n')
   @line_count += 1
   parsed = status_lines.parse(line, land) catch e {
     return @reject(e.reason, status_lines.mentions(line), now, written)
@@ -84,8 +159,22 @@ fn Feed.note_problem(edit self, reason: Str) {
 }
 
 fn Feed.reject(edit self, reason: Str, named: [Mention], now: Moment, written: Moment?) {
+  proved require @unfinished is none
+  claim @mode == old @mode and @unfinished is none and @seen == old @seen
+  claim (old @in_file.history).is_prefix_of(@in_file.history)
+  claim are_doubts_of(@in_file.history[(old @in_file.history).size..], named, @mode, now, written)
+
   @note_problem(reason)
-  for mention in named {
+  for done, mention in named {
+    invariant (old @in_file.history).is_prefix_of(@in_file.history)
+    invariant are_doubts_of(
+      @in_file.history[(old @in_file.history).size..],
+      named[..done],
+      @mode,
+      now,
+      written,
+    )
+
     stated = @stated_time(mention, now)
     counted = @in_file.doubt(mention.name, stated, written) else continue
     @queue_for_replay(counted, stated else counted.at)
@@ -100,21 +189,70 @@ fn Feed.queue_for_replay(edit self, counted: Report, stated: Moment) {
 }
 
 fn Feed.doubts(self, line: [u8], now: Moment) -> List<Report> {
+  claim every doubt in result { outranks(doubt, @in_file.roster) }
+  claim every mention in status_lines.mentions(line) {
+    if @in_file.roster.newest.has(name_key(mention.name)) {
+      any doubt in result { name_key(doubt.crew) == name_key(mention.name) }
+    }
+  }
+
   status_lines.mentions(line)
     .filter_map(mention => @in_file.unclear(mention.name, @stated_time(mention, now)))
 }
 
 // Lets the reports whose time has come take effect, and returns each crew's newest.
 pub fn Feed.advance(edit self, now: Moment) -> List<Report> {
+  claim result == @reports(now) and @has_reached(now)
+
   for report in @waiting {
     if report.at <= now { @replayed.record(report) }
   }
 
   @waiting.retain(report => report.at > now)
+  @reports(now)
+}
+
+pub spec fn Feed.has_reached(self, now: Moment) -> Bool {
+  every report in @waiting { report.at > now }
+}
+
+spec fn Feed.is_half_written_about(self, crew: Str) -> Bool {
+  @unfinished is some(doubts) and any doubt in doubts { name_key(doubt.crew) == name_key(crew) }
+}
+
+pub fn Feed.reports(self, now: Moment) -> List<Report> {
+  claim crews.is_one_for_each_crew(result)
+
+  // Rule 7, for a live file.
+  claim if @mode is :live {
+    every report in result {
+      if report.status is :free(_) {
+        ledger.is_vouched_for(@in_file.history, report) and not @is_half_written_about(report.crew)
+      }
+    }
+  }
+
+  // No other report is held back.
+  claim if @mode is :live {
+    every _, report in @in_file.roster.newest {
+      result.has(report) or @is_half_written_about(report.crew)
+    }
+  }
 
   var roster = if @mode is :live { copy @in_file.roster } else { copy @replayed }
   if @unfinished is some(doubts) {
-    for doubt in doubts {
+    for done, doubt in doubts {
+      // The crews that have been doubted are unclear, and the rest are as the file has them.
+      invariant if @mode is :live {
+        every key: Text {
+          if any earlier in doubts[..done] { name_key(earlier.crew) == key } {
+            roster.newest.get(key)?.status == some(:unclear)
+          } else {
+            roster.newest.get(key) == @in_file.roster.newest.get(key)
+          }
+        }
+      }
+
       if @mode is :live or doubt.at <= now { roster.record(doubt) }
     }
   }

@@ -1,7 +1,7 @@
 import ./samples { busy_line, free_line, moment, stamp, valley }
 
 fn Feed.follow(edit self, contents: [u8], clock: Str) -> Text {
-  @update(copy contents, valley(), moment(clock))
+  @update(contents, valley(), moment(clock))
   @standings(clock)
 }
 
@@ -198,7 +198,7 @@ test "no mix of late, garbled and half-written lines makes a crew look free" (
 ) {
   var feed = Feed.new(:live), contents = "# a new day\n", now = moment("12:00"), sent = List<Sent>()
   land = valley()
-  feed.update(copy contents.bytes, land, now)
+  feed.update(contents, land, now)
   for message in messages {
     now += 1m * message.wait
     said_at = now - 1m * message.lag
@@ -208,7 +208,7 @@ test "no mix of late, garbled and half-written lines makes a crew look free" (
     is_whole = message.damage is :intact and contents.ends_with("\n")
     contents.add(message.written(said_at))
     sent.push(Sent { message, said_at, is_whole })
-    feed.update(copy contents.bytes, land, now)
+    feed.update(contents, land, now)
 
     reports = feed.advance(now)
     for crew in 0..3 {

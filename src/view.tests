@@ -5,7 +5,7 @@ import ./samples { busy_line, free_line, moment, three_towns, valley }
 
 fn desk_with(lines: Str, take land: County = valley()) -> Desk {
   var made = Desk.new(land, Limits { target: 8m, silent_after: 30m }, :live, moment("12:00"))
-  made.follow(copy lines.bytes, moment("12:00"))
+  made.follow(lines, moment("12:00"))
   made
 }
 
