@@ -1,6 +1,6 @@
 // The county's places and roads, and how long it takes to drive between them.
-import graph
 import unicode
+import ./routes { Network, Search, can_drive }
 
 // A position in `County.places`.
 pub type PlaceId = Size
@@ -15,9 +15,15 @@ pub type County {
   pub readonly places: List<Place>,
   pub readonly roads: List<Road>,
   ids: Map<Text, PlaceId>,
-  outward: graph.Network,
-  inward: graph.Network,
-  costs: List<u32>,
+  outward: Network,
+  inward: Network,
+}
+  claim @outward.is_of(@places.size, @roads)
+    and @inward.is_of(@places.size, @roads.map(routes.turned))
+
+// Whether some route along the roads, each in its own direction, takes no longer than `limit`.
+pub spec fn County.is_within(self, from: PlaceId, to: PlaceId, limit: Duration) -> Bool {
+  can_drive(@roads, from, to, limit.micros())
 }
 
 pub type DriveTime = Duration where it >= 0s
@@ -28,16 +34,31 @@ pub type Drives { pub readonly place: PlaceId, times: Frozen<List<DriveTime?>> }
 // Is none if no roads join the two.
 pub fn Drives.time(self, other: PlaceId) -> DriveTime? { try @times.value.get(other) }
 
+// No route from `place` is quicker than these times, and some route is as quick.
+pub spec fn Drives.are_outward(self, land: County) -> Bool {
+  every other: PlaceId, limit: Duration {
+    (@time(other) is some(drive) and drive <= limit) == land.is_within(@place, other, limit)
+  }
+}
+
+// The same, of routes to `place`.
+pub spec fn Drives.are_inward(self, land: County) -> Bool {
+  every other: PlaceId, limit: Duration {
+    (@time(other) is some(drive) and drive <= limit) == land.is_within(other, @place, limit)
+  }
+}
+
 // Two names are the same if they have the same key, so case doesn't matter.
 pub fn name_key(name: Str) -> Text { unicode.name_key(name) }
 
 pub fn County.new(take places: List<Place>, take roads: List<Road>) -> County {
-  edges: List<(Int, Int)> = roads.map(road => (Int(road.from), Int(road.to)))
-  outward = graph.Network.from_edges(places.size, edges) else panic("a road joins known places")
+  claim identical(result.places, places) and result.roads == roads
+
   var ids = Map<Text, PlaceId>()
   for id, place in places { ids[name_key(place.name)] = id }
-  costs = roads.map(road => road.milliseconds)
-  County { places, roads, ids, inward: outward.reversed(), outward, costs }
+  outward = Network.new(places.size, roads)
+  inward = Network.new(places.size, roads.map(routes.turned))
+  County { places, roads, ids, outward, inward }
 }
 
 pub fn County.find(self, name: Str) -> PlaceId? { @ids.get(name_key(name)) }
@@ -45,45 +66,80 @@ pub fn County.find(self, name: Str) -> PlaceId? { @ids.get(name_key(name)) }
 pub fn County.population(self) -> Int { @places.sum(place => Int(place.population)) }
 
 pub fn County.drives_from(self, place: PlaceId) -> Drives {
-  claim result.place == place
+  claim result.place == place and result.are_outward(self)
 
-  quickest_drives(@outward, @costs, place)
+  quickest_drives(@outward, @places.size, proof_only(@roads), place)
 }
 
 // These differ from `drives_from` where there are one-way roads.
 pub fn County.drives_to(self, place: PlaceId) -> Drives {
-  claim result.place == place
+  claim result.place == place and result.are_inward(self)
 
-  quickest_drives(@inward, @costs, place)
+  proof routes.turning_swaps_ends(@roads)
+  quickest_drives(@inward, @places.size, proof_only(@roads.map(routes.turned)), place)
 }
 
 // A standby post, and the inhabited places that a crew there could reach.
 pub data Post { place: PlaceId, areas: List<PlaceId> }
 
+spec fn Post.is_true(self, land: County, target: Duration) -> Bool {
+  land.places.get(@place)?.is_post == true
+    and @areas.all_distinct(area => area)
+    and every area: PlaceId {
+      @areas.has(area)
+        == (land.places.get(area) is some(place)
+          and place.population > 0
+          and land.is_within(@place, area, target))
+    }
+}
+
+// Whether these are all the standby posts, each with just the areas in its reach.
+pub spec fn County.has_posts(self, posts: [Post], target: Duration) -> Bool {
+  (every post in posts { post.is_true(self, target) }) and every place in 0..@places.size {
+    not @places[place].is_post or any post in posts { post.place == place }
+  }
+}
+
 // Each search stops at the target, so this is far quicker than `drives_from` for every post.
 pub fn County.posts(self, target: Duration) -> List<Post> {
-  var search = graph.Search.new(@outward.graph.node_count), found = List<Post>()
+  claim @has_posts(result, target)
+
+  var search = Search.new(@places.size), found = List<Post>()
   for place in 0..@places.size {
-    if not @places[place].is_post { continue }
-
-    var areas = List<PlaceId>()
-
-    // allow(slow-guard): The list that it checks has one item.
-    search.start([graph.Step { to: place, cost: 0 }])
-    while search.next() is some((area, ms)) and Duration.from_ms(ms) <= target {
-      if @places[area].population > 0 { areas.push(area) }
-      search.relax_out_edges(@outward, @costs, _ => 0)
+    invariant search.place_count() == @places.size
+    invariant every post in found { post.is_true(self, target) }
+    invariant every earlier in 0..place {
+      not @places[earlier].is_post or any post in found { post.place == earlier }
     }
 
+    if not @places[place].is_post { continue }
+
+    search.run(@outward, proof_only(@roads), place, target)
+    areas = search.reached.filter(area => @places[area].population > 0)
     found.push(Post { place, areas })
   }
 
   found
 }
 
-fn quickest_drives(network: graph.Network, costs: [u32], place: PlaceId) -> Drives {
-  // allow(slow-guard): The list that it checks has one item.
-  paths = network.shortest_paths([Int(place)], costs)
-  times = List.filled_by(paths.node_count, to => paths.cost(to).map(ms => DriveTime(1ms * ms)))
+// A Duration is clamped, so this is the longest that there is.
+const no_limit = Duration.from_seconds(Int.max_value())
+
+fn quickest_drives(
+  network: Network,
+  place_count: Size,
+  roads: ProofOnly<List<Road>>,
+  place: PlaceId,
+) -> Drives {
+  proved require network.is_of(place_count, roads)
+  claim result.place == place
+  claim every other: PlaceId, limit: Duration {
+    (result.time(other) is some(drive) and drive <= limit)
+      == can_drive(roads, place, other, limit.micros())
+  }
+
+  var search = Search.new(place_count)
+  search.run(network, roads, place, no_limit)
+  times = List.filled_by(place_count, to => search.time(to).map(time => DriveTime(time)))
   Drives { place, times: Frozen.of(times) }
 }

@@ -12,6 +12,14 @@ test "drives in both directions agree with the slow model" (sketch: Sketch) {
   }
 }
 
+test "a ring of 0-minute roads is only reached by a road into it" {
+  places = List.filled(4, Place { name: "", population: 1 })
+  land = County.new(places, [road(1, 2, 0), road(2, 1, 0), road(3, 1, 8)])
+  expect land.drives_from(0).time(1) is none and land.drives_from(3).time(2) == 8m
+  expect land.posts(8m).map(post => post.areas.sorted()) == [[0], [1, 2], [1, 2], [1, 2, 3]]
+  expect land.posts(8m - 1us)[3].areas == [3]
+}
+
 test "a place is found whatever its case" {
   places = [Place { name: "Ash", population: 1 }, Place { name: "Élan Park", population: 2 }]
   land = County.new(copy places[..], [road(0, 1, 5)])

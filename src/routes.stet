@@ -25,6 +25,18 @@ pub spec fn can_drive(roads: [Road], from: Int, to: Int, micros: Int) -> Bool {
   }
 }
 
+pub fn turned(road: Road) -> Road { Road { ..road, from: road.to, to: road.from } }
+
+// So a search along turned roads finds the drives to a place.
+pub proof fn turning_swaps_ends(roads: [Road]) {
+  claim every from: Int, to: Int, micros: Int {
+    can_drive(roads.map(turned), from, to, micros) == can_drive(roads, to, from, micros)
+  } by {
+    can_turn_back(roads, roads.map(turned), to, from, micros)
+    can_turn_back(roads.map(turned), roads, from, to, micros)
+  }
+}
+
 // The roads that leave each place.
 pub type Network { exits: List<List<Road>> }
 
@@ -72,6 +84,8 @@ pub type Search { best: List<Int>, pub readonly reached: List<PlaceId> = [] }
 pub fn Search.new(place_count: Size) -> Search {
   Search { best: List.filled(place_count, unreached) }
 }
+
+pub spec fn Search.place_count(self) -> Int { @best.size }
 
 // How long the last run took to get to `place`, if it did.
 pub fn Search.time(self, place: PlaceId) -> Duration? {

@@ -102,3 +102,16 @@ proof fn are_quickest(best: [Int], roads: [Road], start: Int, most: Int) {
     is_quickest(best, roads, start, to, micros, most)
   }
 }
+
+proof fn can_turn_back(roads: [Road], back: [Road], from: Int, to: Int, micros: Int) {
+  require every road in roads { back.has(turned(road)) }
+  claim if can_drive(roads, from, to, micros) { can_drive(back, to, from, micros) }
+
+  prove every route: Route {
+    if is_route(roads, route.legs, from, to) and micros_along(route.legs) <= micros {
+      can_drive(back, to, from, micros)
+    }
+  } by {
+    can_take(back, Route { legs: route.legs.map(turned).reversed() }, to, from, micros)
+  }
+}
