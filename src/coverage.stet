@@ -1,6 +1,7 @@
 // Who is within quick reach of the free crews. `stations` has the drives from where each one
 // stands.
-import ./county { Drives, Place, PlaceId }
+import ./county { County, Drives, Place, PlaceId }
+import ./crews { FreeCrew }
 
 pub spec fn is_in_reach(station: Drives, area: Int, target: Duration) -> Bool {
   area >= 0 and station.time(area) is some(drive) and drive <= target
@@ -11,6 +12,21 @@ pub spec fn residents_covered(places: [Place], stations: [Drives], target: Durat
   range_list(0, places.size).sum(area => {
     if stations.any(station => is_in_reach(station, area, target)) {
       Int(places[area].population)
+    } else {
+      0
+    }
+  })
+}
+
+// The same in terms of the roads, with no drive times in between.
+pub spec fn can_cover(land: County, crew: FreeCrew, area: Int, target: Duration) -> Bool {
+  0 <= area < land.places.size and land.is_within(crew.duty.place, area, target)
+}
+
+pub spec fn residents_near(land: County, free: [FreeCrew], target: Duration) -> Int {
+  range_list(0, land.places.size).sum(area => {
+    if free.any(crew => can_cover(land, crew, area, target)) {
+      Int(land.places[area].population)
     } else {
       0
     }

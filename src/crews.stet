@@ -87,6 +87,21 @@ pub fn free_crews(newest: [Report], when: When) -> List<FreeCrew> {
   found
 }
 
+// A forecast only ends shifts.
+pub spec fn still_on(free: [FreeCrew], at: Moment) -> [FreeCrew] {
+  free.filter(crew => crew.duty.shift_end > at)
+}
+
+// So a forecast has the crews that the list of crews calls free.
+pub proof fn forecast_agrees(newest: [Report], present: When, later: When) {
+  require present.now == later.now
+    and present.silent_after == later.silent_after
+    and present.at <= later.at
+  claim every crew: FreeCrew {
+    still_on(free_crews(newest, present), later.at).has(crew) == free_crews(newest, later).has(crew)
+  }
+}
+
 // Each crew's newest report, by the key of its name.
 pub type Roster { pub readonly newest: Map<Text, Report> = Map() }
   claim every key, report in @newest { key == name_key(report.crew) }

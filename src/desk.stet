@@ -2,8 +2,8 @@
 // here, so the caller reads the file and says what time it is.
 import ./advice { Advice }
 import ./county { County, Post }
-import ./coverage
-import ./crews { Report, When }
+import ./coverage { residents_near }
+import ./crews { FreeCrew, Report, When }
 import ./feed { Feed }
 import ./moves { Setting }
 import ./outlook { Outlook }
@@ -31,16 +31,51 @@ pub type Desk {
   pub readonly shown: Outlook,
   pub readonly advice: Advice,
 }
+  // Whatever has been kept, it's what the crews' reports give at this time.
+  claim crews.is_one_for_each_crew(@reports) and @land.has_posts(@posts, @limits.target)
+  claim @present.is_of(@land, crews.free_crews(@reports, @limits.asked(@now, @now)), @limits.target)
+  claim are_forecasts(@shift_ends, @land, units.crews_of(@present.team), @limits.target)
+  claim if @chosen is some(at) { at > @now }
+  claim @shown.is_of(
+    @land,
+    crews.still_on(units.crews_of(@present.team), @chosen else @now),
+    @limits.target,
+  )
+
+// Whether there's one of these for each time that a shift ends, in order, with the cover after it.
+spec fn are_forecasts(ends: [ShiftEnd], land: County, free: [FreeCrew], target: Duration) -> Bool {
+  (every i in 1..ends.size { ends[i - 1].at < ends[i].at })
+    and (every crew in free {
+      any end in ends { end.at == crew.duty.shift_end }
+    })
+    and every end in ends {
+      end.is_true(land, free, target) and free.any(crew => crew.duty.shift_end == end.at)
+    }
+}
+
+spec fn ShiftEnd.is_true(self, land: County, free: [FreeCrew], target: Duration) -> Bool {
+  @leaving == free.filter(crew => crew.duty.shift_end == @at).map(crew => crew.name)
+    and @covered == residents_near(land, crews.still_on(free, @at), target)
+}
 
 pub fn Desk.new(take land: County, limits: Limits, mode: feed.Mode, now: Moment) -> Desk {
+  claim identical(result.land, land) and result.limits == limits and result.now == now
+
   shown = Outlook.new(land, [], limits.target)
   posts = land.posts(limits.target)
   advice = Advice.new(land, posts, shown, now, limits.target)
   Desk { land, limits, posts, advice, lines: Feed.new(mode), now, present: shown, shown }
 }
 
+// Whether it has the status file's reports as of `now`.
+spec fn Desk.is_current(self, now: Moment) -> Bool {
+  @now == now and @lines.has_reached(now) and @reports == @lines.reports(now)
+}
+
 // `contents` is the whole status file.
 pub fn Desk.follow(edit self, contents: [u8], now: Moment) {
+  claim @lines.has_read(contents) and @is_current(now)
+
   @outage = none
   @lines.update(contents, @land, now)
   @tick(now)
@@ -52,65 +87,77 @@ pub fn Desk.lose_file(edit self, reason: Str, now: Moment) {
   @outage = reason
 }
 
-fn Desk.asked(self, at: Moment) -> When {
-  When { now: @now, at, silent_after: @limits.silent_after }
+fn Limits.asked(self, now: Moment, at: Moment) -> When {
+  require now <= at
+  claim never panics
+
+  When { now, at, silent_after: @silent_after }
 }
 
 // The time that's on show.
-pub fn Desk.when(self) -> When { @asked(@chosen else @now) }
+pub fn Desk.when(self) -> When { @limits.asked(@now, @chosen else @now) }
 
 pub fn Desk.tick(edit self, now: Moment) {
-  @now = now
-  @reports = @lines.advance(now)
-  if @chosen is some(time) and time <= now { @chosen = none }
+  claim @is_current(now)
 
-  free = crews.free_crews(@reports, @asked(now))
+  reports = @lines.advance(now)
+  @settle(reports, now, @chosen)
+}
+
+// Works out again whatever depends on something that has changed.
+fn Desk.settle(edit self, take reports: List<Report>, now: Moment, chosen: Moment?) {
+  proved require crews.is_one_for_each_crew(reports)
+  claim @reports == reports and @now == now and identical(@lines, old @lines)
+
+  (@reports, @now) = (reports, now)
+  @chosen = if chosen is some(time) and time > now { time } else { none }
+
+  target = @limits.target
+  free = crews.free_crews(@reports, @limits.asked(now, now))
   if free != @present.crews() {
-    @present = Outlook.new(@land, units.locate(free, @land, @present.team), @limits.target)
-    @shift_ends = @forecast_shift_ends()
+    @present = Outlook.new(@land, units.locate(free, @land, @present.team), target)
+    @shift_ends = forecast_shift_ends(@land, @present.team, target)
   }
 
-  @update_shown()
-}
-
-fn Desk.team_at(self, at: Moment) -> List<Unit> {
-  units.locate(crews.free_crews(@reports, @asked(at)), @land, @present.team)
-}
-
-fn Desk.forecast_shift_ends(self) -> List<ShiftEnd> {
-  var times = @present.team.map(unit => unit.crew.duty.shift_end).sorted()
-  times.dedup()
-  times.map(at => ShiftEnd {
-    at,
-    leaving: @present.crews().filter(crew => crew.duty.shift_end == at).map(crew => crew.name),
-    covered: coverage.total(@land.places, units.stations(@team_at(at)), @limits.target),
-  })
-}
-
-fn Desk.update_shown(edit self) {
-  at = @when().at
-  has_team_changed = crews.free_crews(@reports, @when()) != @shown.crews()
-  if has_team_changed { @shown = Outlook.new(@land, @team_at(at), @limits.target) }
-  setting = Setting { places: @land.places, team: @shown.team, start: at, target: @limits.target }
+  at = @chosen else now
+  team = units.still_on(@present.team, at)
+  has_team_changed = team.map(unit => unit.crew) != @shown.crews()
+  if has_team_changed { @shown = Outlook.new(@land, team, target) }
+  setting = Setting { places: @land.places, team: @shown.team, start: at, target }
   if has_team_changed or not @advice.holds_in(setting) {
-    @advice = Advice.new(@land, @posts, @shown, at, @limits.target)
+    @advice = Advice.new(@land, @posts, @shown, at, target)
   }
 }
+
+fn forecast_shift_ends(land: County, team: [Unit], target: Duration) -> List<ShiftEnd> {
+  proved require units.are_on_roads(team, land)
+  claim are_forecasts(result, land, units.crews_of(team), target)
+
+  var times = team.map(unit => unit.crew.duty.shift_end).sorted()
+  times.dedup()
+  times.map(at => ShiftEnd.new(land, team, at, target))
+}
+
+fn ShiftEnd.new(land: County, team: [Unit], at: Moment, target: Duration) -> ShiftEnd {
+  proved require units.are_on_roads(team, land)
+  claim result.at == at and result.is_true(land, units.crews_of(team), target)
+
+  leaving =
+    team.map(unit => unit.crew).filter(crew => crew.duty.shift_end == at).map(crew => crew.name)
+  ShiftEnd { at, leaving, covered: outlook.covered_by(land, units.still_on(team, at), target) }
+}
+
+fn Desk.show(edit self, chosen: Moment?) { @settle(@reports, @now, chosen) }
 
 pub fn Desk.show_later(edit self) {
   at = @when().at
-  @chosen = @shift_ends.first_where(end => end.at > at)?.at else @chosen
-  @update_shown()
+  @show(@shift_ends.first_where(end => end.at > at)?.at else @chosen)
 }
 
 // Before the first shift end comes the present.
 pub fn Desk.show_earlier(edit self) {
   at = @when().at
-  @chosen = @shift_ends.last_where(end => end.at < at)?.at
-  @update_shown()
+  @show(@shift_ends.last_where(end => end.at < at)?.at)
 }
 
-pub fn Desk.show_present(edit self) {
-  @chosen = none
-  @update_shown()
-}
+pub fn Desk.show_present(edit self) { @show(none) }

@@ -36,12 +36,16 @@ spec fn outranks(doubt: Report, roster: Roster) -> Bool {
 
 pub fn Feed.new(mode: Mode) -> Feed { Feed { mode } }
 
+pub spec fn Feed.has_read(self, contents: [u8]) -> Bool {
+  @seen.is_prefix_of(contents) and not contents[@seen.size..].has('\n')
+}
+
 // `contents` is the whole file. If it has done anything but grow, it's read again from the top.
 pub fn Feed.update(edit self, contents: [u8], land: County, now: Moment) {
   claim @mode == old @mode
 
   // Every whole line has been read, and what's left only raises doubts.
-  claim @seen.is_prefix_of(contents) and not contents[@seen.size..].has('\n')
+  claim @has_read(contents)
   claim if not contents[@seen.size..].trim().is_empty() {
     @unfinished == @doubts(contents[@seen.size..], now)
   }

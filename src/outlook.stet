@@ -1,6 +1,6 @@
 // The cover that one team of free crews gives.
 import ./county { County, PlaceId }
-import ./coverage
+import ./coverage { can_cover, is_in_reach, residents_near }
 import ./crews { FreeCrew }
 import ./units { Unit }
 
@@ -13,16 +13,69 @@ pub type Outlook {
   pub readonly gaps: List<PlaceId>,
 }
 
+// Rules 2 and 3, of just these crews.
+pub spec fn Outlook.is_of(self, land: County, free: [FreeCrew], target: Duration) -> Bool {
+  units.crews_of(@team) == free
+    and units.are_on_roads(@team, land)
+    and @covered == residents_near(land, free, target)
+    and @depths.size == land.places.size
+    and (every area in 0..land.places.size {
+      @depths[area] == free.count(crew => can_cover(land, crew, area, target))
+    })
+    and every area: PlaceId {
+      @gaps.has(area)
+        == (area < land.places.size and land.places[area].population > 0 and @depths[area] == 0)
+    }
+}
+
+proof fn reach_follows_roads(land: County, team: [Unit], area: PlaceId, target: Duration) {
+  require units.are_on_roads(team, land) and area < land.places.size
+
+  spec stations = team.map(unit => unit.from_here)
+  claim stations.count(station => is_in_reach(station, area, target))
+    == units.crews_of(team).count(crew => can_cover(land, crew, area, target))
+  claim stations.any(station => is_in_reach(station, area, target))
+    == units.crews_of(team).any(crew => can_cover(land, crew, area, target))
+
+  prove every unit in team {
+    is_in_reach(unit.from_here, area, target) == can_cover(land, unit.crew, area, target)
+  }
+}
+
+pub fn covered_by(land: County, team: [Unit], target: Duration) -> Int {
+  proved require units.are_on_roads(team, land)
+  claim result == residents_near(land, units.crews_of(team), target)
+
+  stations = units.stations(team)
+  prove every area in 0..land.places.size {
+    stations.any(station => is_in_reach(station, area, target))
+      == units.crews_of(team).any(crew => can_cover(land, crew, area, target))
+  } by {
+    reach_follows_roads(land, team, area, target)
+  }
+
+  coverage.total(land.places, stations, target)
+}
+
 pub fn Outlook.new(land: County, take team: List<Unit>, target: Duration) -> Outlook {
+  proved require units.are_on_roads(team, land)
+  claim result.is_of(land, units.crews_of(team), target)
+
   stations = units.stations(team)
   depths = coverage.depths(land.places, stations, target)
+  prove every area in 0..land.places.size {
+    depths[area] == units.crews_of(team).count(crew => can_cover(land, crew, area, target))
+  } by {
+    reach_follows_roads(land, team, area, target)
+  }
+
   var gaps = List<PlaceId>()
   for area, place in land.places {
     if place.population > 0 and depths[area] == 0 { gaps.push(area) }
   }
 
   gaps.sort_by(area => -Int(land.places[area].population))
-  Outlook { team, depths, covered: coverage.total(land.places, stations, target), gaps }
+  Outlook { team, depths, covered: covered_by(land, team, target), gaps }
 }
 
 pub fn Outlook.crews(self) -> List<FreeCrew> { @team.map(unit => unit.crew) }

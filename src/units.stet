@@ -9,8 +9,19 @@ pub type Unit {
 }
   claim @from_here.place == @crew.duty.place and @to_base.place == @crew.duty.base
 
+pub spec fn crews_of(team: [Unit]) -> [FreeCrew] { team.map(unit => unit.crew) }
+
+// On one-way roads, the drive to base may differ from the one that starts there.
+pub spec fn are_on_roads(team: [Unit], land: County) -> Bool {
+  every unit in team {
+    unit.from_here.are_outward(land) and unit.to_base.are_inward(land)
+  }
+}
+
 // Finding drives is slow in a large county, so those of the `known` units are used again.
 pub fn locate(free: [FreeCrew], land: County, known: [Unit] = []) -> List<Unit> {
+  proved require are_on_roads(known, land)
+  claim are_on_roads(result, land)
   claim result.size == free.size
   claim every i in 0..free.size { result[i].crew == free[i] }
 
@@ -28,3 +39,10 @@ pub fn locate(free: [FreeCrew], land: County, known: [Unit] = []) -> List<Unit> 
 }
 
 pub fn stations(team: [Unit]) -> List<Drives> { team.map(unit => unit.from_here) }
+
+pub fn still_on(team: [Unit], at: Moment) -> List<Unit> {
+  claim crews_of(result) == crews.still_on(crews_of(team), at)
+  claim every unit in result { team.has(unit) }
+
+  team.filter(unit => unit.crew.duty.shift_end > at)
+}
