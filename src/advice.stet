@@ -2,7 +2,7 @@
 import ./county { County, Post }
 import ./crews { FreeCrew }
 import ./extra_crew { Posting }
-import ./moves { Move, Setting }
+import ./moves { Move, Setting, is_sound }
 import ./outlook { Outlook }
 import ./planner
 import ./units { Unit }
@@ -20,6 +20,33 @@ pub type Advice {
   pub readonly extra: Posting?,
 }
 
+spec fn Advice.moves(self) -> [Move] { @suggestions.map(suggestion => suggestion.move) }
+
+// Whether each move passes the check, if it sets off at `setting.start`.
+pub spec fn Advice.is_sound_in(self, setting: Setting) -> Bool {
+  every i in 0..@suggestions.size { is_sound(setting, @moves()[..i], @moves()[i]) }
+}
+
+// What stays true of it, whatever the time, while the `free` crews are the same.
+pub spec fn Advice.is_for(self, land: County, free: [FreeCrew], target: Duration) -> Bool {
+  extra_crew.is_best(@extra, land, free, target) and every suggestion in @suggestions {
+    free.get(suggestion.move.unit) == suggestion.crew and suggestion.move.post.are_outward(land)
+  }
+}
+
+// Rule 5, by the roads themselves: there's a way to the post, and on from it to the crew's base.
+pub spec fn Suggestion.gets_home(self, land: County, start: Moment) -> Bool {
+  land.is_within(@crew.duty.place, @move.post.place, @move.drive_there)
+    and land.is_within(@move.post.place, @crew.duty.base, @move.drive_to_base)
+    and start + @move.drive_there + @move.drive_to_base < @crew.duty.shift_end
+}
+
+pub proof fn every_crew_gets_home(given: Advice, land: County, setting: Setting) {
+  require units.are_on_roads(setting.team, land) and given.is_sound_in(setting)
+  require given.is_for(land, units.crews_of(setting.team), setting.target)
+  claim every suggestion in given.suggestions { suggestion.gets_home(land, setting.start) }
+}
+
 pub fn Advice.new(
   land: County,
   posts: [Post],
@@ -27,10 +54,15 @@ pub fn Advice.new(
   start: Moment,
   target: Duration,
 ) -> Advice {
+  proved require land.has_posts(posts, target)
+    and shown.is_of(land, units.crews_of(shown.team), target)
+  claim result.is_for(land, units.crews_of(shown.team), target)
+  claim result.is_sound_in(Setting { places: land.places, team: shown.team, start, target })
+
   setting = Setting { places: land.places, team: shown.team, start, target }
   suggestions = planner.plan(setting, land, posts)
     .map(move => Suggestion { crew: shown.team[move.unit].crew, move })
-  extra = extra_crew.best(land.places, posts, shown.depths)
+  extra = extra_crew.best_for(land, posts, shown, target)
   Advice { start, longest_drive: longest_drive(shown.team, posts), suggestions, extra }
 }
 
@@ -49,6 +81,8 @@ fn longest_drive(team: [Unit], posts: [Post]) -> Duration {
 // moves have to be true just as they are. Waiting only makes another move better if it would then
 // arrive after a shift end, and planning is slow, so that's only looked for now and then.
 pub fn Advice.holds_in(self, setting: Setting) -> Bool {
+  claim if result { @is_sound_in(setting) }
+
   waited = setting.start - @start
   is_shift_end_near =
     setting.team.any(unit => unit.crew.duty.shift_end <= setting.start + @longest_drive)

@@ -82,7 +82,7 @@ pub fn County.drives_to(self, place: PlaceId) -> Drives {
 // A standby post, and the inhabited places that a crew there could reach.
 pub data Post { place: PlaceId, areas: List<PlaceId> }
 
-spec fn Post.is_true(self, land: County, target: Duration) -> Bool {
+pub spec fn Post.is_true(self, land: County, target: Duration) -> Bool {
   land.places.get(@place)?.is_post == true
     and @areas.all_distinct(area => area)
     and every area: PlaceId {
@@ -91,6 +91,26 @@ spec fn Post.is_true(self, land: County, target: Duration) -> Bool {
           and place.population > 0
           and land.is_within(@place, area, target))
     }
+}
+
+// A sum over a post's areas is one over all the places, of those in its list.
+pub proof fn sum_of_areas(areas: [PlaceId], place_count: Size, f: fn(Int) -> Int) {
+  require areas.all_distinct(area => area) and every area in areas { area < place_count }
+  claim areas.sum(area => f(area))
+    == range_list(0, place_count).sum(area => if areas.has(area) { f(area) } else { 0 })
+
+  if areas.last() is some(last) {
+    rest = areas[..areas.size - 1]
+    sum_of_areas(rest, place_count, f)
+    prove not rest.has(last) and areas == rest + [last]
+    prove every area: PlaceId { areas.has(area) == (area == last or rest.has(area)) }
+    sum_differs_at(
+      range_list(0, place_count),
+      last,
+      area => if areas.has(area) { f(area) } else { 0 },
+      area => if rest.has(area) { f(area) } else { 0 },
+    )
+  }
 }
 
 // Whether these are all the standby posts, each with just the areas in its reach.

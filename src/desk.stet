@@ -42,6 +42,15 @@ pub type Desk {
     @limits.target,
   )
 
+  claim @advice.is_for(@land, units.crews_of(@shown.team), @limits.target)
+  claim @advice.is_sound_in(Setting {
+    places: @land.places,
+    team: @shown.team,
+    start: @chosen else @now,
+    target: @limits.target,
+  })
+  claim every suggestion in @advice.suggestions { suggestion.gets_home(@land, @chosen else @now) }
+
 // Whether there's one of these for each time that a shift ends, in order, with the cover after it.
 spec fn are_forecasts(ends: [ShiftEnd], land: County, free: [FreeCrew], target: Duration) -> Bool {
   (every i in 1..ends.size { ends[i - 1].at < ends[i].at })
@@ -127,6 +136,8 @@ fn Desk.settle(edit self, take reports: List<Report>, now: Moment, chosen: Momen
   if has_team_changed or not @advice.holds_in(setting) {
     @advice = Advice.new(@land, @posts, @shown, at, target)
   }
+
+  proof advice.every_crew_gets_home(@advice, @land, setting)
 }
 
 fn forecast_shift_ends(land: County, team: [Unit], target: Duration) -> List<ShiftEnd> {

@@ -1,17 +1,19 @@
 // Where one extra crew would help most.
-import ./county { Place, PlaceId, Post }
+import ./county { County, Place, PlaceId, Post }
+import ./coverage { can_cover }
+import ./crews { FreeCrew }
+import ./outlook { Outlook }
+import ./units
 
 pub data Posting { place: PlaceId, gain: Int }
 
+spec fn uncovered_in(area: Int, places: [Place], depths: [Size]) -> Int {
+  if depths.get(area) == 0 and places.get(area) is some(place) { Int(place.population) } else { 0 }
+}
+
 // The residents within reach of a post who have no crew in reach yet.
 spec fn uncovered_near(post: Post, places: [Place], depths: [Size]) -> Int {
-  post.areas.sum(area => {
-    if depths.get(area) == 0 and places.get(area) is some(place) {
-      Int(place.population)
-    } else {
-      0
-    }
-  })
+  post.areas.sum(area => uncovered_in(area, places, depths))
 }
 
 fn gain_at(post: Post, places: [Place], depths: [Size]) -> Int {
@@ -44,4 +46,61 @@ pub fn best(places: [Place], posts: [Post], depths: [Size]) -> Posting? {
   }
 
   found
+}
+
+// The residents that a crew at `post` could reach along the roads, and no free crew could.
+spec fn residents_added(land: County, free: [FreeCrew], post: PlaceId, target: Duration) -> Int {
+  range_list(0, land.places.size).sum(area => {
+    if land.is_within(post, area, target)
+        and not free.any(crew => can_cover(land, crew, area, target)) {
+      Int(land.places[area].population)
+    } else {
+      0
+    }
+  })
+}
+
+// Rule 6.
+pub spec fn is_best(found: Posting?, land: County, free: [FreeCrew], target: Duration) -> Bool {
+  (every post in 0..land.places.size {
+    not land.places[post].is_post
+      or residents_added(land, free, post, target) <= (found?.gain else 0)
+  })
+    and if found is some(chosen) {
+      land.places.get(chosen.place)?.is_post == true
+        and 0 < chosen.gain == residents_added(land, free, chosen.place, target)
+    }
+}
+
+proof fn areas_follow_roads(land: County, shown: Outlook, post: Post, target: Duration) {
+  spec free = units.crews_of(shown.team)
+
+  require post.is_true(land, target) and shown.is_of(land, free, target)
+
+  claim uncovered_near(post, land.places, shown.depths)
+    == residents_added(land, free, post.place, target)
+
+  county.sum_of_areas(
+    post.areas,
+    land.places.size,
+    area => uncovered_in(area, land.places, shown.depths),
+  )
+  prove every area in 0..land.places.size {
+    (shown.depths[area] == 0) == not free.any(crew => can_cover(land, crew, area, target))
+  }
+}
+
+pub fn best_for(land: County, posts: [Post], shown: Outlook, target: Duration) -> Posting? {
+  spec free = units.crews_of(shown.team)
+  proved require land.has_posts(posts, target) and shown.is_of(land, free, target)
+  claim is_best(result, land, free, target)
+
+  prove every post in posts {
+    uncovered_near(post, land.places, shown.depths)
+      == residents_added(land, free, post.place, target)
+  } by {
+    areas_follow_roads(land, shown, post, target)
+  }
+
+  best(land.places, posts, shown.depths)
 }

@@ -138,6 +138,7 @@ fn beats(gain: Int, candidate: Candidate, best_gain: Int, best: Candidate?) -> B
 
 pub fn plan(setting: Setting, land: County, posts: [Post]) -> List<Move> {
   claim every i in 0..result.size { is_sound(setting, result[..i], result[i]) }
+  claim every move in result { move.post.are_outward(land) }
 
   // If no shift ends while crews are on their way, the whole plan never leaves fewer people
   // covered.
