@@ -1,4 +1,6 @@
-import ./crews { FreeCrew }
+import random
+import ./county { Road }
+import ./crews { Duty, FreeCrew }
 import ./samples { Member, Minutes, Sketch, crew, moment, still_on, valley }
 import ./units
 
@@ -61,4 +63,54 @@ test "the plan agrees with the slow model" (
   sketch = if each(false, true) { drawn.with_ring(ring) } else { drawn }
   free = team.map(member => crew("M", member.place, member.base, member.remaining))
   expect planned(sketch.county(), free, 1m * target) == model_plan(sketch, team, target)
+}
+
+// A ring of one-way roads with shortcuts. Times are in steps of 30 s, so that there are many ties.
+fn drawn_county(edit rng: random.Rng, size: Size) -> County {
+  var places = List<Place>(), roads = List<Road>()
+  for from in 0..size {
+    population = rng.choice([0, 10, 10, 25, 700, u32.max_value()]) else panic("it has choices")
+    places.push(Place { name: "P{from}", population, is_post: rng.below(4) > 0 })
+    for to in [(from + 1) % size, rng.below(size)] {
+      roads.push(Road { from, to, milliseconds: u32(30_000 * rng.below(12)) })
+    }
+  }
+
+  County.new(places, roads)
+}
+
+// Puts every crew and post to the proved check at each step, and uses no quick scores.
+fn vetted_plan(setting: Setting, land: County) -> List<Move> {
+  posts = List
+    .filled_by(land.places.size, place => land.drives_from(place))
+    .filter(post => land.places[post.place].is_post)
+  var made = List<Move>()
+  loop {
+    var options = List<Move>()
+    for post in posts {
+      for unit in 0..setting.team.size {
+        if moves.vet(setting, made, unit, post) is some(move) { options.push(move) }
+      }
+    }
+
+    made.push(options.min_by(move => (-move.gain, move.drive_there)) else return made)
+  }
+}
+
+test "in larger counties, the plan is the one that the check alone would give" (seed: u64) {
+  var rng = random.new(seed)
+  size = 7 + rng.below(34)
+  land = drawn_county(edit rng, size)
+
+  // The crews start in a few places, so that most have a move, and many go off during the drives.
+  var free = List<FreeCrew>()
+  for number in 0..5 + rng.below(10) {
+    shift_end = moment("12:00") + 30s * (1 + rng.below(if rng.below(2) == 0 { 30 } else { 120 }))
+    duty = Duty { place: rng.below(5), base: rng.below(size), shift_end }
+    free.push(FreeCrew { name: "M{number}", duty })
+  }
+
+  (team, target) = (units.locate(free, land), 30s * rng.below(14))
+  setting = Setting { places: land.places, team, start: moment("12:00"), target }
+  expect plan(setting, land, land.posts(target)) == vetted_plan(setting, land)
 }
