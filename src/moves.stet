@@ -100,6 +100,46 @@ pub fn stations_after(team: [Unit], made: [Move]) -> List<Drives> {
 }
 
 // Whether a crew other than `unit` covers `area` at `at`.
+pub spec fn others_cover(
+  setting: Setting,
+  stations: [Drives],
+  unit: Int,
+  at: Moment,
+  area: PlaceId,
+) -> Bool {
+  any other in 0..min(stations.size, setting.team.size) {
+    other != unit
+      and setting.team[other].crew.duty.shift_end > at
+      and is_in_reach(stations[other], area, setting.target)
+  }
+}
+
+// What one area adds to the total at `at`, if `unit` goes to a post that reaches `areas`.
+pub spec fn gain_in(
+  setting: Setting,
+  stations: [Drives],
+  unit: Int,
+  areas: [PlaceId],
+  at: Moment,
+  area: PlaceId,
+) -> Int {
+  place = setting.places.get(area) else return 0
+  station = stations.get(unit) else return 0
+  if others_cover(setting, stations, unit, at, area) { return 0 }
+  (if areas.has(area) { Int(place.population) } else { 0 })
+    - (if is_in_reach(station, area, setting.target) { Int(place.population) } else { 0 })
+}
+
+pub spec fn gain_near(
+  setting: Setting,
+  stations: [Drives],
+  unit: Int,
+  areas: [PlaceId],
+  at: Moment,
+) -> Int {
+  range_list(0, setting.places.size).sum(area => gain_in(setting, stations, unit, areas, at, area))
+}
+
 fn has_other_cover(
   setting: Setting,
   stations: [Drives],

@@ -1,6 +1,8 @@
 // Chooses standby moves, by taking the one that gains most until none is left.
+part proofs/planner
+
 import ./county { County, Drives, Place, PlaceId, Post }
-import ./coverage
+import ./coverage { is_in_reach }
 import ./moves { Move, Setting, covered_at, is_sound }
 import ./units { Unit }
 
@@ -8,9 +10,15 @@ import ./units { Unit }
 // affects a move's gain.
 type Stage = Size
 
-fn shift_ends(team: [Unit]) -> List<Moment> { team.map(unit => unit.crew.duty.shift_end).sorted() }
+fn shift_ends(team: [Unit]) -> List<Moment> {
+  claim are_ends_of(result, team)
+
+  team.map(unit => unit.crew.duty.shift_end).sorted()
+}
 
 fn stage_at(sorted_ends: [Moment], at: Moment) -> Stage {
+  claim if sorted_ends.is_sorted() { result == sorted_ends.count(end => end <= at) }
+
   sorted_ends.partition_point(end => end <= at)
 }
 
@@ -29,35 +37,87 @@ data Reliance { last: Size? = none, alone_from: Stage = 0, gap_from: Stage = 0 }
 type Scorer { reliance: List<Reliance>, at_stake: List<List<Int>> }
 
 fn Scorer.new(setting: Setting, made: [Move]) -> Scorer {
+  claim result.is_of(setting, moves.standing_after(setting.team, made))
+
+  reliance = reliances(setting, moves.stations_after(setting.team, made))
+  Scorer { at_stake: stakes(setting.places, reliance, setting.team.size), reliance }
+}
+
+fn reliances(setting: Setting, stations: [Drives]) -> List<Reliance> {
+  proved require stations.size == setting.team.size
+  claim result.size == setting.places.size
+  claim every area in 0..result.size { result[area].is_of(setting, stations, stations.size, area) }
+
   ends = shift_ends(setting.team)
   var reliance = List.filled(setting.places.size, Reliance {})
-  for unit, station in moves.stations_after(setting.team, made) {
+  for unit, station in stations {
+    invariant reliance.size == setting.places.size
+    invariant every area in 0..reliance.size { reliance[area].is_of(setting, stations, unit, area) }
+
     goes_off = stage_at(ends, setting.team[unit].crew.duty.shift_end)
+    prove goes_off == last_stage(setting.team, unit)
     for area, edit known in reliance {
-      if not coverage.reaches(station, area, setting.target) { continue }
-      if goes_off > known.gap_from {
-        known = Reliance { last: unit, alone_from: known.gap_from, gap_from: goes_off }
-      } else {
-        known.alone_from = max(known.alone_from, goes_off)
+      invariant every done in 0..area { reliance[done].is_of(setting, stations, unit + 1, done) }
+      invariant every left in area..reliance.size {
+        reliance[left].is_of(setting, stations, unit, left)
       }
+
+      proof one_more_crew(known, setting, stations, unit, area)
+      if coverage.reaches(station, area, setting.target) { known = known.with_crew(unit, goes_off) }
     }
   }
 
-  var at_stake = List.filled(ends.size, List.filled(ends.size + 1, 0))
+  reliance
+}
+
+fn Reliance.with_crew(self, unit: Size, goes_off: Stage) -> Reliance {
+  if goes_off > @gap_from {
+    Reliance { last: unit, alone_from: @gap_from, gap_from: goes_off }
+  } else {
+    Reliance { ..self, alone_from: max(@alone_from, goes_off) }
+  }
+}
+
+fn stakes(places: [Place], reliance: [Reliance], crew_count: Size) -> List<List<Int>> {
+  proved require reliance.size == places.size
+  claim are_stakes(result, places, reliance, crew_count)
+
+  var at_stake = List.filled(crew_count, List.filled(crew_count + 1, 0))
   for area, known in reliance {
+    invariant at_stake.size == crew_count
+    invariant every unit in 0..crew_count {
+      at_stake[unit].size == crew_count + 1 and every stage in 0..=crew_count {
+        total_by(at_stake[unit], stage)
+          == range_list(0, area).sum(done => if_alone(places, reliance, done, unit, stage))
+      }
+    }
+
     if known.last is some(unit) {
-      at_stake[unit][known.alone_from] += setting.places[area].population
+      add_from(edit at_stake[unit], known.alone_from, places[area].population)
     }
   }
 
   for edit by_stage in at_stake { accumulate(edit by_stage) }
-  Scorer { reliance, at_stake }
+  at_stake
+}
+
+fn add_from(edit by_stage: [Int], first: Stage, residents: Int) {
+  claim every stage in 0..by_stage.size {
+    total_by(by_stage, stage)
+      == total_by(old by_stage, stage) + if first <= stage { residents } else { 0 }
+  }
+
+  by_stage[first] += residents
 }
 
 // Turns what's added at each stage into the total by then.
 fn accumulate(edit by_stage: [Int]) {
+  claim every stage in 0..by_stage.size { by_stage[stage] == total_by(old by_stage, stage) }
+
   var total = 0
-  for edit residents in by_stage {
+  for stage, edit residents in by_stage {
+    invariant total == (old by_stage)[..stage].sum()
+
     total += residents
     residents = total
   }
@@ -68,10 +128,24 @@ fn accumulate(edit by_stage: [Int]) {
 data Tally { won: List<Int>, kept: List<Int> }
 
 fn Scorer.tally(self, places: [Place], post: Post, arrivals: [Stage]) -> Tally {
+  claim result.is_of(places, @reliance, post.areas, arrivals)
+
   var won = List.filled(arrivals.size + 1, 0), kept = List.filled(arrivals.size, 0)
-  for area in post.areas {
+  for done, area in post.areas {
+    invariant won.size == arrivals.size + 1 and kept.size == arrivals.size
+    invariant every stage in 0..won.size {
+      total_by(won, stage)
+        == post.areas[..done].sum(earlier => if_gap(places, @reliance, earlier, stage))
+    }
+
+    invariant every unit in 0..kept.size {
+      kept[unit] == post.areas[..done].sum(
+        earlier => if_alone(places, @reliance, earlier, unit, arrivals[unit])
+      )
+    }
+
     known = @reliance[area]
-    won[known.gap_from] += places[area].population
+    add_from(edit won, known.gap_from, places[area].population)
     if known.last is some(unit) and known.alone_from <= arrivals[unit] {
       kept[unit] += places[area].population
     }
@@ -89,54 +163,157 @@ fn Scorer.gain(self, tally: Tally, unit: Size, arrival: Stage) -> Int {
 
 // For each post, the moves to it that would help if they were made alone.
 fn helpful_moves(setting: Setting, posts: [Post]) -> List<Shortlist> {
-  (scorer, ends) = (Scorer.new(setting, []), shift_ends(setting.team))
-  posts.map(post => {
-    var candidates = List<Candidate>(), arrivals = List<Stage>.filled(ends.size, 0)
-    for unit in 0..setting.team.size {
-      (drive, _) = moves.round_trip(setting.team[unit], post.place, setting.start) else continue
-      candidates.push(Candidate { unit, post: post.place, drive })
-      arrivals[unit] = stage_at(ends, setting.start + drive)
-    }
+  proved require every post in posts { has_real_areas(post, setting) }
+  claim result.size == posts.size
+    and every i in 0..posts.size { result[i].is_of(setting, posts[i]) }
 
-    tally = scorer.tally(setting.places, post, arrivals)
-    candidates.retain(next => scorer.gain(tally, next.unit, arrivals[next.unit]) > 0)
-    candidates.sort_by_int(candidate => candidate.drive.ms())
-    Shortlist { candidates, arrivals }
-  })
+  (scorer, ends) = (Scorer.new(setting, []), shift_ends(setting.team))
+  posts.map(post => Shortlist.new(setting, scorer, ends, post))
 }
 
+fn Shortlist.new(setting: Setting, scorer: Scorer, ends: [Moment], post: Post) -> Shortlist {
+  proved require has_real_areas(post, setting) and are_ends_of(ends, setting.team)
+  proved require scorer.is_of(setting, moves.standing_after(setting.team, []))
+  claim result.is_of(setting, post)
+
+  var candidates = List<Candidate>(), arrivals = List<Stage>.filled(ends.size, 0)
+  for unit in 0..setting.team.size {
+    invariant arrivals.size == setting.team.size
+    invariant every candidate in candidates {
+      candidate.unit < unit and candidate.is_for(setting, post, arrivals)
+    }
+
+    invariant every earlier in 0..unit {
+      not can_return(setting, earlier, post)
+        or any candidate in candidates { candidate.unit == earlier }
+    }
+
+    (drive, _) = moves.round_trip(setting.team[unit], post.place, setting.start) else continue
+    candidates.push(Candidate { unit, post: post.place, drive })
+    arrivals[unit] = stage_at(ends, setting.start + drive)
+  }
+
+  tally = scorer.tally(setting.places, post, arrivals)
+  prove every next in candidates {
+    worth(setting, [], next.unit, post)
+      == tally.won[arrivals[next.unit]]
+        + tally.kept[next.unit]
+        - scorer.at_stake[next.unit][arrivals[next.unit]]
+  } by {
+    score_is_worth(setting, [], scorer, tally, post, arrivals, next)
+  }
+
+  candidates.retain(next => scorer.gain(tally, next.unit, arrivals[next.unit]) > 0)
+  prove every next in candidates {
+    next.is_for(setting, post, arrivals) and is_candidate(setting, next.unit, post)
+  }
+
+  prove every unit in 0..setting.team.size {
+    not is_candidate(setting, unit, post) or any next in candidates { next.unit == unit }
+  }
+
+  candidates.sort_by_int(candidate => candidate.drive.micros())
+  Shortlist { candidates, arrivals }
+}
+
+data Choice { candidate: Candidate, gain: Int }
+
 // The candidate that gains most after the `made` moves. A tie goes to the shorter drive.
-fn best_next(setting: Setting, posts: [Post], shortlists: [Shortlist], made: [Move]) -> Candidate? {
+fn best_next(setting: Setting, posts: [Post], shortlists: [Shortlist], made: [Move]) -> Choice? {
+  proved require shortlists.size == posts.size and every i in 0..posts.size {
+    has_real_areas(posts[i], setting) and shortlists[i].is_of(setting, posts[i])
+  }
+
+  claim every post in posts { is_unbeaten(result, setting, made, post) }
+  claim if result is some(chosen) {
+    any post in posts { chosen.is_for(setting, made, post) }
+  }
+
   scorer = Scorer.new(setting, made)
   var has_moved = List.filled(setting.team.size, false)
   for move in made { has_moved[move.unit] = true }
+  prove every unit in 0..setting.team.size { has_moved[unit] != has_not_moved(made, unit) }
 
-  var best: Candidate? = none, best_gain = 0
+  var best: Choice? = none
   for number, post in posts {
-    Shortlist { candidates, arrivals } = shortlists[number]
-    farthest = candidates.last() else continue
-    tally = scorer.tally(setting.places, post, arrivals)
-
-    // Gaps only grow as shifts end, so no crew could gain more than this.
-    most = tally.won[arrivals[farthest.unit]]
-    for candidate in candidates {
-      // The rest are no nearer, so if this one couldn't win by gaining that much, none can.
-      if not beats(most, candidate, best_gain, best) { break }
-      gain = scorer.gain(tally, candidate.unit, arrivals[candidate.unit])
-      if not has_moved[candidate.unit] and beats(gain, candidate, best_gain, best) {
-        (best, best_gain) = (candidate, gain)
-      }
+    invariant every earlier in posts[..number] { is_unbeaten(best, setting, made, earlier) }
+    invariant if best is some(chosen) {
+      any earlier in posts { chosen.is_for(setting, made, earlier) }
     }
+
+    best = shortlists[number].best_or(best, setting, scorer, post, proof_only(made), has_moved)
   }
 
   best
 }
 
-fn beats(gain: Int, candidate: Candidate, best_gain: Int, best: Candidate?) -> Bool {
-  gain > best_gain or (gain == best_gain and best is some(rival) and candidate.drive < rival.drive)
+// The best of these candidates, or `rival` if none beats it.
+fn Shortlist.best_or(
+  self,
+  rival: Choice?,
+  setting: Setting,
+  scorer: Scorer,
+  post: Post,
+  made: ProofOnly<List<Move>>,
+  has_moved: [Bool],
+) -> Choice? {
+  proved require @is_of(setting, post)
+    and has_real_areas(post, setting)
+    and (rival?.gain else 1) > 0
+  proved require scorer.is_of(setting, moves.standing_after(setting.team, made))
+  proved require has_moved.size == setting.team.size
+    and every unit in 0..has_moved.size { has_moved[unit] != has_not_moved(made, unit) }
+  claim is_unbeaten(result, setting, made, post)
+  claim result == rival
+    or (result is some(chosen)
+      and chosen.is_for(setting, made, post)
+      and is_better(chosen.gain, chosen.candidate.drive, rival))
+
+  farthest = @candidates.last() else return rival
+  tally = scorer.tally(setting.places, post, @arrivals)
+
+  // Gaps only grow as shifts end, so no crew could gain more than this.
+  most = tally.won[@arrivals[farthest.unit]]
+  prove every candidate in @candidates { worth(setting, made, candidate.unit, post) <= most } by {
+    score_is_worth(setting, made, scorer, tally, post, @arrivals, candidate)
+    gaps_only_grow(setting, scorer, tally, post, @arrivals, candidate, farthest)
+  }
+
+  var best = rival
+  for done, candidate in @candidates {
+    invariant best == rival
+      or (best is some(chosen)
+        and chosen.is_for(setting, made, post)
+        and is_better(chosen.gain, chosen.candidate.drive, rival))
+    invariant every earlier in @candidates[..done] {
+      has_moved[earlier.unit]
+        or not is_better(worth(setting, made, earlier.unit, post), earlier.drive, best)
+    }
+
+    // The rest are no nearer, so if this one couldn't win by gaining that much, none can.
+    if not beats(most, candidate, best) { break }
+    proof score_is_worth(setting, made, scorer, tally, post, @arrivals, candidate)
+    gain = scorer.gain(tally, candidate.unit, @arrivals[candidate.unit])
+    if not has_moved[candidate.unit] and beats(gain, candidate, best) {
+      best = Choice { candidate, gain }
+    }
+  }
+
+  prove every candidate in @candidates {
+    has_moved[candidate.unit]
+      or not is_better(worth(setting, made, candidate.unit, post), candidate.drive, best)
+  }
+
+  best
+}
+
+fn beats(gain: Int, candidate: Candidate, best: Choice?) -> Bool {
+  rival = best else return gain > 0
+  gain > rival.gain or (gain == rival.gain and candidate.drive < rival.candidate.drive)
 }
 
 pub fn plan(setting: Setting, land: County, posts: [Post]) -> List<Move> {
+  proved require identical(setting.places, land.places) and land.has_posts(posts, setting.target)
   claim every i in 0..result.size { is_sound(setting, result[..i], result[i]) }
   claim every move in result { move.post.are_outward(land) }
 
@@ -154,7 +331,7 @@ pub fn plan(setting: Setting, land: County, posts: [Post]) -> List<Move> {
       covered_at(setting, made, setting.start) >= covered_at(setting, [], setting.start) + made.size
     }
 
-    move = moves.vet(setting, made, next.unit, land.drives_from(next.post))
+    move = moves.vet(setting, made, next.candidate.unit, land.drives_from(next.candidate.post))
       else panic("the scorer only proposes sound moves")
     proof moves.steady_until_arrival(setting, made, move)
     made.push(move)

@@ -1,0 +1,338 @@
+part of planner
+
+spec fn stage_of(team: [Unit], at: Moment) -> Int {
+  claim 0 <= result <= team.size
+
+  team.count(unit => unit.crew.duty.shift_end <= at)
+}
+
+// The stage at which a crew goes off.
+spec fn last_stage(team: [Unit], unit: Int) -> Int {
+  found = team.get(unit) else return 0
+  stage_of(team, found.crew.duty.shift_end)
+}
+
+spec fn are_ends_of(ends: [Moment], team: [Unit]) -> Bool {
+  ends.size == team.size
+    and ends.is_sorted()
+    and every at: Moment { ends.count(end => end <= at) == stage_of(team, at) }
+}
+
+proof fn stages_keep_order(team: [Unit], sooner: Moment, later: Moment) {
+  require sooner <= later
+  claim stage_of(team, sooner) <= stage_of(team, later)
+  claim if team.any(unit => sooner < unit.crew.duty.shift_end <= later) {
+    stage_of(team, sooner) < stage_of(team, later)
+  }
+}
+
+proof fn stage_tells_shift(team: [Unit], unit: Int, at: Moment) {
+  require 0 <= unit < team.size
+  claim (team[unit].crew.duty.shift_end > at) == (last_stage(team, unit) > stage_of(team, at))
+  claim last_stage(team, unit) > 0
+
+  end = team[unit].crew.duty.shift_end
+  stages_keep_order(team, min(end, at), max(end, at))
+}
+
+// Whether this sums up the first `count` crews.
+spec fn Reliance.is_of(
+  self,
+  setting: Setting,
+  stations: [Drives],
+  count: Int,
+  area: PlaceId,
+) -> Bool {
+  opaque
+  if not (0 <= count <= stations.size) { return false }
+  last = @last
+    else return @gap_from == 0
+      and @alone_from == 0
+      and every unit in 0..count { not is_in_reach(stations[unit], area, setting.target) }
+  last < count
+    and is_in_reach(stations[last], area, setting.target)
+    and @alone_from <= @gap_from == last_stage(setting.team, last)
+    and (every unit in 0..count {
+      unit == last
+        or not is_in_reach(stations[unit], area, setting.target)
+        or last_stage(setting.team, unit) <= @alone_from
+    })
+    and (@alone_from == 0 or any unit in 0..count {
+      unit != last
+        and is_in_reach(stations[unit], area, setting.target)
+        and last_stage(setting.team, unit) == @alone_from
+    })
+}
+
+proof fn one_more_crew(
+  known: Reliance,
+  setting: Setting,
+  stations: [Drives],
+  unit: Size,
+  area: PlaceId,
+) {
+  require unit < stations.size == setting.team.size and known.is_of(setting, stations, unit, area)
+  claim if is_in_reach(stations[unit], area, setting.target) {
+    known.with_crew(unit, last_stage(setting.team, unit)).is_of(setting, stations, unit + 1, area)
+  } else {
+    known.is_of(setting, stations, unit + 1, area)
+  }
+
+  stage_tells_shift(setting.team, unit, setting.start)
+}
+
+proof fn reliance_tells_cover(
+  known: Reliance,
+  setting: Setting,
+  stations: [Drives],
+  unit: Size,
+  area: PlaceId,
+  at: Moment,
+) {
+  require unit < stations.size == setting.team.size and setting.team[unit].crew.duty.shift_end > at
+  require known.is_of(setting, stations, stations.size, area)
+
+  spec stage = stage_of(setting.team, at)
+  spec is_alone = known.last == unit and known.alone_from <= stage
+  spec has_others = moves.others_cover(setting, stations, unit, at, area)
+  claim (known.gap_from <= stage)
+    == (not has_others and not is_in_reach(stations[unit], area, setting.target))
+  claim is_alone == (not has_others and is_in_reach(stations[unit], area, setting.target))
+
+  prove every other in 0..stations.size {
+    (setting.team[other].crew.duty.shift_end > at) == (last_stage(setting.team, other) > stage)
+  } by {
+    stage_tells_shift(setting.team, other, at)
+  }
+}
+
+// An area's residents, if no crew covers it at `stage`.
+spec fn if_gap(places: [Place], reliance: [Reliance], area: Int, stage: Int) -> Int {
+  claim result >= 0
+
+  if reliance.get(area) is some(known) and known.gap_from <= stage {
+    Int(places.get(area)?.population else 0)
+  } else {
+    0
+  }
+}
+
+// An area's residents, if `unit` alone covers it at `stage`.
+spec fn if_alone(places: [Place], reliance: [Reliance], area: Int, unit: Int, stage: Int) -> Int {
+  claim result >= 0
+
+  if reliance.get(area) is some(known)
+      and known.last is some(last)
+      and last == unit
+      and known.alone_from <= stage {
+    Int(places.get(area)?.population else 0)
+  } else {
+    0
+  }
+}
+
+spec fn total_by(by_stage: [Int], stage: Int) -> Int {
+  if 0 <= stage < by_stage.size { by_stage[..stage + 1].sum() } else { 0 }
+}
+
+spec fn are_stakes(
+  at_stake: [List<Int>],
+  places: [Place],
+  reliance: [Reliance],
+  crew_count: Int,
+) -> Bool {
+  at_stake.size == crew_count and every unit in 0..crew_count {
+    at_stake[unit].size == crew_count + 1 and every stage in 0..=crew_count {
+      at_stake[unit][stage]
+        == range_list(0, places.size).sum(area => if_alone(places, reliance, area, unit, stage))
+    }
+  }
+}
+
+spec fn Scorer.is_of(self, setting: Setting, stations: [Drives]) -> Bool {
+  @reliance.size == setting.places.size
+    and are_stakes(@at_stake, setting.places, @reliance, setting.team.size)
+    and every area in 0..@reliance.size {
+      @reliance[area].is_of(setting, stations, stations.size, area)
+    }
+}
+
+spec fn Tally.is_of(
+  self,
+  places: [Place],
+  reliance: [Reliance],
+  areas: [PlaceId],
+  arrivals: [Stage],
+) -> Bool {
+  @won.size == arrivals.size + 1
+    and @kept.size == arrivals.size
+    and (every stage in 0..@won.size {
+      @won[stage] == areas.sum(area => if_gap(places, reliance, area, stage))
+    })
+    and every unit in 0..@kept.size {
+      @kept[unit] == areas.sum(area => if_alone(places, reliance, area, unit, arrivals[unit]))
+    }
+}
+
+// The quick score is the true gain.
+proof fn score_is_gain(
+  setting: Setting,
+  stations: [Drives],
+  scorer: Scorer,
+  tally: Tally,
+  areas: [PlaceId],
+  arrivals: [Stage],
+  unit: Size,
+  at: Moment,
+) {
+  require unit < stations.size == setting.team.size
+    and arrivals.size == stations.size
+    and setting.team[unit].crew.duty.shift_end > at
+  require areas.all_distinct(area => area) and every area in areas { area < setting.places.size }
+  require scorer.is_of(setting, stations)
+    and tally.is_of(setting.places, scorer.reliance, areas, arrivals)
+  require arrivals[unit] == stage_of(setting.team, at)
+  claim tally.won[arrivals[unit]] + tally.kept[unit] - scorer.at_stake[unit][arrivals[unit]]
+    == moves.gain_near(setting, stations, unit, areas, at)
+  claim tally.kept[unit] <= scorer.at_stake[unit][arrivals[unit]]
+
+  (places, stage) = (setting.places, arrivals[unit])
+  county.sum_of_areas(areas, places.size, area => if_gap(places, scorer.reliance, area, stage))
+  county.sum_of_areas(
+    areas,
+    places.size,
+    area => if_alone(places, scorer.reliance, area, unit, stage),
+  )
+  prove every area in 0..places.size {
+    moves.gain_in(setting, stations, unit, areas, at, area)
+      == (if areas.has(area) { if_gap(places, scorer.reliance, area, stage) } else { 0 })
+        + (if areas.has(area) { if_alone(places, scorer.reliance, area, unit, stage) } else { 0 })
+        - if_alone(places, scorer.reliance, area, unit, stage)
+  } by {
+    reliance_tells_cover(scorer.reliance[area], setting, stations, unit, area, at)
+  }
+}
+
+spec fn drive_to(setting: Setting, unit: Int, post: Post) -> Duration {
+  found = setting.team.get(unit) else return 0s
+  found.from_here.time(post.place) else 0s
+}
+
+// What sending `unit` to `post` gains on arrival, after the `made` moves.
+spec fn worth(setting: Setting, made: [Move], unit: Int, post: Post) -> Int {
+  opaque
+  arrival = setting.start + drive_to(setting, unit, post)
+  moves.gain_near(setting, moves.standing_after(setting.team, made), unit, post.areas, arrival)
+}
+
+spec fn can_return(setting: Setting, unit: Int, post: Post) -> Bool {
+  setting.team.get(unit) is some(found)
+    and moves.round_trip(found, post.place, setting.start) is not none
+}
+
+spec fn is_candidate(setting: Setting, unit: Int, post: Post) -> Bool {
+  can_return(setting, unit, post) and worth(setting, [], unit, post) > 0
+}
+
+spec fn has_real_areas(post: Post, setting: Setting) -> Bool {
+  post.areas.all_distinct(area => area) and every area in post.areas { area < setting.places.size }
+}
+
+spec fn Candidate.is_for(self, setting: Setting, post: Post, arrivals: [Stage]) -> Bool {
+  @post == post.place
+    and can_return(setting, @unit, post)
+    and @drive == drive_to(setting, @unit, post)
+    and arrivals.get(@unit) is some(stage)
+    and stage == stage_of(setting.team, setting.start + @drive)
+}
+
+spec fn Shortlist.is_of(self, setting: Setting, post: Post) -> Bool {
+  @arrivals.size == setting.team.size
+    and (every candidate in @candidates {
+      candidate.is_for(setting, post, @arrivals) and is_candidate(setting, candidate.unit, post)
+    })
+    and (every unit in 0..setting.team.size {
+      not is_candidate(setting, unit, post)
+        or any candidate in @candidates { candidate.unit == unit }
+    })
+    and every i in 0..@candidates.size {
+      every j in 0..i { @candidates[j].drive <= @candidates[i].drive }
+    }
+}
+
+proof fn score_is_worth(
+  setting: Setting,
+  made: [Move],
+  scorer: Scorer,
+  tally: Tally,
+  post: Post,
+  arrivals: [Stage],
+  candidate: Candidate,
+) {
+  require has_real_areas(post, setting)
+    and arrivals.size == setting.team.size
+    and candidate.is_for(setting, post, arrivals)
+  require scorer.is_of(setting, moves.standing_after(setting.team, made))
+    and tally.is_of(setting.places, scorer.reliance, post.areas, arrivals)
+
+  spec unit = candidate.unit
+  claim worth(setting, made, unit, post)
+    == tally.won[arrivals[unit]] + tally.kept[unit] - scorer.at_stake[unit][arrivals[unit]]
+  claim worth(setting, made, unit, post) <= tally.won[arrivals[unit]]
+
+  score_is_gain(
+    setting,
+    moves.standing_after(setting.team, made),
+    scorer,
+    tally,
+    post.areas,
+    arrivals,
+    unit,
+    setting.start + candidate.drive,
+  )
+}
+
+proof fn gaps_only_grow(
+  setting: Setting,
+  scorer: Scorer,
+  tally: Tally,
+  post: Post,
+  arrivals: [Stage],
+  near: Candidate,
+  far: Candidate,
+) {
+  require arrivals.size == setting.team.size
+    and tally.is_of(setting.places, scorer.reliance, post.areas, arrivals)
+  require near.is_for(setting, post, arrivals)
+    and far.is_for(setting, post, arrivals)
+    and near.drive <= far.drive
+  claim tally.won[arrivals[near.unit]] <= tally.won[arrivals[far.unit]]
+
+  stages_keep_order(setting.team, setting.start + near.drive, setting.start + far.drive)
+}
+
+spec fn is_better(gain: Int, drive: Duration, best: Choice?) -> Bool {
+  rival = best else return gain > 0
+  gain > rival.gain or (gain == rival.gain and drive < rival.candidate.drive)
+}
+
+spec fn has_not_moved(made: [Move], unit: Int) -> Bool {
+  every move in made { move.unit != unit }
+}
+
+spec fn Choice.is_for(self, setting: Setting, made: [Move], post: Post) -> Bool {
+  @candidate.post == post.place
+    and is_candidate(setting, @candidate.unit, post)
+    and has_not_moved(made, @candidate.unit)
+    and @candidate.drive == drive_to(setting, @candidate.unit, post)
+    and 0 < @gain == worth(setting, made, @candidate.unit, post)
+}
+
+// Whether no move to `post` is better than `best`.
+spec fn is_unbeaten(best: Choice?, setting: Setting, made: [Move], post: Post) -> Bool {
+  every unit in 0..setting.team.size {
+    if is_candidate(setting, unit, post) and has_not_moved(made, unit) {
+      not is_better(worth(setting, made, unit, post), drive_to(setting, unit, post), best)
+    }
+  }
+}
