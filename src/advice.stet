@@ -30,7 +30,9 @@ pub spec fn Advice.is_sound_in(self, setting: Setting) -> Bool {
 // What stays true of it, whatever the time, while the `free` crews are the same.
 pub spec fn Advice.is_for(self, land: County, free: [FreeCrew], target: Duration) -> Bool {
   extra_crew.is_best(@extra, land, free, target) and every suggestion in @suggestions {
-    free.get(suggestion.move.unit) == suggestion.crew and suggestion.move.post.are_outward(land)
+    free.get(suggestion.move.unit) == suggestion.crew
+      and suggestion.move.post.are_outward(land)
+      and land.places.get(suggestion.move.post.place)?.is_post == true
   }
 }
 
@@ -58,6 +60,11 @@ pub fn Advice.new(
     and shown.is_of(land, units.crews_of(shown.team), target)
   claim result.is_for(land, units.crews_of(shown.team), target)
   claim result.is_sound_in(Setting { places: land.places, team: shown.team, start, target })
+  claim planner.is_greedy(
+    Setting { places: land.places, team: shown.team, start, target },
+    land,
+    result.moves(),
+  )
 
   setting = Setting { places: land.places, team: shown.team, start, target }
   suggestions = planner.plan(setting, land, posts)

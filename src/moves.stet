@@ -163,6 +163,77 @@ proof fn cover_by_position(setting: Setting, stations: [Drives], at: Moment, are
   }
 }
 
+pub spec fn gain_from(
+  setting: Setting,
+  stations: [Drives],
+  unit: Int,
+  post: Drives,
+  at: Moment,
+) -> Int {
+  if not (0 <= unit < stations.size) { return 0 }
+  covered_from(setting, stations.with_item_at(unit, post), at) - covered_from(setting, stations, at)
+}
+
+// Whether these are just the inhabited places that `post` reaches.
+pub spec fn are_areas_of(areas: [PlaceId], post: Drives, setting: Setting) -> Bool {
+  every area in 0..setting.places.size {
+    areas.has(area)
+      == (setting.places[area].population > 0 and is_in_reach(post, area, setting.target))
+  }
+}
+
+pub proof fn areas_give_gain(
+  setting: Setting,
+  stations: [Drives],
+  unit: Size,
+  post: Drives,
+  areas: [PlaceId],
+  at: Moment,
+) {
+  require unit < stations.size == setting.team.size and setting.team[unit].crew.duty.shift_end > at
+  require are_areas_of(areas, post, setting)
+  claim gain_near(setting, stations, unit, areas, at)
+    == gain_from(setting, stations, unit, post, at)
+
+  moved = stations.with_item_at(unit, post)
+  prove every area in 0..setting.places.size {
+    gain_in(setting, stations, unit, areas, at, area)
+      == (if has_cover(setting, moved, at, area) {
+        Int(setting.places[area].population)
+      } else {
+        0
+      })
+        - (if has_cover(setting, stations, at, area) {
+          Int(setting.places[area].population)
+        } else {
+          0
+        })
+  } by {
+    cover_by_position(setting, stations, at, area)
+    cover_by_position(setting, moved, at, area)
+    prove has_cover(setting, moved, at, area)
+      == (others_cover(setting, stations, unit, at, area)
+        or is_in_reach(post, area, setting.target))
+  }
+}
+
+// What sending `unit` to `post` gains on arrival, after the `earlier` moves.
+pub spec fn true_gain(
+  setting: Setting,
+  earlier: [Move],
+  unit: Int,
+  post: Drives,
+  drive: Duration,
+) -> Int {
+  gain_from(setting, standing_after(setting.team, earlier), unit, post, setting.start + drive)
+}
+
+pub proof fn sound_gain_is_true(setting: Setting, earlier: [Move], move: Move) {
+  require is_sound(setting, earlier, move)
+  claim true_gain(setting, earlier, move.unit, move.post, move.drive_there) == move.gain
+  claim true_gain(setting, [], move.unit, move.post, move.drive_there) > 0
+}
+
 data Effect { gain: Int, won: List<PlaceId>, lost: List<PlaceId> }
 
 // How cover at `at` changes if `unit` goes to `post`, while the others keep their `stations`.
@@ -207,6 +278,15 @@ pub fn round_trip(unit: Unit, post: PlaceId, start: Moment) -> (DriveTime, Drive
 pub fn vet(setting: Setting, earlier: [Move], unit: Size, post: Drives) -> Move? {
   claim if result is some(move) {
     is_sound(setting, earlier, move) and move.unit == unit and move.post == post
+  }
+
+  // It refuses no move that's fit.
+  claim if unit < setting.team.size
+      and round_trip(setting.team[unit], post.place, setting.start) is some((drive, _))
+      and earlier.all(other => other.unit != unit)
+      and true_gain(setting, earlier, unit, post, drive) > 0
+      and true_gain(setting, [], unit, post, drive) > 0 {
+    result is not none
   }
 
   if earlier.any(other => other.unit == unit) { return none }

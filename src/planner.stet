@@ -312,10 +312,71 @@ fn beats(gain: Int, candidate: Candidate, best: Choice?) -> Bool {
   gain > rival.gain or (gain == rival.gain and candidate.drive < rival.candidate.drive)
 }
 
+// Whether `move` goes to a standby post, and is fit to suggest after the `earlier` ones.
+spec fn is_option(setting: Setting, land: County, earlier: [Move], move: Move) -> Bool {
+  opaque
+  land.places.get(move.post.place)?.is_post == true
+    and move.post.are_outward(land)
+    and is_sound(setting, earlier, move)
+}
+
+// Whether nothing else would gain more than `next`, or as much by a shorter drive. If it's none,
+// nothing would help at all.
+spec fn is_best_option(setting: Setting, land: County, earlier: [Move], next: Move?) -> Bool {
+  opaque
+  every other: Move {
+    if is_option(setting, land, earlier, other) {
+      next is some(move)
+        and (other.gain < move.gain
+          or (other.gain == move.gain and other.drive_there >= move.drive_there))
+    }
+  }
+}
+
+// Whether each move is the best that's left, and the list only ends when none would help.
+pub spec fn is_greedy(setting: Setting, land: County, listed: [Move]) -> Bool {
+  every i in 0..=listed.size { is_best_option(setting, land, listed[..i], listed.get(i)) }
+}
+
+fn next_move(
+  setting: Setting,
+  land: County,
+  posts: [Post],
+  shortlists: [Shortlist],
+  made: [Move],
+) -> Move? {
+  proved require identical(setting.places, land.places) and land.has_posts(posts, setting.target)
+  proved require shortlists.size == posts.size
+    and every i in 0..posts.size { shortlists[i].is_of(setting, posts[i]) }
+  claim if result is some(move) { is_option(setting, land, made, move) }
+  claim is_best_option(setting, land, made, result)
+
+  best = best_next(setting, posts, shortlists, made)
+  proof no_sound_move_is_better(setting, land, posts, made, best)
+  chosen = try best
+  post = land.drives_from(chosen.candidate.post)
+  proof choice_passes(setting, land, posts, made, chosen, post)
+
+  move = moves.vet(setting, made, chosen.candidate.unit, post) else scores_disagree()
+  proof moves.sound_gain_is_true(setting, made, move)
+  move
+}
+
+// Each caller has to prove that it never gets here.
+fn scores_disagree() -> never {
+  proved require false
+
+  panic("the scorer only proposes sound moves")
+}
+
 pub fn plan(setting: Setting, land: County, posts: [Post]) -> List<Move> {
   proved require identical(setting.places, land.places) and land.has_posts(posts, setting.target)
   claim every i in 0..result.size { is_sound(setting, result[..i], result[i]) }
-  claim every move in result { move.post.are_outward(land) }
+  claim every move in result {
+    move.post.are_outward(land) and land.places.get(move.post.place)?.is_post == true
+  }
+
+  claim is_greedy(setting, land, result)
 
   // If no shift ends while crews are on their way, the whole plan never leaves fewer people
   // covered.
@@ -326,13 +387,16 @@ pub fn plan(setting: Setting, land: County, posts: [Post]) -> List<Move> {
 
   shortlists = helpful_moves(setting, posts)
   var made = List<Move>()
-  while best_next(setting, posts, shortlists, made) is some(next) {
+  while next_move(setting, land, posts, shortlists, made) is some(move) {
+    invariant every i in 0..made.size {
+      is_option(setting, land, made[..i], made[i])
+        and is_best_option(setting, land, made[..i], made[i])
+    }
+
     invariant if made.all(move => moves.outruns_shift_ends(setting, move)) {
       covered_at(setting, made, setting.start) >= covered_at(setting, [], setting.start) + made.size
     }
 
-    move = moves.vet(setting, made, next.candidate.unit, land.drives_from(next.candidate.post))
-      else panic("the scorer only proposes sound moves")
     proof moves.steady_until_arrival(setting, made, move)
     made.push(move)
   }

@@ -336,3 +336,97 @@ spec fn is_unbeaten(best: Choice?, setting: Setting, made: [Move], post: Post) -
     }
   }
 }
+
+proof fn worth_is_true_gain(
+  setting: Setting,
+  land: County,
+  made: [Move],
+  unit: Size,
+  post: Post,
+  drives: Drives,
+) {
+  require identical(setting.places, land.places) and post.is_true(land, setting.target)
+  require drives.place == post.place
+    and drives.are_outward(land)
+    and can_return(setting, unit, post)
+
+  spec drive = drive_to(setting, unit, post)
+  claim worth(setting, made, unit, post) == moves.true_gain(setting, made, unit, drives, drive)
+
+  moves.areas_give_gain(
+    setting,
+    moves.standing_after(setting.team, made),
+    unit,
+    drives,
+    post.areas,
+    setting.start + drive,
+  )
+}
+
+// A move that passes the check is one of those that were scored.
+proof fn sound_move_was_scored(
+  setting: Setting,
+  land: County,
+  made: [Move],
+  post: Post,
+  move: Move,
+  best: Choice?,
+) {
+  require identical(setting.places, land.places) and post.is_true(land, setting.target)
+  require move.post.place == post.place
+    and move.post.are_outward(land)
+    and is_sound(setting, made, move)
+  require is_unbeaten(best, setting, made, post)
+  claim not is_better(move.gain, move.drive_there, best)
+
+  moves.sound_gain_is_true(setting, made, move)
+  worth_is_true_gain(setting, land, made, move.unit, post, move.post)
+  worth_is_true_gain(setting, land, [], move.unit, post, move.post)
+}
+
+proof fn no_sound_move_is_better(
+  setting: Setting,
+  land: County,
+  posts: [Post],
+  made: [Move],
+  best: Choice?,
+) {
+  require identical(setting.places, land.places) and land.has_posts(posts, setting.target)
+  require every post in posts { is_unbeaten(best, setting, made, post) }
+  claim every move: Move {
+    if is_option(setting, land, made, move) { not is_better(move.gain, move.drive_there, best) }
+  } by {
+    if posts.first_where(post => post.place == move.post.place) is some(post) {
+      sound_move_was_scored(setting, land, made, post, move, best)
+    }
+  }
+}
+
+// So the quick scores and the check never disagree.
+proof fn choice_passes(
+  setting: Setting,
+  land: County,
+  posts: [Post],
+  made: [Move],
+  chosen: Choice,
+  drives: Drives,
+) {
+  require identical(setting.places, land.places) and land.has_posts(posts, setting.target)
+  require any post in posts { chosen.is_for(setting, made, post) }
+  require drives.place == chosen.candidate.post and drives.are_outward(land)
+
+  spec unit = chosen.candidate.unit
+  spec drive = chosen.candidate.drive
+  claim unit < setting.team.size
+    and has_not_moved(made, unit)
+    and land.places.get(drives.place)?.is_post == true
+  claim moves.round_trip(setting.team[unit], drives.place, setting.start) is some((there, _))
+    and there == drive
+  claim 0 < chosen.gain == moves.true_gain(setting, made, unit, drives, drive)
+  claim moves.true_gain(setting, [], unit, drives, drive) > 0
+
+  if posts.first_where(post => chosen.is_for(setting, made, post)) is some(post) {
+    worth_is_true_gain(setting, land, made, unit, post, drives)
+    worth_is_true_gain(setting, land, [], unit, post, drives)
+  }
+}
