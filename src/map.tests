@@ -8,7 +8,7 @@ fn drawn(places: [PlaceId], marks: Marks = Marks {}) -> Frame {
   for number, place in places {
     free.push(FreeCrew {
       name: "M{number}",
-      duty: Duty { place, base: place, shift_end: Moment.epoch() },
+      duty: Duty { place, base: 3 - place, shift_end: Moment.epoch() },
     })
   }
 
@@ -33,6 +33,14 @@ test "each area is shaded by the number of crews in reach" {
 test "crews that share a place share a label" {
   text = drawn([0, 0, 1, 3, 3, 3]).text()
   expect text.contains("M0+M1") and text.contains("M2") and text.contains("3 crews")
+}
+
+test "a crew's label is where it is, and not at its base" {
+  place = each(0..4)
+  frame = drawn([place])
+  (column, row) =
+    Raster.new(valley(), frame.columns, frame.rows, 0, none).cell(valley().places[place])
+  expect frame.text().lines()[row].char_list()[column - 1..=column] == ['M', '0']
 }
 
 test "the areas that a move would win and lose are marked" {

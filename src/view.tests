@@ -1,7 +1,7 @@
 // A Session runs the view with no terminal.
-import ./county { County }
+import ./county { County, Place }
 import ./desk { Limits }
-import ./samples { busy_line, free_line, moment, three_towns, valley }
+import ./samples { busy_line, free_line, moment, road, stamp, three_towns, valley }
 
 fn desk_with(lines: Str, take land: County = valley()) -> Desk {
   var made = Desk.new(land, Limits { target: 8m, silent_after: 30m }, :live, moment("12:00"))
@@ -30,6 +30,8 @@ test "the headline has the covered total" {
 test "a gap is listed with its nearest crew" {
   text = screen_after(desk_with(one_out()), "g")
   expect text.contains("Dale 4,000") and text.contains("M1 is 20 min away")
+  two_out = desk_with(one_out() + free_line("12:00", "M3", "Birch"))
+  expect screen_after(two_out, "g").contains("M3 is 15 min away")
   expect screen_after(desk_with(""), "g").contains("no free crew can get there")
 }
 
@@ -39,6 +41,12 @@ test "the crews are listed with why they don't count" {
   expect text.contains("M2 busy")
     and text.contains("M3 silent")
     and text.contains("last heard 11:00")
+}
+
+test "a crew that isn't free is listed as what it is, and adds no cover" {
+  (word, label) = each(("resting", "resting"), ("off", "off duty"), ("bussy", "unclear"))
+  text = screen_after(desk_with(one_out() + "{stamp("12:00")},M1,{word}\n"), "c")
+  expect text.contains("M1 {label}") and text.contains(" 0 of 5,230, 0 of 2 crews free")
 }
 
 test "a bad line is flagged on every tab, and can't send the terminal commands" {
@@ -127,6 +135,59 @@ test "a forecast's moves allow for the shifts that end after it" {
     + free_line("12:00", "M3", "Birch", "13:00")
   text = screen_after(desk_with(lines, three_towns()), right)
   expect text.starts_with("FORECAST for 13:00") and text.contains("No move would cover")
+}
+
+// The roads only run from Ash to Birch in 10 minutes, on to Cedar in 20, and back to Ash in 35.
+fn one_way_ring() -> County {
+  places: List<Place> = [
+    Place { name: "Ash", x: 0.0, population: 1000 },
+    Place { name: "Birch", x: 10.0, population: 200 },
+    Place { name: "Cedar", x: 20.0, population: 3000 },
+  ]
+  County.new(places, [road(0, 1, 10), road(1, 2, 20), road(2, 0, 35)])
+}
+
+// M1 is at Ash and belongs at Birch. M2 covers Cedar until 12:10.
+fn away_from_base(m1_ends: Str) -> Desk {
+  m1 = "{stamp("12:00")},M1,free,Ash,Birch,{stamp(m1_ends)}\n"
+  desk_with(m1 + free_line("12:00", "M2", "Cedar", "12:10"), one_way_ring())
+}
+
+test "on one-way roads, a move's times are for the way there and the way on to base" {
+  text = screen_after(away_from_base("13:16"))
+  expect has_only_move(text, "M1 to Cedar +2,000") and text.contains("30 min from Ash")
+  expect text.contains("there 12:30, leave by 12:31")
+
+  // From its base to Cedar is only 20 minutes, but the way back is 45.
+  expect screen_after(away_from_base("13:15")).contains("No move would cover")
+  expect screen_after(away_from_base("20:00"), right).contains("there 12:40, leave by 19:15")
+}
+
+test "in a forecast, the map and the lists leave out the crews that will have gone" {
+  shown = desk_with(free_line("12:00", "M1", "Birch") + free_line("12:00", "M2", "Dale", "13:00"))
+
+  // The legend has a sample of a gap's pattern.
+  expect screen_after(shown, "g").count("//") == 1
+  gaps = screen_after(shown, "g{right}")
+  expect gaps.count("//") > 1 and gaps.contains("M1 is 15 min away")
+  expect gaps.contains("1 of 2 crews free") and gaps.contains("\nNow 100.0%")
+  expect screen_after(shown, "c").contains("M2 free")
+  expect screen_after(shown, "c{right}").contains("M2 off duty")
+}
+
+test "the timeline keeps the shift end that's on show in view" {
+  lines = [1, 2, 3, 4].map(n => free_line("12:00", "M{n}", "Ash", "1{n + 2}:00")).join("")
+  expect screen_after(desk_with(lines), right.repeat(3))
+    .contains("Now 22.9% … → 14:00 M2 off 22.9% → 15:00 M3 off 22.9% → 16:00 M4 off 0.0%")
+}
+
+test "the map marks the move that's picked" {
+  lines = free_line("12:00", "M1", "Ash") + free_line("12:00", "M2", "Ash")
+  shown = desk_with(lines + free_line("12:00", "M3", "Ash"), three_towns())
+
+  // Cedar is won first, and then Birch, which lies between Ash and Cedar.
+  expect screen_after(shown).contains("▓/") and not screen_after(shown).contains("▓+")
+  expect screen_after(shown, "\x1b[B").contains("▓+")
 }
 
 type Side = Int where 0 <= it <= 100
