@@ -40,6 +40,11 @@ test "a road runs both ways unless it's one way" {
   expect one_way.drives_from(0).time(1) == 6s and one_way.drives_from(1).time(0) is none
 }
 
+test "a road's time is exact, though its minutes aren't as a float" (hundredths: u16) {
+  minutes = "{hundredths / 100}.{Int(hundredths % 100).zero_pad(2)}"
+  expect with_roads("Ash,Birch,{minutes},\n").drives_from(0).time(1) == 600ms * Int(hundredths)
+}
+
 test "a wrong road is refused with its line" {
   row = each("Ash,Elm,1,", "Ash,Birch,-1,", "Ash,Birch,1e9,", "Ash,Birch,,", "Ash,Birch,1,maybe")
   expect with_roads("Ash,Birch,1,\n{row}\n") fails BadRow { line: 3, .. }

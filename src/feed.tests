@@ -120,6 +120,19 @@ test "a replayed line waits for its time" {
   expect feed.standings("12:20") == "M1 busy, M2 unclear"
 }
 
+test "in a replay, a line with no ending raises doubts from its own time" {
+  var feed = Feed.new(:replay)
+  expect feed.follow(two_free() + busy_line("12:10", "M1").trim(), "12:09") == "M1 free, M2 free"
+  expect feed.standings("12:10") == "M1 unclear, M2 free"
+}
+
+test "an old garbled line that a good one has followed is done with" {
+  var feed = Feed.new(:live)
+  contents = two_free() + "M1,busy\n" + busy_line("12:05", "M1")
+  _ = feed.follow(contents, "12:20")
+  expect feed.follow(contents + free_line("12:19", "M1", "Ash"), "12:21") == "M1 free, M2 free"
+}
+
 test "in a replay, a call that's out of order counts from its own time" {
   var feed = Feed.new(:replay)
   call = each(busy_line("12:05", "M1"), "{stamp("12:05")},M1,bussy\n")

@@ -48,11 +48,13 @@ type StatusFile { path: Path, stat: io.Stat? = none }
 
 // `lead` is how far the desk's clock is ahead of the real one.
 fn StatusFile.poll(edit self, edit live: Desk, lead: Duration) {
+  // If anything fails, the desk loses the file, so it has to be read again even if it's unchanged.
+  last_read = @stat.take()
   stat = io.stat(@path)
-  if stat is not none and stat == @stat { return live.tick(Clock.now() + lead) }
-
-  // If the read fails, it's tried again next time.
-  @stat = none
+  if stat is not none and stat == last_read {
+    @stat = stat
+    return live.tick(Clock.now() + lead)
+  }
 
   // Reading a pipe or a device could wait for ever.
   if stat is some(found) and found.kind is not :file | :folder { fail io.error(@path, :not_file) }

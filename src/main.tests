@@ -103,6 +103,32 @@ test "the screen follows a file that's being written, removed and put back" {
   })
 }
 
+test "a file that couldn't be read for a while counts again, though it hasn't changed" {
+  while_running(() => {
+    add_line("M1", "free,Ash,Ash,{time.format(Clock.now() + 8h)}")
+    expect shown().contains("1,000 of 1,500")
+    Fs.denied.push("status.csv")
+    expect shown().contains(" 0 of 1,500")
+    Fs.denied.clear()
+    expect shown().contains("1,000 of 1,500")
+  })
+}
+
+test "a late free line doesn't bring back the cover that a garbled one took away" {
+  while_running(() => {
+    free = "free,Ash,Ash,{time.format(Clock.now() + 8h)}"
+    add_line("M1", free)
+    expect shown().contains("1,000 of 1,500")
+
+    held_up = "{time.format(Clock.now())},M1,{free}\n"
+    _ = tasks.sleep(1s)
+    Fs.files["status.csv"].extend("M1,busy\n{held_up}")
+    expect shown().contains(" 0 of 1,500") and shown().contains("Problems 2!")
+    add_line("M1", free)
+    expect shown().contains("1,000 of 1,500")
+  })
+}
+
 test "the options set the target and when a crew is silent" {
   Env.arguments.append(["--target", "10m", "--silent-after", "1m"])
   while_running(() => {
@@ -144,6 +170,12 @@ test "a folder isn't a status file" {
   run_as_written()
   Env.arguments[2] = "/tmp"
   expect main() == 2 and Log.lines.any(line => line.contains("folder"))
+}
+
+test "a device isn't a status file" {
+  run_as_written()
+  Env.arguments[2] = "/dev/null"
+  expect main() == 2
 }
 
 const demo_places: [u8] = embed "../demo/places.csv"
