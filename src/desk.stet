@@ -117,6 +117,7 @@ pub fn Desk.tick(edit self, now: Moment) {
 fn Desk.settle(edit self, take reports: List<Report>, now: Moment, chosen: Moment?) {
   proved require crews.is_one_for_each_crew(reports)
   claim @reports == reports and @now == now and identical(@lines, old @lines)
+  claim @chosen == if chosen is some(at) and at > now { chosen } else { none }
 
   (@reports, @now) = (reports, now)
   @chosen = if chosen is some(time) and time > now { time } else { none }
@@ -158,7 +159,11 @@ fn ShiftEnd.new(land: County, team: [Unit], at: Moment, target: Duration) -> Shi
   ShiftEnd { at, leaving, covered: outlook.covered_by(land, units.still_on(team, at), target) }
 }
 
-fn Desk.show(edit self, chosen: Moment?) { @settle(@reports, @now, chosen) }
+fn Desk.show(edit self, chosen: Moment?) {
+  claim @reports == old @reports and @now == old @now
+
+  @settle(@reports, @now, chosen)
+}
 
 pub fn Desk.show_later(edit self) {
   at = @when().at
