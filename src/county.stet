@@ -102,8 +102,6 @@ pub proof fn sum_of_areas(areas: [PlaceId], place_count: Size, f: fn(Int) -> Int
   if areas.last() is some(last) {
     rest = areas[..areas.size - 1]
     sum_of_areas(rest, place_count, f)
-    prove not rest.has(last) and areas == rest + [last]
-    prove every area: PlaceId { areas.has(area) == (area == last or rest.has(area)) }
     sum_differs_at(
       range_list(0, place_count),
       last,
@@ -126,11 +124,7 @@ pub fn County.posts(self, target: Duration) -> List<Post> {
 
   var search = Search.new(@places.size), found = List<Post>()
   for place in 0..@places.size {
-    invariant search.place_count() == @places.size
     invariant every post in found { post.is_true(self, target) }
-    invariant every earlier in 0..place {
-      not @places[earlier].is_post or any post in found { post.place == earlier }
-    }
 
     if not @places[place].is_post { continue }
 

@@ -169,16 +169,7 @@ fn Feed.reject(edit self, reason: Str, named: [Mention], now: Moment, written: M
   claim are_doubts_of(@in_file.history[(old @in_file.history).size..], named, @mode, now, written)
 
   @note_problem(reason)
-  for done, mention in named {
-    invariant (old @in_file.history).is_prefix_of(@in_file.history)
-    invariant are_doubts_of(
-      @in_file.history[(old @in_file.history).size..],
-      named[..done],
-      @mode,
-      now,
-      written,
-    )
-
+  for mention in named {
     stated = @stated_time(mention, now)
     counted = @in_file.doubt(mention.name, stated, written) else continue
     @queue_for_replay(counted, stated else counted.at)

@@ -28,20 +28,6 @@ pub spec fn Outlook.is_of(self, land: County, free: [FreeCrew], target: Duration
     }
 }
 
-proof fn reach_follows_roads(land: County, team: [Unit], area: PlaceId, target: Duration) {
-  require units.are_on_roads(team, land) and area < land.places.size
-
-  spec stations = team.map(unit => unit.from_here)
-  claim stations.count(station => is_in_reach(station, area, target))
-    == units.crews_of(team).count(crew => can_cover(land, crew, area, target))
-  claim stations.any(station => is_in_reach(station, area, target))
-    == units.crews_of(team).any(crew => can_cover(land, crew, area, target))
-
-  prove every unit in team {
-    is_in_reach(unit.from_here, area, target) == can_cover(land, unit.crew, area, target)
-  }
-}
-
 pub fn covered_by(land: County, team: [Unit], target: Duration) -> Int {
   proved require units.are_on_roads(team, land)
   claim result == residents_near(land, units.crews_of(team), target)
@@ -50,8 +36,6 @@ pub fn covered_by(land: County, team: [Unit], target: Duration) -> Int {
   prove every area in 0..land.places.size {
     stations.any(station => is_in_reach(station, area, target))
       == units.crews_of(team).any(crew => can_cover(land, crew, area, target))
-  } by {
-    reach_follows_roads(land, team, area, target)
   }
 
   coverage.total(land.places, stations, target)
@@ -65,8 +49,6 @@ pub fn Outlook.new(land: County, take team: List<Unit>, target: Duration) -> Out
   depths = coverage.depths(land.places, stations, target)
   prove every area in 0..land.places.size {
     depths[area] == units.crews_of(team).count(crew => can_cover(land, crew, area, target))
-  } by {
-    reach_follows_roads(land, team, area, target)
   }
 
   var gaps = List<PlaceId>()

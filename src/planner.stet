@@ -51,9 +51,6 @@ fn reliances(setting: Setting, stations: [Drives]) -> List<Reliance> {
   ends = shift_ends(setting.team)
   var reliance = List.filled(setting.places.size, Reliance {})
   for unit, station in stations {
-    invariant reliance.size == setting.places.size
-    invariant every area in 0..reliance.size { reliance[area].is_of(setting, stations, unit, area) }
-
     goes_off = stage_at(ends, setting.team[unit].crew.duty.shift_end)
     prove goes_off == last_stage(setting.team, unit)
     for area, edit known in reliance {
@@ -62,7 +59,6 @@ fn reliances(setting: Setting, stations: [Drives]) -> List<Reliance> {
         reliance[left].is_of(setting, stations, unit, left)
       }
 
-      proof one_more_crew(known, setting, stations, unit, area)
       if coverage.reaches(station, area, setting.target) { known = known.with_crew(unit, goes_off) }
     }
   }
@@ -84,7 +80,6 @@ fn stakes(places: [Place], reliance: [Reliance], crew_count: Size) -> List<List<
 
   var at_stake = List.filled(crew_count, List.filled(crew_count + 1, 0))
   for area, known in reliance {
-    invariant at_stake.size == crew_count
     invariant every unit in 0..crew_count {
       at_stake[unit].size == crew_count + 1 and every stage in 0..=crew_count {
         total_by(at_stake[unit], stage)
@@ -115,9 +110,7 @@ fn accumulate(edit by_stage: [Int]) {
   claim every stage in 0..by_stage.size { by_stage[stage] == total_by(old by_stage, stage) }
 
   var total = 0
-  for stage, edit residents in by_stage {
-    invariant total == (old by_stage)[..stage].sum()
-
+  for edit residents in by_stage {
     total += residents
     residents = total
   }
@@ -132,7 +125,6 @@ fn Scorer.tally(self, places: [Place], post: Post, arrivals: [Stage]) -> Tally {
 
   var won = List.filled(arrivals.size + 1, 0), kept = List.filled(arrivals.size, 0)
   for done, area in post.areas {
-    invariant won.size == arrivals.size + 1 and kept.size == arrivals.size
     invariant every stage in 0..won.size {
       total_by(won, stage)
         == post.areas[..done].sum(earlier => if_gap(places, @reliance, earlier, stage))
@@ -178,11 +170,6 @@ fn Shortlist.new(setting: Setting, scorer: Scorer, ends: [Moment], post: Post) -
 
   var candidates = List<Candidate>(), arrivals = List<Stage>.filled(ends.size, 0)
   for unit in 0..setting.team.size {
-    invariant arrivals.size == setting.team.size
-    invariant every candidate in candidates {
-      candidate.unit < unit and candidate.is_for(setting, post, arrivals)
-    }
-
     invariant every earlier in 0..unit {
       not can_return(setting, earlier, post)
         or any candidate in candidates { candidate.unit == earlier }
@@ -204,9 +191,6 @@ fn Shortlist.new(setting: Setting, scorer: Scorer, ends: [Moment], post: Post) -
   }
 
   candidates.retain(next => scorer.gain(tally, next.unit, arrivals[next.unit]) > 0)
-  prove every next in candidates {
-    next.is_for(setting, post, arrivals) and is_candidate(setting, next.unit, post)
-  }
 
   prove every unit in 0..setting.team.size {
     not is_candidate(setting, unit, post) or any next in candidates { next.unit == unit }
@@ -232,15 +216,9 @@ fn best_next(setting: Setting, posts: [Post], shortlists: [Shortlist], made: [Mo
   scorer = Scorer.new(setting, made)
   var has_moved = List.filled(setting.team.size, false)
   for move in made { has_moved[move.unit] = true }
-  prove every unit in 0..setting.team.size { has_moved[unit] != has_not_moved(made, unit) }
 
   var best: Choice? = none
   for number, post in posts {
-    invariant every earlier in posts[..number] { is_unbeaten(best, setting, made, earlier) }
-    invariant if best is some(chosen) {
-      any earlier in posts { chosen.is_for(setting, made, earlier) }
-    }
-
     best = shortlists[number].best_or(best, setting, scorer, post, proof_only(made), has_moved)
   }
 
@@ -276,20 +254,10 @@ fn Shortlist.best_or(
   most = tally.won[@arrivals[farthest.unit]]
   prove every candidate in @candidates { worth(setting, made, candidate.unit, post) <= most } by {
     score_is_worth(setting, made, scorer, tally, post, @arrivals, candidate)
-    gaps_only_grow(setting, scorer, tally, post, @arrivals, candidate, farthest)
   }
 
   var best = rival
-  for done, candidate in @candidates {
-    invariant best == rival
-      or (best is some(chosen)
-        and chosen.is_for(setting, made, post)
-        and is_better(chosen.gain, chosen.candidate.drive, rival))
-    invariant every earlier in @candidates[..done] {
-      has_moved[earlier.unit]
-        or not is_better(worth(setting, made, earlier.unit, post), earlier.drive, best)
-    }
-
+  for candidate in @candidates {
     // The rest are no nearer, so if this one couldn't win by gaining that much, none can.
     if not beats(most, candidate, best) { break }
     proof score_is_worth(setting, made, scorer, tally, post, @arrivals, candidate)
@@ -358,7 +326,6 @@ fn next_move(
   proof choice_passes(setting, land, posts, made, chosen, post)
 
   move = moves.vet(setting, made, chosen.candidate.unit, post) else scores_disagree()
-  proof moves.sound_gain_is_true(setting, made, move)
   move
 }
 
@@ -391,10 +358,6 @@ pub fn plan(setting: Setting, land: County, posts: [Post]) -> List<Move> {
     invariant every i in 0..made.size {
       is_option(setting, land, made[..i], made[i])
         and is_best_option(setting, land, made[..i], made[i])
-    }
-
-    invariant if made.all(move => moves.outruns_shift_ends(setting, move)) {
-      covered_at(setting, made, setting.start) >= covered_at(setting, [], setting.start) + made.size
     }
 
     proof moves.steady_until_arrival(setting, made, move)

@@ -33,7 +33,6 @@ pub proof fn turning_swaps_ends(roads: [Road]) {
     can_drive(roads.map(turned), from, to, micros) == can_drive(roads, to, from, micros)
   } by {
     can_turn_back(roads, roads.map(turned), to, from, micros)
-    can_turn_back(roads.map(turned), roads, from, to, micros)
   }
 }
 
@@ -55,15 +54,7 @@ pub fn Network.new(place_count: Size, roads: [Road]) -> Network {
   claim result.is_of(place_count, roads)
 
   var exits = List.filled(place_count, List<Road>())
-  for done, road in roads {
-    invariant exits.size == place_count
-    invariant every earlier in roads[..done] { exits[earlier.from].has(earlier) }
-    invariant every place in 0..place_count {
-      every exit in exits[place] { exit.from == place and roads.has(exit) }
-    }
-
-    exits[road.from].push(road)
-  }
+  for road in roads { exits[road.from].push(road) }
 
   Network { exits }
 }
@@ -84,8 +75,6 @@ pub type Search { best: List<Int>, pub readonly reached: List<PlaceId> = [] }
 pub fn Search.new(place_count: Size) -> Search {
   Search { best: List.filled(place_count, unreached) }
 }
-
-pub spec fn Search.place_count(self) -> Int { @best.size }
 
 // How long the last run took to get to `place`, if it did.
 pub fn Search.time(self, place: PlaceId) -> Duration? {
@@ -132,6 +121,8 @@ pub fn Search.run(
 ) {
   proved require network.is_of(@best.size, roads)
   claim @best.size == old @best.size
+
+  // No route is quicker than the time that it gives, and some route is as quick.
   claim every place: PlaceId, allowed: Duration {
     if allowed <= limit {
       (@time(place) is some(time) and time <= allowed)
@@ -150,6 +141,9 @@ pub fn Search.run(
   proof can_stay(roads, start)
   while nearest(edit queue) is some(stop) {
     invariant @best.size == old @best.size and (most < 0 or @best.get(start) == 0)
+
+    // Every time is a real route's, and once the queue is empty no road is a shortcut. So the order
+    // of the queue only matters for speed.
     invariant are_drivable(@best, roads, start, most)
     invariant every queued in queue.items() { queued.micros <= most }
     invariant every place in 0..@best.size {

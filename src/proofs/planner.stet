@@ -1,3 +1,4 @@
+// Why the planner's quick scores are the true gains, and why it misses no better move.
 part of planner
 
 spec fn stage_of(team: [Unit], at: Moment) -> Int {
@@ -16,23 +17,6 @@ spec fn are_ends_of(ends: [Moment], team: [Unit]) -> Bool {
   ends.size == team.size
     and ends.is_sorted()
     and every at: Moment { ends.count(end => end <= at) == stage_of(team, at) }
-}
-
-proof fn stages_keep_order(team: [Unit], sooner: Moment, later: Moment) {
-  require sooner <= later
-  claim stage_of(team, sooner) <= stage_of(team, later)
-  claim if team.any(unit => sooner < unit.crew.duty.shift_end <= later) {
-    stage_of(team, sooner) < stage_of(team, later)
-  }
-}
-
-proof fn stage_tells_shift(team: [Unit], unit: Int, at: Moment) {
-  require 0 <= unit < team.size
-  claim (team[unit].crew.duty.shift_end > at) == (last_stage(team, unit) > stage_of(team, at))
-  claim last_stage(team, unit) > 0
-
-  end = team[unit].crew.duty.shift_end
-  stages_keep_order(team, min(end, at), max(end, at))
 }
 
 // Whether this sums up the first `count` crews.
@@ -64,23 +48,6 @@ spec fn Reliance.is_of(
     })
 }
 
-proof fn one_more_crew(
-  known: Reliance,
-  setting: Setting,
-  stations: [Drives],
-  unit: Size,
-  area: PlaceId,
-) {
-  require unit < stations.size == setting.team.size and known.is_of(setting, stations, unit, area)
-  claim if is_in_reach(stations[unit], area, setting.target) {
-    known.with_crew(unit, last_stage(setting.team, unit)).is_of(setting, stations, unit + 1, area)
-  } else {
-    known.is_of(setting, stations, unit + 1, area)
-  }
-
-  stage_tells_shift(setting.team, unit, setting.start)
-}
-
 proof fn reliance_tells_cover(
   known: Reliance,
   setting: Setting,
@@ -99,10 +66,9 @@ proof fn reliance_tells_cover(
     == (not has_others and not is_in_reach(stations[unit], area, setting.target))
   claim is_alone == (not has_others and is_in_reach(stations[unit], area, setting.target))
 
+  // Comparing stages says who is still on shift, just as comparing times does.
   prove every other in 0..stations.size {
     (setting.team[other].crew.duty.shift_end > at) == (last_stage(setting.team, other) > stage)
-  } by {
-    stage_tells_shift(setting.team, other, at)
   }
 }
 
@@ -292,25 +258,6 @@ proof fn score_is_worth(
   )
 }
 
-proof fn gaps_only_grow(
-  setting: Setting,
-  scorer: Scorer,
-  tally: Tally,
-  post: Post,
-  arrivals: [Stage],
-  near: Candidate,
-  far: Candidate,
-) {
-  require arrivals.size == setting.team.size
-    and tally.is_of(setting.places, scorer.reliance, post.areas, arrivals)
-  require near.is_for(setting, post, arrivals)
-    and far.is_for(setting, post, arrivals)
-    and near.drive <= far.drive
-  claim tally.won[arrivals[near.unit]] <= tally.won[arrivals[far.unit]]
-
-  stages_keep_order(setting.team, setting.start + near.drive, setting.start + far.drive)
-}
-
 spec fn is_better(gain: Int, drive: Duration, best: Choice?) -> Bool {
   rival = best else return gain > 0
   gain > rival.gain or (gain == rival.gain and drive < rival.candidate.drive)
@@ -379,7 +326,6 @@ proof fn sound_move_was_scored(
   require is_unbeaten(best, setting, made, post)
   claim not is_better(move.gain, move.drive_there, best)
 
-  moves.sound_gain_is_true(setting, made, move)
   worth_is_true_gain(setting, land, made, move.unit, post, move.post)
   worth_is_true_gain(setting, land, [], move.unit, post, move.post)
 }

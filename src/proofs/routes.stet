@@ -1,3 +1,4 @@
+// Why the search finds the quickest routes.
 part of routes
 
 // Each time that's been found is that of a real route, and is within the limit.
