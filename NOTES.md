@@ -2,8 +2,9 @@
 
 ## Open questions
 - When was a bad line with no usable time written, if it was already in the file when that was read
-  from the top? The file doesn't say. It's taken to be just after the lines above it, so after a
-  restart, a free line below it that was late, but newer than those, counts as good. Doubting every
+  from the top, or if it's replayed? The file doesn't say, so rule 7 can't be certain there. It's
+  taken to be as new as the good lines above it, and newer than its crew's. So after a restart or an
+  edit, a free line below it that was late, but is newer than those, counts as good. Doubting every
   such line would instead hide a crew after each restart, for one bad line from weeks before.
 
 ## What must always hold
@@ -23,9 +24,11 @@
   a live clock, or takes a crew out of cover but is dated before that crew's free line. Each known
   crew that it names is then unclear, and isn't cover, until its next good line.
 - A free line is a problem too if it may be older than a bad line above it that names its crew, even
-  one from before the crew's first report. It can't make the crew free. A bad line is dated by the
-  time just before the name. With none, or one in the future, it's dated when it's read. One that
-  was in the file at the start, and that no good line follows, is dated no earlier than the start.
+  one from before the crew's first report. It can't make the crew free.
+- A bad line is dated by the time just before the crew's name. With none, or one in the future, a line
+  that's added to a live file is dated when it's read. Any bad line that was there at the start, and
+  that no good line follows, is dated no earlier than the start.
+- In a replay, a line that takes a crew out of cover does so from its own time, even if it's late.
 - Blank lines, lines that start with `#` and a header are skipped in the status file.
 - The status file is looked at twice a second. If it's edited or replaced, it's read from the top.
   While it can't be read, no crew counts. It has to exist at the start.

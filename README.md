@@ -42,23 +42,47 @@ All three are CSV. The first two need a header, and a mistake in either stops th
   Times need a `Z` or an offset, and are shown in the local zone.
 
 ## What's proved, and what's tested
-Proved, given each crew's newest report and the drive times:
-- A crew counts as cover exactly when that report says it's free, it isn't silent or dated over a
-  minute ahead, and its shift hasn't ended. An older report never replaces a newer one.
-- An area's count is the number of those crews that can drive to it within the target.
-- The covered total counts each resident in reach once, and nobody else.
-- Given the areas that each post reaches, no post would add more residents than the starred one.
+The proofs start from the county and the status lines as they've been parsed, and end at the numbers
+that the desk keeps for the screen. They cover the calls that return, so they don't rule out a crash.
 
-Checked whenever moves are planned and at each tick of the clock, by a check that's proved. Among the
-crews whose shifts end after a move arrives, it raises the total by the number shown once those above
-it are made, wins and loses just the places that it names, and still raises the total if it's made
-alone. It also gets its crew back to base before its shift ends. If a listed move no longer passes,
-the moves are planned again. The program would stop rather than show a new one that failed.
+Proved, of the roads:
+- A drive time is that of the quickest route, with one-way roads taken only in their own direction.
+  A post's areas are just the inhabited places within the target of it.
 
-Only tested, against slow models: the drive times, the areas that a post reaches, following a file
-that arrives in pieces, and that the best move is the one listed first. Also only tested: parsing,
-bad lines, keeping the screen up to date, giving that check the right crews and time, finding a
-better move within a minute, and drawing.
+Proved, of a live status file:
+- Each whole line is read once, in order, as the file grows. A line that can't be parsed, or is dated
+  over a minute ahead, counts only as a doubt about the names in it.
+- A crew is free only on the word of a whole, good line. No good line about it is newer, no bad line
+  above may be newer (NOTES.md says how those are dated), and no line below names it and is bad, half
+  written or says anything but free.
+- A good line that's no older than those about its crew becomes the crew's report.
+
+Proved, of the desk after every line, tick and key, in a replay too:
+- It has one report for each crew. A crew is cover exactly when that report says it's free, it isn't
+  silent or dated over a minute ahead, and its shift hasn't ended. A forecast has just those of them
+  whose shifts end later.
+- An area's count is the number of those crews that can drive to it within the target, and the gaps
+  are the inhabited places with none. The covered total counts each resident in reach once, and
+  nobody else. Each shift end has a forecast, with its true total.
+- No standby post would add more residents than the starred one, which adds the number shown.
+- Each listed move goes to a standby post. Among the crews whose shifts end after it arrives, it
+  raises the total by the number shown once those above it are made, wins and loses just the places
+  that it names, and still raises the total if it's made alone. The roads take its crew there and on
+  to its base before its shift ends. This is checked again at each tick, by a check that's proved,
+  and the moves are planned again if one no longer passes.
+
+Proved, at the moment when moves are planned: each is the best that's left, and the list only ends
+when no move would help. The planner's quick scores always agree with the check.
+
+Only tested:
+- Parsing all three files, matching names whatever their case, and picking names and times out of a
+  bad line. **A line whose crew's name is itself garbled can't take that crew out of cover.**
+- When a replay's lines take effect, and so what late and bad lines do in a replay.
+- Doubting an old bad line until the time of the start, and counting nobody while the file is lost.
+- Noticing that the file has changed, and giving the desk the right time.
+- Finding a better move within a minute, as time passes.
+- The keys, and all that's drawn or written on the screen, including the order of the gaps, their
+  nearest crews, and a move's "there" and "leave by" times.
 
 The screen waits while cover is worked out again after a change. That takes about 0.1 s for 2,500
 places and 40 crews, and 2 s for 10,000 places and 100 crews that all have a move to make. While a
