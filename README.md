@@ -50,12 +50,13 @@ Proved, of the roads:
   A post's areas are just the inhabited places within the target of it.
 
 Proved, of a live status file:
-- Each whole line is read once, in order, as the file grows. A line that can't be parsed, or is dated
-  over a minute ahead, counts only as a doubt about the names in it.
+- Each whole line is read once, in order, as the file grows. A line that can't be parsed counts only
+  as a doubt about the names in it, and one that's dated over a minute ahead as a doubt about its crew.
 - A crew is free only on the word of a whole, good line. No good line about it is newer, no bad line
   above may be newer (NOTES.md says how those are dated), and no line below names it and is bad, half
   written or says anything but free.
-- A good line that's no older than those about its crew becomes the crew's report.
+- A good line becomes its crew's report, unless it's older than the last one or than a doubt about
+  that crew. That a doubt lasts no longer than it should is only tested.
 
 Proved, of the desk after every line, tick and key, in a replay too:
 - It has one report for each crew. A crew is cover exactly when that report says it's free, it isn't
