@@ -47,6 +47,20 @@ test "a garbled line takes its crew out of cover until a good one comes" {
   expect feed.follow(mended, "12:06") == "M1 free, M2 free"
 }
 
+test "a garbled line takes its crew out of cover, though the name isn't a cell or a word" {
+  (crew, rest) = each(
+    ("Medic 1", " Medic 1 busy"),
+    ("M1", ",M1 busy"),
+    ("M1", ",M1busy"),
+    ("M1", "M1,busy"),
+    ("M1", "|M1|busy"),
+    ("M1", ",\x00M\x001\x00,\x00busy"),
+  )
+  var feed = Feed.new(:live)
+  contents = free_line("12:00", crew, "Ash") + "{stamp("12:05")}{rest}\n"
+  expect feed.follow(contents, "12:05") == "{crew} unclear"
+}
+
 test "a late free line doesn't undo a garbled one" {
   var feed = Feed.new(:live)
   if each(false, true) { _ = feed.follow(two_free(), "12:00") }
