@@ -1,3 +1,4 @@
+import unicode
 import ./samples { busy_line, free_line, moment, stamp, valley }
 
 fn Feed.follow(edit self, contents: [u8], clock: Str) -> Text {
@@ -249,4 +250,41 @@ test "no mix of late, garbled and half-written lines makes a crew look free" (
   contents.add("\n{now},M0,free,Ash,Ash,{stamp("20:00")}\n")
   feed.update(contents.into_bytes(), land, now)
   expect feed.advance(now).any(report => report.crew == "M0" and report.status is :free(_))
+}
+
+table Callsign | text: Str {
+  coded        | "M1"
+  spaced       | "Medic 1"
+  hyphenated   | "R-1"
+  numbered     | "1"
+  lettered     | "A"
+  accented     | "Équipe Nord"
+}
+
+// What stands where a comma should. It's never a line ending, or more of a name.
+type Joint = u8 where it != '\n' and not it.is_letter() and not it.is_digit()
+
+fn as_bytes(joint: Joint?) -> List<u8> {
+  if joint is some(byte) { [byte] } else { [] }
+}
+
+test "whatever is in place of its commas, a line takes just its own crew out, from its own time" (
+  crew: Callsign,
+  joints: (Joint?, Joint?),
+  is_shouted: Bool,
+) {
+  // These have the crew's name in theirs, or have names that are part of the line.
+  others = ["M12", "Medic 12", "12", "05", "2027", "B", "Z"]
+  everyone = others.map(name => Text(name)) + [Text(crew.text)]
+  name = if is_shouted { unicode.upper(crew.text) } else { Text(crew.text) }
+  var feed = Feed.new(:live)
+  var contents =
+    everyone.map(each_name => free_line("12:00", each_name, "Ash")).join("").into_bytes()
+  _ = feed.follow(contents, "12:00")
+
+  contents.append(concat([stamp("12:05"), as_bytes(joints.0), name, as_bytes(joints.1), "busy\n"]))
+  contents.extend(free_line("12:04", crew.text, "Ash"))
+  _ = feed.follow(contents, "12:06")
+  out = feed.reports(moment("12:06")).filter(report => report.status is not :free(_))
+  expect out.map(report => name_key(report.crew)) == [name_key(crew.text)]
 }
