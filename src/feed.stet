@@ -123,14 +123,20 @@ fn Feed.read_line(edit self, line: [u8], land: County, now: Moment, written: Mom
       )
     }
   } else {
-    are_doubts_of(@in_file.history[told..], status_lines.mentions(line), @mode, now, written)
+    are_doubts_of(
+      @in_file.history[told..],
+      status_lines.mentions(line, old @in_file.roster),
+      @mode,
+      now,
+      written,
+    )
   }
 
   @seen.extend(line)
   @seen.push('\n')
   @line_count += 1
   parsed = status_lines.parse(line, land) catch e {
-    return @reject(e.reason, status_lines.mentions(line), now, written)
+    return @reject(e.reason, status_lines.mentions(line, @in_file.roster), now, written)
   }
 
   report = parsed else return
@@ -185,13 +191,13 @@ fn Feed.queue_for_replay(edit self, counted: Report, stated: Moment) {
 
 fn Feed.doubts(self, line: [u8], now: Moment) -> List<Report> {
   claim every doubt in result { outranks(doubt, @in_file.roster) }
-  claim every mention in status_lines.mentions(line) {
+  claim every mention in status_lines.mentions(line, @in_file.roster) {
     if @in_file.roster.newest.has(name_key(mention.name)) {
       any doubt in result { name_key(doubt.crew) == name_key(mention.name) }
     }
   }
 
-  status_lines.mentions(line)
+  status_lines.mentions(line, @in_file.roster)
     .filter_map(mention => @in_file.unclear(mention.name, @stated_time(mention, now)))
 }
 

@@ -1,23 +1,30 @@
 // One line of the status file, which is `time,crew,status,place,base,shift_end`.
 import csv
 import zone
-import ./county { County, PlaceId }
-import ./crews { Duty, Report }
+import ./county { County, PlaceId, name_key }
+import ./crews { Duty, Report, Roster }
 
 const column_count = 6
 const separators = ascii_set(",;\t\"")
+const status_words: List<Text> = ["free", "busy", "resting", "off"]
 
 pub data BadLine { reason: Text }
 
 // An offset is required, since a local time happens twice on the night that the clocks go back.
 pub fn parse_time(text: Str) -> Moment? { (try zone.parse_iso8601(text)).moment() }
 
-// A cell of a garbled line, which may be a crew's name, and the time just before it.
+// A part of a garbled line, which may be a crew's name, and the time just before it.
 pub data Mention { name: Text, at: Moment? }
 
-// Splits a line in each way that it may have been meant, to find what a garbled one is about.
-pub fn mentions(line: [u8]) -> List<Mention> {
-  text = line.utf8_lossy()
+// What a garbled line may be about. Zero bytes are dropped, since UTF-16 has one beside each
+// letter.
+pub fn mentions(line: [u8], known: Roster) -> List<Mention> {
+  text = line.utf8_lossy().replace("\x00", "")
+  cells_and_words(text) + stretches(text).flat_map(stretch => stretch.crews(known))
+}
+
+// Any of these may be the name of a crew that's yet to report.
+fn cells_and_words(text: Str) -> List<Mention> {
   strict = cells_of(text) catch _ { List<Text>() }
   loose = with_dates_apart(text).split_in(separators).map(cell => Text(cell.trim()))
   var found = List<Mention>()
@@ -47,6 +54,72 @@ fn with_dates_apart(text: Str) -> Text {
 fn starts_with_date(bytes: [u8]) -> Bool {
   [a, b, c, d, '-', e, f, '-', ..] = bytes else return false
   [a, b, c, d, e, f].all(byte => byte.is_digit())
+}
+
+// The text between one time in a line and the next, as a name's key, and the first of those times.
+data Stretch { at: Moment?, key: Text }
+
+fn stretches(text: Str) -> List<Stretch> {
+  var found = List<Stretch>(), at: Moment? = none, start = 0, end = 0
+  while end < text.size {
+    if leading_time(text.bytes[end..]) is some((time, size)) {
+      found.push(Stretch { at, key: name_key(text[start..end]) })
+      end += size
+      (at, start) = (time, end)
+    } else {
+      end += 1
+    }
+  }
+
+  found + [Stretch { at, key: name_key(text[start..]) }]
+}
+
+const time_characters = ascii_set("0123456789TWZtz:+-. ")
+const longest_time = "2027-01-08T17:40:00.123456789 +01:00".size
+
+// The time that `bytes` start with, and how many of them it takes up.
+fn leading_time(bytes: [u8]) -> (Moment, Size)? {
+  [a, b, c, d, ..] = bytes else return none
+  if not [a, b, c, d].all(byte => byte.is_digit()) { return none }
+  for size in reverse 0..=bytes.first_items(longest_time).skip(0, time_characters) {
+    if parse_time(try bytes[..size].utf8()) is some(time) { return (time, size) }
+  }
+
+  none
+}
+
+// The `known` crews whose names are in it, whatever stands beside them.
+fn Stretch.crews(self, known: Roster) -> List<Mention> {
+  text = @key.bytes
+  first_word = text.find_where(byte => byte.is_letter() or byte.is_digit()) else text.size
+  var found = List<Mention>()
+  for name, _ in known.newest {
+    var from = 0
+    while not name.is_empty() and text[from..].find_bytes(name) is some(offset) {
+      start = from + offset
+      if not is_part_of_more(text[..start], name, text[start + name.size..]) {
+        found.push(Mention { name, at: if start <= first_word { @at } else { none } })
+      }
+
+      from = start + 1
+    }
+  }
+
+  found
+}
+
+// Whether `name` is only part of a longer number or word, as M1 is of M12, and B of Birch. One
+// with a digit in it stands out from any letters, and so does one that runs into a status.
+fn is_part_of_more(before: [u8], name: [u8], after: [u8]) -> Bool {
+  is_word = not name.any(byte => byte.is_digit())
+  is_before_status = status_words.any(word => after.starts_with(word))
+  are_joined(before.last(), name.first(), is_word)
+    or (are_joined(name.last(), after.first(), is_word) and not is_before_status)
+}
+
+fn are_joined(left: u8?, right: u8?, is_word: Bool) -> Bool {
+  (some(a), some(b)) = (left, right) else return false
+  if is_word { a.is_letter() and b.is_letter() } else { a.is_digit() and b.is_digit() }
 }
 
 fn cells_of(line: Str) -> List<Text> {

@@ -37,9 +37,22 @@ test "a wrong line is refused" {
   expect parse(line, valley()) fails BadLine { .. }
 }
 
+fn m1_and_m2() -> Roster {
+  var known = Roster.new()
+  for crew in ["M1", "M2"] {
+    known.record(Report { crew, at: moment("12:00"), status: :busy })
+  }
+
+  known
+}
+
 // The times that `line` gives for the crew M1.
 fn times_for_m1(line: Str) -> Set<Moment?> {
-  Set.of(mentions(line).filter(mention => mention.name == "M1").map(mention => mention.at))
+  Set.of(
+    mentions(line, m1_and_m2())
+      .filter(mention => name_key(mention.name) == "m1")
+      .map(mention => mention.at)
+  )
 }
 
 test "a crew in a garbled line has the time just before its name" {
@@ -60,12 +73,12 @@ test "a line that's cut off anywhere and runs into the next is refused, and name
   for size in 1..whole.size {
     line = whole.first_bytes(size) + next
     expect parse(line, valley()) fails BadLine { .. }
-    expect mentions(line).has(Mention { name: "M2", at: moment("12:06") })
+    expect mentions(line, m1_and_m2()).has(Mention { name: "M2", at: moment("12:06") })
     expect times_for_m1(line).has(moment("12:05")) == whole.first_bytes(size).contains("M1")
   }
 }
 
 test "no bytes make it panic" (line: List<u8>) {
   _ = parse(line, valley()) catch _ { none }
-  _ = mentions(line)
+  _ = mentions(line, m1_and_m2())
 }
