@@ -62,6 +62,14 @@ test "a garbled line takes its crew out of cover, though the name isn't a cell o
   expect feed.follow(contents, "12:05") == "{crew} unclear"
 }
 
+test "a call isn't lost in a comment that had no line ending" {
+  var feed = Feed.new(:live)
+  contents = two_free() + "# night shift"
+  _ = feed.follow(contents, "12:01")
+  expect feed.follow(contents + busy_line("12:05", "M1"), "12:05") == "M1 unclear, M2 free"
+  expect feed.problem_count() == 1
+}
+
 test "a late free line doesn't undo a garbled one" {
   var feed = Feed.new(:live)
   if each(false, true) { _ = feed.follow(two_free(), "12:00") }
