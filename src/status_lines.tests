@@ -20,6 +20,16 @@ test "blank lines, comments and the header say nothing" {
     is none
 }
 
+test "a comment may hold a whole line, or speak of times and crews" {
+  comment = each(
+    "#{busy_line("12:05", "M1")}",
+    "# {free_line("12:05", "M1", "Ash")}",
+    "# \"{stamp("12:05")}\",\"M1\",\"busy\"",
+    "# since {stamp("12:05")}, M1 has been off",
+  )
+  expect parse(comment, valley()) is none
+}
+
 test "a wrong line is refused" {
   line = each(
     "12:00,M1,busy",
@@ -76,6 +86,26 @@ test "a line that's cut off anywhere and runs into the next is refused, and name
     expect mentions(line, m1_and_m2()).has(Mention { name: "M2", at: moment("12:06") })
     expect times_for_m1(line).has(moment("12:05")) == whole.first_bytes(size).contains("M1")
   }
+}
+
+test "a line is never skipped along with whatever it was added to" (note: Text, cut: u8) {
+  start = each(
+    "# at the depot {note.replace("\n", " ")}",
+    "# bay 2",
+    "# night shift\r",
+    "# {free_line("12:00", "M2", "Ash").trim()}",
+    "time,crew,status,place,base,shift_end",
+  )
+  next = each(
+    busy_line("12:05", "M1"),
+    free_line("12:05", "M1", "Ash"),
+    "\"20270108T1205Z\",\"M1\",\"Off\"",
+  )
+
+  // With only a # before it, a line has been commented out.
+  line = start.first_bytes(3 + Int(cut)) + next.trim()
+  expect parse(line, valley()) fails BadLine { .. }
+  expect not times_for_m1(line).is_empty()
 }
 
 test "no bytes make it panic" (line: List<u8>) {
