@@ -31,7 +31,9 @@
   that's added to a live file is dated when it's read. Any bad line that was there at the start, and
   that no good line follows, is dated no earlier than the start.
 - In a replay, a line that takes a crew out of cover does so from its own time, even if it's late.
-- Blank lines, lines that start with `#` and a header are skipped in the status file.
+- Blank lines, lines that start with `#` and a header are skipped in the status file. But one with a
+  time and then a status cell in it is a problem, since a line may have run into it. A line with just
+  `#` before it is taken to be commented out.
 - The status file is looked at twice a second. If it's edited or replaced, it's read from the top.
   While it can't be read, no crew counts. It has to exist at the start.
 - No time is allowed for getting under way, so take that off the target.

@@ -136,16 +136,32 @@ fn place_in(land: County, cell: Str, column: Str) -> PlaceId {
   land.find(cell) else fail BadLine { reason: "there's no place called {cell}" }
 }
 
+// A comment or a header with no line ending runs into the next line, which mustn't be skipped too.
+fn skip(text: Str) -> Report? {
+  parts = stretches(text)
+  is_commented_out = parts[0].key.trim_chars(separators).trim() == "#"
+  for number, part in parts {
+    if number == 0 or (number == 1 and is_commented_out) { continue }
+    if part.key.split_in(separators).any(cell => is_status(cell.trim())) {
+      fail BadLine { reason: "a status line has run into a comment or header" }
+    }
+  }
+
+  none
+}
+
+fn is_status(cell: Str) -> Bool { status_words.any(word => word == cell) }
+
 // Is none for a blank line, a comment or the header.
 pub fn parse(line: [u8], land: County) -> Report? {
   text = line.trim().utf8() else fail BadLine { reason: "it isn't UTF-8" }
-  if text.is_empty() or text.starts_with("#") { return none }
+  if text.is_empty() or text.starts_with("#") { return skip(text) }
 
   var cells = cells_of(text)
   if cells.size < column_count { cells.grow_to(column_count, "") }
   [time, crew, word, place, base, shift_end] = cells
     else fail BadLine { reason: "it has more than {column_count} cells" }
-  if time.equals_no_case_ascii("time") and crew.equals_no_case_ascii("crew") { return none }
+  if time.equals_no_case_ascii("time") and crew.equals_no_case_ascii("crew") { return skip(text) }
 
   at = time_in(time, "time")
   if crew.is_empty() { fail BadLine { reason: "it names no crew" } }
