@@ -41,6 +41,15 @@ test "nobody counts while the file can't be read" {
   expect desk.shown.covered == 5200 and desk.outage is none
 }
 
+test "a late free line doesn't undo a garbled one, though the file was lost for a while" {
+  var desk = desk_with(two_free())
+  contents = two_free() + "M2,busy\n" + free_line("12:04", "M2", "Dale")
+  if each(false, true) { desk.follow(contents, moment("12:05")) }
+  desk.lose_file("it's gone", moment("12:05"))
+  desk.follow(contents, moment("12:06"))
+  expect desk.shown.covered == 1200
+}
+
 fn three_shifts() -> Text {
   free_line("12:00", "M1", "Ash", "15:00")
     + free_line("12:00", "M2", "Dale", "12:20")

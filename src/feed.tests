@@ -128,6 +128,33 @@ test "a file that's edited, replaced or emptied is read again" {
   expect feed.problem_count() == 0 and feed.follow("", "12:00") == ""
 }
 
+test "a crew on a call doesn't look free when the file is cut short, or a new one is begun" {
+  var feed = Feed.new(:live)
+  _ = feed.follow(two_free() + each(busy_line("12:05", "M1"), "M1,busy\n"), "12:05")
+  if each(false, true) { _ = feed.follow("", "12:06") }
+  stale = each(two_free(), free_line("12:00", "M2", "Dale") + free_line("12:04", "M1", "Ash"))
+  expect feed.follow(stale, "12:06") == "M1 unclear, M2 free" and feed.problem_count() == 1
+  expect feed.follow(stale + free_line("12:06", "M1", "Ash"), "12:06") == "M1 free, M2 free"
+  expect feed.problem_count() == 0
+}
+
+test "a late free line that was refused is still refused after an edit" {
+  var feed = Feed.new(:live)
+  above = each("", two_free())
+  _ = feed.follow(above, "12:00")
+  contents = above + "M1,busy\n" + free_line("12:04", "M1", "Ash")
+  expect feed.follow(contents, "12:05").starts_with("M1 unclear")
+  expect feed.follow("# day shift\n{contents}", "12:06").starts_with("M1 unclear")
+}
+
+test "a line that's mended in place counts" {
+  var feed = Feed.new(each(Mode.all))
+  contents = two_free() + free_line("12:05", "M1", "Brich")
+  _ = feed.follow(two_free(), "12:00")
+  expect feed.follow(contents, "12:05") == "M1 unclear, M2 free"
+  expect feed.follow(contents.replace("Brich", "Birch"), "12:07") == "M1 free, M2 free"
+}
+
 test "a free line that was dated too late doesn't hide a call, even once its time has come" {
   var feed = Feed.new(:live)
   expect feed.follow(free_line("12:30", "M1", "Ash") + busy_line("12:05", "M1"), "12:31")
