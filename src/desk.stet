@@ -92,6 +92,8 @@ pub fn Desk.follow(edit self, contents: [u8], now: Moment) {
 
 // Any crew may have gone out since the file was last read, so none counts until it's back.
 pub fn Desk.lose_file(edit self, reason: Str, now: Moment) {
+  claim @reports.is_empty() and @lines.told() == (old @lines).told()
+
   @follow([], now)
   @outage = reason
 }

@@ -36,6 +36,9 @@ spec fn outranks(doubt: Report, roster: Roster) -> Bool {
 
 pub fn Feed.new(mode: Mode) -> Feed { Feed { mode } }
 
+// All that the file has said since the desk began to follow it.
+pub spec fn Feed.told(self) -> [Event] { @in_file.history }
+
 pub spec fn Feed.has_read(self, contents: [u8]) -> Bool {
   @seen.is_prefix_of(contents) and not contents[@seen.size..].has('\n')
 }
@@ -50,7 +53,8 @@ pub fn Feed.update(edit self, contents: [u8], land: County, now: Moment) {
     @unfinished == @doubts(contents[@seen.size..], now)
   }
 
-  // Nothing is forgotten while the file only grows.
+  // Nothing is forgotten while the file only grows, or whatever becomes of a live one.
+  claim if @mode is :live { (old self).told().is_prefix_of(@told()) }
   claim if contents.starts_with(old @seen) { (old @in_file.history).is_prefix_of(@in_file.history) }
 
   // A line that's added to a live file is taken to have been written now.
@@ -229,6 +233,15 @@ pub fn Feed.reports(self, now: Moment) -> List<Report> {
     every report in result {
       if report.status is :free(_) {
         ledger.is_vouched_for(@in_file.history, report) and not @is_half_written_about(report.crew)
+      }
+    }
+  }
+
+  // Nor was any newer line about a free crew ever in the file.
+  claim if @mode is :live {
+    every report in result {
+      if report.status is :free(_) {
+        every event in @told() { ledger.leaves_free(event, false, report) }
       }
     }
   }

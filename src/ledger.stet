@@ -14,7 +14,7 @@ pub table Objection | reason: Str {
 pub type Event = heard(Report) | doubted(name: Text, until: Moment)
 
 // Whether `event` leaves a free line standing. `is_below` says that it came after that line.
-spec fn leaves_free(event: Event, is_below: Bool, free: Report) -> Bool {
+pub spec fn leaves_free(event: Event, is_below: Bool, free: Report) -> Bool {
   match event {
     :heard(other) => name_key(other.crew) != name_key(free.crew)
       or (other.at <= free.at and (not is_below or other.status is :free(_)))
