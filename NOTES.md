@@ -36,6 +36,8 @@
   `#` before it is taken to be commented out.
 - The status file is looked at twice a second. If it's edited or replaced, it's read from the top.
   While it can't be read, no crew counts. It has to exist at the start.
+- Until the program ends, it remembers what a live file has said. A free line that's older than a line
+  that was once there doesn't count, so deleting a call doesn't free its crew. Add a new free line.
 - No time is allowed for getting under way, so take that off the target.
 - A drive of exactly the target is within it. A return exactly at the shift's end is too late.
 - A free crew is cover until its shift ends, even if it's far from its base.

@@ -31,6 +31,8 @@ pub type Desk {
   pub readonly shown: Outlook,
   pub readonly advice: Advice,
 }
+  claim @outage is none or @reports.is_empty()
+
   // Whatever has been kept, it's what the crews' reports give at this time.
   claim crews.is_one_for_each_crew(@reports) and @land.has_posts(@posts, @limits.target)
   claim @present.is_of(@land, crews.free_crews(@reports, @limits.asked(@now, @now)), @limits.target)
@@ -76,14 +78,16 @@ pub fn Desk.new(take land: County, limits: Limits, mode: feed.Mode, now: Moment)
   Desk { land, limits, posts, advice, lines: Feed.new(mode), now, present: shown, shown }
 }
 
-// Whether it has the status file's reports as of `now`.
+// Whether it has the status file's reports as of `now`, unless that's lost.
 spec fn Desk.is_current(self, now: Moment) -> Bool {
-  @now == now and @lines.has_reached(now) and @reports == @lines.reports(now)
+  @now == now
+    and @lines.has_reached(now)
+    and (@outage is not none or @reports == @lines.reports(now))
 }
 
 // `contents` is the whole status file.
 pub fn Desk.follow(edit self, contents: [u8], now: Moment) {
-  claim @lines.has_read(contents) and @is_current(now)
+  claim @outage is none and @lines.has_read(contents) and @is_current(now)
 
   @outage = none
   @lines.update(contents, @land, now)
@@ -94,7 +98,7 @@ pub fn Desk.follow(edit self, contents: [u8], now: Moment) {
 pub fn Desk.lose_file(edit self, reason: Str, now: Moment) {
   claim @reports.is_empty() and @lines.told() == (old @lines).told()
 
-  @follow([], now)
+  @settle([], now, @chosen)
   @outage = reason
 }
 
@@ -109,15 +113,15 @@ fn Limits.asked(self, now: Moment, at: Moment) -> When {
 pub fn Desk.when(self) -> When { @limits.asked(@now, @chosen else @now) }
 
 pub fn Desk.tick(edit self, now: Moment) {
-  claim @is_current(now)
+  claim @is_current(now) and @outage == old @outage
 
   reports = @lines.advance(now)
-  @settle(reports, now, @chosen)
+  @settle(if @outage is none { reports } else { [] }, now, @chosen)
 }
 
 // Works out again whatever depends on something that has changed.
 fn Desk.settle(edit self, take reports: List<Report>, now: Moment, chosen: Moment?) {
-  proved require crews.is_one_for_each_crew(reports)
+  proved require crews.is_one_for_each_crew(reports) and (@outage is none or reports.is_empty())
   claim @reports == reports and @now == now and identical(@lines, old @lines)
   claim @chosen == if chosen is some(at) and at > now { chosen } else { none }
 

@@ -1,7 +1,7 @@
 // Follows the contents of the status file as it grows.
 import ./county { County, name_key }
 import ./crews { Report, Roster }
-import ./ledger { Event, Ledger }
+import ./ledger { Event, Ledger, Memory }
 import ./status_lines { Mention }
 
 const byte_order_mark = "\u{feff}"
@@ -9,14 +9,17 @@ const byte_order_mark = "\u{feff}"
 // A live line takes effect as it's read, and a replayed one when the clock reaches its time.
 pub type Mode = live | replay
 
-pub data Problem { line: Int, reason: Text }
+pub data Problem { line: Int?, reason: Text }
 
 pub type Feed {
   pub readonly mode: Mode,
   // The whole lines that have been read, kept so that an edit to one is noticed.
   seen: List<u8> = [],
   line_count: Int = 0,
+  // Whether the file has been read before, so that any more lines are new.
+  is_following: Bool = false,
   in_file: Ledger = Ledger.new(),
+  earlier: Memory = Memory.new(),
   // In a replay, the reports whose time has come, and the rest in the file's order.
   replayed: Roster = Roster.new(),
   waiting: List<Report> = [],
@@ -37,7 +40,7 @@ spec fn outranks(doubt: Report, roster: Roster) -> Bool {
 pub fn Feed.new(mode: Mode) -> Feed { Feed { mode } }
 
 // All that the file has said since the desk began to follow it.
-pub spec fn Feed.told(self) -> [Event] { @in_file.history }
+pub spec fn Feed.told(self) -> [Event] { @earlier.history + @in_file.history }
 
 pub spec fn Feed.has_read(self, contents: [u8]) -> Bool {
   @seen.is_prefix_of(contents) and not contents[@seen.size..].has('\n')
@@ -45,7 +48,7 @@ pub spec fn Feed.has_read(self, contents: [u8]) -> Bool {
 
 // `contents` is the whole file. If it has done anything but grow, it's read again from the top.
 pub fn Feed.update(edit self, contents: [u8], land: County, now: Moment) {
-  claim @mode == old @mode
+  claim @mode == old @mode and @is_following
 
   // Every whole line has been read, and what's left only raises doubts.
   claim @has_read(contents)
@@ -60,16 +63,17 @@ pub fn Feed.update(edit self, contents: [u8], land: County, now: Moment) {
   // A line that's added to a live file is taken to have been written now.
   claim before Feed.read_line(_, _, _, at, written) {
     at == now
-      and if old @mode is :live and not (old @seen).is_empty() and contents.starts_with(old @seen) {
+      and if old @mode is :live and old @is_following and contents.starts_with(old @seen) {
         written == now
       }
   }
 
-  if not contents.starts_with(@seen) { self = Feed.new(@mode) }
+  if not contents.starts_with(@seen) { @start_again() }
   @unfinished = none
 
   // An added line is read as soon as it's written, but those that were there already may be old.
-  written: Moment? = if @mode is :live and not @seen.is_empty() { now } else { none }
+  written: Moment? = if @mode is :live and @is_following { now } else { none }
+  @is_following = true
   if @seen.is_empty() and contents.starts_with(byte_order_mark) { @seen.extend(byte_order_mark) }
   while contents[@seen.size..].find('\n') is some(length) {
     invariant @seen.is_prefix_of(contents)
@@ -81,6 +85,11 @@ pub fn Feed.update(edit self, contents: [u8], land: County, now: Moment) {
 
   rest = contents[@seen.size..]
   @unfinished = if rest.trim().is_empty() { none } else { @doubts(rest, now) }
+}
+
+fn Feed.start_again(edit self) {
+  if @mode is :live { @earlier.keep(@in_file) }
+  self = Feed { mode: @mode, earlier: @earlier }
 }
 
 spec fn is_believable(at: Moment, mode: Mode, now: Moment) -> Bool {
@@ -249,7 +258,7 @@ pub fn Feed.reports(self, now: Moment) -> List<Report> {
   // No other report is held back.
   claim if @mode is :live {
     every _, report in @in_file.roster.newest {
-      result.has(report) or @is_half_written_about(report.crew)
+      result.has(report) or @is_half_written_about(report.crew) or @earlier.outdates(report)
     }
   }
 
@@ -271,15 +280,35 @@ pub fn Feed.reports(self, now: Moment) -> List<Report> {
     }
   }
 
-  roster.reports()
+  roster.reports().map(report => if @earlier.outdates(report) {
+    Report { ..report, status: :unclear }
+  } else {
+    report
+  })
 }
 
-pub fn Feed.problem_count(self) -> Size { @bad_lines.size + Int(@unfinished is not none) }
+// The problems that go away once the file says more.
+fn Feed.passing_problems(self) -> List<Problem> {
+  var found = List<Problem>()
+  if @unfinished is not none {
+    found.push(Problem { line: @line_count + 1, reason: "it has no line ending yet" })
+  }
 
-// The newest problem is number 0.
+  for _, report in @in_file.roster.newest {
+    if @earlier.outdates(report) {
+      reason = "{report.crew} needs a new line: the file had a later one before it changed"
+      found.push(Problem { line: none, reason })
+    }
+  }
+
+  found
+}
+
+pub fn Feed.problem_count(self) -> Size { @bad_lines.size + @passing_problems().size }
+
+// The passing problems come first, and then the bad lines from the newest back.
 pub fn Feed.problem(self, number: Size) -> Problem {
   require number < @problem_count()
 
-  @bad_lines.get(@problem_count() - 1 - number)
-    else Problem { line: @line_count + 1, reason: "it has no line ending yet" }
+  @passing_problems().get(number) else @bad_lines[@problem_count() - 1 - number]
 }

@@ -124,7 +124,7 @@ pub fn Ledger.doubt(edit self, name: Str, stated: Moment?, written: Moment?) -> 
 
   counted = @unclear(name, stated)
   if counted is some(report) { @roster.record(report) }
-  @free_from[key] = max(start, @free_from.get(key) else start)
+  raise(edit @free_from, key, start)
   @history = proof_only(@history + [:doubted(name, start)])
   counted
 }
@@ -136,4 +136,62 @@ pub fn Ledger.keep_doubts_until(edit self, now: Moment) {
   for key, edit start in @free_from {
     if @roster.newest.get(key)?.status is none | some(:unclear) { start = max(start, now) }
   }
+}
+
+// What a file said before it was read again from the top, as the earliest date that each name's
+// free line can have. A line that's no longer in the file may have been true all the same.
+pub type Memory {
+  free_from: Map<Text, Moment> = Map(),
+  pub readonly history: ProofOnly<List<Event>> = proof_only([]),
+}
+  claim every event in @history {
+    match event {
+      :heard(report) => reaches(@free_from, name_key(report.crew), report.at)
+      :doubted(name, until) => reaches(@free_from, name_key(name), until)
+    }
+  }
+
+spec fn reaches(free_from: Map<Text, Moment>, key: Str, at: Moment) -> Bool {
+  free_from.get(key) is some(start) and start >= at
+}
+
+pub fn Memory.new() -> Memory { Memory {} }
+
+pub fn Memory.keep(edit self, ledger: Ledger) {
+  claim @history == old @history + ledger.history
+
+  @free_from = merged(merged(@free_from, report_times(ledger.roster)), ledger.free_from)
+  @history = proof_only(@history + ledger.history)
+}
+
+// Whether `report` says free, but is older than something that the file once said of its crew.
+pub fn Memory.outdates(self, report: Report) -> Bool {
+  claim if report.status is :free(_) and not result {
+    every event in @history { leaves_free(event, false, report) }
+  }
+
+  report.status is :free(_)
+    and @free_from.get(name_key(report.crew)) is some(start)
+    and report.at < start
+}
+
+fn raise(edit free_from: Map<Text, Moment>, key: Str, start: Moment) {
+  free_from[key] = max(start, free_from.get(key) else start)
+}
+
+// The later of the two dates for each key.
+fn merged(take dates: Map<Text, Moment>, more: Map<Text, Moment>) -> Map<Text, Moment> {
+  claim every key, start in old dates { reaches(result, key, start) }
+  claim every key, start in more { reaches(result, key, start) }
+
+  for key, start in more { raise(edit dates, key, start) }
+  dates
+}
+
+fn report_times(roster: Roster) -> Map<Text, Moment> {
+  claim every key, report in roster.newest { reaches(result, key, report.at) }
+
+  var times = Map<Text, Moment>()
+  for key, report in roster.newest { times[key] = report.at }
+  times
 }

@@ -127,4 +127,6 @@ fn crew(desk: Desk, report: Report, local: Zone) {
   ui.label("  {detail}", style: faint)
 }
 
-fn problem(found: feed.Problem) { ui.text("Line {found.line}: {found.reason}") }
+fn problem(found: feed.Problem) {
+  ui.text(if found.line is some(line) { "Line {line}: {found.reason}" } else { found.reason })
+}

@@ -56,6 +56,13 @@ test "a bad line is flagged on every tab, and can't send the terminal commands" 
   expect text.contains("Line 3: there's no place") and not text.contains("\x1b")
 }
 
+test "a crew whose newer line has gone from the file is listed as a problem" {
+  var shown = desk_with(one_out() + busy_line("11:58", "M1"))
+  shown.follow(one_out(), moment("12:00"))
+  text = screen_after(shown, "p")
+  expect text.contains(" 0 of 2 crews free") and text.contains("M1 needs a new line")
+}
+
 test "+ zooms in on the selected gap, and - zooms out" {
   expect screen_after(desk_with(one_out()), "g").contains("Ash")
   expect not screen_after(desk_with(one_out()), "g+++").contains("Ash")
