@@ -114,6 +114,17 @@ test "a file that couldn't be read for a while counts again, though it hasn't ch
   })
 }
 
+test "an edit that keeps the file's size and modified time is noticed" {
+  while_running(() => {
+    add_line("M1", "free,Ash,Ash,{time.format(Clock.now() + 8h)}")
+    expect shown().contains("1,000 of 1,500")
+    before = io.stat("status.csv") catch _ { none }
+    Fs.files["status.csv"] = Fs.files["status.csv"].replace("free", "busy")
+    expect before is not none and (io.stat("status.csv") catch _ { none }) == before
+    expect shown().contains(" 0 of 1,500")
+  })
+}
+
 test "a late free line doesn't bring back the cover that a garbled one took away" {
   while_running(() => {
     free = "free,Ash,Ash,{time.format(Clock.now() + 8h)}"
