@@ -48,6 +48,10 @@ type StatusFile { path: Path, stat: io.Stat? = none }
 
 // `lead` is how far the desk's clock is ahead of the real one.
 fn StatusFile.poll(edit self, edit live: Desk, lead: Duration) {
+  // Every look that succeeds gives the desk just what's in the file.
+  claim if succeeds { Desk.follow called }
+  claim before Desk.follow(_, given, _) { last io.read returned given }
+
   // If anything fails, the desk loses the file, so it has to be read again even if it's unchanged.
   last_read = @stat.take()
   stat = io.stat(@path)
