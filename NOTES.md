@@ -34,7 +34,7 @@
 - Blank lines, lines that start with `#` and a header are skipped in the status file. But one with a
   time and then a status cell in it is a problem, since a line may have run into it. A line with just
   `#` before it is taken to be commented out.
-- The status file is looked at twice a second. If it's edited or replaced, it's read from the top.
+- The status file is read twice a second. If it's edited or replaced, it's read from the top.
   While it can't be read, no crew counts. It has to exist at the start.
 - Until the program ends, it remembers what a live file has said. A free line that's older than a line
   that was once there doesn't count, so deleting a call doesn't free its crew. Add a new free line.

@@ -43,33 +43,25 @@ fn parse_file<T: Owned>(file: cli.File, parse: fn(Str) -> T fails county_files.B
   }
 }
 
-// The status file, and what it looked like when it was last read.
-type StatusFile { path: Path, stat: io.Stat? = none }
-
-// `lead` is how far the desk's clock is ahead of the real one.
-fn StatusFile.poll(edit self, edit live: Desk, lead: Duration) {
+// It always reads the file, since an edit may keep its size and its modified time. `lead` is how
+// far the desk's clock is ahead of the real one.
+fn poll(status: Path, edit live: Desk, lead: Duration) {
   // Every look that succeeds gives the desk just what's in the file.
   claim if succeeds { Desk.follow called }
   claim before Desk.follow(_, given, _) { last io.read returned given }
 
-  // If anything fails, the desk loses the file, so it has to be read again even if it's unchanged.
-  last_read = @stat.take()
-  stat = io.stat(@path)
-  if stat is not none and stat == last_read {
-    @stat = stat
-    return live.tick(Clock.now() + lead)
+  // Reading a pipe or a device could wait for ever.
+  if io.stat(status) is some(found) and found.kind is not :file | :folder {
+    fail io.error(status, :not_file)
   }
 
-  // Reading a pipe or a device could wait for ever.
-  if stat is some(found) and found.kind is not :file | :folder { fail io.error(@path, :not_file) }
-  contents = io.read(@path)
+  contents = io.read(status)
 
   // The clock is read after the file, so that no line is newer than it.
   live.follow(contents, Clock.now() + lead)
-  @stat = stat
 }
 
-type State { live: Desk, status: StatusFile, screen: view.Screen, lead: Duration }
+type State { live: Desk, status: Path, screen: view.Screen, lead: Duration }
 
 fn load(options: Options) -> State {
   local = zone.local(system.time_zone()) catch e { fail BadInput { message: "{e}" } }
@@ -85,13 +77,13 @@ fn load(options: Options) -> State {
 
   mode: feed.Mode = if options.replay is none { :live } else { :replay }
   var live = Desk.new(land, limits, mode, Clock.now() + lead)
-  var status = StatusFile { path: options.status.path() }
-  status.poll(edit live, lead) catch e { fail BadInput { message: "{e.unquoted()}" } }
+  status = options.status.path()
+  poll(status, edit live, lead) catch e { fail BadInput { message: "{e.unquoted()}" } }
   State { live, status, screen: view.Screen { local }, lead }
 }
 
 fn State.catch_up(edit self) {
-  @status.poll(edit @live, @lead) catch e { @live.lose_file("{e.reason}", Clock.now() + @lead) }
+  poll(@status, edit @live, @lead) catch e { @live.lose_file("{e.reason}", Clock.now() + @lead) }
 }
 
 fn State.show(edit self) {
