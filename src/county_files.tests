@@ -16,6 +16,11 @@ test "every place is a post unless the file says which are" {
   expect not read_places("name,x,y,population,standby\nA,0,0,1,no\n")[0].is_post
 }
 
+test "only the places that are marked are posts, whatever the case of the header" {
+  places = read_places("name,x,y,population,Standby\nA,0,0,1,yes\nB,0,0,1,no\n")
+  expect places.map(place => place.is_post) == [true, false]
+}
+
 test "a wrong place is refused with its line" {
   row = each(
     "ash,0,0,1",
@@ -38,6 +43,19 @@ test "a road runs both ways unless it's one way" {
   expect with_roads("Ash,birch,2.5,\n").drives_from(1).time(0) == 150s
   one_way = with_roads("Ash,Birch,0.1,yes\n")
   expect one_way.drives_from(0).time(1) == 6s and one_way.drives_from(1).time(0) is none
+}
+
+test "a one-way road stays one way, however its column's name is written" {
+  column = each("One_Way", "oneway", "one-way", "One way")
+  land = read_roads("from,to,minutes,{column}\nAsh,Birch,1,yes\n", read_places(two_places))
+  expect land.drives_from(0).time(1) == 1m and land.drives_from(1).time(0) is none
+}
+
+test "a roads file with no header is refused" {
+  expect read_roads(each("", "Ash,Birch,1\n", "from,to\n"), read_places(two_places)) fails BadRow {
+    line: 1,
+    ..,
+  }
 }
 
 test "a road's time is exact, though its minutes aren't as a float" (hundredths: u16) {
