@@ -68,6 +68,22 @@ test "a wrong road is refused with its line" {
   expect with_roads("Ash,Birch,1,\n{row}\n") fails BadRow { line: 3, .. }
 }
 
+test "whatever its column is called, a yes or a no is either heeded or refused" (column: Text) {
+  name = "\"{column.replace("\"", "\"\"")}\""
+  roads = "from,to,minutes,{name}\nAsh,Birch,1,\nAsh,Birch,2,Yes\n"
+  marks = each(("yes", ""), ("", "no"))
+  places = "name,x,y,population,{name}\nA,0,0,1,{marks.0}\nB,0,0,1,{marks.1}\n"
+  posts = read_places(places).map(place => place.is_post) catch _ { List<Bool>() }
+  expect posts.is_empty() or posts == [marks.0 == "yes", false]
+  directions = read_roads(roads, read_places(two_places)).roads.size catch _ { return }
+  expect directions == 3
+}
+
+test "other columns may say yes or no, once the optional one is there" {
+  land = read_roads("from,to,minutes,toll,one_way\nAsh,Birch,1,yes,\n", read_places(two_places))
+  expect land.drives_from(1).time(0) == 1m
+}
+
 test "no text makes the readers panic" (text: Text) {
   _ = read_places("name,x,y,population\n{text}") catch _ {}
   _ = with_roads(text) catch _ {}
