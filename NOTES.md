@@ -19,6 +19,8 @@
 
 ## Other rules
 - Names of crews and places match whatever their case. A misspelled crew is taken for a new one.
+- Case, spaces, hyphens and underscores don't matter in a county file's header. Other columns are
+  ignored, but one that says yes or no is refused if there's no `standby` or `one_way` column.
 - A crew's newest line by time is its status, and a tie goes to the later line in the file.
 - A line is a problem if it can't be parsed, has no line ending yet, is dated over a minute ahead of
   a live clock, or takes a crew out of cover but is dated before that crew's free line. Each known

@@ -14,11 +14,26 @@ RoadRow is csv.Csv
 // Far beyond any map, and small enough that a distance can be squared.
 const max_coordinate = 1e12
 
+const word_breaks = ascii_set(" \t-_")
+
 fn each_row<T: csv.Csv + Owned>(text: Str, optional: Str, use: fn(T, Int) fails BadRow) {
   options = csv.RecordOptions { allow_missing: [optional], trim_cells: true }
   {
+    columns = csv.column_names<T>()
     var reader = csv.named_reader(text, ',')
-    while reader.next() { use(reader.decode<T>(options), reader.line) }
+    reader.rename_columns(
+      name => columns.first_where(column => is_written_as(column, name)) else Text(name)
+    )
+    for column in columns {
+      if column != optional and not reader.names.has(column) {
+        fail BadRow { line: 1, reason: "the header has no {column} column" }
+      }
+    }
+
+    while reader.next() {
+      if not reader.names.has(optional) { refuse_stray_marks(reader, columns, optional) }
+      use(reader.decode<T>(options), reader.line)
+    }
   } catch e {
     match e {
       csv.ParseError(bad) => fail BadRow {
@@ -27,6 +42,23 @@ fn each_row<T: csv.Csv + Owned>(text: Str, optional: Str, use: fn(T, Int) fails 
       }
       csv.RecordError(bad) => fail BadRow { line: bad.line, reason: "{bad.column}: {bad.message}" }
       BadRow(bad) => fail bad
+    }
+  }
+}
+
+// Case, spaces, hyphens and underscores don't matter in a header.
+fn is_written_as(column: Str, name: Str) -> Bool {
+  name.split_in(word_breaks).list().join("").equals_no_case_ascii(column.replace("_", ""))
+}
+
+// Other columns are ignored, but one that says yes or no may be the `missing` one, misspelled.
+fn refuse_stray_marks(reader: csv.Reader, columns: [Text], missing: Str) {
+  for at, name in reader.names {
+    if not columns.has(name) and reader.row[at].trim().lower_ascii() is "yes" | "no" {
+      fail BadRow {
+        line: reader.line,
+        reason: "column {at + 1} says yes or no, so call it {missing}, or add one that's called that",
+      }
     }
   }
 }

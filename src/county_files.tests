@@ -69,7 +69,7 @@ test "a wrong road is refused with its line" {
 }
 
 test "whatever its column is called, a yes or a no is either heeded or refused" (column: Text) {
-  name = "\"{column.replace("\"", "\"\"")}\""
+  name = each("\"{column.replace("\"", "\"\"")}\"", "One way", "stand-by")
   roads = "from,to,minutes,{name}\nAsh,Birch,1,\nAsh,Birch,2,Yes\n"
   marks = each(("yes", ""), ("", "no"))
   places = "name,x,y,population,{name}\nA,0,0,1,{marks.0}\nB,0,0,1,{marks.1}\n"
