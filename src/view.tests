@@ -97,6 +97,36 @@ test "a move says what it gains, who loses, and when the crew has to leave" {
   expect screen_after(desk_with("")).contains("No move would cover")
 }
 
+// The words in the lists beside the map, with a space between each and the next.
+fn listed(take shown: Desk, tab: Tab) -> Text {
+  var session = ui.Session.new((side_width, 24))
+  frame = session.render((edit provider) => with ui.View = edit provider {
+    tab_bar(shown, tab)
+    _ = lists.show(tab, 0, shown, Zone.new_utc())
+  })
+
+  frame.text().words().list().join(" ")
+}
+
+test "a crew on a 24-hour shift is told when to leave" {
+  shown = desk_with("{stamp("12:00")},M1,free,Ash,Ash,2027-01-09T08:00Z\n")
+  expect listed(shown, :moves).contains("there 12:20, leave by 2027-01-09 07:40")
+}
+
+fn two_places(from: Str, to: Str) -> County {
+  places: List<Place> = [
+    Place { name: from, population: 100 },
+    Place { name: to, x: 9.0, population: 15_000 },
+  ]
+  County.new(places, [road(0, 1, 12), road(1, 0, 12)])
+}
+
+test "a move says where to go, though the names are long" {
+  land = two_places("Northgate Station 1", "Northgate Station 2")
+  shown = desk_with(free_line("12:00", "Ambulance 112", "Northgate Station 1"), land)
+  expect listed(shown, :moves).contains("Northgate Station 2")
+}
+
 // M1 is on until 20:00, and M2 until `m2_ends`.
 fn shift_change(m1_at: Str, m2_at: Str, m2_ends: Str) -> Desk {
   lines = free_line("12:00", "M1", m1_at) + free_line("12:00", "M2", m2_at, m2_ends)
