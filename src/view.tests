@@ -127,6 +127,18 @@ test "a move says where to go, though the names are long" {
   expect listed(shown, :moves).contains("Northgate Station 2")
 }
 
+type Length = Int where 1 <= it <= 50
+
+test "nothing in the lists is cut short" (crew: Length, place: Length, hours: Length, tab: Tab) {
+  (from, to) = ("A".repeat(place), "B".repeat(place))
+  line = "{stamp("12:00")},{"M".repeat(crew)},free,{from},{from},{moment("12:00") + 1h * hours}\n"
+  text = listed(
+    desk_with(line + "?\n".repeat(if tab is :problems { 1 } else { 100 }), two_places(from, to)),
+    tab,
+  )
+  expect not text.contains("…")
+}
+
 // M1 is on until 20:00, and M2 until `m2_ends`.
 fn shift_change(m1_at: Str, m2_at: Str, m2_ends: Str) -> Desk {
   lines = free_line("12:00", "M1", m1_at) + free_line("12:00", "M2", m2_at, m2_ends)
