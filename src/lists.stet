@@ -65,8 +65,16 @@ pub fn show(tab: Tab, selected: Size, desk: Desk, local: Zone) -> Size {
 
 fn heading(left: Str, right: Str, right_style: Style = Style {}) {
   ui.row(gap: 1, () => {
-    ui.label(left, style: Style { bold: true }, width: :fill)
+    ui.text(left, style: Style { bold: true }, width: :fill)
     ui.label(right, style: right_style, width: :fixed(tui.display_width(right)))
+  })
+}
+
+// It wraps, since a time or a name that's cut short would be of no use.
+fn detail(text: Str, style: Style = faint) {
+  ui.row(() => {
+    ui.label("", width: :fixed(2))
+    ui.text(text, style, width: :fill)
   })
 }
 
@@ -79,17 +87,14 @@ fn suggestion(desk: Desk, number: Size, local: Zone) {
     "+{advised.move.gain.with_commas()}",
     Style { color: :green },
   )
-  ui.label("  {words.minutes(advised.move.drive_there)} from {from.name}", style: faint)
+  detail("{words.minutes(advised.move.drive_there)} from {from.name}")
 
   arrival = words.clock(local, desk.when().at + advised.move.drive_there, desk.now)
-  ui.label(
-    "  there {arrival}, leave by {words.clock(local, advised.leave_by(), desk.now)}",
-    style: faint,
-  )
+  detail("there {arrival}, leave by {words.clock(local, advised.leave_by(), desk.now)}")
 
   uncovered = advised.move.lost.sum(area => Int(desk.land.places[area].population))
   if uncovered > 0 {
-    ui.label("  but {uncovered.with_commas()} lose cover", style: Style { color: :yellow })
+    detail("but {uncovered.with_commas()} lose cover", Style { color: :yellow })
   }
 }
 
@@ -103,7 +108,7 @@ fn gap(desk: Desk, area: county.PlaceId) {
     none => "no free crew can get there"
   }
 
-  ui.label("  {nearest}", style: faint)
+  detail(nearest)
 }
 
 table standing_color(standing: Standing) -> tui.Color {
@@ -115,7 +120,7 @@ table standing_color(standing: Standing) -> tui.Color {
 fn crew(desk: Desk, report: Report, local: Zone) {
   standing = report.standing(desk.when())
   heading(report.crew, standing.label, Style { color: standing_color(standing) })
-  detail = match report.status {
+  news = match report.status {
     :free(duty) if standing is :free => {
       "until {words.clock(local, duty.shift_end, desk.now)} at {desk.land.places[duty.place].name}"
     }
@@ -124,7 +129,7 @@ fn crew(desk: Desk, report: Report, local: Zone) {
     else => "last heard {words.clock(local, report.at, desk.now)}"
   }
 
-  ui.label("  {detail}", style: faint)
+  detail(news)
 }
 
 fn problem(found: feed.Problem) {

@@ -119,5 +119,5 @@ fn tab_bar(desk: Desk, current: Tab) {
     })
   }
 
-  ui.styled_text(runs, wraps: false)
+  ui.styled_text(runs)
 }
