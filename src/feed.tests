@@ -23,6 +23,12 @@ test "added lines take effect" {
   expect feed.problem_count() == 0 and feed.standings("12:31") == "M2 silent, m1 busy"
 }
 
+test "a character that can't be seen doesn't make a new crew" {
+  name = each("M1\u{200b}", "\u{200e}M1", "M\u{ad}1", "\u{feff}M1")
+  var feed = Feed.new(:live)
+  expect feed.follow(two_free() + busy_line("12:05", name), "12:05").count("free") == 1
+}
+
 // Lines that may have said that M1 was busy at 12:05.
 fn bad_lines() -> List<Text> {
   [
