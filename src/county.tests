@@ -26,3 +26,14 @@ test "a place is found whatever its case" {
   expect land.find("élan park") == 1 and land.find("Elm") is none
   expect land.population() == 3
 }
+
+test "a character changes a name's key if it can be seen, and not if it can't" {
+  name = "Medic 1"
+  cut = each(0, 3, name.size)
+  for code in 0..0x1_0000 {
+    added = Char.of(u32(code)) else continue
+    if unicode.trim("{added}").is_empty() { continue }
+    is_same = name_key("{name[..cut]}{added}{name[cut..]}") == name_key(name)
+    expect is_same == unicode.is_default_ignorable(added)
+  }
+}
