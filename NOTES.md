@@ -18,7 +18,8 @@
 7. A status line that's late, garbled or half written never makes a crew look free.
 
 ## Other rules
-- Names of crews and places match whatever their case. A misspelled crew is taken for a new one.
+- Names of crews and places match whatever their case, and without any characters that can't be seen.
+  A misspelled crew is taken for a new one.
 - Case, spaces, hyphens and underscores don't matter in a county file's header. Other columns are
   ignored, but one that says yes or no is refused if there's no `standby` or `one_way` column.
 - A crew's newest line by time is its status, and a tie goes to the later line in the file.

@@ -48,8 +48,12 @@ pub spec fn Drives.are_inward(self, land: County) -> Bool {
   }
 }
 
-// Two names are the same if they have the same key, so case doesn't matter.
-pub fn name_key(name: Str) -> Text { unicode.name_key(name) }
+// Two names are the same if they have the same key, so neither case nor a character that can't be
+// seen matters.
+pub fn name_key(name: Str) -> Text {
+  if name.is_ascii() { return unicode.name_key(name) }
+  unicode.name_key(unicode.split_where(name, unicode.is_default_ignorable).join(""))
+}
 
 pub fn County.new(take places: List<Place>, take roads: List<Road>) -> County {
   claim identical(result.places, places) and result.roads == roads

@@ -164,7 +164,7 @@ pub fn parse(line: [u8], land: County) -> Report? {
   if time.equals_no_case_ascii("time") and crew.equals_no_case_ascii("crew") { return skip(text) }
 
   at = time_in(time, "time")
-  if crew.is_empty() { fail BadLine { reason: "it names no crew" } }
+  if name_key(crew).is_empty() { fail BadLine { reason: "it names no crew" } }
 
   // Even where it isn't needed, anything else in this cell may be another line run into this one.
   if not shift_end.is_empty() { _ = time_in(shift_end, "shift_end") }

@@ -35,6 +35,7 @@ test "a wrong line is refused" {
     "12:00,M1,busy",
     "2027-01-08T12:00,M1,busy",
     "2027-01-08T12:00Z,,busy",
+    "2027-01-08T12:00Z,\u{200b},busy",
     "2027-01-08T12:00Z,M1,bussy",
     "2027-01-08T12:00Z,\"M1,busy",
     "2027-01-08T12:00Z,M1,free",
