@@ -95,6 +95,17 @@ test "a late free line doesn't undo a garbled one that was its crew's first" {
   expect feed.follow(garbled + free_line("12:04", "M1", "Ash"), "12:06") == "M1 unclear"
 }
 
+test "nor does it where the new crew's name wasn't a cell or a word" {
+  (crew, garbled) =
+    each(("Medic 1", "{stamp("12:05")} Medic 1 busy\n"), ("M0", "{stamp("12:00")},M1,bM0,busy\n"))
+  var feed = Feed.new(:live)
+  if each(false, true) { _ = feed.follow("", "12:00") }
+  _ = feed.follow(garbled, "12:05")
+  late = garbled + free_line("12:04", crew, "Ash")
+  expect feed.follow(late, "12:06") == "{crew} unclear"
+  expect feed.follow(late + free_line("12:05", crew, "Ash"), "12:06") == "{crew} free"
+}
+
 test "an old garbled line with no time is taken to be newer than the lines above it" {
   (above, late, good) =
     each((two_free(), "12:00", "12:01"), (busy_line("12:04", "M2"), "12:03", "12:04"))
