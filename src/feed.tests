@@ -283,8 +283,9 @@ test "no mix of late, garbled and half-written lines makes a crew look free" (
     now += 1m * message.wait
     said_at = now - 1m * message.lag
 
-    // With no date between them, two lines can run into a good one for a new crew, such as M0M1.
-    if message.damage is :undated and not contents.ends_with("\n") { contents.add(",?\n") }
+    // With nothing between them, two names make a good line for a new crew, such as M0M1.
+    is_cut_at_name = sent.last()?.message.damage == some(:cut_off(0))
+    if message.damage is :undated and is_cut_at_name { contents.add(",?\n") }
     is_whole = message.damage is :intact and contents.ends_with("\n")
     contents.add(message.written(said_at))
     sent.push(Sent { message, said_at, is_whole })
@@ -324,10 +325,11 @@ test "whatever is in place of its commas, a line takes just its own crew out, fr
   crew: Callsign,
   joints: (Joint?, Joint?),
   is_shouted: Bool,
+  has_reported: Bool,
 ) {
   // These have the crew's name in theirs, or have names that are part of the line.
   others = ["M12", "Medic 12", "12", "05", "2027", "B", "Z"]
-  everyone = others.map(name => Text(name)) + [Text(crew.text)]
+  everyone = others.map(name => Text(name)) + if has_reported { [Text(crew.text)] } else { [] }
   name = if is_shouted { unicode.upper(crew.text) } else { Text(crew.text) }
   var feed = Feed.new(:live)
   var contents =
