@@ -26,8 +26,7 @@
 - A line is a problem if it can't be parsed, has no line ending yet, is dated over a minute ahead of
   a live clock, or takes a crew out of cover but is dated before that crew's free line. Each known
   crew that it names is then unclear, and isn't cover, until its next good line.
-- A known crew's name counts anywhere in a bad line, except in a time or as part of a longer word or
-  number. That of a crew that's yet to report has to be a whole cell or word.
+- A crew's name counts anywhere in a bad line, except in a time or as part of a longer word or number.
 - A free line is a problem too if it may be older than a bad line above it that names its crew, even
   one from before the crew's first report. It can't make the crew free.
 - A bad line is dated by the time just before the crew's name. With none, or one in the future, a line

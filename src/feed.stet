@@ -2,7 +2,7 @@
 import ./county { County, name_key }
 import ./crews { Report, Roster }
 import ./ledger { Event, Ledger, Memory }
-import ./status_lines { Mention }
+import ./status_lines { Mention, Stretch }
 
 const byte_order_mark = "\u{feff}"
 
@@ -149,6 +149,10 @@ fn Feed.read_line(edit self, line: [u8], land: County, now: Moment, written: Mom
   @seen.push('\n')
   @line_count += 1
   parsed = status_lines.parse(line, land) catch e {
+    for stretch in status_lines.stretches(line) {
+      @in_file.set_aside(Stretch { ..stretch, at: @believed(stretch.at, now) }, written)
+    }
+
     return @reject(e.reason, status_lines.mentions(line, @in_file.roster), now, written)
   }
 
@@ -164,6 +168,7 @@ fn Feed.read_line(edit self, line: [u8], land: County, now: Moment, written: Mom
     )
   }
 
+  @in_file.meet(report.crew)
   if @in_file.objection(report) is some(objection) { @note_problem(objection.reason) }
   @queue_for_replay(@in_file.hear(report), report.at)
 }
@@ -172,8 +177,8 @@ fn Feed.is_premature(self, at: Moment, now: Moment) -> Bool {
   @mode is :live and at - now > crews.max_clock_skew
 }
 
-fn Feed.stated_time(self, mention: Mention, now: Moment) -> Moment? {
-  at = try mention.at
+fn Feed.believed(self, stated: Moment?, now: Moment) -> Moment? {
+  at = try stated
   if @is_premature(at, now) { none } else { at }
 }
 
@@ -189,7 +194,7 @@ fn Feed.reject(edit self, reason: Str, named: [Mention], now: Moment, written: M
 
   @note_problem(reason)
   for mention in named {
-    stated = @stated_time(mention, now)
+    stated = @believed(mention.at, now)
     counted = @in_file.doubt(mention.name, stated, written) else continue
     @queue_for_replay(counted, stated else counted.at)
   }
@@ -211,7 +216,7 @@ fn Feed.doubts(self, line: [u8], now: Moment) -> List<Report> {
   }
 
   status_lines.mentions(line, @in_file.roster)
-    .filter_map(mention => @in_file.unclear(mention.name, @stated_time(mention, now)))
+    .filter_map(mention => @in_file.unclear(mention.name, @believed(mention.at, now)))
 }
 
 // Lets the reports whose time has come take effect, and returns each crew's newest.

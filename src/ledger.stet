@@ -1,6 +1,7 @@
 // Decides what each line of the status file counts as, given the lines above it.
 import ./county { name_key }
 import ./crews { Report, Roster }
+import ./status_lines { Stretch }
 
 // Why a line that was understood still can't be taken at its word.
 pub table Objection | reason: Str {
@@ -41,11 +42,16 @@ spec fn is_remembered(event: Event, roster: Roster, free_from: Map<Text, Moment>
   }
 }
 
+// A part of a bad line. A name in it with no time of its own may be as new as `until`.
+data Garbled { stretch: Stretch, until: Moment }
+
 pub type Ledger {
   pub readonly roster: Roster = Roster.new(),
   // For the key of each name in a bad line, the earliest date that a free line can then have. It
   // may be that of a crew that's yet to report.
   free_from: Map<Text, Moment> = Map(),
+  // Kept to be searched for the name of each crew, when it first reports.
+  garbled: List<Garbled> = [],
   // The latest date of any report.
   latest: Moment = Moment.epoch(),
   pub readonly history: ProofOnly<List<Event>> = proof_only([]),
@@ -129,6 +135,24 @@ pub fn Ledger.doubt(edit self, name: Str, stated: Moment?, written: Moment?) -> 
   counted
 }
 
+pub fn Ledger.set_aside(edit self, take stretch: Stretch, written: Moment?) {
+  claim @history == old @history and identical(@roster, old @roster)
+
+  if stretch.key.is_empty() { return }
+  @garbled.push(Garbled { stretch, until: max(@latest, written else @latest) })
+}
+
+// If `crew` is new, the bad lines above that name it now count against it.
+pub fn Ledger.meet(edit self, crew: Str) {
+  claim @history == old @history
+
+  key = name_key(crew)
+  if @roster.newest.has(key) { return }
+  dates =
+    @garbled.flat_map(part => part.stretch.mentions(key).map(named => named.at else part.until))
+  if dates.max() is some(start) { raise(edit @free_from, key, start) }
+}
+
 // A bad line that no good one has followed may have been written as late as `now`.
 pub fn Ledger.keep_doubts_until(edit self, now: Moment) {
   claim @history == old @history
@@ -136,6 +160,8 @@ pub fn Ledger.keep_doubts_until(edit self, now: Moment) {
   for key, edit start in @free_from {
     if @roster.newest.get(key)?.status is none | some(:unclear) { start = max(start, now) }
   }
+
+  for edit part in @garbled { (part.stretch.at, part.until) = (none, max(part.until, now)) }
 }
 
 // What a file said before it was read again from the top, as the earliest date that each name's

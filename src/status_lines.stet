@@ -16,14 +16,20 @@ pub fn parse_time(text: Str) -> Moment? { (try zone.parse_iso8601(text)).moment(
 // A part of a garbled line, which may be a crew's name, and the time just before it.
 pub data Mention { name: Text, at: Moment? }
 
-// What a garbled line may be about. Zero bytes are dropped, since UTF-16 has one beside each
-// letter.
+// What a garbled line may be about: each of its cells and words, and each `known` crew that's in
+// it.
 pub fn mentions(line: [u8], known: Roster) -> List<Mention> {
-  text = line.utf8_lossy().replace("\x00", "")
-  cells_and_words(text) + stretches(text).flat_map(stretch => stretch.crews(known))
+  var found = cells_and_words(readable(line))
+  for stretch in stretches(line) {
+    for key, _ in known.newest { found.append(stretch.mentions(key)) }
+  }
+
+  found
 }
 
-// Any of these may be the name of a crew that's yet to report.
+// Zero bytes are dropped, since UTF-16 has one beside each letter.
+fn readable(line: [u8]) -> Text { line.utf8_lossy().replace("\x00", "") }
+
 fn cells_and_words(text: Str) -> List<Mention> {
   strict = cells_of(text) catch _ { List<Text>() }
   loose = with_dates_apart(text).split_in(separators).map(cell => Text(cell.trim()))
@@ -57,9 +63,10 @@ fn starts_with_date(bytes: [u8]) -> Bool {
 }
 
 // The text between one time in a line and the next, as a name's key, and the first of those times.
-data Stretch { at: Moment?, key: Text }
+pub data Stretch { at: Moment?, key: Text }
 
-fn stretches(text: Str) -> List<Stretch> {
+pub fn stretches(line: [u8]) -> List<Stretch> {
+  text = readable(line)
   var found = List<Stretch>(), at: Moment? = none, start = 0, end = 0
   while end < text.size {
     if leading_time(text.bytes[end..]) is some((time, size)) {
@@ -88,21 +95,18 @@ fn leading_time(bytes: [u8]) -> (Moment, Size)? {
   none
 }
 
-// The `known` crews whose names are in it, whatever stands beside them.
-fn Stretch.crews(self, known: Roster) -> List<Mention> {
+// Each place where it has the name with this key, whatever stands beside it.
+pub fn Stretch.mentions(self, name: Str) -> List<Mention> {
   text = @key.bytes
-  first_word = text.find_where(byte => byte.is_letter() or byte.is_digit()) else text.size
-  var found = List<Mention>()
-  for name, _ in known.newest {
-    var from = 0
-    while not name.is_empty() and text[from..].find_bytes(name) is some(offset) {
-      start = from + offset
-      if not is_part_of_more(text[..start], name, text[start + name.size..]) {
-        found.push(Mention { name, at: if start <= first_word { @at } else { none } })
-      }
-
-      from = start + 1
+  var found = List<Mention>(), from = 0
+  while not name.is_empty() and text[from..].find_bytes(name) is some(offset) {
+    start = from + offset
+    if not is_part_of_more(text[..start], name, text[start + name.size..]) {
+      is_first = not text[..start].any(byte => byte.is_letter() or byte.is_digit())
+      found.push(Mention { name, at: if is_first { @at } else { none } })
     }
+
+    from = start + 1
   }
 
   found
