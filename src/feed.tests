@@ -202,7 +202,8 @@ test "an old garbled line that a good one has followed is done with" {
 
 test "in a replay, a call that's out of order counts from its own time" {
   var feed = Feed.new(:replay)
-  call = each(busy_line("12:05", "M1"), "{stamp("12:05")},M1,bussy\n")
+  call =
+    each(busy_line("12:05", "M1"), "{stamp("12:05")},M1,bussy\n", busy_line("12:05", "M1").trim())
   expect feed.follow(two_free() + free_line("12:10", "M1", "Ash") + call, "12:04")
     == "M1 free, M2 free"
   expect feed.standings("12:05") == "M1 unclear, M2 free"
