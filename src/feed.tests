@@ -242,6 +242,22 @@ test "however the file arrives, each crew is as its newest line says, unless tha
   if lines.map(line => line.minute).is_sorted() { expect feed.problem_count() == 0 }
 }
 
+test "in a replay, no crew is free in the minute of a call, unless a line below says so" (
+  lines: List<Line>,
+  has_ending: Bool,
+) {
+  contents = lines.map(line => line.written()).join("")
+  var feed = Feed.new(:replay)
+  _ = feed.follow(if has_ending { contents[..] } else { contents.trim() }, "11:59")
+  for minute in 0..3 {
+    standings = feed.standings("12:0{minute}")
+    for crew in 0..3 {
+      last = lines.last_where(line => line.crew == crew and line.minute == minute) else continue
+      if not last.is_free { expect not standings.contains("M{crew} free") }
+    }
+  }
+}
+
 type Lag = Int where 0 <= it <= 4
 type Cut = Int where 0 <= it <= 60
 
