@@ -26,6 +26,8 @@ pub type Feed {
   bad_lines: List<Problem> = [],
   // A last line with no ending may be half written, so it only puts the crews it names in doubt.
   unfinished: List<Report>? = none,
+  // In a replay, those doubts also hold from that line's own time.
+  backdated: List<Report> = [],
 }
   claim if @unfinished is some(doubts) {
     every doubt in doubts { outranks(doubt, @in_file.roster) }
@@ -85,6 +87,7 @@ pub fn Feed.update(edit self, contents: [u8], land: County, now: Moment) {
 
   rest = contents[@seen.size..]
   @unfinished = if rest.trim().is_empty() { none } else { @doubts(rest, now) }
+  @backdated = if @mode is :live { [] } else { @doubts_as_dated(rest) }
 }
 
 fn Feed.start_again(edit self) {
@@ -219,6 +222,12 @@ fn Feed.doubts(self, line: [u8], now: Moment) -> List<Report> {
     .filter_map(mention => @in_file.unclear(mention.name, @believed(mention.at, now)))
 }
 
+fn Feed.doubts_as_dated(self, line: [u8]) -> List<Report> {
+  status_lines.mentions(line, @in_file.roster).filter_map(mention => {
+    Report { ..try @in_file.unclear(mention.name, none), at: try mention.at }
+  })
+}
+
 // Lets the reports whose time has come take effect, and returns each crew's newest.
 pub fn Feed.advance(edit self, now: Moment) -> List<Report> {
   claim result == @reports(now) and @has_reached(now)
@@ -237,6 +246,15 @@ pub spec fn Feed.has_reached(self, now: Moment) -> Bool {
 
 spec fn Feed.is_half_written_about(self, crew: Str) -> Bool {
   @unfinished is some(doubts) and any doubt in doubts { name_key(doubt.crew) == name_key(crew) }
+}
+
+fn Feed.replayed_until(self, now: Moment) -> Roster {
+  var roster = copy @replayed
+  for doubt in @backdated {
+    if doubt.at <= now { roster.record(doubt) }
+  }
+
+  roster
 }
 
 pub fn Feed.reports(self, now: Moment) -> List<Report> {
@@ -267,7 +285,7 @@ pub fn Feed.reports(self, now: Moment) -> List<Report> {
     }
   }
 
-  var roster = if @mode is :live { copy @in_file.roster } else { copy @replayed }
+  var roster = if @mode is :live { copy @in_file.roster } else { @replayed_until(now) }
   if @unfinished is some(doubts) {
     for done, doubt in doubts {
       // The crews that have been doubted are unclear, and the rest are as the file has them.
