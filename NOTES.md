@@ -1,11 +1,28 @@
 # Notes
 
 ## Open questions
-- When was a bad line with no usable time written, if it was already in the file when that was read
-  from the top, or if it's replayed? The file doesn't say, so rule 7 can't be certain there. It's
-  taken to be as new as the good lines above it, and newer than its crew's. So after a restart or an
-  edit, a free line below it that was late, but is newer than those, counts as good. Doubting every
-  such line would instead hide a crew after each restart, for one bad line from weeks before.
+The first three are cases in which rule 7 doesn't hold, because the status file can't show the truth.
+
+- Is there a list of the crews? Without one, a misspelled name such as `Ml` or `M 1` is a new crew. So
+  M1 stays cover while it's on a call, or counts twice if the line says free, until it falls silent.
+  No problem is listed. With a list, such a line could be flagged, though not whose it is.
+- Which is newer, of a free line and a call with the same time? The one that's read later. So with
+  times in whole minutes, a free line that's late or sent twice can undo a call. Letting the call win
+  would instead hide a crew that's stood down within the minute. Times with seconds make both rare.
+- When was a line written, if it was already in the file when that was read from the top, or if it's
+  replayed? A bad one with no usable time is taken to be as new as the good lines above it, and newer
+  than its crew's. So after a restart, a late free line below it that's newer than those counts as
+  good, and so it does if both came with an edit. Doubting every such line would instead hide a crew
+  after each restart, for one bad line from weeks before. Likewise, a free line that was refused as
+  dated ahead counts after a restart or an edit, once its time has come.
+- Should a correction count if it's dated before the moment when an undated bad line was read? It
+  doesn't, since it may be a late line. So a sender that stamps whole minutes may have to send again.
+- Should deleting a call from a live file free its crew? It doesn't, since a file that's cut short or
+  saved over with an old copy looks the same. The crew needs a new line.
+- Should every choice of the listed moves be safe together? Only one alone, or those from the top
+  down, are. Making the first and third may uncover a town that the second would have taken over.
+- Should a free crew stop counting when it has to leave for its base? It counts until its shift ends,
+  so the map and the forecasts overstate cover for as long as that drive takes.
 
 ## What must always hold
 1. A crew that's busy, resting, silent or past the end of its shift is never shown as cover.
@@ -30,16 +47,17 @@
 - A free line is a problem too if it may be older than a bad line above it that names its crew, even
   one from before the crew's first report. It can't make the crew free.
 - A bad line is dated by the time just before the crew's name. With none, or one in the future, a line
-  that's added to a live file is dated when it's read. Any bad line that was there at the start, and
-  that no good line follows, is dated no earlier than the start.
+  that's added to a live file is dated when it's read. Any bad line that was there when the file was
+  read from the top, and that no good line follows, is dated no earlier than that.
 - In a replay, a line that takes a crew out of cover does so from its own time, even if it's late.
 - Blank lines, lines that start with `#` and a header are skipped in the status file. But one with a
   time and then a status cell in it is a problem, since a line may have run into it. A line with just
   `#` before it is taken to be commented out.
 - The status file is read twice a second. If it's edited or replaced, it's read from the top.
   While it can't be read, no crew counts. It has to exist at the start.
-- Until the program ends, it remembers what a live file has said. A free line that's older than a line
-  that was once there doesn't count, so deleting a call doesn't free its crew. Add a new free line.
+- Until the program ends, it remembers what a live file has said. A free line doesn't count if it's
+  older than a line, good or bad, that was once there about its crew. So mending a bad line in place
+  only frees its crew if that line was added with a usable time since the last start or edit.
 - No time is allowed for getting under way, so take that off the target.
 - A drive of exactly the target is within it. A return exactly at the shift's end is too late.
 - A free crew is cover until its shift ends, even if it's far from its base.

@@ -28,7 +28,8 @@ free crew counts without a new line (30m), so a crew that stays free has to keep
 
 A move is judged at its arrival, without the crews whose shifts have ended by then, so it may take
 over from a crew that's about to go off. **Shifts that end after the arrival don't affect its gain,**
-even a minute after, so look at the forecasts for what follows.
+even a minute after, so look at the forecasts for what follows. **Make moves one at a time or from the
+top down,** since two that skip one between them can lose cover together.
 
 ## The files
 All three are CSV. The first two need a header, and a mistake in either stops the program.
@@ -39,7 +40,8 @@ All three are CSV. The first two need a header, and a mistake in either stops th
 - **Roads:** `from,to,minutes,one_way`. A road runs both ways unless the optional `one_way` is `yes`.
 - **Status:** `time,crew,status,place,base,shift_end`, in that order, with a line ending on every
   line. `status` is `free`, `busy`, `resting` or `off`, and only `free` needs the last three cells.
-  Times need a `Z` or an offset, and are shown in the local zone.
+  Times need a `Z` or an offset, and are shown in the local zone. Give them seconds, since a tie goes
+  to the later line. To correct a line, add a new one: deleting a call doesn't free its crew.
 
 ## What's proved, and what's tested
 The proofs start from the county and the status lines as they've been parsed, and end at the numbers
@@ -50,13 +52,17 @@ Proved, of the roads:
   A post's areas are just the inhabited places within the target of it.
 
 Proved, of a live status file:
-- Each whole line is read once, in order, as the file grows. A line that can't be parsed counts only
-  as a doubt about the names in it, and one that's dated over a minute ahead as a doubt about its crew.
+- Each look at the file reads what's in it, and each whole line is taken once, in order, as it grows.
+  A line that can't be parsed counts only as a doubt about the names that were found in it, and one
+  that's dated over a minute ahead as a doubt about its crew.
 - A crew is free only on the word of a whole, good line. No good line about it is newer, no bad line
   above may be newer (NOTES.md says how those are dated), and no line below names it and is bad, half
   written or says anything but free.
-- A good line becomes its crew's report, unless it's older than the last one or than a doubt about
-  that crew. That a doubt lasts no longer than it should is only tested.
+- Nor has the desk read a newer whole line about that crew since it started, even if the file has
+  since been edited, cut short or replaced. No crew counts while the desk knows the file is lost.
+- A good line becomes its crew's report, unless it's older than the last one, than a doubt about that
+  crew, or than what's remembered from before an edit. That the last two hold a crew back no longer
+  than they should is only tested.
 
 Proved, of the desk after every line, tick and key, in a replay too:
 - It has one report for each crew. A crew is cover exactly when that report says it's free, it isn't
@@ -76,11 +82,12 @@ Proved, at the moment when moves are planned: each is the best that's left, and 
 when no move would help. The planner's quick scores always agree with the check.
 
 Only tested:
-- Parsing all three files, matching names whatever their case, and picking names and times out of a
-  bad line. **A line whose crew's name is itself garbled can't take that crew out of cover.**
+- Parsing all three files, telling a comment from a line that has run into one, matching names, and
+  picking names and times out of a bad line, even those of a crew that's yet to report. **A line whose
+  crew's name is itself garbled or misspelled can't take that crew out of cover.**
 - When a replay's lines take effect, and so what late and bad lines do in a replay.
-- Doubting an old bad line until the time of the start, and counting nobody while the file is lost.
-- Noticing that the file has changed, and giving the desk the right time.
+- Doubting an old bad line until the time of the start.
+- Looking at the file twice a second, telling the desk when it's lost, and giving it the right time.
 - Finding a better move within a minute, as time passes.
 - The keys, and all that's drawn or written on the screen, including the order of the gaps, their
   nearest crews, and a move's "there" and "leave by" times.
