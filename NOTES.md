@@ -56,8 +56,8 @@ The first three are cases in which rule 7 doesn't hold, because the status file 
 - The status file is read twice a second. If it's edited or replaced, it's read from the top.
   While it can't be read, no crew counts. It has to exist at the start.
 - Until the program ends, it remembers what a live file has said. A free line doesn't count if it's
-  older than a line, good or bad, that was once there about its crew. So mending a bad line in place
-  only frees its crew if that line was added with a usable time since the last start or edit.
+  older than a line, good or bad, that was once there about its crew. So a bad line that's mended in
+  place, and keeps its time, only counts if it was added with a usable time since the last start or edit.
 - No time is allowed for getting under way, so take that off the target.
 - A drive of exactly the target is within it. A return exactly at the shift's end is too late.
 - A free crew is cover until its shift ends, even if it's far from its base.
