@@ -5,6 +5,7 @@ import tasks
 import time
 import unix { FakeTerminal }
 import extra/tui
+import ./samples { demo_places, demo_roads }
 
 fn disk_with_county() -> FakeDisk {
   var disk = FakeDisk.new()
@@ -189,8 +190,6 @@ test "a device isn't a status file" {
   expect main() == 2
 }
 
-const demo_places: [u8] = embed "../demo/places.csv"
-const demo_roads: [u8] = embed "../demo/roads.csv"
 const demo_status: [u8] = embed "../demo/status.csv"
 
 fn replay_demo(start: Str) {

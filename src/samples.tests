@@ -1,6 +1,7 @@
 // Small counties for the tests to share.
 import time
 import ./county { County, Place, Road }
+import ./county_files
 import ./crews { Duty, FreeCrew }
 
 pub type Spot = Int where 0 <= it < 6
@@ -89,6 +90,18 @@ pub fn three_towns() -> County {
     Place { name: "Cedar", x: 20.0, population: 3000 },
   ]
   County.new(places, both_ways([road(0, 1, 10), road(1, 2, 10)]))
+}
+
+pub const demo_places: [u8] = embed "../demo/places.csv"
+pub const demo_roads: [u8] = embed "../demo/roads.csv"
+
+pub fn demo() -> County {
+  county_files.read_roads(
+    demo_roads.utf8_lossy(),
+    county_files.read_places(demo_places.utf8_lossy()),
+  ) catch _ {
+    panic("the demo county is valid")
+  }
 }
 
 fn both_ways(roads: [Road]) -> List<Road> {

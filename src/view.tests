@@ -1,7 +1,8 @@
 // A Session runs the view with no terminal.
 import ./county { County, Place }
 import ./desk { Limits }
-import ./samples { busy_line, free_line, moment, road, stamp, three_towns, valley }
+import ./feed { Mode }
+import ./samples { busy_line, demo, free_line, moment, road, stamp, three_towns, valley }
 
 fn desk_with(lines: Str, take land: County = valley()) -> Desk {
   var made = Desk.new(land, Limits { target: 8m, silent_after: 30m }, :live, moment("12:00"))
@@ -61,6 +62,54 @@ test "a crew whose newer line has gone from the file is listed as a problem" {
   shown.follow(one_out(), moment("12:00"))
   text = screen_after(shown, "p")
   expect text.contains(" 0 of 2 crews free") and text.contains("M1 needs a new line")
+}
+
+fn demo_desk(lines: Str, mode: Mode, clock: Str) -> Desk {
+  var made = Desk.new(demo(), Limits { target: 8m, silent_after: 30m }, mode, moment(clock))
+  made.follow(lines, moment(clock))
+  made
+}
+
+fn m1_free(time: Str = "12:00") -> Text {
+  "2027-01-08T{time}Z,M1,free,Old Town,Old Town,2027-01-08T20:00Z\n"
+}
+
+fn m1_says(status: Str) -> Text { "2027-01-08T12:00Z,M1,{status}\n" }
+
+test "a free line that's sent again doesn't undo a call or a rest in the same minute" {
+  (status, mode) = (each("busy", "resting"), each(Mode.all))
+  out = demo_desk(m1_free() + m1_says(status), mode, "12:01")
+  expect listed(out, :crews).contains("M1 {status}") and out.lines.problem_count() == 0
+
+  repeated = demo_desk(m1_free() + m1_says(status) + m1_free(), mode, "12:01")
+  expect listed(repeated, :crews).contains("M1 unclear see Problems")
+  expect screen_after(repeated).contains("8 min: 0 of") and repeated.lines.problem_count() == 1
+  expect listed(repeated, :problems)
+    .contains("Line 3: it says free, but a busy or resting line has the same time")
+}
+
+test "a free line that's a second later than a call frees the crew" {
+  lines = m1_free() + m1_says("busy") + m1_free() + m1_free("12:00:01")
+  text = screen_after(demo_desk(lines, each(Mode.all), "12:01"), "c")
+  expect text.contains("M1 free") and text.contains("8 min: 37,900 of")
+}
+
+test "a relief crew takes over a name in the minute that it goes off" {
+  shown = demo_desk(m1_says("off") + m1_free(), each(Mode.all), "12:01")
+  text = screen_after(shown, "c")
+  expect text.contains("M1 free") and text.contains("8 min: 37,900 of")
+  expect shown.lines.problem_count() == 0
+}
+
+test "deleting a call doesn't free its crew by a line with the same time" {
+  m2_free = free_line("12:00", "M2", "Eastwick")
+  var shown = demo_desk(m1_free() + m1_says("busy") + m2_free, :live, "12:01")
+  shown.follow((m1_free() + m2_free).into_bytes(), moment("12:01"))
+  expect listed(shown, :crews).contains("M1 unclear see Problems M2 free")
+  expect listed(shown, :problems).contains("M1 needs a new line")
+
+  shown.follow((m1_free() + m2_free + m1_free("12:01")).into_bytes(), moment("12:01"))
+  expect listed(shown, :crews).contains("M1 free") and shown.lines.problem_count() == 0
 }
 
 test "+ zooms in on the selected gap, and - zooms out" {
