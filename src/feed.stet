@@ -260,7 +260,7 @@ fn Feed.replayed_until(self, now: Moment) -> Roster {
 pub fn Feed.reports(self, now: Moment) -> List<Report> {
   claim crews.is_one_for_each_crew(result)
 
-  // Rule 7, for a live file.
+  // Rules 7 and 8, for a live file.
   claim if @mode is :live {
     every report in result {
       if report.status is :free(_) {
@@ -269,7 +269,7 @@ pub fn Feed.reports(self, now: Moment) -> List<Report> {
     }
   }
 
-  // Nor was any newer line about a free crew ever in the file.
+  // Nor was any line that may be newer ever in the file.
   claim if @mode is :live {
     every report in result {
       if report.status is :free(_) {

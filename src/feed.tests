@@ -211,11 +211,32 @@ test "in a replay, a call that's out of order counts from its own time" {
 }
 
 type Few = Int where 0 <= it < 3
-data Line { minute: Few, crew: Few, is_free: Bool }
+
+table Word | label: Str | wins_ties: Bool {
+  free     | "free"     | false
+  busy     | "busy"     | true
+  resting  | "resting"  | true
+  off      | "off duty" | false
+}
+
+data Line { minute: Few, crew: Few, word: Word }
 
 fn Line.written(self) -> Text {
   (clock, crew) = ("12:0{@minute}", "M{@crew}")
-  if @is_free { free_line(clock, crew, "Ash") } else { busy_line(clock, crew) }
+  if @word is :free {
+    free_line(clock, crew, "Ash")
+  } else {
+    "{stamp(clock)},{crew},{@word.name}\n"
+  }
+}
+
+// Whether the line at `index` says free, below a busy or resting one with the same time.
+fn is_tied(lines: [Line], index: Size) -> Bool {
+  line = lines[index]
+  line.word is :free
+    and lines[..index].any(
+      above => above.word.wins_ties and above.crew == line.crew and above.minute == line.minute
+    )
 }
 
 test "however the file arrives, each crew is as its newest line says, unless that's disputed" (
@@ -234,15 +255,20 @@ test "however the file arrives, each crew is as its newest line says, unless tha
     own = lines.filter(line => line.crew == crew)
     last_minute = try own.map(line => line.minute).max()
     newest = try own.find_last_where(line => line.minute == last_minute)
-    if not own[newest].is_free { return "M{crew} busy" }
-    if own[newest..].all(line => line.is_free) { "M{crew} free" } else { "M{crew} unclear" }
+    if own[newest].word is not :free { return "M{crew} {own[newest].word.label}" }
+    is_disputed = is_tied(own, newest) or own[newest..].any(line => line.word is not :free)
+    if is_disputed { "M{crew} unclear" } else { "M{crew} free" }
   })
 
   expect feed.follow(contents, "12:02") == expected.join(", ")
-  if lines.map(line => line.minute).is_sorted() { expect feed.problem_count() == 0 }
+  if lines.map(line => line.minute).is_sorted() {
+    tied = List.filled_by(lines.size, index => index).filter(index => is_tied(lines, index))
+    listed = List.filled_by(feed.problem_count(), number => feed.problem(number).line)
+    expect listed.reversed() == tied.map(index => some(index + 1))
+  }
 }
 
-test "in a replay, no crew is free in the minute of a call, unless a line below says so" (
+test "in a replay, no crew is free in the minute of a call, or of an off line that's its last" (
   lines: List<Line>,
   has_ending: Bool,
 ) {
@@ -252,8 +278,42 @@ test "in a replay, no crew is free in the minute of a call, unless a line below 
   for minute in 0..3 {
     standings = feed.standings("12:0{minute}")
     for crew in 0..3 {
-      last = lines.last_where(line => line.crew == crew and line.minute == minute) else continue
-      if not last.is_free { expect not standings.contains("M{crew} free") }
+      own = lines.filter(line => line.crew == crew and line.minute == minute)
+      if own.any(line => line.word.wins_ties) or own.last()?.word == some(:off) {
+        expect not standings.contains("M{crew} free")
+      }
+    }
+  }
+}
+
+// What happens next to a file of one crew's lines, each in one of three minutes.
+type Change = adds(Few, Word) | garbles(Few) | deletes(Few) | waits
+
+test "whatever becomes of the file, no free line undoes a call or a rest with its own time" (
+  changes: [Change; 16],
+  mode: Mode,
+  start: Few,
+) {
+  // The clock may start so early that some of the lines are dated ahead of it.
+  var feed = Feed.new(mode), lines = List<Text>(), now = moment("11:59") + 1m * start
+  var ever_written = ""
+  land = valley()
+  for change in changes {
+    match change {
+      :adds(minute, word) => lines.push(Line { minute, crew: 1, word }.written())
+      :garbles(minute) => lines.push("{stamp("12:0{minute}")},M1,bussy\n")
+      :deletes(back) => if back < lines.size { _ = lines.remove(lines.size - 1 - back) }
+      :waits => now += 1m
+    }
+
+    contents = lines.join("")
+    ever_written.add(contents)
+    feed.update(contents, land, now)
+    known = if mode is :live { ever_written[..] } else { contents[..] }
+    for report in feed.advance(now) {
+      if report.status is not :free(_) { continue }
+      clock = "12:0{(report.at - moment("12:00")) / 1m}"
+      expect not ["busy", "resting"].any(word => known.contains("{stamp(clock)},M1,{word}"))
     }
   }
 }

@@ -14,18 +14,27 @@ pub table Objection | reason: Str {
 // may have been written as late as `until`.
 pub type Event = heard(Report) | doubted(name: Text, until: Moment)
 
+// Whether `other` says that the crew is busy or resting, at just the time of the `free` line.
+spec fn is_tied_with(other: Report, free: Report) -> Bool {
+  other.status is :busy | :resting
+    and name_key(other.crew) == name_key(free.crew)
+    and other.at == free.at
+}
+
 // Whether `event` leaves a free line standing. `is_below` says that it came after that line.
 pub spec fn leaves_free(event: Event, is_below: Bool, free: Report) -> Bool {
   match event {
     :heard(other) => name_key(other.crew) != name_key(free.crew)
-      or (other.at <= free.at and (not is_below or other.status is :free(_)))
+      or (other.at <= free.at
+        and not is_tied_with(other, free)
+        and (not is_below or other.status is :free(_)))
     :doubted(name, until) =>
       name_key(name) != name_key(free.crew) or (until <= free.at and not is_below)
   }
 }
 
-// Rule 7. A good line said just this, and it wasn't late: no line about the crew may be newer. Nor
-// has any line since then been bad, or said that the crew isn't free.
+// Rules 7 and 8. A good line said just this, and it wasn't late: no line about the crew may be
+// newer. Nor has any line since then been bad, or said that the crew isn't free.
 pub spec fn is_vouched_for(history: [Event], free: Report) -> Bool {
   any own in 0..history.size {
     history[own] == :heard(free)
