@@ -1,14 +1,11 @@
 # Notes
 
 ## Open questions
-The first three are cases in which rule 7 doesn't hold, because the status file can't show the truth.
+The first two are cases in which rule 7 doesn't hold, because the status file can't show the truth.
 
 - Is there a list of the crews? Without one, a misspelled name such as `Ml` or `M 1` is a new crew. So
   M1 stays cover while it's on a call, or counts twice if the line says free, until it falls silent.
   No problem is listed. With a list, such a line could be flagged, though not whose it is.
-- Which is newer, of a free line and a call with the same time? The one that's read later. So with
-  times in whole minutes, a free line that's late or sent twice can undo a call. Letting the call win
-  would instead hide a crew that's stood down within the minute. Times with seconds make both rare.
 - When was a line written, if it was already in the file when that was read from the top, or if it's
   replayed? A bad one with no usable time is taken to be as new as the good lines above it, and newer
   than its crew's. So after a restart, a late free line below it that's newer than those counts as
@@ -33,13 +30,18 @@ The first three are cases in which rule 7 doesn't hold, because the status file 
 5. No crew is sent where it can't get back to its base before its shift ends.
 6. No standby post would gain more from one extra crew than the one that's shown first.
 7. A status line that's late, garbled or half written never makes a crew look free.
+8. A free line never undoes a busy or resting line that has the same time.
 
 ## Other rules
 - Names of crews and places match whatever their case, and without any characters that can't be seen.
   A misspelled crew is taken for a new one.
 - Case, spaces, hyphens and underscores don't matter in a county file's header. Other columns are
   ignored, but one that says yes or no is refused if there's no `standby` or `one_way` column.
-- A crew's newest line by time is its status, and a tie goes to the later line in the file.
+- A crew's newest line by time is its status, and a tie goes to the later line in the file, except as
+  rule 8 says. So a free line counts below an off line or a bad line with its time.
+- A free line below a busy or resting one with just the same time is a problem, whatever is between
+  them, and even if that one was dated too far ahead when it was read. The crew is unclear, unless it
+  has a line with a later time.
 - A line is a problem if it can't be parsed, has no line ending yet, is dated over a minute ahead of
   a live clock, or takes a crew out of cover but is dated before that crew's free line. Each known
   crew that it names is then unclear, and isn't cover, until its next good line.
@@ -56,8 +58,9 @@ The first three are cases in which rule 7 doesn't hold, because the status file 
 - The status file is read twice a second. If it's edited or replaced, it's read from the top.
   While it can't be read, no crew counts. It has to exist at the start.
 - Until the program ends, it remembers what a live file has said. A free line doesn't count if it's
-  older than a line, good or bad, that was once there about its crew. So a bad line that's mended in
-  place, and keeps its time, only counts if it was added with a usable time since the last start or edit.
+  older than a line, good or bad, that was once there about its crew, or has the time of a whole busy
+  or resting one. So a bad line that's mended in place, and keeps its time, only counts if it was
+  added with a usable time since the last start or edit.
 - No time is allowed for getting under way, so take that off the target.
 - A drive of exactly the target is within it. A return exactly at the shift's end is too late.
 - A free crew is cover until its shift ends, even if it's far from its base.

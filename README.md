@@ -40,8 +40,10 @@ All three are CSV. The first two need a header, and a mistake in either stops th
 - **Roads:** `from,to,minutes,one_way`. A road runs both ways unless the optional `one_way` is `yes`.
 - **Status:** `time,crew,status,place,base,shift_end`, in that order, with a line ending on every
   line. `status` is `free`, `busy`, `resting` or `off`, and only `free` needs the last three cells.
-  Times need a `Z` or an offset, and are shown in the local zone. Give them seconds, since a tie goes
-  to the later line. To correct a line, add a new one: deleting a call doesn't free its crew.
+  Times need a `Z` or an offset, and are shown in the local zone. Give them seconds if you can. A free
+  line never undoes a busy or resting one with the same time, so **a crew that's stood down within the
+  same minute needs a later time.** Any other tie goes to the later line. To correct a line, add a new
+  one: deleting a call doesn't free its crew.
 
 ## What's proved, and what's tested
 The proofs start from the county and the status lines as they've been parsed, and end at the numbers
@@ -58,11 +60,12 @@ Proved, of a live status file:
 - A crew is free only on the word of a whole, good line. No good line about it is newer, no bad line
   above may be newer (NOTES.md says how those are dated), and no line below names it and is bad, half
   written or says anything but free.
-- Nor has the desk read a newer whole line about that crew since it started, even if the file has
-  since been edited, cut short or replaced. No crew counts while the desk knows the file is lost.
-- A good line becomes its crew's report, unless it's older than the last one, than a doubt about that
-  crew, or than what's remembered from before an edit. That the last two hold a crew back no longer
-  than they should is only tested.
+- Nor has the desk read a whole line about that crew that's newer, or that says busy or resting with
+  the same time, since it started, even if the file has since been edited, cut short or replaced. No
+  crew counts while the desk knows the file is lost.
+- A good line becomes its crew's report, unless it says free below a busy or resting one with its
+  time, is older than the last one, or is held back by a doubt about that crew or by what's remembered
+  from before an edit. That the last two hold a crew back no longer than they should is only tested.
 
 Proved, of the desk after every line, tick and key, in a replay too:
 - It has one report for each crew. A crew is cover exactly when that report says it's free, it isn't
@@ -85,7 +88,7 @@ Only tested:
 - Parsing all three files, telling a comment from a line that has run into one, matching names, and
   picking names and times out of a bad line, even those of a crew that's yet to report. **A line whose
   crew's name is itself garbled or misspelled can't take that crew out of cover.**
-- When a replay's lines take effect, and so what late and bad lines do in a replay.
+- When a replay's lines take effect, and so what late, tied and bad lines do in a replay.
 - Doubting an old bad line until the time of the start.
 - Looking at the file twice a second, telling the desk when it's lost, and giving it the right time.
 - Finding a better move within a minute, as time passes.

@@ -7,8 +7,10 @@ pub const max_clock_skew = 1m
 // Where a free crew is, and where it has to be by the end of its shift.
 pub data Duty { place: PlaceId, base: PlaceId, shift_end: Moment }
 
-// `unclear` stands for a line that named the crew but couldn't be understood.
-pub type Status = free(Duty) | busy | resting | off | unclear
+// `unclear` stands for a line that named the crew but couldn't be understood, and `tied` for a free
+// one with the time of a busy or resting one. Unlike a bad line, a tie leaves no doubt about the
+// date.
+pub type Status = free(Duty) | busy | resting | off | unclear | tied
 
 pub data Report { crew: Text, at: Moment, status: Status }
 
@@ -34,7 +36,7 @@ pub fn Report.standing(self, when: When) -> Standing {
     :busy => :busy
     :resting => :resting
     :off => :off
-    :unclear => :unclear
+    :unclear | :tied => :unclear
   }
 }
 

@@ -127,13 +127,18 @@ fn Desk.summary(self) -> List<(Text, Int, Int, Moment)> {
 test "nothing that the desk keeps goes stale" (steps: [Step; 12]) {
   var desk = desk_with(""), lines = "", now = moment("12:00")
   var recent = List<(Moment, List<FreeCrew>, List<(Text, Int, Int, Moment)>)>()
+  var called = Set<(Few, Moment)>(), tie_count = 0
   names = valley().places.map(place => place.name)
   for step in steps {
     match step {
       :frees(crew, place, base, left) => {
         lines.add("{now},M{crew},free,{names[place]},{names[base]},{now + 1m * left}\n")
+        if called.has((crew, now)) { tie_count += 1 }
       }
-      :calls(crew) => lines.add("{now},M{crew},busy\n")
+      :calls(crew) => {
+        lines.add("{now},M{crew},busy\n")
+        called.add((crew, now))
+      }
       :waits(minutes) => now += 15s * minutes
       :later => desk.show_later()
       :earlier => desk.show_earlier()
@@ -144,7 +149,7 @@ test "nothing that the desk keeps goes stale" (steps: [Step; 12]) {
     fresh.chosen = desk.chosen
     fresh.follow(lines, now)
     expect desk.shown.depths == fresh.shown.depths and desk.shift_ends == fresh.shift_ends
-    expect desk.advice.extra == fresh.advice.extra and desk.lines.problem_count() == 0
+    expect desk.advice.extra == fresh.advice.extra and desk.lines.problem_count() == tie_count
 
     // The moves may be the ones that the same crews were given less than a minute earlier.
     (at, free) = (fresh.when().at, fresh.shown.crews())

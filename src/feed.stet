@@ -130,13 +130,15 @@ fn Feed.read_line(edit self, line: [u8], land: County, now: Moment, written: Mom
       none => @in_file.history.size == told
       some(report) if is_believable(report.at, @mode, now) =>
         @in_file.history[told..] == [:heard(report)]
-      some(report) => are_doubts_of(
-        @in_file.history[told..],
-        [Mention { name: report.crew, at: none }],
-        @mode,
-        now,
-        written,
-      )
+      some(report) => @in_file.history.size == told + 2
+        and @in_file.history[told + 1] == :postdated(report)
+        and are_doubts_of(
+          @in_file.history[told..told + 1],
+          [Mention { name: report.crew, at: none }],
+          @mode,
+          now,
+          written,
+        )
     }
   } else {
     are_doubts_of(
@@ -163,12 +165,8 @@ fn Feed.read_line(edit self, line: [u8], land: County, now: Moment, written: Mom
 
   // If this were kept, it would outrank every true report until its time came.
   if @is_premature(report.at, now) {
-    return @reject(
-      "it's dated in the future",
-      [Mention { name: report.crew, at: none }],
-      now,
-      written,
-    )
+    @note_problem("it's dated in the future")
+    return @in_file.distrust(report, written)
   }
 
   @in_file.meet(report.crew)
@@ -319,7 +317,13 @@ fn Feed.passing_problems(self) -> List<Problem> {
 
   for _, report in @in_file.roster.newest {
     if @earlier.outdates(report) {
-      reason = "{report.crew} needs a new line: the file had a later one before it changed"
+      rival = if @earlier.has_later_than(report) {
+        "a later one"
+      } else {
+        "a busy or resting one with the same time"
+      }
+
+      reason = "{report.crew} needs a new line: the file had {rival} before it changed"
       found.push(Problem { line: none, reason })
     }
   }

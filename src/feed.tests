@@ -178,6 +178,41 @@ test "a free line that was dated too late doesn't hide a call, even once its tim
     == "M1 unclear"
 }
 
+test "a call wins a tie, whatever comes between it and the free line" {
+  var feed = Feed.new(each(Mode.all))
+  between = each(
+    "{stamp("12:00")},M1,off\n",
+    "{stamp("12:00")},M1,bussy\n",
+    free_line("12:00", "M1", "Ash"),
+  )
+  contents = busy_line("12:00", "M1") + between + free_line("12:00", "m1", "Ash")
+  expect feed.follow(contents, "12:00") == "m1 unclear"
+  expect feed.problem(0) == Problem { line: 3, reason: ledger.Objection.tied.reason }
+}
+
+test "a call wins a tie, though it was dated ahead when it was read" {
+  var feed = Feed.new(:live)
+  call = busy_line("12:05", "M1")
+  _ = feed.follow(two_free() + call, "12:03")
+  contents = two_free() + each(call, "") + free_line("12:05", "M1", "Ash")
+  expect feed.follow(contents, "12:05") == "M1 unclear, M2 free"
+}
+
+test "a tie that comes after a later free line only holds until that line's time" {
+  contents =
+    busy_line("12:00", "M1") + free_line("12:05", "M1", "Ash") + free_line("12:00", "M1", "Ash")
+  var live = Feed.new(:live), replay = Feed.new(:replay)
+  expect live.follow(contents, "12:05") == "M1 free" and live.problem(0).line == 3
+  expect replay.follow(contents, "12:04") == "M1 unclear" and replay.standings("12:05") == "M1 free"
+}
+
+test "a tie doesn't bring back the doubt from an old garbled line" {
+  var feed = Feed.new(:live)
+  contents = two_free() + "M1,busy\n" + busy_line("12:05", "M1") + free_line("12:05", "M1", "Ash")
+  expect feed.follow(contents, "12:20") == "M1 unclear, M2 free"
+  expect feed.follow(contents + free_line("12:06", "M1", "Ash"), "12:21") == "M1 free, M2 free"
+}
+
 test "a replayed line waits for its time" {
   var feed = Feed.new(:replay)
   contents = two_free() + busy_line("12:10", "M1") + "{stamp("12:20")},M2,bussy\n"

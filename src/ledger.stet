@@ -8,11 +8,12 @@ pub table Objection | reason: Str {
   // Either this line is late or the free one has the wrong time, and there's no telling which.
   disputed          | "it's dated before an earlier line that says free"
   maybe_late        | "it says free, but may be older than a bad line above it"
+  tied              | "it says free, but a busy or resting line has the same time"
 }
 
 // What the ledger has been told of a crew. `doubted` is a bad line that has `name` in it, and that
-// may have been written as late as `until`.
-pub type Event = heard(Report) | doubted(name: Text, until: Moment)
+// may have been written as late as `until`. `postdated` is a line that was dated too far ahead.
+pub type Event = heard(Report) | doubted(name: Text, until: Moment) | postdated(Report)
 
 // Whether `other` says that the crew is busy or resting, at just the time of the `free` line.
 spec fn is_tied_with(other: Report, free: Report) -> Bool {
@@ -30,6 +31,7 @@ pub spec fn leaves_free(event: Event, is_below: Bool, free: Report) -> Bool {
         and (not is_below or other.status is :free(_)))
     :doubted(name, until) =>
       name_key(name) != name_key(free.crew) or (until <= free.at and not is_below)
+    :postdated(other) => not is_tied_with(other, free)
   }
 }
 
@@ -48,7 +50,43 @@ spec fn is_remembered(event: Event, roster: Roster, free_from: Map<Text, Moment>
     :heard(report) =>
       roster.newest.get(name_key(report.crew)) is some(known) and known.at >= report.at
     :doubted(name, until) => free_from.get(name_key(name)) is some(start) and start >= until
+    :postdated(_) => true
   }
+}
+
+// When each crew was said to be busy or resting. The newest such time isn't enough, since a replay
+// goes through them all.
+type Calls { times: Set<(Text, Moment)> = Set() }
+
+spec fn is_call(event: Event, key: Str, at: Moment) -> Bool {
+  event is :heard(report) | :postdated(report)
+    and report.status is :busy | :resting
+    and name_key(report.crew) == key
+    and report.at == at
+}
+
+spec fn Calls.are_those_of(self, history: [Event]) -> Bool {
+  opaque
+  every key: Text, at: Moment {
+    @times.has((key, at)) == history.any(event => is_call(event, key, at))
+  }
+}
+
+proof fn noting_keeps_up(before: Calls, after: Calls, history: [Event], event: Event) {
+  require before.are_those_of(history)
+  require every key: Text, at: Moment {
+    after.times.has((key, at)) == (before.times.has((key, at)) or is_call(event, key, at))
+  }
+
+  claim after.are_those_of(history + [event])
+}
+
+fn Calls.note(edit self, report: Report) {
+  if report.status is :busy | :resting { @times.put((name_key(report.crew), report.at)) }
+}
+
+fn Calls.has_time_of(self, report: Report) -> Bool {
+  @times.has((name_key(report.crew), report.at))
 }
 
 // A part of a bad line. A name in it with no time of its own may be as new as `until`.
@@ -59,6 +97,7 @@ pub type Ledger {
   // For the key of each name in a bad line, the earliest date that a free line can then have. It
   // may be that of a crew that's yet to report.
   free_from: Map<Text, Moment> = Map(),
+  calls: Calls = Calls {},
   // Kept to be searched for the name of each crew, when it first reports.
   garbled: List<Garbled> = [],
   // The latest date of any report.
@@ -70,6 +109,7 @@ pub type Ledger {
   }
 
   claim every event in @history { is_remembered(event, @roster, @free_from) }
+  claim @calls.are_those_of(@history)
   claim every event in @history {
     if event is :heard(report) { report.at <= @latest }
   }
@@ -80,6 +120,7 @@ pub fn Ledger.objection(self, report: Report) -> Objection? {
   key = name_key(report.crew)
   if report.status is :free(_) {
     if @free_from.get(key) is some(start) and report.at < start { return :maybe_late }
+    if @calls.has_time_of(report) { return :tied }
   } else if @roster.newest.get(key) is some(known) {
     if known.status is :free(_) and report.at < known.at { return :disputed }
   }
@@ -91,19 +132,25 @@ pub fn Ledger.objection(self, report: Report) -> Objection? {
 pub fn Ledger.hear(edit self, report: Report) -> Report {
   claim @history == old @history + [:heard(report)]
 
-  // A line that's no older than the crew's last, or than a bad one that named it, is believed.
+  // A line that's no older than the crew's last, or than a bad one that named it, is believed,
+  // unless it says free at the time of a call.
   spec key = name_key(report.crew)
   claim if ((old @roster).newest.get(key)?.at else report.at) <= report.at
-      and ((old @free_from).get(key) else report.at) <= report.at {
+      and ((old @free_from).get(key) else report.at) <= report.at
+      and not (report.status is :free(_)
+        and (old @history).any(event => is_call(event, key, report.at))) {
     @roster.newest.get(key) == report
   }
 
   counted = match @objection(report) {
     some(:disputed) => @unclear(report.crew, report.at) else panic("it disputes a known report")
     some(:maybe_late) => Report { ..report, status: :unclear }
+    some(:tied) => Report { ..report, status: :tied }
     none => report
   }
 
+  @calls.note(report)
+  proof noting_keeps_up(old @calls, @calls, @history, :heard(report))
   @latest = max(@latest, report.at)
   @roster.record(counted)
   @history = proof_only(@history + [:heard(report)])
@@ -144,6 +191,14 @@ pub fn Ledger.doubt(edit self, name: Str, stated: Moment?, written: Moment?) -> 
   counted
 }
 
+// Takes a line that's dated too far ahead. It only raises a doubt, but if it's a call, its sender
+// may yet repeat a free line with the same time.
+pub fn Ledger.distrust(edit self, report: Report, written: Moment?) {
+  _ = @doubt(report.crew, none, written)
+  @calls.note(report)
+  @history = proof_only(@history + [:postdated(report)])
+}
+
 pub fn Ledger.set_aside(edit self, take stretch: Stretch, written: Moment?) {
   claim @history == old @history and identical(@roster, old @roster)
 
@@ -174,17 +229,23 @@ pub fn Ledger.keep_doubts_until(edit self, now: Moment) {
 }
 
 // What a file said before it was read again from the top, as the earliest date that each name's
-// free line can have. A line that's no longer in the file may have been true all the same.
+// free line can have, and the dates that it can't. A line that's no longer in the file may have
+// been true all the same.
 pub type Memory {
   free_from: Map<Text, Moment> = Map(),
+  calls: Calls = Calls {},
   pub readonly history: ProofOnly<List<Event>> = proof_only([]),
 }
-  claim every event in @history {
-    match event {
-      :heard(report) => reaches(@free_from, name_key(report.crew), report.at)
-      :doubted(name, until) => reaches(@free_from, name_key(name), until)
-    }
+  claim @calls.are_those_of(@history)
+  claim every event in @history { is_reached(event, @free_from) }
+
+spec fn is_reached(event: Event, free_from: Map<Text, Moment>) -> Bool {
+  match event {
+    :heard(report) => reaches(free_from, name_key(report.crew), report.at)
+    :doubted(name, until) => reaches(free_from, name_key(name), until)
+    :postdated(_) => true
   }
+}
 
 spec fn reaches(free_from: Map<Text, Moment>, key: Str, at: Moment) -> Bool {
   free_from.get(key) is some(start) and start >= at
@@ -196,18 +257,28 @@ pub fn Memory.keep(edit self, ledger: Ledger) {
   claim @history == old @history + ledger.history
 
   @free_from = merged(merged(@free_from, report_times(ledger.roster)), ledger.free_from)
+  prove every event in @history { is_reached(event, @free_from) }
+  prove every key, report in ledger.roster.newest { reaches(@free_from, key, report.at) }
+  prove every key, start in ledger.free_from { reaches(@free_from, key, start) }
+  prove every event in ledger.history { is_reached(event, @free_from) } by {
+    prove is_remembered(event, ledger.roster, ledger.free_from)
+  }
+
+  @calls.times.add_all(ledger.calls.times)
   @history = proof_only(@history + ledger.history)
 }
 
-// Whether `report` says free, but is older than something that the file once said of its crew.
+// Whether `report` says free, but may be older than something that the file once said of its crew.
 pub fn Memory.outdates(self, report: Report) -> Bool {
   claim if report.status is :free(_) and not result {
     every event in @history { leaves_free(event, false, report) }
   }
 
-  report.status is :free(_)
-    and @free_from.get(name_key(report.crew)) is some(start)
-    and report.at < start
+  report.status is :free(_) and (@has_later_than(report) or @calls.has_time_of(report))
+}
+
+pub fn Memory.has_later_than(self, report: Report) -> Bool {
+  @free_from.get(name_key(report.crew)) is some(start) and report.at < start
 }
 
 fn raise(edit free_from: Map<Text, Moment>, key: Str, start: Moment) {

@@ -125,7 +125,7 @@ fn crew(desk: Desk, report: Report, local: Zone) {
       "until {words.clock(local, duty.shift_end, desk.now)} at {desk.land.places[duty.place].name}"
     }
     :free(duty) if standing is :off => "shift end {words.clock(local, duty.shift_end, desk.now)}"
-    :unclear => "see Problems"
+    :unclear | :tied => "see Problems"
     else => "last heard {words.clock(local, report.at, desk.now)}"
   }
 
