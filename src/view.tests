@@ -148,7 +148,7 @@ test "a move says what it gains, who loses, and when the crew has to leave" {
 
 // The words in the lists beside the map, with a space between each and the next.
 fn listed(take shown: Desk, tab: Tab) -> Text {
-  var session = ui.Session.new((side_width, 24))
+  var session = ui.Session.new((side_width, 60))
   frame = session.render((edit provider) => with ui.View = edit provider {
     tab_bar(shown, tab)
     _ = lists.show(tab, 0, shown, Zone.new_utc())
@@ -233,6 +233,80 @@ test "a forecast's moves allow for the shifts that end after it" {
     + free_line("12:00", "M3", "Birch", "13:00")
   text = screen_after(desk_with(lines, three_towns()), right)
   expect text.starts_with("FORECAST for 13:00") and text.contains("No move would cover")
+}
+
+const warning = "only after the moves above"
+
+// What the list says of each move, without its number.
+fn listed_moves(take shown: Desk) -> List<Text> {
+  var items = List<Text>()
+  for word in listed(shown, :moves).words() {
+    if word == "{items.size + 1}." {
+      items.push("")
+    } else if edit items.last() is some(item) {
+      item.add(if item.is_empty() { word } else { " {word}" })
+    }
+  }
+
+  items
+}
+
+// Each move's heading, with a ! if it ends with the warning.
+fn headings(take shown: Desk) -> List<Text> {
+  listed_moves(shown).map(item => {
+    (move, rest) = item.cut('+')
+    gain = rest?.words().first() else panic("it has a gain")
+    "{move}+{gain}{if item.ends_with(warning) { "!" } else { "" }}"
+  })
+}
+
+// M1 and the next crews are free at these places at noon.
+fn lineup(places: [Str]) -> Text {
+  var lines = ""
+  for index, place in places { lines.add(free_line("12:00", "M{index + 1}", place)) }
+  lines
+}
+
+fn five_crews() -> Text {
+  lineup(["Harbor", "Elm Park", "Ring Road", "Harbor", "Oakley"])
+}
+
+const five_moves: List<Text> = [
+  "M3 to Eastwick +14,300",
+  "M1 to Brookvale +7,000",
+  "M4 to Old Town +1,500",
+  "M2 to Northgate +1,100!",
+  "M5 to Stonebridge +1,200!",
+]
+
+test "a move that may lose cover if one above it is skipped has a warning" {
+  expect headings(demo_desk(five_crews(), :live, "12:00")) == five_moves
+}
+
+test "moves that gain whichever are made have no warning" {
+  expect headings(demo_desk(lineup(["Old Town"; 4]), :live, "12:00"))
+    == ["M1 to Stonebridge +25,800", "M2 to Elm Park +15,600", "M3 to Eastwick +9,000"]
+}
+
+test "a forecast's moves have warnings of their own" {
+  var shown =
+    demo_desk(five_crews() + free_line("12:00", "M6", "Elm Park", "13:00"), :live, "12:00")
+  expect headings(shown).size == 5 and headings(shown)[4] == "M6 to Northgate +1,100!"
+  expect listed(shown, :moves).count(warning) == 1
+  shown.show_later()
+  expect shown.chosen == moment("13:00") and headings(shown) == five_moves
+}
+
+test "a warning appears as soon as the clock puts the move's arrival at a shift end" {
+  lines = lineup(["Old Town", "Fernhill", "Fernhill", "Mere End"])
+    + free_line("12:00", "M5", "Stonebridge", "12:14")
+  var shown = demo_desk(lines, :live, "12:00")
+  above: List<Text> = ["M2 to Stonebridge +18,800", "M3 to Elm Park +11,600"]
+  expect headings(shown) == above + ["M4 to Eastwick +2,100"]
+  shown.tick(moment("12:01") - 1ms)
+  expect headings(shown) == above + ["M4 to Eastwick +2,100"]
+  shown.tick(moment("12:01"))
+  expect headings(shown) == above + ["M4 to Eastwick +2,100!"]
 }
 
 // The roads only run from Ash to Birch in 10 minutes, on to Cedar in 20, and back to Ash in 35.
