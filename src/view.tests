@@ -1,5 +1,6 @@
 // A Session runs the view with no terminal.
-import ./county { County, Place }
+import random
+import ./county { County, Place, PlaceId }
 import ./desk { Limits }
 import ./feed { Mode }
 import ./samples { busy_line, demo, free_line, moment, road, stamp, three_towns, valley }
@@ -307,6 +308,76 @@ test "a warning appears as soon as the clock puts the move's arrival at a shift 
   expect headings(shown) == above + ["M4 to Eastwick +2,100"]
   shown.tick(moment("12:01"))
   expect headings(shown) == above + ["M4 to Eastwick +2,100!"]
+}
+
+// The places with cover at `at`, if just the listed moves with these numbers are made.
+fn covered_after(shown: Desk, made: [Int], at: Moment) -> Set<PlaceId> {
+  var covered = Set<PlaceId>()
+  for unit in shown.shown.team {
+    if unit.crew.duty.shift_end <= at { continue }
+    own = made.first_where(number => shown.advice.suggestions[number].crew == unit.crew)
+    station = if own is some(number) {
+      shown.advice.suggestions[number].move.post
+    } else {
+      unit.from_here
+    }
+
+    for area in 0..shown.land.places.size {
+      if station.time(area) is some(drive) and drive <= 8m { covered.add(area) }
+    }
+  }
+
+  covered
+}
+
+fn residents(shown: Desk, areas: Set<PlaceId>) -> Int {
+  areas.keys().sum(area => Int(shown.land.places[area].population))
+}
+
+// Makes each listed move after every choice of those above it.
+fn expect_true_warnings(shown: Desk) {
+  items = listed_moves(shown)
+  expect items.size == shown.advice.suggestions.size
+  for number, item in items {
+    arrival = shown.when().at + shown.advice.suggestions[number].move.drive_there
+    var always_won = Set.of(List.filled_by(shown.land.places.size, area => PlaceId(area)))
+    var ever_lost = Set<PlaceId>()
+    for choice in 0..(1 << number) {
+      made =
+        List.filled_by(number, above => Int(above)).filter(above => ((choice >> above) & 1) == 1)
+      before = covered_after(shown, made, arrival)
+      after = covered_after(shown, made + [Int(number)], arrival)
+      expect item.ends_with(warning) or residents(shown, after) > residents(shown, before)
+      always_won.retain_all(after.difference(before))
+      ever_lost.add_all(before.difference(after))
+    }
+
+    expect item.ends_with(warning)
+      == (number >= 2 and residents(shown, always_won) <= residents(shown, ever_lost))
+  }
+}
+
+test "a move gains whichever of those above it are made, or else warns just as its worst case says" (
+  seed: u64,
+) {
+  var rng = random.new(seed), lines = "", now = moment("12:00")
+  places = demo().places
+
+  // The crews start in a few places, so that most have a move, and some go off during the drives.
+  haunts = List.filled_by(2 + rng.below(4), _ => places[rng.below(places.size)].name)
+  for number in 0..4 + rng.below(4) {
+    place = haunts[rng.below(haunts.size)]
+    remaining = if rng.below(3) == 0 { 1m * (3 + rng.below(25)) } else { 8h }
+    lines.add("{now},M{number},free,{place},{place},{now + remaining}\n")
+  }
+
+  var shown = demo_desk(lines, :live, "12:00")
+  if rng.below(3) == 0 { shown.show_later() }
+  for _ in 0..4 {
+    expect_true_warnings(shown)
+    now += 20s * rng.below(10)
+    shown.tick(now)
+  }
 }
 
 // The roads only run from Ash to Birch in 10 minutes, on to Cedar in 20, and back to Ash in 35.
