@@ -16,8 +16,6 @@ The first two are cases in which rule 7 doesn't hold, because the status file ca
   doesn't, since it may be a late line. So a sender that stamps whole minutes may have to send again.
 - Should deleting a call from a live file free its crew? It doesn't, since a file that's cut short or
   saved over with an old copy looks the same. The crew needs a new line.
-- Should every choice of the listed moves be safe together? Only one alone, or those from the top
-  down, are. Making the first and third may uncover a town that the second would have taken over.
 - Should a free crew stop counting when it has to leave for its base? It counts until its shift ends,
   so the map and the forecasts overstate cover for as long as that drive takes.
 
@@ -31,6 +29,8 @@ The first two are cases in which rule 7 doesn't hold, because the status file ca
 6. No standby post would gain more from one extra crew than the one that's shown first.
 7. A status line that's late, garbled or half written never makes a crew look free.
 8. A free line never undoes a busy or resting line that has the same time.
+9. A listed move with no warning raises the covered total on arrival, whichever of the moves above it
+   are made.
 
 ## Other rules
 - Names of crews and places match whatever their case, and without any characters that can't be seen.
@@ -69,15 +69,16 @@ The first two are cases in which rule 7 doesn't hold, because the status file ca
 - A crew returns to the base that its newest report names. A move needs no least time on standby. It
   says when the crew has to leave again, and the coordinator judges whether it's worth making.
 - Moves are chosen one at a time, greatest gain first and then shortest drive, with at most one for
-  each crew. That may not be the best set. Make them one at a time or from the top down, since two
-  that skip one above them aren't checked together.
+  each crew. That may not be the best set.
 - A move is judged among the crews that are free when it sets off and whose shifts end after it
   arrives. A shift that ends exactly on arrival is over. The order, the residents who lose cover and
   the map's marks follow the same measure, in forecasts too.
 - The moves above it count as made, even if they'd arrive later, and it has to gain if it's made
   alone too. Cover along the way isn't counted.
-- Every listed move and its numbers stay true as the clock runs. A move that becomes helpful, or the
-  best, only because time passes may take up to a minute to appear.
+- From the third on, a move has a warning if its worst case wins no more residents than it loses. A
+  place is won if it would be under every choice of the moves above, and lost if it would be under any.
+- Every listed move, its numbers and its warning stay true as the clock runs. A move that becomes
+  helpful, or the best, only because time passes may take up to a minute to appear.
 - The extra crew's post is for the crews as they stand, before any move.
 - A percentage is rounded down, and a drive time up.
 - A map cell that holds several places shows the worst covered. Labels and roads are left out where

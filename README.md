@@ -28,8 +28,12 @@ free crew counts without a new line (30m), so a crew that stays free has to keep
 
 A move is judged at its arrival, without the crews whose shifts have ended by then, so it may take
 over from a crew that's about to go off. **Shifts that end after the arrival don't affect its gain,**
-even a minute after, so look at the forecasts for what follows. **Make moves one at a time or from the
-top down,** since two that skip one between them can lose cover together.
+even a minute after, so look at the forecasts for what follows.
+
+A move's number assumes that those above it are made. **One that's marked `only after the moves above`
+may gain nothing, or lose cover, if you skip some of them.** Any other gains whichever of them are
+made, though the amount may differ. The warning takes the worst case for each place separately, so it
+may warn of a move that would have been safe.
 
 ## The files
 All three are CSV. The first two need a header, and a mistake in either stops the program.
@@ -80,6 +84,7 @@ Proved, of the desk after every line, tick and key, in a replay too:
   that it names, and still raises the total if it's made alone. The roads take its crew there and on
   to its base before its shift ends. This is checked again at each tick, by a check that's proved,
   and the moves are planned again if one no longer passes.
+- A listed move with no warning raises that total whichever of the moves above it are made.
 
 Proved, at the moment when moves are planned: each is the best that's left, and the list only ends
 when no move would help. The planner's quick scores always agree with the check.
@@ -91,6 +96,7 @@ Only tested:
 - When a replay's lines take effect, and so what late, tied and bad lines do in a replay.
 - Doubting an old bad line until the time of the start.
 - Looking at the file twice a second, telling the desk when it's lost, and giving it the right time.
+- That just the moves whose worst case doesn't gain have the warning.
 - Finding a better move within a minute, as time passes.
 - The keys, and all that's drawn or written on the screen, including the order of the gaps, their
   nearest crews, and a move's "there" and "leave by" times.

@@ -20,7 +20,7 @@ pub type Advice {
   pub readonly extra: Posting?,
 }
 
-spec fn Advice.moves(self) -> [Move] { @suggestions.map(suggestion => suggestion.move) }
+pub fn Advice.moves(self) -> List<Move> { @suggestions.map(suggestion => suggestion.move) }
 
 // Whether each move passes the check, if it sets off at `setting.start`.
 pub spec fn Advice.is_sound_in(self, setting: Setting) -> Bool {
@@ -94,7 +94,7 @@ pub fn Advice.holds_in(self, setting: Setting) -> Bool {
   is_shift_end_near =
     setting.team.any(unit => unit.crew.duty.shift_end <= setting.start + @longest_drive)
   if waited < 0s or (is_shift_end_near and waited >= replan_interval) { return false }
-  moves.still_hold(setting, @suggestions.map(suggestion => suggestion.move))
+  moves.still_hold(setting, @moves())
 }
 
 // The crew has to have left the post by then, to be at its base when its shift ends.

@@ -112,6 +112,29 @@ fn Limits.asked(self, now: Moment, at: Moment) -> When {
 // The time that's on show.
 pub fn Desk.when(self) -> When { @limits.asked(@now, @chosen else @now) }
 
+fn Desk.setting(self) -> Setting {
+  Setting {
+    places: @land.places,
+    team: @shown.team,
+    start: @chosen else @now,
+    target: @limits.target,
+  }
+}
+
+// Whether a listed move gets a warning, by rule 9. That can change with the clock while the move
+// doesn't, so it's worked out when it's shown.
+pub fn Desk.needs_moves_above(self, number: Size) -> Bool {
+  require number < @advice.suggestions.size
+  claim result
+    or moves.gains_regardless(
+      @setting(),
+      @advice.moves()[..number],
+      @advice.suggestions[number].move,
+    )
+
+  moves.needs_moves_above(@setting(), @advice.moves(), number)
+}
+
 pub fn Desk.tick(edit self, now: Moment) {
   claim @is_current(now) and @outage == old @outage
 

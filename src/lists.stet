@@ -17,6 +17,7 @@ pub table Tab | key: Char | title: Str | if_empty: Str {
 }
 
 const faint = Style { dim: true }
+const caution = Style { color: :yellow }
 
 pub fn Tab.size(self, desk: Desk) -> Size {
   match self {
@@ -93,9 +94,8 @@ fn suggestion(desk: Desk, number: Size, local: Zone) {
   detail("there {arrival}, leave by {words.clock(local, advised.leave_by(), desk.now)}")
 
   uncovered = advised.move.lost.sum(area => Int(desk.land.places[area].population))
-  if uncovered > 0 {
-    detail("but {uncovered.with_commas()} lose cover", Style { color: :yellow })
-  }
+  if uncovered > 0 { detail("but {uncovered.with_commas()} lose cover", caution) }
+  if desk.needs_moves_above(number) { detail("only after the moves above", caution) }
 }
 
 fn gap(desk: Desk, area: county.PlaceId) {

@@ -284,6 +284,17 @@ test "a move that may lose cover if one above it is skipped has a warning" {
   expect headings(demo_desk(five_crews(), :live, "12:00")) == five_moves
 }
 
+test "the warning is a line of its own, in a warning color" {
+  shown = demo_desk(five_crews(), :live, "12:00")
+  var session = ui.Session.new((side_width, 60))
+  frame = session.render((edit provider) => with ui.View = edit provider {
+    _ = lists.show(:moves, 0, shown, Zone.new_utc())
+  })
+
+  warnings = frame.runs().flat_map(runs => runs.filter(run => run.text.trim() == warning))
+  expect warnings.map(run => run.style.color) == [:yellow, :yellow]
+}
+
 test "moves that gain whichever are made have no warning" {
   expect headings(demo_desk(lineup(["Old Town"; 4]), :live, "12:00"))
     == ["M1 to Stonebridge +25,800", "M2 to Elm Park +15,600", "M3 to Eastwick +9,000"]
