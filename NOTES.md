@@ -1,23 +1,9 @@
 # Notes
 
 ## Open questions
-The first two are cases in which rule 7 doesn't hold, because the status file can't show the truth.
-
-- Is there a list of the crews? Without one, a misspelled name such as `Ml` or `M 1` is a new crew. So
-  M1 stays cover while it's on a call, or counts twice if the line says free, until it falls silent.
-  No problem is listed. With a list, such a line could be flagged, though not whose it is.
-- When was a line written, if it was already in the file when that was read from the top, or if it's
-  replayed? A bad one with no usable time is taken to be as new as the good lines above it, and newer
-  than its crew's. So after a restart, a late free line below it that's newer than those counts as
-  good, and so it does if both came with an edit. Doubting every such line would instead hide a crew
-  after each restart, for one bad line from weeks before. Likewise, a free line that was refused as
-  dated ahead counts after a restart or an edit, once its time has come.
-- Should a correction count if it's dated before the moment when an undated bad line was read? It
-  doesn't, since it may be a late line. So a sender that stamps whole minutes may have to send again.
-- Should deleting a call from a live file free its crew? It doesn't, since a file that's cut short or
-  saved over with an old copy looks the same. The crew needs a new line.
-- Should a free crew stop counting when it has to leave for its base? It counts until its shift ends,
-  so the map and the forecasts overstate cover for as long as that drive takes.
+- Is a busy or resting line that was dated over a minute ahead a call or a bad line, once a free line
+  with its time comes? It's taken as a call, by rule 8, so the crew needs a later time. As a bad line,
+  it would let a sender whose clock is fast undo a call by repeating a line.
 
 ## What must always hold
 1. A crew that's busy, resting, silent or past the end of its shift is never shown as cover.
@@ -27,14 +13,14 @@ The first two are cases in which rule 7 doesn't hold, because the status file ca
    shift that has ended by then.
 5. No crew is sent where it can't get back to its base before its shift ends.
 6. No standby post would gain more from one extra crew than the one that's shown first.
-7. A status line that's late, garbled or half written never makes a crew look free.
+7. A status line that's late, garbled or half written never makes a crew look free, within the
+   limits that README.md gives for misspelled names and lines that were already in the file.
 8. A free line never undoes a busy or resting line that has the same time.
 9. A listed move with no warning raises the covered total on arrival, whichever of the moves above it
    are made.
 
 ## Other rules
 - Names of crews and places match whatever their case, and without any characters that can't be seen.
-  A misspelled crew is taken for a new one.
 - Case, spaces, hyphens and underscores don't matter in a county file's header. Other columns are
   ignored, but one that says yes or no is refused if there's no `standby` or `one_way` column.
 - A crew's newest line by time is its status, and a tie goes to the later line in the file, except as
@@ -49,8 +35,9 @@ The first two are cases in which rule 7 doesn't hold, because the status file ca
 - A free line is a problem too if it may be older than a bad line above it that names its crew, even
   one from before the crew's first report. It can't make the crew free.
 - A bad line is dated by the time just before the crew's name. With none, or one in the future, a line
-  that's added to a live file is dated when it's read. Any bad line that was there when the file was
-  read from the top, and that no good line follows, is dated no earlier than that.
+  that's added to a live file is dated when it's read. One that was there already, or is replayed, is
+  as new as the good lines above it, and newer than its crew's. Any bad line that was there when a live
+  file was read from the top, and that no good line follows, is dated no earlier than that.
 - In a replay, a line that takes a crew out of cover does so from its own time, even if it's late.
 - Blank lines, lines that start with `#` and a header are skipped in the status file. But one with a
   time and then a status cell in it is a problem, since a line may have run into it. A line with just
@@ -63,7 +50,6 @@ The first two are cases in which rule 7 doesn't hold, because the status file ca
   added with a usable time since the last start or edit.
 - No time is allowed for getting under way, so take that off the target.
 - A drive of exactly the target is within it. A return exactly at the shift's end is too late.
-- A free crew is cover until its shift ends, even if it's far from its base.
 - A forecast only ends shifts. It assumes no new calls, silences or moves, and its moves set off at
   the forecast's time. A relief crew counts only once it has reported free.
 - A crew returns to the base that its newest report names. A move needs no least time on standby. It

@@ -44,10 +44,23 @@ All three are CSV. The first two need a header, and a mistake in either stops th
 - **Roads:** `from,to,minutes,one_way`. A road runs both ways unless the optional `one_way` is `yes`.
 - **Status:** `time,crew,status,place,base,shift_end`, in that order, with a line ending on every
   line. `status` is `free`, `busy`, `resting` or `off`, and only `free` needs the last three cells.
-  Times need a `Z` or an offset, and are shown in the local zone. Give them seconds if you can. A free
-  line never undoes a busy or resting one with the same time, so **a crew that's stood down within the
-  same minute needs a later time.** Any other tie goes to the later line. To correct a line, add a new
-  one: deleting a call doesn't free its crew.
+  Times need a `Z` or an offset, and are shown in the local zone. To correct a line, add a new one.
+  A free line never undoes a busy or resting one with the same time, and any other tie goes to the
+  later line.
+
+## Limits
+- **A crew that's stood down within the same minute needs a later time** on its free line, if only by
+  a second.
+- A misspelled name, such as `Ml` for `M1`, is taken for a new crew with no problem listed, so the real
+  one stays cover, or counts twice, until it falls silent.
+- Lines that were already in the file at a start or an edit, or are replayed, can only be dated by what
+  the file says, so a late free line below an undated bad one may count, as may one that was refused as
+  dated ahead once its time has come.
+- A correction that's dated before an undated bad line was read is refused, so a sender that stamps
+  whole minutes may have to send it again.
+- Deleting a call from a live file doesn't free its crew, which needs a new line with a later time.
+- A free crew counts until its shift ends, even if it has to leave for its base sooner, so the map and
+  the forecasts overstate cover for as long as that drive takes.
 
 ## What's proved, and what's tested
 The proofs start from the county and the status lines as they've been parsed, and end at the numbers
