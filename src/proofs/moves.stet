@@ -59,7 +59,6 @@ proof fn stays_or_moves(team: [Unit], earlier: [Move], made: [Move], unit: Size)
       standing_after(team, earlier)[unit]
     }
 
-  stands_by_its_moves(team, made, unit)
   stands_by_its_moves(team, earlier, unit)
 }
 
@@ -96,10 +95,6 @@ proof fn worst_case_bounds_choice(setting: Setting, earlier: [Move], made: [Move
         })
   } by {
     cover_by_position(setting, before, arrival, area)
-    cover_by_position(setting, after, arrival, area)
-    prove has_cover(setting, after, arrival, area)
-      == (others_cover(setting, before, move.unit, arrival, area)
-        or is_in_reach(move.post, area, setting.target))
   }
 }
 
