@@ -73,13 +73,13 @@ Proved, of the roads:
 Proved, of a live status file:
 - Each look at the file reads what's in it, and each whole line is taken once, in order, as it grows.
   A line that can't be parsed counts only as a doubt about the names that were found in it, and one
-  that's dated over a minute ahead as a doubt about its crew.
+  that's dated over a minute ahead as a doubt about its crew, which still wins a tie if it's a call.
 - A crew is free only on the word of a whole, good line. No good line about it is newer, no bad line
   above may be newer (NOTES.md says how those are dated), and no line below names it and is bad, half
   written or says anything but free.
-- Nor has the desk read a whole line about that crew that's newer, or that says busy or resting with
-  the same time, since it started, even if the file has since been edited, cut short or replaced. No
-  crew counts while the desk knows the file is lost.
+- Nor has the desk read a whole line about that crew that's newer, or that parses as busy or resting
+  with the same time, since it started, even if the file has since been edited, cut short or replaced.
+  No crew counts while the desk knows the file is lost.
 - A good line becomes its crew's report, unless it says free below a busy or resting one with its
   time, is older than the last one, or is held back by a doubt about that crew or by what's remembered
   from before an edit. That the last two hold a crew back no longer than they should is only tested.
@@ -97,7 +97,8 @@ Proved, of the desk after every line, tick and key, in a replay too:
   that it names, and still raises the total if it's made alone. The roads take its crew there and on
   to its base before its shift ends. This is checked again at each tick, by a check that's proved,
   and the moves are planned again if one no longer passes.
-- A listed move with no warning raises that total whichever of the moves above it are made.
+- A listed move with no warning raises that total whichever of the moves above it are made. Making one
+  from below it first isn't covered.
 
 Proved, at the moment when moves are planned: each is the best that's left, and the list only ends
 when no move would help. The planner's quick scores always agree with the check.
