@@ -195,7 +195,11 @@ pub fn Ledger.doubt(edit self, name: Str, stated: Moment?, written: Moment?) -> 
 // may yet repeat a free line with the same time.
 pub fn Ledger.distrust(edit self, report: Report, written: Moment?) {
   _ = @doubt(report.crew, none, written)
+  spec before = @calls
   @calls.note(report)
+
+  // Without this step, the proof needs the longer search.
+  proof noting_keeps_up(before, @calls, @history, :postdated(report))
   @history = proof_only(@history + [:postdated(report)])
 }
 
