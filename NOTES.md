@@ -1,16 +1,19 @@
 # Notes
 
 ## Open questions
-- Is a busy or resting line that was dated over a minute ahead a call or a bad line, once a free line
-  with its time comes? It's taken as a call, by rule 8, so the crew needs a later time. As a bad line,
-  it would let a sender whose clock is fast undo a call by repeating a line.
+- Is anyone missing while the status file can't be read? No crew has a report then, but that says
+  nothing of who has turned up, so nobody is called missing until the file is back.
+- Should a missing crew's later shifts still be expected? They are, since it's off duty or has no
+  report. So a crew that has failed to come today counts in tomorrow's forecasts until the rota is edited.
 
 ## What must always hold
-1. A crew that's busy, resting, silent or past the end of its shift is never shown as cover.
-2. An area is shaded by just the free crews that can drive to it within the target.
+1. A crew that's busy, resting, silent or past the end of its shift is never shown as cover, except in a
+   forecast for a time within a later shift that's expected.
+2. An area is shaded by just the free crews that can drive to it within the target, and in a forecast
+   the expected ones too.
 3. Each resident counts once in the covered total, however many crews are near.
 4. A suggested move raises the covered total on arrival by just the number shown, allowing for every
-   shift that has ended by then.
+   shift that has ended by then, if the expected crews start on time.
 5. No crew is sent where it can't get back to its base before its shift ends.
 6. No standby post would gain more from one extra crew than the one that's shown first.
 7. A status line that's late, garbled or half written never makes a crew look free, within the
@@ -18,11 +21,14 @@
 8. A free line never undoes a busy or resting line that has the same time.
 9. A listed move with no warning raises the covered total on arrival, whichever of the moves above it
    are made.
+10. The rota never changes the present's covered total, shading, gaps or star.
+11. No crew counts twice at one time, and a shift that has started counts only by its crew's own report.
 
 ## Other rules
 - Names of crews and places match whatever their case, and without any characters that can't be seen.
-- Case, spaces, hyphens and underscores don't matter in a county file's header. Other columns are
-  ignored, but one that says yes or no is refused if there's no `standby` or `one_way` column.
+- Case, spaces, hyphens and underscores don't matter in the header of a county file or the rota. Other
+  columns are ignored, but a county file's that says yes or no is refused if there's no `standby` or
+  `one_way` column.
 - A crew's newest line by time is its status, and a tie goes to the later line in the file, except as
   rule 8 says. So a free line counts below an off line or a bad line with its time.
 - A free line below a busy or resting one with just the same time is a problem, whatever is between
@@ -50,15 +56,33 @@
   added with a usable time since the last start or edit.
 - No time is allowed for getting under way, so take that off the target.
 - A drive of exactly the target is within it. A return exactly at the shift's end is too late.
-- A forecast only ends shifts. It assumes no new calls, silences or moves, and its moves set off at
-  the forecast's time. A relief crew counts only once it has reported free.
+- The rota is read twice a second too. Its first mistake is the one that's given, and of two shifts
+  that overlap, that's the lower row. A replay uses the rota as it is now.
+- A shift is expected if it starts later than now, and its crew now has no report, is off duty, or is
+  free with a reported shift end no later than that start. A crew that only a bad line names has no
+  report. Nobody is expected while the status file can't be read.
+- A forecast only ends shifts and starts expected ones. It assumes no new calls, silences or moves, and
+  its moves set off at the forecast's time.
+- Each free crew's shift end has a forecast, and so does each expected start and end up to and
+  including 24 hours ahead. A later shift has none of its own, but counts in any forecast or move that
+  falls within it. A forecast stays on show if the shift that it was for goes from the rota.
+- An expected crew stands at its rota base from its start until just before its end, and has to be back
+  there before that end. It's named as the rota spells it. Three or more at one place are `(3 crews)`
+  on the map.
+- A crew is missing if it's off duty or has no report while a shift of its is running. That's judged now,
+  even in a forecast, which lists the crew as missing unless it's expected at that time.
+- Problems lists the rota's mistake, then the missing crews, then those that aren't off duty and have no
+  row in the rota, and then the status lines.
 - A crew returns to the base that its newest report names. A move needs no least time on standby. It
   says when the crew has to leave again, and the coordinator judges whether it's worth making.
 - Moves are chosen one at a time, greatest gain first and then shortest drive, with at most one for
   each crew. That may not be the best set.
-- A move is judged among the crews that are free when it sets off and whose shifts end after it
-  arrives. A shift that ends exactly on arrival is over. The order, the residents who lose cover and
-  the map's marks follow the same measure, in forecasts too.
+- Only a crew that's on shift when a move sets off can be moved. The move is judged among the free and
+  expected crews that are on shift when it arrives. A shift that ends exactly on arrival is over, and
+  one that starts then counts. The order, the residents who lose cover, the warning and the map's marks
+  follow the same measure, in forecasts too.
+- Residents rely on relief if the moved crew leaves them, and on its arrival, with the moves above made,
+  they're covered only by crews that have started since it set off.
 - The moves above it count as made, even if they'd arrive later, and it has to gain if it's made
   alone too. Cover along the way isn't counted.
 - From the third on, a move has a warning if its worst case wins no more residents than it loses. A
