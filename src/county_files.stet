@@ -16,8 +16,10 @@ const max_coordinate = 1e12
 
 const word_breaks = ascii_set(" \t-_")
 
-fn each_row<T: csv.Csv + Owned>(text: Str, optional: Str, use: fn(T, Int) fails BadRow) {
-  options = csv.RecordOptions { allow_missing: [optional], trim_cells: true }
+// The header needs a column for each of T's fields, except an `optional` one that says yes or no.
+pub fn each_row<T: csv.Csv + Owned>(text: Str, optional: Str?, use: fn(T, Int) fails BadRow) {
+  allow_missing: List<Str> = if optional is some(name) { [name] } else { [] }
+  options = csv.RecordOptions { allow_missing, trim_cells: true }
   {
     columns = csv.column_names<T>()
     var reader = csv.named_reader(text, ',')
@@ -31,7 +33,10 @@ fn each_row<T: csv.Csv + Owned>(text: Str, optional: Str, use: fn(T, Int) fails 
     }
 
     while reader.next() {
-      if not reader.names.has(optional) { refuse_stray_marks(reader, columns, optional) }
+      if optional is some(name) and not reader.names.has(name) {
+        refuse_stray_marks(reader, columns, name)
+      }
+
       use(reader.decode<T>(options), reader.line)
     }
   } catch e {
@@ -101,7 +106,7 @@ pub fn read_places(text: Str) -> List<Place> {
   places
 }
 
-fn find_place(land: County, name: Str, line: Int) -> PlaceId {
+pub fn find_place(land: County, name: Str, line: Int) -> PlaceId {
   land.find(name) else fail BadRow { line, reason: "there's no place called {name}" }
 }
 

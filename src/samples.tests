@@ -120,6 +120,12 @@ pub fn free_line(clock: Str, crew: Str, place: Str, shift_end: Str = "20:00") ->
 
 pub fn busy_line(clock: Str, crew: Str) -> Text { "{stamp(clock)},{crew},busy\n" }
 
+pub const rota_header = "crew,base,start,end\n"
+
+pub fn shift_row(crew: Str, base: Str, start: Str, end: Str) -> Text {
+  "{crew},{base},{stamp(start)},{stamp(end)}\n"
+}
+
 // A free crew whose shift ends `minutes` after noon.
 pub fn crew(name: Str, place: Size, base: Size, minutes: Int) -> FreeCrew {
   FreeCrew { name, duty: Duty { place, base, shift_end: moment("12:00") + 1m * minutes } }
