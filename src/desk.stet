@@ -7,6 +7,7 @@ import ./crews { FreeCrew, Report, When }
 import ./feed { Feed }
 import ./moves { Setting }
 import ./outlook { Outlook }
+import ./rota_file { RotaFile }
 import ./units { Unit }
 
 pub data Limits { target: Duration, silent_after: Duration }
@@ -19,6 +20,7 @@ pub type Desk {
   pub readonly limits: Limits,
   posts: List<Post>,
   pub readonly lines: Feed,
+  pub readonly rota_file: RotaFile = RotaFile.new(),
   pub readonly now: Moment,
   // Why the status file can't be read, while it can't.
   pub readonly outage: Text? = none,
@@ -101,6 +103,11 @@ pub fn Desk.lose_file(edit self, reason: Str, now: Moment) {
   @settle([], now, @chosen)
   @outage = reason
 }
+
+// `text` is the whole rota.
+pub fn Desk.follow_rota(edit self, text: Str) { @rota_file.update(text, @land) }
+
+pub fn Desk.lose_rota(edit self, reason: Str) { @rota_file = RotaFile.unreadable(reason) }
 
 fn Limits.asked(self, now: Moment, at: Moment) -> When {
   require now <= at

@@ -5,7 +5,6 @@ import extra/tui { Style }
 import ./county
 import ./crews { Report, Standing }
 import ./desk { Desk }
-import ./feed
 import ./map { Marks }
 import ./words
 
@@ -24,7 +23,7 @@ pub fn Tab.size(self, desk: Desk) -> Size {
     :moves => desk.advice.suggestions.size
     :gaps => desk.shown.gaps.size
     :crews => desk.reports.size
-    :problems => desk.lines.problem_count()
+    :problems => rota_problem_count(desk) + desk.lines.problem_count()
   }
 }
 
@@ -60,7 +59,7 @@ pub fn show(tab: Tab, selected: Size, desk: Desk, local: Zone) -> Size {
     :moves => suggestion(desk, item, local)
     :gaps => gap(desk, desk.shown.gaps[item])
     :crews => crew(desk, desk.reports[item], local)
-    :problems => problem(desk.lines.problem(item))
+    :problems => ui.text(problem(desk, item))
   })
 }
 
@@ -132,6 +131,18 @@ fn crew(desk: Desk, report: Report, local: Zone) {
   detail(news)
 }
 
-fn problem(found: feed.Problem) {
-  ui.text(if found.line is some(line) { "Line {line}: {found.reason}" } else { found.reason })
+fn rota_problem_count(desk: Desk) -> Size { Int(desk.rota_file.mistake is not none) }
+
+// The rota's come first, since there may be thousands of bad lines.
+fn problem(desk: Desk, number: Size) -> Text {
+  if number >= rota_problem_count(desk) {
+    found = desk.lines.problem(number - rota_problem_count(desk))
+    return if found.line is some(line) { "Line {line}: {found.reason}" } else { found.reason }
+  }
+
+  found = desk.rota_file.mistake else panic("it was counted")
+  match found.line {
+    some(line) => "Rota line {line}: {found.reason}"
+    none => "The rota can't be read: {found.reason}"
+  }
 }

@@ -19,8 +19,10 @@ type Span = Duration where it > 0s, "has to be above zero"
 // Shows the gaps in ambulance cover on a live map.
 data Options {
   places: cli.File,  // a CSV file of name,x,y,population,standby
-  roads: cli.File,  // a CSV file of from,to,minutes,one_way
+  roads: cli.File,   // a CSV file of from,to,minutes,one_way
   status: cli.File,  // the CSV file to follow, of time,crew,status,place,base,shift_end
+  // a CSV file to follow, of crew,base,start,end, so that forecasts count on relief
+  rota: cli.File?,
   target: Span = 8m,  // the longest drive that counts as cover
   silent_after: Span = 30m,  // how long a free crew counts without a new report
   replay: Text?,  // start the clock at TIME, such as 2027-01-08T17:40Z, and replay the file
@@ -43,6 +45,13 @@ fn parse_file<T: Owned>(file: cli.File, parse: fn(Str) -> T fails county_files.B
   }
 }
 
+// Reading a pipe or a device could wait for ever.
+fn refuse_special_file(path: Path) {
+  if io.stat(path) is some(found) and found.kind is not :file | :folder {
+    fail io.error(path, :not_file)
+  }
+}
+
 // It always reads the file, since an edit may keep its size and its modified time. `lead` is how
 // far the desk's clock is ahead of the real one.
 fn poll(status: Path, edit live: Desk, lead: Duration) {
@@ -50,18 +59,27 @@ fn poll(status: Path, edit live: Desk, lead: Duration) {
   claim if succeeds { Desk.follow called }
   claim before Desk.follow(_, given, _) { last io.read returned given }
 
-  // Reading a pipe or a device could wait for ever.
-  if io.stat(status) is some(found) and found.kind is not :file | :folder {
-    fail io.error(status, :not_file)
-  }
-
+  refuse_special_file(status)
   contents = io.read(status)
 
   // The clock is read after the file, so that no line is newer than it.
   live.follow(contents, Clock.now() + lead)
 }
 
-type State { live: Desk, status: Path, screen: view.Screen, lead: Duration }
+fn poll_rota(rota: Path, edit live: Desk) {
+  refuse_special_file(rota)
+  live.follow_rota(io.read_text(rota))
+}
+
+// At the start, a mistake in the rota stops the program, as one in the county does.
+fn load_rota(file: cli.File, edit live: Desk) {
+  poll_rota(file.path(), edit live) catch e { fail BadInput { message: "{e.unquoted()}" } }
+  if live.rota_file.mistake is some(feed.Problem { line: some(line), reason }) {
+    fail BadInput { message: "{file.text()}:{line}: {reason}" }
+  }
+}
+
+type State { live: Desk, status: Path, rota: Path?, screen: view.Screen, lead: Duration }
 
 fn load(options: Options) -> State {
   local = zone.local(system.time_zone()) catch e { fail BadInput { message: "{e}" } }
@@ -77,12 +95,17 @@ fn load(options: Options) -> State {
 
   mode: feed.Mode = if options.replay is none { :live } else { :replay }
   var live = Desk.new(land, limits, mode, Clock.now() + lead)
+  if options.rota is some(file) { load_rota(file, edit live) }
   status = options.status.path()
   poll(status, edit live, lead) catch e { fail BadInput { message: "{e.unquoted()}" } }
-  State { live, status, screen: view.Screen { local }, lead }
+  State { live, status, rota: options.rota?.path(), screen: view.Screen { local }, lead }
 }
 
 fn State.catch_up(edit self) {
+  if @rota is some(path) {
+    poll_rota(path, edit @live) catch e { @live.lose_rota("{e.reason}") }
+  }
+
   poll(@status, edit @live, @lead) catch e { @live.lose_file("{e.reason}", Clock.now() + @lead) }
 }
 

@@ -5,7 +5,7 @@ import tasks
 import time
 import unix { FakeTerminal }
 import extra/tui
-import ./samples { demo_places, demo_roads }
+import ./samples { demo_places, demo_roads, rota_header, shift_row }
 
 fn disk_with_county() -> FakeDisk {
   var disk = FakeDisk.new()
@@ -188,6 +188,47 @@ test "a device isn't a status file" {
   run_as_written()
   Env.arguments[2] = "/dev/null"
   expect main() == 2
+}
+
+fn use_rota(rows: Str) {
+  Fs.write_file("rota.csv", rota_header + rows)
+  Env.arguments.append(["--rota", "rota.csv"])
+}
+
+test "a mistake in the rota at the start is reported with its file and line" {
+  run_as_written()
+  (row, reason) = each(
+    (shift_row("m3", "Birch", "20:00", "23:00"), "it overlaps another of m3's shifts"),
+    (shift_row("M4", "Nowhere", "14:00", "22:00"), "there's no place called Nowhere"),
+    (shift_row("M4", "Birch", "14:00", "14:00"), "end has to be after start"),
+  )
+  use_rota(shift_row("M3", "Ash", "13:00", "21:00") + row)
+  expect main() == 2 and Log.lines == ["cover: rota.csv:3: {reason}"]
+}
+
+test "a rota that can't be read at the start is a mistake" {
+  run_as_written()
+  path = each("rota.csv", "/tmp", "/dev/null")
+  Env.arguments.append(["--rota", path])
+  expect main() == 2 and Log.lines.any(line => line.starts_with("cover: {path}: "))
+}
+
+test "Problems follows a rota that's spoiled, removed and put back" {
+  row = shift_row("M3", "Ash", "13:00", "21:00")
+  use_rota(row)
+  while_running(() => {
+    Stdin.after(0s, "p")
+    expect not shown().contains("!")
+    Fs.files["rota.csv"].extend(row)
+    expect shown().contains("Rota line 3: it overlaps") and shown().contains("Problems 1!")
+    Fs.write_file("rota.csv", rota_header + row)
+    expect not shown().contains("!")
+
+    _ = Fs.files.swap_remove("rota.csv")
+    expect shown().contains("The rota can't be read: no")
+    Fs.write_file("rota.csv", rota_header + row)
+    expect not shown().contains("!")
+  })
 }
 
 const demo_status: [u8] = embed "../demo/status.csv"

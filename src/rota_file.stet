@@ -3,6 +3,7 @@
 import csv
 import ./county { County, name_key }
 import ./county_files { BadRow }
+import ./feed { Problem }
 import ./rota { Rota, Shift }
 import ./status_lines
 
@@ -15,7 +16,7 @@ fn time_in(cell: Str, column: Str, line: Int) -> Moment {
     else fail BadRow { line, reason: "{column} should look like 2027-01-08T17:40Z" }
 }
 
-pub fn parse(text: Str, land: County) -> Rota {
+fn parse(text: Str, land: County) -> Rota {
   var found = Rota.new()
   county_files.each_row<ShiftRow>(text, none, (row, line) => {
     if name_key(row.crew).is_empty() { fail BadRow { line, reason: "it names no crew" } }
@@ -29,4 +30,27 @@ pub fn parse(text: Str, land: County) -> Rota {
   })
 
   found
+}
+
+// What the file gave when it was last looked at.
+pub type RotaFile {
+  // Kept so that a long rota is only parsed again once it has changed.
+  seen: Text? = none,
+  pub readonly rota: Rota? = none,
+  pub readonly mistake: Problem? = none,
+}
+  claim @mistake is none or @rota is none
+
+// It has no rota and no mistake, as when there's no such option.
+pub fn RotaFile.new() -> RotaFile { RotaFile {} }
+
+pub fn RotaFile.unreadable(reason: Str) -> RotaFile {
+  RotaFile { mistake: Problem { line: none, reason } }
+}
+
+pub fn RotaFile.update(edit self, text: Str, land: County) {
+  if @seen is some(known) and known == text { return }
+  self = RotaFile { seen: text, rota: parse(text, land) } catch e {
+    RotaFile { seen: text, mistake: Problem { line: e.line, reason: e.reason } }
+  }
 }
