@@ -7,6 +7,7 @@ import ./crews { FreeCrew, Report, When }
 import ./feed { Feed }
 import ./moves { Setting }
 import ./outlook { Outlook }
+import ./rota { Findings }
 import ./rota_file { RotaFile }
 import ./units { Unit }
 
@@ -25,6 +26,7 @@ pub type Desk {
   // Why the status file can't be read, while it can't.
   pub readonly outage: Text? = none,
   pub readonly reports: List<Report> = [],
+  pub readonly findings: Findings = Findings {},
   pub readonly present: Outlook,
   // Those of the crews that are free now, soonest first.
   pub readonly shift_ends: List<ShiftEnd> = [],
@@ -100,11 +102,12 @@ pub fn Desk.follow(edit self, contents: [u8], now: Moment) {
 pub fn Desk.lose_file(edit self, reason: Str, now: Moment) {
   claim @reports.is_empty() and @lines.told() == (old @lines).told()
 
+  (@outage, @reports) = (reason, [])
   @settle([], now, @chosen)
-  @outage = reason
 }
 
-// `text` is the whole rota.
+// `text` is the whole rota. Like its loss, it takes effect with the next look at the status file,
+// so that moves are only planned once if both have changed.
 pub fn Desk.follow_rota(edit self, text: Str) { @rota_file.update(text, @land) }
 
 pub fn Desk.lose_rota(edit self, reason: Str) { @rota_file = RotaFile.unreadable(reason) }
@@ -157,6 +160,13 @@ fn Desk.settle(edit self, take reports: List<Report>, now: Moment, chosen: Momen
 
   (@reports, @now) = (reports, now)
   @chosen = if chosen is some(time) and time > now { time } else { none }
+
+  // While the status file is lost, having no report says nothing of where a crew is.
+  @findings = if @outage is none and @rota_file.rota is some(known) {
+    known.compare(@reports, @limits.asked(now, now))
+  } else {
+    Findings {}
+  }
 
   target = @limits.target
   free = crews.free_crews(@reports, @limits.asked(now, now))

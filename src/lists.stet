@@ -2,10 +2,11 @@
 import zone { Zone }
 import extra/term_ui as ui
 import extra/tui { Style }
-import ./county
+import ./county { name_key }
 import ./crews { Report, Standing }
 import ./desk { Desk }
 import ./map { Marks }
+import ./rota { Shift }
 import ./words
 
 pub table Tab | key: Char | title: Str | if_empty: Str {
@@ -18,11 +19,28 @@ pub table Tab | key: Char | title: Str | if_empty: Str {
 const faint = Style { dim: true }
 const caution = Style { color: :yellow }
 
+// What the list of crews says of one of them.
+type Entry = reported(Report) | missing(Shift)
+
+fn Entry.name(self) -> Str {
+  match self {
+    :reported(report) => report.crew
+    :missing(shift) => shift.crew
+  }
+}
+
+// One for each crew, in order of their names. What the rota says takes the place of a report.
+fn entries(desk: Desk) -> List<Entry> {
+  var found = Map.of(desk.reports, report => (name_key(report.crew), Entry.reported(report)))
+  for shift in desk.findings.missing { found[name_key(shift.crew)] = :missing(shift) }
+  found.values().sorted_by(entry => entry.name())
+}
+
 pub fn Tab.size(self, desk: Desk) -> Size {
   match self {
     :moves => desk.advice.suggestions.size
     :gaps => desk.shown.gaps.size
-    :crews => desk.reports.size
+    :crews => entries(desk).size
     :problems => rota_problem_count(desk) + desk.lines.problem_count()
   }
 }
@@ -39,8 +57,9 @@ pub fn Tab.marks(self, selected: Size, desk: Desk) -> Marks {
       none => Marks {}
     }
     :gaps => Marks { focus: desk.shown.gaps.get(selected) }
-    :crews => match desk.reports.get(selected)?.status {
-      some(:free(duty)) => Marks { focus: duty.place }
+    :crews => match entries(desk).get(selected) {
+      some(:reported(Report { status: :free(duty), .. })) => Marks { focus: duty.place }
+      some(:missing(shift)) => Marks { focus: shift.base }
       else => Marks {}
     }
     :problems => Marks {}
@@ -55,11 +74,15 @@ pub fn show(tab: Tab, selected: Size, desk: Desk, local: Zone) -> Size {
     return 0
   }
 
+  roll = if tab is :crews { entries(desk) } else { List<Entry>() }
   ui.list(tab.name, tab.size(desk), selected, item => match tab {
     :moves => suggestion(desk, item, local)
     :gaps => gap(desk, desk.shown.gaps[item])
-    :crews => crew(desk, desk.reports[item], local)
-    :problems => ui.text(problem(desk, item))
+    :crews => match roll[item] {
+      :reported(report) => crew(desk, report, local)
+      :missing(shift) => missing_crew(desk, shift, local)
+    }
+    :problems => ui.text(problem(desk, item, local))
   })
 }
 
@@ -131,18 +154,37 @@ fn crew(desk: Desk, report: Report, local: Zone) {
   detail(news)
 }
 
-fn rota_problem_count(desk: Desk) -> Size { Int(desk.rota_file.mistake is not none) }
+fn due(desk: Desk, shift: Shift, local: Zone) -> Text {
+  "due at {desk.land.places[shift.base].name} at {words.clock(local, shift.start, desk.now)}"
+}
+
+fn missing_crew(desk: Desk, shift: Shift, local: Zone) {
+  heading(shift.crew, "missing", caution)
+  detail(due(desk, shift, local))
+}
+
+fn rota_problem_count(desk: Desk) -> Size {
+  Int(desk.rota_file.mistake is not none) + desk.findings.missing.size + desk.findings.unlisted.size
+}
 
 // The rota's come first, since there may be thousands of bad lines.
-fn problem(desk: Desk, number: Size) -> Text {
-  if number >= rota_problem_count(desk) {
-    found = desk.lines.problem(number - rota_problem_count(desk))
-    return if found.line is some(line) { "Line {line}: {found.reason}" } else { found.reason }
+fn problem(desk: Desk, number: Size, local: Zone) -> Text {
+  if number < rota_problem_count(desk) { return rota_problem(desk, number, local) }
+  found = desk.lines.problem(number - rota_problem_count(desk))
+  if found.line is some(line) { "Line {line}: {found.reason}" } else { found.reason }
+}
+
+// A rota with a mistake has no other problems, since it isn't used.
+fn rota_problem(desk: Desk, number: Size, local: Zone) -> Text {
+  if desk.rota_file.mistake is some(found) {
+    line = found.line else return "The rota can't be read: {found.reason}"
+    return "Rota line {line}: {found.reason}"
   }
 
-  found = desk.rota_file.mistake else panic("it was counted")
-  match found.line {
-    some(line) => "Rota line {line}: {found.reason}"
-    none => "The rota can't be read: {found.reason}"
+  if desk.findings.missing.get(number) is some(shift) {
+    return "{shift.crew} is missing: it was {due(desk, shift, local)}"
   }
+
+  name = desk.findings.unlisted[number - desk.findings.missing.size]
+  "{name} has no row in the rota, so it may be misspelled"
 }

@@ -102,6 +102,7 @@ fn load(options: Options) -> State {
 }
 
 fn State.catch_up(edit self) {
+  // The rota is first, since it takes effect with the status file.
   if @rota is some(path) {
     poll_rota(path, edit @live) catch e { @live.lose_rota("{e.reason}") }
   }

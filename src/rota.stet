@@ -1,5 +1,6 @@
-// Who is meant to be on shift, and when.
+// Who is meant to be on shift, and how that compares with what the crews report.
 import ./county { PlaceId, name_key }
+import ./crews { Report, When }
 
 pub data Shift { crew: Text, base: PlaceId, start: Moment, end: Moment } where start < end
 
@@ -32,4 +33,29 @@ pub fn Rota.add(edit self, shift: Shift) -> Bool {
   own.push(shift)
   @shifts.push(shift)
   true
+}
+
+// `missing` has the shifts that are running without their crews. `unlisted` has the crews that
+// aren't off duty, and have no shift at all.
+pub data Findings { missing: List<Shift> = [], unlisted: List<Text> = [] }
+
+// `reports` has each crew's newest.
+pub fn Rota.compare(self, reports: [Report], when: When) -> Findings {
+  require when.at == when.now
+
+  newest = Map.of(reports, report => (name_key(report.crew), report))
+  Findings {
+    missing: @shifts
+      .filter(shift => shift.is_missed(newest.get(name_key(shift.crew)), when))
+      .sorted_by(shift => shift.crew[..]),
+    unlisted: reports
+      .filter(
+        report => report.standing(when) is not :off and not @by_crew.has(name_key(report.crew))
+      )
+      .map(report => report.crew),
+  }
+}
+
+fn Shift.is_missed(self, report: read Report?, when: When) -> Bool {
+  @start <= when.now < @end and report?.standing(when) is none | some(:off)
 }

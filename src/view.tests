@@ -3,7 +3,9 @@ import random
 import ./county { County, Place, PlaceId }
 import ./desk { Limits }
 import ./feed { Mode }
-import ./samples { busy_line, demo, free_line, moment, road, stamp, three_towns, valley }
+import ./samples {
+  busy_line, demo, free_line, moment, road, rota_header, shift_row, stamp, three_towns, valley,
+}
 
 fn desk_with(lines: Str, take land: County = valley()) -> Desk {
   var made = Desk.new(land, Limits { target: 8m, silent_after: 30m }, :live, moment("12:00"))
@@ -442,6 +444,97 @@ test "the map marks the move that's picked" {
   // Cedar is won first, and then Birch, which lies between Ash and Cedar.
   expect screen_after(shown).contains("▓/") and not screen_after(shown).contains("▓+")
   expect screen_after(shown, "\x1b[B").contains("▓+")
+}
+
+// The demo county, with these status lines and rota rows.
+fn rota_desk(lines: Str, rows: Str, clock: Str = "12:00", mode: Mode = :live) -> Desk {
+  var made = demo_desk(lines, mode, clock)
+  made.follow_rota(rota_header + rows)
+  made.tick(made.now)
+  made
+}
+
+// M1 is at Ring Road, and M2 at Stonebridge until 13:00, when M3 is to start at Eastwick.
+fn handover_lines() -> Text {
+  free_line("12:00", "M1", "Ring Road") + free_line("12:00", "M2", "Stonebridge", "13:00")
+}
+
+fn handover_rows() -> Text {
+  shift_row("M1", "Ring Road", "08:00", "20:00")
+    + shift_row("M2", "Stonebridge", "08:00", "13:00")
+    + shift_row("M3", "Eastwick", "13:00", "21:00")
+}
+
+fn timeline_of(shown: Desk) -> Text { screen_after(shown, size: (200, 24)).lines()[1] }
+
+fn has_no_problem(shown: Desk) -> Bool { Tab.problems.size(shown) == 0 }
+
+// The colors in which a list has `text`.
+fn colors_of(text: Str, shown: Desk, tab: Tab) -> List<tui.Color> {
+  var session = ui.Session.new((side_width, 60))
+  frame = session.render((edit provider) => with ui.View = edit provider {
+    _ = lists.show(tab, 0, shown, Zone.new_utc())
+  })
+
+  frame.runs()
+    .flat_map(runs => runs.filter(run => run.text.trim() == text))
+    .map(run => run.style.color)
+}
+
+test "a relief crew is missing until it reports, and counts only then" {
+  (lines, mode) = (handover_lines() + free_line("13:00", "M1", "Ring Road"), each(Mode.all))
+  late = rota_desk(lines, handover_rows(), "13:01", mode)
+  expect listed(late, :crews)
+    .ends_with("M2 off duty shift end 13:00 M3 missing due at Eastwick at 13:00")
+  expect colors_of("missing", late, :crews) == [:yellow]
+  expect listed(late, :problems).ends_with("1! M3 is missing: it was due at Eastwick at 13:00")
+  expect timeline_of(late) == "Now 26.6% → 20:00 M1 off 0.0%"
+
+  came =
+    rota_desk(lines + free_line("13:00", "M3", "Eastwick", "21:00"), handover_rows(), "13:01", mode)
+  expect came.present.covered == 51_100 and has_no_problem(came)
+}
+
+test "only a crew that's off duty or has no report is missing, from its start until its end" {
+  (line, is_away) = each(
+    ("", true),
+    ("{stamp("11:00")},m1,off\n", true),
+    (free_line("11:00", "M1", "Harbor", "12:00"), true),
+    (free_line("11:00", "M1", "Harbor"), false),
+    (free_line("12:00", "M1", "Harbor"), false),
+    (m1_says("busy"), false),
+    (m1_says("resting"), false),
+    (m1_says("busy") + m1_says("bussy"), false),
+  )
+  (start, end, is_running) =
+    each(("12:00", "12:01", true), ("12:01", "20:00", false), ("08:00", "12:00", false))
+  shown = rota_desk(line, shift_row("M1", "Harbor", start, end))
+  expect listed(shown, :crews).contains("missing") == (is_away and is_running)
+  expect listed(shown, :problems).contains("missing") == (is_away and is_running)
+  expect Tab.crews.size(shown) == Int(line != "" or is_running)
+}
+
+test "nobody is called missing while the status file can't be read" {
+  var shown = rota_desk("", handover_rows())
+  expect Tab.problems.size(shown) == 2
+  shown.lose_file("it's gone", moment("12:00"))
+  expect has_no_problem(shown)
+}
+
+test "a crew with no row in the rota is a problem unless it's off duty, and counts as before" {
+  more = busy_line("12:00", "Ml") + free_line("12:00", "M7", "Harbor") + "{stamp("12:00")},M8,off\n"
+  shown = rota_desk(handover_lines() + more, handover_rows())
+  reason = "has no row in the rota, so it may be misspelled"
+  expect listed(shown, :problems).ends_with("Problems 2! M7 {reason} Ml {reason}")
+  expect listed(shown, :crews).contains("M1 free") and shown.present.covered == 73_500
+}
+
+test "the rota's problems are listed above the status file's" {
+  shown =
+    rota_desk(busy_line("12:00", "M7") + "oops\n", shift_row("M1", "Harbor", "08:00", "20:00"))
+  text = listed(shown, :problems)
+  expect text.contains("3! M1 is missing") and text.contains("08:00 M7 has no row")
+  expect text.contains("misspelled Line 2:")
 }
 
 type Side = Int where 0 <= it <= 100
