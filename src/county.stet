@@ -83,6 +83,15 @@ pub fn County.drives_to(self, place: PlaceId) -> Drives {
   quickest_drives(@inward, @places.size, proof_only(@roads.map(routes.turned)), place)
 }
 
+// The places that can be reached from `place` within `limit`.
+pub fn County.places_near(self, place: PlaceId, limit: Duration) -> List<PlaceId> {
+  claim every other: PlaceId { result.has(other) == @is_within(place, other, limit) }
+
+  var search = Search.new(@places.size)
+  search.run(@outward, proof_only(@roads), place, limit)
+  search.reached
+}
+
 // A standby post, and the inhabited places that a crew there could reach.
 pub data Post { place: PlaceId, areas: List<PlaceId> }
 

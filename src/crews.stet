@@ -42,6 +42,8 @@ pub fn Report.standing(self, when: When) -> Standing {
 
 pub data FreeCrew { name: Text, duty: Duty }
 
+pub fn FreeCrew.is_on(self, at: Moment) -> Bool { at < @duty.shift_end }
+
 pub spec fn is_cover(report: Report, when: When) -> Bool {
   report.status is :free(duty)
     and duty.shift_end > when.at

@@ -2,19 +2,16 @@
 // here, so the caller reads the file and says what time it is.
 import ./advice { Advice }
 import ./county { County, Post }
-import ./coverage { residents_near }
-import ./crews { FreeCrew, Report, When }
+import ./crews { Report, When }
 import ./feed { Feed }
 import ./moves { Setting }
 import ./outlook { Outlook }
 import ./rota { Findings }
 import ./rota_file { RotaFile }
-import ./units { Unit }
+import ./timeline { ShiftChange }
+import ./units
 
 pub data Limits { target: Duration, silent_after: Duration }
-
-// The covered total once the crews that are `leaving` have gone, if nothing else changes.
-pub data ShiftEnd { at: Moment, leaving: List<Text>, covered: Int }
 
 pub type Desk {
   pub readonly land: County,
@@ -29,7 +26,7 @@ pub type Desk {
   pub readonly findings: Findings = Findings {},
   pub readonly present: Outlook,
   // Those of the crews that are free now, soonest first.
-  pub readonly shift_ends: List<ShiftEnd> = [],
+  pub readonly shift_changes: List<ShiftChange> = [],
   // The time whose forecast is on show, or none for the present.
   pub readonly chosen: Moment? = none,
   pub readonly shown: Outlook,
@@ -40,7 +37,7 @@ pub type Desk {
   // Whatever has been kept, it's what the crews' reports give at this time.
   claim crews.is_one_for_each_crew(@reports) and @land.has_posts(@posts, @limits.target)
   claim @present.is_of(@land, crews.free_crews(@reports, @limits.asked(@now, @now)), @limits.target)
-  claim are_forecasts(@shift_ends, @land, units.crews_of(@present.team), @limits.target)
+  claim timeline.are_forecasts(@shift_changes, @land, units.crews_of(@present.team), @limits.target)
   claim if @chosen is some(at) { at > @now }
   claim @shown.is_of(
     @land,
@@ -56,22 +53,6 @@ pub type Desk {
     target: @limits.target,
   })
   claim every suggestion in @advice.suggestions { suggestion.gets_home(@land, @chosen else @now) }
-
-// Whether there's one of these for each time that a shift ends, in order, with the cover after it.
-spec fn are_forecasts(ends: [ShiftEnd], land: County, free: [FreeCrew], target: Duration) -> Bool {
-  (every i in 1..ends.size { ends[i - 1].at < ends[i].at })
-    and (every crew in free {
-      any end in ends { end.at == crew.duty.shift_end }
-    })
-    and every end in ends {
-      end.is_true(land, free, target) and free.any(crew => crew.duty.shift_end == end.at)
-    }
-}
-
-spec fn ShiftEnd.is_true(self, land: County, free: [FreeCrew], target: Duration) -> Bool {
-  @leaving == free.filter(crew => crew.duty.shift_end == @at).map(crew => crew.name)
-    and @covered == residents_near(land, crews.still_on(free, @at), target)
-}
 
 pub fn Desk.new(take land: County, limits: Limits, mode: feed.Mode, now: Moment) -> Desk {
   claim identical(result.land, land) and result.limits == limits and result.now == now
@@ -172,7 +153,7 @@ fn Desk.settle(edit self, take reports: List<Report>, now: Moment, chosen: Momen
   free = crews.free_crews(@reports, @limits.asked(now, now))
   if free != @present.crews() {
     @present = Outlook.new(@land, units.locate(free, @land, @present.team), target)
-    @shift_ends = forecast_shift_ends(@land, @present.team, target)
+    @shift_changes = timeline.forecast(@land, free, target)
   }
 
   at = @chosen else now
@@ -187,24 +168,6 @@ fn Desk.settle(edit self, take reports: List<Report>, now: Moment, chosen: Momen
   proof advice.every_crew_gets_home(@advice, @land, setting)
 }
 
-fn forecast_shift_ends(land: County, team: [Unit], target: Duration) -> List<ShiftEnd> {
-  proved require units.are_on_roads(team, land)
-  claim are_forecasts(result, land, units.crews_of(team), target)
-
-  var times = team.map(unit => unit.crew.duty.shift_end).sorted()
-  times.dedup()
-  times.map(at => ShiftEnd.new(land, team, at, target))
-}
-
-fn ShiftEnd.new(land: County, team: [Unit], at: Moment, target: Duration) -> ShiftEnd {
-  proved require units.are_on_roads(team, land)
-  claim result.at == at and result.is_true(land, units.crews_of(team), target)
-
-  leaving =
-    team.map(unit => unit.crew).filter(crew => crew.duty.shift_end == at).map(crew => crew.name)
-  ShiftEnd { at, leaving, covered: outlook.covered_by(land, units.still_on(team, at), target) }
-}
-
 fn Desk.show(edit self, chosen: Moment?) {
   claim @reports == old @reports and @now == old @now
 
@@ -213,13 +176,13 @@ fn Desk.show(edit self, chosen: Moment?) {
 
 pub fn Desk.show_later(edit self) {
   at = @when().at
-  @show(@shift_ends.first_where(end => end.at > at)?.at else @chosen)
+  @show(@shift_changes.first_where(change => change.at > at)?.at else @chosen)
 }
 
 // Before the first shift end comes the present.
 pub fn Desk.show_earlier(edit self) {
   at = @when().at
-  @show(@shift_ends.last_where(end => end.at < at)?.at)
+  @show(@shift_changes.last_where(change => change.at < at)?.at)
 }
 
 pub fn Desk.show_present(edit self) { @show(none) }

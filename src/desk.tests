@@ -58,9 +58,9 @@ fn three_shifts() -> Text {
 
 test "each shift end has its forecast" {
   var desk = desk_with(three_shifts())
-  expect desk.shift_ends == [
-    ShiftEnd { at: moment("12:20"), leaving: ["M2"], covered: 1230 },
-    ShiftEnd { at: moment("15:00"), leaving: ["M1", "M3"], covered: 0 },
+  expect desk.shift_changes == [
+    ShiftChange { at: moment("12:20"), leaving: ["M2"], covered: 1230 },
+    ShiftChange { at: moment("15:00"), leaving: ["M1", "M3"], covered: 0 },
   ]
 
   desk.show_later()
@@ -148,7 +148,7 @@ test "nothing that the desk keeps goes stale" (steps: [Step; 12]) {
     var fresh = Desk.new(valley(), desk.limits, :live, now)
     fresh.chosen = desk.chosen
     fresh.follow(lines, now)
-    expect desk.shown.depths == fresh.shown.depths and desk.shift_ends == fresh.shift_ends
+    expect desk.shown.depths == fresh.shown.depths and desk.shift_changes == fresh.shift_changes
     expect desk.advice.extra == fresh.advice.extra and desk.lines.problem_count() == tie_count
 
     // The moves may be the ones that the same crews were given less than a minute earlier.

@@ -28,7 +28,7 @@ pub spec fn Outlook.is_of(self, land: County, free: [FreeCrew], target: Duration
     }
 }
 
-pub fn covered_by(land: County, team: [Unit], target: Duration) -> Int {
+fn covered_by(land: County, team: [Unit], target: Duration) -> Int {
   proved require units.are_on_roads(team, land)
   claim result == residents_near(land, units.crews_of(team), target)
 

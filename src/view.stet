@@ -83,9 +83,9 @@ fn timeline(desk: Desk, local: Zone) {
   everyone = desk.land.population()
   now = "Now {words.percent(desk.present.covered, everyone)}"
   var runs: List<Run> = [Run { text: now, style: Style { bold: desk.chosen is none } }]
-  skipped = max(desk.shift_ends.count(end => end.at < desk.when().at) - 1, 0)
+  skipped = max(desk.shift_changes.count(change => change.at < desk.when().at) - 1, 0)
   if skipped > 0 { runs.push(Run { text: " …" }) }
-  for end in desk.shift_ends[skipped..] {
+  for end in desk.shift_changes[skipped..] {
     who = if end.leaving.size > 2 { "{end.leaving.size} crews" } else { end.leaving.join("+") }
     runs.push(Run { text: " → ", style: Style { dim: true } })
     runs.push(Run {
