@@ -23,8 +23,8 @@ pub table Standing | label: Str {
   off              | "off duty"
 }
 
-// The question "who is cover at `at`, going by what we know `now`?" A forecast only ends shifts, so
-// silence is always judged now.
+// The question "who is cover at `at`, going by what we know `now`?" A forecast assumes no new
+// silences, so silence is always judged now.
 pub data When { now: Moment, at: Moment, silent_after: Duration } where now <= at
 
 pub fn Report.standing(self, when: When) -> Standing {
@@ -40,9 +40,14 @@ pub fn Report.standing(self, when: When) -> Standing {
   }
 }
 
-pub data FreeCrew { name: Text, duty: Duty }
+// A crew that has reported free, or else one that the rota has at its base from `expected_from`.
+pub data FreeCrew { name: Text, duty: Duty, expected_from: Moment? = none }
 
-pub fn FreeCrew.is_on(self, at: Moment) -> Bool { at < @duty.shift_end }
+pub fn FreeCrew.is_on(self, at: Moment) -> Bool {
+  claim never panics
+
+  (@expected_from else at) <= at < @duty.shift_end
+}
 
 pub spec fn is_cover(report: Report, when: When) -> Bool {
   report.status is :free(duty)
@@ -51,7 +56,10 @@ pub spec fn is_cover(report: Report, when: When) -> Bool {
 }
 
 pub spec fn is_report_of(report: Report, crew: FreeCrew) -> Bool {
-  report.crew == crew.name and report.status is :free(duty) and duty == crew.duty
+  report.crew == crew.name
+    and report.status is :free(duty)
+    and duty == crew.duty
+    and crew.expected_from is none
 }
 
 pub spec fn is_one_for_each_crew(reports: [Report]) -> Bool {
@@ -91,9 +99,16 @@ pub fn free_crews(newest: [Report], when: When) -> List<FreeCrew> {
   found
 }
 
-// A forecast only ends shifts.
-pub spec fn still_on(free: [FreeCrew], at: Moment) -> [FreeCrew] {
-  free.filter(crew => crew.duty.shift_end > at)
+// A forecast only ends shifts, and starts those that are expected.
+pub spec fn on_shift(team: [FreeCrew], at: Moment) -> [FreeCrew] {
+  team.filter(crew => crew.duty.shift_end > at and (crew.expected_from else at) <= at)
+}
+
+// They're in order of their names, as they will be once they've all reported.
+pub fn lineup_at(team: [FreeCrew], at: Moment) -> List<FreeCrew> {
+  claim is_permutation(result, on_shift(team, at))
+
+  team.filter(crew => crew.is_on(at)).sorted_by(crew => crew.name[..])
 }
 
 // So a forecast has the crews that the list of crews calls free.
@@ -102,7 +117,7 @@ pub proof fn forecast_agrees(newest: [Report], present: When, later: When) {
     and present.silent_after == later.silent_after
     and present.at <= later.at
   claim every crew: FreeCrew {
-    still_on(free_crews(newest, present), later.at).has(crew) == free_crews(newest, later).has(crew)
+    on_shift(free_crews(newest, present), later.at).has(crew) == free_crews(newest, later).has(crew)
   }
 }
 

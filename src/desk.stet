@@ -25,7 +25,7 @@ pub type Desk {
   pub readonly reports: List<Report> = [],
   pub readonly findings: Findings = Findings {},
   pub readonly present: Outlook,
-  // Those of the crews that are free now, soonest first.
+  // Those of the crews that are free now or expected, soonest first.
   pub readonly shift_changes: List<ShiftChange> = [],
   // The time whose forecast is on show, or none for the present.
   pub readonly chosen: Moment? = none,
@@ -37,13 +37,25 @@ pub type Desk {
   // Whatever has been kept, it's what the crews' reports give at this time.
   claim crews.is_one_for_each_crew(@reports) and @land.has_posts(@posts, @limits.target)
   claim @present.is_of(@land, crews.free_crews(@reports, @limits.asked(@now, @now)), @limits.target)
-  claim timeline.are_forecasts(@shift_changes, @land, units.crews_of(@present.team), @limits.target)
-  claim if @chosen is some(at) { at > @now }
-  claim @shown.is_of(
-    @land,
-    crews.still_on(units.crews_of(@present.team), @chosen else @now),
-    @limits.target,
+  claim timeline.are_times_of(
+    @shift_changes.map(change => change.at),
+    units.crews_of(@present.team) + @findings.expected,
+    @now,
   )
+
+  claim every change in @shift_changes {
+    change.is_true(@land, units.crews_of(@present.team) + @findings.expected, @limits.target)
+  }
+
+  claim @shown.is_of(@land, units.crews_of(@shown.team), @limits.target)
+  claim match @chosen {
+    none => units.crews_of(@shown.team) == units.crews_of(@present.team)
+    some(at) => at > @now
+      and is_permutation(
+        units.crews_of(@shown.team),
+        crews.on_shift(units.crews_of(@present.team) + @findings.expected, at),
+      )
+  }
 
   claim @advice.is_for(@land, units.crews_of(@shown.team), @limits.target)
   claim @advice.is_sound_in(Setting {
@@ -143,7 +155,7 @@ fn Desk.settle(edit self, take reports: List<Report>, now: Moment, chosen: Momen
   @chosen = if chosen is some(time) and time > now { time } else { none }
 
   // While the status file is lost, having no report says nothing of where a crew is.
-  @findings = if @outage is none and @rota_file.rota is some(known) {
+  findings = if @outage is none and @rota_file.rota is some(known) {
     known.compare(@reports, @limits.asked(now, now))
   } else {
     Findings {}
@@ -151,15 +163,27 @@ fn Desk.settle(edit self, take reports: List<Report>, now: Moment, chosen: Momen
 
   target = @limits.target
   free = crews.free_crews(@reports, @limits.asked(now, now))
-  if free != @present.crews() {
+  has_free_changed = free != @present.crews()
+  if has_free_changed {
     @present = Outlook.new(@land, units.locate(free, @land, @present.team), target)
-    @shift_changes = timeline.forecast(@land, free, target)
   }
 
+  everyone = free + findings.expected
+  times = timeline.change_times(everyone, now)
+  if has_free_changed
+      or findings.expected != @findings.expected
+      or times != @shift_changes.map(change => change.at) {
+    @shift_changes = timeline.forecast(@land, everyone, times, target)
+  }
+
+  @findings = findings
   at = @chosen else now
-  team = units.still_on(@present.team, at)
-  has_team_changed = team.map(unit => unit.crew) != @shown.crews()
-  if has_team_changed { @shown = Outlook.new(@land, team, target) }
+  team = if @chosen is none { free } else { crews.lineup_at(everyone, at) }
+  has_team_changed = team != @shown.crews()
+  if has_team_changed {
+    @shown = Outlook.new(@land, units.locate(team, @land, @present.team + @shown.team), target)
+  }
+
   setting = Setting { places: @land.places, team: @shown.team, start: at, target }
   if has_team_changed or not @advice.holds_in(setting) {
     @advice = Advice.new(@land, @posts, @shown, at, target)
@@ -179,7 +203,7 @@ pub fn Desk.show_later(edit self) {
   @show(@shift_changes.first_where(change => change.at > at)?.at else @chosen)
 }
 
-// Before the first shift end comes the present.
+// Before the first shift change comes the present.
 pub fn Desk.show_earlier(edit self) {
   at = @when().at
   @show(@shift_changes.last_where(change => change.at < at)?.at)

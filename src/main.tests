@@ -231,6 +231,16 @@ test "Problems follows a rota that's spoiled, removed and put back" {
   })
 }
 
+test "the timeline follows an edit to the rota" {
+  Env.arguments.append(["--replay", "2027-01-08T12:00Z"])
+  use_rota(shift_row("M3", "Ash", "13:00", "21:00"))
+  while_running(() => {
+    expect shown().contains("M3 on 66.6%")
+    Fs.write_file("rota.csv", rota_header + shift_row("M3", "Birch", "13:00", "21:00"))
+    expect shown().contains("M3 on 33.3%")
+  })
+}
+
 const demo_status: [u8] = embed "../demo/status.csv"
 
 fn replay_demo(start: Str) {

@@ -51,7 +51,7 @@ pub fn covered_at(
   target: ProofOnly<Duration>,
 ) -> Int {
   proved require are_of(reaches, land, team, target)
-  claim result == residents_near(land, crews.still_on(team, at), target)
+  claim result == residents_near(land, crews.on_shift(team, at), target)
 
   is_covered = cover(reaches, land.places.size, crew => crew.is_on(at))
   var covered = 0

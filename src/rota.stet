@@ -1,6 +1,6 @@
 // Who is meant to be on shift, and how that compares with what the crews report.
 import ./county { PlaceId, name_key }
-import ./crews { Report, When }
+import ./crews { Duty, FreeCrew, Report, When }
 
 pub data Shift { crew: Text, base: PlaceId, start: Moment, end: Moment } where start < end
 
@@ -35,9 +35,14 @@ pub fn Rota.add(edit self, shift: Shift) -> Bool {
   true
 }
 
-// `missing` has the shifts that are running without their crews. `unlisted` has the crews that
-// aren't off duty, and have no shift at all.
-pub data Findings { missing: List<Shift> = [], unlisted: List<Text> = [] }
+// `expected` has a crew for each shift that forecasts can count on, and `missing` has the shifts
+// that are running without their crews. `unlisted` has the crews that aren't off duty, and have no
+// shift at all.
+pub data Findings {
+  expected: List<FreeCrew> = [],
+  missing: List<Shift> = [],
+  unlisted: List<Text> = [],
+}
 
 // `reports` has each crew's newest.
 pub fn Rota.compare(self, reports: [Report], when: When) -> Findings {
@@ -45,6 +50,9 @@ pub fn Rota.compare(self, reports: [Report], when: When) -> Findings {
 
   newest = Map.of(reports, report => (name_key(report.crew), report))
   Findings {
+    expected: @shifts
+      .filter(shift => shift.is_expected(newest.get(name_key(shift.crew)), when))
+      .map(shift => shift.at_base()),
     missing: @shifts
       .filter(shift => shift.is_missed(newest.get(name_key(shift.crew)), when))
       .sorted_by(shift => shift.crew[..]),
@@ -56,6 +64,24 @@ pub fn Rota.compare(self, reports: [Report], when: When) -> Findings {
   }
 }
 
-fn Shift.is_missed(self, report: read Report?, when: When) -> Bool {
-  @start <= when.now < @end and report?.standing(when) is none | some(:off)
+fn Shift.is_expected(self, newest: read Report?, when: When) -> Bool {
+  if @start <= when.now { return false }
+  report = newest else return true
+  match report.standing(when) {
+    :off => true
+    :free => report.status is :free(duty) and duty.shift_end <= @start
+    :busy | :resting | :silent | :unclear => false
+  }
+}
+
+fn Shift.at_base(self) -> FreeCrew {
+  FreeCrew {
+    name: @crew,
+    duty: Duty { place: @base, base: @base, shift_end: @end },
+    expected_from: @start,
+  }
+}
+
+fn Shift.is_missed(self, newest: read Report?, when: When) -> Bool {
+  @start <= when.now < @end and newest?.standing(when) is none | some(:off)
 }

@@ -1,45 +1,69 @@
-// When shifts change, and the covered total after each change.
+// When shifts change, and the covered total after each change. A `team` here has the crews that are
+// free now, and a crew for each shift that's expected.
 import ./county { County }
 import ./coverage { residents_near }
 import ./crews { FreeCrew }
 import ./reach
 
-// The covered total once the crews that are `leaving` have gone, if nothing else changes.
-pub data ShiftChange { at: Moment, leaving: List<Text>, covered: Int }
+// How far ahead an expected start or end gets a forecast of its own.
+const horizon = 24h
 
-// Whether there's one of these for each time that a shift ends, in order, with the cover after it.
-pub spec fn are_forecasts(
-  changes: [ShiftChange],
+// The covered total once the crews that are `leaving` have gone and those that are `arriving` have
+// come, if nothing else changes.
+pub data ShiftChange { at: Moment, leaving: List<Text>, arriving: List<Text> = [], covered: Int }
+
+spec fn calls_for_forecast(crew: FreeCrew, at: Moment, now: Moment) -> Bool {
+  start = crew.expected_from else return at == crew.duty.shift_end
+  (at == start or at == crew.duty.shift_end) and at - now <= 24h
+}
+
+// Whether these are just the times that get a forecast, in order.
+pub spec fn are_times_of(times: [Moment], team: [FreeCrew], now: Moment) -> Bool {
+  (every i in 1..times.size { times[i - 1] < times[i] }) and every at: Moment {
+    times.has(at) == team.any(crew => calls_for_forecast(crew, at, now))
+  }
+}
+
+pub fn change_times(team: [FreeCrew], now: Moment) -> List<Moment> {
+  claim are_times_of(result, team, now)
+
+  var times = List<Moment>()
+  for crew in team {
+    end = crew.duty.shift_end
+    if crew.expected_from is some(start) and start - now <= horizon { times.push(start) }
+    if crew.expected_from is none or end - now <= horizon { times.push(end) }
+  }
+
+  times.sort()
+  times.dedup()
+  times
+}
+
+pub spec fn ShiftChange.is_true(self, land: County, team: [FreeCrew], target: Duration) -> Bool {
+  @leaving == team.filter(crew => crew.duty.shift_end == @at).map(crew => crew.name)
+    and @arriving == team.filter(crew => crew.expected_from == @at).map(crew => crew.name)
+    and @covered == residents_near(land, crews.on_shift(team, @at), target)
+}
+
+pub fn forecast(
   land: County,
   team: [FreeCrew],
+  times: [Moment],
   target: Duration,
-) -> Bool {
-  (every i in 1..changes.size { changes[i - 1].at < changes[i].at })
-    and (every crew in team {
-      any change in changes { change.at == crew.duty.shift_end }
-    })
-    and every change in changes {
-      change.is_true(land, team, target) and team.any(crew => crew.duty.shift_end == change.at)
-    }
-}
+) -> List<ShiftChange> {
+  claim result.map(change => change.at) == times
+  claim every change in result { change.is_true(land, team, target) }
 
-spec fn ShiftChange.is_true(self, land: County, team: [FreeCrew], target: Duration) -> Bool {
-  @leaving == team.filter(crew => crew.duty.shift_end == @at).map(crew => crew.name)
-    and @covered == residents_near(land, crews.still_on(team, @at), target)
-}
-
-pub fn forecast(land: County, team: [FreeCrew], target: Duration) -> List<ShiftChange> {
-  claim are_forecasts(result, land, team, target)
-
-  var times = team.map(crew => crew.duty.shift_end).sorted()
-  times.dedup()
-  reaches = reach.find(land, team, target)
+  // Most of a long rota's shifts are in no forecast.
+  involved = team.filter(crew => times.any(at => crew.is_on(at)))
+  reaches = reach.find(land, involved, target)
   var changes = List<ShiftChange>()
   for at in times {
     changes.push(ShiftChange {
       at,
       leaving: team.filter(crew => crew.duty.shift_end == at).map(crew => crew.name),
-      covered: reach.covered_at(land, reaches, proof_only(team), at, proof_only(target)),
+      arriving: team.filter(crew => crew.expected_from == at).map(crew => crew.name),
+      covered: reach.covered_at(land, reaches, proof_only(involved), at, proof_only(target)),
     })
   }
 

@@ -39,10 +39,3 @@ pub fn locate(free: [FreeCrew], land: County, known: [Unit] = []) -> List<Unit> 
 }
 
 pub fn stations(team: [Unit]) -> List<Drives> { team.map(unit => unit.from_here) }
-
-pub fn still_on(team: [Unit], at: Moment) -> List<Unit> {
-  claim crews_of(result) == crews.still_on(crews_of(team), at)
-  claim every unit in result { team.has(unit) }
-
-  team.filter(unit => unit.crew.duty.shift_end > at)
-}

@@ -5,6 +5,7 @@ import extra/tui { Run, Style }
 import ./desk { Desk }
 import ./lists { Tab }
 import ./map
+import ./timeline { ShiftChange }
 import ./words
 
 const side_width = 32
@@ -78,19 +79,27 @@ fn headline(desk: Desk, local: Zone) {
   ui.styled_text(runs, wraps: false)
 }
 
-// The present, and then the shift ends from just before the one on show.
+// Such as "M2 off, M3 on".
+fn comings_and_goings(change: ShiftChange) -> Text {
+  var parts = List<Text>()
+  if not change.leaving.is_empty() { parts.push("{words.crew_names(change.leaving)} off") }
+  if not change.arriving.is_empty() { parts.push("{words.crew_names(change.arriving)} on") }
+  parts.join(", ")
+}
+
+// The present, and then the shift changes from just before the one on show.
 fn timeline(desk: Desk, local: Zone) {
   everyone = desk.land.population()
   now = "Now {words.percent(desk.present.covered, everyone)}"
   var runs: List<Run> = [Run { text: now, style: Style { bold: desk.chosen is none } }]
   skipped = max(desk.shift_changes.count(change => change.at < desk.when().at) - 1, 0)
   if skipped > 0 { runs.push(Run { text: " …" }) }
-  for end in desk.shift_changes[skipped..] {
-    who = if end.leaving.size > 2 { "{end.leaving.size} crews" } else { end.leaving.join("+") }
+  for change in desk.shift_changes[skipped..] {
+    (time, who) = (words.clock(local, change.at, desk.now), comings_and_goings(change))
     runs.push(Run { text: " → ", style: Style { dim: true } })
     runs.push(Run {
-      text: "{words.clock(local, end.at, desk.now)} {who} off {words.percent(end.covered, everyone)}",
-      style: if end.at == desk.chosen { forecast } else { Style {} },
+      text: "{time} {who} {words.percent(change.covered, everyone)}",
+      style: if change.at == desk.chosen { forecast } else { Style {} },
     })
   }
 

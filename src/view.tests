@@ -481,6 +481,92 @@ fn colors_of(text: Str, shown: Desk, tab: Tab) -> List<tui.Color> {
     .map(run => run.style.color)
 }
 
+const handover_timeline =
+  "Now 51.4% → 13:00 M2 off, M3 on 49.0% → 20:00 M1 off 22.3% → 21:00 M3 off 0.0%"
+
+test "an expected crew's start and end have forecasts, which count it" {
+  shown = rota_desk(handover_lines(), handover_rows(), "12:00", each(Mode.all))
+  expect shown.shown.covered == 53_600 and has_no_problem(shown)
+  expect screen_after(shown).lines()[1] == handover_timeline
+
+  later = screen_after(shown, right)
+  expect later.contains(" 51,100 of ") and later.contains("at Old Town adds 21,400")
+  expect has_move(later, "1. M1 to Old Town +10,100")
+    and has_move(later, "2. M3 to Stonebridge +2,500")
+  expect later.contains("leave by 20:53") and not later.contains("\n3. ")
+}
+
+fn has_move(text: Str, move: Str) -> Bool { text.contains("\n{move}") }
+
+test "a crew's next shift is expected only if it's off duty or will be by then" {
+  rows = shift_row("M1", "Ring Road", "08:00", "13:00")
+    + shift_row("M1", "Stonebridge", "13:00", "21:00")
+  relieved = "Now 0.0% → 13:00 M1 on 24.7% → 21:00 M1 off 0.0%"
+  (lines, expected) = each(
+    (
+      free_line("12:00", "M1", "Ring Road", "13:00"),
+      "Now 26.6% → 13:00 M1 off, M1 on 24.7% → 21:00 M1 off 0.0%",
+    ),
+    (free_line("12:00", "M1", "Ring Road", "13:30"), "Now 26.6% → 13:30 M1 off 0.0%"),
+    (free_line("11:00", "M1", "Ring Road", "13:00"), "Now 0.0%"),
+    (m1_says("busy"), "Now 0.0%"),
+    (m1_says("resting"), "Now 0.0%"),
+    (m1_says("off") + m1_says("bussy"), "Now 0.0%"),
+    (m1_says("off"), relieved),
+    (free_line("11:00", "m1", "Ring Road", "12:00"), relieved),
+  )
+  expect timeline_of(rota_desk(lines, rows)) == expected
+}
+
+test "while the rota is wrong or lost, all else is as with no rota" {
+  var shown = rota_desk(handover_lines(), handover_rows())
+  row = each(
+    shift_row("m3", "Harbor", "20:00", "23:00"),
+    shift_row("M4", "Nowhere", "14:00", "22:00"),
+    shift_row("M4", "Harbor", "14:00", "14:00"),
+    "",
+  )
+  if row == "" {
+    shown.lose_rota("it's gone")
+  } else {
+    shown.follow_rota(rota_header + handover_rows() + row)
+  }
+
+  shown.tick(shown.now)
+  expect listed(shown, :problems)
+    .contains(if row == "" { "1! The rota can't be read" } else { "1! Rota line 5:" })
+  expect timeline_of(shown) == "Now 51.4% → 13:00 M2 off 26.6% → 20:00 M1 off 0.0%"
+
+  shown.follow_rota(rota_header + handover_rows())
+  shown.tick(shown.now)
+  expect timeline_of(shown) == handover_timeline and has_no_problem(shown)
+}
+
+test "a start or an end gets its forecast once it's 24 hours ahead" {
+  rows = "M3,Eastwick,2027-01-09T11:00Z,2027-01-09T19:00Z\nM4,Harbor,2027-01-09T13:00Z,2027-01-09T21:00Z\n"
+  var shown = rota_desk("", rows)
+  expect timeline_of(shown) == "Now 0.0% → 2027-01-09 11:00 M3 on 22.3%" and has_no_problem(shown)
+  expect screen_after(shown, right).contains(" 23,300 of ")
+  shown.tick(moment("13:00") - 1ms)
+  expect shown.shift_changes.size == 1
+  shown.tick(moment("13:00"))
+  expect shown.shift_changes.size == 2
+}
+
+test "a free crew's shift end counts its relief, however far ahead that is" {
+  line = "{stamp("12:00")},M1,free,Ring Road,Ring Road,2027-01-10T08:00Z\n"
+  shown = rota_desk(line, "M3,Eastwick,2027-01-10T08:00Z,2027-01-10T20:00Z\n")
+  expect timeline_of(shown) == "Now 26.6% → 2027-01-10 08:00 M1 off, M3 on 22.3%"
+}
+
+test "the timeline names two crews in order, and counts three" {
+  rows = shift_row("M3", "Eastwick", "13:00", "21:00")
+    + shift_row("M1", "Eastwick", "13:00", "14:00")
+    + shift_row("M2", "Eastwick", "13:00", "21:00")
+  expect timeline_of(rota_desk("", rows))
+    == "Now 0.0% → 13:00 3 crews on 22.3% → 14:00 M1 off 22.3% → 21:00 M2+M3 off 0.0%"
+}
+
 test "a relief crew is missing until it reports, and counts only then" {
   (lines, mode) = (handover_lines() + free_line("13:00", "M1", "Ring Road"), each(Mode.all))
   late = rota_desk(lines, handover_rows(), "13:01", mode)
@@ -514,11 +600,11 @@ test "only a crew that's off duty or has no report is missing, from its start un
   expect Tab.crews.size(shown) == Int(line != "" or is_running)
 }
 
-test "nobody is called missing while the status file can't be read" {
+test "nobody is expected or missing while the status file can't be read" {
   var shown = rota_desk("", handover_rows())
-  expect Tab.problems.size(shown) == 2
+  expect Tab.problems.size(shown) == 2 and shown.shift_changes.size == 2
   shown.lose_file("it's gone", moment("12:00"))
-  expect has_no_problem(shown)
+  expect has_no_problem(shown) and timeline_of(shown) == "Now 0.0%"
 }
 
 test "a crew with no row in the rota is a problem unless it's off duty, and counts as before" {

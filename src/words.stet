@@ -1,4 +1,4 @@
-// How numbers and times are written on the screen.
+// How names, numbers and times are written on the screen.
 import zone { Zone }
 
 // Rounds down, so that it's 100% only if nobody is left out.
@@ -18,6 +18,11 @@ pub fn minutes(time: Duration) -> Text {
 // The date is left out where the next or the last such time is plainly meant.
 pub fn clock(local: Zone, time: Moment, now: Moment) -> Text {
   local.format(if (time - now).abs() < 18h { "%H:%M" } else { "%Y-%m-%d %H:%M" }, time)
+}
+
+// Three or more are only counted.
+pub fn crew_names(names: [Text]) -> Text {
+  if names.size > 2 { "{names.size} crews" } else { names.sorted().join("+") }
 }
 
 expect percent(99_999, 100_000) == "99.9%" and percent(7, 7) == "100.0%"
