@@ -43,6 +43,8 @@ pub fn Report.standing(self, when: When) -> Standing {
 // A crew that has reported free, or else one that the rota has at its base from `expected_from`.
 pub data FreeCrew { name: Text, duty: Duty, expected_from: Moment? = none }
 
+pub fn FreeCrew.is_expected(self) -> Bool { @expected_from is not none }
+
 pub fn FreeCrew.is_on(self, at: Moment) -> Bool {
   claim never panics
 

@@ -3,7 +3,7 @@ import zone { Zone }
 import extra/term_ui as ui
 import extra/tui { Style }
 import ./county { name_key }
-import ./crews { Report, Standing }
+import ./crews { FreeCrew, Report, Standing }
 import ./desk { Desk }
 import ./map { Marks }
 import ./rota { Shift }
@@ -20,12 +20,13 @@ const faint = Style { dim: true }
 const caution = Style { color: :yellow }
 
 // What the list of crews says of one of them.
-type Entry = reported(Report) | missing(Shift)
+type Entry = reported(Report) | missing(Shift) | expected(FreeCrew)
 
 fn Entry.name(self) -> Str {
   match self {
     :reported(report) => report.crew
     :missing(shift) => shift.crew
+    :expected(relief) => relief.name
   }
 }
 
@@ -33,6 +34,10 @@ fn Entry.name(self) -> Str {
 fn entries(desk: Desk) -> List<Entry> {
   var found = Map.of(desk.reports, report => (name_key(report.crew), Entry.reported(report)))
   for shift in desk.findings.missing { found[name_key(shift.crew)] = :missing(shift) }
+  for unit in desk.shown.team {
+    if unit.crew.is_expected() { found[name_key(unit.crew.name)] = :expected(unit.crew) }
+  }
+
   found.values().sorted_by(entry => entry.name())
 }
 
@@ -60,6 +65,7 @@ pub fn Tab.marks(self, selected: Size, desk: Desk) -> Marks {
     :crews => match entries(desk).get(selected) {
       some(:reported(Report { status: :free(duty), .. })) => Marks { focus: duty.place }
       some(:missing(shift)) => Marks { focus: shift.base }
+      some(:expected(relief)) => Marks { focus: relief.duty.base }
       else => Marks {}
     }
     :problems => Marks {}
@@ -81,6 +87,7 @@ pub fn show(tab: Tab, selected: Size, desk: Desk, local: Zone) -> Size {
     :crews => match roll[item] {
       :reported(report) => crew(desk, report, local)
       :missing(shift) => missing_crew(desk, shift, local)
+      :expected(relief) => expected_crew(desk, relief, local)
     }
     :problems => ui.text(problem(desk, item, local))
   })
@@ -152,6 +159,14 @@ fn crew(desk: Desk, report: Report, local: Zone) {
   }
 
   detail(news)
+}
+
+fn expected_crew(desk: Desk, relief: FreeCrew, local: Zone) {
+  start = relief.expected_from else panic("it's listed as expected")
+  (from, to) =
+    (words.clock(local, start, desk.now), words.clock(local, relief.duty.shift_end, desk.now))
+  heading(relief.name, "expected", Style { color: :cyan })
+  detail("{from} to {to} at {desk.land.places[relief.duty.base].name}")
 }
 
 fn due(desk: Desk, shift: Shift, local: Zone) -> Text {

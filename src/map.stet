@@ -1,8 +1,10 @@
 // Draws the county, shaded by how many free crews could reach each area.
 import extra/tui { Frame, Run, Style }
 import ./county { County, PlaceId }
+import ./crews { FreeCrew }
 import ./outlook { Outlook }
 import ./raster { Raster }
+import ./words
 
 // Each shade has its own pattern, which shows where there's no color.
 table Shade | pattern: Str | ink: u8 | ground: u8 | legend: Str {
@@ -185,17 +187,18 @@ fn Sheet.label(
   for edit is_taken in @is_written[start..start + width] { is_taken = true }
 }
 
+// The crews at one place, with the expected ones in brackets.
+fn team_name(team: [FreeCrew]) -> Text {
+  free = team.filter(crew => not crew.is_expected()).map(crew => crew.name)
+  expected = team.filter(crew => crew.is_expected()).map(crew => crew.name)
+  (words.few_names(free) + words.few_names(expected).map(name => "({name})")).join("+")
+}
+
 // What's written first wins the room, so these are in order of importance.
 fn Sheet.labels(edit self, edit frame: Frame, land: County, shown: Outlook, marks: Marks) {
   around = [0, 1, -1, 2, -2]
-  for place, team in shown.team.group_by(unit => unit.crew.duty.place) {
-    name = if team.size > 2 {
-      "{team.size} crews"
-    } else {
-      team.map(unit => unit.crew.name).join("+")
-    }
-
-    @label(edit frame, land.places[place], name, crew_style, around)
+  for place, team in shown.crews().group_by(crew => crew.duty.place) {
+    @label(edit frame, land.places[place], team_name(team), crew_style, around)
   }
 
   if marks.extra_crew is some(id) {

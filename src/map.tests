@@ -35,6 +35,23 @@ test "crews that share a place share a label" {
   expect text.contains("M0+M1") and text.contains("M2") and text.contains("3 crews")
 }
 
+test "expected crews are in brackets, and are counted apart from free ones" {
+  (free, expected, label) = each(
+    (0, 1, "(M0)"),
+    (0, 2, "(M0)+(M1)"),
+    (0, 3, "(3 crews)"),
+    (2, 1, "M0+M1+(M2)"),
+    (3, 1, "3 crews+(M3)"),
+  )
+  team = List.filled_by(free + expected, number => FreeCrew {
+    name: "M{number}",
+    duty: Duty { place: 0, base: 0, shift_end: Moment.epoch() + 8h },
+    expected_from: if number < free { none } else { Moment.epoch() },
+  })
+
+  expect team_name(team) == label
+}
+
 test "a crew's label is where it is, and not at its base" {
   place = each(0..4)
   frame = drawn([place])

@@ -31,7 +31,7 @@ pub fn change_times(team: [FreeCrew], now: Moment) -> List<Moment> {
   for crew in team {
     end = crew.duty.shift_end
     if crew.expected_from is some(start) and start - now <= horizon { times.push(start) }
-    if crew.expected_from is none or end - now <= horizon { times.push(end) }
+    if not crew.is_expected() or end - now <= horizon { times.push(end) }
   }
 
   times.sort()

@@ -69,21 +69,27 @@ fn headline(desk: Desk, local: Zone) {
     none => Run { text: "{mode} {local.format("%T", desk.now)}", style: Style { reverse: true } }
   }
 
+  expected = desk.shown.team.count(unit => unit.crew.is_expected())
   runs: List<Run> = [
     title,
     Run { text: " {words.percent(covered, everyone)} covered", style: strong },
     Run { text: " in {words.minutes(desk.limits.target)}: " },
     Run { text: "{covered.with_commas()} of {everyone.with_commas()}, " },
-    Run { text: "{desk.shown.team.size} of {desk.reports.size} crews free" },
+    Run { text: "{desk.shown.team.size - expected} of {desk.reports.size} crews free" },
+    Run { text: if expected > 0 { ", {expected} expected" } else { "" } },
   ]
-  ui.styled_text(runs, wraps: false)
+
+  // At 80 columns, there's seldom room on the line for the expected crews.
+  ui.styled_text(runs, wraps: expected > 0)
 }
 
 // Such as "M2 off, M3 on".
 fn comings_and_goings(change: ShiftChange) -> Text {
   var parts = List<Text>()
-  if not change.leaving.is_empty() { parts.push("{words.crew_names(change.leaving)} off") }
-  if not change.arriving.is_empty() { parts.push("{words.crew_names(change.arriving)} on") }
+  for (names, way) in [(change.leaving[..], "off"), (change.arriving[..], "on")] {
+    if not names.is_empty() { parts.push("{words.few_names(names).join("+")} {way}") }
+  }
+
   parts.join(", ")
 }
 

@@ -496,6 +496,36 @@ test "an expected crew's start and end have forecasts, which count it" {
   expect later.contains("leave by 20:53") and not later.contains("\n3. ")
 }
 
+test "a forecast tells an expected crew from a free one, in its headline, list and map" {
+  shown = rota_desk(handover_lines(), handover_rows())
+  expect screen_after(shown, right, (100, 24)).contains(", 1 of 2 crews free, 1 expected\n")
+  later = screen_after(shown, "c{right}")
+  expect later.contains("1 expected\n") and later.contains("(M3)") and not later.contains("(M1)")
+  expect later.contains("M3 expected") and later.contains("13:00 to 21:00 at Eastwick")
+
+  for keys in ["c", "c{right.repeat(3)}"] {
+    text = screen_after(shown, keys)
+    expect not text.contains("expected") and not text.contains("(M3)")
+  }
+}
+
+test "a crew is listed once, as expected only in a forecast within its next shift" {
+  rows = shift_row("M1", "Ring Road", "08:00", "13:00")
+    + shift_row("M1", "Stonebridge", "13:00", "21:00")
+  (line, at_first, at_last) = each(
+    (free_line("12:00", "M1", "Ring Road", "13:00"), "M1 free until", "M1 off duty"),
+    ("", "M1 missing", "M1 missing"),
+  )
+  var shown = rota_desk(line, rows)
+  expect listed(shown, :crews).contains(at_first)
+  shown.show_later()
+  expect listed(shown, :crews).ends_with("M1 expected 13:00 to 21:00 at Stonebridge")
+  expect Tab.crews.size(shown) == 1
+    and Tab.crews.marks(0, shown).focus == demo().find("Stonebridge")
+  shown.show_later()
+  expect listed(shown, :crews).contains(at_last)
+}
+
 fn has_move(text: Str, move: Str) -> Bool { text.contains("\n{move}") }
 
 test "a crew's next shift is expected only if it's off duty or will be by then" {

@@ -20,9 +20,9 @@ pub fn clock(local: Zone, time: Moment, now: Moment) -> Text {
   local.format(if (time - now).abs() < 18h { "%H:%M" } else { "%Y-%m-%d %H:%M" }, time)
 }
 
-// Three or more are only counted.
-pub fn crew_names(names: [Text]) -> Text {
-  if names.size > 2 { "{names.size} crews" } else { names.sorted().join("+") }
+// Crews' names in order, or just their number if there are three or more.
+pub fn few_names(names: [Text]) -> List<Text> {
+  if names.size > 2 { ["{names.size} crews"] } else { names.sorted() }
 }
 
 expect percent(99_999, 100_000) == "99.9%" and percent(7, 7) == "100.0%"
