@@ -45,8 +45,12 @@ pub data FreeCrew { name: Text, duty: Duty, expected_from: Moment? = none }
 
 pub fn FreeCrew.is_expected(self) -> Bool { @expected_from is not none }
 
+pub spec fn is_on_shift(crew: FreeCrew, at: Moment) -> Bool {
+  crew.duty.shift_end > at and if crew.expected_from is some(start) { start <= at }
+}
+
 pub fn FreeCrew.is_on(self, at: Moment) -> Bool {
-  claim never panics
+  claim result == is_on_shift(self, at)
 
   (@expected_from else at) <= at < @duty.shift_end
 }
@@ -103,7 +107,7 @@ pub fn free_crews(newest: [Report], when: When) -> List<FreeCrew> {
 
 // A forecast only ends shifts, and starts those that are expected.
 pub spec fn on_shift(team: [FreeCrew], at: Moment) -> [FreeCrew] {
-  team.filter(crew => crew.duty.shift_end > at and (crew.expected_from else at) <= at)
+  team.filter(crew => is_on_shift(crew, at))
 }
 
 // They're in order of their names, as they will be once they've all reported.

@@ -2,7 +2,9 @@
 part proofs/moves
 
 import ./county { DriveTime, Drives, Place, PlaceId }
-import ./coverage { is_in_reach, residents_covered }
+import ./coverage { is_in_reach }
+import ./crews { is_on_shift }
+import ./reach { Reach }
 import ./units { Unit }
 
 // Sends the crew at position `unit` of a team to `post`. `gain` is what that adds to the covered
@@ -18,8 +20,27 @@ pub data Move {
   lost: List<PlaceId>,
 }
 
-// What's held fixed while moves are chosen. The crews would set off at `start`.
-pub data Setting { places: [Place], team: [Unit], start: Moment, target: Duration }
+// What's held fixed while moves are chosen. The `team` would set off at `start`. The `relief` crews
+// come on later, so they can't be moved.
+pub data Setting {
+  places: [Place],
+  team: [Unit],
+  relief: [Reach] = [],
+  start: Moment,
+  target: Duration,
+}
+
+// Whether a relief crew covers `area` at `at`.
+pub spec fn is_relieved(setting: Setting, at: Moment, area: Int) -> Bool {
+  setting.relief.any(other => is_on_shift(other.crew, at) and other.areas.has(area))
+}
+
+fn relieved_at(setting: Setting, at: Moment) -> List<Bool> {
+  claim result.size == setting.places.size
+  claim every area in 0..setting.places.size { result[area] == is_relieved(setting, at, area) }
+
+  reach.cover(setting.relief, setting.places.size, crew => crew.is_on(at))
+}
 
 // Where the team stands once `made` have been made.
 pub spec fn standing_after(team: [Unit], made: [Move]) -> [Drives] {
@@ -38,7 +59,9 @@ spec fn on_shift(team: [Unit], stations: [Drives], at: Moment) -> [Drives] {
 }
 
 spec fn covered_from(setting: Setting, stations: [Drives], at: Moment) -> Int {
-  residents_covered(setting.places, on_shift(setting.team, stations, at), setting.target)
+  range_list(0, setting.places.size).sum(area => {
+    if has_cover(setting, stations, at, area) { Int(setting.places[area].population) } else { 0 }
+  })
 }
 
 // The covered total at `at`, once `made` have been made.
@@ -47,7 +70,9 @@ pub spec fn covered_at(setting: Setting, made: [Move], at: Moment) -> Int {
 }
 
 spec fn has_cover(setting: Setting, stations: [Drives], at: Moment, area: PlaceId) -> Bool {
-  on_shift(setting.team, stations, at).any(station => is_in_reach(station, area, setting.target))
+  is_relieved(setting, at, area)
+    or on_shift(setting.team, stations, at)
+      .any(station => is_in_reach(station, area, setting.target))
 }
 
 // The inhabited places that have cover at `at` from `these` stations, and not from `those`.
@@ -80,13 +105,17 @@ pub spec fn is_sound(setting: Setting, earlier: [Move], move: Move) -> Bool {
       < setting.team[move.unit].crew.duty.shift_end
 }
 
-// Whether the move arrives before any of the team goes off.
-pub spec fn outruns_shift_ends(setting: Setting, move: Move) -> Bool {
-  every unit in setting.team { unit.crew.duty.shift_end > setting.start + move.drive_there }
+// Whether the move arrives before anyone goes off or comes on.
+pub spec fn outruns_shift_changes(setting: Setting, move: Move) -> Bool {
+  arrival = setting.start + move.drive_there
+  (every unit in setting.team { unit.crew.duty.shift_end > arrival })
+    and every other in setting.relief {
+      is_on_shift(other.crew, arrival) == is_on_shift(other.crew, setting.start)
+    }
 }
 
 pub proof fn steady_until_arrival(setting: Setting, made: [Move], move: Move) {
-  claim if outruns_shift_ends(setting, move) {
+  claim if outruns_shift_changes(setting, move) {
     covered_at(setting, made, setting.start + move.drive_there)
       == covered_at(setting, made, setting.start)
   }
@@ -109,7 +138,7 @@ pub spec fn others_cover(
   at: Moment,
   area: PlaceId,
 ) -> Bool {
-  any other in 0..min(stations.size, setting.team.size) {
+  is_relieved(setting, at, area) or any other in 0..min(stations.size, setting.team.size) {
     other != unit
       and setting.team[other].crew.duty.shift_end > at
       and is_in_reach(stations[other], area, setting.target)
@@ -142,6 +171,7 @@ pub spec fn gain_near(
   range_list(0, setting.places.size).sum(area => gain_in(setting, stations, unit, areas, at, area))
 }
 
+// Whether one of the team other than `unit` covers `area` at `at`.
 fn has_other_cover(
   setting: Setting,
   stations: [Drives],
@@ -159,10 +189,11 @@ fn has_other_cover(
 
 proof fn cover_by_position(setting: Setting, stations: [Drives], at: Moment, area: PlaceId) {
   require stations.size == setting.team.size
-  claim has_cover(setting, stations, at, area) == any unit in 0..stations.size {
-    setting.team[unit].crew.duty.shift_end > at
-      and is_in_reach(stations[unit], area, setting.target)
-  }
+  claim has_cover(setting, stations, at, area)
+    == (is_relieved(setting, at, area) or any unit in 0..stations.size {
+      setting.team[unit].crew.duty.shift_end > at
+        and is_in_reach(stations[unit], area, setting.target)
+    })
 }
 
 pub spec fn gain_from(
@@ -246,17 +277,19 @@ fn effect(setting: Setting, stations: [Drives], unit: Size, post: Drives, at: Mo
   claim result.won == only_covered_from(setting, moved, stations, at)
   claim result.lost == only_covered_from(setting, stations, moved, at)
 
+  relieved = relieved_at(setting, at)
   var gain = 0, won = List<PlaceId>(), lost = List<PlaceId>()
   for area, place in setting.places {
     // An area is covered by this crew or by another, and the move only changes the first.
     proof cover_by_position(setting, stations, at, area)
     proof cover_by_position(setting, moved, at, area)
-    spec others = has_other_cover(setting, stations, unit, at, area)
+    spec others = relieved[area] or has_other_cover(setting, stations, unit, at, area)
     prove has_cover(setting, moved, at, area) == (others or is_in_reach(post, area, setting.target))
 
     is_near_post = coverage.reaches(post, area, setting.target)
     if is_near_post == coverage.reaches(stations[unit], area, setting.target) { continue }
-    if place.population == 0 or has_other_cover(setting, stations, unit, at, area) { continue }
+    if place.population == 0 or relieved[area] { continue }
+    if has_other_cover(setting, stations, unit, at, area) { continue }
     if is_near_post {
       gain += place.population
       won.push(area)
@@ -347,10 +380,12 @@ fn worst_gain(setting: Setting, earlier: [Move], move: Move) -> Int {
 
   (stayed, moved) = (stations_after(setting.team, []), stations_after(setting.team, earlier))
   (unit, arrival) = (move.unit, setting.start + move.drive_there)
+  relieved = relieved_at(setting, arrival)
   var gain = 0
   for area, place in setting.places {
     is_near_post = coverage.reaches(move.post, area, setting.target)
     if is_near_post == coverage.reaches(stayed[unit], area, setting.target) { continue }
+    if relieved[area] { continue }
     if is_near_post {
       if not has_other_cover(setting, stayed, unit, arrival, area)
           and not has_other_cover(setting, moved, unit, arrival, area) {

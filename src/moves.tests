@@ -1,11 +1,12 @@
 import ./crews { FreeCrew }
-import ./samples { crew, moment, valley }
+import ./samples { crew, expected_crew, moment, valley }
 
 // Vets each crew's move to a place in turn, and returns the gains, with none for a refusal.
-fn gains(free: [FreeCrew], wanted: [(Size, PlaceId)]) -> List<Int?> {
+fn gains(free: [FreeCrew], wanted: [(Size, PlaceId)], expected: [FreeCrew] = []) -> List<Int?> {
   land = valley()
   team = units.locate(free, land)
-  setting = Setting { places: land.places, team, start: moment("12:00"), target: 8m }
+  relief = reach.find(land, expected, 8m)
+  setting = Setting { places: land.places, team, relief, start: moment("12:00"), target: 8m }
   var made = List<Move>(), found = List<Int?>()
   for (unit, place) in wanted {
     vetted = vet(setting, made, unit, land.drives_from(place))
@@ -39,4 +40,14 @@ test "a crew moves once, and two aren't sent to the same gap" {
 test "a move that only helps after another is refused, since it may be made alone" {
   free = [crew("M1", 0, 0, 480), crew("M2", 2, 2, 480)]
   expect gains(free, [(0, 3), (1, 1)]) == [3000, none]
+}
+
+test "a relief crew counts if it's on shift when the move arrives" {
+  // The drive from Ash to Dale takes 20 minutes.
+  (start, end, is_on) = each((1, 480, true), (20, 21, true), (21, 480, false), (1, 20, false))
+  free = [crew("M1", 0, 0, 480)]
+  expect gains(free, [(0, 3)], [expected_crew("M2", 0, start, end)])
+    == [if is_on { 4000 } else { 2800 }]
+  expect gains(free, [(0, 3)], [expected_crew("M2", 3, start, end)])
+    == [if is_on { none } else { 2800 }]
 }

@@ -345,9 +345,9 @@ pub fn plan(setting: Setting, land: County, posts: [Post]) -> List<Move> {
 
   claim is_greedy(setting, land, result)
 
-  // If no shift ends while crews are on their way, the whole plan never leaves fewer people
+  // If no shift changes while crews are on their way, the whole plan never leaves fewer people
   // covered.
-  claim if result.all(move => moves.outruns_shift_ends(setting, move)) {
+  claim if result.all(move => moves.outruns_shift_changes(setting, move)) {
     covered_at(setting, result, setting.start)
       >= covered_at(setting, [], setting.start) + result.size
   }

@@ -130,3 +130,8 @@ pub fn shift_row(crew: Str, base: Str, start: Str, end: Str) -> Text {
 pub fn crew(name: Str, place: Size, base: Size, minutes: Int) -> FreeCrew {
   FreeCrew { name, duty: Duty { place, base, shift_end: moment("12:00") + 1m * minutes } }
 }
+
+// A crew that's expected at its base from `start` until `end` minutes after noon.
+pub fn expected_crew(name: Str, base: Size, start: Int, end: Int) -> FreeCrew {
+  FreeCrew { ..crew(name, base, base, end), expected_from: moment("12:00") + 1m * start }
+}

@@ -20,7 +20,7 @@ spec fn worst_in(setting: Setting, earlier: [Move], move: Move, area: PlaceId) -
     return if is_contested { 0 } else { Int(place.population) }
   }
 
-  is_kept = any other in 0..setting.team.size {
+  is_kept = is_relieved(setting, arrival, area) or any other in 0..setting.team.size {
     other != move.unit
       and setting.team[other].crew.duty.shift_end > arrival
       and is_in_reach(stayed[other], area, setting.target)
