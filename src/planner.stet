@@ -4,23 +4,7 @@ part proofs/planner
 import ./county { County, Drives, Place, PlaceId, Post }
 import ./coverage { is_in_reach }
 import ./moves { Move, Setting, covered_at, is_sound }
-import ./units { Unit }
-
-// A time, as the number of the team's shifts that have ended by then. Nothing else about an arrival
-// affects a move's gain.
-type Stage = Size
-
-fn shift_ends(team: [Unit]) -> List<Moment> {
-  claim are_ends_of(result, team)
-
-  team.map(unit => unit.crew.duty.shift_end).sorted()
-}
-
-fn stage_at(sorted_ends: [Moment], at: Moment) -> Stage {
-  claim if sorted_ends.is_sorted() { result == sorted_ends.count(end => end <= at) }
-
-  sorted_ends.partition_point(end => end <= at)
-}
+import ./stages { Stage, Stages, exposed, stage_of, total_by }
 
 // A crew, and a post that it could get to and back from in time.
 data Candidate { unit: Size, post: PlaceId, drive: Duration }
@@ -28,31 +12,31 @@ data Candidate { unit: Size, post: PlaceId, drive: Duration }
 // The candidates for one post, shortest drive first, and the stage at which each crew would arrive.
 data Shortlist { candidates: List<Candidate>, arrivals: List<Stage> }
 
-// Of the crews in reach of an area, `last` is the one that goes off last. The area has no other
-// from `alone_from`, and none at all from `gap_from`.
+// Of the team's crews in reach of an area, `last` is the one that goes off last. The area has no
+// other from `alone_from`, and none at all from `gap_from`.
 data Reliance { last: Size? = none, alone_from: Stage = 0, gap_from: Stage = 0 }
 
 // Scores many moves at once, which `moves.vet` would be too slow for. `at_stake` has the residents
 // that each crew alone covers, at each stage of its shift.
 type Scorer { reliance: List<Reliance>, at_stake: List<List<Int>> }
 
-fn Scorer.new(setting: Setting, made: [Move]) -> Scorer {
+fn Scorer.new(setting: Setting, ahead: Stages, made: [Move]) -> Scorer {
+  proved require ahead.are_of(setting)
   claim result.is_of(setting, moves.standing_after(setting.team, made))
 
-  reliance = reliances(setting, moves.stations_after(setting.team, made))
-  Scorer { at_stake: stakes(setting.places, reliance, setting.team.size), reliance }
+  reliance = reliances(setting, ahead, moves.stations_after(setting.team, made))
+  Scorer { at_stake: stakes(setting, ahead, reliance), reliance }
 }
 
-fn reliances(setting: Setting, stations: [Drives]) -> List<Reliance> {
-  proved require stations.size == setting.team.size
+fn reliances(setting: Setting, ahead: Stages, stations: [Drives]) -> List<Reliance> {
+  proved require ahead.are_of(setting) and stations.size == setting.team.size
   claim result.size == setting.places.size
   claim every area in 0..result.size { result[area].is_of(setting, stations, stations.size, area) }
 
-  ends = shift_ends(setting.team)
   var reliance = List.filled(setting.places.size, Reliance {})
   for unit, station in stations {
-    goes_off = stage_at(ends, setting.team[unit].crew.duty.shift_end)
-    prove goes_off == last_stage(setting.team, unit)
+    goes_off = ahead.at(setting.team[unit].crew.duty.shift_end)
+    prove goes_off == last_stage(setting, unit)
     for area, edit known in reliance {
       invariant every done in 0..area { reliance[done].is_of(setting, stations, unit + 1, done) }
       invariant every left in area..reliance.size {
@@ -74,35 +58,26 @@ fn Reliance.with_crew(self, unit: Size, goes_off: Stage) -> Reliance {
   }
 }
 
-fn stakes(places: [Place], reliance: [Reliance], crew_count: Size) -> List<List<Int>> {
-  proved require reliance.size == places.size
-  claim are_stakes(result, places, reliance, crew_count)
+fn stakes(setting: Setting, ahead: Stages, reliance: [Reliance]) -> List<List<Int>> {
+  proved require ahead.are_of(setting) and reliance.size == setting.places.size
+  claim are_stakes(result, setting, reliance)
 
-  var at_stake = List.filled(crew_count, List.filled(crew_count + 1, 0))
+  var at_stake = List.filled(setting.team.size, List.filled(ahead.last() + 1, 0))
   for area, known in reliance {
-    invariant every unit in 0..crew_count {
-      at_stake[unit].size == crew_count + 1 and every stage in 0..=crew_count {
+    invariant every unit in 0..setting.team.size {
+      at_stake[unit].size == ahead.last() + 1 and every stage in 0..=ahead.last() {
         total_by(at_stake[unit], stage)
-          == range_list(0, area).sum(done => if_alone(places, reliance, done, unit, stage))
+          == range_list(0, area).sum(done => if_alone(setting, reliance, done, unit, stage))
       }
     }
 
     if known.last is some(unit) {
-      add_from(edit at_stake[unit], known.alone_from, places[area].population)
+      ahead.exposure[area].add_from(edit at_stake[unit], known.alone_from)
     }
   }
 
   for edit by_stage in at_stake { accumulate(edit by_stage) }
   at_stake
-}
-
-fn add_from(edit by_stage: [Int], first: Stage, residents: Int) {
-  claim every stage in 0..by_stage.size {
-    total_by(by_stage, stage)
-      == total_by(old by_stage, stage) + if first <= stage { residents } else { 0 }
-  }
-
-  by_stage[first] += residents
 }
 
 // Turns what's added at each stage into the total by then.
@@ -120,26 +95,27 @@ fn accumulate(edit by_stage: [Int]) {
 // that each crew alone covers when it would arrive.
 data Tally { won: List<Int>, kept: List<Int> }
 
-fn Scorer.tally(self, places: [Place], post: Post, arrivals: [Stage]) -> Tally {
-  claim result.is_of(places, @reliance, post.areas, arrivals)
+fn Scorer.tally(self, setting: Setting, ahead: Stages, post: Post, arrivals: [Stage]) -> Tally {
+  proved require ahead.are_of(setting) and every arrival in arrivals { arrival <= ahead.last() }
+  claim result.is_of(setting, @reliance, post.areas, arrivals)
 
-  var won = List.filled(arrivals.size + 1, 0), kept = List.filled(arrivals.size, 0)
+  var won = List.filled(ahead.last() + 1, 0), kept = List.filled(arrivals.size, 0)
   for done, area in post.areas {
     invariant every stage in 0..won.size {
       total_by(won, stage)
-        == post.areas[..done].sum(earlier => if_gap(places, @reliance, earlier, stage))
+        == post.areas[..done].sum(earlier => if_gap(setting, @reliance, earlier, stage))
     }
 
     invariant every unit in 0..kept.size {
       kept[unit] == post.areas[..done].sum(
-        earlier => if_alone(places, @reliance, earlier, unit, arrivals[unit])
+        earlier => if_alone(setting, @reliance, earlier, unit, arrivals[unit])
       )
     }
 
     known = @reliance[area]
-    add_from(edit won, known.gap_from, places[area].population)
+    ahead.exposure[area].add_from(edit won, known.gap_from)
     if known.last is some(unit) and known.alone_from <= arrivals[unit] {
-      kept[unit] += places[area].population
+      kept[unit] += ahead.exposure[area].at(arrivals[unit])
     }
   }
 
@@ -154,21 +130,21 @@ fn Scorer.gain(self, tally: Tally, unit: Size, arrival: Stage) -> Int {
 }
 
 // For each post, the moves to it that would help if they were made alone.
-fn helpful_moves(setting: Setting, posts: [Post]) -> List<Shortlist> {
-  proved require every post in posts { has_real_areas(post, setting) }
+fn helpful_moves(setting: Setting, ahead: Stages, posts: [Post]) -> List<Shortlist> {
+  proved require ahead.are_of(setting) and every post in posts { has_real_areas(post, setting) }
   claim result.size == posts.size
     and every i in 0..posts.size { result[i].is_of(setting, posts[i]) }
 
-  (scorer, ends) = (Scorer.new(setting, []), shift_ends(setting.team))
-  posts.map(post => Shortlist.new(setting, scorer, ends, post))
+  scorer = Scorer.new(setting, ahead, [])
+  posts.map(post => Shortlist.new(setting, ahead, scorer, post))
 }
 
-fn Shortlist.new(setting: Setting, scorer: Scorer, ends: [Moment], post: Post) -> Shortlist {
-  proved require has_real_areas(post, setting) and are_ends_of(ends, setting.team)
+fn Shortlist.new(setting: Setting, ahead: Stages, scorer: Scorer, post: Post) -> Shortlist {
+  proved require has_real_areas(post, setting) and ahead.are_of(setting)
   proved require scorer.is_of(setting, moves.standing_after(setting.team, []))
   claim result.is_of(setting, post)
 
-  var candidates = List<Candidate>(), arrivals = List<Stage>.filled(ends.size, 0)
+  var candidates = List<Candidate>(), arrivals = List<Stage>.filled(setting.team.size, 0)
   for unit in 0..setting.team.size {
     invariant every earlier in 0..unit {
       not can_return(setting, earlier, post)
@@ -177,10 +153,10 @@ fn Shortlist.new(setting: Setting, scorer: Scorer, ends: [Moment], post: Post) -
 
     (drive, _) = moves.round_trip(setting.team[unit], post.place, setting.start) else continue
     candidates.push(Candidate { unit, post: post.place, drive })
-    arrivals[unit] = stage_at(ends, setting.start + drive)
+    arrivals[unit] = ahead.at(setting.start + drive)
   }
 
-  tally = scorer.tally(setting.places, post, arrivals)
+  tally = scorer.tally(setting, ahead, post, arrivals)
   prove every next in candidates {
     worth(setting, [], next.unit, post)
       == tally.won[arrivals[next.unit]]
@@ -203,7 +179,14 @@ fn Shortlist.new(setting: Setting, scorer: Scorer, ends: [Moment], post: Post) -
 data Choice { candidate: Candidate, gain: Int }
 
 // The candidate that gains most after the `made` moves. A tie goes to the shorter drive.
-fn best_next(setting: Setting, posts: [Post], shortlists: [Shortlist], made: [Move]) -> Choice? {
+fn best_next(
+  setting: Setting,
+  ahead: Stages,
+  posts: [Post],
+  shortlists: [Shortlist],
+  made: [Move],
+) -> Choice? {
+  proved require ahead.are_of(setting)
   proved require shortlists.size == posts.size and every i in 0..posts.size {
     has_real_areas(posts[i], setting) and shortlists[i].is_of(setting, posts[i])
   }
@@ -213,13 +196,14 @@ fn best_next(setting: Setting, posts: [Post], shortlists: [Shortlist], made: [Mo
     any post in posts { chosen.is_for(setting, made, post) }
   }
 
-  scorer = Scorer.new(setting, made)
+  scorer = Scorer.new(setting, ahead, made)
   var has_moved = List.filled(setting.team.size, false)
   for move in made { has_moved[move.unit] = true }
 
   var best: Choice? = none
   for number, post in posts {
-    best = shortlists[number].best_or(best, setting, scorer, post, proof_only(made), has_moved)
+    best =
+      shortlists[number].best_or(best, setting, ahead, scorer, post, proof_only(made), has_moved)
   }
 
   best
@@ -230,12 +214,14 @@ fn Shortlist.best_or(
   self,
   rival: Choice?,
   setting: Setting,
+  ahead: Stages,
   scorer: Scorer,
   post: Post,
   made: ProofOnly<List<Move>>,
   has_moved: [Bool],
 ) -> Choice? {
   proved require @is_of(setting, post)
+    and ahead.are_of(setting)
     and has_real_areas(post, setting)
     and (rival?.gain else 1) > 0
   proved require scorer.is_of(setting, moves.standing_after(setting.team, made))
@@ -248,10 +234,10 @@ fn Shortlist.best_or(
       and is_better(chosen.gain, chosen.candidate.drive, rival))
 
   farthest = @candidates.last() else return rival
-  tally = scorer.tally(setting.places, post, @arrivals)
+  tally = scorer.tally(setting, ahead, post, @arrivals)
 
-  // Gaps only grow as shifts end, so no crew could gain more than this.
-  most = tally.won[@arrivals[farthest.unit]]
+  // No crew could gain more than the largest gap that there is by the last arrival.
+  most = tally.won[..=@arrivals[farthest.unit]].max() else panic("there's always a first stage")
   prove every candidate in @candidates { worth(setting, made, candidate.unit, post) <= most } by {
     score_is_worth(setting, made, scorer, tally, post, @arrivals, candidate)
   }
@@ -309,17 +295,19 @@ pub spec fn is_greedy(setting: Setting, land: County, listed: [Move]) -> Bool {
 fn next_move(
   setting: Setting,
   land: County,
+  ahead: Stages,
   posts: [Post],
   shortlists: [Shortlist],
   made: [Move],
 ) -> Move? {
   proved require identical(setting.places, land.places) and land.has_posts(posts, setting.target)
-  proved require shortlists.size == posts.size
+  proved require ahead.are_of(setting)
+    and shortlists.size == posts.size
     and every i in 0..posts.size { shortlists[i].is_of(setting, posts[i]) }
   claim if result is some(move) { is_option(setting, land, made, move) }
   claim is_best_option(setting, land, made, result)
 
-  best = best_next(setting, posts, shortlists, made)
+  best = best_next(setting, ahead, posts, shortlists, made)
   proof no_sound_move_is_better(setting, land, posts, made, best)
   chosen = try best
   post = land.drives_from(chosen.candidate.post)
@@ -352,9 +340,10 @@ pub fn plan(setting: Setting, land: County, posts: [Post]) -> List<Move> {
       >= covered_at(setting, [], setting.start) + result.size
   }
 
-  shortlists = helpful_moves(setting, posts)
+  ahead = Stages.new(setting)
+  shortlists = helpful_moves(setting, ahead, posts)
   var made = List<Move>()
-  while next_move(setting, land, posts, shortlists, made) is some(move) {
+  while next_move(setting, land, ahead, posts, shortlists, made) is some(move) {
     invariant every i in 0..made.size {
       is_option(setting, land, made[..i], made[i])
         and is_best_option(setting, land, made[..i], made[i])

@@ -1,13 +1,19 @@
 import random
 import ./county { Road }
 import ./crews { Duty, FreeCrew }
-import ./samples { Member, Minutes, Sketch, crew, moment, still_on, valley }
+import ./reach
+import ./samples { Member, Minutes, Relief, Sketch, crew, expected_crew, moment, on_shift, valley }
 import ./units
 
 // Each move's crew, post and gain.
-fn planned(land: County, free: [FreeCrew], target: Duration) -> List<(Int, Int, Int)> {
-  team = units.locate(free, land)
-  setting = Setting { places: land.places, team, start: moment("12:00"), target }
+fn planned(
+  land: County,
+  free: [FreeCrew],
+  target: Duration,
+  expected: [FreeCrew] = [],
+) -> List<(Int, Int, Int)> {
+  (team, relief) = (units.locate(free, land), reach.find(land, expected, target))
+  setting = Setting { places: land.places, team, relief, start: moment("12:00"), target }
   plan(setting, land, land.posts(target))
     .map(move => (Int(move.unit), Int(move.post.place), move.gain))
 }
@@ -26,8 +32,20 @@ test "there are no moves with no crews, or no gaps" {
   expect planned(valley(), [crew("M1", 1, 1, 480), crew("M2", 3, 3, 480)], 8m).is_empty()
 }
 
+test "a near crew is sent to a gap that relief will have closed before a far one could arrive" {
+  free = [crew("M1", 0, 0, 480), crew("M2", 2, 2, 480), crew("M3", 1, 1, 480)]
+  expect planned(valley(), free, 8m, [expected_crew("M4", 3, 11, 480)]) == [(1, 3, 4000)]
+  expect planned(valley(), free, 8m, [expected_crew("M4", 3, 10, 480)]).is_empty()
+  expect planned(valley(), free, 8m, [expected_crew("M4", 3, 10, 20)]) == [(0, 3, 4000)]
+}
+
 // The slow model tries every crew at every post, and counts afresh who is covered when it arrives.
-fn model_plan(sketch: Sketch, team: [Member], target: Minutes) -> List<(Int, Int, Int)> {
+fn model_plan(
+  sketch: Sketch,
+  team: [Member],
+  relief: [Relief],
+  target: Minutes,
+) -> List<(Int, Int, Int)> {
   minutes = sketch.minutes()
   var moved = copy team, made = List<(Int, Int, Int)>()
   loop {
@@ -37,13 +55,13 @@ fn model_plan(sketch: Sketch, team: [Member], target: Minutes) -> List<(Int, Int
         var alone = copy team, next = copy moved
         (alone[unit].place, next[unit].place) = (post, post)
         drive = minutes[member.place][post]
-        gain = sketch.covered(still_on(next, 1m * drive), target)
-          - sketch.covered(still_on(moved, 1m * drive), target)
+        gain = sketch.covered(on_shift(next, relief, 1m * drive), target)
+          - sketch.covered(on_shift(moved, relief, 1m * drive), target)
         is_fit = sketch.posts[post]
           and not made.any(earlier => earlier.0 == unit)
           and drive + minutes[post][member.base] < member.remaining
-          and sketch.covered(still_on(alone, 1m * drive), target)
-            > sketch.covered(still_on(team, 1m * drive), target)
+          and sketch.covered(on_shift(alone, relief, 1m * drive), target)
+            > sketch.covered(on_shift(team, relief, 1m * drive), target)
         if is_fit and gain > 0 { options.push((-gain, drive, post, unit)) }
       }
     }
@@ -58,11 +76,16 @@ test "the plan agrees with the slow model" (
   drawn: Sketch,
   ring: [Minutes; 6],
   team: [Member; 4],
+  shifts: [Relief; 3],
   target: Minutes,
 ) {
   sketch = if each(false, true) { drawn.with_ring(ring) } else { drawn }
   free = team.map(member => crew("M", member.place, member.base, member.remaining))
-  expect planned(sketch.county(), free, 1m * target) == model_plan(sketch, team, target)
+  relief = shifts.first_items(each(0, 1, 3))
+  expected =
+    relief.map(shift => expected_crew("R", shift.base, shift.start, shift.start + shift.length))
+  expect planned(sketch.county(), free, 1m * target, expected)
+    == model_plan(sketch, team, relief, target)
 }
 
 // A ring of one-way roads with shortcuts. Times are in steps of 30 s, so that there are many ties.
@@ -111,6 +134,12 @@ test "in larger counties, the plan is the one that the check alone would give" (
   }
 
   (team, target) = (units.locate(free, land), 30s * rng.below(14))
-  setting = Setting { places: land.places, team, start: moment("12:00"), target }
+  expected = List.filled_by(each(0, 8), _ => {
+    start = 1 + rng.below(15)
+    expected_crew("R", rng.below(size), start, start + 1 + rng.below(15))
+  })
+
+  relief = reach.find(land, expected, target)
+  setting = Setting { places: land.places, team, relief, start: moment("12:00"), target }
   expect plan(setting, land, land.posts(target)) == vetted_plan(setting, land)
 }

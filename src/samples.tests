@@ -71,6 +71,18 @@ pub fn still_on(team: [Member], elapsed: Duration) -> List<Spot> {
   team.filter(member => 1m * member.remaining > elapsed).map(member => member.place)
 }
 
+// A generated shift, which starts `start` minutes after noon.
+pub type Brief = Int where 1 <= it <= 20
+pub data Relief { base: Spot, start: Brief, length: Remaining }
+
+// The same as `still_on`, with the bases of the shifts that have started and not ended.
+pub fn on_shift(team: [Member], relief: [Relief], elapsed: Duration) -> List<Spot> {
+  still_on(team, elapsed)
+    + relief
+      .filter(shift => 1m * shift.start <= elapsed < 1m * (shift.start + shift.length))
+      .map(shift => shift.base)
+}
+
 // Ash, Birch, Cedar and Dale lie along one road, 5, 5 and 10 minutes apart.
 pub fn valley() -> County {
   places: List<Place> = [

@@ -1,22 +1,10 @@
 // Why the planner's quick scores are the true gains, and why it misses no better move.
 part of planner
 
-spec fn stage_of(team: [Unit], at: Moment) -> Int {
-  claim 0 <= result <= team.size
-
-  team.count(unit => unit.crew.duty.shift_end <= at)
-}
-
 // The stage at which a crew goes off.
-spec fn last_stage(team: [Unit], unit: Int) -> Int {
-  found = team.get(unit) else return 0
-  stage_of(team, found.crew.duty.shift_end)
-}
-
-spec fn are_ends_of(ends: [Moment], team: [Unit]) -> Bool {
-  ends.size == team.size
-    and ends.is_sorted()
-    and every at: Moment { ends.count(end => end <= at) == stage_of(team, at) }
+spec fn last_stage(setting: Setting, unit: Int) -> Int {
+  found = setting.team.get(unit) else return 0
+  stage_of(setting, found.crew.duty.shift_end)
 }
 
 // Whether this sums up the first `count` crews.
@@ -35,16 +23,16 @@ spec fn Reliance.is_of(
       and every unit in 0..count { not is_in_reach(stations[unit], area, setting.target) }
   last < count
     and is_in_reach(stations[last], area, setting.target)
-    and @alone_from <= @gap_from == last_stage(setting.team, last)
+    and @alone_from <= @gap_from == last_stage(setting, last)
     and (every unit in 0..count {
       unit == last
         or not is_in_reach(stations[unit], area, setting.target)
-        or last_stage(setting.team, unit) <= @alone_from
+        or last_stage(setting, unit) <= @alone_from
     })
     and (@alone_from == 0 or any unit in 0..count {
       unit != last
         and is_in_reach(stations[unit], area, setting.target)
-        and last_stage(setting.team, unit) == @alone_from
+        and last_stage(setting, unit) == @alone_from
     })
 }
 
@@ -59,65 +47,60 @@ proof fn reliance_tells_cover(
   require unit < stations.size == setting.team.size and setting.team[unit].crew.duty.shift_end > at
   require known.is_of(setting, stations, stations.size, area)
 
-  spec stage = stage_of(setting.team, at)
+  spec stage = stage_of(setting, at)
   spec is_alone = known.last == unit and known.alone_from <= stage
   spec has_others = moves.others_cover(setting, stations, unit, at, area)
-  claim (known.gap_from <= stage)
+  spec is_exposed = not moves.is_relieved(setting, at, area)
+  claim (is_exposed and known.gap_from <= stage)
     == (not has_others and not is_in_reach(stations[unit], area, setting.target))
-  claim is_alone == (not has_others and is_in_reach(stations[unit], area, setting.target))
+  claim (is_exposed and is_alone)
+    == (not has_others and is_in_reach(stations[unit], area, setting.target))
 
   // Comparing stages says who is still on shift, just as comparing times does.
   prove every other in 0..stations.size {
-    (setting.team[other].crew.duty.shift_end > at) == (last_stage(setting.team, other) > stage)
+    (setting.team[other].crew.duty.shift_end > at) == (last_stage(setting, other) > stage)
+  } by {
+    stages.keep_order(setting, setting.team[other].crew.duty.shift_end, at)
   }
 }
 
 // An area's residents, if no crew covers it at `stage`.
-spec fn if_gap(places: [Place], reliance: [Reliance], area: Int, stage: Int) -> Int {
+spec fn if_gap(setting: Setting, reliance: [Reliance], area: Int, stage: Int) -> Int {
   claim result >= 0
 
   if reliance.get(area) is some(known) and known.gap_from <= stage {
-    Int(places.get(area)?.population else 0)
+    exposed(setting, area, stage)
   } else {
     0
   }
 }
 
 // An area's residents, if `unit` alone covers it at `stage`.
-spec fn if_alone(places: [Place], reliance: [Reliance], area: Int, unit: Int, stage: Int) -> Int {
+spec fn if_alone(setting: Setting, reliance: [Reliance], area: Int, unit: Int, stage: Int) -> Int {
   claim result >= 0
 
   if reliance.get(area) is some(known)
       and known.last is some(last)
       and last == unit
       and known.alone_from <= stage {
-    Int(places.get(area)?.population else 0)
+    exposed(setting, area, stage)
   } else {
     0
   }
 }
 
-spec fn total_by(by_stage: [Int], stage: Int) -> Int {
-  if 0 <= stage < by_stage.size { by_stage[..stage + 1].sum() } else { 0 }
-}
-
-spec fn are_stakes(
-  at_stake: [List<Int>],
-  places: [Place],
-  reliance: [Reliance],
-  crew_count: Int,
-) -> Bool {
-  at_stake.size == crew_count and every unit in 0..crew_count {
-    at_stake[unit].size == crew_count + 1 and every stage in 0..=crew_count {
-      at_stake[unit][stage]
-        == range_list(0, places.size).sum(area => if_alone(places, reliance, area, unit, stage))
+spec fn are_stakes(at_stake: [List<Int>], setting: Setting, reliance: [Reliance]) -> Bool {
+  at_stake.size == setting.team.size and every unit in 0..at_stake.size {
+    at_stake[unit].size == stages.count(setting) and every stage in 0..stages.count(setting) {
+      at_stake[unit][stage] == range_list(0, setting.places.size)
+        .sum(area => if_alone(setting, reliance, area, unit, stage))
     }
   }
 }
 
 spec fn Scorer.is_of(self, setting: Setting, stations: [Drives]) -> Bool {
   @reliance.size == setting.places.size
-    and are_stakes(@at_stake, setting.places, @reliance, setting.team.size)
+    and are_stakes(@at_stake, setting, @reliance)
     and every area in 0..@reliance.size {
       @reliance[area].is_of(setting, stations, stations.size, area)
     }
@@ -125,18 +108,18 @@ spec fn Scorer.is_of(self, setting: Setting, stations: [Drives]) -> Bool {
 
 spec fn Tally.is_of(
   self,
-  places: [Place],
+  setting: Setting,
   reliance: [Reliance],
   areas: [PlaceId],
   arrivals: [Stage],
 ) -> Bool {
-  @won.size == arrivals.size + 1
+  @won.size == stages.count(setting)
     and @kept.size == arrivals.size
     and (every stage in 0..@won.size {
-      @won[stage] == areas.sum(area => if_gap(places, reliance, area, stage))
+      @won[stage] == areas.sum(area => if_gap(setting, reliance, area, stage))
     })
     and every unit in 0..@kept.size {
-      @kept[unit] == areas.sum(area => if_alone(places, reliance, area, unit, arrivals[unit]))
+      @kept[unit] == areas.sum(area => if_alone(setting, reliance, area, unit, arrivals[unit]))
     }
 }
 
@@ -155,26 +138,26 @@ proof fn score_is_gain(
     and arrivals.size == stations.size
     and setting.team[unit].crew.duty.shift_end > at
   require areas.all_distinct(area => area) and every area in areas { area < setting.places.size }
-  require scorer.is_of(setting, stations)
-    and tally.is_of(setting.places, scorer.reliance, areas, arrivals)
-  require arrivals[unit] == stage_of(setting.team, at)
+  require scorer.is_of(setting, stations) and tally.is_of(setting, scorer.reliance, areas, arrivals)
+  require arrivals[unit] == stage_of(setting, at)
   claim tally.won[arrivals[unit]] + tally.kept[unit] - scorer.at_stake[unit][arrivals[unit]]
     == moves.gain_near(setting, stations, unit, areas, at)
   claim tally.kept[unit] <= scorer.at_stake[unit][arrivals[unit]]
 
   (places, stage) = (setting.places, arrivals[unit])
-  county.sum_of_areas(areas, places.size, area => if_gap(places, scorer.reliance, area, stage))
+  county.sum_of_areas(areas, places.size, area => if_gap(setting, scorer.reliance, area, stage))
   county.sum_of_areas(
     areas,
     places.size,
-    area => if_alone(places, scorer.reliance, area, unit, stage),
+    area => if_alone(setting, scorer.reliance, area, unit, stage),
   )
   prove every area in 0..places.size {
     moves.gain_in(setting, stations, unit, areas, at, area)
-      == (if areas.has(area) { if_gap(places, scorer.reliance, area, stage) } else { 0 })
-        + (if areas.has(area) { if_alone(places, scorer.reliance, area, unit, stage) } else { 0 })
-        - if_alone(places, scorer.reliance, area, unit, stage)
+      == (if areas.has(area) { if_gap(setting, scorer.reliance, area, stage) } else { 0 })
+        + (if areas.has(area) { if_alone(setting, scorer.reliance, area, unit, stage) } else { 0 })
+        - if_alone(setting, scorer.reliance, area, unit, stage)
   } by {
+    stages.tell_relief(setting, area, at)
     reliance_tells_cover(scorer.reliance[area], setting, stations, unit, area, at)
   }
 }
@@ -209,11 +192,12 @@ spec fn Candidate.is_for(self, setting: Setting, post: Post, arrivals: [Stage]) 
     and can_return(setting, @unit, post)
     and @drive == drive_to(setting, @unit, post)
     and arrivals.get(@unit) is some(stage)
-    and stage == stage_of(setting.team, setting.start + @drive)
+    and stage == stage_of(setting, setting.start + @drive)
 }
 
 spec fn Shortlist.is_of(self, setting: Setting, post: Post) -> Bool {
   @arrivals.size == setting.team.size
+    and (every arrival in @arrivals { arrival < stages.count(setting) })
     and (every candidate in @candidates {
       candidate.is_for(setting, post, @arrivals) and is_candidate(setting, candidate.unit, post)
     })
@@ -239,7 +223,7 @@ proof fn score_is_worth(
     and arrivals.size == setting.team.size
     and candidate.is_for(setting, post, arrivals)
   require scorer.is_of(setting, moves.standing_after(setting.team, made))
-    and tally.is_of(setting.places, scorer.reliance, post.areas, arrivals)
+    and tally.is_of(setting, scorer.reliance, post.areas, arrivals)
 
   spec unit = candidate.unit
   claim worth(setting, made, unit, post)
