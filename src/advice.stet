@@ -5,6 +5,7 @@ import ./extra_crew { Posting }
 import ./moves { Move, Setting, is_sound }
 import ./outlook { Outlook }
 import ./planner
+import ./reach { Reach }
 import ./units { Unit }
 
 // A better move has to appear within a minute, which includes the time that planning takes.
@@ -16,11 +17,26 @@ pub type Advice {
   start: Moment,
   // No drive to a post takes longer than this.
   longest_drive: Duration,
+  // The expected crews that may come on during a drive.
+  relief: List<Reach>,
   pub readonly suggestions: List<Suggestion>,
   pub readonly extra: Posting?,
 }
 
 pub fn Advice.moves(self) -> List<Move> { @suggestions.map(suggestion => suggestion.move) }
+
+// What its moves are judged in, if the `team` sets off at `start`.
+pub fn Advice.setting(
+  self,
+  land: County,
+  team: [Unit],
+  start: Moment,
+  target: Duration,
+) -> Setting {
+  claim never panics
+
+  Setting { places: land.places, team, relief: @relief, start, target }
+}
 
 // Whether each move passes the check, if it sets off at `setting.start`.
 pub spec fn Advice.is_sound_in(self, setting: Setting) -> Bool {
@@ -29,10 +45,31 @@ pub spec fn Advice.is_sound_in(self, setting: Setting) -> Bool {
 
 // What stays true of it, whatever the time, while the `free` crews are the same.
 pub spec fn Advice.is_for(self, land: County, free: [FreeCrew], target: Duration) -> Bool {
-  extra_crew.is_best(@extra, land, free, target) and every suggestion in @suggestions {
-    free.get(suggestion.move.unit) == suggestion.crew
-      and suggestion.move.post.are_outward(land)
-      and land.places.get(suggestion.move.post.place)?.is_post == true
+  extra_crew.is_best(@extra, land, free, target)
+    and reach.are_of(@relief, land, @relief.map(other => other.crew), target)
+    and every suggestion in @suggestions {
+      free.get(suggestion.move.unit) == suggestion.crew
+        and suggestion.move.drive_there <= @longest_drive
+        and suggestion.move.post.are_outward(land)
+        and land.places.get(suggestion.move.post.place)?.is_post == true
+    }
+}
+
+// Whether, at `arrival`, the setting's relief is just the `expected` crews that have come on since
+// its start.
+pub spec fn has_relief_at(setting: Setting, expected: [FreeCrew], arrival: Moment) -> Bool {
+  every crew: FreeCrew {
+    if crews.is_on_shift(crew, arrival) {
+      setting.relief.any(other => other.crew == crew)
+        == (expected.has(crew) and crew.expected_from is some(from) and from > setting.start)
+    }
+  }
+}
+
+// Whether each move is judged among all the `expected` crews that start during its drive.
+pub spec fn Advice.allows_for(self, expected: [FreeCrew], setting: Setting) -> Bool {
+  every suggestion in @suggestions {
+    has_relief_at(setting, expected, setting.start + suggestion.move.drive_there)
   }
 }
 
@@ -53,27 +90,55 @@ pub fn Advice.new(
   land: County,
   posts: [Post],
   shown: Outlook,
+  expected: [FreeCrew],
   start: Moment,
   target: Duration,
 ) -> Advice {
   proved require land.has_posts(posts, target)
     and shown.is_of(land, units.crews_of(shown.team), target)
   claim result.is_for(land, units.crews_of(shown.team), target)
-  claim result.is_sound_in(Setting { places: land.places, team: shown.team, start, target })
-  claim planner.is_greedy(
-    Setting { places: land.places, team: shown.team, start, target },
-    land,
-    result.moves(),
-  )
+  claim result.is_sound_in(result.setting(land, shown.team, start, target))
+  claim result.allows_for(expected, result.setting(land, shown.team, start, target))
+  claim planner.is_greedy(result.setting(land, shown.team, start, target), land, result.moves())
 
-  setting = Setting { places: land.places, team: shown.team, start, target }
+  // Nor is any relief left out for a move that wasn't chosen.
+  claim every unit in shown.team {
+    every post in posts {
+      if moves.round_trip(unit, post.place, start) is some((drive, _)) {
+        has_relief_at(result.setting(land, shown.team, start, target), expected, start + drive)
+      }
+    }
+  }
+
+  longest = longest_drive(shown.team, posts)
+  relief = reach.find(land, starting_within(longest, expected, shown.team, start), target)
+  setting = Setting { places: land.places, team: shown.team, relief, start, target }
   suggestions = planner.plan(setting, land, posts)
     .map(move => Suggestion { crew: shown.team[move.unit].crew, move })
   extra = extra_crew.best_for(land, posts, shown, target)
-  Advice { start, longest_drive: longest_drive(shown.team, posts), suggestions, extra }
+  Advice { start, longest_drive: longest, relief, suggestions, extra }
+}
+
+// The `expected` crews that could come on while one of the `team` is on its way to a post. The rest
+// of a long rota would only slow the planner.
+fn starting_within(
+  longest: Duration,
+  expected: [FreeCrew],
+  team: [Unit],
+  start: Moment,
+) -> List<FreeCrew> {
+  expected.filter(crew => {
+    crew.expected_from is some(from)
+      and start < from <= start + longest
+      and team.any(unit => from < unit.crew.duty.shift_end)
+  })
 }
 
 fn longest_drive(team: [Unit], posts: [Post]) -> Duration {
+  claim every unit in team {
+    every post in posts { (unit.from_here.time(post.place) else 0s) <= result }
+  }
+
   var longest = 0s
   for unit in team {
     for post in posts {
@@ -86,14 +151,17 @@ fn longest_drive(team: [Unit], posts: [Post]) -> Duration {
 
 // Whether this can still be shown to the same team, if it sets off at `setting.start`. The listed
 // moves have to be true just as they are. Waiting only makes another move better if it would then
-// arrive after a shift end, and planning is slow, so that's only looked for now and then.
-pub fn Advice.holds_in(self, setting: Setting) -> Bool {
+// arrive after a shift change, and planning is slow, so that's only looked for now and then.
+pub fn Advice.holds_in(self, setting: Setting, expected: [FreeCrew]) -> Bool {
   claim if result { @is_sound_in(setting) }
 
+  coming = starting_within(@longest_drive, expected, setting.team, setting.start)
+  if coming != setting.relief.map(other => other.crew) { return false }
+
   waited = setting.start - @start
-  is_shift_end_near =
-    setting.team.any(unit => unit.crew.duty.shift_end <= setting.start + @longest_drive)
-  if waited < 0s or (is_shift_end_near and waited >= replan_interval) { return false }
+  is_change_near = not coming.is_empty()
+    or setting.team.any(unit => unit.crew.duty.shift_end <= setting.start + @longest_drive)
+  if waited < 0s or (is_change_near and waited >= replan_interval) { return false }
   moves.still_hold(setting, @moves())
 }
 

@@ -58,12 +58,11 @@ pub type Desk {
   }
 
   claim @advice.is_for(@land, units.crews_of(@shown.team), @limits.target)
-  claim @advice.is_sound_in(Setting {
-    places: @land.places,
-    team: @shown.team,
-    start: @chosen else @now,
-    target: @limits.target,
-  })
+  claim @advice.is_sound_in(@advice.setting(@land, @shown.team, @chosen else @now, @limits.target))
+  claim @advice.allows_for(
+    @findings.expected,
+    @advice.setting(@land, @shown.team, @chosen else @now, @limits.target),
+  )
   claim every suggestion in @advice.suggestions { suggestion.gets_home(@land, @chosen else @now) }
 
 pub fn Desk.new(take land: County, limits: Limits, mode: feed.Mode, now: Moment) -> Desk {
@@ -71,7 +70,7 @@ pub fn Desk.new(take land: County, limits: Limits, mode: feed.Mode, now: Moment)
 
   shown = Outlook.new(land, [], limits.target)
   posts = land.posts(limits.target)
-  advice = Advice.new(land, posts, shown, now, limits.target)
+  advice = Advice.new(land, posts, shown, [], now, limits.target)
   Desk { land, limits, posts, advice, lines: Feed.new(mode), now, present: shown, shown }
 }
 
@@ -116,12 +115,7 @@ fn Limits.asked(self, now: Moment, at: Moment) -> When {
 pub fn Desk.when(self) -> When { @limits.asked(@now, @chosen else @now) }
 
 fn Desk.setting(self) -> Setting {
-  Setting {
-    places: @land.places,
-    team: @shown.team,
-    start: @chosen else @now,
-    target: @limits.target,
-  }
+  @advice.setting(@land, @shown.team, @chosen else @now, @limits.target)
 }
 
 // Whether a listed move gets a warning, by rule 9. That can change with the clock while the move
@@ -184,12 +178,12 @@ fn Desk.settle(edit self, take reports: List<Report>, now: Moment, chosen: Momen
     @shown = Outlook.new(@land, units.locate(team, @land, @present.team + @shown.team), target)
   }
 
-  setting = Setting { places: @land.places, team: @shown.team, start: at, target }
-  if has_team_changed or not @advice.holds_in(setting) {
-    @advice = Advice.new(@land, @posts, @shown, at, target)
+  setting = @advice.setting(@land, @shown.team, at, target)
+  if has_team_changed or not @advice.holds_in(setting, @findings.expected) {
+    @advice = Advice.new(@land, @posts, @shown, @findings.expected, at, target)
   }
 
-  proof advice.every_crew_gets_home(@advice, @land, setting)
+  proof advice.every_crew_gets_home(@advice, @land, @advice.setting(@land, @shown.team, at, target))
 }
 
 fn Desk.show(edit self, chosen: Moment?) {

@@ -597,6 +597,53 @@ test "the timeline names two crews in order, and counts three" {
     == "Now 0.0% → 13:00 3 crews on 22.3% → 14:00 M1 off 22.3% → 21:00 M2+M3 off 0.0%"
 }
 
+test "a crew isn't sent to a gap that relief will have closed when it arrives" {
+  lines = free_line("12:00", "M1", "Eastwick") + free_line("12:00", "M2", "Old Town", "12:10")
+  rows =
+    shift_row("M1", "Eastwick", "08:00", "20:00") + shift_row("M2", "Old Town", "08:00", "12:10")
+  var shown = demo_desk(lines, each(Mode.all), "12:00")
+  expect headings(shown) == ["M1 to Old Town +14,600"] and shown.shown.covered == 61_200
+
+  shown.follow_rota(rota_header + rows + shift_row("M3", "Old Town", "12:10", "20:00"))
+  shown.tick(shown.now)
+  expect headings(shown) == ["M1 to Stonebridge +2,500"] and shown.shown.covered == 61_200
+  expect listed(shown, :moves).ends_with("but 9,000 lose cover")
+}
+
+// M1 is at Ring Road, where M2 is to start at `start`.
+fn relieved_at(start: Str) -> Desk {
+  rota_desk(
+    free_line("12:00", "M1", "Ring Road"),
+    shift_row("M1", "Ring Road", "08:00", "20:00") + shift_row("M2", "Ring Road", start, "20:00"),
+  )
+}
+
+test "a crew is sent away once its relief will have started by its arrival" {
+  (start, move, ending) = each(
+    ("12:11", "M1 to Stonebridge +25,800", "leave by 19:48"),
+    ("12:15", "M1 to Eastwick +23,300", "leave by 19:41"),
+    ("12:30", "M1 to Old Town +10,100", "but 11,300 lose cover"),
+  )
+  expect headings(relieved_at(start)) == [move]
+    and listed(relieved_at(start), :moves).ends_with(ending)
+}
+
+test "a move that only a nearing start makes the best appears within a minute" {
+  var shown = relieved_at("12:15")
+  shown.tick(moment("12:03") + 29s)
+  expect headings(shown) == ["M1 to Eastwick +23,300"]
+  shown.tick(moment("12:04") + 29s)
+  expect headings(shown) == ["M1 to Stonebridge +25,800"]
+}
+
+test "a move stops counting on a crew as soon as it has failed to start" {
+  var shown = relieved_at("12:11")
+  shown.tick(moment("12:11") - 1ms)
+  expect headings(shown) == ["M1 to Stonebridge +25,800"]
+  shown.tick(moment("12:11"))
+  expect headings(shown) == ["M1 to Old Town +10,100"]
+}
+
 test "a relief crew is missing until it reports, and counts only then" {
   (lines, mode) = (handover_lines() + free_line("13:00", "M1", "Ring Road"), each(Mode.all))
   late = rota_desk(lines, handover_rows(), "13:01", mode)
