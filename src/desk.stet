@@ -132,6 +132,19 @@ pub fn Desk.needs_moves_above(self, number: Size) -> Bool {
   moves.needs_moves_above(@setting(), @advice.moves(), number)
 }
 
+// How many residents a listed move leaves to relief crews. This too can change with the clock.
+pub fn Desk.relying_on_relief(self, number: Size) -> Int {
+  require number < @advice.suggestions.size
+  claim result == moves.residents_relying(
+    @setting(),
+    @advice.moves()[..number],
+    @advice.suggestions[number].move,
+  )
+
+  listed = @advice.moves()
+  moves.relying_on_relief(@setting(), listed[..number], listed[number])
+}
+
 pub fn Desk.tick(edit self, now: Moment) {
   claim @is_current(now) and @outage == old @outage
 

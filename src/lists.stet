@@ -124,6 +124,8 @@ fn suggestion(desk: Desk, number: Size, local: Zone) {
 
   uncovered = advised.move.lost.sum(area => Int(desk.land.places[area].population))
   if uncovered > 0 { detail("but {uncovered.with_commas()} lose cover", caution) }
+  relying = desk.relying_on_relief(number)
+  if relying > 0 { detail("{relying.with_commas()} rely on relief", caution) }
   if desk.needs_moves_above(number) { detail("only after the moves above", caution) }
 }
 

@@ -348,6 +348,41 @@ pub fn still_hold(setting: Setting, listed: [Move]) -> Bool {
   true
 }
 
+// The residents whom `move`'s crew leaves, and who are covered on its arrival only by relief crews,
+// once the `earlier` moves have been made.
+pub spec fn residents_relying(setting: Setting, earlier: [Move], move: Move) -> Int {
+  unit = setting.team.get(move.unit) else return 0
+  arrival = setting.start + move.drive_there
+  staying = on_shift(setting.team, standing_after(setting.team, earlier + [move]), arrival)
+  range_list(0, setting.places.size).sum(area => {
+    is_relying = is_in_reach(unit.from_here, area, setting.target)
+      and is_relieved(setting, arrival, area)
+      and not staying.any(station => is_in_reach(station, area, setting.target))
+    if is_relying { Int(setting.places[area].population) } else { 0 }
+  })
+}
+
+pub fn relying_on_relief(setting: Setting, earlier: [Move], move: Move) -> Int {
+  proved require is_sound(setting, earlier, move)
+  claim result == residents_relying(setting, earlier, move)
+
+  if setting.relief.is_empty() { return 0 }
+  arrival = setting.start + move.drive_there
+  (stations, relieved) = (stations_after(setting.team, earlier), relieved_at(setting, arrival))
+  var relying = 0
+  for area, place in setting.places {
+    is_left = coverage.reaches(setting.team[move.unit].from_here, area, setting.target)
+      and not coverage.reaches(move.post, area, setting.target)
+    if is_left
+        and relieved[area]
+        and not has_other_cover(setting, stations, move.unit, arrival, area) {
+      relying += place.population
+    }
+  }
+
+  relying
+}
+
 // Whether `move` raises the total on arrival, whichever of the `earlier` moves are made.
 pub spec fn gains_regardless(setting: Setting, earlier: [Move], move: Move) -> Bool {
   arrival = setting.start + move.drive_there

@@ -620,12 +620,31 @@ fn relieved_at(start: Str) -> Desk {
 
 test "a crew is sent away once its relief will have started by its arrival" {
   (start, move, ending) = each(
-    ("12:11", "M1 to Stonebridge +25,800", "leave by 19:48"),
-    ("12:15", "M1 to Eastwick +23,300", "leave by 19:41"),
+    ("12:11", "M1 to Stonebridge +25,800", "leave by 19:48 27,800 rely on relief"),
+    ("12:15", "M1 to Eastwick +23,300", "leave by 19:41 27,800 rely on relief"),
     ("12:30", "M1 to Old Town +10,100", "but 11,300 lose cover"),
   )
   expect headings(relieved_at(start)) == [move]
     and listed(relieved_at(start), :moves).ends_with(ending)
+}
+
+test "those who rely on relief come after the losses, in a warning color" {
+  // Of the places that M1 leaves, M2 reaches just Millside and College.
+  rows =
+    shift_row("M1", "Ring Road", "08:00", "20:00") + shift_row("M2", "Old Town", "12:05", "20:00")
+  shown = rota_desk(free_line("12:00", "M1", "Ring Road"), rows)
+  expect listed(shown, :moves).ends_with("but 11,300 lose cover 16,500 rely on relief")
+  expect colors_of("16,500 rely on relief", shown, :moves) == [:yellow]
+}
+
+test "residents rely on relief as soon as the clock puts the arrival at the shift change" {
+  lines = free_line("12:00", "M1", "Ring Road") + free_line("12:00", "M2", "Ring Road", "12:12")
+  var shown = rota_desk(lines, shift_row("M3", "Ring Road", "12:12", "20:00"))
+  shown.tick(moment("12:00") + 30s - 1ms)
+  both: List<Text> = ["M1 to Stonebridge +25,800", "M2 to Elm Park +4,300"]
+  expect headings(shown) == both and not listed(shown, :moves).contains("rely")
+  shown.tick(moment("12:00") + 30s)
+  expect headings(shown) == both and listed_moves(shown)[0].ends_with("27,800 rely on relief")
 }
 
 test "a move that only a nearing start makes the best appears within a minute" {
