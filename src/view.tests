@@ -340,6 +340,12 @@ fn covered_after(shown: Desk, made: [Int], at: Moment) -> Set<PlaceId> {
     }
   }
 
+  for crew in shown.findings.expected {
+    if crew.expected_from is some(start) and shown.when().at < start <= at < crew.duty.shift_end {
+      covered.extend(shown.land.places_near(crew.duty.base, 8m))
+    }
+  }
+
   covered
 }
 
@@ -385,6 +391,15 @@ test "a move gains whichever of those above it are made, or else warns just as i
   }
 
   var shown = demo_desk(lines, :live, "12:00")
+  if each(false, true) {
+    rows = List.filled_by(3, number => {
+      start = now + 1m * (1 + rng.below(20))
+      "R{number},{places[rng.below(places.size)].name},{start},{start + 1m * (1 + rng.below(40))}\n"
+    })
+
+    shown = rota_desk(lines, rows.join(""))
+  }
+
   if rng.below(3) == 0 { shown.show_later() }
   for _ in 0..4 {
     expect_true_warnings(shown)
