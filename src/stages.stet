@@ -60,18 +60,18 @@ pub proof fn tell_relief(setting: Setting, area: Size, at: Moment) {
 
 data Step { from: Stage, residents: Int }
 
-// How many of an area's residents depend on the team, as a step down when relief comes and a step
-// up when it goes. Most areas have just the first step, up from nobody.
-pub type Exposure { steps: List<Step> = [] }
+// How many of an area's `residents` depend on the team, with a step down when relief comes and a
+// step up when it goes. Most areas have no steps.
+pub type Exposure { residents: Int, steps: List<Step> = [] }
 
 pub spec fn Exposure.level(self, stage: Int) -> Int {
-  @steps.sum(step => if step.from <= stage { step.residents } else { 0 })
+  @residents + @steps.sum(step => if step.from <= stage { step.residents } else { 0 })
 }
 
 pub fn Exposure.at(self, stage: Stage) -> Int {
   claim result == @level(stage)
 
-  @steps.sum(step => if step.from <= stage { step.residents } else { 0 })
+  @residents + @steps.sum(step => if step.from <= stage { step.residents } else { 0 })
 }
 
 fn Exposure.set(edit self, stage: Stage, residents: Int) {
@@ -93,6 +93,7 @@ pub fn Exposure.add_from(self, edit by_stage: [Int], first: Stage) {
       == total_by(old by_stage, stage) + if first <= stage { @level(stage) } else { 0 }
   }
 
+  by_stage[first] += @residents
   for step in @steps { by_stage[max(first, step.from)] += step.residents }
 }
 
@@ -117,7 +118,7 @@ pub fn Stages.new(setting: Setting) -> Stages {
   claim result.are_of(setting)
 
   changes = sorted_changes(setting)
-  var exposure = List.filled(setting.places.size, Exposure {})
+  var exposure = setting.places.map(place => Exposure { residents: place.population })
   for stage in 0..changes.size + 1 {
     relieved = reach.cover(setting.relief, setting.places.size, crew => is_on(changes, crew, stage))
     for area, place in setting.places {
