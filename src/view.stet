@@ -95,10 +95,21 @@ fn comings_and_goings(change: ShiftChange) -> Text {
 
 // The present, and then the shift changes from just before the one on show.
 fn timeline(desk: Desk, local: Zone) {
+  passed = desk.shift_changes.count(change => change.at < desk.when().at)
+  runs = timeline_runs(desk, max(passed - 1, 0), local)
+  ui.with_size(height: :fixed(1), (columns, _) => {
+    // With relief in them, two changes may be too long for the line.
+    is_cut_off = not desk.findings.expected.is_empty()
+      and runs.find_where(run => run.style == forecast) is some(on_show)
+      and runs[..=on_show].sum(run => tui.display_width(run.text)) >= columns
+    ui.styled_text(if is_cut_off { timeline_runs(desk, passed, local) } else { runs }, wraps: false)
+  })
+}
+
+fn timeline_runs(desk: Desk, skipped: Size, local: Zone) -> List<Run> {
   everyone = desk.land.population()
   now = "Now {words.percent(desk.present.covered, everyone)}"
   var runs: List<Run> = [Run { text: now, style: Style { bold: desk.chosen is none } }]
-  skipped = max(desk.shift_changes.count(change => change.at < desk.when().at) - 1, 0)
   if skipped > 0 { runs.push(Run { text: " …" }) }
   for change in desk.shift_changes[skipped..] {
     (time, who) = (words.clock(local, change.at, desk.now), comings_and_goings(change))
@@ -109,7 +120,7 @@ fn timeline(desk: Desk, local: Zone) {
     })
   }
 
-  ui.styled_text(runs, wraps: false)
+  runs
 }
 
 fn extra_crew(desk: Desk) {

@@ -612,6 +612,19 @@ test "the timeline names two crews in order, and counts three" {
     == "Now 0.0% → 13:00 3 crews on 22.3% → 14:00 M1 off 22.3% → 21:00 M2+M3 off 0.0%"
 }
 
+test "the timeline drops the change before the one on show, if there's no room for both" {
+  var rows = ""
+  for n in 1..=3 {
+    for hour in 13..16 {
+      rows.add(shift_row("M{n}", "Eastwick", "{hour}:00", "{hour + 1}:00"))
+    }
+  }
+
+  (shown, keys) = (rota_desk("", rows), right.repeat(3))
+  expect screen_after(shown, keys).contains("Now 0.0% … → 15:00 3 crews off, 3 crews on 22.3% → ")
+  expect screen_after(shown, keys, (120, 24)).contains("Now 0.0% … → 14:00 3 crews off")
+}
+
 test "a crew isn't sent to a gap that relief will have closed when it arrives" {
   lines = free_line("12:00", "M1", "Eastwick") + free_line("12:00", "M2", "Old Town", "12:10")
   rows =
@@ -739,6 +752,15 @@ type Press = Int where 0 <= it < 11
 
 test "no keys or size of screen make it panic" (presses: [Press; 8], columns: Side, rows: Side) {
   keys = ["m", "g", "c", "p", "+", "-", left, right, "\x1b[A", "\x1b[B", "\x1b[F"]
-  shown = desk_with(one_out() + free_line("12:00", "M3", "Ash", "13:00") + "oops\n")
+  var shown = desk_with(one_out() + free_line("12:00", "M3", "Ash", "13:00") + "oops\n")
+  if each(false, true) {
+    shown.follow_rota(
+      rota_header
+        + shift_row("M4", "Ash", "12:05", "14:00")
+        + shift_row("M5", "Dale", "08:00", "14:00")
+    )
+    shown.tick(shown.now)
+  }
+
   _ = screen_after(shown, presses.map(press => keys[press]).join(""), (columns, rows))
 }
