@@ -19,17 +19,20 @@ type Span = Duration where it > 0s, "has to be above zero"
 // Shows the gaps in ambulance cover on a live map.
 data Options {
   places: cli.File,  // a CSV file of name,x,y,population,standby
-  roads: cli.File,   // a CSV file of from,to,minutes,one_way
+  roads: cli.File,  // a CSV file of from,to,minutes,one_way
   status: cli.File,  // the CSV file to follow, of time,crew,status,place,base,shift_end
-  // a CSV file to follow, of crew,base,start,end, so that forecasts count on relief
-  rota: cli.File?,
+  rota: cli.File?,  // a CSV file of shifts to follow, of crew,base,start,end
   target: Span = 8m,  // the longest drive that counts as cover
   silent_after: Span = 30m,  // how long a free crew counts without a new report
   replay: Text?,  // start the clock at TIME, such as 2027-01-08T17:40Z, and replay the file
 }
 
 Options is cli.Cli {
-  places as "PLACES", roads as "ROADS", status as "STATUS", replay as "--replay TIME"
+  places as "PLACES",
+  roads as "ROADS",
+  status as "STATUS",
+  rota as "--rota FILE",
+  replay as "--replay TIME"
 }
 
 // How long the program has to finish after a signal such as SIGTERM.

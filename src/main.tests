@@ -267,3 +267,17 @@ test "the demo's moves at 17:55 allow for M3 going off at 18:00" {
     expect list.contains("2. M7 to Fernhill +1,000") and list.contains("but 1,900 lose cover")
   })
 }
+
+const demo_rota: [u8] = embed "../demo/rota.csv"
+
+test "with the demo's rota, a move relies on M10, which then fails to report" {
+  replay_demo("2027-01-08T17:55Z")
+  Fs.write_file("rota.csv", demo_rota)
+  Env.arguments.append(["--rota", "rota.csv"])
+  while_running(() => {
+    expect shown().contains("18:00 M3 off, M10 on 84.4%") and not shown().contains("!")
+    expect shown().contains("10,400 rely on relief")
+    Stdin.after(0s, "np")
+    expect shown().contains("M10 is missing") and shown().contains("Problems 1!")
+  })
+}

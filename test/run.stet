@@ -1,9 +1,8 @@
 // Runs the built program, PROGRAM, on a terminal of its own, with a large county and a real status
-// file that grows.
+// file that grows, and then with a month's rota too.
 import exec
 import io
 import net
-import settings
 import tasks
 import extra/tui
 
@@ -48,6 +47,21 @@ fn write_status() {
   io.save("status.csv", lines + free_lines(now, now + 6h))
 }
 
+// Each crew has a month of back-to-back shifts from `first_end`, a minute apart as above. The first
+// ones are spread in a grid, and the rest are all over the county.
+fn rota_rows(first_end: Moment) -> Text {
+  var rows = "crew,base,start,end\n"
+  for n in 0..crew_count {
+    for shift in 0..93 {
+      (x, y) = ((5 + n % 10 * 10 + shift * 7) % side, (5 + n / 10 * 10 + shift * 13) % side)
+      start = first_end + 1m * n + 8h * shift
+      rows.add("M{n},{x}/{y},{start},{start + 8h}\n")
+    }
+  }
+
+  rows
+}
+
 // Plays the program's output on `screen`, which is a terminal emulator, until that shows `text`.
 fn wait_for(terminal: net.Conn, edit screen: tui.Pane, text: Str) {
   start = Clock.monotonic()
@@ -63,10 +77,8 @@ fn wait_for(terminal: net.Conn, edit screen: tui.Pane, text: Str) {
   Console.print("{text} after {Clock.monotonic() - start}")
 }
 
-fn main() {
-  write_county()
-  write_status()
-  program = settings.program("PROGRAM") else panic("PROGRAM isn't set")
+fn launch(has_rota: Bool) -> exec.Child {
+  program = Env.get("PROGRAM") else panic("PROGRAM isn't set")
   options = exec.Start {
     input: :terminal,
     output: :terminal,
@@ -75,8 +87,19 @@ fn main() {
     input_permit: exec.any_input(),
   }
 
-  :started(child) =
-    exec.start("{program} places.csv roads.csv status.csv", options) else panic("it didn't start")
+  started = if has_rota {
+    exec.start("{program} places.csv roads.csv status.csv --rota rota.csv", options)
+  } else {
+    exec.start("{program} places.csv roads.csv status.csv", options)
+  }
+
+  :started(child) = take started else panic("it didn't start")
+  child
+}
+
+fn follow_status() {
+  write_status()
+  child = launch(has_rota: false)
   terminal = Exec.stream(child, :input) else panic("it has no terminal")
   var screen = tui.Pane.new(120, 40, 0)
 
@@ -100,9 +123,44 @@ fn main() {
   io.append_lines("status.csv", free_lines(Clock.now(), Clock.now() + 10m))
   wait_for(terminal, edit screen, "5,320 of 100,000, 100 of 100 crews free")
   wait_for(terminal, edit screen, "+1,450")
+  quit(child, terminal)
+}
+
+fn follow_rota() {
+  now = Clock.now()
+  rows = rota_rows(now + 10m)
+  io.save("status.csv", free_lines(now, now + 10m))
+  io.save("rota.csv", rows)
+  child = launch(has_rota: true)
+  terminal = Exec.stream(child, :input) else panic("it has no terminal")
+  var screen = tui.Pane.new(120, 40, 0)
+  wait_for(terminal, edit screen, "5,320 of 100,000, 100 of 100 crews free")
+  wait_for(terminal, edit screen, "M0 off, M0 on")
+  wait_for(terminal, edit screen, "+1,450")
+
+  // M0 leaves its 9 places, and reaches 145 at its base, less the 18 that are off the county.
+  terminal.add("\x1b[C".bytes)
+  wait_for(terminal, edit screen, "6,500 of 100,000, 99 of 100 crews free, 1 expected")
+
+  // A save replaces the file, as many editors do.
+  terminal.add("\x1b[Dp".bytes)
+  io.save("rota.csv", rows + "M0,Nowhere,{now},{now + 1h}\n")
+  wait_for(terminal, edit screen, "Rota line 9302:")
+  io.save("rota.csv", rows + "Spare,0/0,{now},{now + 1h}\n")
+  wait_for(terminal, edit screen, "Spare is missing")
+  quit(child, terminal)
+}
+
+fn quit(child: exec.Child, terminal: net.Conn) {
   terminal.add("q".bytes)
 
   // Read to the end, since it can't end while the terminal's buffer is full.
   while tasks.limit_waits(60s, () => terminal.next()) is not none {}
   if not exec.wait_for_end(child) is :exited(0) { panic("it didn't end cleanly") }
+}
+
+fn main() {
+  write_county()
+  follow_status()
+  follow_rota()
 }
