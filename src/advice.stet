@@ -22,6 +22,7 @@ pub type Advice {
   pub readonly suggestions: List<Suggestion>,
   pub readonly extra: Posting?,
 }
+  claim every suggestion in @suggestions { suggestion.move.drive_there <= @longest_drive }
 
 pub fn Advice.moves(self) -> List<Move> { @suggestions.map(suggestion => suggestion.move) }
 
@@ -49,7 +50,6 @@ pub spec fn Advice.is_for(self, land: County, free: [FreeCrew], target: Duration
     and reach.are_of(@relief, land, @relief.map(other => other.crew), target)
     and every suggestion in @suggestions {
       free.get(suggestion.move.unit) == suggestion.crew
-        and suggestion.move.drive_there <= @longest_drive
         and suggestion.move.post.are_outward(land)
         and land.places.get(suggestion.move.post.place)?.is_post == true
     }
@@ -70,6 +70,23 @@ pub spec fn has_relief_at(setting: Setting, expected: [FreeCrew], arrival: Momen
 pub spec fn Advice.allows_for(self, expected: [FreeCrew], setting: Setting) -> Bool {
   every suggestion in @suggestions {
     has_relief_at(setting, expected, setting.start + suggestion.move.drive_there)
+  }
+}
+
+// A move arrives within its crew's shift, and within the `longest` drive.
+proof fn relief_is_whole(
+  setting: Setting,
+  expected: [FreeCrew],
+  longest: Duration,
+  unit: Unit,
+  drive: Duration,
+) {
+  require setting.relief.map(other => other.crew)
+    == starting_within(longest, expected, setting.team, setting.start)
+  claim if setting.team.has(unit)
+      and drive <= longest
+      and setting.start + drive < unit.crew.duty.shift_end {
+    has_relief_at(setting, expected, setting.start + drive)
   }
 }
 
@@ -115,6 +132,19 @@ pub fn Advice.new(
   setting = Setting { places: land.places, team: shown.team, relief, start, target }
   suggestions = planner.plan(setting, land, posts)
     .map(move => Suggestion { crew: shown.team[move.unit].crew, move })
+  prove every suggestion in suggestions { suggestion.move.drive_there <= longest }
+  prove every suggestion in suggestions {
+    has_relief_at(setting, expected, start + suggestion.move.drive_there)
+  } by {
+    relief_is_whole(
+      setting,
+      expected,
+      longest,
+      shown.team[suggestion.move.unit],
+      suggestion.move.drive_there,
+    )
+  }
+
   extra = extra_crew.best_for(land, posts, shown, target)
   Advice { start, longest_drive: longest, relief, suggestions, extra }
 }
@@ -127,6 +157,14 @@ fn starting_within(
   team: [Unit],
   start: Moment,
 ) -> List<FreeCrew> {
+  claim every crew: FreeCrew {
+    result.has(crew)
+      == (expected.has(crew)
+        and crew.expected_from is some(from)
+        and start < from <= start + longest
+        and any unit in team { from < unit.crew.duty.shift_end })
+  }
+
   expected.filter(crew => {
     crew.expected_from is some(from)
       and start < from <= start + longest
@@ -153,7 +191,7 @@ fn longest_drive(team: [Unit], posts: [Post]) -> Duration {
 // moves have to be true just as they are. Waiting only makes another move better if it would then
 // arrive after a shift change, and planning is slow, so that's only looked for now and then.
 pub fn Advice.holds_in(self, setting: Setting, expected: [FreeCrew]) -> Bool {
-  claim if result { @is_sound_in(setting) }
+  claim if result { @is_sound_in(setting) and @allows_for(expected, setting) }
 
   coming = starting_within(@longest_drive, expected, setting.team, setting.start)
   if coming != setting.relief.map(other => other.crew) { return false }
@@ -162,7 +200,21 @@ pub fn Advice.holds_in(self, setting: Setting, expected: [FreeCrew]) -> Bool {
   is_change_near = not coming.is_empty()
     or setting.team.any(unit => unit.crew.duty.shift_end <= setting.start + @longest_drive)
   if waited < 0s or (is_change_near and waited >= replan_interval) { return false }
-  moves.still_hold(setting, @moves())
+  if not moves.still_hold(setting, @moves()) { return false }
+
+  prove every suggestion in @suggestions {
+    has_relief_at(setting, expected, setting.start + suggestion.move.drive_there)
+  } by {
+    relief_is_whole(
+      setting,
+      expected,
+      @longest_drive,
+      setting.team[suggestion.move.unit],
+      suggestion.move.drive_there,
+    )
+  }
+
+  true
 }
 
 // The crew has to have left the post by then, to be at its base when its shift ends.

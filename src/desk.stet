@@ -94,8 +94,7 @@ pub fn Desk.follow(edit self, contents: [u8], now: Moment) {
 pub fn Desk.lose_file(edit self, reason: Str, now: Moment) {
   claim @reports.is_empty() and @lines.told() == (old @lines).told()
 
-  (@outage, @reports) = (reason, [])
-  @settle([], now, @chosen)
+  @settle([], reason, now, @chosen)
 }
 
 // `text` is the whole rota. Like its loss, it takes effect with the next look at the status file,
@@ -149,16 +148,22 @@ pub fn Desk.tick(edit self, now: Moment) {
   claim @is_current(now) and @outage == old @outage
 
   reports = @lines.advance(now)
-  @settle(if @outage is none { reports } else { [] }, now, @chosen)
+  @settle(if @outage is none { reports } else { [] }, @outage, now, @chosen)
 }
 
 // Works out again whatever depends on something that has changed.
-fn Desk.settle(edit self, take reports: List<Report>, now: Moment, chosen: Moment?) {
-  proved require crews.is_one_for_each_crew(reports) and (@outage is none or reports.is_empty())
-  claim @reports == reports and @now == now and identical(@lines, old @lines)
+fn Desk.settle(
+  edit self,
+  take reports: List<Report>,
+  take outage: Text?,
+  now: Moment,
+  chosen: Moment?,
+) {
+  proved require crews.is_one_for_each_crew(reports) and (outage is none or reports.is_empty())
+  claim @reports == reports and @outage == outage and @now == now and identical(@lines, old @lines)
   claim @chosen == if chosen is some(at) and at > now { chosen } else { none }
 
-  (@reports, @now) = (reports, now)
+  (@reports, @outage, @now) = (reports, outage, now)
   @chosen = if chosen is some(time) and time > now { time } else { none }
 
   // While the status file is lost, having no report says nothing of where a crew is.
@@ -202,7 +207,7 @@ fn Desk.settle(edit self, take reports: List<Report>, now: Moment, chosen: Momen
 fn Desk.show(edit self, chosen: Moment?) {
   claim @reports == old @reports and @now == old @now
 
-  @settle(@reports, @now, chosen)
+  @settle(@reports, @outage, @now, chosen)
 }
 
 pub fn Desk.show_later(edit self) {

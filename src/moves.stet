@@ -31,7 +31,7 @@ pub data Setting {
 }
 
 // Whether a relief crew covers `area` at `at`.
-pub spec fn is_relieved(setting: Setting, at: Moment, area: Int) -> Bool {
+pub spec fn is_relieved(setting: Setting, at: Moment, area: PlaceId) -> Bool {
   setting.relief.any(other => is_on_shift(other.crew, at) and other.areas.has(area))
 }
 
@@ -348,17 +348,20 @@ pub fn still_hold(setting: Setting, listed: [Move]) -> Bool {
   true
 }
 
-// The residents whom `move`'s crew leaves, and who are covered on its arrival only by relief crews,
-// once the `earlier` moves have been made.
-pub spec fn residents_relying(setting: Setting, earlier: [Move], move: Move) -> Int {
-  unit = setting.team.get(move.unit) else return 0
+// Whether `move`'s crew leaves `area`, and on its arrival that's covered only by relief crews, once
+// the `earlier` moves have been made.
+spec fn is_relying(setting: Setting, earlier: [Move], move: Move, area: PlaceId) -> Bool {
+  unit = setting.team.get(move.unit) else return false
   arrival = setting.start + move.drive_there
   staying = on_shift(setting.team, standing_after(setting.team, earlier + [move]), arrival)
+  is_in_reach(unit.from_here, area, setting.target)
+    and is_relieved(setting, arrival, area)
+    and not staying.any(station => is_in_reach(station, area, setting.target))
+}
+
+pub spec fn residents_relying(setting: Setting, earlier: [Move], move: Move) -> Int {
   range_list(0, setting.places.size).sum(area => {
-    is_relying = is_in_reach(unit.from_here, area, setting.target)
-      and is_relieved(setting, arrival, area)
-      and not staying.any(station => is_in_reach(station, area, setting.target))
-    if is_relying { Int(setting.places[area].population) } else { 0 }
+    if is_relying(setting, earlier, move, area) { Int(setting.places[area].population) } else { 0 }
   })
 }
 
@@ -371,13 +374,22 @@ pub fn relying_on_relief(setting: Setting, earlier: [Move], move: Move) -> Int {
   (stations, relieved) = (stations_after(setting.team, earlier), relieved_at(setting, arrival))
   var relying = 0
   for area, place in setting.places {
+    invariant relying == range_list(0, area).sum(done => {
+      if is_relying(setting, earlier, move, done) {
+        Int(setting.places[done].population)
+      } else {
+        0
+      }
+    })
+
+    proof others_after_move(setting, earlier, move, area)
     is_left = coverage.reaches(setting.team[move.unit].from_here, area, setting.target)
       and not coverage.reaches(move.post, area, setting.target)
-    if is_left
-        and relieved[area]
-        and not has_other_cover(setting, stations, move.unit, arrival, area) {
-      relying += place.population
-    }
+    relies = is_left
+      and relieved[area]
+      and not has_other_cover(setting, stations, move.unit, arrival, area)
+    prove relies == is_relying(setting, earlier, move, area)
+    if relies { relying += place.population }
   }
 
   relying

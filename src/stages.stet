@@ -38,10 +38,11 @@ spec fn is_on_in(setting: Setting, crew: FreeCrew, stage: Int) -> Bool {
 pub spec fn exposed(setting: Setting, area: Int, stage: Int) -> Int {
   claim result >= 0
 
+  if not (0 <= area < setting.places.size) { return 0 }
   if setting.relief.any(other => is_on_in(setting, other.crew, stage) and other.areas.has(area)) {
     0
   } else {
-    Int(setting.places.get(area)?.population else 0)
+    Int(setting.places[area].population)
   }
 }
 
@@ -66,6 +67,10 @@ pub type Exposure { residents: Int, steps: List<Step> = [] }
 
 pub spec fn Exposure.level(self, stage: Int) -> Int {
   @residents + @steps.sum(step => if step.from <= stage { step.residents } else { 0 })
+}
+
+spec fn Exposure.is_true_before(self, end: Int, setting: Setting, area: Int) -> Bool {
+  every stage in 0..end { @level(stage) == exposed(setting, area, stage) }
 }
 
 pub fn Exposure.at(self, stage: Stage) -> Int {
@@ -108,9 +113,7 @@ pub spec fn Stages.are_of(self, setting: Setting) -> Bool {
     })
     and @exposure.size == setting.places.size
     and every area in 0..@exposure.size {
-      every stage in 0..count(setting) {
-        @exposure[area].level(stage) == exposed(setting, area, stage)
-      }
+      @exposure[area].is_true_before(count(setting), setting, area)
     }
 }
 
@@ -120,8 +123,21 @@ pub fn Stages.new(setting: Setting) -> Stages {
   changes = sorted_changes(setting)
   var exposure = setting.places.map(place => Exposure { residents: place.population })
   for stage in 0..changes.size + 1 {
+    invariant exposure.size == setting.places.size
+      and every area in 0..exposure.size { exposure[area].is_true_before(stage, setting, area) }
+
     relieved = reach.cover(setting.relief, setting.places.size, crew => is_on(changes, crew, stage))
+    prove every other in setting.relief {
+      is_on(changes, other.crew, stage) == is_on_in(setting, other.crew, stage)
+    }
+
     for area, place in setting.places {
+      invariant exposure.size == setting.places.size
+      invariant every done in 0..area { exposure[done].is_true_before(stage + 1, setting, done) }
+      invariant every left in area..exposure.size {
+        exposure[left].is_true_before(stage, setting, left)
+      }
+
       exposure[area].set(stage, if relieved[area] { 0 } else { Int(place.population) })
     }
   }
@@ -130,6 +146,11 @@ pub fn Stages.new(setting: Setting) -> Stages {
 }
 
 fn sorted_changes(setting: Setting) -> List<Moment> {
+  claim result.is_sorted() and result.size + 1 == count(setting)
+  claim every at: Moment {
+    result.count(change => change <= at) == stage_of(setting, at)
+  }
+
   ends = setting.team.map(unit => unit.crew.duty.shift_end)
     + setting.relief.map(other => other.crew.duty.shift_end)
   (ends + setting.relief.filter_map(other => other.crew.expected_from)).sorted()

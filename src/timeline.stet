@@ -28,7 +28,11 @@ pub fn change_times(team: [FreeCrew], now: Moment) -> List<Moment> {
   claim are_times_of(result, team, now)
 
   var times = List<Moment>()
-  for crew in team {
+  for done, crew in team {
+    invariant every at: Moment {
+      times.has(at) == team[..done].any(earlier => calls_for_forecast(earlier, at, now))
+    }
+
     end = crew.duty.shift_end
     if crew.expected_from is some(start) and start - now <= horizon { times.push(start) }
     if not crew.is_expected() or end - now <= horizon { times.push(end) }
@@ -45,6 +49,24 @@ pub spec fn ShiftChange.is_true(self, land: County, team: [FreeCrew], target: Du
     and @covered == residents_near(land, crews.on_shift(team, @at), target)
 }
 
+proof fn same_cover(
+  land: County,
+  some_of: [FreeCrew],
+  team: [FreeCrew],
+  at: Moment,
+  target: Duration,
+) {
+  require every crew in some_of { team.has(crew) }
+  require every crew in team { not crews.is_on_shift(crew, at) or some_of.has(crew) }
+  claim residents_near(land, crews.on_shift(some_of, at), target)
+    == residents_near(land, crews.on_shift(team, at), target)
+
+  prove every area in 0..land.places.size {
+    crews.on_shift(some_of, at).any(crew => coverage.can_cover(land, crew, area, target))
+      == crews.on_shift(team, at).any(crew => coverage.can_cover(land, crew, area, target))
+  }
+}
+
 pub fn forecast(
   land: County,
   team: [FreeCrew],
@@ -59,6 +81,9 @@ pub fn forecast(
   reaches = reach.find(land, involved, target)
   var changes = List<ShiftChange>()
   for at in times {
+    invariant every change in changes { change.is_true(land, team, target) }
+
+    proof same_cover(land, involved, team, at, target)
     changes.push(ShiftChange {
       at,
       leaving: team.filter(crew => crew.duty.shift_end == at).map(crew => crew.name),
