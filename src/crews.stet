@@ -74,6 +74,12 @@ pub spec fn is_one_for_each_crew(reports: [Report]) -> Bool {
   }
 }
 
+spec fn are_different_crews(team: [FreeCrew]) -> Bool {
+  every i in 0..team.size {
+    every j in 0..i { name_key(team[i].name) != name_key(team[j].name) }
+  }
+}
+
 pub fn free_crews(newest: [Report], when: When) -> List<FreeCrew> {
   // A crew that's busy, resting, silent or off its shift is never cover, and every other one is.
   claim every crew in result {
@@ -89,11 +95,7 @@ pub fn free_crews(newest: [Report], when: When) -> List<FreeCrew> {
   claim result.size == newest.count(report => is_cover(report, when))
 
   // No crew is counted twice, even if its name has been written in two ways.
-  claim if is_one_for_each_crew(newest) {
-    every i in 0..result.size {
-      every j in 0..i { name_key(result[i].name) != name_key(result[j].name) }
-    }
-  }
+  claim if is_one_for_each_crew(newest) { are_different_crews(result) }
 
   var found = List<FreeCrew>()
   for report in newest {

@@ -37,6 +37,7 @@ pub type Desk {
   // Whatever has been kept, it's what the crews' reports give at this time.
   claim crews.is_one_for_each_crew(@reports) and @land.has_posts(@posts, @limits.target)
   claim @present.is_of(@land, crews.free_crews(@reports, @limits.asked(@now, @now)), @limits.target)
+  claim @findings.are_safe(@reports, @limits.asked(@now, @now))
   claim timeline.are_times_of(
     @shift_changes.map(change => change.at),
     units.crews_of(@present.team) + @findings.expected,
@@ -57,6 +58,9 @@ pub type Desk {
       )
   }
 
+  // Rule 11.
+  claim units.crews_of(@shown.team).all_distinct(crew => county.name_key(crew.name))
+
   claim @advice.is_for(@land, units.crews_of(@shown.team), @limits.target)
   claim @advice.is_sound_in(@advice.setting(@land, @shown.team, @chosen else @now, @limits.target))
   claim @advice.allows_for(
@@ -74,10 +78,20 @@ pub fn Desk.new(take land: County, limits: Limits, mode: feed.Mode, now: Moment)
   Desk { land, limits, posts, advice, lines: Feed.new(mode), now, present: shown, shown }
 }
 
+// Whether it expects and misses just the crews that the rota gives, or none if a file is unusable.
+spec fn Desk.heeds_rota(self) -> Bool {
+  if @outage is none and @rota_file.rota is some(known) {
+    @findings.are_of(known, @reports, @limits.asked(@now, @now))
+  } else {
+    @findings == Findings {}
+  }
+}
+
 // Whether it has the status file's reports as of `now`, unless that's lost.
 spec fn Desk.is_current(self, now: Moment) -> Bool {
   @now == now
     and @lines.has_reached(now)
+    and @heeds_rota()
     and (@outage is not none or @reports == @lines.reports(now))
 }
 
@@ -93,6 +107,7 @@ pub fn Desk.follow(edit self, contents: [u8], now: Moment) {
 // Any crew may have gone out since the file was last read, so none counts until it's back.
 pub fn Desk.lose_file(edit self, reason: Str, now: Moment) {
   claim @reports.is_empty() and @lines.told() == (old @lines).told()
+  claim @findings == Findings {}
 
   @settle([], reason, now, @chosen)
 }
@@ -161,6 +176,7 @@ fn Desk.settle(
 ) {
   proved require crews.is_one_for_each_crew(reports) and (outage is none or reports.is_empty())
   claim @reports == reports and @outage == outage and @now == now and identical(@lines, old @lines)
+  claim @heeds_rota()
   claim @chosen == if chosen is some(at) and at > now { chosen } else { none }
 
   (@reports, @outage, @now) = (reports, outage, now)
@@ -191,6 +207,7 @@ fn Desk.settle(
   @findings = findings
   at = @chosen else now
   team = if @chosen is none { free } else { crews.lineup_at(everyone, at) }
+  proof rota.nobody_counts_twice(@findings, @reports, @limits.asked(now, now), at)
   has_team_changed = team != @shown.crews()
   if has_team_changed {
     @shown = Outlook.new(@land, units.locate(team, @land, @present.team + @shown.team), target)
@@ -205,7 +222,7 @@ fn Desk.settle(
 }
 
 fn Desk.show(edit self, chosen: Moment?) {
-  claim @reports == old @reports and @now == old @now
+  claim @reports == old @reports and @now == old @now and @heeds_rota()
 
   @settle(@reports, @outage, @now, chosen)
 }

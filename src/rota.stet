@@ -1,4 +1,6 @@
 // Who is meant to be on shift, and how that compares with what the crews report.
+part proofs/rota
+
 import ./county { PlaceId, name_key }
 import ./crews { Duty, FreeCrew, Report, When }
 
@@ -44,11 +46,86 @@ pub data Findings {
   unlisted: List<Text> = [],
 }
 
+spec fn is_off_duty(report: Report, now: Moment) -> Bool {
+  report.status is :off or (report.status is :free(duty) and duty.shift_end <= now)
+}
+
+// Whether the crew with this name can be counted on for a shift from `start`.
+spec fn can_start(name: Str, start: Moment, reports: [Report], when: When) -> Bool {
+  start > when.now and every report in reports {
+    name_key(report.crew) != name_key(name)
+      or is_off_duty(report, when.now)
+      or (crews.is_cover(report, when) and report.status is :free(duty) and duty.shift_end <= start)
+  }
+}
+
+spec fn is_unstaffed(shift: Shift, reports: [Report], now: Moment) -> Bool {
+  shift.start <= now < shift.end and every report in reports {
+    name_key(report.crew) != name_key(shift.crew) or is_off_duty(report, now)
+  }
+}
+
+spec fn is_crew_of(shift: Shift, crew: FreeCrew) -> Bool {
+  crew.name == shift.crew
+    and crew.expected_from == shift.start
+    and crew.duty == Duty { place: shift.base, base: shift.base, shift_end: shift.end }
+}
+
+// Whether just the right shifts of `rota` are expected and missing.
+pub spec fn Findings.are_of(self, rota: Rota, reports: [Report], when: When) -> Bool {
+  (every crew in @expected {
+    any shift in rota.shifts {
+      is_crew_of(shift, crew) and can_start(shift.crew, shift.start, reports, when)
+    }
+  })
+    and (every shift in rota.shifts {
+      not can_start(shift.crew, shift.start, reports, when)
+        or any crew in @expected { is_crew_of(shift, crew) }
+    })
+    and every shift: Shift {
+      @missing.has(shift) == (rota.shifts.has(shift) and is_unstaffed(shift, reports, when.now))
+    }
+}
+
+// Whether no two of the `team` that are on shift together are the same crew.
+spec fn counts_once(team: [FreeCrew]) -> Bool {
+  every i in 0..team.size {
+    every j in 0..i { not are_on_together(team[i], team[j]) }
+  }
+}
+
+spec fn are_on_together(a: FreeCrew, b: FreeCrew) -> Bool {
+  name_key(a.name) == name_key(b.name)
+    and (if a.expected_from is some(start) { start < b.duty.shift_end })
+    and if b.expected_from is some(start) { start < a.duty.shift_end }
+}
+
+// Whether no crew is expected twice at once, or for a shift that it can't start.
+pub spec fn Findings.are_safe(self, reports: [Report], when: When) -> Bool {
+  counts_once(@expected) and every crew in @expected {
+    crew.expected_from is some(start) and can_start(crew.name, start, reports, when)
+  }
+}
+
 // `reports` has each crew's newest.
 pub fn Rota.compare(self, reports: [Report], when: When) -> Findings {
   require when.at == when.now
+  proved require crews.is_one_for_each_crew(reports)
+  claim result.are_of(self, reports, when)
 
-  newest = Map.of(reports, report => (name_key(report.crew), report))
+  claim result.are_safe(reports, when)
+
+  newest = by_key(reports)
+  prove every shift in @shifts {
+    shift.is_expected(newest.get(name_key(shift.crew)), when)
+      == can_start(shift.crew, shift.start, reports, when)
+  }
+
+  prove every shift in @shifts {
+    shift.is_missed(newest.get(name_key(shift.crew)), when)
+      == is_unstaffed(shift, reports, when.now)
+  }
+
   Findings {
     expected: @shifts
       .filter(shift => shift.is_expected(newest.get(name_key(shift.crew)), when))
@@ -62,6 +139,16 @@ pub fn Rota.compare(self, reports: [Report], when: When) -> Findings {
       )
       .map(report => report.crew),
   }
+}
+
+fn by_key(reports: [Report]) -> Map<Text, Report> {
+  proved require crews.is_one_for_each_crew(reports)
+  claim every report in reports { result.get(name_key(report.crew)) == report }
+  claim every key, report in result { reports.has(report) and key == name_key(report.crew) }
+
+  var found = Map<Text, Report>()
+  for report in reports { found[name_key(report.crew)] = report }
+  found
 }
 
 fn Shift.is_expected(self, newest: read Report?, when: When) -> Bool {
