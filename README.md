@@ -1,11 +1,14 @@
 # Gaps in Ambulance Cover
 A full-screen terminal map of the neighborhoods that no free ambulance crew could reach in time. It
-follows a file of crew statuses, forecasts the cover after each shift end, suggests standby moves,
+follows a file of crew statuses, forecasts the cover after each shift change, suggests standby moves,
 and stars the post where one extra crew would help most. It only reads files.
 
 Build it with `stet build`, and then replay an evening in the demo county:
 
     tmp/main demo/places.csv demo/roads.csv demo/status.csv --replay 2027-01-08T17:40Z
+
+Add `--rota demo/rota.csv`, and the forecasts count on relief crews too. One of them, M10, is due at
+18:00 and never reports.
 
 Or follow a live file, and add lines to it from another terminal:
 
@@ -19,8 +22,8 @@ free crew counts without a new line (30m), so a crew that stays free has to keep
 
 | Key | What it does |
 |-|-|
-| Right, Left, Esc | Shows the next shift end, the one before, or the present |
-| m, g, c, p | Lists the moves, the gaps, the crews, or the status lines with problems |
+| Right, Left, Esc | Shows the next shift change, the one before, or the present |
+| m, g, c, p | Lists the moves, the gaps, the crews, or the problems with the status file and the rota |
 | Up, Down | Picks an item, which the map points out. A move's gains are marked `+`, and its losses `x` |
 | +, - | Zooms in on that item, or out |
 | n | Skips five minutes of a replay |
@@ -35,8 +38,22 @@ may gain nothing, or lose cover, if you skip some of them.** Any other gains whi
 made, though the amount may differ. The warning takes the worst case for each place separately, so it
 may warn of a move that would have been safe.
 
+## The rota
+With `--rota FILE`, live or in a replay, a shift is **expected** if it starts later than now, and its
+crew has no report, is off duty, or is free with a reported shift end no later than that start. In a
+forecast, an expected crew counts like a free one at its rota base, and the map has it in brackets:
+`(M3)`. Each expected start and end up to 24 hours ahead has a forecast. The rota never changes the
+present's total, shading, gaps or star.
+
+A move, even in the present, also counts the expected crews that start by its arrival, though it can't
+move them. **`27,800 rely on relief` means that those residents lose their cover if such a crew is
+late.**
+
+Problems names each crew that's `missing`, because it's off duty or has no report while its shift is
+running. It also names each one that isn't off duty and has no row in the rota.
+
 ## The files
-All three are CSV. The first two need a header, and a mistake in either stops the program.
+All are CSV. All but the status file need a header, and a mistake in one stops the program at the start.
 
 - **Places:** `name,x,y,population,standby`. x runs east and y north, in any one unit, and they're
   only for drawing. A junction has a population of 0. `standby` is `yes` where a crew can wait. If
@@ -47,12 +64,15 @@ All three are CSV. The first two need a header, and a mistake in either stops th
   Times need a `Z` or an offset, and are shown in the local zone. To correct a line, add a new one.
   A free line never undoes a busy or resting one with the same time, and any other tie goes to the
   later line.
+- **Rota:** `crew,base,start,end`, one shift to a row, in any order, with names and times as in the
+  status file. A crew's shifts may be back to back, but can't overlap. Edits are followed. While it has a
+  mistake or can't be read, Problems says why, and all else is as with no rota.
 
 ## Limits
 - **A crew that's stood down within the same minute needs a later time** on its free line, if only by
   a second.
-- A misspelled name, such as `Ml` for `M1`, is taken for a new crew with no problem listed, so the real
-  one stays cover, or counts twice, until it falls silent.
+- A misspelled name, such as `Ml` for `M1`, is taken for a new crew with no problem listed unless
+  there's a rota, so the real one stays cover, or counts twice, until it falls silent.
 - Lines that were already in the file at a start or an edit, or are replayed, can only be dated by what
   the file says, so a late free line below an undated bad one may count, as may one that was refused as
   dated ahead once its time has come.
@@ -60,11 +80,23 @@ All three are CSV. The first two need a header, and a mistake in either stops th
   whole minutes may have to send it again.
 - Deleting a call from a live file doesn't free its crew, which needs a new line with a later time.
 - A free crew counts until its shift ends, even if it has to leave for its base sooner, so the map and
-  the forecasts overstate cover for as long as that drive takes.
+  the forecasts overstate cover for as long as that drive takes. So does an expected crew that's moved.
+- **Forecasts and moves trust expected crews to start on time, at their bases.** Once a shift has
+  started, it counts only by its crew's own report, so the cover drops until that comes. A missing crew's
+  later shifts are still expected.
+- A crew that's busy, resting, silent or unclear has no expected shift, even tomorrow's. Nor is a shift
+  expected if its crew has reported a shift end after its start. Forecasts then understate cover.
+- A misspelled name in the rota is taken for another crew, which is expected and then missing. So is a
+  row that starts with `#`, since the rota has no comments.
+- Only the first mistake in the rota is given, and nobody is expected or missing while the status file
+  can't be read.
+- A crew that isn't off duty is never missing, so one that's at the wrong base, or working outside its
+  rota hours, isn't flagged.
 
 ## What's proved, and what's tested
-The proofs start from the county and the status lines as they've been parsed, and end at the numbers
-that the desk keeps for the screen. They cover the calls that return, so they don't rule out a crash.
+The proofs start from the county, the status lines and the rota's rows as they've been parsed, and end
+at the numbers that the desk keeps for the screen. They cover the calls that return, so they don't rule
+out a crash.
 
 Proved, of the roads:
 - A drive time is that of the quickest route, with one-way roads taken only in their own direction.
@@ -86,35 +118,46 @@ Proved, of a live status file:
 
 Proved, of the desk after every line, tick and key, in a replay too:
 - It has one report for each crew. A crew is cover exactly when that report says it's free, it isn't
-  silent or dated over a minute ahead, and its shift hasn't ended. A forecast has just those of them
-  whose shifts end later.
+  silent or dated over a minute ahead, and its shift hasn't ended. The present has just those crews,
+  whatever the rota says. A forecast has just those of them whose shifts end later, and the expected
+  crews that are on shift then. No crew is in it twice.
+- Just the shifts that "The rota" describes are expected, or have a missing crew, and none while either
+  file is unusable. No two shifts of one crew overlap.
 - An area's count is the number of those crews that can drive to it within the target, and the gaps
   are the inhabited places with none. The covered total counts each resident in reach once, and
-  nobody else. Each shift end has a forecast, with its true total.
+  nobody else. Each free crew's shift end has a forecast, with its true total, as does each expected
+  start and end up to 24 hours ahead, and no other time.
 - No standby post would add more residents than the starred one, which adds the number shown.
-- Each listed move goes to a standby post. Among the crews whose shifts end after it arrives, it
-  raises the total by the number shown once those above it are made, wins and loses just the places
-  that it names, and still raises the total if it's made alone. The roads take its crew there and on
-  to its base before its shift ends. This is checked again at each tick, by a check that's proved,
-  and the moves are planned again if one no longer passes.
+- Each listed move goes to a standby post. It moves a crew that's on shift as it sets off. Among the
+  free and expected crews that are on shift when it arrives, it raises the total by the number shown
+  once those above it are made, wins and loses just the places that it names, and still raises the
+  total if it's made alone. The roads take its crew there and on to its base before its shift ends.
+  This is checked again at each tick, by a check that's proved, and the moves are planned again if one
+  no longer passes.
 - A listed move with no warning raises that total whichever of the moves above it are made. Making one
   from below it first isn't covered.
+- Those who rely on relief are just the residents whom the move leaves, and whom only crews that start
+  during its drive cover on arrival.
 
 Proved, at the moment when moves are planned: each is the best that's left, and the list only ends
 when no move would help. The planner's quick scores always agree with the check.
 
 Only tested:
-- Parsing all three files, telling a comment from a line that has run into one, matching names, and
+- Parsing all four files, telling a comment from a line that has run into one, matching names, and
   picking names and times out of a bad line, even those of a crew that's yet to report. **A line whose
   crew's name is itself garbled or misspelled can't take that crew out of cover.**
 - When a replay's lines take effect, and so what late, tied and bad lines do in a replay.
 - Doubting an old bad line until the time of the start.
-- Looking at the file twice a second, telling the desk when it's lost, and giving it the right time.
+- That the desk's rota is the one in the file, that only a shift that overlaps is refused as one, and
+  which crews have no row in it.
+- Looking at the files twice a second, telling the desk when one is lost, and giving it the right time.
 - That just the moves whose worst case doesn't gain have the warning.
 - Finding a better move within a minute, as time passes.
 - The keys, and all that's drawn or written on the screen, including the order of the gaps, their
   nearest crews, and a move's "there" and "leave by" times.
 
 The screen waits while cover is worked out again after a change. That takes about 0.1 s for 2,500
-places and 40 crews, and 2 s for 10,000 places and 100 crews that all have a move to make. While a
-shift end is within a drive's time, that also happens every 50 s, and whenever a listed move changes.
+places and 40 crews, and 2 s for 10,000 places and 100 crews that all have a move to make. A month's rota
+adds up to half a second, so in such a county an edit that changes the moves can take over two seconds to
+show. While a shift change is within a drive's time, the wait also comes every 50 s, whenever a listed
+move changes, and whenever an expected start comes within that time or passes.
