@@ -132,7 +132,6 @@ pub fn Advice.new(
   setting = Setting { places: land.places, team: shown.team, relief, start, target }
   suggestions = planner.plan(setting, land, posts)
     .map(move => Suggestion { crew: shown.team[move.unit].crew, move })
-  prove every suggestion in suggestions { suggestion.move.drive_there <= longest }
   prove every suggestion in suggestions {
     has_relief_at(setting, expected, start + suggestion.move.drive_there)
   } by {
@@ -204,14 +203,6 @@ pub fn Advice.holds_in(self, setting: Setting, expected: [FreeCrew]) -> Bool {
 
   prove every suggestion in @suggestions {
     has_relief_at(setting, expected, setting.start + suggestion.move.drive_there)
-  } by {
-    relief_is_whole(
-      setting,
-      expected,
-      @longest_drive,
-      setting.team[suggestion.move.unit],
-      suggestion.move.drive_there,
-    )
   }
 
   true

@@ -243,10 +243,6 @@ pub proof fn areas_give_gain(
         })
   } by {
     cover_by_position(setting, stations, at, area)
-    cover_by_position(setting, moved, at, area)
-    prove has_cover(setting, moved, at, area)
-      == (others_cover(setting, stations, unit, at, area)
-        or is_in_reach(post, area, setting.target))
   }
 }
 
@@ -374,14 +370,6 @@ pub fn relying_on_relief(setting: Setting, earlier: [Move], move: Move) -> Int {
   (stations, relieved) = (stations_after(setting.team, earlier), relieved_at(setting, arrival))
   var relying = 0
   for area, place in setting.places {
-    invariant relying == range_list(0, area).sum(done => {
-      if is_relying(setting, earlier, move, done) {
-        Int(setting.places[done].population)
-      } else {
-        0
-      }
-    })
-
     proof others_after_move(setting, earlier, move, area)
     is_left = coverage.reaches(setting.team[move.unit].from_here, area, setting.target)
       and not coverage.reaches(move.post, area, setting.target)

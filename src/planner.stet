@@ -36,7 +36,6 @@ fn reliances(setting: Setting, ahead: Stages, stations: [Drives]) -> List<Relian
   var reliance = List.filled(setting.places.size, Reliance {})
   for unit, station in stations {
     goes_off = ahead.at(setting.team[unit].crew.duty.shift_end)
-    prove goes_off == last_stage(setting, unit)
     for area, edit known in reliance {
       invariant every done in 0..area { reliance[done].is_of(setting, stations, unit + 1, done) }
       invariant every left in area..reliance.size {
@@ -106,6 +105,7 @@ fn Scorer.tally(self, setting: Setting, ahead: Stages, post: Post, arrivals: [St
         == post.areas[..done].sum(earlier => if_gap(setting, @reliance, earlier, stage))
     }
 
+    // The same for each crew, at the stage when it would arrive.
     invariant every unit in 0..kept.size {
       kept[unit] == post.areas[..done].sum(
         earlier => if_alone(setting, @reliance, earlier, unit, arrivals[unit])

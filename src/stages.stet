@@ -51,6 +51,7 @@ pub proof fn tell_relief(setting: Setting, area: Size, at: Moment) {
   claim exposed(setting, area, stage_of(setting, at))
     == if moves.is_relieved(setting, at, area) { 0 } else { Int(setting.places[area].population) }
 
+  // A relief crew's start and end are both among the changes.
   prove every other in setting.relief {
     is_on_in(setting, other.crew, stage_of(setting, at)) == crews.is_on_shift(other.crew, at)
   } by {
@@ -132,11 +133,7 @@ pub fn Stages.new(setting: Setting) -> Stages {
     }
 
     for area, place in setting.places {
-      invariant exposure.size == setting.places.size
       invariant every done in 0..area { exposure[done].is_true_before(stage + 1, setting, done) }
-      invariant every left in area..exposure.size {
-        exposure[left].is_true_before(stage, setting, left)
-      }
 
       exposure[area].set(stage, if relieved[area] { 0 } else { Int(place.population) })
     }

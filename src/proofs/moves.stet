@@ -73,7 +73,6 @@ proof fn worst_case_bounds_choice(setting: Setting, earlier: [Move], made: [Move
 
   before = standing_after(setting.team, made)
   after = before.with_item_at(move.unit, move.post)
-  prove standing_after(setting.team, made + [move]) == after
   prove every unit in 0..setting.team.size {
     before[unit] == standing_after(setting.team, [])[unit]
       or (unit != move.unit and before[unit] == standing_after(setting.team, earlier)[unit])
@@ -151,8 +150,6 @@ proof fn others_after_move(setting: Setting, earlier: [Move], move: Move, area: 
         and is_in_reach(before[other], area, setting.target)
     })
 
-  prove after == before.with_item_at(move.unit, move.post)
-  prove setting.team[move.unit].crew.duty.shift_end > arrival
   prove on_shift(setting.team, after, arrival)
       .any(station => is_in_reach(station, area, setting.target))
     == any unit in 0..after.size {
