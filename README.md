@@ -158,6 +158,6 @@ Only tested:
 
 The screen waits while cover is worked out again after a change. That takes about 0.1 s for 2,500
 places and 40 crews, and 2 s for 10,000 places and 100 crews that all have a move to make. A month's rota
-adds up to half a second, so in such a county an edit that changes the moves can take over two seconds to
+adds about half a second, so in such a county an edit that changes the moves can take over two seconds to
 show. While a shift change is within a drive's time, the wait also comes every 50 s, whenever a listed
 move changes, and whenever an expected start comes within that time or passes.
