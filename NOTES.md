@@ -1,10 +1,9 @@
 # Notes
 
 ## Open questions
-- Is anyone missing while the status file can't be read? No crew has a report then, but that says
-  nothing of who has turned up, so nobody is called missing until the file is back.
-- Should a missing crew's later shifts still be expected? They are, since it's off duty or has no
-  report. So a crew that has failed to come today counts in tomorrow's forecasts until the rota is edited.
+- When a crew is held, should the other moves stay just as they were? The ticket says that "the rest
+  close up", but their numbers assumed the held crew's move, so by rule 4 they're planned again. Another
+  crew may then be offered the same post, and a move may change or go.
 
 ## What must always hold
 1. A crew that's busy, resting, silent or past the end of its shift is never shown as cover, except in a
@@ -23,6 +22,8 @@
    are made.
 10. The rota never changes the present's covered total, shading, gaps or star.
 11. No crew counts twice at one time, and a shift that has started counts only by its crew's own report.
+12. A held crew is never offered a move that would set off during its hold.
+13. A hold never changes the covered total, shading, gaps, star or timeline.
 
 ## Other rules
 - Names of crews and places match whatever their case, and without any characters that can't be seen.
@@ -60,7 +61,8 @@
   that overlap, that's the lower row. A replay uses the rota as it is now.
 - A shift is expected if it starts later than now, and its crew now has no report, is off duty, or is
   free with a reported shift end no later than that start. A crew that only a bad line names has no
-  report. Nobody is expected while the status file can't be read.
+  report. So a missing crew's later shifts are still expected. Nobody is expected or missing while the
+  status file can't be read.
 - A forecast only ends shifts and starts expected ones. It assumes no new calls, silences or moves, and
   its moves set off at the forecast's time.
 - Each free crew's shift end has a forecast, and so does each expected start and end up to and
@@ -77,10 +79,10 @@
   says when the crew has to leave again, and the coordinator judges whether it's worth making.
 - Moves are chosen one at a time, greatest gain first and then shortest drive, with at most one for
   each crew. That may not be the best set.
-- Only a crew that's on shift when a move sets off can be moved. The move is judged among the free and
-  expected crews that are on shift when it arrives. A shift that ends exactly on arrival is over, and
-  one that starts then counts. The order, the residents who lose cover, the warning and the map's marks
-  follow the same measure, in forecasts too.
+- Only a crew that's on shift and isn't held when a move sets off can be moved. The move is judged among
+  the free and expected crews, held or not, that are on shift when it arrives. A shift that ends exactly
+  on arrival is over, and one that starts then counts. The order, the residents who lose cover, the
+  warning and the map's marks follow the same measure, in forecasts too.
 - Residents rely on relief if the moved crew leaves them, and on its arrival, with the moves above made,
   they're covered only by crews that have started since it set off.
 - The moves above it count as made, even if they'd arrive later, and it has to gain if it's made
@@ -88,7 +90,15 @@
 - From the third on, a move has a warning if its worst case wins no more residents than it loses. A
   place is won if it would be under every choice of the moves above, and lost if it would be under any.
 - Every listed move, its numbers and its warning stay true as the clock runs. A move that becomes
-  helpful, or the best, only because time passes may take up to a minute to appear.
+  helpful, or the best, only because time passes may take up to a minute to appear, but the moves are
+  planned again at once when a crew's hold starts or ends.
+- A hold runs from the time in the headline, and is over exactly 20 minutes later. Its end is shown
+  without its seconds, so one from 12:00:30 is `held until 12:20`, and still holds in a forecast for 12:20.
+  One that has ended stays ended, even if the clock is set back.
+- A hold is on the crew's name. It lasts through a call, a shift's end, the start of the crew's next shift
+  and the loss of the status file. Any held crew that Crews lists can be released, whatever its status.
+- Moves and Crews show just the holds that haven't ended by the time on show. `Held:` spells a name as it
+  was when the crew was held. If no move is listed, Moves adds that held crews are left out.
 - The extra crew's post is for the crews as they stand, before any move.
 - A percentage is rounded down, and a drive time up.
 - A map cell that holds several places shows the worst covered. Labels and roads are left out where
