@@ -20,11 +20,13 @@ pub data Move {
   lost: List<PlaceId>,
 }
 
-// What's held fixed while moves are chosen. The `team` would set off at `start`. The `relief` crews
-// come on later, so they can't be moved.
+// What stays fixed while moves are chosen. The `team` would set off at `start`, except for those at
+// the `held` positions, which are still cover. The `relief` crews come on later, so they can't be
+// moved either.
 pub data Setting {
   places: [Place],
   team: [Unit],
+  held: [Size] = [],
   relief: [Reach] = [],
   start: Moment,
   target: Duration,
@@ -89,6 +91,7 @@ pub spec fn is_sound(setting: Setting, earlier: [Move], move: Move) -> Bool {
   before = standing_after(setting.team, earlier)
   after = standing_after(setting.team, earlier + [move])
   move.unit < setting.team.size
+    and not setting.held.has(move.unit)
     and earlier.all(other => other.unit != move.unit)
     // On arrival it raises the total by just what it says, and also raises it if it's made alone.
     and move.gain > 0
@@ -313,6 +316,7 @@ pub fn vet(setting: Setting, earlier: [Move], unit: Size, post: Drives) -> Move?
 
   // It refuses no move that's fit.
   claim if unit < setting.team.size
+      and not setting.held.has(unit)
       and round_trip(setting.team[unit], post.place, setting.start) is some((drive, _))
       and earlier.all(other => other.unit != unit)
       and true_gain(setting, earlier, unit, post, drive) > 0
@@ -320,7 +324,7 @@ pub fn vet(setting: Setting, earlier: [Move], unit: Size, post: Drives) -> Move?
     result is not none
   }
 
-  if earlier.any(other => other.unit == unit) { return none }
+  if setting.held.has(unit) or earlier.any(other => other.unit == unit) { return none }
   (drive_there, drive_to_base) = try round_trip(setting.team[unit], post.place, setting.start)
 
   arrival = setting.start + drive_there

@@ -2,11 +2,16 @@ import ./crews { FreeCrew }
 import ./samples { crew, expected_crew, moment, valley }
 
 // Vets each crew's move to a place in turn, and returns the gains, with none for a refusal.
-fn gains(free: [FreeCrew], wanted: [(Size, PlaceId)], expected: [FreeCrew] = []) -> List<Int?> {
+fn gains(
+  free: [FreeCrew],
+  wanted: [(Size, PlaceId)],
+  expected: [FreeCrew] = [],
+  held: [Size] = [],
+) -> List<Int?> {
   land = valley()
   team = units.locate(free, land)
   relief = reach.find(land, expected, 8m)
-  setting = Setting { places: land.places, team, relief, start: moment("12:00"), target: 8m }
+  setting = Setting { places: land.places, team, held, relief, start: moment("12:00"), target: 8m }
   var made = List<Move>(), found = List<Int?>()
   for (unit, place) in wanted {
     vetted = vet(setting, made, unit, land.drives_from(place))
@@ -40,6 +45,11 @@ test "a crew moves once, and two aren't sent to the same gap" {
 test "a move that only helps after another is refused, since it may be made alone" {
   free = [crew("M1", 0, 0, 480), crew("M2", 2, 2, 480)]
   expect gains(free, [(0, 3), (1, 1)]) == [3000, none]
+}
+
+test "a held crew can't be moved, and still covers those that another crew leaves" {
+  free = [crew("M1", 0, 0, 480), crew("M2", 0, 0, 480)]
+  expect gains(free, [(0, 3), (1, 3)], held: [0]) == [none, 4000]
 }
 
 test "a relief crew counts if it's on shift when the move arrives" {

@@ -6,7 +6,7 @@ import ./coverage { is_in_reach }
 import ./moves { Move, Setting, covered_at, is_sound }
 import ./stages { Stage, Stages, exposed, stage_of, total_by }
 
-// A crew, and a post that it could get to and back from in time.
+// A crew that isn't held, and a post that it could get to and back from in time.
 data Candidate { unit: Size, post: PlaceId, drive: Duration }
 
 // The candidates for one post, shortest drive first, and the stage at which each crew would arrive.
@@ -147,10 +147,11 @@ fn Shortlist.new(setting: Setting, ahead: Stages, scorer: Scorer, post: Post) ->
   var candidates = List<Candidate>(), arrivals = List<Stage>.filled(setting.team.size, 0)
   for unit in 0..setting.team.size {
     invariant every earlier in 0..unit {
-      not can_return(setting, earlier, post)
+      not can_go(setting, earlier, post)
         or any candidate in candidates { candidate.unit == earlier }
     }
 
+    if setting.held.has(unit) { continue }
     (drive, _) = moves.round_trip(setting.team[unit], post.place, setting.start) else continue
     candidates.push(Candidate { unit, post: post.place, drive })
     arrivals[unit] = ahead.at(setting.start + drive)

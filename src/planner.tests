@@ -11,9 +11,10 @@ fn planned(
   free: [FreeCrew],
   target: Duration,
   expected: [FreeCrew] = [],
+  held: [Size] = [],
 ) -> List<(Int, Int, Int)> {
   (team, relief) = (units.locate(free, land), reach.find(land, expected, target))
-  setting = Setting { places: land.places, team, relief, start: moment("12:00"), target }
+  setting = Setting { places: land.places, team, held, relief, start: moment("12:00"), target }
   plan(setting, land, land.posts(target))
     .map(move => (Int(move.unit), Int(move.post.place), move.gain))
 }
@@ -25,6 +26,13 @@ test "spare crews are spread over the gaps, largest first" {
 
 test "the crew with time to return is the one that's sent" {
   expect planned(valley(), [crew("M1", 1, 1, 30), crew("M2", 0, 0, 41)], 8m) == [(1, 3, 4000)]
+}
+
+test "a held crew's gap goes to another crew" {
+  free = [crew("M1", 0, 0, 480), crew("M2", 0, 0, 480), crew("M3", 0, 0, 480)]
+  expect planned(valley(), free, 8m, held: [0]) == [(1, 3, 4000), (2, 1, 30)]
+  expect planned(valley(), free, 8m, held: [0, 1]) == [(2, 3, 4000)]
+  expect planned(valley(), free, 8m, held: [0, 1, 2]).is_empty()
 }
 
 test "there are no moves with no crews, or no gaps" {
@@ -44,6 +52,7 @@ fn model_plan(
   sketch: Sketch,
   team: [Member],
   relief: [Relief],
+  held: [Size],
   target: Minutes,
 ) -> List<(Int, Int, Int)> {
   minutes = sketch.minutes()
@@ -58,6 +67,7 @@ fn model_plan(
         gain = sketch.covered(on_shift(next, relief, 1m * drive), target)
           - sketch.covered(on_shift(moved, relief, 1m * drive), target)
         is_fit = sketch.posts[post]
+          and not held.has(unit)
           and not made.any(earlier => earlier.0 == unit)
           and drive + minutes[post][member.base] < member.remaining
           and sketch.covered(on_shift(alone, relief, 1m * drive), target)
@@ -77,6 +87,7 @@ test "the plan agrees with the slow model" (
   ring: [Minutes; 6],
   team: [Member; 4],
   shifts: [Relief; 3],
+  is_held: [Bool; 4],
   target: Minutes,
 ) {
   sketch = if each(false, true) { drawn.with_ring(ring) } else { drawn }
@@ -84,8 +95,10 @@ test "the plan agrees with the slow model" (
   relief = shifts.first_items(each(0, 1, 3))
   expected =
     relief.map(shift => expected_crew("R", shift.base, shift.start, shift.start + shift.length))
-  expect planned(sketch.county(), free, 1m * target, expected)
-    == model_plan(sketch, team, relief, target)
+  has_holds = each(false, true)
+  held = List.filled_by(4, unit => Size(unit)).filter(unit => has_holds and is_held[unit])
+  expect planned(sketch.county(), free, 1m * target, expected, held)
+    == model_plan(sketch, team, relief, held, target)
 }
 
 // A ring of one-way roads with shortcuts. Times are in steps of 30 s, so that there are many ties.
@@ -140,6 +153,7 @@ test "in larger counties, the plan is the one that the check alone would give" (
   })
 
   relief = reach.find(land, expected, target)
-  setting = Setting { places: land.places, team, relief, start: moment("12:00"), target }
+  held = List.filled_by(each(0, 3), _ => Size(rng.below(team.size)))
+  setting = Setting { places: land.places, team, held, relief, start: moment("12:00"), target }
   expect plan(setting, land, land.posts(target)) == vetted_plan(setting, land)
 }

@@ -174,13 +174,14 @@ spec fn worth(setting: Setting, made: [Move], unit: Int, post: Post) -> Int {
   moves.gain_near(setting, moves.standing_after(setting.team, made), unit, post.areas, arrival)
 }
 
-spec fn can_return(setting: Setting, unit: Int, post: Post) -> Bool {
+spec fn can_go(setting: Setting, unit: Int, post: Post) -> Bool {
   setting.team.get(unit) is some(found)
+    and not setting.held.has(unit)
     and moves.round_trip(found, post.place, setting.start) is not none
 }
 
 spec fn is_candidate(setting: Setting, unit: Int, post: Post) -> Bool {
-  can_return(setting, unit, post) and worth(setting, [], unit, post) > 0
+  can_go(setting, unit, post) and worth(setting, [], unit, post) > 0
 }
 
 spec fn has_real_areas(post: Post, setting: Setting) -> Bool {
@@ -189,7 +190,7 @@ spec fn has_real_areas(post: Post, setting: Setting) -> Bool {
 
 spec fn Candidate.is_for(self, setting: Setting, post: Post, arrivals: [Stage]) -> Bool {
   @post == post.place
-    and can_return(setting, @unit, post)
+    and can_go(setting, @unit, post)
     and @drive == drive_to(setting, @unit, post)
     and arrivals.get(@unit) is some(stage)
     and stage == stage_of(setting, setting.start + @drive)
@@ -277,9 +278,7 @@ proof fn worth_is_true_gain(
   drives: Drives,
 ) {
   require identical(setting.places, land.places) and post.is_true(land, setting.target)
-  require drives.place == post.place
-    and drives.are_outward(land)
-    and can_return(setting, unit, post)
+  require drives.place == post.place and drives.are_outward(land) and can_go(setting, unit, post)
 
   spec drive = drive_to(setting, unit, post)
   claim worth(setting, made, unit, post) == moves.true_gain(setting, made, unit, drives, drive)
@@ -348,6 +347,7 @@ proof fn choice_passes(
   spec unit = chosen.candidate.unit
   spec drive = chosen.candidate.drive
   claim unit < setting.team.size
+    and not setting.held.has(unit)
     and has_not_moved(made, unit)
     and land.places.get(drives.place)?.is_post == true
   claim moves.round_trip(setting.team[unit], drives.place, setting.start) is some((there, _))
