@@ -19,6 +19,8 @@ pub type Advice {
   longest_drive: Duration,
   // The expected crews that may come on during a drive.
   relief: List<Reach>,
+  // The positions in the team of the crews that were left out because they're held.
+  pub readonly held: List<Size>,
   pub readonly suggestions: List<Suggestion>,
   pub readonly extra: Posting?,
 }
@@ -36,7 +38,7 @@ pub fn Advice.setting(
 ) -> Setting {
   claim never panics
 
-  Setting { places: land.places, team, relief: @relief, start, target }
+  Setting { places: land.places, team, held: @held, relief: @relief, start, target }
 }
 
 // Whether each move passes the check, if it sets off at `setting.start`.
@@ -107,6 +109,7 @@ pub fn Advice.new(
   land: County,
   posts: [Post],
   shown: Outlook,
+  held: [Size],
   expected: [FreeCrew],
   start: Moment,
   target: Duration,
@@ -129,7 +132,7 @@ pub fn Advice.new(
 
   longest = longest_drive(shown.team, posts)
   relief = reach.find(land, starting_within(longest, expected, shown.team, start), target)
-  setting = Setting { places: land.places, team: shown.team, relief, start, target }
+  setting = Setting { places: land.places, team: shown.team, held, relief, start, target }
   suggestions = planner.plan(setting, land, posts)
     .map(move => Suggestion { crew: shown.team[move.unit].crew, move })
   prove every suggestion in suggestions {
@@ -145,7 +148,7 @@ pub fn Advice.new(
   }
 
   extra = extra_crew.best_for(land, posts, shown, target)
-  Advice { start, longest_drive: longest, relief, suggestions, extra }
+  Advice { start, longest_drive: longest, relief, held, suggestions, extra }
 }
 
 // The `expected` crews that could come on while one of the `team` is on its way to a post. The rest
@@ -186,9 +189,10 @@ fn longest_drive(team: [Unit], posts: [Post]) -> Duration {
   longest
 }
 
-// Whether this can still be shown to the same team, if it sets off at `setting.start`. The listed
-// moves have to be true just as they are. Waiting only makes another move better if it would then
-// arrive after a shift change, and planning is slow, so that's only looked for now and then.
+// Whether this can still be shown to the same team, with the same crews held, if it sets off at
+// `setting.start`. The listed moves have to be true just as they are. Waiting only makes another
+// move better if it would then arrive after a shift change, and planning is slow, so that's only
+// looked for now and then.
 pub fn Advice.holds_in(self, setting: Setting, expected: [FreeCrew]) -> Bool {
   claim if result { @is_sound_in(setting) and @allows_for(expected, setting) }
 

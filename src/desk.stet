@@ -4,6 +4,7 @@ import ./advice { Advice }
 import ./county { County, Post }
 import ./crews { Report, When }
 import ./feed { Feed }
+import ./holds { Holds }
 import ./moves { Setting }
 import ./outlook { Outlook }
 import ./rota { Findings }
@@ -30,6 +31,7 @@ pub type Desk {
   // The time whose forecast is on show, or none for the present.
   pub readonly chosen: Moment? = none,
   pub readonly shown: Outlook,
+  pub readonly holds: Holds = Holds.new(),
   pub readonly advice: Advice,
 }
   claim @outage is none or @reports.is_empty()
@@ -74,7 +76,7 @@ pub fn Desk.new(take land: County, limits: Limits, mode: feed.Mode, now: Moment)
 
   shown = Outlook.new(land, [], limits.target)
   posts = land.posts(limits.target)
-  advice = Advice.new(land, posts, shown, [], now, limits.target)
+  advice = Advice.new(land, posts, shown, [], [], now, limits.target)
   Desk { land, limits, posts, advice, lines: Feed.new(mode), now, present: shown, shown }
 }
 
@@ -213,12 +215,29 @@ fn Desk.settle(
     @shown = Outlook.new(@land, units.locate(team, @land, @present.team + @shown.team), target)
   }
 
+  @holds.forget_ended(now)
+  held = @holds.among(@shown.team, at)
   setting = @advice.setting(@land, @shown.team, at, target)
-  if has_team_changed or not @advice.holds_in(setting, @findings.expected) {
-    @advice = Advice.new(@land, @posts, @shown, @findings.expected, at, target)
+  if has_team_changed or held != @advice.held or not @advice.holds_in(setting, @findings.expected) {
+    @advice = Advice.new(@land, @posts, @shown, held, @findings.expected, at, target)
   }
 
   proof advice.every_crew_gets_home(@advice, @land, @advice.setting(@land, @shown.team, at, target))
+}
+
+// Releases the crew if it's held, and otherwise holds it if it's free.
+pub fn Desk.toggle_hold(edit self, crew: Str) {
+  if @holds.has(crew, @now) {
+    @holds.release(crew)
+  } else if @present.team.any(unit => unit.crew.name == crew) {
+    @holds.add(crew, @now)
+  } else {
+    return
+  }
+
+  (at, target) = (@chosen else @now, @limits.target)
+  held = @holds.among(@shown.team, at)
+  @advice = Advice.new(@land, @posts, @shown, held, @findings.expected, at, target)
 }
 
 fn Desk.show(edit self, chosen: Moment?) {

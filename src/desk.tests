@@ -113,9 +113,62 @@ test "a forecast's moves set off at its time, and only use crews that are still 
     == [("M1", 30)]
 }
 
+fn Desk.moved(self) -> List<Text> { @advice.suggestions.map(advised => advised.crew.name) }
+
+test "a hold lasts exactly 20 minutes, and its move is back at once" {
+  var desk = desk_with(free_line("12:00", "M1", "Ash"))
+  desk.toggle_hold("M1")
+  expect desk.moved().is_empty() and desk.shown.covered == 1200
+  desk.tick(moment("12:20") - 1ms)
+  expect desk.moved().is_empty()
+  desk.tick(moment("12:20"))
+  expect desk.moved() == ["M1"]
+
+  // The clock is set back.
+  desk.tick(moment("12:19"))
+  expect desk.moved() == ["M1"]
+}
+
+test "a crew that's released and held again gets a new 20 minutes" {
+  var desk = desk_with(free_line("12:00", "M1", "Ash"))
+  desk.toggle_hold("M1")
+  desk.tick(moment("12:05"))
+  desk.toggle_hold("M1")
+  expect desk.moved() == ["M1"]
+  desk.toggle_hold("M1")
+  expect desk.holds.until("M1", desk.now) == moment("12:25")
+}
+
+test "a hold outlasts a lost file, and a report that spells the name another way" {
+  var desk = desk_with(free_line("12:00", "M1", "Ash"))
+  desk.toggle_hold("M1")
+  desk.lose_file("it's gone", moment("12:01"))
+  desk.follow(free_line("12:02", "m1", "Ash").into_bytes(), moment("12:02"))
+  expect desk.moved().is_empty() and desk.shown.covered == 1200
+  desk.toggle_hold("m1")
+  expect desk.moved() == ["m1"]
+}
+
+test "a hold stays with its crew when the others come and go" {
+  lines = free_line("12:00", "M2", "Ash")
+  var desk = desk_with(lines)
+  desk.toggle_hold("M2")
+  desk.follow((lines + free_line("12:01", "M1", "Ash")).into_bytes(), moment("12:01"))
+  expect desk.moved() == ["M1"]
+}
+
+test "a forecast for the moment when a hold ends offers its crew's move" {
+  var desk = desk_with(free_line("12:00", "M1", "Ash") + free_line("12:00", "M2", "Dale", "12:20"))
+  delay = each(0s, 1ms)
+  desk.tick(moment("12:00") + delay)
+  desk.toggle_hold("M1")
+  desk.show_later()
+  expect desk.moved().has("M1") == (delay == 0s)
+}
+
 type Few = Int where 0 <= it < 4
 type Soon = Int where 0 <= it <= 60
-type Step = frees(Few, Few, Few, Soon) | calls(Few) | waits(Soon) | later | earlier
+type Step = frees(Few, Few, Few, Soon) | calls(Few) | waits(Soon) | holds(Few) | later | earlier
 
 // What the screen would say of each suggestion.
 fn Desk.summary(self) -> List<(Text, Int, Int, Moment)> {
@@ -126,7 +179,7 @@ fn Desk.summary(self) -> List<(Text, Int, Int, Moment)> {
 
 test "nothing that the desk keeps goes stale" (steps: [Step; 12]) {
   var desk = desk_with(""), lines = "", now = moment("12:00")
-  var recent = List<(Moment, List<FreeCrew>, List<(Text, Int, Int, Moment)>)>()
+  var recent = List<(Moment, (List<FreeCrew>, List<Size>), List<(Text, Int, Int, Moment)>)>()
   var called = Set<(Few, Moment)>(), tie_count = 0
   names = valley().places.map(place => place.name)
   for step in steps {
@@ -140,21 +193,23 @@ test "nothing that the desk keeps goes stale" (steps: [Step; 12]) {
         called.add((crew, now))
       }
       :waits(minutes) => now += 15s * minutes
+      :holds(crew) => desk.toggle_hold("M{crew}")
       :later => desk.show_later()
       :earlier => desk.show_earlier()
     }
 
     desk.follow(lines, now)
     var fresh = Desk.new(valley(), desk.limits, :live, now)
-    fresh.chosen = desk.chosen
+    (fresh.chosen, fresh.holds) = (desk.chosen, desk.holds)
     fresh.follow(lines, now)
     expect desk.shown.depths == fresh.shown.depths and desk.shift_changes == fresh.shift_changes
     expect desk.advice.extra == fresh.advice.extra and desk.lines.problem_count() == tie_count
 
-    // The moves may be the ones that the same crews were given less than a minute earlier.
-    (at, free) = (fresh.when().at, fresh.shown.crews())
-    recent.retain(((start, team, _)) => team == free and 0s <= at - start < 1m)
-    recent.push((at, free, fresh.summary()))
+    // The moves may be the ones that the same crews were given less than a minute earlier, with
+    // the same ones held.
+    (at, free, held) = (fresh.when().at, fresh.shown.crews(), fresh.advice.held)
+    recent.retain(((start, team, _)) => team == (free, held) and 0s <= at - start < 1m)
+    recent.push((at, (free, held), fresh.summary()))
     expect recent.any(((_, _, summary)) => summary == desk.summary())
 
     for advised in desk.advice.suggestions {
