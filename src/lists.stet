@@ -72,10 +72,22 @@ pub fn Tab.marks(self, selected: Size, desk: Desk) -> Marks {
   }
 }
 
+// The name of the selected item's crew, in the lists whose items have one.
+pub fn Tab.crew(self, selected: Size, desk: Desk) -> Text? {
+  match self {
+    :moves => desk.advice.suggestions.get(selected)?.crew.name
+    :crews => entries(desk).get(selected)?.name()
+    :gaps | :problems => none
+  }
+}
+
 // Draws the tab's list, and returns the item that's now selected.
 pub fn show(tab: Tab, selected: Size, desk: Desk, local: Zone) -> Size {
+  held = if tab is :moves { desk.holds.names(desk.when().at) } else { List<Text>() }
+  if not held.is_empty() { ui.text("Held: {held.join(", ")}", style: caution) }
   if tab.size(desk) == 0 {
     ui.text(tab.if_empty)
+    if not held.is_empty() { ui.text("Held crews are left out.") }
     ui.spacer()
     return 0
   }
@@ -84,11 +96,7 @@ pub fn show(tab: Tab, selected: Size, desk: Desk, local: Zone) -> Size {
   ui.list(tab.name, tab.size(desk), selected, item => match tab {
     :moves => suggestion(desk, item, local)
     :gaps => gap(desk, desk.shown.gaps[item])
-    :crews => match roll[item] {
-      :reported(report) => crew(desk, report, local)
-      :missing(shift) => missing_crew(desk, shift, local)
-      :expected(relief) => expected_crew(desk, relief, local)
-    }
+    :crews => crew_entry(desk, roll[item], local)
     :problems => ui.text(problem(desk, item, local))
   })
 }
@@ -146,6 +154,18 @@ table standing_color(standing: Standing) -> tui.Color {
   :free                     => :green
   :silent or :unclear       => :yellow
   :busy or :resting or :off => :usual
+}
+
+fn crew_entry(desk: Desk, entry: Entry, local: Zone) {
+  match entry {
+    :reported(report) => crew(desk, report, local)
+    :missing(shift) => missing_crew(desk, shift, local)
+    :expected(relief) => expected_crew(desk, relief, local)
+  }
+
+  if desk.holds.until(entry.name(), desk.when().at) is some(end) {
+    detail("held until {words.clock(local, end, desk.now)}", caution)
+  }
 }
 
 fn crew(desk: Desk, report: Report, local: Zone) {

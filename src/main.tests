@@ -5,7 +5,7 @@ import tasks
 import time
 import unix { FakeTerminal }
 import extra/tui
-import ./samples { demo_places, demo_roads, rota_header, shift_row }
+import ./samples { demo_places, demo_roads, free_line, rota_header, shift_row }
 
 fn disk_with_county() -> FakeDisk {
   var disk = FakeDisk.new()
@@ -279,5 +279,33 @@ test "with the demo's rota, a move relies on M10, which then fails to report" {
     expect shown().contains("10,400 rely on relief")
     Stdin.after(0s, "np")
     expect shown().contains("M10 is missing") and shown().contains("Problems 1!")
+  })
+}
+
+test "in a replay, a hold ends with the fourth skip, and no file is written" {
+  replay_demo("2027-01-08T12:00Z")
+  Fs.write_file("status.csv", free_line("12:00", "M1", "Ring Road"))
+  before = copy Fs.files
+  while_running(() => {
+    expect shown().contains("h hold") and shown().contains("q quit")
+    Stdin.after(0s, "hnnn")
+    expect shown().starts_with("REPLAY 12:15") and shown().contains("Held: M1")
+    expect not shown().contains("+10,100")
+    Stdin.after(0s, "n")
+    expect shown().contains("+10,100") and not shown().contains("Held")
+  })
+
+  expect Fs.files == before
+}
+
+test "a live hold ends by itself" {
+  while_running(() => {
+    add_line("M1", "free,Birch,Birch,{time.format(Clock.now() + 8h)}")
+    expect shown().contains("1. M1 to Ash")
+    Stdin.after(0s, "h")
+    _ = tasks.sleep(20m - 10s)
+    expect shown().contains("Held: M1") and not shown().contains("M1 to Ash")
+    _ = tasks.sleep(5s)
+    expect shown().contains("1. M1 to Ash") and not shown().contains("Held")
   })
 }

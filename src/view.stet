@@ -57,6 +57,12 @@ pub fn show(edit desk: Desk, edit screen: Screen) {
     if ui.is_pressed(:char(tab.key)) { (screen.tab, screen.selected) = (tab, 0) }
   }
 
+  if desk.chosen is none
+      and ui.is_pressed(:char('h'), help: "hold")
+      and screen.tab.crew(screen.selected, desk) is some(crew) {
+    desk.toggle_hold(crew)
+  }
+
   if ui.is_pressed(:char('q'), help: "quit") { ui.quit() }
   ui.key_help()
 }

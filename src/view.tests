@@ -13,8 +13,12 @@ fn desk_with(lines: Str, take land: County = valley()) -> Desk {
   made
 }
 
-// Returns the text on the screen after these keys are typed, with each run of spaces as one.
 fn screen_after(take shown: Desk, keys: Str = "", size: (Int, Int) = (80, 24)) -> Text {
+  type_keys(edit shown, keys, size)
+}
+
+// Returns the text on a new screen after these keys are typed, with each run of spaces as one.
+fn type_keys(edit shown: Desk, keys: Str, size: (Int, Int) = (80, 24)) -> Text {
   var screen = Screen { local: Zone.new_utc() }, session = ui.Session.new(size)
   session.send_keys(keys)
   frame = session.render((edit provider) => with ui.View = edit provider {
@@ -747,11 +751,148 @@ test "the rota's problems are listed above the status file's" {
   expect text.contains("misspelled Line 2:")
 }
 
+const down = "\x1b[B"
+
+fn replay_from_noon(lines: Str) -> Desk { demo_desk(lines, :replay, "12:00") }
+
+fn press(edit shown: Desk, keys: Str) { _ = type_keys(edit shown, keys) }
+
+// The names that Moves gives as held.
+fn held_line(shown: Desk) -> Text? {
+  (_, rest) = listed(shown, :moves).cut_text("Held: ")
+  (try rest).cut_text(" No move").0.cut_text(" 1. ").0
+}
+
+test "h takes the picked move off the list, and its crew is still cover" {
+  var shown = replay_from_noon(lineup(["Ring Road"]))
+  expect headings(shown) == ["M1 to Old Town +10,100"] and held_line(shown) is none
+  text = type_keys(edit shown, "h")
+  expect headings(shown).is_empty() and text.contains("\nHeld: M1")
+  expect text.contains("Held crews are left out.")
+  expect text.contains(" 27,800 of ") and text.contains("1 of 1 crews free")
+  expect text.contains("at Stonebridge adds 25,800")
+  expect listed(shown, :crews).ends_with("M1 free until 20:00 at Ring Road held until 12:20")
+
+  shown.tick(moment("12:15"))
+  expect headings(shown).is_empty() and held_line(shown) == "M1"
+  shown.tick(moment("12:20"))
+  expect headings(shown) == ["M1 to Old Town +10,100"]
+  expect not screen_after(shown, each("m", "c")).lower_ascii().contains("held")
+}
+
+test "several crews can be held, and one released from Crews" {
+  var shown = replay_from_noon(lineup(["Ring Road", "Eastwick"]))
+  expect headings(shown) == ["M1 to Old Town +10,100", "M2 to Stonebridge +2,500"]
+  first = type_keys(edit shown, "h")
+  expect has_only_move(first, "M2 to Stonebridge +2,500") and held_line(shown) == "M1"
+  second = type_keys(edit shown, "h")
+  expect headings(shown).is_empty() and held_line(shown) == "M1, M2"
+  third = type_keys(edit shown, "chm")
+  expect has_only_move(third, "M1 to Old Town +10,100") and held_line(shown) == "M2"
+  expect [first, second, third].all(text => text.contains(" 51,100 of "))
+}
+
+test "h holds the move that's picked, and the pick stays on the list" {
+  var shown = replay_from_noon(lineup(["Ring Road", "Eastwick"]))
+  expect screen_after(shown, "{down}hh").contains("\nHeld: M1, M2")
+  press(edit shown, "{down}h")
+  expect headings(shown) == ["M1 to Old Town +10,100"] and held_line(shown) == "M2"
+}
+
+test "the moves below a held crew's no longer count on it" {
+  var shown = replay_from_noon(lineup(["Old Town"; 4]))
+  expect headings(shown)[..2] == ["M1 to Stonebridge +25,800", "M2 to Elm Park +15,600"]
+  press(edit shown, "h")
+  expect headings(shown)
+    == ["M2 to Stonebridge +25,800", "M3 to Elm Park +15,600", "M4 to Eastwick +9,000"]
+}
+
+test "each hold has its own 20 minutes" {
+  var shown = replay_from_noon(lineup(["Ring Road", "Eastwick"]))
+  press(edit shown, "c{down}h")
+  shown.tick(moment("12:10"))
+  press(edit shown, "ch")
+  expect held_line(shown) == "M1, M2"
+  shown.tick(moment("12:20"))
+  expect headings(shown) == ["M2 to Stonebridge +2,500"] and held_line(shown) == "M1"
+  expect listed(shown, :crews)
+    .ends_with("at Ring Road held until 12:30 M2 free until 20:00 at Eastwick")
+}
+
+test "a hold lasts whatever its crew reports" {
+  later = busy_line("12:02", "M1") + free_line("12:07", "M1", "Eastwick")
+  var shown = replay_from_noon(lineup(["Ring Road"]) + later)
+  press(edit shown, "h")
+  shown.tick(moment("12:05"))
+  expect shown.shown.covered == 0 and held_line(shown) == "M1"
+  expect listed(shown, :crews).ends_with("M1 busy last heard 12:02 held until 12:20")
+  expect not screen_after(shown, "ch").contains("held until")
+  shown.tick(moment("12:10"))
+  expect shown.shown.covered == 23_300 and headings(shown).is_empty()
+  shown.tick(moment("12:20"))
+  expect headings(shown) == ["M1 to Old Town +14,600"]
+}
+
+fn two_going_off() -> Text {
+  lineup(["Ring Road"])
+    + free_line("12:00", "M2", "Eastwick", "12:10")
+    + free_line("12:00", "M3", "Eastwick", "12:30")
+}
+
+test "a forecast holds a crew only until its hold ends" {
+  var shown = replay_from_noon(two_going_off())
+  press(edit shown, "ch")
+  expect headings(shown) == ["M3 to Stonebridge +11,500"]
+  expect timeline_of(shown)
+    == "Now 49.0% → 12:10 M2 off 49.0% → 12:30 M3 off 26.6% → 20:00 M1 off 0.0%"
+
+  expect type_keys(edit shown, right).starts_with("FORECAST for 12:10")
+  expect headings(shown) == ["M3 to Stonebridge +2,500"] and held_line(shown) == "M1"
+  expect listed(shown, :crews).contains("held until 12:20")
+
+  expect type_keys(edit shown, right).starts_with("FORECAST for 12:30")
+  expect headings(shown) == ["M1 to Old Town +10,100"] and held_line(shown) is none
+  expect not listed(shown, :crews).contains("held")
+}
+
+test "h does nothing on Gaps or Problems, on a crew that isn't free, or in a forecast" {
+  shown = replay_from_noon(two_going_off() + busy_line("12:00", "M4") + each("", "oops\n"))
+  (keys, back) =
+    each(("g", "m"), ("p", "m"), ("c{down.repeat(3)}", "m"), (right, left), ("c{right}", "{left}m"))
+  expect screen_after(shown, "{keys}h") == screen_after(shown, keys)
+  expect screen_after(shown, "{keys}h{back}") == screen_after(shown)
+}
+
+test "h doesn't release a crew in a forecast, or hold one with nothing picked" {
+  shown = replay_from_noon(two_going_off())
+  expect screen_after(shown, "ch{right}h{left}m").contains("\nHeld: M1")
+  expect not screen_after(replay_from_noon(""), each("hm", "chm")).contains("Held")
+  expect not screen_after(replay_from_noon(lineup(["Old Town"])), "h").contains("Held")
+}
+
+test "only the present's line of keys has h" {
+  (shown, tab) = (replay_from_noon(two_going_off()), each("m", "g", "c", "p"))
+  expect screen_after(shown, tab).contains("h hold")
+  expect not screen_after(shown, "{tab}{right}").contains("h hold")
+}
+
+test "a hold lasts into its crew's next shift, and is listed while the crew is missing" {
+  rows = shift_row("m1", "Ring Road", "12:10", "20:00")
+  var shown = rota_desk(free_line("12:00", "M1", "Ring Road", "12:10"), rows)
+  press(edit shown, "ch{right}")
+  expect headings(shown).is_empty() and held_line(shown) == "M1"
+  expect listed(shown, :crews).ends_with("m1 expected 12:10 to 20:00 at Ring Road held until 12:20")
+  shown.tick(moment("12:10"))
+  expect listed(shown, :crews).ends_with("m1 missing due at Ring Road at 12:10 held until 12:20")
+  press(edit shown, "chh")
+  expect held_line(shown) is none
+}
+
 type Side = Int where 0 <= it <= 100
-type Press = Int where 0 <= it < 11
+type Press = Int where 0 <= it < 12
 
 test "no keys or size of screen make it panic" (presses: [Press; 8], columns: Side, rows: Side) {
-  keys = ["m", "g", "c", "p", "+", "-", left, right, "\x1b[A", "\x1b[B", "\x1b[F"]
+  keys = ["m", "g", "c", "p", "h", "+", "-", left, right, "\x1b[A", "\x1b[B", "\x1b[F"]
   var shown = desk_with(one_out() + free_line("12:00", "M3", "Ash", "13:00") + "oops\n")
   if each(false, true) {
     shown.follow_rota(
