@@ -123,6 +123,14 @@ fn follow_status() {
   io.append_lines("status.csv", free_lines(Clock.now(), Clock.now() + 10m))
   wait_for(terminal, edit screen, "5,320 of 100,000, 100 of 100 crews free")
   wait_for(terminal, edit screen, "+1,450")
+
+  // Each hold and release plans all the moves again.
+  terminal.add("ch".bytes)
+  wait_for(terminal, edit screen, "held until")
+  terminal.add("m".bytes)
+  wait_for(terminal, edit screen, "Held: M0")
+  terminal.add("ch\x1b[Bhm".bytes)
+  wait_for(terminal, edit screen, "Held: M1")
   quit(child, terminal)
 }
 
@@ -137,6 +145,9 @@ fn follow_rota() {
   wait_for(terminal, edit screen, "5,320 of 100,000, 100 of 100 crews free")
   wait_for(terminal, edit screen, "M0 off, M0 on")
   wait_for(terminal, edit screen, "+1,450")
+
+  terminal.add("chm".bytes)
+  wait_for(terminal, edit screen, "Held: M0")
 
   // M0 leaves its 9 places, and reaches 145 at its base, less the 18 that are off the county.
   terminal.add("\x1b[C".bytes)
