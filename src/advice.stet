@@ -116,6 +116,7 @@ pub fn Advice.new(
 ) -> Advice {
   proved require land.has_posts(posts, target)
     and shown.is_of(land, units.crews_of(shown.team), target)
+  claim result.held == held and result.extra == extra_crew.best_for(land, posts, shown, target)
   claim result.is_for(land, units.crews_of(shown.team), target)
   claim result.is_sound_in(result.setting(land, shown.team, start, target))
   claim result.allows_for(expected, result.setting(land, shown.team, start, target))

@@ -3,6 +3,7 @@
 import ./advice { Advice }
 import ./county { County, Post }
 import ./crews { Report, When }
+import ./extra_crew
 import ./feed { Feed }
 import ./holds { Holds }
 import ./moves { Setting }
@@ -71,6 +72,16 @@ pub type Desk {
   )
   claim every suggestion in @advice.suggestions { suggestion.gets_home(@land, @chosen else @now) }
 
+  // Rule 12. The moves were also planned with nobody else left out.
+  claim every suggestion in @advice.suggestions {
+    not @holds.is_held(suggestion.crew.name, @chosen else @now)
+  }
+
+  claim @holds.are_at(@advice.held, @shown.team, @chosen else @now)
+
+  // Rule 13. Of several best posts, the same one has the star whoever is held.
+  claim @advice.extra == extra_crew.best_for(@land, @posts, @shown, @limits.target)
+
 pub fn Desk.new(take land: County, limits: Limits, mode: feed.Mode, now: Moment) -> Desk {
   claim identical(result.land, land) and result.limits == limits and result.now == now
 
@@ -100,6 +111,7 @@ spec fn Desk.is_current(self, now: Moment) -> Bool {
 // `contents` is the whole status file.
 pub fn Desk.follow(edit self, contents: [u8], now: Moment) {
   claim @outage is none and @lines.has_read(contents) and @is_current(now)
+  claim @holds.remain_of(old @holds, now)
 
   @outage = none
   @lines.update(contents, @land, now)
@@ -109,7 +121,7 @@ pub fn Desk.follow(edit self, contents: [u8], now: Moment) {
 // Any crew may have gone out since the file was last read, so none counts until it's back.
 pub fn Desk.lose_file(edit self, reason: Str, now: Moment) {
   claim @reports.is_empty() and @lines.told() == (old @lines).told()
-  claim @findings == Findings {}
+  claim @findings == Findings {} and @holds.remain_of(old @holds, now)
 
   @settle([], reason, now, @chosen)
 }
@@ -162,7 +174,7 @@ pub fn Desk.relying_on_relief(self, number: Size) -> Int {
 }
 
 pub fn Desk.tick(edit self, now: Moment) {
-  claim @is_current(now) and @outage == old @outage
+  claim @is_current(now) and @outage == old @outage and @holds.remain_of(old @holds, now)
 
   reports = @lines.advance(now)
   @settle(if @outage is none { reports } else { [] }, @outage, now, @chosen)
@@ -178,7 +190,7 @@ fn Desk.settle(
 ) {
   proved require crews.is_one_for_each_crew(reports) and (outage is none or reports.is_empty())
   claim @reports == reports and @outage == outage and @now == now and identical(@lines, old @lines)
-  claim @heeds_rota()
+  claim @heeds_rota() and @holds.remain_of(old @holds, now)
   claim @chosen == if chosen is some(at) and at > now { chosen } else { none }
 
   (@reports, @outage, @now) = (reports, outage, now)
@@ -227,6 +239,16 @@ fn Desk.settle(
 
 // Releases the crew if it's held, and otherwise holds it if it's free.
 pub fn Desk.toggle_hold(edit self, crew: Str) {
+  spec was_held = (old @holds).is_held(crew, old @now)
+  spec is_free = any unit in (old @present).team { unit.crew.name == crew }
+  claim @holds.end_of(crew)
+    == if was_held { none } else if is_free { @now + 20m } else { (old @holds).end_of(crew) }
+  claim @holds.differ_only_in(old @holds, crew)
+
+  // Rule 13.
+  claim identical(self, Desk { ..old self, holds: @holds, advice: @advice })
+  claim @advice.extra == old @advice.extra
+
   if @holds.has(crew, @now) {
     @holds.release(crew)
   } else if @present.team.any(unit => unit.crew.name == crew) {
@@ -238,10 +260,12 @@ pub fn Desk.toggle_hold(edit self, crew: Str) {
   (at, target) = (@chosen else @now, @limits.target)
   held = @holds.among(@shown.team, at)
   @advice = Advice.new(@land, @posts, @shown, held, @findings.expected, at, target)
+  proof advice.every_crew_gets_home(@advice, @land, @advice.setting(@land, @shown.team, at, target))
 }
 
 fn Desk.show(edit self, chosen: Moment?) {
   claim @reports == old @reports and @now == old @now and @heeds_rota()
+  claim @holds.remain_of(old @holds, @now)
 
   @settle(@reports, @outage, @now, chosen)
 }
