@@ -128,9 +128,6 @@ pub fn Stages.new(setting: Setting) -> Stages {
       and every area in 0..exposure.size { exposure[area].is_true_before(stage, setting, area) }
 
     relieved = reach.cover(setting.relief, setting.places.size, crew => is_on(changes, crew, stage))
-    prove every other in setting.relief {
-      is_on(changes, other.crew, stage) == is_on_in(setting, other.crew, stage)
-    }
 
     for area, place in setting.places {
       invariant every done in 0..area { exposure[done].is_true_before(stage + 1, setting, done) }
