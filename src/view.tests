@@ -807,6 +807,14 @@ test "the moves below a held crew's no longer count on it" {
     == ["M2 to Stonebridge +25,800", "M3 to Elm Park +15,600", "M4 to Eastwick +9,000"]
 }
 
+test "Held names every crew, however many there are, above the moves that are left" {
+  var shown = replay_from_noon(lineup(["Old Town"; 40]))
+  names = List.filled_by(39, number => "M{number + 2}")
+  for name in names { shown.toggle_hold(name) }
+  expect held_line(shown) == names.sorted().join(", ")
+  expect has_only_move(screen_after(shown), "M1 to Stonebridge +25,800")
+}
+
 test "each hold has its own 20 minutes" {
   var shown = replay_from_noon(lineup(["Ring Road", "Eastwick"]))
   press(edit shown, "c{down}h")
