@@ -25,6 +25,7 @@ free crew counts without a new line (30m), so a crew that stays free has to keep
 | Right, Left, Esc | Shows the next shift change, the one before, or the present |
 | m, g, c, p | Lists the moves, the gaps, the crews, or the problems with the status file and the rota |
 | Up, Down | Picks an item, which the map points out. A move's gains are marked `+`, and its losses `x` |
+| h | Holds the picked move's crew for 20 minutes. On Crews, holds a free crew or releases a held one |
 | +, - | Zooms in on that item, or out |
 | n | Skips five minutes of a replay |
 | q | Quits |
@@ -37,6 +38,15 @@ A move's number assumes that those above it are made. **One that's marked `only 
 may gain nothing, or lose cover, if you skip some of them.** Any other gains whichever of them are
 made, though the amount may differ. The warning takes the worst case for each place separately, so it
 may warn of a move that would have been safe.
+
+## Holding a crew
+A crew that's restocking or refuelling can take a call, but can't be sent to standby. Pick its move, or
+pick it on Crews, and press `h`. It keeps its status and its cover, and is offered no move for 20 minutes
+by the program's clock, whatever it reports. **The other moves are planned again without it,** so another
+crew may be offered its post. Moves says `Held: M1`, and Crews says `held until 12:20`, as do forecasts
+for a time before then. Press `h` on it in Crews to release it early.
+
+`h` does nothing in a forecast. Holds are forgotten when the program ends.
 
 ## The rota
 With `--rota FILE`, live or in a replay, a shift is **expected** if it starts later than now, and its
@@ -92,6 +102,8 @@ All are CSV. All but the status file need a header, and a mistake in one stops t
   can't be read.
 - A crew that isn't off duty is never missing, so one that's at the wrong base, or working outside its
   rota hours, isn't flagged.
+- A held crew that Crews doesn't list, as when the status file can't be read, can't be released until
+  it's listed again. Its hold still ends on time.
 
 ## What's proved, and what's tested
 The proofs start from the county, the status lines and the rota's rows as they've been parsed, and end
@@ -138,9 +150,16 @@ Proved, of the desk after every line, tick and key, in a replay too:
   from below it first isn't covered.
 - Those who rely on relief are just the residents whom the move leaves, and whom only crews that start
   during its drive cover on arrival.
+- No listed move is for a crew that's held when it sets off. The moves were planned with just the crews
+  left out that are held at the time on show, so they're planned again as soon as that changes.
+- Only a free crew can be held, and its hold is for 20 minutes. Lines, ticks, a lost status file and other
+  crews' holds don't change its end. A release ends it at once.
+- Holding or releasing a crew changes neither the totals, the counts, the gaps, the star nor the
+  timeline, and all that's said of them above is true whoever is held.
 
-Proved, at the moment when moves are planned: each is the best that's left, and the list only ends
-when no move would help. The planner's quick scores always agree with the check.
+Proved, at the moment when moves are planned: each is the best that's left for a crew that isn't held,
+and the list only ends when no such move would help. The planner's quick scores always agree with
+the check.
 
 Only tested:
 - Parsing all four files, telling a comment from a line that has run into one, matching names, and
@@ -153,11 +172,13 @@ Only tested:
 - Looking at the files twice a second, telling the desk when one is lost, and giving it the right time.
 - That just the moves whose worst case doesn't gain have the warning.
 - Finding a better move within a minute, as time passes.
-- The keys, and all that's drawn or written on the screen, including the order of the gaps, their
-  nearest crews, and a move's "there" and "leave by" times.
+- The keys, including which crew `h` acts on, and all that's drawn or written on the screen, including
+  the order of the gaps, their nearest crews, the names after `Held:`, and a move's "there" and "leave
+  by" times.
 
 The screen waits while cover is worked out again after a change. That takes about 0.1 s for 2,500
 places and 40 crews, and 2 s for 10,000 places and 100 crews that all have a move to make. A month's rota
 adds about half a second, so in such a county an edit that changes the moves can take over two seconds to
 show. While a shift change is within a drive's time, the wait also comes every 50 s, whenever a listed
-move changes, and whenever an expected start comes within that time or passes.
+move changes, and whenever an expected start comes within that time or passes. It comes too when a
+crew is held or released, or a free crew's hold ends.
