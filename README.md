@@ -116,62 +116,67 @@ Proved, of the roads:
 
 Proved, of a live status file:
 - Each look at the file reads what's in it, and each whole line is taken once, in order, as it grows.
-  A line that can't be parsed counts only as a doubt about the names that were found in it, and one
-  that's dated over a minute ahead as a doubt about its crew, which still wins a tie if it's a call.
-- A crew is free only on the word of a whole, good line. No good line about it is newer, no bad line
-  above may be newer (NOTES.md says how those are dated), and no line below names it and is bad, half
-  written or says anything but free.
-- Nor has the desk read a whole line about that crew that's newer, or that parses as busy or resting
-  with the same time, since it started, even if the file has since been edited, cut short or replaced.
-  No crew counts while the desk knows the file is lost.
-- A good line becomes its crew's report, unless it says free below a busy or resting one with its
-  time, is older than the last one, or is held back by a doubt about that crew or by what's remembered
-  from before an edit. That the last two hold a crew back no longer than they should is only tested.
+- A line is bad if it can't be parsed, or is dated over a minute ahead when it's read. It only puts the
+  crews that it names in doubt. Any other whole line is good.
+- A crew is free only on the word of a good line. No good line about it is newer, and no bad line above
+  counts as newer (NOTES.md says how those are dated). No line below names it and is bad, is half written
+  or says anything but free.
+- A free line never undoes a whole busy or resting line with the same time, even one that was dated ahead.
+- Editing, cutting short or replacing the file doesn't free a crew from a newer whole line that the desk
+  has read, or from such a tie. No crew counts while the desk knows the file is lost.
+- A crew's newest good line becomes its report, unless one of those rules holds it back.
+
+**A call that's dated over a minute ahead isn't safe from an older free line.** Its own time only counts
+in a tie, so if a sender's clock is that fast, a late or repeated line can show a busy crew as cover.
+REVIEWS.md has the case.
 
 Proved, of the desk after every line, tick and key, in a replay too:
 - It has one report for each crew. A crew is cover exactly when that report says it's free, it isn't
   silent or dated over a minute ahead, and its shift hasn't ended. The present has just those crews,
   whatever the rota says. A forecast has just those of them whose shifts end later, and the expected
   crews that are on shift then. No crew is in it twice.
-- Just the shifts that "The rota" describes are expected, or have a missing crew, and none while either
-  file is unusable. No two shifts of one crew overlap.
+- A shift is expected, and a crew is missing, exactly when "The rota" above says so, and never while the
+  rota or the status file is unusable. No two of a crew's shifts in the rota overlap.
 - An area's count is the number of those crews that can drive to it within the target, and the gaps
   are the inhabited places with none. The covered total counts each resident in reach once, and
   nobody else. Each free crew's shift end has a forecast, with its true total, as does each expected
   start and end up to 24 hours ahead, and no other time.
 - No standby post would add more residents than the starred one, which adds the number shown.
-- Each listed move goes to a standby post. It moves a crew that's on shift as it sets off. Among the
-  free and expected crews that are on shift when it arrives, it raises the total by the number shown
-  once those above it are made, wins and loses just the places that it names, and still raises the
-  total if it's made alone. The roads take its crew there and on to its base before its shift ends.
-  This is checked again at each tick, by a check that's proved, and the moves are planned again if one
-  no longer passes.
+- Each listed move sends a crew that's on shift to a standby post. The roads take it there and on to its
+  base before its shift ends.
+- Once the moves above it are made, a move raises the total on arrival by the number shown, and wins and
+  loses just the places that it names. It also raises that total if it's made alone. The total counts the
+  free and expected crews that are on shift then. A proved check tries each move and its return again at
+  each tick, and the moves are planned again if one fails.
 - A listed move with no warning raises that total whichever of the moves above it are made. Making one
   from below it first isn't covered.
 - Those who rely on relief are just the residents whom the move leaves, and whom only crews that start
   during its drive cover on arrival.
-- No listed move is for a crew that's held when it sets off. The moves were planned with just the crews
-  left out that are held at the time on show, so they're planned again as soon as that changes.
+- No listed move is for a crew that's held when it sets off. A crew is back in the planning as soon as
+  its hold ends or is released.
 - Only a free crew can be held, and its hold is for 20 minutes. Lines, ticks, a lost status file and other
   crews' holds don't change its end. A release ends it at once.
 - Holding or releasing a crew changes neither the totals, the counts, the gaps, the star nor the
   timeline, and all that's said of them above is true whoever is held.
 
-Proved, at the moment when moves are planned: each is the best that's left for a crew that isn't held,
-and the list only ends when no such move would help. The planner's quick scores always agree with
-the check.
+Proved, at the moment when moves are planned: of the moves that meet the rules above, each listed one is
+the best that's left, with at most one for each crew, and the list only ends when none is left. **That may
+not be the best set of moves.** A move that only helps after another, as by filling the gap that it
+leaves, is never listed.
 
 Only tested:
 - Parsing all four files, telling a comment from a line that has run into one, matching names, and
   picking names and times out of a bad line, even those of a crew that's yet to report. **A line whose
   crew's name is itself garbled or misspelled can't take that crew out of cover.**
 - When a replay's lines take effect, and so what late, tied and bad lines do in a replay.
-- Doubting an old bad line until the time of the start.
+- That a bad line that's in the file at the start, with no good line after it, counts as written then.
+- That a bad or deleted line holds a crew back no longer than it should, and that the desk still
+  remembers the old lines when a lost file comes back.
 - That the desk's rota is the one in the file, that only a shift that overlaps is refused as one, and
   which crews have no row in it.
 - Looking at the files twice a second, telling the desk when one is lost, and giving it the right time.
 - That just the moves whose worst case doesn't gain have the warning.
-- Finding a better move within a minute, as time passes.
+- Looking for better moves as soon as the free crews change, and within a minute as time passes.
 - The keys, including which crew `h` acts on, and all that's drawn or written on the screen, including
   the order of the gaps, their nearest crews, the names after `Held:`, and a move's "there" and "leave
   by" times.
