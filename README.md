@@ -122,8 +122,8 @@ Proved, of a live status file:
   counts as newer (NOTES.md says how those are dated). No line below names it and is bad, is half written
   or says anything but free.
 - A free line never undoes a whole busy or resting line with the same time, even one that was dated ahead.
-- Editing, cutting short or replacing the file doesn't free a crew from a newer whole line that the desk
-  has read, or from such a tie. No crew counts while the desk knows the file is lost.
+- A whole line that has been read, and that counts as newer than a free line or wins such a tie, still
+  does so if the file is edited, cut short or replaced. No crew counts while the desk knows the file is lost.
 - A crew's newest good line becomes its report, unless one of those rules holds it back.
 
 **A call that's dated over a minute ahead isn't safe from an older free line.** Its own time only counts
@@ -137,10 +137,10 @@ Proved, of the desk after every line, tick and key, in a replay too:
   crews that are on shift then. No crew is in it twice.
 - A shift is expected, and a crew is missing, exactly when "The rota" above says so, and never while the
   rota or the status file is unusable. No two of a crew's shifts in the rota overlap.
-- An area's count is the number of those crews that can drive to it within the target, and the gaps
-  are the inhabited places with none. The covered total counts each resident in reach once, and
-  nobody else. Each free crew's shift end has a forecast, with its true total, as does each expected
-  start and end up to 24 hours ahead, and no other time.
+- An area's count is how many of the crews that are cover can drive to it within the target, and the gaps
+  are the inhabited places with none. The covered total counts each resident in reach once, and nobody else.
+- Each free crew's shift end has a forecast, with its true total, as does each expected start and end up
+  to 24 hours ahead, and no other time.
 - No standby post would add more residents than the starred one, which adds the number shown.
 - Each listed move sends a crew that's on shift to a standby post. The roads take it there and on to its
   base before its shift ends.
