@@ -119,6 +119,55 @@ test "deleting a call doesn't free its crew by a line with the same time" {
   expect listed(shown, :crews).contains("M1 free") and shown.lines.problem_count() == 0
 }
 
+fn free_at_ring_road(crew: Str, at: Moment) -> Text {
+  "{at},{crew},free,Ring Road,Ring Road,{stamp("20:00")}\n"
+}
+
+test "a free line that's sent again doesn't undo a call, though its sender's clock is fast" {
+  noon = moment("12:00")
+  var contents = each("", free_line("11:55", "M1", "Ring Road"))
+  var shown = demo_desk(contents, :live, "12:00")
+  free = free_at_ring_road("M1", noon + 70s)
+  for (line, now) in [(free, noon), ("{noon + 76s},M1,busy\n", noon + 6s)] {
+    contents.add(line)
+    shown.follow(contents, now)
+  }
+
+  if each(false, true) {
+    contents.clear()
+    shown.follow(contents, noon + 15s)
+  }
+
+  contents.add(free)
+  for now in [noon + 16s, noon + 90s] {
+    shown.follow(contents, now)
+    expect shown.shown.covered == 0 and headings(shown).is_empty() and not has_no_problem(shown)
+  }
+
+  contents.add(free_at_ring_road("M1", noon + 100s))
+  shown.follow(contents, noon + 100s)
+  expect shown.shown.covered == 27_800
+}
+
+test "a call that's dated ahead holds until its time, unless that's over 15 minutes away" {
+  (ahead, covered) = each((10m, 0), (15m, 0), (15m + 1s, 27_800), (24h, 27_800))
+  var contents = free_line("11:55", "M1", "Ring Road")
+  var shown = demo_desk(contents, :live, "12:00")
+  contents.add("{moment("12:00") + ahead},M1,busy\n")
+  shown.follow(contents, moment("12:00"))
+  expect shown.shown.covered == 0 and listed(shown, :problems).contains("Line 2: it's dated in the")
+
+  contents.add(free_line("12:05", "M1", "Ring Road"))
+  shown.follow(contents, moment("12:05"))
+  expect shown.shown.covered == covered
+  expect listed(shown, :problems).contains("Line 3: it says free") == (covered == 0)
+
+  later = moment("12:01") + min(ahead, 15m)
+  contents.add(free_at_ring_road("M1", later))
+  shown.follow(contents, later)
+  expect shown.shown.covered == 27_800
+}
+
 test "+ zooms in on the selected gap, and - zooms out" {
   expect screen_after(desk_with(one_out()), "g").contains("Ash")
   expect not screen_after(desk_with(one_out()), "g+++").contains("Ash")
