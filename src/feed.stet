@@ -100,6 +100,7 @@ spec fn is_believable(at: Moment, mode: Mode, now: Moment) -> Bool {
 }
 
 // Whether `events` doubt each name, until the time beside it or else until the line was written.
+// A time that's up to 15 minutes ahead is never cut back to that.
 spec fn are_doubts_of(
   events: [Event],
   named: [Mention],
@@ -110,6 +111,7 @@ spec fn are_doubts_of(
   events.size == named.size and every i in 0..named.size {
     events[i] is :doubted(name, until)
       and name == named[i].name
+      and (if named[i].at is some(at) and at - now <= 15m { until >= at })
       and if named[i].at is some(at) and is_believable(at, mode, now) {
         until == at
       } else {
@@ -134,7 +136,7 @@ fn Feed.read_line(edit self, line: [u8], land: County, now: Moment, written: Mom
         and @in_file.history[told + 1] == :postdated(report)
         and are_doubts_of(
           @in_file.history[told..told + 1],
-          [Mention { name: report.crew, at: none }],
+          [Mention { name: report.crew, at: report.at }],
           @mode,
           now,
           written,

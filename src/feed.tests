@@ -353,6 +353,57 @@ test "whatever becomes of the file, no free line undoes a call or a rest with it
   }
 }
 
+// How far ahead of ours a sender's clock is.
+table Skew     | lead: Duration {
+  slow         | -2m
+  exact        | 0s
+  near         | 30s
+  allowed      | 1m
+  fast         | 70s
+  faster       | 5m
+  at_the_limit | 15m
+  over         | 15m + 1s
+  next_day     | 24h
+}
+
+table Wording | cells: Str {
+  free        | "M1,free,Ash,Ash,2027-01-10T20:00Z"
+  busy        | "M1,busy"
+  off         | "M1,off"
+  misspelled  | "M1,bussy"
+  swapped     | "busy,M1"
+}
+
+// What becomes of the file just before a line is added. If it's `replaced`, that's seen together
+// with the line.
+type Upset = untouched | emptied | replaced | edited
+
+data Arrival { upset: Upset, wording: Wording, skew: Skew, wait: Few }
+
+test "no free line counts once a newer line has been read, unless that was over 15 minutes ahead" (
+  arrivals: [Arrival; 8],
+) {
+  var feed = Feed.new(:live), contents = "", now = moment("12:00"), newest = Moment.epoch()
+  land = valley()
+  feed.update(contents, land, now)
+  for arrival in arrivals {
+    now += 20s * arrival.wait
+    if arrival.upset is :emptied | :replaced { contents.clear() }
+    if arrival.upset is :emptied { feed.update(contents, land, now) }
+    if arrival.upset is :edited { contents = "# {now}\n{contents}" }
+    contents.add("{now + arrival.skew.lead},{arrival.wording.cells}\n")
+    if arrival.skew.lead <= 15m { newest = max(newest, now + arrival.skew.lead) }
+    feed.update(contents, land, now)
+    expect feed.advance(now).all(report => report.status is not :free(_) or report.at >= newest)
+  }
+
+  // No line holds the crew back for longer than that.
+  now += 15m + 1s
+  contents.add("{now},{Wording.free.cells}\n")
+  feed.update(contents, land, now)
+  expect feed.advance(now).any(report => report.status is :free(_))
+}
+
 type Lag = Int where 0 <= it <= 4
 type Cut = Int where 0 <= it <= 60
 
