@@ -15,8 +15,9 @@
    shift that has ended by then, if the expected crews start on time.
 5. No crew is sent where it can't get back to its base before its shift ends.
 6. No standby post would gain more from one extra crew than the one that's shown first.
-7. A status line that's late, garbled or half written never makes a crew look free, within the
-   limits that README.md gives for misspelled names and lines that were already in the file.
+7. A status line that's late, garbled or half written never makes a crew look free, and a live free
+   line never counts once a newer whole line about its crew has been read. That's within the limits that
+   README.md gives for misspelled names, lines dated far ahead and lines that were already in the file.
 8. A free line never undoes a busy or resting line that has the same time.
 9. A listed move with no warning raises the covered total on arrival, whichever of the moves above it
    are made.
@@ -41,10 +42,13 @@
 - A crew's name counts anywhere in a bad line, except in a time or as part of a longer word or number.
 - A free line is a problem too if it may be older than a bad line above it that names its crew, even
   one from before the crew's first report. It can't make the crew free.
-- A bad line is dated by the time just before the crew's name. With none, or one in the future, a line
-  that's added to a live file is dated when it's read. One that was there already, or is replayed, is
+- A bad line is dated by the time just before the crew's name. With none, or one over a minute ahead, a
+  line that's added to a live file is dated when it's read. One that was there already, or is replayed, is
   as new as the good lines above it, and newer than its crew's. Any bad line that was there when a live
   file was read from the top, and that no good line follows, is dated no earlier than that.
+- If the last time before a crew's name in a live bad line is ahead, by 15 minutes at most, the line is
+  dated no earlier than that time, even if other words come between them. That's judged each time the line
+  is read, so one that was further ahead may come within the limit when the file is edited.
 - In a replay, a line that takes a crew out of cover does so from its own time, even if it's late.
 - Blank lines, lines that start with `#` and a header are skipped in the status file. But one with a
   time and then a status cell in it is a problem, since a line may have run into it. A line with just

@@ -81,6 +81,10 @@ All are CSV. All but the status file need a header, and a mistake in one stops t
 ## Limits
 - **A crew that's stood down within the same minute needs a later time** on its free line, if only by
   a second.
+- **A line that's dated over a minute ahead is a problem,** and takes its crew out of cover. If it's at
+  most 15 minutes ahead when it's read, whatever it says, no free line for that crew with an earlier time
+  counts from then on, even if the file is replaced. One that's further ahead may have a mistyped date, so
+  it's dated like a line with no time, and a late or repeated free line can then show a busy crew as cover.
 - A misspelled name, such as `Ml` for `M1`, is taken for a new crew with no problem listed unless
   there's a rota, so the real one stays cover, or counts twice, until it falls silent.
 - Lines that were already in the file at a start or an edit, or are replayed, can only be dated by what
@@ -121,14 +125,12 @@ Proved, of a live status file:
 - A crew is free only on the word of a good line. No good line about it is newer, and no bad line above
   counts as newer (NOTES.md says how those are dated). No line below names it and is bad, is half written
   or says anything but free.
+- A whole line that's at most 15 minutes ahead when it's read counts as newer than its crew's free lines
+  with an earlier time. A garbled line's time is the one that was found before the crew's name.
 - A free line never undoes a whole busy or resting line with the same time, even one that was dated ahead.
 - A whole line that has been read, and that counts as newer than a free line or wins such a tie, still
   does so if the file is edited, cut short or replaced. No crew counts while the desk knows the file is lost.
 - A crew's newest good line becomes its report, unless one of those rules holds it back.
-
-**A call that's dated over a minute ahead isn't safe from an older free line.** Its own time only counts
-in a tie, so if a sender's clock is that fast, a late or repeated line can show a busy crew as cover.
-REVIEWS.md has the case.
 
 Proved, of the desk after every line, tick and key, in a replay too:
 - It has one report for each crew. A crew is cover exactly when that report says it's free, it isn't

@@ -6,6 +6,9 @@ import ./status_lines { Mention, Stretch }
 
 const byte_order_mark = "\u{feff}"
 
+// A line that's dated further ahead than this may have a mistyped date, and not just a fast clock.
+const max_lead = 15m
+
 // A live line takes effect as it's read, and a replayed one when the clock reaches its time.
 pub type Mode = live | replay
 
@@ -100,7 +103,7 @@ spec fn is_believable(at: Moment, mode: Mode, now: Moment) -> Bool {
 }
 
 // Whether `events` doubt each name, until the time beside it or else until the line was written.
-// A time that's up to 15 minutes ahead is never cut back to that.
+// In a live file, a time that's up to 15 minutes ahead is never cut back to that.
 spec fn are_doubts_of(
   events: [Event],
   named: [Mention],
@@ -111,8 +114,8 @@ spec fn are_doubts_of(
   events.size == named.size and every i in 0..named.size {
     events[i] is :doubted(name, until)
       and name == named[i].name
-      and (if named[i].at is some(at) and at - now <= 15m { until >= at })
-      and if named[i].at is some(at) and is_believable(at, mode, now) {
+      and (if mode is :live and named[i].after is some(at) and 0s < at - now <= 15m { until >= at })
+      and if named[i].at() is some(at) and is_believable(at, mode, now) {
         until == at
       } else {
         until >= (written else until)
@@ -121,7 +124,7 @@ spec fn are_doubts_of(
 }
 
 fn Feed.read_line(edit self, line: [u8], land: County, now: Moment, written: Moment?) {
-  proved require not line.has('\n') and @unfinished is none
+  proved require not line.has('\n') and @unfinished is none and (written else now) == now
   claim @mode == old @mode and @unfinished is none and @seen == old @seen + line + ['\n']
 
   // The ledger is told just what the line says, or else to doubt everything that it names.
@@ -136,7 +139,7 @@ fn Feed.read_line(edit self, line: [u8], land: County, now: Moment, written: Mom
         and @in_file.history[told + 1] == :postdated(report)
         and are_doubts_of(
           @in_file.history[told..told + 1],
-          [Mention { name: report.crew, at: report.at }],
+          [Mention { name: report.crew, after: report.at }],
           @mode,
           now,
           written,
@@ -157,7 +160,8 @@ fn Feed.read_line(edit self, line: [u8], land: County, now: Moment, written: Mom
   @line_count += 1
   parsed = status_lines.parse(line, land) catch e {
     for stretch in status_lines.stretches(line) {
-      @in_file.set_aside(Stretch { ..stretch, at: @believed(stretch.at, now) }, written)
+      dated = @written_by_sender(stretch.at, now) else written
+      @in_file.set_aside(Stretch { ..stretch, at: @believed(stretch.at, now) }, dated)
     }
 
     return @reject(e.reason, status_lines.mentions(line, @in_file.roster), now, written)
@@ -168,7 +172,7 @@ fn Feed.read_line(edit self, line: [u8], land: County, now: Moment, written: Mom
   // If this were kept, it would outrank every true report until its time came.
   if @is_premature(report.at, now) {
     @note_problem("it's dated in the future")
-    return @in_file.distrust(report, written)
+    return @in_file.distrust(report, @written_by_sender(report.at, now) else written)
   }
 
   @in_file.meet(report.crew)
@@ -185,20 +189,28 @@ fn Feed.believed(self, stated: Moment?, now: Moment) -> Moment? {
   if @is_premature(at, now) { none } else { at }
 }
 
+// When a line was written by its sender's clock, if that's a little ahead of ours. The sender's
+// free lines are dated by that clock too.
+fn Feed.written_by_sender(self, stated: Moment?, now: Moment) -> Moment? {
+  at = try stated
+  if @mode is :live and 0s < at - now <= max_lead { at } else { none }
+}
+
 fn Feed.note_problem(edit self, reason: Str) {
   @bad_lines.push(Problem { line: @line_count, reason })
 }
 
 fn Feed.reject(edit self, reason: Str, named: [Mention], now: Moment, written: Moment?) {
-  proved require @unfinished is none
+  proved require @unfinished is none and (written else now) == now
   claim @mode == old @mode and @unfinished is none and @seen == old @seen
   claim (old @in_file.history).is_prefix_of(@in_file.history)
   claim are_doubts_of(@in_file.history[(old @in_file.history).size..], named, @mode, now, written)
 
   @note_problem(reason)
   for mention in named {
-    stated = @believed(mention.at, now)
-    counted = @in_file.doubt(mention.name, stated, written) else continue
+    stated = @believed(mention.at(), now)
+    dated = @written_by_sender(mention.after, now) else written
+    counted = @in_file.doubt(mention.name, stated, dated) else continue
     @queue_for_replay(counted, stated else counted.at)
   }
 }
@@ -219,12 +231,12 @@ fn Feed.doubts(self, line: [u8], now: Moment) -> List<Report> {
   }
 
   status_lines.mentions(line, @in_file.roster)
-    .filter_map(mention => @in_file.unclear(mention.name, @believed(mention.at, now)))
+    .filter_map(mention => @in_file.unclear(mention.name, @believed(mention.at(), now)))
 }
 
 fn Feed.doubts_as_dated(self, line: [u8]) -> List<Report> {
   status_lines.mentions(line, @in_file.roster).filter_map(mention => {
-    Report { ..try @in_file.unclear(mention.name, none), at: try mention.at }
+    Report { ..try @in_file.unclear(mention.name, none), at: try mention.at() }
   })
 }
 

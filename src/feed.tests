@@ -397,8 +397,8 @@ test "no free line counts once a newer line has been read, unless that was over 
     expect feed.advance(now).all(report => report.status is not :free(_) or report.at >= newest)
   }
 
-  // No line holds the crew back for longer than that.
-  now += 15m + 1s
+  // No line holds the crew back for longer than that. A call that was `over` still wins a tie.
+  now += 15m + 2s
   contents.add("{now},{Wording.free.cells}\n")
   feed.update(contents, land, now)
   expect feed.advance(now).any(report => report.status is :free(_))

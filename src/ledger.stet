@@ -217,7 +217,7 @@ pub fn Ledger.meet(edit self, crew: Str) {
   key = name_key(crew)
   if @roster.newest.has(key) { return }
   dates =
-    @garbled.flat_map(part => part.stretch.mentions(key).map(named => named.at else part.until))
+    @garbled.flat_map(part => part.stretch.mentions(key).map(named => named.at() else part.until))
   if dates.max() is some(start) { raise(edit @free_from, key, start) }
 }
 

@@ -13,8 +13,14 @@ pub data BadLine { reason: Text }
 // An offset is required, since a local time happens twice on the night that the clocks go back.
 pub fn parse_time(text: Str) -> Moment? { (try zone.parse_iso8601(text)).moment() }
 
-// A part of a garbled line, which may be a crew's name, and the time just before it.
-pub data Mention { name: Text, at: Moment? }
+// A part of a garbled line, which may be a crew's name, and the last time before it. That may not
+// be the crew's if other words come between them.
+pub data Mention { name: Text, after: Moment?, is_next_to_time: Bool = true }
+
+// The time just before the name.
+pub fn Mention.at(self) -> Moment? {
+  if @is_next_to_time { @after } else { none }
+}
 
 // What a garbled line may be about: each of its cells and words, and each `known` crew that's in
 // it.
@@ -35,11 +41,12 @@ fn cells_and_words(text: Str) -> List<Mention> {
   loose = with_dates_apart(text).split_in(separators).map(cell => Text(cell.trim()))
   var found = List<Mention>()
   for cells in [strict, loose, text.words().map(word => Text(word))] {
-    var at: Moment? = none
+    var after: Moment? = none, is_next_to_time = false
     for cell in cells {
       if cell.is_empty() { continue }
-      found.push(Mention { name: cell, at })
-      at = parse_time(cell)
+      found.push(Mention { name: cell, after, is_next_to_time })
+      time = parse_time(cell)
+      (after, is_next_to_time) = (time else after, time is not none)
     }
   }
 
@@ -103,7 +110,7 @@ pub fn Stretch.mentions(self, name: Str) -> List<Mention> {
     start = from + offset
     if not is_part_of_more(text[..start], name, text[start + name.size..]) {
       is_first = not text[..start].any(byte => byte.is_letter() or byte.is_digit())
-      found.push(Mention { name, at: if is_first { @at } else { none } })
+      found.push(Mention { name, after: @at, is_next_to_time: is_first })
     }
 
     from = start + 1

@@ -62,7 +62,7 @@ fn times_for_m1(line: Str) -> Set<Moment?> {
   Set.of(
     mentions(line, m1_and_m2())
       .filter(mention => name_key(mention.name) == "m1")
-      .map(mention => mention.at)
+      .map(mention => mention.at())
   )
 }
 
@@ -84,7 +84,7 @@ test "a line that's cut off anywhere and runs into the next is refused, and name
   for size in 1..whole.size {
     line = whole.first_bytes(size) + next
     expect parse(line, valley()) fails BadLine { .. }
-    expect mentions(line, m1_and_m2()).has(Mention { name: "M2", at: moment("12:06") })
+    expect mentions(line, m1_and_m2()).has(Mention { name: "M2", after: moment("12:06") })
     expect times_for_m1(line).has(moment("12:05")) == whole.first_bytes(size).contains("M1")
   }
 }
