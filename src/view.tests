@@ -168,6 +168,30 @@ test "a call that's dated ahead holds until its time, unless that's over 15 minu
   expect shown.shown.covered == 27_800
 }
 
+test "a garbled call isn't forgotten when the file is emptied before its crew reports" {
+  (crew, rest) = each(("Medic 1", ",Medic 1 busy"), ("Medic 1", " Medic 1 busy"), ("M1", ",M1busy"))
+  var shown = demo_desk("", :live, "12:00")
+  shown.follow("{stamp("12:00")}{rest}\n", moment("12:00"))
+  shown.follow("", moment("12:00") + 2s)
+  late = free_line("11:59", crew, "Ring Road")
+  shown.follow(late, moment("12:00") + 4s)
+  expect shown.shown.covered == 0 and listed(shown, :crews).contains("{crew} unclear")
+  expect listed(shown, :problems).contains("{crew} needs a new line")
+
+  shown.follow((late + free_line("12:01", crew, "Ring Road")).into_bytes(), moment("12:01"))
+  expect shown.shown.covered == 27_800 and has_no_problem(shown)
+}
+
+test "a garbled call isn't forgotten when an older copy of the file is put back" {
+  first_copy = free_line("11:59", "Medic 1", "Ring Road")
+  var shown = demo_desk(first_copy, :live, "12:00")
+  shown.follow("", moment("12:00"))
+  shown.follow("{stamp("12:00")},Medic 1 busy\n", moment("12:00"))
+  shown.follow(first_copy, moment("12:00") + 2s)
+  expect shown.shown.covered == 0 and listed(shown, :crews).contains("Medic 1 unclear")
+  expect listed(shown, :problems).contains("Medic 1 needs a new line")
+}
+
 test "+ zooms in on the selected gap, and - zooms out" {
   expect screen_after(desk_with(one_out()), "g").contains("Ash")
   expect not screen_after(desk_with(one_out()), "g+++").contains("Ash")
