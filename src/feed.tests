@@ -505,3 +505,65 @@ test "whatever is in place of its commas, a line takes just its own crew out, fr
   out = feed.reports(moment("12:06")).filter(report => report.status is not :free(_))
   expect out.map(report => name_key(report.crew)) == [name_key(crew.text)]
 }
+
+// How a call is garbled, by what comes before and after its crew's name.
+table Garble    | has_time: Bool | lead: Str | tail: Str {
+  misspelled    | true           | ","       | ",bussy"
+  comma_missing | true           | ","       | " busy"
+  spaced        | true           | " "       | " busy"
+  run_together  | true           | ","       | "busy"
+  prefixed      | true           | ",unit "  | " busy"
+  undated       | false          | ""        | " busy"
+}
+
+// A free line, or else a garbled call, which is dated `minutes` after it's written.
+type Offset = Int where -3 <= it <= 3
+data Note { is_medic: Bool, garble: Garble?, minutes: Offset }
+
+fn Note.crew(self) -> Str {
+  if @is_medic { "Medic 1" } else { "M2" }
+}
+
+fn Note.written(self, now: Moment) -> Text {
+  garble = @garble else return "{@free_at(now)},{@crew()},free,Ash,Ash,{stamp("20:00")}\n"
+  time = if garble.has_time { "{now + 1m * @minutes}" } else { "" }
+  "{time}{garble.lead}{@crew()}{garble.tail}\n"
+}
+
+// A free line is never dated ahead, so it's a good one.
+fn Note.free_at(self, now: Moment) -> Moment { now - 1m * @minutes.abs() }
+
+fn Feed.counts(self, free: Note, now: Moment) -> Bool {
+  @reports(now).any(
+    report => report.crew == free.crew()
+      and report.at == free.free_at(now)
+      and report.status is :free(_)
+  )
+}
+
+type Fate = stays | emptied | replaced
+
+test "a bad line holds back just the same free lines, whether or not it stays in the file" (
+  at_the_start: [Note; 3],
+  later: [(Fate, Note); 8],
+) {
+  var now = moment("12:00"), whole = at_the_start.map(note => note.written(now - 1m)).join("")
+  var contents = copy whole, steady = Feed.new(:live), changing = Feed.new(:live)
+  land = valley()
+  steady.update(whole, land, now)
+  changing.update(contents, land, now)
+  for (fate, note) in later {
+    now += 30s
+    if fate is not :stays { contents.clear() }
+
+    // A bad line that's first seen in a new file is dated by another rule, so it's always added.
+    if fate is :emptied or note.garble is not none { changing.update(contents, land, now) }
+    whole.add(note.written(now))
+    contents.add(note.written(now))
+    steady.update(whole, land, now)
+    changing.update(contents, land, now)
+    if note.garble is none {
+      expect changing.counts(note, now) == steady.counts(note, now)
+    }
+  }
+}
