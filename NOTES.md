@@ -58,7 +58,8 @@
 - Until the program ends, it remembers what a live file has said. A free line doesn't count if it's
   older than a line, good or bad, that was once there about its crew, or has the time of a whole busy
   or resting one. So a bad line that's mended in place, and keeps its time, only counts if it was
-  added with a usable time since the last start or edit.
+  added with a usable time since the last start or edit. A bad line that has gone from the file counts
+  against a crew that first reports later, too.
 - No time is allowed for getting under way, so take that off the target.
 - A drive of exactly the target is within it. A return exactly at the shift's end is too late.
 - The rota is read twice a second too. Its first mistake is the one that's given, and of two shifts

@@ -129,7 +129,8 @@ Proved, of a live status file:
   with an earlier time. A garbled line's time is the one that was found before the crew's name.
 - A free line never undoes a whole busy or resting line with the same time, even one that was dated ahead.
 - A whole line that has been read, and that counts as newer than a free line or wins such a tie, still
-  does so if the file is edited, cut short or replaced. No crew counts while the desk knows the file is lost.
+  does so if the file is edited, cut short or replaced. For a bad line, that's proved of the names that were
+  picked out of it when it was read. No crew counts while the desk knows the file is lost.
 - A crew's newest good line becomes its report, unless one of those rules holds it back.
 
 Proved, of the desk after every line, tick and key, in a replay too:
@@ -172,6 +173,8 @@ Only tested:
   crew's name is itself garbled or misspelled can't take that crew out of cover.**
 - When a replay's lines take effect, and so what late, tied and bad lines do in a replay.
 - That a bad line that's in the file at the start, with no good line after it, counts as written then.
+- That a bad line still counts after the file is replaced, against a crew that hadn't reported in that
+  file and whose name wasn't a cell or a word of its own.
 - That a bad or deleted line holds a crew back no longer than it should, and that the desk still
   remembers the old lines when a lost file comes back.
 - That the desk's rota is the one in the file, that only a shift that overlaps is refused as one, and

@@ -87,6 +87,7 @@ pub fn Feed.update(edit self, contents: [u8], land: County, now: Moment) {
   }
 
   if @mode is :live and written is none { @in_file.keep_doubts_until(now) }
+  @earlier.meet(@in_file.roster)
 
   rest = contents[@seen.size..]
   @unfinished = if rest.trim().is_empty() { none } else { @doubts(rest, now) }

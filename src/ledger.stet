@@ -89,8 +89,20 @@ fn Calls.has_time_of(self, report: Report) -> Bool {
   @times.has((name_key(report.crew), report.at))
 }
 
-// A part of a bad line. A name in it with no time of its own may be as new as `until`.
-data Garbled { stretch: Stretch, until: Moment }
+// The parts of bad lines, each with how new a name in it may be if that has no time of its own.
+type Garbled { parts: Map<Stretch, Moment> = Map() }
+
+fn Garbled.add(edit self, take stretch: Stretch, until: Moment) {
+  edit known = @parts.get_or_insert(stretch, until)
+  known = max(known, until)
+}
+
+// Holds back the free lines that may be older than a part with the name that has this key.
+fn Garbled.count_against(self, key: Str, edit free_from: Map<Text, Moment>) {
+  for stretch, until in @parts {
+    for named in stretch.mentions(key) { raise(edit free_from, key, named.at() else until) }
+  }
+}
 
 pub type Ledger {
   pub readonly roster: Roster = Roster.new(),
@@ -99,7 +111,7 @@ pub type Ledger {
   free_from: Map<Text, Moment> = Map(),
   calls: Calls = Calls {},
   // Kept to be searched for the name of each crew, when it first reports.
-  garbled: List<Garbled> = [],
+  garbled: Garbled = Garbled {},
   // The latest date of any report.
   latest: Moment = Moment.epoch(),
   pub readonly history: ProofOnly<List<Event>> = proof_only([]),
@@ -207,7 +219,7 @@ pub fn Ledger.set_aside(edit self, take stretch: Stretch, written: Moment?) {
   claim @history == old @history and identical(@roster, old @roster)
 
   if stretch.key.is_empty() { return }
-  @garbled.push(Garbled { stretch, until: max(@latest, written else @latest) })
+  @garbled.add(stretch, max(@latest, written else @latest))
 }
 
 // If `crew` is new, the bad lines above that name it now count against it.
@@ -215,10 +227,7 @@ pub fn Ledger.meet(edit self, crew: Str) {
   claim @history == old @history
 
   key = name_key(crew)
-  if @roster.newest.has(key) { return }
-  dates =
-    @garbled.flat_map(part => part.stretch.mentions(key).map(named => named.at() else part.until))
-  if dates.max() is some(start) { raise(edit @free_from, key, start) }
+  if not @roster.newest.has(key) { @garbled.count_against(key, edit @free_from) }
 }
 
 // A bad line that no good one has followed may have been written as late as `now`.
@@ -229,7 +238,10 @@ pub fn Ledger.keep_doubts_until(edit self, now: Moment) {
     if @roster.newest.get(key)?.status is none | some(:unclear) { start = max(start, now) }
   }
 
-  for edit part in @garbled { (part.stretch.at, part.until) = (none, max(part.until, now)) }
+  dated = replace(edit @garbled, Garbled {})
+  for stretch, until in dated.parts {
+    @garbled.add(Stretch { ..stretch, at: none }, max(until, now))
+  }
 }
 
 // What a file said before it was read again from the top, as the earliest date that each name's
@@ -238,6 +250,10 @@ pub fn Ledger.keep_doubts_until(edit self, now: Moment) {
 pub type Memory {
   free_from: Map<Text, Moment> = Map(),
   calls: Calls = Calls {},
+  // The keys of the crews that have ever reported, whose bad lines are all in `free_from`.
+  met: Set<Text> = Set(),
+  // Kept to be searched for the name of any other crew, when it first reports.
+  garbled: Garbled = Garbled {},
   pub readonly history: ProofOnly<List<Event>> = proof_only([]),
 }
   claim @calls.are_those_of(@history)
@@ -260,6 +276,12 @@ pub fn Memory.new() -> Memory { Memory {} }
 pub fn Memory.keep(edit self, ledger: Ledger) {
   claim @history == old @history + ledger.history
 
+  // The ledger has only searched its bad lines for the crews that reported to it.
+  for key in @met {
+    if not ledger.roster.newest.has(key) { ledger.garbled.count_against(key, edit @free_from) }
+  }
+
+  for stretch, until in ledger.garbled.parts { @garbled.add(stretch, until) }
   @free_from = merged(merged(@free_from, report_times(ledger.roster)), ledger.free_from)
   prove every event in @history { is_reached(event, @free_from) }
   prove every key, report in ledger.roster.newest { reaches(@free_from, key, report.at) }
@@ -270,6 +292,15 @@ pub fn Memory.keep(edit self, ledger: Ledger) {
 
   @calls.times.add_all(ledger.calls.times)
   @history = proof_only(@history + ledger.history)
+}
+
+// If a crew in `roster` is new, the bad lines that named it in earlier files now count against it.
+pub fn Memory.meet(edit self, roster: Roster) {
+  claim @history == old @history
+
+  for key, _ in roster.newest {
+    if @met.add(key) { @garbled.count_against(key, edit @free_from) }
+  }
 }
 
 // Whether `report` says free, but may be older than something that the file once said of its crew.
