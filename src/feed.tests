@@ -155,6 +155,25 @@ test "a crew on a call doesn't look free when the file is cut short, or a new on
   expect feed.problem_count() == 0
 }
 
+// Lines that take M1 out of cover, though they aren't dated after its free line of 12:00.
+fn calls_that_are_no_newer() -> List<Text> {
+  ["{stamp("12:00")},M1,bussy\n", "{stamp("11:59")},M1 busy\n", busy_line("11:59", "M1")]
+}
+
+test "deleting a call that was a problem doesn't free its crew, though it wasn't dated later" {
+  var feed = Feed.new(:live)
+  _ = feed.follow(two_free(), "12:00")
+  expect feed.follow(two_free() + each(calls_that_are_no_newer()), "12:00") == "M1 unclear, M2 free"
+  for contents in [two_free(), "# edited\n{two_free()}"] {
+    expect feed.follow(contents, "12:01") == "M1 unclear, M2 free" and feed.problem_count() == 1
+  }
+
+  // It takes the same lines to free the crew as if the call had stayed.
+  contents = "# edited\n{two_free()}{free_line(each("12:00", "12:01"), "M1", "Ash")}"
+  expect feed.follow(contents, "12:01") == "M1 free, M2 free" and feed.problem_count() == 0
+  expect feed.follow(contents.replace("edited", "again"), "12:02") == "M1 free, M2 free"
+}
+
 test "a late free line that was refused is still refused after an edit" {
   var feed = Feed.new(:live)
   above = each("", two_free())
@@ -566,4 +585,19 @@ test "a bad line holds back just the same free lines, whether or not it stays in
       expect changing.counts(note, now) == steady.counts(note, now)
     }
   }
+}
+
+test "taking the last lines out of a file frees no crew that they had put in doubt" (
+  kept: Note,
+  removed: [Note; 2],
+) {
+  (land, now) = (valley(), moment("12:00"))
+  contents =
+    free_line("11:59", "Medic 1", "Ash") + free_line("12:00", "M2", "Ash") + kept.written(now)
+  var feed = Feed.new(:live)
+  feed.update(contents, land, now)
+  feed.update((contents + removed.map(note => note.written(now)).join("")).into_bytes(), land, now)
+  doubted = feed.reports(now).filter(report => report.status is :unclear).map(report => report.crew)
+  feed.update(contents, land, now)
+  expect feed.reports(now).all(report => report.status is :unclear or not doubted.has(report.crew))
 }
