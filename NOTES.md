@@ -60,6 +60,8 @@
   or resting one. So a bad line that's mended in place, and keeps its time, only counts if it was
   added with a usable time since the last start or edit. A bad line that has gone from the file counts
   against a crew that first reports later, too.
+- A free line that a problem below it had made unclear stays so if the file is edited or put back without
+  that problem, whatever their times. If it's added again, it counts as it would below that problem.
 - No time is allowed for getting under way, so take that off the target.
 - A drive of exactly the target is within it. A return exactly at the shift's end is too late.
 - The rota is read twice a second too. Its first mistake is the one that's given, and of two shifts

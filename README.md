@@ -131,7 +131,8 @@ Proved, of a live status file:
 - A whole line that has been read, and that counts as newer than a free line or wins such a tie, still
   does so if the file is edited, cut short or replaced. For a bad line, that's proved of the names that were
   picked out of it when it was read. No crew counts while the desk knows the file is lost.
-- A crew's newest good line becomes its report, unless one of those rules holds it back.
+- A crew's newest good line becomes its report, unless one of those rules holds it back, or what the desk
+  remembers of the file before it changed.
 
 Proved, of the desk after every line, tick and key, in a replay too:
 - It has one report for each crew. A crew is cover exactly when that report says it's free, it isn't
@@ -174,7 +175,7 @@ Only tested:
 - When a replay's lines take effect, and so what late, tied and bad lines do in a replay.
 - That a bad line that's in the file at the start, with no good line after it, counts as written then.
 - That a bad line still counts after the file is replaced, against a crew that hadn't reported in that
-  file and whose name wasn't a cell or a word of its own.
+  file and whose name wasn't a cell or a word of its own, or against a free line above it that's no older.
 - That a bad or deleted line holds a crew back no longer than it should, and that the desk still
   remembers the old lines when a lost file comes back.
 - That the desk's rota is the one in the file, that only a shift that overlaps is refused as one, and

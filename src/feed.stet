@@ -176,6 +176,7 @@ fn Feed.read_line(edit self, line: [u8], land: County, now: Moment, written: Mom
     return @in_file.distrust(report, @written_by_sender(report.at, now) else written)
   }
 
+  if written is not none { @earlier.hear_added(report) }
   @in_file.meet(report.crew)
   if @in_file.objection(report) is some(objection) { @note_problem(objection.reason) }
   @queue_for_replay(@in_file.hear(report), report.at)
@@ -331,14 +332,8 @@ fn Feed.passing_problems(self) -> List<Problem> {
   }
 
   for _, report in @in_file.roster.newest {
-    if @earlier.outdates(report) {
-      rival = if @earlier.has_later_than(report) {
-        "a later one"
-      } else {
-        "a busy or resting one with the same time"
-      }
-
-      reason = "{report.crew} needs a new line: the file had {rival} before it changed"
+    if @earlier.rival(report) is some(rival) {
+      reason = "{report.crew} needs a new line: the file had {rival.description} before it changed"
       found.push(Problem { line: none, reason })
     }
   }

@@ -575,10 +575,15 @@ test "a bad line holds back just the same free lines, whether or not it stays in
     now += 30s
     if fate is not :stays { contents.clear() }
 
-    // A bad line that's first seen in a new file is dated by another rule, so it's always added.
-    if fate is :emptied or note.garble is not none { changing.update(contents, land, now) }
-    whole.add(note.written(now))
-    contents.add(note.written(now))
+    // In a new file, a bad line is dated by another rule, and a line that's been seen before is
+    // taken to have been put back. So those are always added.
+    line = note.written(now)
+    if fate is :emptied or note.garble is not none or whole.contains(line) {
+      changing.update(contents, land, now)
+    }
+
+    whole.add(line)
+    contents.add(line)
     steady.update(whole, land, now)
     changing.update(contents, land, now)
     if note.garble is none {

@@ -110,6 +110,8 @@ pub type Ledger {
   // may be that of a crew that's yet to report.
   free_from: Map<Text, Moment> = Map(),
   calls: Calls = Calls {},
+  // Each crew's newest free line that was taken at its word.
+  last_free: Roster = Roster.new(),
   // Kept to be searched for the name of each crew, when it first reports.
   garbled: Garbled = Garbled {},
   // The latest date of any report.
@@ -165,6 +167,7 @@ pub fn Ledger.hear(edit self, report: Report) -> Report {
   proof noting_keeps_up(old @calls, @calls, @history, :heard(report))
   @latest = max(@latest, report.at)
   @roster.record(counted)
+  if counted.status is :free(_) { @last_free.record(counted) }
   @history = proof_only(@history + [:heard(report)])
   counted
 }
@@ -244,12 +247,20 @@ pub fn Ledger.keep_doubts_until(edit self, now: Moment) {
   }
 }
 
+pub table Rival | description: Str {
+  later         | "a later one"
+  tied          | "a busy or resting one with the same time"
+  below         | "a problem below this one"
+}
+
 // What a file said before it was read again from the top, as the earliest date that each name's
 // free line can have, and the dates that it can't. A line that's no longer in the file may have
 // been true all the same.
 pub type Memory {
   free_from: Map<Text, Moment> = Map(),
   calls: Calls = Calls {},
+  // Free lines that a problem below them had put in doubt, which may not be dated any later.
+  overruled: Set<Report> = Set(),
   // The keys of the crews that have ever reported, whose bad lines are all in `free_from`.
   met: Set<Text> = Set(),
   // Kept to be searched for the name of any other crew, when it first reports.
@@ -276,12 +287,7 @@ pub fn Memory.new() -> Memory { Memory {} }
 pub fn Memory.keep(edit self, ledger: Ledger) {
   claim @history == old @history + ledger.history
 
-  // The ledger has only searched its bad lines for the crews that reported to it.
-  for key in @met {
-    if not ledger.roster.newest.has(key) { ledger.garbled.count_against(key, edit @free_from) }
-  }
-
-  for stretch, until in ledger.garbled.parts { @garbled.add(stretch, until) }
+  @keep_bad_lines(ledger)
   @free_from = merged(merged(@free_from, report_times(ledger.roster)), ledger.free_from)
   prove every event in @history { is_reached(event, @free_from) }
   prove every key, report in ledger.roster.newest { reaches(@free_from, key, report.at) }
@@ -292,6 +298,29 @@ pub fn Memory.keep(edit self, ledger: Ledger) {
 
   @calls.times.add_all(ledger.calls.times)
   @history = proof_only(@history + ledger.history)
+}
+
+// Keeps what the ledger's dates don't say of its bad lines.
+fn Memory.keep_bad_lines(edit self, ledger: Ledger) {
+  claim @history == old @history
+
+  // It has only searched them for the crews that reported to it.
+  for key in @met {
+    if not ledger.roster.newest.has(key) { ledger.garbled.count_against(key, edit @free_from) }
+  }
+
+  for stretch, until in ledger.garbled.parts { @garbled.add(stretch, until) }
+  for key, free in ledger.last_free.newest {
+    if ledger.roster.newest.get(key)?.status is some(:unclear) { @overruled.add(free) }
+  }
+}
+
+// A line that's sent again is below whatever overruled it, unlike one that's put back with the
+// file.
+pub fn Memory.hear_added(edit self, report: Report) {
+  claim @history == old @history
+
+  _ = @overruled.swap_remove(report)
 }
 
 // If a crew in `roster` is new, the bad lines that named it in earlier files now count against it.
@@ -309,11 +338,15 @@ pub fn Memory.outdates(self, report: Report) -> Bool {
     every event in @history { leaves_free(event, false, report) }
   }
 
-  report.status is :free(_) and (@has_later_than(report) or @calls.has_time_of(report))
+  @rival(report) is not none
 }
 
-pub fn Memory.has_later_than(self, report: Report) -> Bool {
-  @free_from.get(name_key(report.crew)) is some(start) and report.at < start
+// What the file once had that outdates `report`.
+pub fn Memory.rival(self, report: Report) -> Rival? {
+  if report.status is not :free(_) { return none }
+  if @free_from.get(name_key(report.crew)) is some(start) and report.at < start { return :later }
+  if @calls.has_time_of(report) { return :tied }
+  if @overruled.has(report) { :below } else { none }
 }
 
 fn raise(edit free_from: Map<Text, Moment>, key: Str, start: Moment) {
