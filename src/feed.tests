@@ -174,6 +174,15 @@ test "deleting a call that was a problem doesn't free its crew, though it wasn't
   expect feed.follow(contents.replace("edited", "again"), "12:02") == "M1 free, M2 free"
 }
 
+test "an added call with no usable time is newer than a free line from an earlier file" {
+  var feed = Feed.new(:live)
+  first_copy = free_line("12:01", "Medic 1", "Ash")
+  expect feed.follow(first_copy, "12:00") == "Medic 1 free"
+  _ = feed.follow("", "12:00")
+  _ = feed.follow(each("Medic 1,busy\n", "Medic 1 busy\n", busy_line("19:00", "Medic 1")), "12:00")
+  expect feed.follow(first_copy, "12:00") == "Medic 1 unclear"
+}
+
 test "a late free line that was refused is still refused after an edit" {
   var feed = Feed.new(:live)
   above = each("", two_free())
