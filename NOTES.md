@@ -43,9 +43,10 @@
 - A free line is a problem too if it may be older than a bad line above it that names its crew, even
   one from before the crew's first report. It can't make the crew free.
 - A bad line is dated by the time just before the crew's name. With none, or one over a minute ahead, a
-  line that's added to a live file is dated when it's read. One that was there already, or is replayed, is
-  as new as the good lines above it, and newer than its crew's. Any bad line that was there when a live
-  file was read from the top, and that no good line follows, is dated no earlier than that.
+  line that's added to a live file is dated when it's read, and is newer than its crew's earlier lines,
+  even those that have gone from the file. One that was there already, or is replayed, is as new as the
+  good lines above it, and newer than its crew's. Any bad line that was there when a live file was read
+  from the top, and that no good line follows, is dated no earlier than that.
 - If the last time before a crew's name in a live bad line is ahead, by 15 minutes at most, the line is
   dated no earlier than that time, even if other words come between them. That's judged each time the line
   is read, so one that was further ahead may come within the limit when the file is edited.

@@ -165,6 +165,12 @@ fn Feed.read_line(edit self, line: [u8], land: County, now: Moment, written: Mom
       @in_file.set_aside(Stretch { ..stretch, at: @believed(stretch.at, now) }, dated)
     }
 
+    if written is not none {
+      for mention in status_lines.mentions(line, @earlier.met) {
+        @earlier.doubt_added(mention.name, @believed(mention.at(), now))
+      }
+    }
+
     return @reject(e.reason, status_lines.mentions(line, @in_file.roster), now, written)
   }
 
@@ -173,6 +179,7 @@ fn Feed.read_line(edit self, line: [u8], land: County, now: Moment, written: Mom
   // If this were kept, it would outrank every true report until its time came.
   if @is_premature(report.at, now) {
     @note_problem("it's dated in the future")
+    if written is not none { @earlier.doubt_added(report.crew, none) }
     return @in_file.distrust(report, @written_by_sender(report.at, now) else written)
   }
 

@@ -261,8 +261,8 @@ pub type Memory {
   calls: Calls = Calls {},
   // Free lines that a problem below them had put in doubt, which may not be dated any later.
   overruled: Set<Report> = Set(),
-  // The keys of the crews that have ever reported, whose bad lines are all in `free_from`.
-  met: Set<Text> = Set(),
+  // The crews that have ever reported, whose bad lines from earlier files are all in `free_from`.
+  pub readonly met: Roster = Roster.new(),
   // Kept to be searched for the name of any other crew, when it first reports.
   garbled: Garbled = Garbled {},
   pub readonly history: ProofOnly<List<Event>> = proof_only([]),
@@ -305,7 +305,7 @@ fn Memory.keep_bad_lines(edit self, ledger: Ledger) {
   claim @history == old @history
 
   // It has only searched them for the crews that reported to it.
-  for key in @met {
+  for key, _ in @met.newest {
     if not ledger.roster.newest.has(key) { ledger.garbled.count_against(key, edit @free_from) }
   }
 
@@ -327,8 +327,22 @@ pub fn Memory.hear_added(edit self, report: Report) {
 pub fn Memory.meet(edit self, roster: Roster) {
   claim @history == old @history
 
-  for key, _ in roster.newest {
-    if @met.add(key) { @garbled.count_against(key, edit @free_from) }
+  for key, report in roster.newest {
+    if not @met.newest.has(key) { @garbled.count_against(key, edit @free_from) }
+    @met.record(report)
+  }
+}
+
+// Takes a name from a bad line that has just been added. With no time, it's newer than all its
+// crew's lines, even those that the ledger hasn't seen.
+pub fn Memory.doubt_added(edit self, name: Str, stated: Moment?) {
+  claim @history == old @history
+
+  key = name_key(name)
+  known = @met.newest.get(key) else return
+  match stated {
+    some(at) => @met.record(Report { crew: known.crew, at, status: :unclear })
+    none => raise(edit @free_from, key, known.at + 1ms)
   }
 }
 
