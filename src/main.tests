@@ -55,6 +55,35 @@ test "a mistake in the county is reported with its file and line" {
   expect main() == 2 and Log.lines == ["cover: roads.csv:2: there's no place called Elm"]
 }
 
+// A has 100 residents and B has 900, and M1 is free at A.
+fn join_a_and_b(rows: Str) {
+  Fs.write_file("places.csv", "name,x,y,population\nA,0,0,100\nB,9,0,900\n")
+  Fs.write_file("roads.csv", "from,to,minutes,one_way\n{rows}")
+  Fs.write_file("status.csv", free_line("12:00", "M1", "A"))
+  Env.arguments.append(["--replay", "2027-01-08T12:00Z"])
+}
+
+test "a road that's listed each way with different minutes is refused" {
+  run_as_written()
+  join_a_and_b(each("A,B,12,\nB,A,3,\n", "A,B,12,yes\nB,A,3,\n"))
+  Stdin.after(1s, "q")
+  reason = "B and A have a row each way with different minutes, so mark both rows one way"
+  expect main() == 2 and Log.lines == ["cover: roads.csv:3: {reason}"]
+}
+
+test "a road that's listed each way keeps each direction's minutes" {
+  join_a_and_b(each("A,B,12,yes\nB,A,3,yes\n", "A,B,12,\nB,A,12.0,\n"))
+  while_running(() => {
+    Stdin.after(0s, "g")
+    expect shown().contains(" 100 of 1,000") and shown().contains("M1 is 12 min away")
+  })
+}
+
+test "of two roads that are listed in the same direction, the quicker is taken" {
+  join_a_and_b("A,B,12,\nA,B,3,\n")
+  while_running(() => { expect shown().contains("1,000 of 1,000") })
+}
+
 test "a status file that isn't there at the start is a mistake" {
   run_as_written()
   _ = Fs.files.swap_remove("status.csv")
