@@ -68,6 +68,40 @@ test "a wrong road is refused with its line" {
   expect with_roads("Ash,Birch,1,\n{row}\n") fails BadRow { line: 3, .. }
 }
 
+type Few = Int where 0 <= it < 3
+data Row { from: Few, to: Few, minutes: Few, is_one_way: Bool }
+
+fn Row.clashes_with(self, other: Row) -> Bool {
+  @from != @to
+    and (@from, @to) == (other.to, other.from)
+    and @minutes != other.minutes
+    and not (@is_one_way and other.is_one_way)
+}
+
+test "roads are refused at the first row that clashes with one above it, and else keep their times" (
+  rows: List<Row>,
+) {
+  places = read_places("name,x,y,population\nP0,0,0,1\nP1,0,0,1\nP2,0,0,1\n")
+  var text = "from,to,minutes,one_way\n"
+  for number, row in rows {
+    text.add("P{row.from},p{row.to},{row.minutes},{if row.is_one_way { "yes" } else { "" }}\n")
+    if rows[..number].any(above => row.clashes_with(above)) {
+      expect read_roads(text + "P0,P1,7,\nP1,P0,8,\n", places) fails BadRow { line, reason }
+        and line == number + 2
+        and reason.starts_with("P{row.from} and P{row.to} ")
+      return
+    }
+  }
+
+  // No road is quicker than every row that was listed in its direction.
+  for road in read_roads(text, places).roads {
+    listed = rows.filter(row => row.from == road.from and row.to == road.to)
+    if listed.map(row => row.minutes).min() is some(least) {
+      expect road.milliseconds >= least * 60_000
+    }
+  }
+}
+
 test "whatever its column is called, a yes or a no is either heeded or refused" (column: Text) {
   name = each("\"{column.replace("\"", "\"\"")}\"", "One way", "stand-by")
   roads = "from,to,minutes,{name}\nAsh,Birch,1,\nAsh,Birch,2,Yes\n"
