@@ -69,6 +69,8 @@ All are CSV. All but the status file need a header, and a mistake in one stops t
   only for drawing. A junction has a population of 0. `standby` is `yes` where a crew can wait. If
   that column is missing or all blank, a crew can wait anywhere.
 - **Roads:** `from,to,minutes,one_way`. A road runs both ways unless the optional `one_way` is `yes`.
+  Two rows that join the same two different places in opposite directions must have the same minutes,
+  unless both are marked one way. Of several rows in the same direction, the quickest counts.
 - **Status:** `time,crew,status,place,base,shift_end`, in that order, with a line ending on every
   line. `status` is `free`, `busy`, `resting` or `off`, and only `free` needs the last three cells.
   Times need a `Z` or an offset, and are shown in the local zone. To correct a line, add a new one.

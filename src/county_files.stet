@@ -110,19 +110,46 @@ pub fn find_place(land: County, name: Str, line: Int) -> PlaceId {
   land.find(name) else fail BadRow { line, reason: "there's no place called {name}" }
 }
 
+// The least and the most minutes of the rows so far, by their places and whether they're one way.
+type Listed { minutes: Map<(PlaceId, PlaceId, Bool), (F64, F64)> = Map() }
+
+fn Listed.add(edit self, from: PlaceId, to: PlaceId, is_one_way: Bool, minutes: F64) {
+  edit range = @minutes.get_or_insert((from, to, is_one_way), (minutes, minutes))
+  range = (min(range.0, minutes), max(range.1, minutes))
+}
+
+fn Listed.has_other_than(self, from: PlaceId, to: PlaceId, is_one_way: Bool, minutes: F64) -> Bool {
+  @minutes.get((from, to, is_one_way)) is some(range) and range != (minutes, minutes)
+}
+
+// A row each way may be one road or two, which only makes no difference if their minutes agree.
+fn Listed.clashes(self, from: PlaceId, to: PlaceId, is_one_way: Bool, minutes: F64) -> Bool {
+  from != to
+    and (@has_other_than(to, from, false, minutes)
+      or (not is_one_way and @has_other_than(to, from, true, minutes)))
+}
+
 // Joins `places` by the roads in `text`.
 pub fn read_roads(text: Str, places: [Place]) -> County {
   roadless = County.new(copy places, [])
-  var roads = List<Road>()
+  var roads = List<Road>(), listed = Listed {}
   each_row<RoadRow>(text, "one_way", (row, line) => {
     from = find_place(roadless, row.from, line)
     to = find_place(roadless, row.to, line)
     milliseconds = road_time(row.minutes)
       else fail BadRow { line, reason: "minutes has to be from 0 to 71,582" }
-    roads.push(Road { from, to, milliseconds })
-    if not is_yes(row.one_way, "one_way", line) {
-      roads.push(Road { from: to, to: from, milliseconds })
+    is_one_way = is_yes(row.one_way, "one_way", line)
+    if listed.clashes(from, to, is_one_way, row.minutes) {
+      both = "{places[from].name} and {places[to].name}"
+      fail BadRow {
+        line,
+        reason: "{both} have a row each way with different minutes, so mark both rows one way",
+      }
     }
+
+    listed.add(from, to, is_one_way, row.minutes)
+    roads.push(Road { from, to, milliseconds })
+    if not is_one_way { roads.push(Road { from: to, to: from, milliseconds }) }
   })
 
   County.new(copy places, roads)

@@ -102,6 +102,12 @@ test "roads are refused at the first row that clashes with one above it, and els
   }
 }
 
+test "minutes are the same however they're written" {
+  expect with_roads(
+    each("Ash,Birch,2,\nBirch,Ash,2.00,\n", "Ash,Birch,0,\nBirch,Ash,-0,\n")
+  ).roads.size == 4
+}
+
 test "whatever its column is called, a yes or a no is either heeded or refused" (column: Text) {
   name = each("\"{column.replace("\"", "\"\"")}\"", "One way", "stand-by")
   roads = "from,to,minutes,{name}\nAsh,Birch,1,\nAsh,Birch,2,Yes\n"
