@@ -830,6 +830,22 @@ fn replay_from_noon(lines: Str) -> Desk { demo_desk(lines, :replay, "12:00") }
 
 fn press(edit shown: Desk, keys: Str) { _ = type_keys(edit shown, keys) }
 
+fn six_crews() -> Text {
+  lineup(["Millside", "Cold Ash", "Ring Road", "Millside", "Southfield", "Newlands"])
+}
+
+test "a move at the foot of the list isn't shown without its warning" {
+  shown = replay_from_noon(six_crews())
+  expect headings(shown)[4] == "M6 to Eastwick +1,300!"
+  text = screen_after(shown)
+  expect has_move(text, "4. M2 to Mere End") and text.contains("but 1,200 lose cover")
+  expect not text.contains("5. M6") or text.contains(warning) or text.contains("cut short")
+
+  picked = screen_after(shown, down.repeat(4))
+  expect has_move(picked, "5. M6 to Eastwick +1,300") and picked.contains(warning)
+  expect not picked.contains("cut short")
+}
+
 // The names that Moves gives as held.
 fn held_line(shown: Desk) -> Text? {
   (_, rest) = listed(shown, :moves).cut_text("Held: ")
