@@ -1002,3 +1002,70 @@ test "no keys or size of screen make it panic" (presses: [Press; 8], columns: Si
 
   _ = screen_after(shown, presses.map(press => keys[press]).join(""), (columns, rows))
 }
+
+const up = "\x1b[A"
+const list_keys: List<Text> = [up, down, "\x1b[5~", "\x1b[6~", "\x1b[H", "\x1b[F"]
+
+// A desk and its screen, which last from one key or change to the next.
+type Sitting { shown: Desk, screen: Screen, session: ui.Session }
+
+fn Sitting.new(take shown: Desk, size: (Int, Int) = (80, 24)) -> Sitting {
+  Sitting { shown, screen: Screen { local: Zone.new_utc() }, session: ui.Session.new(size) }
+}
+
+fn Sitting.press(edit self, keys: Str = "") -> tui.Frame {
+  @session.send_keys(keys)
+  @session.render((edit provider) => with ui.View = edit provider {
+    show(edit @shown, edit @screen)
+  })
+}
+
+// The rows of the list beside the map, without the scroll bar.
+fn list_rows(frame: tui.Frame) -> List<Text> {
+  side = frame.text().lines().map(line => {
+    line.char_list().first_items(side_width).map(c => "{c}").join("").replace("┃", "")
+  })
+
+  copy side.split_where(row => row.starts_with("─")).get(1) else []
+}
+
+// What a move says, however that's wrapped.
+fn letters(text: Str) -> List<Char> { text.char_list().filter(c => not c.is_space()).sorted() }
+
+// Each move whose first line is in view, by its number, with the text of its rows.
+fn moves_in_view(frame: tui.Frame) -> List<(Int, Text)> {
+  var found = List<(Int, Text)>()
+  for row in list_rows(frame) {
+    if row.cut('.') is (digits, some(_)) and digits.parse_digits(10) is some(number) {
+      found.push((number, ""))
+    }
+
+    if edit found.last() is some(move) { move.1.add(row.replace(" ", "")) }
+  }
+
+  found
+}
+
+type Columns = Int where 1 <= it <= 40
+type Rows = Int where 1 <= it <= 40
+type ListKey = Int where 0 <= it < 6
+
+test "in a window of any size, each move in view is whole, or says that it's cut short" (
+  steps: [(Columns, Rows, ListKey); 6],
+  has_relief: Bool,
+) {
+  // Some of these moves lose cover, some rely on relief and some have the warning.
+  rows = if has_relief { shift_row("Relief 1", "Ring Road", "12:03", "20:00") } else { "" }
+  var desk = Sitting.new(rota_desk(six_crews(), rows))
+  whole = listed_moves(desk.shown)
+  expect whole.any(move => move.contains("rely on relief")) == has_relief
+  for (columns, height, key) in steps {
+    desk.session.resize((columns, height))
+    for keys in ["", list_keys[key][..]] {
+      for (number, text) in moves_in_view(desk.press(keys)) {
+        expect letters(text) == letters("{number}.{whole[number - 1]}")
+          or text.ends_with("cutshort")
+      }
+    }
+  }
+}
