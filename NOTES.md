@@ -25,6 +25,7 @@
 11. No crew counts twice at one time, and a shift that has started counts only by its crew's own report.
 12. A held crew is never offered a move that would set off during its hold.
 13. A hold never changes the covered total, shading, gaps, star or timeline.
+14. A move that looks whole on the screen has no hidden warning, in a window of any size.
 
 ## Other rules
 - Names of crews and places match whatever their case, and without any characters that can't be seen.

@@ -39,6 +39,9 @@ may gain nothing, or lose cover, if you skip some of them.** Any other gains whi
 made, though the amount may differ. The warning takes the worst case for each place separately, so it
 may warn of a move that would have been safe.
 
+A move that doesn't fit in the list is left out until you scroll to it. If the window is too small for it
+even then, it ends with `cut short`, and may have a warning that you can't see.
+
 ## Holding a crew
 A crew that's restocking or refuelling can take a call, but can't be sent to standby. Pick its move, or
 pick it on Crews, and press `h`. It keeps its status and its cover, and is offered no move for 20 minutes

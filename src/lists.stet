@@ -1,12 +1,13 @@
 // The lists beside the map.
 import zone { Zone }
 import extra/term_ui as ui
-import extra/tui { Style }
+import extra/tui { Run, Style }
 import ./county { name_key }
 import ./crews { FreeCrew, Report, Standing }
 import ./desk { Desk }
 import ./map { Marks }
 import ./rota { Shift }
+import ./whole_list { Rows }
 import ./words
 
 pub table Tab | key: Char | title: Str | if_empty: Str {
@@ -85,20 +86,25 @@ pub fn Tab.crew(self, selected: Size, desk: Desk) -> Text? {
 pub fn show(tab: Tab, selected: Size, desk: Desk, local: Zone) -> Size {
   held = if tab is :moves { desk.holds.names(desk.when().at) } else { List<Text>() }
   if not held.is_empty() { ui.text("Held: {held.join(", ")}", style: caution) }
-  if tab.size(desk) == 0 {
+  count = tab.size(desk)
+  if count == 0 {
     ui.text(tab.if_empty)
     if not held.is_empty() { ui.text("Held crews are left out.") }
     ui.spacer()
     return 0
   }
 
-  roll = if tab is :crews { entries(desk) } else { List<Entry>() }
-  ui.list(tab.name, tab.size(desk), selected, item => match tab {
-    :moves => suggestion(desk, item, local)
-    :gaps => gap(desk, desk.shown.gaps[item])
-    :crews => crew_entry(desk, roll[item], local)
-    :problems => ui.text(problem(desk, item, local))
-  })
+  match tab {
+    :moves => whole_list.show(tab.name, count, selected, (item, columns) => {
+      suggestion(desk, item, local, columns)
+    })
+    :gaps => ui.list(tab.name, count, selected, item => gap(desk, desk.shown.gaps[item]))
+    :crews => {
+      roll = entries(desk)
+      ui.list(tab.name, count, selected, item => crew_entry(desk, roll[item], local))
+    }
+    :problems => ui.list(tab.name, count, selected, item => ui.text(problem(desk, item, local)))
+  }
 }
 
 fn heading(left: Str, right: Str, right_style: Style = Style {}) {
@@ -116,25 +122,44 @@ fn detail(text: Str, style: Style = faint) {
   })
 }
 
-fn suggestion(desk: Desk, number: Size, local: Zone) {
+// A move is laid out here and not by the widgets, so that its list knows whether all of it fits.
+fn suggestion(desk: Desk, number: Size, local: Zone, columns: Size) -> Rows {
   advised = desk.advice.suggestions[number]
   (from, to) =
     (desk.land.places[advised.crew.duty.place], desk.land.places[advised.move.post.place])
-  heading(
-    "{number + 1}. {advised.crew.name} to {to.name}",
-    "+{advised.move.gain.with_commas()}",
-    Style { color: :green },
-  )
-  detail("{words.minutes(advised.move.drive_there)} from {from.name}")
-
+  title = "{number + 1}. {advised.crew.name} to {to.name}"
+  gain = Run { text: "+{advised.move.gain.with_commas()}", style: Style { color: :green } }
   arrival = words.clock(local, desk.when().at + advised.move.drive_there, desk.now)
-  detail("there {arrival}, leave by {words.clock(local, advised.leave_by(), desk.now)}")
+  var details: List<(Text, Style)> = [
+    ("{words.minutes(advised.move.drive_there)} from {from.name}", faint),
+    ("there {arrival}, leave by {words.clock(local, advised.leave_by(), desk.now)}", faint),
+  ]
 
   uncovered = advised.move.lost.sum(area => Int(desk.land.places[area].population))
-  if uncovered > 0 { detail("but {uncovered.with_commas()} lose cover", caution) }
+  if uncovered > 0 {
+    details.push(("but {uncovered.with_commas()} lose cover", caution))
+  }
+
   relying = desk.relying_on_relief(number)
-  if relying > 0 { detail("{relying.with_commas()} rely on relief", caution) }
-  if desk.needs_moves_above(number) { detail("only after the moves above", caution) }
+  if relying > 0 {
+    details.push(("{relying.with_commas()} rely on relief", caution))
+  }
+
+  if desk.needs_moves_above(number) { details.push(("only after the moves above", caution)) }
+  heading_rows(title, gain, columns)
+    + details.flat_map(((text, style)) => detail_rows(text, style, columns))
+}
+
+fn heading_rows(left: Str, right: Run, columns: Size) -> Rows {
+  room = max(columns - tui.display_width(right.text) - 1, 1)
+  var rows = whole_list.wrap(left, Style { bold: true }, room)
+  padding = " ".repeat(max(room - tui.row_width(rows[0]), 0) + 1)
+  rows[0] += [Run { text: padding }, right]
+  rows
+}
+
+fn detail_rows(text: Str, style: Style, columns: Size) -> Rows {
+  whole_list.wrap(text, style, max(columns - 2, 1)).map(row => [Run { text: "  " }] + row)
 }
 
 fn gap(desk: Desk, area: county.PlaceId) {

@@ -1047,11 +1047,11 @@ fn moves_in_view(frame: tui.Frame) -> List<(Int, Text)> {
 }
 
 type Columns = Int where 1 <= it <= 40
-type Rows = Int where 1 <= it <= 40
+type Height = Int where 1 <= it <= 40
 type ListKey = Int where 0 <= it < 6
 
 test "in a window of any size, each move in view is whole, or says that it's cut short" (
-  steps: [(Columns, Rows, ListKey); 6],
+  steps: [(Columns, Height, ListKey); 6],
   has_relief: Bool,
 ) {
   // Some of these moves lose cover, some rely on relief and some have the warning.
@@ -1068,4 +1068,51 @@ test "in a window of any size, each move in view is whole, or says that it's cut
       }
     }
   }
+}
+
+test "the keys reach every move, and the picked one is whole wherever there's room for it" {
+  var desk = Sitting.new(replay_from_noon(six_crews()), each((80, 24), (80, 15), (24, 24)))
+  whole = listed_moves(desk.shown)
+  expect whole.size == 5
+  for (keys, number) in [
+    ("", 1),
+    (up, 1),
+    (down, 2),
+    (down, 3),
+    (down, 4),
+    (down, 5),
+    (down, 5),
+    (up, 4),
+    ("\x1b[H", 1),
+    ("\x1b[F", 5),
+    ("\x1b[5~".repeat(5), 1),
+    ("\x1b[6~".repeat(5), 5),
+  ] {
+    frame = desk.press(keys)
+    expect picked_rows(frame).starts_with("{number}. ") and frame.text().contains("┃")
+    expect letters(picked_rows(frame)) == letters("{number}.{whole[number - 1]}")
+  }
+}
+
+// What's highlighted in the list.
+fn picked_rows(frame: tui.Frame) -> Text {
+  var side = tui.Frame.new((side_width, frame.rows))
+  side.put_frame(0, 0, frame)
+  start = side.text().lines().find_where(row => row.starts_with("─")) else return ""
+  side.runs()[start..]
+    .map(row => row.filter(run => run.style.reverse).map(run => run.text).join(""))
+    .filter(row => not row.is_blank())
+    .join("\n")
+}
+
+test "a window with next to no room for the list shows no part of a move" {
+  var desk = Sitting.new(replay_from_noon(six_crews()), (30, 7))
+  expect moves_in_view(desk.press()).is_empty()
+}
+
+test "a move that's too tall for the list shows what it can, and says that it's cut short" {
+  shown = replay_from_noon(six_crews())
+  var desk = Sitting.new(shown, (80, 11))
+  expect list_rows(desk.press(down.repeat(4))).map(row => row.words().list().join(" "))
+    == ["5. M6 to Eastwick +1,300", "5 min from Newlands", "cut short"]
 }
