@@ -5,7 +5,7 @@ import tasks
 import time
 import unix { FakeTerminal }
 import extra/tui
-import ./samples { demo_places, demo_roads, free_line, rota_header, shift_row }
+import ./samples { busy_line, demo_places, demo_roads, free_line, rota_header, shift_row }
 
 fn disk_with_county() -> FakeDisk {
   var disk = FakeDisk.new()
@@ -325,6 +325,54 @@ test "in a replay, a hold ends with the fourth skip, and no file is written" {
   })
 
   expect Fs.files == before
+}
+
+fn words_shown() -> Text { shown().words().list().join(" ") }
+
+test "h holds the crew that was picked, though another has been listed above it since" {
+  replay_demo("2027-01-08T12:00Z")
+  Fs.write_file(
+    "status.csv",
+    free_line("12:00", "M2", "Ring Road")
+      + free_line("12:00", "M3", "Eastwick")
+      + free_line("12:02", "M1", "Harbor"),
+  )
+  while_running(() => {
+    Stdin.after(0s, "c\x1b[Bnhm")
+    text = words_shown()
+    expect text.contains("Held: M3") and text.contains("1. M2 to Elm Park +8,100")
+    expect text.contains("2. M1 to Old Town +1,500")
+  })
+}
+
+fn replay_a_call_for_the_first_move() {
+  replay_demo("2027-01-08T12:00Z")
+  Fs.write_file(
+    "status.csv",
+    free_line("12:00", "M1", "Ring Road")
+      + free_line("12:00", "M2", "Eastwick")
+      + busy_line("12:02", "M1"),
+  )
+}
+
+test "h holds nobody once the picked move has gone, until another is picked" {
+  replay_a_call_for_the_first_move()
+  while_running(() => {
+    Stdin.after(0s, "nh")
+    text = words_shown()
+    expect not text.contains("Held") and text.contains("1. M2 to Old Town +14,600")
+    expect not text.contains("+ won")
+    Stdin.after(0s, "\x1b[Bh")
+    expect words_shown().contains("Held: M2")
+  })
+}
+
+test "after h, the move that takes the held one's row is picked" {
+  replay_a_call_for_the_first_move()
+  while_running(() => {
+    Stdin.after(0s, "hh")
+    expect shown().contains("Held: M1, M2")
+  })
 }
 
 test "a live hold ends by itself" {
