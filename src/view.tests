@@ -1116,3 +1116,80 @@ test "a move that's too tall for the list shows what it can, and says that it's 
   expect list_rows(desk.press(down.repeat(4))).map(row => row.words().list().join(" "))
     == ["5. M6 to Eastwick +1,300", "5 min from Newlands", "cut short"]
 }
+
+// The crew whose row is highlighted, whichever way its name is written.
+fn picked_crew(frame: tui.Frame) -> Text? {
+  rows = picked_rows(frame)
+  (try rows.words().first_where(word => word.lower_ascii().starts_with("m"))).upper_ascii()
+}
+
+fn Sitting.crews_listed(self) -> List<Text> {
+  List.filled_by(@screen.tab.size(@shown), row => {
+    (@screen.tab.crew(row, @shown) else panic("each row has a crew")).upper_ascii()
+  })
+}
+
+type Crew = Int where 1 <= it <= 4
+type Station = Int where 0 <= it < 4
+const stations: List<Text> = ["Ring Road", "Eastwick", "Harbor", "Old Town"]
+
+// What the coordinator doesn't do. A crew with no station is busy, or has no shift in the rota.
+type News = reports(Crew, Station?) | rota_changes(Crew, Station?) | time_passes | file_is_lost
+
+// What the coordinator does before it.
+type Turn = waits | goes_down | goes_up | types_letter | looks_later | looks_earlier
+
+fn Sitting.take_in(edit self, news: News, edit lines: Text) {
+  now = @shown.now + if news is :time_passes { 11m } else { 1s }
+  match news {
+    :reports(crew, some(at)) =>
+      lines.add("{now},m{crew},free,{stations[at]},{stations[at]},{now + 8h}\n")
+    :reports(crew, none) => lines.add("{now},M{crew},busy\n")
+    :rota_changes(crew, some(at)) =>
+      @shown.follow_rota(rota_header + shift_row("M{crew}", stations[at], "12:05", "20:00"))
+    :rota_changes(_, none) => @shown.follow_rota(rota_header)
+    :time_passes => {}
+    :file_is_lost => return @shown.lose_file("it's gone", now)
+  }
+
+  @shown.follow(lines, now)
+}
+
+test "no news passes the pick to another crew, and h holds the one that's highlighted" (
+  starts: [Station; 2],
+  is_on_crews: Bool,
+  steps: [(Turn, News); 5],
+) {
+  var lines = free_line("12:00", "M2", stations[starts[0]], "12:30")
+    + free_line("12:00", "M4", stations[starts[1]])
+  var desk = Sitting.new(demo_desk(lines, :live, "12:00"), (80, 40)), has_left = false
+  letter = if is_on_crews { "c" } else { "m" }
+  _ = desk.press(letter)
+  for (turn, news) in steps {
+    before = picked_crew(desk.press(["", down, up, letter, right, left][Int(turn)]))
+    first = desk.crews_listed().first().map(crew => Text(crew))
+    if has_left {
+      has_left =
+        not (turn is :types_letter or (turn is :goes_down | :goes_up and first is not none))
+      expect before == if has_left { none } else { first }
+    }
+
+    desk.take_in(news, edit lines)
+    frame = desk.press()
+    if before is some(crew) and desk.crews_listed().find(crew) is some(row) {
+      // The list and the map are as if its row had just been picked.
+      expect frame.runs()
+        == Sitting.new(desk.shown, (80, 40)).press(letter + down.repeat(row)).runs()
+    } else if before is not none or has_left {
+      has_left = true
+      expect picked_crew(frame) is none and not frame.text().contains("+ won")
+    }
+  }
+
+  picked = picked_crew(desk.press())
+  _ = desk.press("h")
+  can_hold = desk.shown.chosen is none
+    and desk.shown.present.crews().any(crew => crew.name.upper_ascii() == picked)
+  held = desk.shown.holds.names(desk.shown.now).map(name => name.upper_ascii())
+  expect held.size == Int(can_hold) and held.all(name => name == picked)
+}
