@@ -26,6 +26,7 @@
 12. A held crew is never offered a move that would set off during its hold.
 13. A hold never changes the covered total, shading, gaps, star or timeline.
 14. A move that looks whole on the screen has no hidden warning, in a window of any size.
+15. A change that the coordinator didn't make never passes the pick from one crew to another.
 
 ## Other rules
 - Names of crews and places match whatever their case, and without any characters that can't be seen.
@@ -108,6 +109,10 @@
   and the loss of the status file. Any held crew that Crews lists can be released, whatever its status.
 - Moves and Crews show just the holds that haven't ended by the time on show. `Held:` spells a name as it
   was when the crew was held. If no move is listed, Moves adds that held crews are left out.
+- After `h`, or a change of forecast, the pick keeps its row, or takes the last. A list's letter picks its
+  first row, and if it's empty, the first to come. On Gaps and Problems, the pick always keeps its row.
+- Once the picked crew has left the list, nothing is picked even if it comes back or the forecast is changed.
+  Page Up, Page Down and Home then pick the first row too, and End the last.
 - The extra crew's post is for the crews as they stand, before any move.
 - A percentage is rounded down, and a drive time up.
 - A map cell that holds several places shows the worst covered. Labels and roads are left out where

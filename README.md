@@ -49,6 +49,9 @@ by the program's clock, whatever it reports. **The other moves are planned again
 crew may be offered its post. Moves says `Held: M1`, and Crews says `held until 12:20`, as do forecasts
 for a time before then. Press `h` on it in Crews to release it early.
 
+The pick stays with its crew when Moves or Crews changes by itself, or by `n`. If that crew leaves the list,
+nothing is picked, and `h` does nothing until you pick again with Up, Down or the list's letter.
+
 `h` does nothing in a forecast. Holds are forgotten when the program ends.
 
 ## The rota
@@ -188,9 +191,9 @@ Only tested:
 - Looking at the files twice a second, telling the desk when one is lost, and giving it the right time.
 - That just the moves whose worst case doesn't gain have the warning.
 - Looking for better moves as soon as the free crews change, and within a minute as time passes.
-- The keys, including which crew `h` acts on, and all that's drawn or written on the screen, including
-  the order of the gaps, their nearest crews, the names after `Held:`, and a move's "there" and "leave
-  by" times.
+- The keys, including which crew is picked and which `h` acts on, and all that's drawn or written on the
+  screen, including the order of the gaps, their nearest crews, the names after `Held:`, a move's "there"
+  and "leave by" times, and that a move is either whole or says that it's cut short.
 
 The screen waits while cover is worked out again after a change. That takes about 0.1 s for 2,500
 places and 40 crews, and 2 s for 10,000 places and 100 crews that all have a move to make. A month's rota

@@ -51,7 +51,8 @@ pub fn Tab.size(self, desk: Desk) -> Size {
   }
 }
 
-pub fn Tab.marks(self, selected: Size, desk: Desk) -> Marks {
+pub fn Tab.marks(self, picked: Size?, desk: Desk) -> Marks {
+  selected = picked else return Marks {}
   match self {
     :moves => match desk.advice.suggestions.get(selected) {
       some(chosen) => Marks {
@@ -73,17 +74,17 @@ pub fn Tab.marks(self, selected: Size, desk: Desk) -> Marks {
   }
 }
 
-// The name of the selected item's crew, in the lists whose items have one.
-pub fn Tab.crew(self, selected: Size, desk: Desk) -> Text? {
+// The name of each item's crew, in the lists whose items have one.
+pub fn Tab.crew_names(self, desk: Desk) -> List<Text> {
   match self {
-    :moves => desk.advice.suggestions.get(selected)?.crew.name
-    :crews => entries(desk).get(selected)?.name()
-    :gaps | :problems => none
+    :moves => desk.advice.suggestions.map(advised => advised.crew.name)
+    :crews => entries(desk).map(entry => Text(entry.name()))
+    :gaps | :problems => []
   }
 }
 
-// Draws the tab's list, and returns the item that's now selected.
-pub fn show(tab: Tab, selected: Size, desk: Desk, local: Zone) -> Size {
+// Draws the tab's list, and returns the item that's now picked, if any.
+pub fn show(tab: Tab, picked: Size?, desk: Desk, local: Zone) -> Size? {
   held = if tab is :moves { desk.holds.names(desk.when().at) } else { List<Text>() }
   if not held.is_empty() { ui.text("Held: {held.join(", ")}", style: caution) }
   count = tab.size(desk)
@@ -91,20 +92,36 @@ pub fn show(tab: Tab, selected: Size, desk: Desk, local: Zone) -> Size {
     ui.text(tab.if_empty)
     if not held.is_empty() { ui.text("Held crews are left out.") }
     ui.spacer()
-    return 0
+    return if picked is none { none } else { 0 }
   }
+
+  selected = picked else pick_again(count)
 
   match tab {
     :moves => whole_list.show(tab.name, count, selected, (item, columns) => {
       suggestion(desk, item, local, columns)
     })
-    :gaps => ui.list(tab.name, count, selected, item => gap(desk, desk.shown.gaps[item]))
+    :gaps => list(tab.name, count, selected, item => gap(desk, desk.shown.gaps[item]))
     :crews => {
       roll = entries(desk)
-      ui.list(tab.name, count, selected, item => crew_entry(desk, roll[item], local))
+      list(tab.name, count, selected, item => crew_entry(desk, roll[item], local))
     }
-    :problems => ui.list(tab.name, count, selected, item => ui.text(problem(desk, item, local)))
+    :problems => list(tab.name, count, selected, item => ui.text(problem(desk, item, local)))
   }
+}
+
+// While nothing is picked, a list's keys start from its first item, or End from its last.
+fn pick_again(count: Size) -> Size? {
+  if ui.is_pressed(:end) { return count - 1 }
+  keys: List<tui.Key> = [:up, :down, :page_up, :page_down, :home]
+  if keys.any(key => ui.is_pressed(key)) { 0 } else { none }
+}
+
+// `ui.list` always has an item selected.
+fn list(name: Str, count: Size, selected: Size?, item: fn(Size)) -> Size? {
+  if selected is some(position) { return ui.list(name, count, position, item) }
+  ui.scroll_list(name, count, takes_focus: false, item)
+  none
 }
 
 fn heading(left: Str, right: Str, right_style: Style = Style {}) {

@@ -2,6 +2,7 @@
 import zone { Zone }
 import extra/term_ui as ui
 import extra/tui { Run, Style }
+import ./county { name_key }
 import ./desk { Desk }
 import ./lists { Tab }
 import ./map
@@ -15,10 +16,32 @@ const forecast = Style { color: :magenta, bold: true, reverse: true }
 const alarm = Style { color: :red, bold: true, reverse: true }
 
 // What the coordinator has chosen to look at.
-pub data Screen { local: Zone, tab: Tab = :moves, selected: Size = 0, zoom: Size = 0 }
+pub data Screen {
+  local: Zone,
+  tab: Tab = :moves,
+  // The picked row, or none once its crew has left the list.
+  selected: Size? = 0,
+  // That row's crew, as the last run of `show` left it.
+  picked_crew: Text? = none,
+  zoom: Size = 0,
+}
+
+// Only the coordinator's keys change the desk during `show`, so any change since its last run is
+// news, and the pick goes with its crew.
+fn Screen.follow_crew(edit self, desk: Desk) {
+  key = name_key(@picked_crew else return)
+  @selected = @tab.crew_names(desk).find_where(name => name_key(name) == key)
+}
+
+// After a key, the pick keeps its row, or takes the last if the list has become too short.
+fn Screen.crew_in_row(self, desk: Desk) -> Text? {
+  names = @tab.crew_names(desk)
+  names.get(try @selected) else names.last()
+}
 
 // This runs again after every key or timer, so change the state only inside a handler.
 pub fn show(edit desk: Desk, edit screen: Screen) {
+  screen.follow_crew(desk)
   headline(desk, screen.local)
   timeline(desk, screen.local)
   if desk.outage is some(reason) {
@@ -59,10 +82,11 @@ pub fn show(edit desk: Desk, edit screen: Screen) {
 
   if desk.chosen is none
       and ui.is_pressed(:char('h'), help: "hold")
-      and screen.tab.crew(screen.selected, desk) is some(crew) {
+      and screen.crew_in_row(desk) is some(crew) {
     desk.toggle_hold(crew)
   }
 
+  screen.picked_crew = screen.crew_in_row(desk)
   if ui.is_pressed(:char('q'), help: "quit") { ui.quit() }
   ui.key_help()
 }

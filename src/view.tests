@@ -1124,9 +1124,7 @@ fn picked_crew(frame: tui.Frame) -> Text? {
 }
 
 fn Sitting.crews_listed(self) -> List<Text> {
-  List.filled_by(@screen.tab.size(@shown), row => {
-    (@screen.tab.crew(row, @shown) else panic("each row has a crew")).upper_ascii()
-  })
+  @screen.tab.crew_names(@shown).map(name => name.upper_ascii())
 }
 
 type Crew = Int where 1 <= it <= 4
@@ -1192,4 +1190,31 @@ test "no news passes the pick to another crew, and h holds the one that's highli
     and desk.shown.present.crews().any(crew => crew.name.upper_ascii() == picked)
   held = desk.shown.holds.names(desk.shown.now).map(name => name.upper_ascii())
   expect held.size == Int(can_hold) and held.all(name => name == picked)
+}
+
+test "once the picked crew has left Crews, the list's keys pick again" {
+  var desk = Sitting.new(demo_desk(lineup(["Ring Road", "Eastwick", "Harbor"]), :live, "12:00"))
+  expect picked_crew(desk.press("c{down}")) == "M2"
+  desk.shown.follow(
+    lineup(["Ring Road", "Eastwick", "Harbor"]).replace("M2", "M4").into_bytes(),
+    moment("12:00"),
+  )
+  frame = desk.press("h")
+  expect picked_crew(frame) is none
+    and frame.text().contains("M4")
+    and held_line(desk.shown) is none
+
+  (key, crew) = each((up, "M1"), (down, "M1"), ("c", "M1"), ("\x1b[H", "M1"), ("\x1b[F", "M4"))
+  expect picked_crew(desk.press(key)) == crew
+  expect picked_crew(desk.press("\x1b[H{down}")) == "M3"
+}
+
+test "the first move to be listed is picked, and a forecast keeps the picked row" {
+  var desk = Sitting.new(demo_desk("", :live, "12:00"))
+  _ = desk.press()
+  desk.shown.follow(two_going_off().into_bytes(), moment("12:00"))
+  expect picked_rows(desk.press()).starts_with("1. ")
+  expect picked_rows(desk.press(down)).starts_with("2. ")
+  expect picked_rows(desk.press(right)).starts_with("2. ")
+  expect picked_rows(desk.press(right)).starts_with("1. ")
 }

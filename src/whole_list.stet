@@ -18,12 +18,12 @@ data Window { first: Size = 0, size: Size = 0 }
 
 Window is bytes.Bytes
 
-// It takes the same keys as `ui.list`, and returns the item that's now selected. `item` is called
-// with a position and a width.
-pub fn show(name: Str, count: Size, selected: Size, item: fn(Size, Size) -> Rows) -> Size {
+// It takes the same keys as `ui.list`, and returns the item that's now selected. With none, it
+// takes no keys. `item` is called with a position and a width.
+pub fn show(name: Str, count: Size, selected: Size?, item: fn(Size, Size) -> Rows) -> Size? {
   require count > 0
 
-  var moved = min(selected, count - 1)
+  var moved = selected.map(position => Size(min(position, count - 1)))
   ui.with_state(
     "whole list",
     name,
@@ -31,7 +31,7 @@ pub fn show(name: Str, count: Size, selected: Size, item: fn(Size, Size) -> Rows
     bytes.try_decode<Window>,
     bytes.encode_to<Window>,
     (edit window) => {
-      moved = after_keys(moved, count, max(window.size, 1))
+      if moved is some(position) { moved = after_keys(position, count, max(window.size, 1)) }
       ui.canvas((edit frame) => { window = draw(edit frame, count, moved, window.first, item) })
     },
   )
@@ -90,7 +90,7 @@ fn top_for(last: Size, room: Room, item: fn(Size, Size) -> Rows) -> Size {
 fn draw(
   edit frame: Frame,
   count: Size,
-  selected: Size,
+  selected: Size?,
   first: Size,
   item: fn(Size, Size) -> Rows,
 ) -> Window {
@@ -101,7 +101,7 @@ fn draw(
   if items.size < count {
     // The last column is for the scroll bar.
     room.columns = max(room.columns - 1, 1)
-    top = first.clamp(top_for(selected, room, item), selected)
+    top = if selected is some(kept) { first.clamp(top_for(kept, room, item), kept) } else { first }
     if top > 0 { top = min(top, top_for(count - 1, room, item)) }
     items = items_from(top, count, room, item)
     if items.is_empty() { items.push(cut_short(item(top, room.columns), room)) }
