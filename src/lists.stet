@@ -7,7 +7,7 @@ import ./crews { FreeCrew, Report, Standing }
 import ./desk { Desk }
 import ./map { Marks }
 import ./rota { Shift }
-import ./whole_list { Rows }
+import ./whole_list { Rows, Window }
 import ./words
 
 pub table Tab | key: Char | title: Str | if_empty: Str {
@@ -84,7 +84,7 @@ pub fn Tab.crew_names(self, desk: Desk) -> List<Text> {
 }
 
 // Draws the tab's list, and returns the item that's now picked, if any.
-pub fn show(tab: Tab, picked: Size?, desk: Desk, local: Zone) -> Size? {
+pub fn show(tab: Tab, picked: Size?, edit moves_in_view: Window, desk: Desk, local: Zone) -> Size? {
   held = if tab is :moves { desk.holds.names(desk.when().at) } else { List<Text>() }
   if not held.is_empty() { ui.text("Held: {held.join(", ")}", style: caution) }
   count = tab.size(desk)
@@ -98,7 +98,7 @@ pub fn show(tab: Tab, picked: Size?, desk: Desk, local: Zone) -> Size? {
   selected = picked else pick_again(count)
 
   match tab {
-    :moves => whole_list.show(tab.name, count, selected, (item, columns) => {
+    :moves => whole_list.show(edit moves_in_view, count, selected, (item, columns) => {
       suggestion(desk, item, local, columns)
     })
     :gaps => list(tab.name, count, selected, item => gap(desk, desk.shown.gaps[item]))

@@ -7,6 +7,7 @@ import ./desk { Desk }
 import ./lists { Tab }
 import ./map
 import ./timeline { ShiftChange }
+import ./whole_list { Window }
 import ./words
 
 const side_width = 32
@@ -23,6 +24,7 @@ pub data Screen {
   selected: Size? = 0,
   // That row's crew, as the last run of `show` left it.
   picked_crew: Text? = none,
+  moves_in_view: Window = Window {},
   zoom: Size = 0,
 }
 
@@ -52,7 +54,8 @@ pub fn show(edit desk: Desk, edit screen: Screen) {
     ui.column(width: :fixed(side_width), () => {
       tab_bar(desk, screen.tab)
       ui.separator()
-      screen.selected = lists.show(screen.tab, screen.selected, desk, screen.local)
+      screen.selected =
+        lists.show(screen.tab, screen.selected, edit screen.moves_in_view, desk, screen.local)
       ui.separator()
       extra_crew(desk)
     })

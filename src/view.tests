@@ -226,12 +226,17 @@ test "a move says what it gains, who loses, and when the crew has to leave" {
   expect screen_after(desk_with("")).contains("No move would cover")
 }
 
+fn show_list(tab: Tab, shown: Desk) {
+  var window = Window {}
+  _ = lists.show(tab, 0, edit window, shown, Zone.new_utc())
+}
+
 // The words in the lists beside the map, with a space between each and the next.
 fn listed(take shown: Desk, tab: Tab) -> Text {
   var session = ui.Session.new((side_width, 60))
   frame = session.render((edit provider) => with ui.View = edit provider {
     tab_bar(shown, tab)
-    _ = lists.show(tab, 0, shown, Zone.new_utc())
+    show_list(tab, shown)
   })
 
   frame.text().words().list().join(" ")
@@ -366,9 +371,8 @@ test "a move that may lose cover if one above it is skipped has a warning" {
 test "the warning is a line of its own, in a warning color" {
   shown = demo_desk(five_crews(), :live, "12:00")
   var session = ui.Session.new((side_width, 60))
-  frame = session.render((edit provider) => with ui.View = edit provider {
-    _ = lists.show(:moves, 0, shown, Zone.new_utc())
-  })
+  frame =
+    session.render((edit provider) => with ui.View = edit provider { show_list(:moves, shown) })
 
   warnings = frame.runs().flat_map(runs => runs.filter(run => run.text.trim() == warning))
   expect warnings.map(run => run.style.color) == [:yellow, :yellow]
@@ -564,9 +568,7 @@ fn has_no_problem(shown: Desk) -> Bool { Tab.problems.size(shown) == 0 }
 // The colors in which a list has `text`.
 fn colors_of(text: Str, shown: Desk, tab: Tab) -> List<tui.Color> {
   var session = ui.Session.new((side_width, 60))
-  frame = session.render((edit provider) => with ui.View = edit provider {
-    _ = lists.show(tab, 0, shown, Zone.new_utc())
-  })
+  frame = session.render((edit provider) => with ui.View = edit provider { show_list(tab, shown) })
 
   frame.runs()
     .flat_map(runs => runs.filter(run => run.text.trim() == text))

@@ -1,6 +1,5 @@
 // A list whose items are never cut off without saying so. One that doesn't fit is left out until
 // it's scrolled to, and if it doesn't even fit alone, it ends with a note.
-import bytes
 import extra/term_ui as ui
 import extra/tui { Frame, Run, Style }
 
@@ -14,28 +13,21 @@ pub fn wrap(text: Str, style: Style, columns: Size) -> Rows {
 }
 
 // The items that are in view.
-data Window { first: Size = 0, size: Size = 0 }
-
-Window is bytes.Bytes
+pub data Window { first: Size = 0, size: Size = 0 }
 
 // It takes the same keys as `ui.list`, and returns the item that's now selected. With none, it
 // takes no keys. `item` is called with a position and a width.
-pub fn show(name: Str, count: Size, selected: Size?, item: fn(Size, Size) -> Rows) -> Size? {
+pub fn show(
+  edit window: Window,
+  count: Size,
+  selected: Size?,
+  item: fn(Size, Size) -> Rows,
+) -> Size? {
   require count > 0
 
   var moved = selected.map(position => Size(min(position, count - 1)))
-  ui.with_state(
-    "whole list",
-    name,
-    Window {},
-    bytes.try_decode<Window>,
-    bytes.encode_to<Window>,
-    (edit window) => {
-      if moved is some(position) { moved = after_keys(position, count, max(window.size, 1)) }
-      ui.canvas((edit frame) => { window = draw(edit frame, count, moved, window.first, item) })
-    },
-  )
-
+  if moved is some(position) { moved = after_keys(position, count, max(window.size, 1)) }
+  ui.canvas((edit frame) => { window = draw(edit frame, count, moved, window.first, item) })
   moved
 }
 
