@@ -160,17 +160,7 @@ fn Feed.read_line(edit self, line: [u8], land: County, now: Moment, written: Mom
   @seen.push('\n')
   @line_count += 1
   parsed = status_lines.parse(line, land) catch e {
-    for stretch in status_lines.stretches(line) {
-      dated = @written_by_sender(stretch.at, now) else written
-      @in_file.set_aside(Stretch { ..stretch, at: @believed(stretch.at, now) }, dated)
-    }
-
-    if written is not none {
-      for mention in status_lines.mentions(line, @earlier.met) {
-        @earlier.doubt_added(mention.name, @believed(mention.at(), now))
-      }
-    }
-
+    @keep_for_other_crews(line, now, written)
     return @reject(e.reason, status_lines.mentions(line, @in_file.roster), now, written)
   }
 
@@ -187,6 +177,21 @@ fn Feed.read_line(edit self, line: [u8], land: County, now: Moment, written: Mom
   @in_file.meet(report.crew)
   if @in_file.objection(report) is some(objection) { @note_problem(objection.reason) }
   @queue_for_replay(@in_file.hear(report), report.at)
+}
+
+// A bad line may name a crew that's yet to report, or that only has in an earlier file.
+fn Feed.keep_for_other_crews(edit self, line: [u8], now: Moment, written: Moment?) {
+  proved require @unfinished is none
+
+  for stretch in status_lines.stretches(line) {
+    dated = @written_by_sender(stretch.at, now) else written
+    @in_file.set_aside(Stretch { ..stretch, at: @believed(stretch.at, now) }, dated)
+  }
+
+  if written is none { return }
+  for mention in status_lines.mentions(line, @earlier.met) {
+    @earlier.doubt_added(mention.name, @believed(mention.at(), now))
+  }
 }
 
 fn Feed.is_premature(self, at: Moment, now: Moment) -> Bool {

@@ -206,8 +206,8 @@ pub fn Ledger.doubt(edit self, name: Str, stated: Moment?, written: Moment?) -> 
   counted
 }
 
-// Takes a line that's dated too far ahead. It only raises a doubt, but if it's a call, its sender
-// may yet repeat a free line with the same time.
+// Takes a line that's dated too far ahead. It only raises a doubt, as of `written`, but if it's a
+// call, its sender may yet repeat a free line with the same time.
 pub fn Ledger.distrust(edit self, report: Report, written: Moment?) {
   _ = @doubt(report.crew, none, written)
   spec before = @calls
@@ -247,15 +247,16 @@ pub fn Ledger.keep_doubts_until(edit self, now: Moment) {
   }
 }
 
+// Why a free line is outdated by what the file had before.
 pub table Rival | description: Str {
   later         | "a later one"
   tied          | "a busy or resting one with the same time"
   below         | "a problem below this one"
 }
 
-// What a file said before it was read again from the top, as the earliest date that each name's
-// free line can have, and the dates that it can't. A line that's no longer in the file may have
-// been true all the same.
+// What a file said before it was read again from the top, mostly as the earliest date that each
+// name's free line can have, and the dates that it can't. A line that's no longer in the file may
+// have been true all the same.
 pub type Memory {
   free_from: Map<Text, Moment> = Map(),
   calls: Calls = Calls {},
