@@ -1206,7 +1206,14 @@ test "once the picked crew has left Crews, the list's keys pick again" {
     and frame.text().contains("M4")
     and held_line(desk.shown) is none
 
-  (key, crew) = each((up, "M1"), (down, "M1"), ("c", "M1"), ("\x1b[H", "M1"), ("\x1b[F", "M4"))
+  (key, crew) = each(
+    (up, "M1"),
+    (down, "M1"),
+    ("\x1b[B\x1b[B", "M3"),
+    ("c", "M1"),
+    ("\x1b[H", "M1"),
+    ("\x1b[F", "M4"),
+  )
   expect picked_crew(desk.press(key)) == crew
   expect picked_crew(desk.press("\x1b[H{down}")) == "M3"
 }
