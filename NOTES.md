@@ -1,9 +1,12 @@
 # Notes
 
 ## Open questions
-- When a crew is held, should the other moves stay just as they were? The ticket says that "the rest
-  close up", but their numbers assumed the held crew's move, so by rule 4 they're planned again. Another
-  crew may then be offered the same post, and a move may change or go.
+- Should a line that has gone from the file count against anything but a free line? Today it doesn't, whether
+  it was good or bad. So a crew whose garbled call is deleted is shown by an older busy or off line, or has no
+  report, and isn't unclear. It isn't cover now, but its next shift in the rota may be expected.
+- Should a free line that's sent again undo a bad line with the same time, or an earlier one? It does while
+  that line is in the file, so it also does after the file has been emptied. Only a copy of the file that's
+  put back in one go leaves the crew unclear.
 
 ## What must always hold
 1. A crew that's busy, resting, silent or past the end of its shift is never shown as cover, except in a

@@ -133,8 +133,9 @@ Proved, of a live status file:
 - A crew is free only on the word of a good line. No good line about it is newer, and no bad line above
   counts as newer (NOTES.md says how those are dated). No line below names it and is bad, is half written
   or says anything but free.
-- A whole line that's at most 15 minutes ahead when it's read counts as newer than its crew's free lines
-  with an earlier time. A garbled line's time is the one that was found before the crew's name.
+- A whole line that's dated ahead when it's read, by 15 minutes at most, counts as newer than its crew's
+  free lines with an earlier time. For a garbled line, that's proved of the names and times that were
+  picked out of it then.
 - A free line never undoes a whole busy or resting line with the same time, even one that was dated ahead.
 - A whole line that has been read, and that counts as newer than a free line or wins such a tie, still
   does so if the file is edited, cut short or replaced. For a bad line, that's proved of the names that were
@@ -177,13 +178,13 @@ not be the best set of moves.** A move that only helps after another, as by fill
 leaves, is never listed.
 
 Only tested:
-- Parsing all four files, telling a comment from a line that has run into one, matching names, and
-  picking names and times out of a bad line, even those of a crew that's yet to report. **A line whose
-  crew's name is itself garbled or misspelled can't take that crew out of cover.**
+- Parsing all four files, refusing roads that clash, telling a comment from a line that has run into one,
+  matching names, and picking names and times out of a bad line, even those of a crew that's yet to report.
+  **A line whose crew's name is itself garbled or misspelled can't take that crew out of cover.**
 - When a replay's lines take effect, and so what late, tied and bad lines do in a replay.
 - That a bad line that's in the file at the start, with no good line after it, counts as written then.
-- That a bad line still counts after the file is replaced, against a crew that hadn't reported in that
-  file and whose name wasn't a cell or a word of its own, or against a free line above it that's no older.
+- That a bad line counts just as long once it has gone from the file as if it had stayed. What isn't proved
+  is a name that was only found in it later, and a free line above it that isn't dated before it.
 - That a bad or deleted line holds a crew back no longer than it should, and that the desk still
   remembers the old lines when a lost file comes back.
 - That the desk's rota is the one in the file, that only a shift that overlaps is refused as one, and
