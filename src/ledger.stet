@@ -163,12 +163,18 @@ pub fn Ledger.hear(edit self, report: Report) -> Report {
     none => report
   }
 
+  // Without this step, the proof needs the longer search.
+  prove if counted.status is :free(_)
+      and (@roster.newest.get(key)?.at else report.at) <= report.at {
+    every event in @history { leaves_free(event, false, report) }
+  }
+
   @calls.note(report)
   proof noting_keeps_up(old @calls, @calls, @history, :heard(report))
   @latest = max(@latest, report.at)
   @roster.record(counted)
-  if counted.status is :free(_) { @last_free.record(counted) }
   @history = proof_only(@history + [:heard(report)])
+  if counted.status is :free(_) { @last_free.record(counted) }
   counted
 }
 
