@@ -101,6 +101,10 @@ All are CSV. All but the status file need a header, and a mistake in one stops t
 - A correction that's dated before an undated bad line was read is refused, so a sender that stamps
   whole minutes may have to send it again.
 - Deleting a call from a live file doesn't free its crew, which needs a new line with a later time.
+- A line that has gone from a live file only counts against free lines. So its crew may be shown by an older
+  busy or off line, or have no report, and its next shift in the rota may then be expected.
+- A free line that's sent again undoes a bad line with the same time or an earlier one, even after the file
+  has been emptied. Only a copy of the file that's put back in one go leaves the crew unclear.
 - A free crew counts until its shift ends, even if it has to leave for its base sooner, so the map and
   the forecasts overstate cover for as long as that drive takes. So does an expected crew that's moved.
 - **Forecasts and moves trust expected crews to start on time, at their bases.** Once a shift has
