@@ -120,6 +120,12 @@ All are CSV. All but the status file need a header, and a mistake in one stops t
   rota hours, isn't flagged.
 - A held crew that Crews doesn't list, as when the status file can't be read, can't be released until
   it's listed again. Its hold still ends on time.
+- Names that look the same, as with a doubled or no-break space, may be two crews.
+- The status file's header isn't read, so columns in another order may go unnoticed.
+- A call with no line ending is forgotten if it's cut from the file.
+- A county file that's cut short may be accepted, and so is a misnamed one-way column that says `true`.
+- Times show no offset on the night that the clocks go back.
+- In a very large county, each press of Right has its own wait.
 
 ## What's proved, and what's tested
 The proofs start from the county, the status lines and the rota's rows as they've been parsed, and end
