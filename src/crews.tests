@@ -1,4 +1,4 @@
-fn minute(n: Int) -> Moment { Moment.epoch() + 1m * n }
+import ./samples { minute }
 
 fn free_until(end: Int) -> Status { :free(Duty { place: 0, base: 0, shift_end: minute(end) }) }
 

@@ -1,14 +1,7 @@
 import ./crews { FreeCrew }
-import ./samples { Member, Minutes, Sketch, Spot, busy_line, free_line, moment, still_on, valley }
-
-fn desk_with(lines: Str, clock: Str = "12:00") -> Desk {
-  var desk = Desk.new(valley(), Limits { target: 8m, silent_after: 30m }, :live, moment(clock))
-  desk.follow(lines, moment(clock))
-  desk
-}
-
-fn two_free() -> Text {
-  free_line("12:00", "M1", "Ash") + free_line("12:00", "M2", "Dale")
+import ./samples {
+  Member, Minutes, Sketch, Spot, busy_line, desk_with, free_line, moment, still_on, two_free,
+  valley,
 }
 
 test "a call opens a gap" {

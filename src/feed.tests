@@ -1,5 +1,5 @@
 import unicode
-import ./samples { busy_line, free_line, moment, stamp, valley }
+import ./samples { busy_line, free_line, moment, stamp, two_free, valley }
 
 fn Feed.follow(edit self, contents: [u8], clock: Str) -> Text {
   @update(contents, valley(), moment(clock))
@@ -9,10 +9,6 @@ fn Feed.follow(edit self, contents: [u8], clock: Str) -> Text {
 fn Feed.standings(edit self, clock: Str) -> Text {
   when = crews.When { now: moment(clock), at: moment(clock), silent_after: 30m }
   @advance(when.now).map(report => "{report.crew} {report.standing(when).label}").join(", ")
-}
-
-fn two_free() -> Text {
-  free_line("12:00", "M1", "Ash") + free_line("12:00", "M2", "Dale")
 }
 
 test "added lines take effect" {

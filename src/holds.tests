@@ -2,12 +2,10 @@
 // the clock runs. Times here are whole minutes after noon.
 import ./advice { Advice }
 import ./desk { Desk, Limits }
-import ./samples { Brief, Minutes, Remaining, Sketch, Spot, moment, rota_header }
+import ./samples { Brief, Minutes, Remaining, Sketch, Spot, minute, rota_header }
 
 type Few = Int where 0 <= it < 3
 type Step = toggles(Few) | frees(Few, Spot, Remaining) | calls(Few) | waits(Brief) | later | earlier
-
-fn minute(n: Int) -> Moment { moment("12:00") + 1m * n }
 
 test "just the held crews are left out of the moves, and nothing else changes" (
   drawn: Sketch,

@@ -1,7 +1,7 @@
 // Holds the whole desk to a slow model of the rota's rules, as the clock runs. Times here are whole
 // minutes after noon.
 import ./desk { Desk, Limits }
-import ./samples { Brief, Member, Minutes, Relief, Sketch, Spot, moment, rota_header }
+import ./samples { Brief, Member, Minutes, Relief, Sketch, Spot, minute, rota_header }
 
 type Word = free | stale | busy | off | nothing
 
@@ -11,8 +11,6 @@ data Drawn { word: Word, member: Member, shifts: [Relief; 2] }
 
 // A crew's time at one place. A reported one has no start.
 data Stint { crew: Text, place: Spot, base: Spot, start: Int?, end: Int }
-
-fn minute(n: Int) -> Moment { moment("12:00") + 1m * n }
 
 fn Drawn.line(self, name: Str) -> Text {
   free = "{name},free,P{@member.place},P{@member.base},{minute(@member.remaining)}\n"

@@ -1,8 +1,10 @@
-// Small counties for the tests to share.
+// Small counties, status lines and desks for the tests to share.
 import time
 import ./county { County, Place, Road }
 import ./county_files
 import ./crews { Duty, FreeCrew }
+import ./desk { Desk, Limits }
+import ./feed { Mode }
 
 pub type Spot = Int where 0 <= it < 6
 pub type Minutes = Int where 0 <= it <= 12
@@ -125,12 +127,27 @@ pub fn stamp(clock: Str) -> Text { "2027-01-08T{clock}:00Z" }
 
 pub fn moment(clock: Str) -> Moment { time.parse(stamp(clock)) else panic("that's a time") }
 
+// The time `n` minutes after noon.
+pub fn minute(n: Int) -> Moment { moment("12:00") + 1m * n }
+
 // A line that says a crew is free at its base.
 pub fn free_line(clock: Str, crew: Str, place: Str, shift_end: Str = "20:00") -> Text {
-  "{stamp(clock)},{crew},free,{place},{place},{stamp(shift_end)}\n"
+  free_line_at(moment(clock), crew, place, shift_end)
 }
 
-pub fn busy_line(clock: Str, crew: Str) -> Text { "{stamp(clock)},{crew},busy\n" }
+// The same, for a time that needn't be a whole minute.
+pub fn free_line_at(at: Moment, crew: Str, place: Str, shift_end: Str = "20:00") -> Text {
+  "{time.format(at).replace(".000Z", "Z")},{crew},free,{place},{place},{stamp(shift_end)}\n"
+}
+
+// A line with any other status, or with a word that's no status at all.
+pub fn status_line(clock: Str, crew: Str, word: Str) -> Text { "{stamp(clock)},{crew},{word}\n" }
+
+pub fn busy_line(clock: Str, crew: Str) -> Text { status_line(clock, crew, "busy") }
+
+pub fn two_free() -> Text {
+  free_line("12:00", "M1", "Ash") + free_line("12:00", "M2", "Dale")
+}
 
 pub const rota_header = "crew,base,start,end\n"
 
@@ -140,10 +157,34 @@ pub fn shift_row(crew: Str, base: Str, start: Str, end: Str) -> Text {
 
 // A free crew whose shift ends `minutes` after noon.
 pub fn crew(name: Str, place: Size, base: Size, minutes: Int) -> FreeCrew {
-  FreeCrew { name, duty: Duty { place, base, shift_end: moment("12:00") + 1m * minutes } }
+  FreeCrew { name, duty: Duty { place, base, shift_end: minute(minutes) } }
 }
 
 // A crew that's expected at its base from `start` until `end` minutes after noon.
 pub fn expected_crew(name: Str, base: Size, start: Int, end: Int) -> FreeCrew {
-  FreeCrew { ..crew(name, base, base, end), expected_from: moment("12:00") + 1m * start }
+  FreeCrew { ..crew(name, base, base, end), expected_from: minute(start) }
+}
+
+// A desk with the default options, which has read these status lines.
+pub fn desk_with(
+  lines: Str,
+  take land: County = valley(),
+  mode: Mode = :live,
+  clock: Str = "12:00",
+) -> Desk {
+  var made = Desk.new(land, Limits { target: 8m, silent_after: 30m }, mode, moment(clock))
+  made.follow(lines, moment(clock))
+  made
+}
+
+pub fn demo_desk(lines: Str, mode: Mode = :live, clock: Str = "12:00") -> Desk {
+  desk_with(lines, demo(), mode, clock)
+}
+
+// The same, with these rows in its rota.
+pub fn rota_desk(lines: Str, rows: Str, mode: Mode = :live, clock: Str = "12:00") -> Desk {
+  var made = demo_desk(lines, mode, clock)
+  made.follow_rota(rota_header + rows)
+  made.tick(made.now)
+  made
 }

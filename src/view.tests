@@ -1,16 +1,10 @@
 // A Session runs the view with no terminal.
 import random
 import ./county { County, Place, PlaceId }
-import ./desk { Limits }
 import ./feed { Mode }
 import ./samples {
-  busy_line, demo, free_line, moment, road, rota_header, shift_row, stamp, three_towns, valley,
-}
-
-fn desk_with(lines: Str, take land: County = valley()) -> Desk {
-  var made = Desk.new(land, Limits { target: 8m, silent_after: 30m }, :live, moment("12:00"))
-  made.follow(lines, moment("12:00"))
-  made
+  busy_line, demo, demo_desk, desk_with, free_line, free_line_at, moment, road, rota_desk,
+  rota_header, shift_row, stamp, status_line, three_towns, valley,
 }
 
 fn screen_after(take shown: Desk, keys: Str = "", size: (Int, Int) = (80, 24)) -> Text {
@@ -71,24 +65,13 @@ test "a crew whose newer line has gone from the file is listed as a problem" {
   expect text.contains(" 0 of 2 crews free") and text.contains("M1 needs a new line")
 }
 
-fn demo_desk(lines: Str, mode: Mode, clock: Str) -> Desk {
-  var made = Desk.new(demo(), Limits { target: 8m, silent_after: 30m }, mode, moment(clock))
-  made.follow(lines, moment(clock))
-  made
-}
-
-fn m1_free(time: Str = "12:00") -> Text {
-  "2027-01-08T{time}Z,M1,free,Old Town,Old Town,2027-01-08T20:00Z\n"
-}
-
-fn m1_says(status: Str) -> Text { "2027-01-08T12:00Z,M1,{status}\n" }
-
 test "a free line that's sent again doesn't undo a call or a rest in the same minute" {
   (status, mode) = (each("busy", "resting"), each(Mode.all))
-  out = demo_desk(m1_free() + m1_says(status), mode, "12:01")
+  free = free_line("12:00", "M1", "Old Town")
+  out = demo_desk(free + status_line("12:00", "M1", status), mode, "12:01")
   expect listed(out, :crews).contains("M1 {status}") and out.lines.problem_count() == 0
 
-  repeated = demo_desk(m1_free() + m1_says(status) + m1_free(), mode, "12:01")
+  repeated = demo_desk(free + status_line("12:00", "M1", status) + free, mode, "12:01")
   expect listed(repeated, :crews).contains("M1 unclear see Problems")
   expect screen_after(repeated).contains("8 min: 0 of") and repeated.lines.problem_count() == 1
   expect listed(repeated, :problems)
@@ -96,38 +79,44 @@ test "a free line that's sent again doesn't undo a call or a rest in the same mi
 }
 
 test "a free line that's a second later than a call frees the crew" {
-  lines = m1_free() + m1_says("busy") + m1_free() + m1_free("12:00:01")
+  free = free_line("12:00", "M1", "Old Town")
+  lines =
+    free + busy_line("12:00", "M1") + free + free_line_at(moment("12:00") + 1s, "M1", "Old Town")
   text = screen_after(demo_desk(lines, each(Mode.all), "12:01"), "c")
   expect text.contains("M1 free") and text.contains("8 min: 37,900 of")
 }
 
 test "a relief crew takes over a name in the minute that it goes off" {
-  shown = demo_desk(m1_says("off") + m1_free(), each(Mode.all), "12:01")
+  shown = demo_desk(
+    status_line("12:00", "M1", "off") + free_line("12:00", "M1", "Old Town"),
+    each(Mode.all),
+    "12:01",
+  )
   text = screen_after(shown, "c")
   expect text.contains("M1 free") and text.contains("8 min: 37,900 of")
   expect shown.lines.problem_count() == 0
 }
 
 test "deleting a call doesn't free its crew by a line with the same time" {
+  free = free_line("12:00", "M1", "Old Town")
   m2_free = free_line("12:00", "M2", "Eastwick")
-  var shown = demo_desk(m1_free() + m1_says("busy") + m2_free, :live, "12:01")
-  shown.follow((m1_free() + m2_free).into_bytes(), moment("12:01"))
+  var shown = demo_desk(free + busy_line("12:00", "M1") + m2_free, :live, "12:01")
+  shown.follow((free + m2_free).into_bytes(), moment("12:01"))
   expect listed(shown, :crews).contains("M1 unclear see Problems M2 free")
   expect listed(shown, :problems).contains("M1 needs a new line")
 
-  shown.follow((m1_free() + m2_free + m1_free("12:01")).into_bytes(), moment("12:01"))
+  shown.follow(
+    (free + m2_free + free_line("12:01", "M1", "Old Town")).into_bytes(),
+    moment("12:01"),
+  )
   expect listed(shown, :crews).contains("M1 free") and shown.lines.problem_count() == 0
-}
-
-fn free_at_ring_road(crew: Str, at: Moment) -> Text {
-  "{at},{crew},free,Ring Road,Ring Road,{stamp("20:00")}\n"
 }
 
 test "a free line that's sent again doesn't undo a call, though its sender's clock is fast" {
   noon = moment("12:00")
   var contents = each("", free_line("11:55", "M1", "Ring Road"))
-  var shown = demo_desk(contents, :live, "12:00")
-  free = free_at_ring_road("M1", noon + 70s)
+  var shown = demo_desk(contents)
+  free = free_line_at(noon + 70s, "M1", "Ring Road")
   for (line, now) in [(free, noon), ("{noon + 76s},M1,busy\n", noon + 6s)] {
     contents.add(line)
     shown.follow(contents, now)
@@ -144,7 +133,7 @@ test "a free line that's sent again doesn't undo a call, though its sender's clo
     expect shown.shown.covered == 0 and headings(shown).is_empty() and not has_no_problem(shown)
   }
 
-  contents.add(free_at_ring_road("M1", noon + 100s))
+  contents.add(free_line_at(noon + 100s, "M1", "Ring Road"))
   shown.follow(contents, noon + 100s)
   expect shown.shown.covered == 27_800
 }
@@ -152,7 +141,7 @@ test "a free line that's sent again doesn't undo a call, though its sender's clo
 test "a call that's dated ahead holds until its time, unless that's over 15 minutes away" {
   (ahead, covered) = each((10m, 0), (15m, 0), (15m + 1s, 27_800), (24h, 27_800))
   var contents = free_line("11:55", "M1", "Ring Road")
-  var shown = demo_desk(contents, :live, "12:00")
+  var shown = demo_desk(contents)
   contents.add("{moment("12:00") + ahead},M1,busy\n")
   shown.follow(contents, moment("12:00"))
   expect shown.shown.covered == 0 and listed(shown, :problems).contains("Line 2: it's dated in the")
@@ -163,14 +152,14 @@ test "a call that's dated ahead holds until its time, unless that's over 15 minu
   expect listed(shown, :problems).contains("Line 3: it says free") == (covered == 0)
 
   later = moment("12:01") + min(ahead, 15m)
-  contents.add(free_at_ring_road("M1", later))
+  contents.add(free_line_at(later, "M1", "Ring Road"))
   shown.follow(contents, later)
   expect shown.shown.covered == 27_800
 }
 
 test "a garbled call isn't forgotten when the file is emptied before its crew reports" {
   (crew, rest) = each(("Medic 1", ",Medic 1 busy"), ("Medic 1", " Medic 1 busy"), ("M1", ",M1busy"))
-  var shown = demo_desk("", :live, "12:00")
+  var shown = demo_desk("")
   shown.follow("{stamp("12:00")}{rest}\n", moment("12:00"))
   shown.follow("", moment("12:00") + 2s)
   late = free_line("11:59", crew, "Ring Road")
@@ -184,7 +173,7 @@ test "a garbled call isn't forgotten when the file is emptied before its crew re
 
 test "a garbled call isn't forgotten when an older copy of the file is put back" {
   first_copy = free_line("11:59", "Medic 1", "Ring Road")
-  var shown = demo_desk(first_copy, :live, "12:00")
+  var shown = demo_desk(first_copy)
   shown.follow("", moment("12:00"))
   shown.follow("{stamp("12:00")},Medic 1 busy\n", moment("12:00"))
   shown.follow(first_copy, moment("12:00") + 2s)
@@ -365,11 +354,11 @@ const five_moves: List<Text> = [
 ]
 
 test "a move that may lose cover if one above it is skipped has a warning" {
-  expect headings(demo_desk(five_crews(), :live, "12:00")) == five_moves
+  expect headings(demo_desk(five_crews())) == five_moves
 }
 
 test "the warning is a line of its own, in a warning color" {
-  shown = demo_desk(five_crews(), :live, "12:00")
+  shown = demo_desk(five_crews())
   var session = ui.Session.new((side_width, 60))
   frame =
     session.render((edit provider) => with ui.View = edit provider { show_list(:moves, shown) })
@@ -379,13 +368,12 @@ test "the warning is a line of its own, in a warning color" {
 }
 
 test "moves that gain whichever are made have no warning" {
-  expect headings(demo_desk(lineup(["Old Town"; 4]), :live, "12:00"))
+  expect headings(demo_desk(lineup(["Old Town"; 4])))
     == ["M1 to Stonebridge +25,800", "M2 to Elm Park +15,600", "M3 to Eastwick +9,000"]
 }
 
 test "a forecast's moves have warnings of their own" {
-  var shown =
-    demo_desk(five_crews() + free_line("12:00", "M6", "Elm Park", "13:00"), :live, "12:00")
+  var shown = demo_desk(five_crews() + free_line("12:00", "M6", "Elm Park", "13:00"))
   expect headings(shown).size == 5 and headings(shown)[4] == "M6 to Northgate +1,100!"
   expect listed(shown, :moves).count(warning) == 1
   shown.show_later()
@@ -395,7 +383,7 @@ test "a forecast's moves have warnings of their own" {
 test "a warning appears as soon as the clock puts the move's arrival at a shift end" {
   lines = lineup(["Old Town", "Fernhill", "Fernhill", "Mere End"])
     + free_line("12:00", "M5", "Stonebridge", "12:14")
-  var shown = demo_desk(lines, :live, "12:00")
+  var shown = demo_desk(lines)
   above: List<Text> = ["M2 to Stonebridge +18,800", "M3 to Elm Park +11,600"]
   expect headings(shown) == above + ["M4 to Eastwick +2,100"]
   shown.tick(moment("12:01") - 1ms)
@@ -471,7 +459,7 @@ test "a move gains whichever of those above it are made, or else warns just as i
     lines.add("{now},M{number},free,{place},{place},{now + remaining}\n")
   }
 
-  var shown = demo_desk(lines, :live, "12:00")
+  var shown = demo_desk(lines)
   if each(false, true) {
     rows = List.filled_by(3, number => {
       start = now + 1m * (1 + rng.below(20))
@@ -542,14 +530,6 @@ test "the map marks the move that's picked" {
   expect screen_after(shown, "\x1b[B").contains("▓+")
 }
 
-// The demo county, with these status lines and rota rows.
-fn rota_desk(lines: Str, rows: Str, clock: Str = "12:00", mode: Mode = :live) -> Desk {
-  var made = demo_desk(lines, mode, clock)
-  made.follow_rota(rota_header + rows)
-  made.tick(made.now)
-  made
-}
-
 // M1 is at Ring Road, and M2 at Stonebridge until 13:00, when M3 is to start at Eastwick.
 fn handover_lines() -> Text {
   free_line("12:00", "M1", "Ring Road") + free_line("12:00", "M2", "Stonebridge", "13:00")
@@ -579,7 +559,7 @@ const handover_timeline =
   "Now 51.4% → 13:00 M2 off, M3 on 49.0% → 20:00 M1 off 22.3% → 21:00 M3 off 0.0%"
 
 test "an expected crew's start and end have forecasts, which count it" {
-  shown = rota_desk(handover_lines(), handover_rows(), "12:00", each(Mode.all))
+  shown = rota_desk(handover_lines(), handover_rows(), each(Mode.all))
   expect shown.shown.covered == 53_600 and has_no_problem(shown)
   expect screen_after(shown).lines()[1] == handover_timeline
 
@@ -633,10 +613,10 @@ test "a crew's next shift is expected only if it's off duty or will be by then" 
     ),
     (free_line("12:00", "M1", "Ring Road", "13:30"), "Now 26.6% → 13:30 M1 off 0.0%"),
     (free_line("11:00", "M1", "Ring Road", "13:00"), "Now 0.0%"),
-    (m1_says("busy"), "Now 0.0%"),
-    (m1_says("resting"), "Now 0.0%"),
-    (m1_says("off") + m1_says("bussy"), "Now 0.0%"),
-    (m1_says("off"), relieved),
+    (busy_line("12:00", "M1"), "Now 0.0%"),
+    (status_line("12:00", "M1", "resting"), "Now 0.0%"),
+    (status_line("12:00", "M1", "off") + status_line("12:00", "M1", "bussy"), "Now 0.0%"),
+    (status_line("12:00", "M1", "off"), relieved),
     (free_line("11:00", "m1", "Ring Road", "12:00"), relieved),
   )
   expect timeline_of(rota_desk(lines, rows)) == expected
@@ -708,7 +688,7 @@ test "a crew isn't sent to a gap that relief will have closed when it arrives" {
   lines = free_line("12:00", "M1", "Eastwick") + free_line("12:00", "M2", "Old Town", "12:10")
   rows =
     shift_row("M1", "Eastwick", "08:00", "20:00") + shift_row("M2", "Old Town", "08:00", "12:10")
-  var shown = demo_desk(lines, each(Mode.all), "12:00")
+  var shown = demo_desk(lines, each(Mode.all))
   expect headings(shown) == ["M1 to Old Town +14,600"] and shown.shown.covered == 61_200
 
   shown.follow_rota(rota_header + rows + shift_row("M3", "Old Town", "12:10", "20:00"))
@@ -772,7 +752,7 @@ test "a move stops counting on a crew as soon as it has failed to start" {
 
 test "a relief crew is missing until it reports, and counts only then" {
   (lines, mode) = (handover_lines() + free_line("13:00", "M1", "Ring Road"), each(Mode.all))
-  late = rota_desk(lines, handover_rows(), "13:01", mode)
+  late = rota_desk(lines, handover_rows(), mode, "13:01")
   expect listed(late, :crews)
     .ends_with("M2 off duty shift end 13:00 M3 missing due at Eastwick at 13:00")
   expect colors_of("missing", late, :crews) == [:yellow]
@@ -780,7 +760,7 @@ test "a relief crew is missing until it reports, and counts only then" {
   expect timeline_of(late) == "Now 26.6% → 20:00 M1 off 0.0%"
 
   came =
-    rota_desk(lines + free_line("13:00", "M3", "Eastwick", "21:00"), handover_rows(), "13:01", mode)
+    rota_desk(lines + free_line("13:00", "M3", "Eastwick", "21:00"), handover_rows(), mode, "13:01")
   expect came.present.covered == 51_100 and has_no_problem(came)
 }
 
@@ -791,9 +771,9 @@ test "only a crew that's off duty or has no report is missing, from its start un
     (free_line("11:00", "M1", "Harbor", "12:00"), true),
     (free_line("11:00", "M1", "Harbor"), false),
     (free_line("12:00", "M1", "Harbor"), false),
-    (m1_says("busy"), false),
-    (m1_says("resting"), false),
-    (m1_says("busy") + m1_says("bussy"), false),
+    (busy_line("12:00", "M1"), false),
+    (status_line("12:00", "M1", "resting"), false),
+    (busy_line("12:00", "M1") + status_line("12:00", "M1", "bussy"), false),
   )
   (start, end, is_running) =
     each(("12:00", "12:01", true), ("12:01", "20:00", false), ("08:00", "12:00", false))
@@ -828,8 +808,6 @@ test "the rota's problems are listed above the status file's" {
 
 const down = "\x1b[B"
 
-fn replay_from_noon(lines: Str) -> Desk { demo_desk(lines, :replay, "12:00") }
-
 fn press(edit shown: Desk, keys: Str) { _ = type_keys(edit shown, keys) }
 
 fn six_crews() -> Text {
@@ -837,7 +815,7 @@ fn six_crews() -> Text {
 }
 
 test "a move at the foot of the list isn't shown without its warning" {
-  shown = replay_from_noon(six_crews())
+  shown = demo_desk(six_crews(), :replay)
   expect headings(shown)[4] == "M6 to Eastwick +1,300!"
   text = screen_after(shown)
   expect has_move(text, "4. M2 to Mere End") and text.contains("but 1,200 lose cover")
@@ -855,7 +833,7 @@ fn held_line(shown: Desk) -> Text? {
 }
 
 test "h takes the picked move off the list, and its crew is still cover" {
-  var shown = replay_from_noon(lineup(["Ring Road"]))
+  var shown = demo_desk(lineup(["Ring Road"]), :replay)
   expect headings(shown) == ["M1 to Old Town +10,100"] and held_line(shown) is none
   text = type_keys(edit shown, "h")
   expect headings(shown).is_empty() and text.contains("\nHeld: M1")
@@ -872,7 +850,7 @@ test "h takes the picked move off the list, and its crew is still cover" {
 }
 
 test "several crews can be held, and one released from Crews" {
-  var shown = replay_from_noon(lineup(["Ring Road", "Eastwick"]))
+  var shown = demo_desk(lineup(["Ring Road", "Eastwick"]), :replay)
   expect headings(shown) == ["M1 to Old Town +10,100", "M2 to Stonebridge +2,500"]
   first = type_keys(edit shown, "h")
   expect has_only_move(first, "M2 to Stonebridge +2,500") and held_line(shown) == "M1"
@@ -884,14 +862,14 @@ test "several crews can be held, and one released from Crews" {
 }
 
 test "h holds the move that's picked, and the pick stays on the list" {
-  var shown = replay_from_noon(lineup(["Ring Road", "Eastwick"]))
+  var shown = demo_desk(lineup(["Ring Road", "Eastwick"]), :replay)
   expect screen_after(shown, "{down}hh").contains("\nHeld: M1, M2")
   press(edit shown, "{down}h")
   expect headings(shown) == ["M1 to Old Town +10,100"] and held_line(shown) == "M2"
 }
 
 test "the moves below a held crew's no longer count on it" {
-  var shown = replay_from_noon(lineup(["Old Town"; 4]))
+  var shown = demo_desk(lineup(["Old Town"; 4]), :replay)
   expect headings(shown)[..2] == ["M1 to Stonebridge +25,800", "M2 to Elm Park +15,600"]
   press(edit shown, "h")
   expect headings(shown)
@@ -899,7 +877,7 @@ test "the moves below a held crew's no longer count on it" {
 }
 
 test "Held names every crew, however many there are, above the moves that are left" {
-  var shown = replay_from_noon(lineup(["Old Town"; 40]))
+  var shown = demo_desk(lineup(["Old Town"; 40]), :replay)
   names = List.filled_by(39, number => "M{number + 2}")
   for name in names { shown.toggle_hold(name) }
   expect held_line(shown) == names.sorted().join(", ")
@@ -907,7 +885,7 @@ test "Held names every crew, however many there are, above the moves that are le
 }
 
 test "each hold has its own 20 minutes" {
-  var shown = replay_from_noon(lineup(["Ring Road", "Eastwick"]))
+  var shown = demo_desk(lineup(["Ring Road", "Eastwick"]), :replay)
   press(edit shown, "c{down}h")
   shown.tick(moment("12:10"))
   press(edit shown, "ch")
@@ -920,7 +898,7 @@ test "each hold has its own 20 minutes" {
 
 test "a hold lasts whatever its crew reports" {
   later = busy_line("12:02", "M1") + free_line("12:07", "M1", "Eastwick")
-  var shown = replay_from_noon(lineup(["Ring Road"]) + later)
+  var shown = demo_desk(lineup(["Ring Road"]) + later, :replay)
   press(edit shown, "h")
   shown.tick(moment("12:05"))
   expect shown.shown.covered == 0 and held_line(shown) == "M1"
@@ -939,7 +917,7 @@ fn two_going_off() -> Text {
 }
 
 test "a forecast holds a crew only until its hold ends" {
-  var shown = replay_from_noon(two_going_off())
+  var shown = demo_desk(two_going_off(), :replay)
   press(edit shown, "ch")
   expect headings(shown) == ["M3 to Stonebridge +11,500"]
   expect timeline_of(shown)
@@ -955,7 +933,7 @@ test "a forecast holds a crew only until its hold ends" {
 }
 
 test "h does nothing on Gaps or Problems, on a crew that isn't free, or in a forecast" {
-  shown = replay_from_noon(two_going_off() + busy_line("12:00", "M4") + each("", "oops\n"))
+  shown = demo_desk(two_going_off() + busy_line("12:00", "M4") + each("", "oops\n"), :replay)
   (keys, back) =
     each(("g", "m"), ("p", "m"), ("c{down.repeat(3)}", "m"), (right, left), ("c{right}", "{left}m"))
   expect screen_after(shown, "{keys}h") == screen_after(shown, keys)
@@ -963,14 +941,14 @@ test "h does nothing on Gaps or Problems, on a crew that isn't free, or in a for
 }
 
 test "h doesn't release a crew in a forecast, or hold one with nothing picked" {
-  shown = replay_from_noon(two_going_off())
+  shown = demo_desk(two_going_off(), :replay)
   expect screen_after(shown, "ch{right}h{left}m").contains("\nHeld: M1")
-  expect not screen_after(replay_from_noon(""), each("hm", "chm")).contains("Held")
-  expect not screen_after(replay_from_noon(lineup(["Old Town"])), "h").contains("Held")
+  expect not screen_after(demo_desk("", :replay), each("hm", "chm")).contains("Held")
+  expect not screen_after(demo_desk(lineup(["Old Town"]), :replay), "h").contains("Held")
 }
 
 test "only the present's line of keys has h" {
-  (shown, tab) = (replay_from_noon(two_going_off()), each("m", "g", "c", "p"))
+  (shown, tab) = (demo_desk(two_going_off(), :replay), each("m", "g", "c", "p"))
   expect screen_after(shown, tab).contains("h hold")
   expect not screen_after(shown, "{tab}{right}").contains("h hold")
 }
@@ -1073,7 +1051,7 @@ test "in a window of any size, each move in view is whole, or says that it's cut
 }
 
 test "the keys reach every move, and the picked one is whole wherever there's room for it" {
-  var desk = Sitting.new(replay_from_noon(six_crews()), each((80, 24), (80, 15), (24, 24)))
+  var desk = Sitting.new(demo_desk(six_crews(), :replay), each((80, 24), (80, 15), (24, 24)))
   whole = listed_moves(desk.shown)
   expect whole.size == 5
   for (keys, number) in [
@@ -1108,12 +1086,12 @@ fn picked_rows(frame: tui.Frame) -> Text {
 }
 
 test "a window with next to no room for the list shows no part of a move" {
-  var desk = Sitting.new(replay_from_noon(six_crews()), (30, 7))
+  var desk = Sitting.new(demo_desk(six_crews(), :replay), (30, 7))
   expect moves_in_view(desk.press()).is_empty()
 }
 
 test "a move that's too tall for the list shows what it can, and says that it's cut short" {
-  shown = replay_from_noon(six_crews())
+  shown = demo_desk(six_crews(), :replay)
   var desk = Sitting.new(shown, (80, 11))
   expect list_rows(desk.press(down.repeat(4))).map(row => row.words().list().join(" "))
     == ["5. M6 to Eastwick +1,300", "5 min from Newlands", "cut short"]
@@ -1162,7 +1140,7 @@ test "no news passes the pick to another crew, and h holds the one that's highli
 ) {
   var lines = free_line("12:00", "M2", stations[starts[0]], "12:30")
     + free_line("12:00", "M4", stations[starts[1]])
-  var desk = Sitting.new(demo_desk(lines, :live, "12:00"), (80, 40)), has_left = false
+  var desk = Sitting.new(demo_desk(lines), (80, 40)), has_left = false
   letter = if is_on_crews { "c" } else { "m" }
   _ = desk.press(letter)
   for (turn, news) in steps {
@@ -1195,7 +1173,7 @@ test "no news passes the pick to another crew, and h holds the one that's highli
 }
 
 test "once the picked crew has left Crews, the list's keys pick again" {
-  var desk = Sitting.new(demo_desk(lineup(["Ring Road", "Eastwick", "Harbor"]), :live, "12:00"))
+  var desk = Sitting.new(demo_desk(lineup(["Ring Road", "Eastwick", "Harbor"])))
   expect picked_crew(desk.press("c{down}")) == "M2"
   desk.shown.follow(
     lineup(["Ring Road", "Eastwick", "Harbor"]).replace("M2", "M4").into_bytes(),
@@ -1219,7 +1197,7 @@ test "once the picked crew has left Crews, the list's keys pick again" {
 }
 
 test "the first move to be listed is picked, and a forecast keeps the picked row" {
-  var desk = Sitting.new(demo_desk("", :live, "12:00"))
+  var desk = Sitting.new(demo_desk(""))
   _ = desk.press()
   desk.shown.follow(two_going_off().into_bytes(), moment("12:00"))
   expect picked_rows(desk.press()).starts_with("1. ")
