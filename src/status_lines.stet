@@ -150,7 +150,8 @@ fn place_in(land: County, cell: Str, column: Str) -> PlaceId {
 // A comment or a header with no line ending runs into the next line, which mustn't be skipped too.
 fn skip(text: Str) -> Report? {
   parts = stretches(text)
-  is_commented_out = parts[0].key.trim_chars(separators).trim() == "#"
+  is_commented_out =
+    parts[0].key.trim_chars(separators).trim() == "#" and not has_times_run_together(text)
   for number, part in parts {
     if number == 0 or (number == 1 and is_commented_out) { continue }
     if part.key.split_in(separators).any(cell => is_status(cell.trim())) {
@@ -159,6 +160,18 @@ fn skip(text: Str) -> Report? {
   }
 
   none
+}
+
+// Whether the first time in `text` is really one that was cut off, and the start of the next line's
+// date. In `12:00:00.2027-01-08`, the year and the month pass for a fraction and an offset.
+fn has_times_run_together(text: Str) -> Bool {
+  start = text.bytes.find_where(byte => byte.is_digit()) else return false
+  (_, size) = leading_time(text.bytes[start..]) else return false
+  for at in start + 1..start + size {
+    if starts_with_date(text.bytes[at..]) { return true }
+  }
+
+  false
 }
 
 fn is_status(cell: Str) -> Bool { status_words.any(word => word == cell) }

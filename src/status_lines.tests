@@ -109,6 +109,13 @@ test "a line is never skipped along with whatever it was added to" (note: Text, 
   expect not times_for_m1(line).is_empty()
 }
 
+test "a commented-out line that's cut off in its time doesn't hide the next line" {
+  whole = "# 2027-01-08T{each("12:00:00.000Z", "12:00:00+00:00", "12:00-0100")},M2,off"
+  for size in 3..=whole.size {
+    expect parse(whole.first_bytes(size) + busy_line("12:05", "M1"), valley()) fails BadLine { .. }
+  }
+}
+
 test "no bytes make it panic" (line: List<u8>) {
   _ = parse(line, valley()) catch _ { none }
   _ = mentions(line, m1_and_m2())
