@@ -25,13 +25,13 @@ test "just the held crews are left out of the moves, and nothing else changes" (
   var plain = Desk.new(land, limits, :live, minute(0))
   if each(false, true) { plain.follow_rota(rota_header + rows) }
   plain.follow(lines, minute(0))
-  var shown = copy plain
+  var desk = copy plain
   for step in steps {
     match step {
       :toggles(crew) => {
         is_free = plain.present.crews().any(free => free.name == "M{crew}")
         ends[crew] = if is_free and ends[crew] <= now { now + 20 } else { now }
-        shown.toggle_hold("M{crew}")
+        desk.toggle_hold("M{crew}")
       }
       :frees(crew, place, remaining) => {
         lines.add("{minute(now)},M{crew},free,P{place},P{place},{minute(now + remaining)}\n")
@@ -40,29 +40,29 @@ test "just the held crews are left out of the moves, and nothing else changes" (
       :waits(minutes) => now += minutes
       :later => {
         plain.show_later()
-        shown.show_later()
+        desk.show_later()
       }
       :earlier => {
         plain.show_earlier()
-        shown.show_earlier()
+        desk.show_earlier()
       }
     }
 
     // A key has to take effect with no tick.
     if step is :frees(_, _, _) | :calls(_) | :waits(_) {
       plain.follow(lines, minute(now))
-      shown.follow(lines, minute(now))
+      desk.follow(lines, minute(now))
     }
 
-    expect shown.present.covered == plain.present.covered
-    expect shown.shown.covered == plain.shown.covered and shown.shown.depths == plain.shown.depths
-    expect shown.shown.gaps == plain.shown.gaps and shown.advice.extra == plain.advice.extra
-    expect shown.shift_changes == plain.shift_changes
+    expect desk.present.covered == plain.present.covered
+    expect desk.shown.covered == plain.shown.covered and desk.shown.depths == plain.shown.depths
+    expect desk.shown.gaps == plain.shown.gaps and desk.advice.extra == plain.advice.extra
+    expect desk.shift_changes == plain.shift_changes
 
     at = plain.when().at
     names = [0, 1, 2].filter(crew => at < minute(ends[crew])).map(crew => "M{crew}")
-    expect shown.holds.names(at) == names
-    expect not shown.advice.suggestions.any(advised => names.has(advised.crew.name))
+    expect desk.holds.names(at) == names
+    expect not desk.advice.suggestions.any(advised => names.has(advised.crew.name))
 
     // planner.tests has the slow model of a plan with crews held.
     held = List
@@ -70,6 +70,6 @@ test "just the held crews are left out of the moves, and nothing else changes" (
       .filter(unit => names.has(plain.shown.team[unit].crew.name))
     posts = land.posts(limits.target)
     fresh = Advice.new(land, posts, plain.shown, held, plain.findings.expected, at, limits.target)
-    expect shown.advice.suggestions == fresh.suggestions
+    expect desk.advice.suggestions == fresh.suggestions
   }
 }

@@ -6,6 +6,9 @@ import time
 import unix { FakeTerminal }
 import extra/tui
 import ./samples { busy_line, demo_places, demo_roads, free_line, rota_header, shift_row }
+import ./screens { down, single_spaced }
+
+const control_c = "\x03"
 
 fn disk_with_county() -> FakeDisk {
   var disk = FakeDisk.new()
@@ -33,7 +36,7 @@ test "q quits, and the terminal is put back" {
 
 test "Ctrl-C isn't a success" {
   run_as_written()
-  Stdin.after(1s, "\x03")
+  Stdin.after(1s, control_c)
   expect main() == 130
 }
 
@@ -291,7 +294,7 @@ test "the demo loses the east of the county to a call, and suggests a move there
 test "the demo's moves at 17:55 allow for M3 going off at 18:00" {
   replay_demo("2027-01-08T17:55Z")
   while_running(() => {
-    list = shown().lines().map(line => line.words().list().join(" ")).join("\n")
+    list = shown().lines().map(line => single_spaced(line)).join("\n")
     expect list.contains("1. M2 to Stonebridge +4,800") and not list.contains("\n3. ")
     expect list.contains("2. M7 to Fernhill +1,000") and list.contains("but 1,900 lose cover")
   })
@@ -327,7 +330,7 @@ test "in a replay, a hold ends with the fourth skip, and no file is written" {
   expect Fs.files == before
 }
 
-fn words_shown() -> Text { shown().words().list().join(" ") }
+fn words_shown() -> Text { single_spaced(shown()) }
 
 test "h holds the crew that was picked, though another has been listed above it since" {
   replay_demo("2027-01-08T12:00Z")
@@ -338,7 +341,7 @@ test "h holds the crew that was picked, though another has been listed above it 
       + free_line("12:02", "M1", "Harbor"),
   )
   while_running(() => {
-    Stdin.after(0s, "c\x1b[Bnhm")
+    Stdin.after(0s, "c{down}nhm")
     text = words_shown()
     expect text.contains("Held: M3") and text.contains("1. M2 to Elm Park +8,100")
     expect text.contains("2. M1 to Old Town +1,500")
@@ -362,7 +365,7 @@ test "h holds nobody once the picked move has gone, until another is picked" {
     text = words_shown()
     expect not text.contains("Held") and text.contains("1. M2 to Old Town +14,600")
     expect not text.contains("+ won")
-    Stdin.after(0s, "\x1b[Bh")
+    Stdin.after(0s, "{down}h")
     expect words_shown().contains("Held: M2")
   })
 }

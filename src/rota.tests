@@ -56,10 +56,10 @@ fn on_at(stints: [Stint], at: Int) -> List<Stint> {
 fn spots(stints: [Stint], at: Int) -> List<Spot> { on_at(stints, at).map(stint => stint.place) }
 
 // Makes the listed moves from the top down, and counts who is covered as each one arrives.
-fn expect_true_moves(shown: Desk, sketch: Sketch, stints: [Stint], at: Int, target: Minutes) {
+fn expect_true_moves(desk: Desk, sketch: Sketch, stints: [Stint], at: Int, target: Minutes) {
   minutes = sketch.minutes()
   var made = copy stints
-  for number, advised in shown.advice.suggestions {
+  for number, advised in desk.advice.suggestions {
     own = stints.find_where(
       stint => stint.crew == advised.crew.name and on_at(stints, at).has(stint)
     ) else panic("only a crew that's on shift can be moved")
@@ -82,15 +82,15 @@ fn expect_true_moves(shown: Desk, sketch: Sketch, stints: [Stint], at: Int, targ
 
     without_relief = sketch.reached(spots(on_at(made, at), arrival), target)
     relying = sketch.reached([stint.place], target).intersection(has).difference(without_relief)
-    expect shown.relying_on_relief(number)
+    expect desk.relying_on_relief(number)
       == relying.keys().sum(area => Int(sketch.populations[area]))
   }
 }
 
-fn expect_true_forecasts(shown: Desk, sketch: Sketch, stints: [Stint], target: Minutes) {
+fn expect_true_forecasts(desk: Desk, sketch: Sketch, stints: [Stint], target: Minutes) {
   times =
     Set.of(stints.map(stint => stint.end) + stints.filter_map(stint => stint.start)).keys().sorted()
-  expect shown.shift_changes.map(change => (change.at, change.covered))
+  expect desk.shift_changes.map(change => (change.at, change.covered))
     == times.map(at => (minute(at), sketch.covered(spots(stints, at), target)))
 }
 
@@ -112,26 +112,26 @@ test "forecasts and moves agree with the slow model, and the present is as with 
 
   limits = Limits { target: 1m * target, silent_after: 3h }
   var plain = Desk.new(sketch.county(), limits, :live, minute(0))
-  var shown = Desk.new(sketch.county(), limits, :live, minute(0))
-  shown.follow_rota(rota_header + rows)
+  var desk = Desk.new(sketch.county(), limits, :live, minute(0))
+  desk.follow_rota(rota_header + rows)
   for (looks_ahead, wait) in steps {
     plain.follow(lines, minute(now))
-    shown.follow(lines, minute(now))
-    if looks_ahead { shown.show_later() }
+    desk.follow(lines, minute(now))
+    if looks_ahead { desk.show_later() }
 
     var stints = List<Stint>()
     for number, crew in team { stints.append(crew.counted("M{number}", now)) }
-    at = (shown.when().at - minute(0)) / 1m
-    names = shown.shown.crews().map(crew => crew.name)
+    at = (desk.when().at - minute(0)) / 1m
+    names = desk.shown.crews().map(crew => crew.name)
     expect names == on_at(stints, at).map(stint => stint.crew) and Set.of(names).size == names.size
-    expect shown.shown.covered == sketch.covered(spots(stints, at), target)
-    expect_true_forecasts(shown, sketch, stints, target)
-    expect_true_moves(shown, sketch, stints, at, target)
+    expect desk.shown.covered == sketch.covered(spots(stints, at), target)
+    expect_true_forecasts(desk, sketch, stints, target)
+    expect_true_moves(desk, sketch, stints, at, target)
 
-    expect shown.present.covered == plain.shown.covered
-    if shown.chosen is none {
-      expect shown.shown.depths == plain.shown.depths and shown.shown.gaps == plain.shown.gaps
-      expect shown.advice.extra == plain.advice.extra
+    expect desk.present.covered == plain.shown.covered
+    if desk.chosen is none {
+      expect desk.shown.depths == plain.shown.depths and desk.shown.gaps == plain.shown.gaps
+      expect desk.advice.extra == plain.advice.extra
     }
 
     now += wait / 4

@@ -10,7 +10,7 @@ import ./timeline { ShiftChange }
 import ./whole_list { Window }
 import ./words
 
-const side_width = 32
+pub const side_width = 32
 const max_zoom = 6
 const strong = Style { bold: true }
 const forecast = Style { color: :magenta, bold: true, reverse: true }

@@ -1,4 +1,3 @@
-// A Session runs the view with no terminal.
 import random
 import ./county { County, Place, PlaceId }
 import ./feed { Mode }
@@ -6,20 +5,10 @@ import ./samples {
   busy_line, demo, demo_desk, desk_with, free_line, free_line_at, moment, road, rota_desk,
   rota_header, shift_row, stamp, status_line, three_towns, valley,
 }
-
-fn screen_after(take shown: Desk, keys: Str = "", size: (Int, Int) = (80, 24)) -> Text {
-  type_keys(edit shown, keys, size)
-}
-
-// Returns the text on a new screen after these keys are typed, with each run of spaces as one.
-fn type_keys(edit shown: Desk, keys: Str, size: (Int, Int) = (80, 24)) -> Text {
-  var screen = Screen { local: Zone.new_utc() }, session = ui.Session.new(size)
-  session.send_keys(keys)
-  frame = session.render((edit provider) => with ui.View = edit provider {
-    show(edit shown, edit screen)
-  })
-
-  frame.text().lines().map(line => line.words().list().join(" ")).join("\n")
+import ./screens {
+  Sitting, colors_of, down, end_key, escape, has_move, has_no_problem, has_only_move, headings,
+  held_line, home, left, list_keys, list_rows, listed, listed_moves, page_down, page_up,
+  picked_rows, right, screen_after, single_spaced, timeline_of, type_keys, up, warning,
 }
 
 fn one_out() -> Text { free_line("11:55", "M1", "Ash") + busy_line("11:50", "M2") }
@@ -52,16 +41,16 @@ test "a crew that isn't free is listed as what it is, and adds no cover" {
 }
 
 test "a bad line is flagged on every tab, and can't send the terminal commands" {
-  shown = desk_with(one_out() + free_line("12:00", "M1", "\x1b[2J"))
-  expect screen_after(shown).contains("Problems 1!")
-  text = screen_after(shown, "p")
+  desk = desk_with(one_out() + free_line("12:00", "M1", "\x1b[2J"))
+  expect screen_after(desk).contains("Problems 1!")
+  text = screen_after(desk, "p")
   expect text.contains("Line 3: there's no place") and not text.contains("\x1b")
 }
 
 test "a crew whose newer line has gone from the file is listed as a problem" {
-  var shown = desk_with(one_out() + busy_line("11:58", "M1"))
-  shown.follow(one_out(), moment("12:00"))
-  text = screen_after(shown, "p")
+  var desk = desk_with(one_out() + busy_line("11:58", "M1"))
+  desk.follow(one_out(), moment("12:00"))
+  text = screen_after(desk, "p")
   expect text.contains(" 0 of 2 crews free") and text.contains("M1 needs a new line")
 }
 
@@ -87,98 +76,95 @@ test "a free line that's a second later than a call frees the crew" {
 }
 
 test "a relief crew takes over a name in the minute that it goes off" {
-  shown = demo_desk(
+  desk = demo_desk(
     status_line("12:00", "M1", "off") + free_line("12:00", "M1", "Old Town"),
     each(Mode.all),
     "12:01",
   )
-  text = screen_after(shown, "c")
+  text = screen_after(desk, "c")
   expect text.contains("M1 free") and text.contains("8 min: 37,900 of")
-  expect shown.lines.problem_count() == 0
+  expect desk.lines.problem_count() == 0
 }
 
 test "deleting a call doesn't free its crew by a line with the same time" {
   free = free_line("12:00", "M1", "Old Town")
   m2_free = free_line("12:00", "M2", "Eastwick")
-  var shown = demo_desk(free + busy_line("12:00", "M1") + m2_free, :live, "12:01")
-  shown.follow((free + m2_free).into_bytes(), moment("12:01"))
-  expect listed(shown, :crews).contains("M1 unclear see Problems M2 free")
-  expect listed(shown, :problems).contains("M1 needs a new line")
+  var desk = demo_desk(free + busy_line("12:00", "M1") + m2_free, :live, "12:01")
+  desk.follow((free + m2_free).into_bytes(), moment("12:01"))
+  expect listed(desk, :crews).contains("M1 unclear see Problems M2 free")
+  expect listed(desk, :problems).contains("M1 needs a new line")
 
-  shown.follow(
-    (free + m2_free + free_line("12:01", "M1", "Old Town")).into_bytes(),
-    moment("12:01"),
-  )
-  expect listed(shown, :crews).contains("M1 free") and shown.lines.problem_count() == 0
+  desk.follow((free + m2_free + free_line("12:01", "M1", "Old Town")).into_bytes(), moment("12:01"))
+  expect listed(desk, :crews).contains("M1 free") and desk.lines.problem_count() == 0
 }
 
 test "a free line that's sent again doesn't undo a call, though its sender's clock is fast" {
   noon = moment("12:00")
   var contents = each("", free_line("11:55", "M1", "Ring Road"))
-  var shown = demo_desk(contents)
+  var desk = demo_desk(contents)
   free = free_line_at(noon + 70s, "M1", "Ring Road")
   for (line, now) in [(free, noon), ("{noon + 76s},M1,busy\n", noon + 6s)] {
     contents.add(line)
-    shown.follow(contents, now)
+    desk.follow(contents, now)
   }
 
   if each(false, true) {
     contents.clear()
-    shown.follow(contents, noon + 15s)
+    desk.follow(contents, noon + 15s)
   }
 
   contents.add(free)
   for now in [noon + 16s, noon + 90s] {
-    shown.follow(contents, now)
-    expect shown.shown.covered == 0 and headings(shown).is_empty() and not has_no_problem(shown)
+    desk.follow(contents, now)
+    expect desk.shown.covered == 0 and headings(desk).is_empty() and not has_no_problem(desk)
   }
 
   contents.add(free_line_at(noon + 100s, "M1", "Ring Road"))
-  shown.follow(contents, noon + 100s)
-  expect shown.shown.covered == 27_800
+  desk.follow(contents, noon + 100s)
+  expect desk.shown.covered == 27_800
 }
 
 test "a call that's dated ahead holds until its time, unless that's over 15 minutes away" {
   (ahead, covered) = each((10m, 0), (15m, 0), (15m + 1s, 27_800), (24h, 27_800))
   var contents = free_line("11:55", "M1", "Ring Road")
-  var shown = demo_desk(contents)
+  var desk = demo_desk(contents)
   contents.add("{moment("12:00") + ahead},M1,busy\n")
-  shown.follow(contents, moment("12:00"))
-  expect shown.shown.covered == 0 and listed(shown, :problems).contains("Line 2: it's dated in the")
+  desk.follow(contents, moment("12:00"))
+  expect desk.shown.covered == 0 and listed(desk, :problems).contains("Line 2: it's dated in the")
 
   contents.add(free_line("12:05", "M1", "Ring Road"))
-  shown.follow(contents, moment("12:05"))
-  expect shown.shown.covered == covered
-  expect listed(shown, :problems).contains("Line 3: it says free") == (covered == 0)
+  desk.follow(contents, moment("12:05"))
+  expect desk.shown.covered == covered
+  expect listed(desk, :problems).contains("Line 3: it says free") == (covered == 0)
 
   later = moment("12:01") + min(ahead, 15m)
   contents.add(free_line_at(later, "M1", "Ring Road"))
-  shown.follow(contents, later)
-  expect shown.shown.covered == 27_800
+  desk.follow(contents, later)
+  expect desk.shown.covered == 27_800
 }
 
 test "a garbled call isn't forgotten when the file is emptied before its crew reports" {
   (crew, rest) = each(("Medic 1", ",Medic 1 busy"), ("Medic 1", " Medic 1 busy"), ("M1", ",M1busy"))
-  var shown = demo_desk("")
-  shown.follow("{stamp("12:00")}{rest}\n", moment("12:00"))
-  shown.follow("", moment("12:00") + 2s)
+  var desk = demo_desk("")
+  desk.follow("{stamp("12:00")}{rest}\n", moment("12:00"))
+  desk.follow("", moment("12:00") + 2s)
   late = free_line("11:59", crew, "Ring Road")
-  shown.follow(late, moment("12:00") + 4s)
-  expect shown.shown.covered == 0 and listed(shown, :crews).contains("{crew} unclear")
-  expect listed(shown, :problems).contains("{crew} needs a new line")
+  desk.follow(late, moment("12:00") + 4s)
+  expect desk.shown.covered == 0 and listed(desk, :crews).contains("{crew} unclear")
+  expect listed(desk, :problems).contains("{crew} needs a new line")
 
-  shown.follow((late + free_line("12:01", crew, "Ring Road")).into_bytes(), moment("12:01"))
-  expect shown.shown.covered == 27_800 and has_no_problem(shown)
+  desk.follow((late + free_line("12:01", crew, "Ring Road")).into_bytes(), moment("12:01"))
+  expect desk.shown.covered == 27_800 and has_no_problem(desk)
 }
 
 test "a garbled call isn't forgotten when an older copy of the file is put back" {
   first_copy = free_line("11:59", "Medic 1", "Ring Road")
-  var shown = demo_desk(first_copy)
-  shown.follow("", moment("12:00"))
-  shown.follow("{stamp("12:00")},Medic 1 busy\n", moment("12:00"))
-  shown.follow(first_copy, moment("12:00") + 2s)
-  expect shown.shown.covered == 0 and listed(shown, :crews).contains("Medic 1 unclear")
-  expect listed(shown, :problems).contains("Medic 1 needs a new line")
+  var desk = demo_desk(first_copy)
+  desk.follow("", moment("12:00"))
+  desk.follow("{stamp("12:00")},Medic 1 busy\n", moment("12:00"))
+  desk.follow(first_copy, moment("12:00") + 2s)
+  expect desk.shown.covered == 0 and listed(desk, :crews).contains("Medic 1 unclear")
+  expect listed(desk, :problems).contains("Medic 1 needs a new line")
 }
 
 test "+ zooms in on the selected gap, and - zooms out" {
@@ -187,25 +173,22 @@ test "+ zooms in on the selected gap, and - zooms out" {
   expect screen_after(desk_with(one_out()), "g+++---").contains("Ash")
 }
 
-const right = "\x1b[C"
-const left = "\x1b[D"
-
 test "the arrows step through the shift ends, and a forecast says that it's one" {
-  shown = desk_with(free_line("12:00", "M1", "Birch") + free_line("12:00", "M2", "Dale", "13:00"))
-  expect screen_after(shown).contains("Now 100.0% → 13:00 M2 off 23.5% → 20:00 M1 off 0.0%")
+  desk = desk_with(free_line("12:00", "M1", "Birch") + free_line("12:00", "M2", "Dale", "13:00"))
+  expect screen_after(desk).contains("Now 100.0% → 13:00 M2 off 23.5% → 20:00 M1 off 0.0%")
 
-  later = screen_after(shown, "g{right}")
+  later = screen_after(desk, "g{right}")
   expect later.starts_with("FORECAST for 13:00 23.5% covered")
     and later.contains("Dale new gap, 4,000")
-  expect screen_after(shown, "{right}{left}").starts_with("LIVE")
-  expect screen_after(shown, "{right}{right}\x1b").starts_with("LIVE")
+  expect screen_after(desk, "{right}{left}").starts_with("LIVE")
+  expect screen_after(desk, "{right}{right}{escape}").starts_with("LIVE")
 }
 
 test "the best post for an extra crew is named, and follows the forecast" {
-  shown = desk_with(free_line("12:00", "M1", "Birch") + free_line("12:00", "M2", "Dale", "13:00"))
-  expect screen_after(shown).contains("adds nobody at any post")
-  expect screen_after(shown, right).contains("at Dale adds 4,000")
-  expect screen_after(shown, right).count("★") == 2
+  desk = desk_with(free_line("12:00", "M1", "Birch") + free_line("12:00", "M2", "Dale", "13:00"))
+  expect screen_after(desk).contains("adds nobody at any post")
+  expect screen_after(desk, right).contains("at Dale adds 4,000")
+  expect screen_after(desk, right).count("★") == 2
 }
 
 test "a move says what it gains, who loses, and when the crew has to leave" {
@@ -215,25 +198,9 @@ test "a move says what it gains, who loses, and when the crew has to leave" {
   expect screen_after(desk_with("")).contains("No move would cover")
 }
 
-fn show_list(tab: Tab, shown: Desk) {
-  var window = Window {}
-  _ = lists.show(tab, 0, edit window, shown, Zone.new_utc())
-}
-
-// The words in the lists beside the map, with a space between each and the next.
-fn listed(take shown: Desk, tab: Tab) -> Text {
-  var session = ui.Session.new((side_width, 60))
-  frame = session.render((edit provider) => with ui.View = edit provider {
-    tab_bar(shown, tab)
-    show_list(tab, shown)
-  })
-
-  frame.text().words().list().join(" ")
-}
-
 test "a crew on a 24-hour shift is told when to leave" {
-  shown = desk_with("{stamp("12:00")},M1,free,Ash,Ash,2027-01-09T08:00Z\n")
-  expect listed(shown, :moves).contains("there 12:20, leave by 2027-01-09 07:40")
+  desk = desk_with("{stamp("12:00")},M1,free,Ash,Ash,2027-01-09T08:00Z\n")
+  expect listed(desk, :moves).contains("there 12:20, leave by 2027-01-09 07:40")
 }
 
 fn two_places(from: Str, to: Str) -> County {
@@ -246,8 +213,8 @@ fn two_places(from: Str, to: Str) -> County {
 
 test "a move says where to go, though the names are long" {
   land = two_places("Northgate Station 1", "Northgate Station 2")
-  shown = desk_with(free_line("12:00", "Ambulance 112", "Northgate Station 1"), land)
-  expect listed(shown, :moves).contains("Northgate Station 2")
+  desk = desk_with(free_line("12:00", "Ambulance 112", "Northgate Station 1"), land)
+  expect listed(desk, :moves).contains("Northgate Station 2")
 }
 
 type Length = Int where 1 <= it <= 50
@@ -268,10 +235,6 @@ fn shift_change(m1_at: Str, m2_at: Str, m2_ends: Str) -> Desk {
   desk_with(lines, three_towns())
 }
 
-fn has_only_move(text: Str, move: Str) -> Bool {
-  text.contains("1. {move}") and not text.contains("\n2. ")
-}
-
 test "a crew isn't sent away from one that will have gone when it arrives" {
   expect screen_after(shift_change("Ash", "Ash", "12:02")).contains("No move would cover")
 }
@@ -282,19 +245,19 @@ test "a shift that ends exactly on arrival is over" {
 }
 
 test "a move goes once the clock puts its arrival at the end of a shift that it needs" {
-  var shown = shift_change("Ash", "Ash", "12:21")
-  expect has_only_move(screen_after(shown), "M1 to Cedar +3,000")
-  shown.tick(moment("12:01") - 1ms)
-  expect has_only_move(screen_after(shown), "M1 to Cedar +3,000")
-  shown.tick(moment("12:01"))
-  expect not screen_after(shown).contains("M1 to Cedar")
-  shown.tick(moment("12:02"))
-  expect has_only_move(screen_after(shown), "M1 to Birch +500")
+  var desk = shift_change("Ash", "Ash", "12:21")
+  expect has_only_move(screen_after(desk), "M1 to Cedar +3,000")
+  desk.tick(moment("12:01") - 1ms)
+  expect has_only_move(screen_after(desk), "M1 to Cedar +3,000")
+  desk.tick(moment("12:01"))
+  expect not screen_after(desk).contains("M1 to Cedar")
+  desk.tick(moment("12:02"))
+  expect has_only_move(screen_after(desk), "M1 to Birch +500")
 }
 
 test "a move takes over from a crew that will have gone, and the map marks it so" {
-  shown = shift_change("Birch", each("Ash", "Birch"), "12:05")
-  text = screen_after(shown)
+  desk = shift_change("Birch", each("Ash", "Birch"), "12:05")
+  text = screen_after(desk)
   expect has_only_move(text, "M1 to Ash +9,500") and text.contains("but 500 lose cover")
 
   // Ash is west of Birch, and Cedar is still a gap.
@@ -307,31 +270,6 @@ test "a forecast's moves allow for the shifts that end after it" {
     + free_line("12:00", "M3", "Birch", "13:00")
   text = screen_after(desk_with(lines, three_towns()), right)
   expect text.starts_with("FORECAST for 13:00") and text.contains("No move would cover")
-}
-
-const warning = "only after the moves above"
-
-// What the list says of each move, without its number.
-fn listed_moves(take shown: Desk) -> List<Text> {
-  var items = List<Text>()
-  for word in listed(shown, :moves).words() {
-    if word == "{items.size + 1}." {
-      items.push("")
-    } else if edit items.last() is some(item) {
-      item.add(if item.is_empty() { word } else { " {word}" })
-    }
-  }
-
-  items
-}
-
-// Each move's heading, with a ! if it ends with the warning.
-fn headings(take shown: Desk) -> List<Text> {
-  listed_moves(shown).map(item => {
-    (move, rest) = item.cut('+')
-    gain = rest?.words().first() else panic("it has a gain")
-    "{move}+{gain}{if item.ends_with(warning) { "!" } else { "" }}"
-  })
 }
 
 // M1 and the next crews are free at these places at noon.
@@ -358,13 +296,8 @@ test "a move that may lose cover if one above it is skipped has a warning" {
 }
 
 test "the warning is a line of its own, in a warning color" {
-  shown = demo_desk(five_crews())
-  var session = ui.Session.new((side_width, 60))
-  frame =
-    session.render((edit provider) => with ui.View = edit provider { show_list(:moves, shown) })
-
-  warnings = frame.runs().flat_map(runs => runs.filter(run => run.text.trim() == warning))
-  expect warnings.map(run => run.style.color) == [:yellow, :yellow]
+  desk = demo_desk(five_crews())
+  expect colors_of(warning, desk, :moves) == [:yellow, :yellow]
 }
 
 test "moves that gain whichever are made have no warning" {
@@ -373,75 +306,75 @@ test "moves that gain whichever are made have no warning" {
 }
 
 test "a forecast's moves have warnings of their own" {
-  var shown = demo_desk(five_crews() + free_line("12:00", "M6", "Elm Park", "13:00"))
-  expect headings(shown).size == 5 and headings(shown)[4] == "M6 to Northgate +1,100!"
-  expect listed(shown, :moves).count(warning) == 1
-  shown.show_later()
-  expect shown.chosen == moment("13:00") and headings(shown) == five_moves
+  var desk = demo_desk(five_crews() + free_line("12:00", "M6", "Elm Park", "13:00"))
+  expect headings(desk).size == 5 and headings(desk)[4] == "M6 to Northgate +1,100!"
+  expect listed(desk, :moves).count(warning) == 1
+  desk.show_later()
+  expect desk.chosen == moment("13:00") and headings(desk) == five_moves
 }
 
 test "a warning appears as soon as the clock puts the move's arrival at a shift end" {
   lines = lineup(["Old Town", "Fernhill", "Fernhill", "Mere End"])
     + free_line("12:00", "M5", "Stonebridge", "12:14")
-  var shown = demo_desk(lines)
+  var desk = demo_desk(lines)
   above: List<Text> = ["M2 to Stonebridge +18,800", "M3 to Elm Park +11,600"]
-  expect headings(shown) == above + ["M4 to Eastwick +2,100"]
-  shown.tick(moment("12:01") - 1ms)
-  expect headings(shown) == above + ["M4 to Eastwick +2,100"]
-  shown.tick(moment("12:01"))
-  expect headings(shown) == above + ["M4 to Eastwick +2,100!"]
+  expect headings(desk) == above + ["M4 to Eastwick +2,100"]
+  desk.tick(moment("12:01") - 1ms)
+  expect headings(desk) == above + ["M4 to Eastwick +2,100"]
+  desk.tick(moment("12:01"))
+  expect headings(desk) == above + ["M4 to Eastwick +2,100!"]
 }
 
 // The places with cover at `at`, if just the listed moves with these numbers are made.
-fn covered_after(shown: Desk, made: [Int], at: Moment) -> Set<PlaceId> {
+fn covered_after(desk: Desk, made: [Int], at: Moment) -> Set<PlaceId> {
   var covered = Set<PlaceId>()
-  for unit in shown.shown.team {
+  for unit in desk.shown.team {
     if unit.crew.duty.shift_end <= at { continue }
-    own = made.first_where(number => shown.advice.suggestions[number].crew == unit.crew)
+    own = made.first_where(number => desk.advice.suggestions[number].crew == unit.crew)
     station = if own is some(number) {
-      shown.advice.suggestions[number].move.post
+      desk.advice.suggestions[number].move.post
     } else {
       unit.from_here
     }
 
-    for area in 0..shown.land.places.size {
+    for area in 0..desk.land.places.size {
       if station.time(area) is some(drive) and drive <= 8m { covered.add(area) }
     }
   }
 
-  for crew in shown.findings.expected {
-    if crew.expected_from is some(start) and shown.when().at < start <= at < crew.duty.shift_end {
-      covered.extend(shown.land.places_near(crew.duty.base, 8m))
+  for crew in desk.findings.expected {
+    if crew.expected_from is some(start) and desk.when().at < start <= at < crew.duty.shift_end {
+      covered.extend(desk.land.places_near(crew.duty.base, 8m))
     }
   }
 
   covered
 }
 
-fn residents(shown: Desk, areas: Set<PlaceId>) -> Int {
-  areas.keys().sum(area => Int(shown.land.places[area].population))
+fn residents(desk: Desk, areas: Set<PlaceId>) -> Int {
+  areas.keys().sum(area => Int(desk.land.places[area].population))
 }
 
 // Makes each listed move after every choice of those above it.
-fn expect_true_warnings(shown: Desk) {
-  items = listed_moves(shown)
-  expect items.size == shown.advice.suggestions.size
+fn expect_true_warnings(desk: Desk) {
+  items = listed_moves(desk)
+  expect items.size == desk.advice.suggestions.size
   for number, item in items {
-    arrival = shown.when().at + shown.advice.suggestions[number].move.drive_there
-    var always_won = Set.of(List.filled_by(shown.land.places.size, area => PlaceId(area)))
+    arrival = desk.when().at + desk.advice.suggestions[number].move.drive_there
+    var always_won = Set.of(List.filled_by(desk.land.places.size, area => PlaceId(area)))
     var ever_lost = Set<PlaceId>()
     for choice in 0..(1 << number) {
       made =
         List.filled_by(number, above => Int(above)).filter(above => ((choice >> above) & 1) == 1)
-      before = covered_after(shown, made, arrival)
-      after = covered_after(shown, made + [Int(number)], arrival)
-      expect item.ends_with(warning) or residents(shown, after) > residents(shown, before)
+      before = covered_after(desk, made, arrival)
+      after = covered_after(desk, made + [Int(number)], arrival)
+      expect item.ends_with(warning) or residents(desk, after) > residents(desk, before)
       always_won.retain_all(after.difference(before))
       ever_lost.add_all(before.difference(after))
     }
 
     expect item.ends_with(warning)
-      == (number >= 2 and residents(shown, always_won) <= residents(shown, ever_lost))
+      == (number >= 2 and residents(desk, always_won) <= residents(desk, ever_lost))
   }
 }
 
@@ -459,21 +392,21 @@ test "a move gains whichever of those above it are made, or else warns just as i
     lines.add("{now},M{number},free,{place},{place},{now + remaining}\n")
   }
 
-  var shown = demo_desk(lines)
+  var desk = demo_desk(lines)
   if each(false, true) {
     rows = List.filled_by(3, number => {
       start = now + 1m * (1 + rng.below(20))
       "R{number},{places[rng.below(places.size)].name},{start},{start + 1m * (1 + rng.below(40))}\n"
     })
 
-    shown = rota_desk(lines, rows.join(""))
+    desk = rota_desk(lines, rows.join(""))
   }
 
-  if rng.below(3) == 0 { shown.show_later() }
+  if rng.below(3) == 0 { desk.show_later() }
   for _ in 0..4 {
-    expect_true_warnings(shown)
+    expect_true_warnings(desk)
     now += 20s * rng.below(10)
-    shown.tick(now)
+    desk.tick(now)
   }
 }
 
@@ -504,15 +437,15 @@ test "on one-way roads, a move's times are for the way there and the way on to b
 }
 
 test "in a forecast, the map and the lists leave out the crews that will have gone" {
-  shown = desk_with(free_line("12:00", "M1", "Birch") + free_line("12:00", "M2", "Dale", "13:00"))
+  desk = desk_with(free_line("12:00", "M1", "Birch") + free_line("12:00", "M2", "Dale", "13:00"))
 
   // The legend has a sample of a gap's pattern.
-  expect screen_after(shown, "g").count("//") == 1
-  gaps = screen_after(shown, "g{right}")
+  expect screen_after(desk, "g").count("//") == 1
+  gaps = screen_after(desk, "g{right}")
   expect gaps.count("//") > 1 and gaps.contains("M1 is 15 min away")
   expect gaps.contains("1 of 2 crews free") and gaps.contains("\nNow 100.0%")
-  expect screen_after(shown, "c").contains("M2 free")
-  expect screen_after(shown, "c{right}").contains("M2 off duty")
+  expect screen_after(desk, "c").contains("M2 free")
+  expect screen_after(desk, "c{right}").contains("M2 off duty")
 }
 
 test "the timeline keeps the shift end that's on show in view" {
@@ -523,11 +456,11 @@ test "the timeline keeps the shift end that's on show in view" {
 
 test "the map marks the move that's picked" {
   lines = free_line("12:00", "M1", "Ash") + free_line("12:00", "M2", "Ash")
-  shown = desk_with(lines + free_line("12:00", "M3", "Ash"), three_towns())
+  desk = desk_with(lines + free_line("12:00", "M3", "Ash"), three_towns())
 
   // Cedar is won first, and then Birch, which lies between Ash and Cedar.
-  expect screen_after(shown).contains("▓/") and not screen_after(shown).contains("▓+")
-  expect screen_after(shown, "\x1b[B").contains("▓+")
+  expect screen_after(desk).contains("▓/") and not screen_after(desk).contains("▓+")
+  expect screen_after(desk, down).contains("▓+")
 }
 
 // M1 is at Ring Road, and M2 at Stonebridge until 13:00, when M3 is to start at Eastwick.
@@ -541,29 +474,15 @@ fn handover_rows() -> Text {
     + shift_row("M3", "Eastwick", "13:00", "21:00")
 }
 
-fn timeline_of(shown: Desk) -> Text { screen_after(shown, size: (200, 24)).lines()[1] }
-
-fn has_no_problem(shown: Desk) -> Bool { Tab.problems.size(shown) == 0 }
-
-// The colors in which a list has `text`.
-fn colors_of(text: Str, shown: Desk, tab: Tab) -> List<tui.Color> {
-  var session = ui.Session.new((side_width, 60))
-  frame = session.render((edit provider) => with ui.View = edit provider { show_list(tab, shown) })
-
-  frame.runs()
-    .flat_map(runs => runs.filter(run => run.text.trim() == text))
-    .map(run => run.style.color)
-}
-
 const handover_timeline =
   "Now 51.4% → 13:00 M2 off, M3 on 49.0% → 20:00 M1 off 22.3% → 21:00 M3 off 0.0%"
 
 test "an expected crew's start and end have forecasts, which count it" {
-  shown = rota_desk(handover_lines(), handover_rows(), each(Mode.all))
-  expect shown.shown.covered == 53_600 and has_no_problem(shown)
-  expect screen_after(shown).lines()[1] == handover_timeline
+  desk = rota_desk(handover_lines(), handover_rows(), each(Mode.all))
+  expect desk.shown.covered == 53_600 and has_no_problem(desk)
+  expect screen_after(desk).lines()[1] == handover_timeline
 
-  later = screen_after(shown, right)
+  later = screen_after(desk, right)
   expect later.contains(" 51,100 of ") and later.contains("at Old Town adds 21,400")
   expect has_move(later, "1. M1 to Old Town +10,100")
     and has_move(later, "2. M3 to Stonebridge +2,500")
@@ -571,14 +490,14 @@ test "an expected crew's start and end have forecasts, which count it" {
 }
 
 test "a forecast tells an expected crew from a free one, in its headline, list and map" {
-  shown = rota_desk(handover_lines(), handover_rows())
-  expect screen_after(shown, right, (100, 24)).contains(", 1 of 2 crews free, 1 expected\n")
-  later = screen_after(shown, "c{right}")
+  desk = rota_desk(handover_lines(), handover_rows())
+  expect screen_after(desk, right, (100, 24)).contains(", 1 of 2 crews free, 1 expected\n")
+  later = screen_after(desk, "c{right}")
   expect later.contains("1 expected\n") and later.contains("(M3)") and not later.contains("(M1)")
   expect later.contains("M3 expected") and later.contains("13:00 to 21:00 at Eastwick")
 
   for keys in ["c", "c{right.repeat(3)}"] {
-    text = screen_after(shown, keys)
+    text = screen_after(desk, keys)
     expect not text.contains("expected") and not text.contains("(M3)")
   }
 }
@@ -590,17 +509,14 @@ test "a crew is listed once, as expected only in a forecast within its next shif
     (free_line("12:00", "M1", "Ring Road", "13:00"), "M1 free until", "M1 off duty"),
     ("", "M1 missing", "M1 missing"),
   )
-  var shown = rota_desk(line, rows)
-  expect listed(shown, :crews).contains(at_first)
-  shown.show_later()
-  expect listed(shown, :crews).ends_with("M1 expected 13:00 to 21:00 at Stonebridge")
-  expect Tab.crews.size(shown) == 1
-    and Tab.crews.marks(0, shown).focus == demo().find("Stonebridge")
-  shown.show_later()
-  expect listed(shown, :crews).contains(at_last)
+  var desk = rota_desk(line, rows)
+  expect listed(desk, :crews).contains(at_first)
+  desk.show_later()
+  expect listed(desk, :crews).ends_with("M1 expected 13:00 to 21:00 at Stonebridge")
+  expect Tab.crews.size(desk) == 1 and Tab.crews.marks(0, desk).focus == demo().find("Stonebridge")
+  desk.show_later()
+  expect listed(desk, :crews).contains(at_last)
 }
-
-fn has_move(text: Str, move: Str) -> Bool { text.contains("\n{move}") }
 
 test "a crew's next shift is expected only if it's off duty or will be by then" {
   rows = shift_row("M1", "Ring Road", "08:00", "13:00")
@@ -623,7 +539,7 @@ test "a crew's next shift is expected only if it's off duty or will be by then" 
 }
 
 test "while the rota is wrong or lost, all else is as with no rota" {
-  var shown = rota_desk(handover_lines(), handover_rows())
+  var desk = rota_desk(handover_lines(), handover_rows())
   row = each(
     shift_row("m3", "Harbor", "20:00", "23:00"),
     shift_row("M4", "Nowhere", "14:00", "22:00"),
@@ -631,36 +547,36 @@ test "while the rota is wrong or lost, all else is as with no rota" {
     "",
   )
   if row == "" {
-    shown.lose_rota("it's gone")
+    desk.lose_rota("it's gone")
   } else {
-    shown.follow_rota(rota_header + handover_rows() + row)
+    desk.follow_rota(rota_header + handover_rows() + row)
   }
 
-  shown.tick(shown.now)
-  expect listed(shown, :problems)
+  desk.tick(desk.now)
+  expect listed(desk, :problems)
     .contains(if row == "" { "1! The rota can't be read" } else { "1! Rota line 5:" })
-  expect timeline_of(shown) == "Now 51.4% → 13:00 M2 off 26.6% → 20:00 M1 off 0.0%"
+  expect timeline_of(desk) == "Now 51.4% → 13:00 M2 off 26.6% → 20:00 M1 off 0.0%"
 
-  shown.follow_rota(rota_header + handover_rows())
-  shown.tick(shown.now)
-  expect timeline_of(shown) == handover_timeline and has_no_problem(shown)
+  desk.follow_rota(rota_header + handover_rows())
+  desk.tick(desk.now)
+  expect timeline_of(desk) == handover_timeline and has_no_problem(desk)
 }
 
 test "a start or an end gets its forecast once it's 24 hours ahead" {
   rows = "M3,Eastwick,2027-01-09T11:00Z,2027-01-09T19:00Z\nM4,Harbor,2027-01-09T13:00Z,2027-01-09T21:00Z\n"
-  var shown = rota_desk("", rows)
-  expect timeline_of(shown) == "Now 0.0% → 2027-01-09 11:00 M3 on 22.3%" and has_no_problem(shown)
-  expect screen_after(shown, right).contains(" 23,300 of ")
-  shown.tick(moment("13:00") - 1ms)
-  expect shown.shift_changes.size == 1
-  shown.tick(moment("13:00"))
-  expect shown.shift_changes.size == 2
+  var desk = rota_desk("", rows)
+  expect timeline_of(desk) == "Now 0.0% → 2027-01-09 11:00 M3 on 22.3%" and has_no_problem(desk)
+  expect screen_after(desk, right).contains(" 23,300 of ")
+  desk.tick(moment("13:00") - 1ms)
+  expect desk.shift_changes.size == 1
+  desk.tick(moment("13:00"))
+  expect desk.shift_changes.size == 2
 }
 
 test "a free crew's shift end counts its relief, however far ahead that is" {
   line = "{stamp("12:00")},M1,free,Ring Road,Ring Road,2027-01-10T08:00Z\n"
-  shown = rota_desk(line, "M3,Eastwick,2027-01-10T08:00Z,2027-01-10T20:00Z\n")
-  expect timeline_of(shown) == "Now 26.6% → 2027-01-10 08:00 M1 off, M3 on 22.3%"
+  desk = rota_desk(line, "M3,Eastwick,2027-01-10T08:00Z,2027-01-10T20:00Z\n")
+  expect timeline_of(desk) == "Now 26.6% → 2027-01-10 08:00 M1 off, M3 on 22.3%"
 }
 
 test "the timeline names two crews in order, and counts three" {
@@ -679,22 +595,22 @@ test "the timeline drops the change before the one on show, if there's no room f
     }
   }
 
-  (shown, keys) = (rota_desk("", rows), right.repeat(3))
-  expect screen_after(shown, keys).contains("Now 0.0% … → 15:00 3 crews off, 3 crews on 22.3% → ")
-  expect screen_after(shown, keys, (120, 24)).contains("Now 0.0% … → 14:00 3 crews off")
+  (desk, keys) = (rota_desk("", rows), right.repeat(3))
+  expect screen_after(desk, keys).contains("Now 0.0% … → 15:00 3 crews off, 3 crews on 22.3% → ")
+  expect screen_after(desk, keys, (120, 24)).contains("Now 0.0% … → 14:00 3 crews off")
 }
 
 test "a crew isn't sent to a gap that relief will have closed when it arrives" {
   lines = free_line("12:00", "M1", "Eastwick") + free_line("12:00", "M2", "Old Town", "12:10")
   rows =
     shift_row("M1", "Eastwick", "08:00", "20:00") + shift_row("M2", "Old Town", "08:00", "12:10")
-  var shown = demo_desk(lines, each(Mode.all))
-  expect headings(shown) == ["M1 to Old Town +14,600"] and shown.shown.covered == 61_200
+  var desk = demo_desk(lines, each(Mode.all))
+  expect headings(desk) == ["M1 to Old Town +14,600"] and desk.shown.covered == 61_200
 
-  shown.follow_rota(rota_header + rows + shift_row("M3", "Old Town", "12:10", "20:00"))
-  shown.tick(shown.now)
-  expect headings(shown) == ["M1 to Stonebridge +2,500"] and shown.shown.covered == 61_200
-  expect listed(shown, :moves).ends_with("but 9,000 lose cover")
+  desk.follow_rota(rota_header + rows + shift_row("M3", "Old Town", "12:10", "20:00"))
+  desk.tick(desk.now)
+  expect headings(desk) == ["M1 to Stonebridge +2,500"] and desk.shown.covered == 61_200
+  expect listed(desk, :moves).ends_with("but 9,000 lose cover")
 }
 
 // M1 is at Ring Road, where M2 is to start at `start`.
@@ -719,35 +635,35 @@ test "those who rely on relief come after the losses, in a warning color" {
   // Of the places that M1 leaves, M2 reaches just Millside and College.
   rows =
     shift_row("M1", "Ring Road", "08:00", "20:00") + shift_row("M2", "Old Town", "12:05", "20:00")
-  shown = rota_desk(free_line("12:00", "M1", "Ring Road"), rows)
-  expect listed(shown, :moves).ends_with("but 11,300 lose cover 16,500 rely on relief")
-  expect colors_of("16,500 rely on relief", shown, :moves) == [:yellow]
+  desk = rota_desk(free_line("12:00", "M1", "Ring Road"), rows)
+  expect listed(desk, :moves).ends_with("but 11,300 lose cover 16,500 rely on relief")
+  expect colors_of("16,500 rely on relief", desk, :moves) == [:yellow]
 }
 
 test "residents rely on relief as soon as the clock puts the arrival at the shift change" {
   lines = free_line("12:00", "M1", "Ring Road") + free_line("12:00", "M2", "Ring Road", "12:12")
-  var shown = rota_desk(lines, shift_row("M3", "Ring Road", "12:12", "20:00"))
-  shown.tick(moment("12:00") + 30s - 1ms)
+  var desk = rota_desk(lines, shift_row("M3", "Ring Road", "12:12", "20:00"))
+  desk.tick(moment("12:00") + 30s - 1ms)
   both: List<Text> = ["M1 to Stonebridge +25,800", "M2 to Elm Park +4,300"]
-  expect headings(shown) == both and not listed(shown, :moves).contains("rely")
-  shown.tick(moment("12:00") + 30s)
-  expect headings(shown) == both and listed_moves(shown)[0].ends_with("27,800 rely on relief")
+  expect headings(desk) == both and not listed(desk, :moves).contains("rely")
+  desk.tick(moment("12:00") + 30s)
+  expect headings(desk) == both and listed_moves(desk)[0].ends_with("27,800 rely on relief")
 }
 
 test "a move that only a nearing start makes the best appears within a minute" {
-  var shown = relieved_at("12:15")
-  shown.tick(moment("12:03") + 29s)
-  expect headings(shown) == ["M1 to Eastwick +23,300"]
-  shown.tick(moment("12:04") + 29s)
-  expect headings(shown) == ["M1 to Stonebridge +25,800"]
+  var desk = relieved_at("12:15")
+  desk.tick(moment("12:03") + 29s)
+  expect headings(desk) == ["M1 to Eastwick +23,300"]
+  desk.tick(moment("12:04") + 29s)
+  expect headings(desk) == ["M1 to Stonebridge +25,800"]
 }
 
 test "a move stops counting on a crew as soon as it has failed to start" {
-  var shown = relieved_at("12:11")
-  shown.tick(moment("12:11") - 1ms)
-  expect headings(shown) == ["M1 to Stonebridge +25,800"]
-  shown.tick(moment("12:11"))
-  expect headings(shown) == ["M1 to Old Town +10,100"]
+  var desk = relieved_at("12:11")
+  desk.tick(moment("12:11") - 1ms)
+  expect headings(desk) == ["M1 to Stonebridge +25,800"]
+  desk.tick(moment("12:11"))
+  expect headings(desk) == ["M1 to Old Town +10,100"]
 }
 
 test "a relief crew is missing until it reports, and counts only then" {
@@ -777,137 +693,126 @@ test "only a crew that's off duty or has no report is missing, from its start un
   )
   (start, end, is_running) =
     each(("12:00", "12:01", true), ("12:01", "20:00", false), ("08:00", "12:00", false))
-  shown = rota_desk(line, shift_row("M1", "Harbor", start, end))
-  expect listed(shown, :crews).contains("missing") == (is_away and is_running)
-  expect listed(shown, :problems).contains("missing") == (is_away and is_running)
-  expect Tab.crews.size(shown) == Int(line != "" or is_running)
+  desk = rota_desk(line, shift_row("M1", "Harbor", start, end))
+  expect listed(desk, :crews).contains("missing") == (is_away and is_running)
+  expect listed(desk, :problems).contains("missing") == (is_away and is_running)
+  expect Tab.crews.size(desk) == Int(line != "" or is_running)
 }
 
 test "nobody is expected or missing while the status file can't be read" {
-  var shown = rota_desk("", handover_rows())
-  expect Tab.problems.size(shown) == 2 and shown.shift_changes.size == 2
-  shown.lose_file("it's gone", moment("12:00"))
-  expect has_no_problem(shown) and timeline_of(shown) == "Now 0.0%"
+  var desk = rota_desk("", handover_rows())
+  expect Tab.problems.size(desk) == 2 and desk.shift_changes.size == 2
+  desk.lose_file("it's gone", moment("12:00"))
+  expect has_no_problem(desk) and timeline_of(desk) == "Now 0.0%"
 }
 
 test "a crew with no row in the rota is a problem unless it's off duty, and counts as before" {
   more = busy_line("12:00", "Ml") + free_line("12:00", "M7", "Harbor") + "{stamp("12:00")},M8,off\n"
-  shown = rota_desk(handover_lines() + more, handover_rows())
+  desk = rota_desk(handover_lines() + more, handover_rows())
   reason = "has no row in the rota, so it may be misspelled"
-  expect listed(shown, :problems).ends_with("Problems 2! M7 {reason} Ml {reason}")
-  expect listed(shown, :crews).contains("M1 free") and shown.present.covered == 73_500
+  expect listed(desk, :problems).ends_with("Problems 2! M7 {reason} Ml {reason}")
+  expect listed(desk, :crews).contains("M1 free") and desk.present.covered == 73_500
 }
 
 test "the rota's problems are listed above the status file's" {
-  shown =
-    rota_desk(busy_line("12:00", "M7") + "oops\n", shift_row("M1", "Harbor", "08:00", "20:00"))
-  text = listed(shown, :problems)
+  desk = rota_desk(busy_line("12:00", "M7") + "oops\n", shift_row("M1", "Harbor", "08:00", "20:00"))
+  text = listed(desk, :problems)
   expect text.contains("3! M1 is missing") and text.contains("08:00 M7 has no row")
   expect text.contains("misspelled Line 2:")
 }
-
-const down = "\x1b[B"
-
-fn press(edit shown: Desk, keys: Str) { _ = type_keys(edit shown, keys) }
 
 fn six_crews() -> Text {
   lineup(["Millside", "Cold Ash", "Ring Road", "Millside", "Southfield", "Newlands"])
 }
 
 test "a move at the foot of the list isn't shown without its warning" {
-  shown = demo_desk(six_crews(), :replay)
-  expect headings(shown)[4] == "M6 to Eastwick +1,300!"
-  text = screen_after(shown)
+  desk = demo_desk(six_crews(), :replay)
+  expect headings(desk)[4] == "M6 to Eastwick +1,300!"
+  text = screen_after(desk)
   expect has_move(text, "4. M2 to Mere End") and text.contains("but 1,200 lose cover")
   expect not text.contains("5. M6") or text.contains(warning) or text.contains("cut short")
 
-  picked = screen_after(shown, down.repeat(4))
+  picked = screen_after(desk, down.repeat(4))
   expect has_move(picked, "5. M6 to Eastwick +1,300") and picked.contains(warning)
   expect not picked.contains("cut short")
 }
 
-// The names that Moves gives as held.
-fn held_line(shown: Desk) -> Text? {
-  (_, rest) = listed(shown, :moves).cut_text("Held: ")
-  (try rest).cut_text(" No move").0.cut_text(" 1. ").0
-}
-
 test "h takes the picked move off the list, and its crew is still cover" {
-  var shown = demo_desk(lineup(["Ring Road"]), :replay)
-  expect headings(shown) == ["M1 to Old Town +10,100"] and held_line(shown) is none
-  text = type_keys(edit shown, "h")
-  expect headings(shown).is_empty() and text.contains("\nHeld: M1")
+  var desk = demo_desk(lineup(["Ring Road"]), :replay)
+  expect headings(desk) == ["M1 to Old Town +10,100"] and held_line(desk) is none
+  text = type_keys(edit desk, "h")
+  expect headings(desk).is_empty() and text.contains("\nHeld: M1")
   expect text.contains("Held crews are left out.")
   expect text.contains(" 27,800 of ") and text.contains("1 of 1 crews free")
   expect text.contains("at Stonebridge adds 25,800")
-  expect listed(shown, :crews).ends_with("M1 free until 20:00 at Ring Road held until 12:20")
+  expect listed(desk, :crews).ends_with("M1 free until 20:00 at Ring Road held until 12:20")
 
-  shown.tick(moment("12:15"))
-  expect headings(shown).is_empty() and held_line(shown) == "M1"
-  shown.tick(moment("12:20"))
-  expect headings(shown) == ["M1 to Old Town +10,100"]
-  expect not screen_after(shown, each("m", "c")).lower_ascii().contains("held")
+  desk.tick(moment("12:15"))
+  expect headings(desk).is_empty() and held_line(desk) == "M1"
+  desk.tick(moment("12:20"))
+  expect headings(desk) == ["M1 to Old Town +10,100"]
+  expect not screen_after(desk, each("m", "c")).lower_ascii().contains("held")
 }
 
 test "several crews can be held, and one released from Crews" {
-  var shown = demo_desk(lineup(["Ring Road", "Eastwick"]), :replay)
-  expect headings(shown) == ["M1 to Old Town +10,100", "M2 to Stonebridge +2,500"]
-  first = type_keys(edit shown, "h")
-  expect has_only_move(first, "M2 to Stonebridge +2,500") and held_line(shown) == "M1"
-  second = type_keys(edit shown, "h")
-  expect headings(shown).is_empty() and held_line(shown) == "M1, M2"
-  third = type_keys(edit shown, "chm")
-  expect has_only_move(third, "M1 to Old Town +10,100") and held_line(shown) == "M2"
+  var desk = demo_desk(lineup(["Ring Road", "Eastwick"]), :replay)
+  expect headings(desk) == ["M1 to Old Town +10,100", "M2 to Stonebridge +2,500"]
+  first = type_keys(edit desk, "h")
+  expect has_only_move(first, "M2 to Stonebridge +2,500") and held_line(desk) == "M1"
+  second = type_keys(edit desk, "h")
+  expect headings(desk).is_empty() and held_line(desk) == "M1, M2"
+  third = type_keys(edit desk, "chm")
+  expect has_only_move(third, "M1 to Old Town +10,100") and held_line(desk) == "M2"
   expect [first, second, third].all(text => text.contains(" 51,100 of "))
 }
 
 test "h holds the move that's picked, and the pick stays on the list" {
-  var shown = demo_desk(lineup(["Ring Road", "Eastwick"]), :replay)
-  expect screen_after(shown, "{down}hh").contains("\nHeld: M1, M2")
-  press(edit shown, "{down}h")
-  expect headings(shown) == ["M1 to Old Town +10,100"] and held_line(shown) == "M2"
+  var desk = demo_desk(lineup(["Ring Road", "Eastwick"]), :replay)
+  expect screen_after(desk, "{down}hh").contains("\nHeld: M1, M2")
+  _ = type_keys(edit desk, "{down}h")
+  expect headings(desk) == ["M1 to Old Town +10,100"] and held_line(desk) == "M2"
 }
 
 test "the moves below a held crew's no longer count on it" {
-  var shown = demo_desk(lineup(["Old Town"; 4]), :replay)
-  expect headings(shown)[..2] == ["M1 to Stonebridge +25,800", "M2 to Elm Park +15,600"]
-  press(edit shown, "h")
-  expect headings(shown)
+  var desk = demo_desk(lineup(["Old Town"; 4]), :replay)
+  expect headings(desk)[..2] == ["M1 to Stonebridge +25,800", "M2 to Elm Park +15,600"]
+  _ = type_keys(edit desk, "h")
+  expect headings(desk)
     == ["M2 to Stonebridge +25,800", "M3 to Elm Park +15,600", "M4 to Eastwick +9,000"]
 }
 
 test "Held names every crew, however many there are, above the moves that are left" {
-  var shown = demo_desk(lineup(["Old Town"; 40]), :replay)
+  var desk = demo_desk(lineup(["Old Town"; 40]), :replay)
   names = List.filled_by(39, number => "M{number + 2}")
-  for name in names { shown.toggle_hold(name) }
-  expect held_line(shown) == names.sorted().join(", ")
-  expect has_only_move(screen_after(shown), "M1 to Stonebridge +25,800")
+  for name in names { desk.toggle_hold(name) }
+  expect held_line(desk) == names.sorted().join(", ")
+  expect has_only_move(screen_after(desk), "M1 to Stonebridge +25,800")
 }
 
 test "each hold has its own 20 minutes" {
-  var shown = demo_desk(lineup(["Ring Road", "Eastwick"]), :replay)
-  press(edit shown, "c{down}h")
-  shown.tick(moment("12:10"))
-  press(edit shown, "ch")
-  expect held_line(shown) == "M1, M2"
-  shown.tick(moment("12:20"))
-  expect headings(shown) == ["M2 to Stonebridge +2,500"] and held_line(shown) == "M1"
-  expect listed(shown, :crews)
+  var desk = demo_desk(lineup(["Ring Road", "Eastwick"]), :replay)
+  _ = type_keys(edit desk, "c{down}h")
+  desk.tick(moment("12:10"))
+  _ = type_keys(edit desk, "ch")
+  expect held_line(desk) == "M1, M2"
+  desk.tick(moment("12:20"))
+  expect headings(desk) == ["M2 to Stonebridge +2,500"] and held_line(desk) == "M1"
+  expect listed(desk, :crews)
     .ends_with("at Ring Road held until 12:30 M2 free until 20:00 at Eastwick")
 }
 
 test "a hold lasts whatever its crew reports" {
   later = busy_line("12:02", "M1") + free_line("12:07", "M1", "Eastwick")
-  var shown = demo_desk(lineup(["Ring Road"]) + later, :replay)
-  press(edit shown, "h")
-  shown.tick(moment("12:05"))
-  expect shown.shown.covered == 0 and held_line(shown) == "M1"
-  expect listed(shown, :crews).ends_with("M1 busy last heard 12:02 held until 12:20")
-  expect not screen_after(shown, "ch").contains("held until")
-  shown.tick(moment("12:10"))
-  expect shown.shown.covered == 23_300 and headings(shown).is_empty()
-  shown.tick(moment("12:20"))
-  expect headings(shown) == ["M1 to Old Town +14,600"]
+  var desk = demo_desk(lineup(["Ring Road"]) + later, :replay)
+  _ = type_keys(edit desk, "h")
+  desk.tick(moment("12:05"))
+  expect desk.shown.covered == 0 and held_line(desk) == "M1"
+  expect listed(desk, :crews).ends_with("M1 busy last heard 12:02 held until 12:20")
+  expect not screen_after(desk, "ch").contains("held until")
+  desk.tick(moment("12:10"))
+  expect desk.shown.covered == 23_300 and headings(desk).is_empty()
+  desk.tick(moment("12:20"))
+  expect headings(desk) == ["M1 to Old Town +14,600"]
 }
 
 fn two_going_off() -> Text {
@@ -917,96 +822,70 @@ fn two_going_off() -> Text {
 }
 
 test "a forecast holds a crew only until its hold ends" {
-  var shown = demo_desk(two_going_off(), :replay)
-  press(edit shown, "ch")
-  expect headings(shown) == ["M3 to Stonebridge +11,500"]
-  expect timeline_of(shown)
+  var desk = demo_desk(two_going_off(), :replay)
+  _ = type_keys(edit desk, "ch")
+  expect headings(desk) == ["M3 to Stonebridge +11,500"]
+  expect timeline_of(desk)
     == "Now 49.0% → 12:10 M2 off 49.0% → 12:30 M3 off 26.6% → 20:00 M1 off 0.0%"
 
-  expect type_keys(edit shown, right).starts_with("FORECAST for 12:10")
-  expect headings(shown) == ["M3 to Stonebridge +2,500"] and held_line(shown) == "M1"
-  expect listed(shown, :crews).contains("held until 12:20")
+  expect type_keys(edit desk, right).starts_with("FORECAST for 12:10")
+  expect headings(desk) == ["M3 to Stonebridge +2,500"] and held_line(desk) == "M1"
+  expect listed(desk, :crews).contains("held until 12:20")
 
-  expect type_keys(edit shown, right).starts_with("FORECAST for 12:30")
-  expect headings(shown) == ["M1 to Old Town +10,100"] and held_line(shown) is none
-  expect not listed(shown, :crews).contains("held")
+  expect type_keys(edit desk, right).starts_with("FORECAST for 12:30")
+  expect headings(desk) == ["M1 to Old Town +10,100"] and held_line(desk) is none
+  expect not listed(desk, :crews).contains("held")
 }
 
 test "h does nothing on Gaps or Problems, on a crew that isn't free, or in a forecast" {
-  shown = demo_desk(two_going_off() + busy_line("12:00", "M4") + each("", "oops\n"), :replay)
+  desk = demo_desk(two_going_off() + busy_line("12:00", "M4") + each("", "oops\n"), :replay)
   (keys, back) =
     each(("g", "m"), ("p", "m"), ("c{down.repeat(3)}", "m"), (right, left), ("c{right}", "{left}m"))
-  expect screen_after(shown, "{keys}h") == screen_after(shown, keys)
-  expect screen_after(shown, "{keys}h{back}") == screen_after(shown)
+  expect screen_after(desk, "{keys}h") == screen_after(desk, keys)
+  expect screen_after(desk, "{keys}h{back}") == screen_after(desk)
 }
 
 test "h doesn't release a crew in a forecast, or hold one with nothing picked" {
-  shown = demo_desk(two_going_off(), :replay)
-  expect screen_after(shown, "ch{right}h{left}m").contains("\nHeld: M1")
+  desk = demo_desk(two_going_off(), :replay)
+  expect screen_after(desk, "ch{right}h{left}m").contains("\nHeld: M1")
   expect not screen_after(demo_desk("", :replay), each("hm", "chm")).contains("Held")
   expect not screen_after(demo_desk(lineup(["Old Town"]), :replay), "h").contains("Held")
 }
 
 test "only the present's line of keys has h" {
-  (shown, tab) = (demo_desk(two_going_off(), :replay), each("m", "g", "c", "p"))
-  expect screen_after(shown, tab).contains("h hold")
-  expect not screen_after(shown, "{tab}{right}").contains("h hold")
+  (desk, tab) = (demo_desk(two_going_off(), :replay), each("m", "g", "c", "p"))
+  expect screen_after(desk, tab).contains("h hold")
+  expect not screen_after(desk, "{tab}{right}").contains("h hold")
 }
 
 test "a hold lasts into its crew's next shift, and is listed while the crew is missing" {
   rows = shift_row("m1", "Ring Road", "12:10", "20:00")
-  var shown = rota_desk(free_line("12:00", "M1", "Ring Road", "12:10"), rows)
-  press(edit shown, "ch{right}")
-  expect headings(shown).is_empty() and held_line(shown) == "M1"
-  expect listed(shown, :crews).ends_with("m1 expected 12:10 to 20:00 at Ring Road held until 12:20")
-  shown.tick(moment("12:10"))
-  expect listed(shown, :crews).ends_with("m1 missing due at Ring Road at 12:10 held until 12:20")
-  press(edit shown, "chh")
-  expect held_line(shown) is none
+  var desk = rota_desk(free_line("12:00", "M1", "Ring Road", "12:10"), rows)
+  _ = type_keys(edit desk, "ch{right}")
+  expect headings(desk).is_empty() and held_line(desk) == "M1"
+  expect listed(desk, :crews).ends_with("m1 expected 12:10 to 20:00 at Ring Road held until 12:20")
+  desk.tick(moment("12:10"))
+  expect listed(desk, :crews).ends_with("m1 missing due at Ring Road at 12:10 held until 12:20")
+  _ = type_keys(edit desk, "chh")
+  expect held_line(desk) is none
 }
 
 type Side = Int where 0 <= it <= 100
 type Press = Int where 0 <= it < 12
 
 test "no keys or size of screen make it panic" (presses: [Press; 8], columns: Side, rows: Side) {
-  keys = ["m", "g", "c", "p", "h", "+", "-", left, right, "\x1b[A", "\x1b[B", "\x1b[F"]
-  var shown = desk_with(one_out() + free_line("12:00", "M3", "Ash", "13:00") + "oops\n")
+  keys = ["m", "g", "c", "p", "h", "+", "-", left, right, up, down, end_key]
+  var desk = desk_with(one_out() + free_line("12:00", "M3", "Ash", "13:00") + "oops\n")
   if each(false, true) {
-    shown.follow_rota(
+    desk.follow_rota(
       rota_header
         + shift_row("M4", "Ash", "12:05", "14:00")
         + shift_row("M5", "Dale", "08:00", "14:00")
     )
-    shown.tick(shown.now)
+    desk.tick(desk.now)
   }
 
-  _ = screen_after(shown, presses.map(press => keys[press]).join(""), (columns, rows))
-}
-
-const up = "\x1b[A"
-const list_keys: List<Text> = [up, down, "\x1b[5~", "\x1b[6~", "\x1b[H", "\x1b[F"]
-
-// A desk and its screen, which last from one key or change to the next.
-type Sitting { shown: Desk, screen: Screen, session: ui.Session }
-
-fn Sitting.new(take shown: Desk, size: (Int, Int) = (80, 24)) -> Sitting {
-  Sitting { shown, screen: Screen { local: Zone.new_utc() }, session: ui.Session.new(size) }
-}
-
-fn Sitting.press(edit self, keys: Str = "") -> tui.Frame {
-  @session.send_keys(keys)
-  @session.render((edit provider) => with ui.View = edit provider {
-    show(edit @shown, edit @screen)
-  })
-}
-
-// The rows of the list beside the map, without the scroll bar.
-fn list_rows(frame: tui.Frame) -> List<Text> {
-  side = frame.text().lines().map(line => {
-    line.char_list().first_items(side_width).map(c => "{c}").join("").replace("┃", "")
-  })
-
-  copy side.split_where(row => row.starts_with("─")).get(1) else []
+  _ = screen_after(desk, presses.map(press => keys[press]).join(""), (columns, rows))
 }
 
 // What a move says, however that's wrapped.
@@ -1036,13 +915,13 @@ test "in a window of any size, each move in view is whole, or says that it's cut
 ) {
   // Some of these moves lose cover, some rely on relief and some have the warning.
   rows = if has_relief { shift_row("Relief 1", "Ring Road", "12:03", "20:00") } else { "" }
-  var desk = Sitting.new(rota_desk(six_crews(), rows))
-  whole = listed_moves(desk.shown)
+  var sitting = Sitting.new(rota_desk(six_crews(), rows))
+  whole = listed_moves(sitting.desk)
   expect whole.any(move => move.contains("rely on relief")) == has_relief
   for (columns, height, key) in steps {
-    desk.session.resize((columns, height))
+    sitting.resize((columns, height))
     for keys in ["", list_keys[key][..]] {
-      for (number, text) in moves_in_view(desk.press(keys)) {
+      for (number, text) in moves_in_view(sitting.press(keys)) {
         expect letters(text) == letters("{number}.{whole[number - 1]}")
           or text.ends_with("cutshort")
       }
@@ -1051,8 +930,8 @@ test "in a window of any size, each move in view is whole, or says that it's cut
 }
 
 test "the keys reach every move, and the picked one is whole wherever there's room for it" {
-  var desk = Sitting.new(demo_desk(six_crews(), :replay), each((80, 24), (80, 15), (24, 24)))
-  whole = listed_moves(desk.shown)
+  var sitting = Sitting.new(demo_desk(six_crews(), :replay), each((80, 24), (80, 15), (24, 24)))
+  whole = listed_moves(sitting.desk)
   expect whole.size == 5
   for (keys, number) in [
     ("", 1),
@@ -1063,37 +942,26 @@ test "the keys reach every move, and the picked one is whole wherever there's ro
     (down, 5),
     (down, 5),
     (up, 4),
-    ("\x1b[H", 1),
-    ("\x1b[F", 5),
-    ("\x1b[5~".repeat(5), 1),
-    ("\x1b[6~".repeat(5), 5),
+    (home, 1),
+    (end_key, 5),
+    (page_up.repeat(5), 1),
+    (page_down.repeat(5), 5),
   ] {
-    frame = desk.press(keys)
+    frame = sitting.press(keys)
     expect picked_rows(frame).starts_with("{number}. ") and frame.text().contains("┃")
     expect letters(picked_rows(frame)) == letters("{number}.{whole[number - 1]}")
   }
 }
 
-// What's highlighted in the list.
-fn picked_rows(frame: tui.Frame) -> Text {
-  var side = tui.Frame.new((side_width, frame.rows))
-  side.put_frame(0, 0, frame)
-  start = side.text().lines().find_where(row => row.starts_with("─")) else return ""
-  side.runs()[start..]
-    .map(row => row.filter(run => run.style.reverse).map(run => run.text).join(""))
-    .filter(row => not row.is_blank())
-    .join("\n")
-}
-
 test "a window with next to no room for the list shows no part of a move" {
-  var desk = Sitting.new(demo_desk(six_crews(), :replay), (30, 7))
-  expect moves_in_view(desk.press()).is_empty()
+  var sitting = Sitting.new(demo_desk(six_crews(), :replay), (30, 7))
+  expect moves_in_view(sitting.press()).is_empty()
 }
 
 test "a move that's too tall for the list shows what it can, and says that it's cut short" {
-  shown = demo_desk(six_crews(), :replay)
-  var desk = Sitting.new(shown, (80, 11))
-  expect list_rows(desk.press(down.repeat(4))).map(row => row.words().list().join(" "))
+  desk = demo_desk(six_crews(), :replay)
+  var sitting = Sitting.new(desk, (80, 11))
+  expect list_rows(sitting.press(down.repeat(4))).map(row => single_spaced(row))
     == ["5. M6 to Eastwick +1,300", "5 min from Newlands", "cut short"]
 }
 
@@ -1104,7 +972,7 @@ fn picked_crew(frame: tui.Frame) -> Text? {
 }
 
 fn Sitting.crews_listed(self) -> List<Text> {
-  @screen.tab.crew_names(@shown).map(name => name.upper_ascii())
+  @screen.tab.crew_names(@desk).map(name => name.upper_ascii())
 }
 
 type Crew = Int where 1 <= it <= 4
@@ -1118,19 +986,19 @@ type News = reports(Crew, Station?) | rota_changes(Crew, Station?) | time_passes
 type Turn = waits | goes_down | goes_up | types_letter | looks_later | looks_earlier
 
 fn Sitting.take_in(edit self, news: News, edit lines: Text) {
-  now = @shown.now + if news is :time_passes { 11m } else { 1s }
+  now = @desk.now + if news is :time_passes { 11m } else { 1s }
   match news {
     :reports(crew, some(at)) =>
       lines.add("{now},m{crew},free,{stations[at]},{stations[at]},{now + 8h}\n")
     :reports(crew, none) => lines.add("{now},M{crew},busy\n")
     :rota_changes(crew, some(at)) =>
-      @shown.follow_rota(rota_header + shift_row("M{crew}", stations[at], "12:05", "20:00"))
-    :rota_changes(_, none) => @shown.follow_rota(rota_header)
+      @desk.follow_rota(rota_header + shift_row("M{crew}", stations[at], "12:05", "20:00"))
+    :rota_changes(_, none) => @desk.follow_rota(rota_header)
     :time_passes => {}
-    :file_is_lost => return @shown.lose_file("it's gone", now)
+    :file_is_lost => return @desk.lose_file("it's gone", now)
   }
 
-  @shown.follow(lines, now)
+  @desk.follow(lines, now)
 }
 
 test "no news passes the pick to another crew, and h holds the one that's highlighted" (
@@ -1140,68 +1008,68 @@ test "no news passes the pick to another crew, and h holds the one that's highli
 ) {
   var lines = free_line("12:00", "M2", stations[starts[0]], "12:30")
     + free_line("12:00", "M4", stations[starts[1]])
-  var desk = Sitting.new(demo_desk(lines), (80, 40)), has_left = false
+  var sitting = Sitting.new(demo_desk(lines), (80, 40)), has_left = false
   letter = if is_on_crews { "c" } else { "m" }
-  _ = desk.press(letter)
+  _ = sitting.press(letter)
   for (turn, news) in steps {
-    before = picked_crew(desk.press(["", down, up, letter, right, left][Int(turn)]))
-    first = desk.crews_listed().first().map(crew => Text(crew))
+    before = picked_crew(sitting.press(["", down, up, letter, right, left][Int(turn)]))
+    first = sitting.crews_listed().first().map(crew => Text(crew))
     if has_left {
       has_left =
         not (turn is :types_letter or (turn is :goes_down | :goes_up and first is not none))
       expect before == if has_left { none } else { first }
     }
 
-    desk.take_in(news, edit lines)
-    frame = desk.press()
-    if before is some(crew) and desk.crews_listed().find(crew) is some(row) {
+    sitting.take_in(news, edit lines)
+    frame = sitting.press()
+    if before is some(crew) and sitting.crews_listed().find(crew) is some(row) {
       // The list and the map are as if its row had just been picked.
       expect frame.runs()
-        == Sitting.new(desk.shown, (80, 40)).press(letter + down.repeat(row)).runs()
+        == Sitting.new(sitting.desk, (80, 40)).press(letter + down.repeat(row)).runs()
     } else if before is not none or has_left {
       has_left = true
       expect picked_crew(frame) is none and not frame.text().contains("+ won")
     }
   }
 
-  picked = picked_crew(desk.press())
-  _ = desk.press("h")
-  can_hold = desk.shown.chosen is none
-    and desk.shown.present.crews().any(crew => crew.name.upper_ascii() == picked)
-  held = desk.shown.holds.names(desk.shown.now).map(name => name.upper_ascii())
+  picked = picked_crew(sitting.press())
+  _ = sitting.press("h")
+  can_hold = sitting.desk.chosen is none
+    and sitting.desk.present.crews().any(crew => crew.name.upper_ascii() == picked)
+  held = sitting.desk.holds.names(sitting.desk.now).map(name => name.upper_ascii())
   expect held.size == Int(can_hold) and held.all(name => name == picked)
 }
 
 test "once the picked crew has left Crews, the list's keys pick again" {
-  var desk = Sitting.new(demo_desk(lineup(["Ring Road", "Eastwick", "Harbor"])))
-  expect picked_crew(desk.press("c{down}")) == "M2"
-  desk.shown.follow(
+  var sitting = Sitting.new(demo_desk(lineup(["Ring Road", "Eastwick", "Harbor"])))
+  expect picked_crew(sitting.press("c{down}")) == "M2"
+  sitting.desk.follow(
     lineup(["Ring Road", "Eastwick", "Harbor"]).replace("M2", "M4").into_bytes(),
     moment("12:00"),
   )
-  frame = desk.press("h")
+  frame = sitting.press("h")
   expect picked_crew(frame) is none
     and frame.text().contains("M4")
-    and held_line(desk.shown) is none
+    and held_line(sitting.desk) is none
 
   (key, crew) = each(
     (up, "M1"),
     (down, "M1"),
-    ("\x1b[B\x1b[B", "M3"),
+    ("{down}{down}", "M3"),
     ("c", "M1"),
-    ("\x1b[H", "M1"),
-    ("\x1b[F", "M4"),
+    (home, "M1"),
+    (end_key, "M4"),
   )
-  expect picked_crew(desk.press(key)) == crew
-  expect picked_crew(desk.press("\x1b[H{down}")) == "M3"
+  expect picked_crew(sitting.press(key)) == crew
+  expect picked_crew(sitting.press("{home}{down}")) == "M3"
 }
 
 test "the first move to be listed is picked, and a forecast keeps the picked row" {
-  var desk = Sitting.new(demo_desk(""))
-  _ = desk.press()
-  desk.shown.follow(two_going_off().into_bytes(), moment("12:00"))
-  expect picked_rows(desk.press()).starts_with("1. ")
-  expect picked_rows(desk.press(down)).starts_with("2. ")
-  expect picked_rows(desk.press(right)).starts_with("2. ")
-  expect picked_rows(desk.press(right)).starts_with("1. ")
+  var sitting = Sitting.new(demo_desk(""))
+  _ = sitting.press()
+  sitting.desk.follow(two_going_off().into_bytes(), moment("12:00"))
+  expect picked_rows(sitting.press()).starts_with("1. ")
+  expect picked_rows(sitting.press(down)).starts_with("2. ")
+  expect picked_rows(sitting.press(right)).starts_with("2. ")
+  expect picked_rows(sitting.press(right)).starts_with("1. ")
 }
