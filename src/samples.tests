@@ -149,6 +149,23 @@ pub fn two_free() -> Text {
   free_line("12:00", "M1", "Ash") + free_line("12:00", "M2", "Dale")
 }
 
+// In the valley, M1 is free and M2 is on a call.
+pub fn one_out() -> Text { free_line("11:55", "M1", "Ash") + busy_line("11:50", "M2") }
+
+// M1 and the next crews are free at these places at noon.
+pub fn lineup(places: [Str]) -> Text {
+  var lines = ""
+  for index, place in places { lines.add(free_line("12:00", "M{index + 1}", place)) }
+  lines
+}
+
+// In the demo county, M2 goes off at 12:10 and M3 at 12:30.
+pub fn two_going_off() -> Text {
+  lineup(["Ring Road"])
+    + free_line("12:00", "M2", "Eastwick", "12:10")
+    + free_line("12:00", "M3", "Eastwick", "12:30")
+}
+
 pub const rota_header = "crew,base,start,end\n"
 
 pub fn shift_row(crew: Str, base: Str, start: Str, end: Str) -> Text {

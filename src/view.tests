@@ -2,8 +2,8 @@ import random
 import ./county { County, Place, PlaceId }
 import ./feed { Mode }
 import ./samples {
-  busy_line, demo, demo_desk, desk_with, free_line, free_line_at, moment, road, rota_desk,
-  rota_header, shift_row, stamp, status_line, three_towns, valley,
+  busy_line, demo, demo_desk, desk_with, free_line, lineup, moment, one_out, road, rota_desk,
+  rota_header, shift_row, stamp, status_line, three_towns, two_going_off,
 }
 import ./screens {
   Sitting, colors_of, down, end_key, escape, has_move, has_no_problem, has_only_move, headings,
@@ -11,160 +11,9 @@ import ./screens {
   picked_rows, right, screen_after, single_spaced, timeline_of, type_keys, up, warning,
 }
 
-fn one_out() -> Text { free_line("11:55", "M1", "Ash") + busy_line("11:50", "M2") }
-
 test "the headline has the covered total" {
   expected = "LIVE 12:00:00 22.9% covered in 8 min: 1,200 of 5,230, 1 of 2 crews free\n"
   expect screen_after(desk_with(one_out())).starts_with(expected)
-}
-
-test "a gap is listed with its nearest crew" {
-  text = screen_after(desk_with(one_out()), "g")
-  expect text.contains("Dale 4,000") and text.contains("M1 is 20 min away")
-  two_out = desk_with(one_out() + free_line("12:00", "M3", "Birch"))
-  expect screen_after(two_out, "g").contains("M3 is 15 min away")
-  expect screen_after(desk_with(""), "g").contains("no free crew can get there")
-}
-
-test "the crews are listed with why they don't count" {
-  text = screen_after(desk_with(one_out() + free_line("11:00", "M3", "Dale")), "c")
-  expect text.contains("M1 free") and text.contains("until 20:00 at Ash")
-  expect text.contains("M2 busy")
-    and text.contains("M3 silent")
-    and text.contains("last heard 11:00")
-}
-
-test "a crew that isn't free is listed as what it is, and adds no cover" {
-  (word, label) = each(("resting", "resting"), ("off", "off duty"), ("bussy", "unclear"))
-  text = screen_after(desk_with(one_out() + "{stamp("12:00")},M1,{word}\n"), "c")
-  expect text.contains("M1 {label}") and text.contains(" 0 of 5,230, 0 of 2 crews free")
-}
-
-test "a bad line is flagged on every tab, and can't send the terminal commands" {
-  desk = desk_with(one_out() + free_line("12:00", "M1", "\x1b[2J"))
-  expect screen_after(desk).contains("Problems 1!")
-  text = screen_after(desk, "p")
-  expect text.contains("Line 3: there's no place") and not text.contains("\x1b")
-}
-
-test "a crew whose newer line has gone from the file is listed as a problem" {
-  var desk = desk_with(one_out() + busy_line("11:58", "M1"))
-  desk.follow(one_out(), moment("12:00"))
-  text = screen_after(desk, "p")
-  expect text.contains(" 0 of 2 crews free") and text.contains("M1 needs a new line")
-}
-
-test "a free line that's sent again doesn't undo a call or a rest in the same minute" {
-  (status, mode) = (each("busy", "resting"), each(Mode.all))
-  free = free_line("12:00", "M1", "Old Town")
-  out = demo_desk(free + status_line("12:00", "M1", status), mode, "12:01")
-  expect listed(out, :crews).contains("M1 {status}") and out.lines.problem_count() == 0
-
-  repeated = demo_desk(free + status_line("12:00", "M1", status) + free, mode, "12:01")
-  expect listed(repeated, :crews).contains("M1 unclear see Problems")
-  expect screen_after(repeated).contains("8 min: 0 of") and repeated.lines.problem_count() == 1
-  expect listed(repeated, :problems)
-    .contains("Line 3: it says free, but a busy or resting line has the same time")
-}
-
-test "a free line that's a second later than a call frees the crew" {
-  free = free_line("12:00", "M1", "Old Town")
-  lines =
-    free + busy_line("12:00", "M1") + free + free_line_at(moment("12:00") + 1s, "M1", "Old Town")
-  text = screen_after(demo_desk(lines, each(Mode.all), "12:01"), "c")
-  expect text.contains("M1 free") and text.contains("8 min: 37,900 of")
-}
-
-test "a relief crew takes over a name in the minute that it goes off" {
-  desk = demo_desk(
-    status_line("12:00", "M1", "off") + free_line("12:00", "M1", "Old Town"),
-    each(Mode.all),
-    "12:01",
-  )
-  text = screen_after(desk, "c")
-  expect text.contains("M1 free") and text.contains("8 min: 37,900 of")
-  expect desk.lines.problem_count() == 0
-}
-
-test "deleting a call doesn't free its crew by a line with the same time" {
-  free = free_line("12:00", "M1", "Old Town")
-  m2_free = free_line("12:00", "M2", "Eastwick")
-  var desk = demo_desk(free + busy_line("12:00", "M1") + m2_free, :live, "12:01")
-  desk.follow((free + m2_free).into_bytes(), moment("12:01"))
-  expect listed(desk, :crews).contains("M1 unclear see Problems M2 free")
-  expect listed(desk, :problems).contains("M1 needs a new line")
-
-  desk.follow((free + m2_free + free_line("12:01", "M1", "Old Town")).into_bytes(), moment("12:01"))
-  expect listed(desk, :crews).contains("M1 free") and desk.lines.problem_count() == 0
-}
-
-test "a free line that's sent again doesn't undo a call, though its sender's clock is fast" {
-  noon = moment("12:00")
-  var contents = each("", free_line("11:55", "M1", "Ring Road"))
-  var desk = demo_desk(contents)
-  free = free_line_at(noon + 70s, "M1", "Ring Road")
-  for (line, now) in [(free, noon), ("{noon + 76s},M1,busy\n", noon + 6s)] {
-    contents.add(line)
-    desk.follow(contents, now)
-  }
-
-  if each(false, true) {
-    contents.clear()
-    desk.follow(contents, noon + 15s)
-  }
-
-  contents.add(free)
-  for now in [noon + 16s, noon + 90s] {
-    desk.follow(contents, now)
-    expect desk.shown.covered == 0 and headings(desk).is_empty() and not has_no_problem(desk)
-  }
-
-  contents.add(free_line_at(noon + 100s, "M1", "Ring Road"))
-  desk.follow(contents, noon + 100s)
-  expect desk.shown.covered == 27_800
-}
-
-test "a call that's dated ahead holds until its time, unless that's over 15 minutes away" {
-  (ahead, covered) = each((10m, 0), (15m, 0), (15m + 1s, 27_800), (24h, 27_800))
-  var contents = free_line("11:55", "M1", "Ring Road")
-  var desk = demo_desk(contents)
-  contents.add("{moment("12:00") + ahead},M1,busy\n")
-  desk.follow(contents, moment("12:00"))
-  expect desk.shown.covered == 0 and listed(desk, :problems).contains("Line 2: it's dated in the")
-
-  contents.add(free_line("12:05", "M1", "Ring Road"))
-  desk.follow(contents, moment("12:05"))
-  expect desk.shown.covered == covered
-  expect listed(desk, :problems).contains("Line 3: it says free") == (covered == 0)
-
-  later = moment("12:01") + min(ahead, 15m)
-  contents.add(free_line_at(later, "M1", "Ring Road"))
-  desk.follow(contents, later)
-  expect desk.shown.covered == 27_800
-}
-
-test "a garbled call isn't forgotten when the file is emptied before its crew reports" {
-  (crew, rest) = each(("Medic 1", ",Medic 1 busy"), ("Medic 1", " Medic 1 busy"), ("M1", ",M1busy"))
-  var desk = demo_desk("")
-  desk.follow("{stamp("12:00")}{rest}\n", moment("12:00"))
-  desk.follow("", moment("12:00") + 2s)
-  late = free_line("11:59", crew, "Ring Road")
-  desk.follow(late, moment("12:00") + 4s)
-  expect desk.shown.covered == 0 and listed(desk, :crews).contains("{crew} unclear")
-  expect listed(desk, :problems).contains("{crew} needs a new line")
-
-  desk.follow((late + free_line("12:01", crew, "Ring Road")).into_bytes(), moment("12:01"))
-  expect desk.shown.covered == 27_800 and has_no_problem(desk)
-}
-
-test "a garbled call isn't forgotten when an older copy of the file is put back" {
-  first_copy = free_line("11:59", "Medic 1", "Ring Road")
-  var desk = demo_desk(first_copy)
-  desk.follow("", moment("12:00"))
-  desk.follow("{stamp("12:00")},Medic 1 busy\n", moment("12:00"))
-  desk.follow(first_copy, moment("12:00") + 2s)
-  expect desk.shown.covered == 0 and listed(desk, :crews).contains("Medic 1 unclear")
-  expect listed(desk, :problems).contains("Medic 1 needs a new line")
 }
 
 test "+ zooms in on the selected gap, and - zooms out" {
@@ -189,44 +38,6 @@ test "the best post for an extra crew is named, and follows the forecast" {
   expect screen_after(desk).contains("adds nobody at any post")
   expect screen_after(desk, right).contains("at Dale adds 4,000")
   expect screen_after(desk, right).count("★") == 2
-}
-
-test "a move says what it gains, who loses, and when the crew has to leave" {
-  text = screen_after(desk_with(one_out()))
-  expect text.contains("1. M1 to Dale +2,800") and text.contains("20 min from Ash")
-  expect text.contains("there 12:20, leave by 19:40") and text.contains("but 1,200 lose cover")
-  expect screen_after(desk_with("")).contains("No move would cover")
-}
-
-test "a crew on a 24-hour shift is told when to leave" {
-  desk = desk_with("{stamp("12:00")},M1,free,Ash,Ash,2027-01-09T08:00Z\n")
-  expect listed(desk, :moves).contains("there 12:20, leave by 2027-01-09 07:40")
-}
-
-fn two_places(from: Str, to: Str) -> County {
-  places: List<Place> = [
-    Place { name: from, population: 100 },
-    Place { name: to, x: 9.0, population: 15_000 },
-  ]
-  County.new(places, [road(0, 1, 12), road(1, 0, 12)])
-}
-
-test "a move says where to go, though the names are long" {
-  land = two_places("Northgate Station 1", "Northgate Station 2")
-  desk = desk_with(free_line("12:00", "Ambulance 112", "Northgate Station 1"), land)
-  expect listed(desk, :moves).contains("Northgate Station 2")
-}
-
-type Length = Int where 1 <= it <= 50
-
-test "nothing in the lists is cut short" (crew: Length, place: Length, hours: Length, tab: Tab) {
-  (from, to) = ("A".repeat(place), "B".repeat(place))
-  line = "{stamp("12:00")},{"M".repeat(crew)},free,{from},{from},{moment("12:00") + 1h * hours}\n"
-  text = listed(
-    desk_with(line + "?\n".repeat(if tab is :problems { 1 } else { 100 }), two_places(from, to)),
-    tab,
-  )
-  expect not text.contains("…")
 }
 
 // M1 is on until 20:00, and M2 until `m2_ends`.
@@ -270,13 +81,6 @@ test "a forecast's moves allow for the shifts that end after it" {
     + free_line("12:00", "M3", "Birch", "13:00")
   text = screen_after(desk_with(lines, three_towns()), right)
   expect text.starts_with("FORECAST for 13:00") and text.contains("No move would cover")
-}
-
-// M1 and the next crews are free at these places at noon.
-fn lineup(places: [Str]) -> Text {
-  var lines = ""
-  for index, place in places { lines.add(free_line("12:00", "M{index + 1}", place)) }
-  lines
 }
 
 fn five_crews() -> Text {
@@ -813,12 +617,6 @@ test "a hold lasts whatever its crew reports" {
   expect desk.shown.covered == 23_300 and headings(desk).is_empty()
   desk.tick(moment("12:20"))
   expect headings(desk) == ["M1 to Old Town +14,600"]
-}
-
-fn two_going_off() -> Text {
-  lineup(["Ring Road"])
-    + free_line("12:00", "M2", "Eastwick", "12:10")
-    + free_line("12:00", "M3", "Eastwick", "12:30")
 }
 
 test "a forecast holds a crew only until its hold ends" {
