@@ -5,7 +5,7 @@ import ./samples {
   two_going_off,
 }
 import ./screens {
-  Sitting, down, end_key, held_line, home, left, picked_rows, right, screen_after, up,
+  Sitting, down, end_key, held_line, home, left, list_rows, picked_rows, right, screen_after, up,
 }
 
 test "the map marks the move that's picked" {
@@ -124,4 +124,13 @@ test "the first move to be listed is picked, and a forecast keeps the picked row
   expect picked_rows(sitting.press(down)).starts_with("2. ")
   expect picked_rows(sitting.press(right)).starts_with("2. ")
   expect picked_rows(sitting.press(right)).starts_with("1. ")
+}
+
+test "on Gaps, the pick keeps its row when the list changes" {
+  lines = lineup(["Ring Road"]) + free_line("12:02", "M2", "Eastwick")
+  var sitting = Sitting.new(demo_desk(lines, :replay))
+  expect picked_rows(sitting.press("g{down}")).starts_with("Eastwick")
+  sitting.desk.tick(moment("12:05"))
+  frame = sitting.press()
+  expect picked_rows(frame).starts_with("Harbor") and list_rows(frame)[2].starts_with("Harbor")
 }

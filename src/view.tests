@@ -1,5 +1,5 @@
-import ./samples { desk_with, free_line, one_out, rota_header, shift_row }
-import ./screens { down, end_key, escape, left, right, screen_after, up }
+import ./samples { demo_desk, desk_with, free_line, one_out, rota_header, shift_row }
+import ./screens { Sitting, down, end_key, escape, left, right, screen_after, up }
 
 test "the headline has the covered total" {
   expected = "LIVE 12:00:00 22.9% covered in 8 min: 1,200 of 5,230, 1 of 2 crews free\n"
@@ -46,6 +46,15 @@ test "the timeline keeps the shift end that's on show in view" {
   lines = [1, 2, 3, 4].map(n => free_line("12:00", "M{n}", "Ash", "1{n + 2}:00")).join("")
   expect screen_after(desk_with(lines), right.repeat(3))
     .contains("Now 22.9% … → 14:00 M2 off 22.9% → 15:00 M3 off 22.9% → 16:00 M4 off 0.0%")
+}
+
+test "times are shown in the local zone" {
+  var sitting = Sitting.new(demo_desk(free_line("12:00", "M1", "Ring Road"), :replay))
+  sitting.screen.local = zone.parse_posix("EST5EDT,M3.2.0,M11.1.0") else panic("that's New York")
+  text = sitting.press().text()
+  expect text.starts_with("REPLAY 07:00") and text.contains("\nNow 26.6% → 15:00 M1 off 0.0%")
+  expect text.contains("1. M1 to Old Town") and text.contains("there 07:08, leave by 14:51")
+  expect sitting.press("hc").text().contains("held until 07:20")
 }
 
 type Side = Int where 0 <= it <= 100

@@ -8,7 +8,7 @@ import ./samples {
 }
 import ./screens {
   colors_of, has_move, has_no_problem, headings, listed, listed_moves, right, screen_after,
-  timeline_of,
+  timeline_of, type_keys,
 }
 
 // M1 is at Ring Road, and M2 at Stonebridge until 13:00, when M3 is to start at Eastwick.
@@ -108,6 +108,20 @@ test "while the rota is wrong or lost, all else is as with no rota" {
   desk.follow_rota(rota_header + handover_rows())
   desk.tick(desk.now)
   expect timeline_of(desk) == handover_timeline and has_no_problem(desk)
+}
+
+test "a forecast stays on show if the shift that it was for goes from the rota" {
+  first_row = shift_row("M1", "Ring Road", "08:00", "20:00")
+  rows = first_row + shift_row("M3", "Eastwick", "13:00", "21:00")
+  var desk = rota_desk(free_line("12:00", "M1", "Ring Road"), rows, :replay)
+  expect type_keys(edit desk, right).starts_with("FORECAST for 13:00")
+  expect desk.shown.covered == 51_100
+
+  desk.follow_rota(rota_header + first_row)
+  desk.tick(desk.now)
+  expect screen_after(desk).starts_with("FORECAST for 13:00") and desk.shown.covered == 27_800
+  expect timeline_of(desk) == "Now 26.6% → 20:00 M1 off 0.0%"
+  expect screen_after(desk, right).starts_with("FORECAST for 20:00")
 }
 
 test "a start or an end gets its forecast once it's 24 hours ahead" {

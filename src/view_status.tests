@@ -1,9 +1,10 @@
 // The status file's rules for late, tied, bad and deleted lines, as the screen shows them.
 import ./feed { Mode }
 import ./samples {
-  busy_line, demo_desk, desk_with, free_line, free_line_at, moment, one_out, stamp, status_line,
+  busy_line, demo_desk, desk_with, free_line, free_line_at, moment, one_out, rota_desk, shift_row,
+  stamp, status_line,
 }
-import ./screens { has_no_problem, headings, listed, screen_after }
+import ./screens { has_no_problem, headings, listed, screen_after, timeline_of }
 
 test "a bad line is flagged on every tab, and can't send the terminal commands" {
   desk = desk_with(one_out() + free_line("12:00", "M1", "\x1b[2J"))
@@ -130,4 +131,60 @@ test "a garbled call isn't forgotten when an older copy of the file is put back"
   desk.follow(first_copy, moment("12:00") + 2s)
   expect desk.shown.covered == 0 and listed(desk, :crews).contains("Medic 1 unclear")
   expect listed(desk, :problems).contains("Medic 1 needs a new line")
+}
+
+test "Problems says what the file had, when a call is deleted from it" {
+  (clock, what) = each(
+    ("12:00", "a later one"),
+    ("11:59", "a busy or resting one with the same time"),
+    ("11:58", "a problem below this one"),
+  )
+  first_copy = free_line("11:59", "M1", "Ring Road")
+  var desk = demo_desk(first_copy)
+  desk.follow((first_copy + busy_line(clock, "M1")).into_bytes(), desk.now)
+  desk.follow(first_copy, desk.now)
+  expect desk.shown.covered == 0 and listed(desk, :crews).contains("M1 unclear")
+  expect listed(desk, :problems)
+    .ends_with("1! M1 needs a new line: the file had {what} before it changed")
+}
+
+test "a call with no line ending is forgotten if it's cut from the file" {
+  first_copy = free_line("11:59", "M1", "Ring Road")
+  var desk = demo_desk(first_copy)
+  desk.follow((first_copy + busy_line("12:00", "M1").trim()).into_bytes(), desk.now)
+  expect listed(desk, :crews).contains("M1 unclear")
+  desk.follow(first_copy, desk.now)
+  expect desk.shown.covered == 27_800 and has_no_problem(desk)
+}
+
+test "a replay doesn't remember a call that's deleted" {
+  free = free_line("11:55", "M1", "Ring Road")
+  var desk = demo_desk(free + busy_line("11:58", "M1"), :replay)
+  expect listed(desk, :crews).contains("M1 busy")
+  desk.follow(free, desk.now)
+  expect desk.shown.covered == 27_800 and has_no_problem(desk)
+}
+
+test "a call that was dated far ahead comes within 15 minutes if the file is edited later" {
+  is_edited = each(false, true)
+  var contents = free_line("11:55", "M1", "Ring Road")
+  var desk = demo_desk(contents)
+  contents.add(busy_line("12:20", "M1"))
+  desk.follow(contents, moment("12:00"))
+  if is_edited { contents = "# day shift\n{contents}" }
+  desk.follow(contents, moment("12:06"))
+  contents.add(free_line("12:07", "M1", "Ring Road"))
+  desk.follow(contents, moment("12:07"))
+  expect desk.shown.covered == if is_edited { 0 } else { 27_800 }
+  expect listed(desk, :crews).contains("M1 unclear") == is_edited
+}
+
+test "a deleted bad line only counts against free lines" {
+  first_copy = status_line("11:00", "M1", "off")
+  var desk = rota_desk(first_copy, shift_row("M1", "Ring Road", "13:00", "20:00"))
+  desk.follow((first_copy + "2027-01-08T12:00Z,M1,bussy\n").into_bytes(), desk.now)
+  expect listed(desk, :crews).contains("M1 unclear") and timeline_of(desk) == "Now 0.0%"
+  desk.follow(first_copy, desk.now)
+  expect listed(desk, :crews).contains("M1 off duty") and has_no_problem(desk)
+  expect timeline_of(desk) == "Now 0.0% → 13:00 M1 on 26.6% → 20:00 M1 off 0.0%"
 }
