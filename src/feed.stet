@@ -1,8 +1,9 @@
 // Follows the contents of the status file as it grows.
+import ./bad_lines { Mention, Stretch }
 import ./county { County, name_key }
 import ./crews { Report, Roster }
 import ./ledger { Event, Ledger, Memory }
-import ./status_lines { Mention, Stretch }
+import ./status_lines
 
 const byte_order_mark = "\u{feff}"
 
@@ -149,7 +150,7 @@ fn Feed.read_line(edit self, line: [u8], land: County, now: Moment, written: Mom
   } else {
     are_doubts_of(
       @in_file.history[told..],
-      status_lines.mentions(line, old @in_file.roster),
+      bad_lines.mentions(line, (old @in_file.roster).newest),
       @mode,
       now,
       written,
@@ -161,7 +162,7 @@ fn Feed.read_line(edit self, line: [u8], land: County, now: Moment, written: Mom
   @line_count += 1
   parsed = status_lines.parse(line, land) catch e {
     @keep_for_other_crews(line, now, written)
-    return @reject(e.reason, status_lines.mentions(line, @in_file.roster), now, written)
+    return @reject(e.reason, bad_lines.mentions(line, @in_file.roster.newest), now, written)
   }
 
   report = parsed else return
@@ -183,13 +184,13 @@ fn Feed.read_line(edit self, line: [u8], land: County, now: Moment, written: Mom
 fn Feed.keep_for_other_crews(edit self, line: [u8], now: Moment, written: Moment?) {
   proved require @unfinished is none
 
-  for stretch in status_lines.stretches(line) {
+  for stretch in bad_lines.stretches(line) {
     dated = @written_by_sender(stretch.at, now) else written
     @in_file.set_aside(Stretch { ..stretch, at: @believed(stretch.at, now) }, dated)
   }
 
   if written is none { return }
-  for mention in status_lines.mentions(line, @earlier.met) {
+  for mention in bad_lines.mentions(line, @earlier.met.newest) {
     @earlier.doubt_added(mention.name, @believed(mention.at(), now))
   }
 }
@@ -238,18 +239,18 @@ fn Feed.queue_for_replay(edit self, counted: Report, stated: Moment) {
 
 fn Feed.doubts(self, line: [u8], now: Moment) -> List<Report> {
   claim every doubt in result { outranks(doubt, @in_file.roster) }
-  claim every mention in status_lines.mentions(line, @in_file.roster) {
+  claim every mention in bad_lines.mentions(line, @in_file.roster.newest) {
     if @in_file.roster.newest.has(name_key(mention.name)) {
       any doubt in result { name_key(doubt.crew) == name_key(mention.name) }
     }
   }
 
-  status_lines.mentions(line, @in_file.roster)
+  bad_lines.mentions(line, @in_file.roster.newest)
     .filter_map(mention => @in_file.unclear(mention.name, @believed(mention.at(), now)))
 }
 
 fn Feed.doubts_as_dated(self, line: [u8]) -> List<Report> {
-  status_lines.mentions(line, @in_file.roster).filter_map(mention => {
+  bad_lines.mentions(line, @in_file.roster.newest).filter_map(mention => {
     Report { ..try @in_file.unclear(mention.name, none), at: try mention.at() }
   })
 }

@@ -1,7 +1,7 @@
 // Decides what each line of the status file counts as, given the lines above it.
+import ./bad_lines { Stretch }
 import ./county { name_key }
 import ./crews { Report, Roster }
-import ./status_lines { Stretch }
 
 // Why a line that was understood still can't be taken at its word.
 pub table Objection | reason: Str {

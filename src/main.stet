@@ -8,10 +8,10 @@ import system
 import terminal
 import zone
 import extra/term_ui as ui
+import ./cells
 import ./county_files
 import ./desk { Desk, Limits }
 import ./feed
-import ./status_lines
 import ./view
 
 type Span = Duration where it > 0s, "has to be above zero"
@@ -91,7 +91,7 @@ fn load(options: Options) -> State {
   limits = Limits { target: options.target, silent_after: options.silent_after }
   var lead = 0s
   if options.replay is some(text) {
-    start = status_lines.parse_time(text)
+    start = cells.parse_time(text)
       else fail BadInput { message: "--replay should look like 2027-01-08T17:40Z" }
     lead = start - Clock.now()
   }

@@ -1,18 +1,18 @@
 // Reads the rota, which is `crew,base,start,end`. Any mistake refuses all of it, since a row that
 // was left out would silently change the forecasts.
 import csv
+import ./cells
 import ./county { County, name_key }
 import ./county_files { BadRow }
 import ./feed { Problem }
 import ./rota { Rota, Shift }
-import ./status_lines
 
 data ShiftRow { crew: Text, base: Text, start: Text, end: Text }
 
 ShiftRow is csv.Csv
 
 fn time_in(cell: Str, column: Str, line: Int) -> Moment {
-  status_lines.parse_time(cell)
+  cells.parse_time(cell)
     else fail BadRow { line, reason: "{column} should look like 2027-01-08T17:40Z" }
 }
 
