@@ -1,14 +1,12 @@
 // Follows the contents of the status file as it grows.
-import ./bad_lines { Mention, Stretch }
+import ./bad_lines { Mention }
 import ./county { County, name_key }
 import ./crews { Report, Roster }
-import ./ledger { Event, Ledger, Memory }
+import ./dating { Arrival }
+import ./ledger { Event, Ledger, Memory, is_believable, is_doubt_of }
 import ./status_lines
 
 const byte_order_mark = "\u{feff}"
-
-// A line that's dated further ahead than this may have a mistyped date, and not just a fast clock.
-const max_lead = 15m
 
 // A live line takes effect as it's read, and a replayed one when the clock reaches its time.
 pub type Mode = live | replay
@@ -59,7 +57,8 @@ pub fn Feed.update(edit self, contents: [u8], land: County, now: Moment) {
   // Every whole line has been read, and what's left only raises doubts.
   claim @has_read(contents)
   claim if not contents[@seen.size..].trim().is_empty() {
-    @unfinished == @doubts(contents[@seen.size..], now)
+    @unfinished
+      == @doubts(contents[@seen.size..], if @mode is :live { :found(now) } else { :replayed })
   }
 
   // Nothing is forgotten while the file only grows, or whatever becomes of a live one.
@@ -67,31 +66,37 @@ pub fn Feed.update(edit self, contents: [u8], land: County, now: Moment) {
   claim if contents.starts_with(old @seen) { (old @in_file.history).is_prefix_of(@in_file.history) }
 
   // A line that's added to a live file is taken to have been written now.
-  claim before Feed.read_line(_, _, _, at, written) {
-    at == now
-      and if old @mode is :live and old @is_following and contents.starts_with(old @seen) {
-        written == now
-      }
+  claim before Feed.read_line(_, _, _, how) {
+    if old @mode is :replay {
+      how is :replayed
+    } else if old @is_following and contents.starts_with(old @seen) {
+      how == :added(now)
+    } else {
+      how == :found(now)
+    }
   }
 
   if not contents.starts_with(@seen) { @start_again() }
   @unfinished = none
 
-  // An added line is read as soon as it's written, but those that were there already may be old.
-  written: Moment? = if @mode is :live and @is_following { now } else { none }
+  arrival: Arrival = match @mode {
+    :live => if @is_following { :added(now) } else { :found(now) }
+    :replay => :replayed
+  }
+
   @is_following = true
   if @seen.is_empty() and contents.starts_with(byte_order_mark) { @seen.extend(byte_order_mark) }
   while contents[@seen.size..].find('\n') is some(length) {
     invariant @seen.is_prefix_of(contents)
 
-    @read_line(contents[@seen.size..@seen.size + length], land, now, written)
+    @read_line(contents[@seen.size..@seen.size + length], land, arrival)
   }
 
-  if @mode is :live and written is none { @in_file.keep_doubts_until(now) }
+  if arrival is :found(_) { @in_file.keep_doubts_until(now) }
   @earlier.meet(@in_file.roster)
 
   rest = contents[@seen.size..]
-  @unfinished = if rest.trim().is_empty() { none } else { @doubts(rest, now) }
+  @unfinished = if rest.trim().is_empty() { none } else { @doubts(rest, arrival) }
   @backdated = if @mode is :live { [] } else { @doubts_as_dated(rest) }
 }
 
@@ -100,33 +105,13 @@ fn Feed.start_again(edit self) {
   self = Feed { mode: @mode, earlier: @earlier }
 }
 
-spec fn is_believable(at: Moment, mode: Mode, now: Moment) -> Bool {
-  mode is :replay or at - now <= 1m
+spec fn are_doubts_of(events: [Event], named: [Mention], arrival: Arrival) -> Bool {
+  events.size == named.size
+    and every i in 0..named.size { is_doubt_of(events[i], named[i], arrival) }
 }
 
-// Whether `events` doubt each name, until the time beside it or else until the line was written.
-// In a live file, a time that's up to 15 minutes ahead is never cut back to that.
-spec fn are_doubts_of(
-  events: [Event],
-  named: [Mention],
-  mode: Mode,
-  now: Moment,
-  written: Moment?,
-) -> Bool {
-  events.size == named.size and every i in 0..named.size {
-    events[i] is :doubted(name, until)
-      and name == named[i].name
-      and (if mode is :live and named[i].after is some(at) and 0s < at - now <= 15m { until >= at })
-      and if named[i].at() is some(at) and is_believable(at, mode, now) {
-        until == at
-      } else {
-        until >= (written else until)
-      }
-  }
-}
-
-fn Feed.read_line(edit self, line: [u8], land: County, now: Moment, written: Moment?) {
-  proved require not line.has('\n') and @unfinished is none and (written else now) == now
+fn Feed.read_line(edit self, line: [u8], land: County, arrival: Arrival) {
+  proved require not line.has('\n') and @unfinished is none
   claim @mode == old @mode and @unfinished is none and @seen == old @seen + line + ['\n']
 
   // The ledger is told just what the line says, or else to doubt everything that it names.
@@ -135,25 +120,21 @@ fn Feed.read_line(edit self, line: [u8], land: County, now: Moment, written: Mom
   claim if status_lines.parse(line, land) returns parsed {
     match parsed {
       none => @in_file.history.size == told
-      some(report) if is_believable(report.at, @mode, now) =>
+      some(report) if is_believable(report.at, arrival) =>
         @in_file.history[told..] == [:heard(report)]
       some(report) => @in_file.history.size == told + 2
-        and @in_file.history[told + 1] == :postdated(report)
-        and are_doubts_of(
-          @in_file.history[told..told + 1],
-          [Mention { name: report.crew, after: report.at }],
-          @mode,
-          now,
-          written,
+        and is_doubt_of(
+          @in_file.history[told],
+          Mention { name: report.crew, after: report.at },
+          arrival,
         )
+        and @in_file.history[told + 1] == :postdated(report)
     }
   } else {
     are_doubts_of(
       @in_file.history[told..],
       bad_lines.mentions(line, (old @in_file.roster).newest),
-      @mode,
-      now,
-      written,
+      arrival,
     )
   }
 
@@ -161,83 +142,58 @@ fn Feed.read_line(edit self, line: [u8], land: County, now: Moment, written: Mom
   @seen.push('\n')
   @line_count += 1
   parsed = status_lines.parse(line, land) catch e {
-    @keep_for_other_crews(line, now, written)
-    return @reject(e.reason, bad_lines.mentions(line, @in_file.roster.newest), now, written)
+    @in_file.set_aside(line, arrival)
+    if arrival is :added(_) {
+      for named in bad_lines.mentions(line, @earlier.met.newest) {
+        @earlier.doubt_added(named.name, @in_file.date(named, arrival))
+      }
+    }
+
+    return @reject(e.reason, bad_lines.mentions(line, @in_file.roster.newest), arrival)
   }
 
   report = parsed else return
-
-  // If this were kept, it would outrank every true report until its time came.
-  if @is_premature(report.at, now) {
+  if not arrival.believes(report.at) {
     @note_problem("it's dated in the future")
-    if written is not none { @earlier.doubt_added(report.crew, none) }
-    return @in_file.distrust(report, @written_by_sender(report.at, now) else written)
+    named = Mention { name: report.crew, after: report.at }
+    if arrival is :added(_) {
+      @earlier.doubt_added(named.name, @in_file.date(named, arrival))
+    }
+
+    return @in_file.distrust(report, arrival)
   }
 
-  if written is not none { @earlier.hear_added(report) }
+  if arrival is :added(_) { @earlier.hear_added(report) }
   @in_file.meet(report.crew)
   if @in_file.objection(report) is some(objection) { @note_problem(objection.reason) }
   @queue_for_replay(@in_file.hear(report), report.at)
 }
 
-// A bad line may name a crew that's yet to report, or that only has in an earlier file.
-fn Feed.keep_for_other_crews(edit self, line: [u8], now: Moment, written: Moment?) {
+fn Feed.reject(edit self, reason: Str, names: [Mention], arrival: Arrival) {
   proved require @unfinished is none
+  claim @mode == old @mode and @unfinished is none and @seen == old @seen
+  claim (old @in_file.history).is_prefix_of(@in_file.history)
+  claim are_doubts_of(@in_file.history[(old @in_file.history).size..], names, arrival)
 
-  for stretch in bad_lines.stretches(line) {
-    dated = @written_by_sender(stretch.at, now) else written
-    @in_file.set_aside(Stretch { ..stretch, at: @believed(stretch.at, now) }, dated)
+  @note_problem(reason)
+  for named in names {
+    counted = @in_file.doubt(named, arrival) else continue
+    @queue_for_replay(counted, arrival.own_time(named.at()) else counted.at)
   }
-
-  if written is none { return }
-  for mention in bad_lines.mentions(line, @earlier.met.newest) {
-    @earlier.doubt_added(mention.name, @believed(mention.at(), now))
-  }
-}
-
-fn Feed.is_premature(self, at: Moment, now: Moment) -> Bool {
-  @mode is :live and at - now > crews.max_clock_skew
-}
-
-fn Feed.believed(self, stated: Moment?, now: Moment) -> Moment? {
-  at = try stated
-  if @is_premature(at, now) { none } else { at }
-}
-
-// When a line was written by its sender's clock, if that's a little ahead of ours. The sender's
-// free lines are dated by that clock too.
-fn Feed.written_by_sender(self, stated: Moment?, now: Moment) -> Moment? {
-  at = try stated
-  if @mode is :live and 0s < at - now <= max_lead { at } else { none }
 }
 
 fn Feed.note_problem(edit self, reason: Str) {
   @bad_lines.push(Problem { line: @line_count, reason })
 }
 
-fn Feed.reject(edit self, reason: Str, named: [Mention], now: Moment, written: Moment?) {
-  proved require @unfinished is none and (written else now) == now
-  claim @mode == old @mode and @unfinished is none and @seen == old @seen
-  claim (old @in_file.history).is_prefix_of(@in_file.history)
-  claim are_doubts_of(@in_file.history[(old @in_file.history).size..], named, @mode, now, written)
-
-  @note_problem(reason)
-  for mention in named {
-    stated = @believed(mention.at(), now)
-    dated = @written_by_sender(mention.after, now) else written
-    counted = @in_file.doubt(mention.name, stated, dated) else continue
-    @queue_for_replay(counted, stated else counted.at)
-  }
-}
-
-// A doubt that has been redated to outrank a free line also holds from its own `stated` time.
-fn Feed.queue_for_replay(edit self, counted: Report, stated: Moment) {
+// A doubt that has been redated to outrank a free line also holds from its own time.
+fn Feed.queue_for_replay(edit self, counted: Report, own_time: Moment) {
   if @mode is :live { return }
-  if stated < counted.at { @waiting.push(Report { ..counted, at: stated }) }
+  if own_time < counted.at { @waiting.push(Report { ..counted, at: own_time }) }
   @waiting.push(counted)
 }
 
-fn Feed.doubts(self, line: [u8], now: Moment) -> List<Report> {
+fn Feed.doubts(self, line: [u8], arrival: Arrival) -> List<Report> {
   claim every doubt in result { outranks(doubt, @in_file.roster) }
   claim every mention in bad_lines.mentions(line, @in_file.roster.newest) {
     if @in_file.roster.newest.has(name_key(mention.name)) {
@@ -246,7 +202,7 @@ fn Feed.doubts(self, line: [u8], now: Moment) -> List<Report> {
   }
 
   bad_lines.mentions(line, @in_file.roster.newest)
-    .filter_map(mention => @in_file.unclear(mention.name, @believed(mention.at(), now)))
+    .filter_map(mention => @in_file.unclear(mention.name, arrival.own_time(mention.at())))
 }
 
 fn Feed.doubts_as_dated(self, line: [u8]) -> List<Report> {

@@ -402,21 +402,21 @@ table Wording | cells: Str {
 // with the line.
 type Upset = untouched | emptied | replaced | edited
 
-data Arrival { upset: Upset, wording: Wording, skew: Skew, wait: Few }
+data Addition { upset: Upset, wording: Wording, skew: Skew, wait: Few }
 
 test "no free line counts once a newer line has been read, unless that was over 15 minutes ahead" (
-  arrivals: [Arrival; 8],
+  additions: [Addition; 8],
 ) {
   var feed = Feed.new(:live), contents = "", now = moment("12:00"), newest = Moment.epoch()
   land = valley()
   feed.update(contents, land, now)
-  for arrival in arrivals {
-    now += 20s * arrival.wait
-    if arrival.upset is :emptied | :replaced { contents.clear() }
-    if arrival.upset is :emptied { feed.update(contents, land, now) }
-    if arrival.upset is :edited { contents = "# {now}\n{contents}" }
-    contents.add("{now + arrival.skew.lead},{arrival.wording.cells}\n")
-    if arrival.skew.lead <= 15m { newest = max(newest, now + arrival.skew.lead) }
+  for addition in additions {
+    now += 20s * addition.wait
+    if addition.upset is :emptied | :replaced { contents.clear() }
+    if addition.upset is :emptied { feed.update(contents, land, now) }
+    if addition.upset is :edited { contents = "# {now}\n{contents}" }
+    contents.add("{now + addition.skew.lead},{addition.wording.cells}\n")
+    if addition.skew.lead <= 15m { newest = max(newest, now + addition.skew.lead) }
     feed.update(contents, land, now)
     expect feed.advance(now).all(report => report.status is not :free(_) or report.at >= newest)
   }

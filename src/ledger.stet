@@ -1,7 +1,8 @@
 // Decides what each line of the status file counts as, given the lines above it.
-import ./bad_lines { Stretch }
+import ./bad_lines { Mention }
 import ./county { name_key }
 import ./crews { Report, Roster }
+import ./dating { Arrival, Date, Garbled }
 
 // Why a line that was understood still can't be taken at its word.
 pub table Objection | reason: Str {
@@ -89,21 +90,6 @@ fn Calls.has_time_of(self, report: Report) -> Bool {
   @times.has((name_key(report.crew), report.at))
 }
 
-// The parts of bad lines, each with how new a name in it may be if that has no time of its own.
-type Garbled { parts: Map<Stretch, Moment> = Map() }
-
-fn Garbled.add(edit self, take stretch: Stretch, until: Moment) {
-  edit known = @parts.get_or_insert(stretch, until)
-  known = max(known, until)
-}
-
-// Holds back the free lines that may be older than a part with the name that has this key.
-fn Garbled.count_against(self, key: Str, edit free_from: Map<Text, Moment>) {
-  for stretch, until in @parts {
-    for named in stretch.mentions(key) { raise(edit free_from, key, named.at() else until) }
-  }
-}
-
 pub type Ledger {
   pub readonly roster: Roster = Roster.new(),
   // For the key of each name in a bad line, the earliest date that a free line can then have. It
@@ -113,7 +99,7 @@ pub type Ledger {
   // Each crew's newest free line that was taken at its word.
   last_free: Roster = Roster.new(),
   // Kept to be searched for the name of each crew, when it first reports.
-  garbled: Garbled = Garbled {},
+  garbled: Garbled = Garbled.new(),
   // The latest date of any report.
   latest: Moment = Moment.epoch(),
   pub readonly history: ProofOnly<List<Event>> = proof_only([]),
@@ -179,43 +165,63 @@ pub fn Ledger.hear(edit self, report: Report) -> Report {
 }
 
 // What a bad line counts as, if `name` is a known crew's. None of its earlier lines can outrank it.
-pub fn Ledger.unclear(self, name: Str, stated: Moment?) -> Report? {
+pub fn Ledger.unclear(self, name: Str, own_time: Moment?) -> Report? {
   known = try @roster.newest.get(name_key(name))
-  Report { crew: known.crew, at: max(stated else known.at, known.at), status: :unclear }
+  Report { crew: known.crew, at: max(own_time else known.at, known.at), status: :unclear }
 }
 
-// Takes a name from a bad line, which may have said that the crew is busy. If the line gives no
-// time, it's taken to be newer than the lines above it, and as new as `written` if that's known.
-pub fn Ledger.doubt(edit self, name: Str, stated: Moment?, written: Moment?) -> Report? {
+// The date of a bad line that comes next in the file, for one name in it.
+pub fn Ledger.date(self, named: Mention, arrival: Arrival) -> Date { arrival.date(named, @latest) }
+
+pub spec fn is_believable(at: Moment, arrival: Arrival) -> Bool {
+  if arrival is :added(now) | :found(now) { at - now <= 1m } else { true }
+}
+
+// Whether `event` doubts the name, until the time beside it or else until the line was added. In a
+// live file, a time that's up to 15 minutes ahead is never cut back to that.
+pub spec fn is_doubt_of(event: Event, named: Mention, arrival: Arrival) -> Bool {
+  event is :doubted(name, until)
+    and name == named.name
+    and (if arrival is :added(now) | :found(now)
+        and named.after is some(at)
+        and 0s < at - now <= 15m {
+          until >= at
+        })
+    and if named.at() is some(at) and is_believable(at, arrival) {
+      until == at
+    } else {
+      if arrival is :added(now) { until >= now }
+    }
+}
+
+// Takes a name from a bad line, which may have said that the crew is busy.
+pub fn Ledger.doubt(edit self, named: Mention, arrival: Arrival) -> Report? {
   claim @history.size == (old @history).size + 1 and (old @history).is_prefix_of(@history)
-  claim @history.last() is some(:doubted(named, until)) and named == name and match stated {
-    some(at) => until == at
-    none => until >= (written else until) and every event in old @history {
+  claim @history.last() is some(event) and is_doubt_of(event, named, arrival)
+
+  // With no time of its own, it's as new as the good lines above it, and newer than its crew's.
+  claim if not (named.at() is some(at) and is_believable(at, arrival)) {
+    @history.last() is some(:doubted(_, until)) and every event in old @history {
       if event is :heard(report) {
-        until >= report.at and (name_key(report.crew) != name_key(name) or until >= report.at + 1ms)
+        until >= report.at
+          and (name_key(report.crew) != name_key(named.name) or until >= report.at + 1ms)
       }
     }
   }
 
-  key = name_key(name)
-  var start = stated else max(@latest, written else @latest)
-
-  // Sending the last line again doesn't make it news.
-  if stated is none and @roster.newest.get(key) is some(known) {
-    start = max(start, known.at + 1ms)
-  }
-
-  counted = @unclear(name, stated)
+  key = name_key(named.name)
+  start = @date(named, arrival).free_from(@roster.newest.get(key)?.at)
+  counted = @unclear(named.name, arrival.own_time(named.at()))
   if counted is some(report) { @roster.record(report) }
   raise(edit @free_from, key, start)
-  @history = proof_only(@history + [:doubted(name, start)])
+  @history = proof_only(@history + [:doubted(named.name, start)])
   counted
 }
 
-// Takes a line that's dated too far ahead. It only raises a doubt, as of `written`, but if it's a
-// call, its sender may yet repeat a free line with the same time.
-pub fn Ledger.distrust(edit self, report: Report, written: Moment?) {
-  _ = @doubt(report.crew, none, written)
+// Takes a line that's dated too far ahead. It only raises a doubt, but if it's a call, its sender
+// may yet repeat a free line with the same time.
+pub fn Ledger.distrust(edit self, report: Report, arrival: Arrival) {
+  _ = @doubt(Mention { name: report.crew, after: report.at }, arrival)
   spec before = @calls
   @calls.note(report)
 
@@ -224,11 +230,11 @@ pub fn Ledger.distrust(edit self, report: Report, written: Moment?) {
   @history = proof_only(@history + [:postdated(report)])
 }
 
-pub fn Ledger.set_aside(edit self, take stretch: Stretch, written: Moment?) {
+// A bad line may name a crew that's yet to report, or that only has in an earlier file.
+pub fn Ledger.set_aside(edit self, line: [u8], arrival: Arrival) {
   claim @history == old @history and identical(@roster, old @roster)
 
-  if stretch.key.is_empty() { return }
-  @garbled.add(stretch, max(@latest, written else @latest))
+  @garbled.add(line, arrival, @latest)
 }
 
 // If `crew` is new, the bad lines above that name it now count against it.
@@ -236,7 +242,9 @@ pub fn Ledger.meet(edit self, crew: Str) {
   claim @history == old @history
 
   key = name_key(crew)
-  if not @roster.newest.has(key) { @garbled.count_against(key, edit @free_from) }
+  if not @roster.newest.has(key) and @garbled.date_for(key) is some(date) {
+    raise(edit @free_from, key, date)
+  }
 }
 
 // A bad line that no good one has followed may have been written as late as `now`.
@@ -247,10 +255,7 @@ pub fn Ledger.keep_doubts_until(edit self, now: Moment) {
     if @roster.newest.get(key)?.status is none | some(:unclear) { start = max(start, now) }
   }
 
-  dated = replace(edit @garbled, Garbled {})
-  for stretch, until in dated.parts {
-    @garbled.add(Stretch { ..stretch, at: none }, max(until, now))
-  }
+  @garbled = @garbled.as_new_as(now)
 }
 
 // Why a free line is outdated by what the file had before.
@@ -271,7 +276,7 @@ pub type Memory {
   // The crews that have ever reported, whose bad lines from earlier files are all in `free_from`.
   pub readonly met: Roster = Roster.new(),
   // Kept to be searched for the name of any other crew, when it first reports.
-  garbled: Garbled = Garbled {},
+  garbled: Garbled = Garbled.new(),
   pub readonly history: ProofOnly<List<Event>> = proof_only([]),
 }
   claim @calls.are_those_of(@history)
@@ -313,10 +318,12 @@ fn Memory.keep_bad_lines(edit self, ledger: Ledger) {
 
   // It has only searched them for the crews that reported to it.
   for key, _ in @met.newest {
-    if not ledger.roster.newest.has(key) { ledger.garbled.count_against(key, edit @free_from) }
+    if not ledger.roster.newest.has(key) and ledger.garbled.date_for(key) is some(date) {
+      raise(edit @free_from, key, date)
+    }
   }
 
-  for stretch, until in ledger.garbled.parts { @garbled.add(stretch, until) }
+  @garbled.add_all(ledger.garbled)
   for key, free in ledger.last_free.newest {
     if ledger.roster.newest.get(key)?.status is some(:unclear) { @overruled.add(free) }
   }
@@ -335,21 +342,24 @@ pub fn Memory.meet(edit self, roster: Roster) {
   claim @history == old @history
 
   for key, report in roster.newest {
-    if not @met.newest.has(key) { @garbled.count_against(key, edit @free_from) }
+    if not @met.newest.has(key) and @garbled.date_for(key) is some(date) {
+      raise(edit @free_from, key, date)
+    }
+
     @met.record(report)
   }
 }
 
 // Takes a name from a bad line that has just been added. With no time, it's newer than all its
 // crew's lines, even those that the ledger hasn't seen.
-pub fn Memory.doubt_added(edit self, name: Str, stated: Moment?) {
+pub fn Memory.doubt_added(edit self, name: Str, date: Date) {
   claim @history == old @history
 
   key = name_key(name)
   known = @met.newest.get(key) else return
-  match stated {
-    some(at) => @met.record(Report { crew: known.crew, at, status: :unclear })
-    none => raise(edit @free_from, key, known.at + 1ms)
+  raise(edit @free_from, key, date.free_from(known.at))
+  if date is :own(at) {
+    @met.record(Report { crew: known.crew, at, status: :unclear })
   }
 }
 
