@@ -3,7 +3,9 @@ import ./bad_lines { Mention }
 import ./county { County, name_key }
 import ./crews { Report, Roster }
 import ./dating { Arrival }
-import ./ledger { Event, Ledger, Memory, is_believable, is_doubt_of }
+import ./events { Event, are_doubts_of, is_believable, is_doubt_of }
+import ./evidence { Evidence }
+import ./ledger { Ledger, Verdict }
 import ./status_lines
 
 const byte_order_mark = "\u{feff}"
@@ -21,7 +23,9 @@ pub type Feed {
   // Whether the file has been read before, so that any more lines are new.
   is_following: Bool = false,
   in_file: Ledger = Ledger.new(),
-  earlier: Memory = Memory.new(),
+  // What a live file said before it was last read from the top.
+  earlier: Evidence = Evidence.new(),
+  gone: ProofOnly<List<Event>> = proof_only([]),
   // In a replay, the reports whose time has come, and the rest in the file's order.
   replayed: Roster = Roster.new(),
   waiting: List<Report> = [],
@@ -35,6 +39,9 @@ pub type Feed {
     every doubt in doubts { outranks(doubt, @in_file.roster) }
   }
 
+  claim @earlier.calls.are_those_of(@gone)
+    and every event in @gone { @earlier.outdates_before(event) }
+
 spec fn outranks(doubt: Report, roster: Roster) -> Bool {
   doubt.status is :unclear
     and roster.newest.get(name_key(doubt.crew)) is some(known)
@@ -44,7 +51,7 @@ spec fn outranks(doubt: Report, roster: Roster) -> Bool {
 pub fn Feed.new(mode: Mode) -> Feed { Feed { mode } }
 
 // All that the file has said since the desk began to follow it.
-pub spec fn Feed.told(self) -> [Event] { @earlier.history + @in_file.history }
+pub spec fn Feed.told(self) -> [Event] { @gone + @in_file.history }
 
 pub spec fn Feed.has_read(self, contents: [u8]) -> Bool {
   @seen.is_prefix_of(contents) and not contents[@seen.size..].has('\n')
@@ -93,7 +100,7 @@ pub fn Feed.update(edit self, contents: [u8], land: County, now: Moment) {
   }
 
   if arrival is :found(_) { @in_file.keep_doubts_until(now) }
-  @earlier.meet(@in_file.roster)
+  for key, at in @in_file.evidence.last_line { @earlier.meet(key, at) }
 
   rest = contents[@seen.size..]
   @unfinished = if rest.trim().is_empty() { none } else { @doubts(rest, arrival) }
@@ -101,13 +108,12 @@ pub fn Feed.update(edit self, contents: [u8], land: County, now: Moment) {
 }
 
 fn Feed.start_again(edit self) {
-  if @mode is :live { @earlier.keep(@in_file) }
-  self = Feed { mode: @mode, earlier: @earlier }
-}
+  if @mode is :live {
+    @in_file.hand_over(edit @earlier)
+    @gone = proof_only(@gone + @in_file.history)
+  }
 
-spec fn are_doubts_of(events: [Event], named: [Mention], arrival: Arrival) -> Bool {
-  events.size == named.size
-    and every i in 0..named.size { is_doubt_of(events[i], named[i], arrival) }
+  self = Feed { mode: @mode, earlier: @earlier, gone: @gone }
 }
 
 fn Feed.read_line(edit self, line: [u8], land: County, arrival: Arrival) {
@@ -144,9 +150,7 @@ fn Feed.read_line(edit self, line: [u8], land: County, arrival: Arrival) {
   parsed = status_lines.parse(line, land) catch e {
     @in_file.set_aside(line, arrival)
     if arrival is :added(_) {
-      for named in bad_lines.mentions(line, @earlier.met.newest) {
-        @earlier.doubt_added(named.name, @in_file.date(named, arrival))
-      }
+      for named in bad_lines.mentions(line, @earlier.last_line) { @doubt_earlier(named, arrival) }
     }
 
     return @reject(e.reason, bad_lines.mentions(line, @in_file.roster.newest), arrival)
@@ -156,17 +160,21 @@ fn Feed.read_line(edit self, line: [u8], land: County, arrival: Arrival) {
   if not arrival.believes(report.at) {
     @note_problem("it's dated in the future")
     named = Mention { name: report.crew, after: report.at }
-    if arrival is :added(_) {
-      @earlier.doubt_added(named.name, @in_file.date(named, arrival))
-    }
+    if arrival is :added(_) { @doubt_earlier(named, arrival) }
 
     return @in_file.distrust(report, arrival)
   }
 
-  if arrival is :added(_) { @earlier.hear_added(report) }
-  @in_file.meet(report.crew)
-  if @in_file.objection(report) is some(objection) { @note_problem(objection.reason) }
-  @queue_for_replay(@in_file.hear(report), report.at)
+  if arrival is :added(_) { @earlier.reinstate(report) }
+  verdict = @in_file.hear(report)
+  if verdict.objection is some(objection) { @note_problem(objection.reason) }
+  @queue_for_replay(verdict)
+}
+
+// An added line with no time is newer than all its crew's lines, even those that have gone.
+fn Feed.doubt_earlier(edit self, named: Mention, arrival: Arrival) {
+  key = name_key(named.name)
+  if @earlier.last_line.has(key) { _ = @earlier.doubt(key, @in_file.date(named, arrival)) }
 }
 
 fn Feed.reject(edit self, reason: Str, names: [Mention], arrival: Arrival) {
@@ -177,8 +185,7 @@ fn Feed.reject(edit self, reason: Str, names: [Mention], arrival: Arrival) {
 
   @note_problem(reason)
   for named in names {
-    counted = @in_file.doubt(named, arrival) else continue
-    @queue_for_replay(counted, arrival.own_time(named.at()) else counted.at)
+    if @in_file.doubt(named, arrival) is some(verdict) { @queue_for_replay(verdict) }
   }
 }
 
@@ -187,8 +194,9 @@ fn Feed.note_problem(edit self, reason: Str) {
 }
 
 // A doubt that has been redated to outrank a free line also holds from its own time.
-fn Feed.queue_for_replay(edit self, counted: Report, own_time: Moment) {
+fn Feed.queue_for_replay(edit self, verdict: Verdict) {
   if @mode is :live { return }
+  (counted, own_time) = (verdict.report, verdict.own_time)
   if own_time < counted.at { @waiting.push(Report { ..counted, at: own_time }) }
   @waiting.push(counted)
 }
@@ -202,12 +210,12 @@ fn Feed.doubts(self, line: [u8], arrival: Arrival) -> List<Report> {
   }
 
   bad_lines.mentions(line, @in_file.roster.newest)
-    .filter_map(mention => @in_file.unclear(mention.name, arrival.own_time(mention.at())))
+    .filter_map(mention => @in_file.verdict_on(mention, arrival)?.report)
 }
 
 fn Feed.doubts_as_dated(self, line: [u8]) -> List<Report> {
   bad_lines.mentions(line, @in_file.roster.newest).filter_map(mention => {
-    Report { ..try @in_file.unclear(mention.name, none), at: try mention.at() }
+    Report { ..(try @in_file.verdict_on(mention, :replayed)).report, at: try mention.at() }
   })
 }
 
@@ -247,7 +255,7 @@ pub fn Feed.reports(self, now: Moment) -> List<Report> {
   claim if @mode is :live {
     every report in result {
       if report.status is :free(_) {
-        ledger.is_vouched_for(@in_file.history, report) and not @is_half_written_about(report.crew)
+        events.is_vouched_for(@in_file.history, report) and not @is_half_written_about(report.crew)
       }
     }
   }
@@ -256,7 +264,7 @@ pub fn Feed.reports(self, now: Moment) -> List<Report> {
   claim if @mode is :live {
     every report in result {
       if report.status is :free(_) {
-        every event in @told() { ledger.leaves_free(event, false, report) }
+        every event in @told() { events.leaves_free(event, false, report) }
       }
     }
   }
@@ -264,7 +272,9 @@ pub fn Feed.reports(self, now: Moment) -> List<Report> {
   // No other report is held back.
   claim if @mode is :live {
     every _, report in @in_file.roster.newest {
-      result.has(report) or @is_half_written_about(report.crew) or @earlier.outdates(report)
+      result.has(report)
+        or @is_half_written_about(report.crew)
+        or @earlier.rival(report) is not none
     }
   }
 
@@ -286,7 +296,7 @@ pub fn Feed.reports(self, now: Moment) -> List<Report> {
     }
   }
 
-  roster.reports().map(report => if @earlier.outdates(report) {
+  roster.reports().map(report => if @earlier.rival(report) is not none {
     Report { ..report, status: :unclear }
   } else {
     report
