@@ -6,7 +6,7 @@ part proofs/evidence
 import ./county { name_key }
 import ./crews { Report, Roster }
 import ./dating { Arrival, Date, Garbled }
-import ./events { Event, is_call, leaves_free }
+import ./events { Event, is_call }
 
 // What's known of some lines of the status file. Crews are found by the keys of their names.
 pub type Evidence {
@@ -88,6 +88,7 @@ pub fn Evidence.absorb(edit self, gone: Evidence) {
   claim every key, start in old @free_from { reaches(@free_from, key, start) }
   claim every key, start in gone.free_from { reaches(@free_from, key, start) }
   claim every key, at in gone.last_line { reaches(@free_from, key, at) }
+  claim @calls.are_union_of(old @calls, gone.calls)
 
   // That file's bad lines were only searched for the crews that reported to it.
   for key, _ in @last_line {
@@ -124,15 +125,25 @@ pub spec fn Calls.are_those_of(self, history: [Event]) -> Bool {
   }
 }
 
-// Whether a free line that's older than `event` has a rival.
-pub spec fn Evidence.outdates_before(self, event: Event) -> Bool {
+pub spec fn Calls.are_union_of(self, first: Calls, second: Calls) -> Bool {
+  every key: Text, at: Moment {
+    @times.has((key, at)) == (first.times.has((key, at)) or second.times.has((key, at)))
+  }
+}
+
+// Whether it has a rival for each free line that's older than one of these, or ties with a call.
+pub spec fn Evidence.stands_for(self, gone: [Event]) -> Bool {
+  @calls.are_those_of(gone) and every event in gone { is_reached(event, @free_from) }
+}
+
+pub spec fn is_reached(event: Event, free_from: Map<Text, Moment>) -> Bool {
   match event {
-    :heard(report) => reaches(@free_from, name_key(report.crew), report.at)
-    :doubted(name, until) => reaches(@free_from, name_key(name), until)
+    :heard(report) => reaches(free_from, name_key(report.crew), report.at)
+    :doubted(name, until) => reaches(free_from, name_key(name), until)
     :postdated(_) => true
   }
 }
 
-pub spec fn reaches(dates: Map<Text, Moment>, key: Str, at: Moment) -> Bool {
+spec fn reaches(dates: Map<Text, Moment>, key: Str, at: Moment) -> Bool {
   dates.get(key) is some(date) and date >= at
 }

@@ -1,4 +1,6 @@
 import unicode
+import ./county { name_key }
+import ./ledger
 import ./samples { busy_line, free_line, moment, stamp, two_free, valley }
 
 fn Feed.follow(edit self, contents: [u8], clock: Str) -> Text {

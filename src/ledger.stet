@@ -3,7 +3,9 @@ import ./bad_lines { Mention }
 import ./county { name_key }
 import ./crews { Report, Roster }
 import ./dating { Arrival, Date }
-import ./events { Event, is_believable, is_call, is_doubt_of, is_vouched_for, leaves_free }
+import ./events {
+  Event, are_doubts_of, is_believable, is_call, is_doubt_of, is_vouched_for, leaves_free,
+}
 import ./evidence { Evidence }
 
 // Why a line that was understood still can't be taken at its word.
@@ -85,6 +87,9 @@ pub fn Ledger.hear(edit self, report: Report) -> Verdict {
 }
 
 fn judge(report: Report, roster: Roster, above: Evidence) -> Verdict {
+  claim name_key(result.report.crew) == name_key(report.crew)
+  claim if result.report.status is :free(_) { result.report == report }
+
   if report.status is not :free(_)
       and roster.newest.get(name_key(report.crew)) is some(known)
       and known.status is :free(_)
@@ -126,7 +131,7 @@ pub fn Ledger.verdict_on(self, named: Mention, arrival: Arrival) -> Verdict? {
 pub fn Ledger.date(self, named: Mention, arrival: Arrival) -> Date { arrival.date(named, @latest) }
 
 // Takes a name from a bad line, which may have said that the crew is busy.
-pub fn Ledger.doubt(edit self, named: Mention, arrival: Arrival) -> Verdict? {
+fn Ledger.doubt(edit self, named: Mention, arrival: Arrival) -> Verdict? {
   claim @history.size == (old @history).size + 1 and (old @history).is_prefix_of(@history)
   claim @history.last() is some(event) and is_doubt_of(event, named, arrival)
 
@@ -145,6 +150,19 @@ pub fn Ledger.doubt(edit self, named: Mention, arrival: Arrival) -> Verdict? {
   if verdict is some(found) { @roster.record(found.report) }
   @history = proof_only(@history + [:doubted(named.name, start)])
   verdict
+}
+
+// Takes all the names from a bad line, and returns the verdicts for those that are known crews'.
+pub fn Ledger.doubt_all(edit self, names: [Mention], arrival: Arrival) -> List<Verdict> {
+  claim (old @history).is_prefix_of(@history)
+  claim are_doubts_of(@history[(old @history).size..], names, arrival)
+
+  var verdicts = List<Verdict>()
+  for named in names {
+    if @doubt(named, arrival) is some(verdict) { verdicts.push(verdict) }
+  }
+
+  verdicts
 }
 
 // Takes a line that's dated too far ahead. It only raises a doubt, but if it's a call, its sender
@@ -174,8 +192,16 @@ pub fn Ledger.keep_doubts_until(edit self, now: Moment) {
 }
 
 // Adds what these lines have said to the evidence of `earlier` files, once they've gone too.
-pub fn Ledger.hand_over(self, edit earlier: Evidence) {
+pub fn Ledger.hand_over(self, edit earlier: Evidence, gone: ProofOnly<List<Event>>) {
+  proved require earlier.stands_for(gone)
+  claim earlier.stands_for(gone + @history)
+
   earlier.absorb(@evidence)
+  proof evidence.joining_keeps_up(earlier.calls, old earlier.calls, @evidence.calls, gone, @history)
+  prove every event in @history { evidence.is_reached(event, earlier.free_from) } by {
+    prove is_remembered(event, @roster, @evidence.free_from)
+  }
+
   for key, free in @trusted.newest {
     if @roster.newest.get(key)?.status is some(:unclear) { earlier.overrule(free) }
   }

@@ -12,6 +12,7 @@ import ./cells
 import ./county_files
 import ./desk { Desk, Limits }
 import ./feed
+import ./reader
 import ./view
 
 type Span = Duration where it > 0s, "has to be above zero"
@@ -77,7 +78,7 @@ fn poll_rota(rota: Path, edit live: Desk) {
 // At the start, a mistake in the rota stops the program, as one in the county does.
 fn load_rota(file: cli.File, edit live: Desk) {
   poll_rota(file.path(), edit live) catch e { fail BadInput { message: "{e.unquoted()}" } }
-  if live.rota_file.mistake is some(feed.Problem { line: some(line), reason }) {
+  if live.rota_file.mistake is some(reader.Problem { line: some(line), reason }) {
     fail BadInput { message: "{file.text()}:{line}: {reason}" }
   }
 }
@@ -115,7 +116,7 @@ fn State.catch_up(edit self) {
 
 fn State.show(edit self) {
   if ui.every("poll", poll_interval) { @catch_up() }
-  if @live.lines.mode is :replay and ui.is_pressed(:char('n'), help: "skip 5 min") {
+  if @live.lines.is_replay() and ui.is_pressed(:char('n'), help: "skip 5 min") {
     @lead += 5m
     @catch_up()
   }

@@ -4,7 +4,7 @@ import csv
 import ./cells
 import ./county { County, name_key }
 import ./county_files { BadRow }
-import ./feed { Problem }
+import ./reader { Problem }
 import ./rota { Rota, Shift }
 
 data ShiftRow { crew: Text, base: Text, start: Text, end: Text }

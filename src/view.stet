@@ -96,7 +96,7 @@ pub fn show(edit desk: Desk, edit screen: Screen) {
 
 fn headline(desk: Desk, local: Zone) {
   (covered, everyone) = (desk.shown.covered, desk.land.population())
-  mode = if desk.lines.mode is :replay { "REPLAY" } else { "LIVE" }
+  mode = if desk.lines.is_replay() { "REPLAY" } else { "LIVE" }
   title = match desk.chosen {
     some(at) => Run { text: "FORECAST for {words.clock(local, at, desk.now)}", style: forecast }
     none => Run { text: "{mode} {local.format("%T", desk.now)}", style: Style { reverse: true } }

@@ -10,11 +10,14 @@ pub proof fn noting_keeps_up(before: Calls, after: Calls, history: [Event], even
   claim after.are_those_of(history + [event])
 }
 
-// Rules 7 and 8, for the lines that have gone.
-pub proof fn no_rival_leaves_free(earlier: Evidence, gone: [Event], free: Report) {
-  require earlier.calls.are_those_of(gone)
-    and every event in gone { earlier.outdates_before(event) }
-  claim if free.status is :free(_) and earlier.rival(free) is none {
-    every event in gone { leaves_free(event, false, free) }
-  }
+pub proof fn joining_keeps_up(
+  joined: Calls,
+  first: Calls,
+  second: Calls,
+  earlier: [Event],
+  later: [Event],
+) {
+  require first.are_those_of(earlier) and second.are_those_of(later)
+  require joined.are_union_of(first, second)
+  claim joined.are_those_of(earlier + later)
 }
