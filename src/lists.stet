@@ -6,6 +6,7 @@ import ./county { name_key }
 import ./crews { FreeCrew, Report, Standing }
 import ./desk { Desk }
 import ./map { Marks }
+import ./pick { Pick }
 import ./rota { Shift }
 import ./whole_list { Rows, Window }
 import ./words
@@ -42,19 +43,27 @@ fn entries(desk: Desk) -> List<Entry> {
   found.values().sorted_by(entry => entry.name())
 }
 
-pub fn Tab.size(self, desk: Desk) -> Size {
-  match self {
-    :moves => desk.advice.suggestions.size
-    :gaps => desk.shown.gaps.size
-    :crews => entries(desk).size
-    :problems => rota_problem_count(desk) + desk.lines.problem_count()
+// One tab's list, as the desk has it now. Only Crews has `entries`.
+pub type Listing { tab: Tab, desk: read Desk, entries: List<Entry> }
+
+pub fn Listing.new(tab: Tab, desk: Desk) -> Listing {
+  Listing { tab, desk, entries: if tab is :crews { entries(desk) } else { [] } }
+}
+
+pub fn Listing.size(self) -> Size {
+  match @tab {
+    :moves => @desk.advice.suggestions.size
+    :gaps => @desk.shown.gaps.size
+    :crews => @entries.size
+    :problems => problem_count(@desk)
   }
 }
 
-pub fn Tab.marks(self, picked: Size?, desk: Desk) -> Marks {
-  selected = picked else return Marks {}
-  match self {
-    :moves => match desk.advice.suggestions.get(selected) {
+// What the map points out for the picked item.
+pub fn Listing.marks(self, picked: Pick) -> Marks {
+  row = picked.row else return Marks {}
+  match @tab {
+    :moves => match @desk.advice.suggestions.get(row) {
       some(chosen) => Marks {
         focus: chosen.move.post.place,
         coming_from: chosen.crew.duty.place,
@@ -63,8 +72,8 @@ pub fn Tab.marks(self, picked: Size?, desk: Desk) -> Marks {
       }
       none => Marks {}
     }
-    :gaps => Marks { focus: desk.shown.gaps.get(selected) }
-    :crews => match entries(desk).get(selected) {
+    :gaps => Marks { focus: @desk.shown.gaps.get(row) }
+    :crews => match @entries.get(row) {
       some(:reported(Report { status: :free(duty), .. })) => Marks { focus: duty.place }
       some(:missing(shift)) => Marks { focus: shift.base }
       some(:expected(relief)) => Marks { focus: relief.duty.base }
@@ -75,53 +84,39 @@ pub fn Tab.marks(self, picked: Size?, desk: Desk) -> Marks {
 }
 
 // The name of each item's crew, in the lists whose items have one.
-pub fn Tab.crew_names(self, desk: Desk) -> List<Text> {
-  match self {
-    :moves => desk.advice.suggestions.map(advised => advised.crew.name)
-    :crews => entries(desk).map(entry => Text(entry.name()))
+pub fn Listing.crews(self) -> List<Text> {
+  match @tab {
+    :moves => @desk.advice.suggestions.map(advised => advised.crew.name)
+    :crews => @entries.map(entry => Text(entry.name()))
     :gaps | :problems => []
   }
 }
 
-// Draws the tab's list, and returns the item that's now picked, if any.
-pub fn show(tab: Tab, picked: Size?, edit moves_in_view: Window, desk: Desk, local: Zone) -> Size? {
-  held = if tab is :moves { desk.holds.names(desk.when().at) } else { List<Text>() }
+// Draws the list, whose keys move the pick.
+pub fn Listing.show(self, edit picked: Pick, edit moves_in_view: Window, local: Zone) {
+  desk = @desk
+  count = @size()
+  held = if @tab is :moves { desk.holds.names(desk.when().at) } else { List<Text>() }
   if not held.is_empty() { ui.text("Held: {held.join(", ")}", style: caution) }
-  count = tab.size(desk)
+  picked.keep_within(count)
   if count == 0 {
-    ui.text(tab.if_empty)
+    ui.text(@tab.if_empty)
     if not held.is_empty() { ui.text("Held crews are left out.") }
     ui.spacer()
-    return if picked is none { none } else { 0 }
+    return
   }
 
-  selected = picked else pick_again(count)
-
-  match tab {
-    :moves => whole_list.show(edit moves_in_view, count, selected, (item, columns) => {
-      suggestion(desk, item, local, columns)
-    })
-    :gaps => list(tab.name, count, selected, item => gap(desk, desk.shown.gaps[item]))
-    :crews => {
-      roll = entries(desk)
-      list(tab.name, count, selected, item => crew_entry(desk, roll[item], local))
+  match @tab {
+    :moves => {
+      picked.take_keys(count, page: max(moves_in_view.size, 1))
+      whole_list.show(edit moves_in_view, count, picked.row, (row, columns) => {
+        suggestion(desk, row, local, columns)
+      })
     }
-    :problems => list(tab.name, count, selected, item => ui.text(problem(desk, item, local)))
+    :gaps => picked.show_list(@tab.name, count, row => gap(desk, desk.shown.gaps[row]))
+    :crews => picked.show_list(@tab.name, count, row => crew_entry(desk, @entries[row], local))
+    :problems => picked.show_list(@tab.name, count, row => ui.text(problem(desk, row, local)))
   }
-}
-
-// While nothing is picked, a list's keys start from its first item, or End from its last.
-fn pick_again(count: Size) -> Size? {
-  if ui.is_pressed(:end) { return count - 1 }
-  keys: List<tui.Key> = [:up, :down, :page_up, :page_down, :home]
-  if keys.any(key => ui.is_pressed(key)) { 0 } else { none }
-}
-
-// `ui.list` always has an item selected.
-fn list(name: Str, count: Size, selected: Size?, item: fn(Size)) -> Size? {
-  if selected is some(position) { return ui.list(name, count, position, item) }
-  ui.scroll_list(name, count, takes_focus: false, item)
-  none
 }
 
 fn heading(left: Str, right: Str, right_style: Style = Style {}) {
@@ -241,6 +236,8 @@ fn missing_crew(desk: Desk, shift: Shift, local: Zone) {
   heading(shift.crew, "missing", caution)
   detail(due(desk, shift, local))
 }
+
+pub fn problem_count(desk: Desk) -> Size { rota_problem_count(desk) + desk.lines.problem_count() }
 
 fn rota_problem_count(desk: Desk) -> Size {
   Int(desk.rota_file.mistake is not none) + desk.findings.missing.size + desk.findings.unlisted.size

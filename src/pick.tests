@@ -1,5 +1,5 @@
 // Which item is picked, as keys are pressed and the lists change.
-import extra/tui
+import ./lists { Listing }
 import ./samples {
   demo_desk, desk_with, free_line, lineup, moment, rota_header, shift_row, three_towns,
   two_going_off,
@@ -24,7 +24,7 @@ fn picked_crew(frame: tui.Frame) -> Text? {
 }
 
 fn Sitting.crews_listed(self) -> List<Text> {
-  @screen.tab.crew_names(@desk).map(name => name.upper_ascii())
+  Listing.new(@screen.tab, @desk).crews().map(name => name.upper_ascii())
 }
 
 type Crew = Int where 1 <= it <= 4

@@ -94,7 +94,7 @@ pub fn picked_rows(frame: Frame) -> Text {
     .join("\n")
 }
 
-pub fn has_no_problem(desk: Desk) -> Bool { Tab.problems.size(desk) == 0 }
+pub fn has_no_problem(desk: Desk) -> Bool { lists.problem_count(desk) == 0 }
 
 pub fn has_move(text: Str, move: Str) -> Bool { text.contains("\n{move}") }
 

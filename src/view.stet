@@ -2,10 +2,10 @@
 import zone { Zone }
 import extra/term_ui as ui
 import extra/tui { Run, Style }
-import ./county { name_key }
 import ./desk { Desk }
-import ./lists { Tab }
+import ./lists { Listing, Tab }
 import ./map
+import ./pick { Pick }
 import ./timeline { ShiftChange }
 import ./whole_list { Window }
 import ./words
@@ -20,30 +20,15 @@ const alarm = Style { color: :red, bold: true, reverse: true }
 pub data Screen {
   local: Zone,
   tab: Tab = :moves,
-  // The picked row, or none once its crew has left the list.
-  selected: Size? = 0,
-  // That row's crew, as the last run of `show` left it.
-  picked_crew: Text? = none,
+  picked: Pick = Pick.new(),
   moves_in_view: Window = Window {},
   zoom: Size = 0,
 }
 
-// Only the coordinator's keys change the desk during `show`, so any change since its last run is
-// news, and the pick goes with its crew.
-fn Screen.follow_crew(edit self, desk: Desk) {
-  key = name_key(@picked_crew else return)
-  @selected = @tab.crew_names(desk).find_where(name => name_key(name) == key)
-}
-
-// After a key, the pick keeps its row, or takes the last if the list has become too short.
-fn Screen.crew_in_row(self, desk: Desk) -> Text? {
-  names = @tab.crew_names(desk)
-  names.get(try @selected) else names.last()
-}
-
 // This runs again after every key or timer, so change the state only inside a handler.
 pub fn show(edit desk: Desk, edit screen: Screen) {
-  screen.follow_crew(desk)
+  listing = Listing.new(screen.tab, desk)
+  screen.picked.follow_crew(listing.crews())
   headline(desk, screen.local)
   timeline(desk, screen.local)
   if desk.outage is some(reason) {
@@ -54,23 +39,26 @@ pub fn show(edit desk: Desk, edit screen: Screen) {
     ui.column(width: :fixed(side_width), () => {
       tab_bar(desk, screen.tab)
       ui.separator()
-      screen.selected =
-        lists.show(screen.tab, screen.selected, edit screen.moves_in_view, desk, screen.local)
+      listing.show(edit screen.picked, edit screen.moves_in_view, screen.local)
       ui.separator()
       extra_crew(desk)
     })
 
     ui.column(width: :fill, () => {
-      marks = map.Marks {
-        ..screen.tab.marks(screen.selected, desk),
-        extra_crew: desk.advice.extra?.place,
-      }
+      marks = map.Marks { ..listing.marks(screen.picked), extra_crew: desk.advice.extra?.place }
 
       ui.canvas((edit frame) => map.draw(edit frame, desk.land, desk.shown, marks, screen.zoom))
       ui.styled_text(map.legend(marks), wraps: false)
     })
   })
 
+  take_keys(edit desk, edit screen)
+  screen.picked.note_crew(Listing.new(screen.tab, desk).crews())
+  ui.key_help()
+}
+
+// The list has already taken those that move the pick.
+fn take_keys(edit desk: Desk, edit screen: Screen) {
   if ui.is_pressed(:right, help: "later") { desk.show_later() }
   if ui.is_pressed(:left, help: "earlier") { desk.show_earlier() }
   if desk.chosen is not none and ui.is_pressed(:escape, help: "now") { desk.show_present() }
@@ -80,18 +68,16 @@ pub fn show(edit desk: Desk, edit screen: Screen) {
 
   if ui.is_pressed(:char('-'), help: "out") { screen.zoom = max(screen.zoom - 1, 0) }
   for tab in Tab.all {
-    if ui.is_pressed(:char(tab.key)) { (screen.tab, screen.selected) = (tab, 0) }
+    if ui.is_pressed(:char(tab.key)) { (screen.tab, screen.picked) = (tab, Pick.new()) }
   }
 
   if desk.chosen is none
       and ui.is_pressed(:char('h'), help: "hold")
-      and screen.crew_in_row(desk) is some(crew) {
+      and screen.picked.crew_among(Listing.new(screen.tab, desk).crews()) is some(crew) {
     desk.toggle_hold(crew)
   }
 
-  screen.picked_crew = screen.crew_in_row(desk)
   if ui.is_pressed(:char('q'), help: "quit") { ui.quit() }
-  ui.key_help()
 }
 
 fn headline(desk: Desk, local: Zone) {
@@ -166,14 +152,15 @@ fn extra_crew(desk: Desk) {
 
 // Each title's first letter is its key.
 fn tab_bar(desk: Desk, current: Tab) {
+  problem_count = lists.problem_count(desk)
   var runs = List<Run>()
   for tab in Tab.all {
-    has_problems = tab is :problems and tab.size(desk) > 0
+    has_problems = tab is :problems and problem_count > 0
     style = Style { reverse: tab == current, color: if has_problems { :yellow } else { :usual } }
     runs.push(Run { text: tab.title[..1], style: Style { ..style, bold: true, underline: true } })
     runs.push(Run { text: tab.title[1..], style })
     runs.push(Run {
-      text: if has_problems { " {tab.size(desk)}!" } else { "  " },
+      text: if has_problems { " {problem_count}!" } else { "  " },
       style: Style { ..style, reverse: false },
     })
   }

@@ -6,7 +6,7 @@ test "the headline has the covered total" {
   expect screen_after(desk_with(one_out())).starts_with(expected)
 }
 
-test "+ zooms in on the selected gap, and - zooms out" {
+test "+ zooms in on the picked gap, and - zooms out" {
   expect screen_after(desk_with(one_out()), "g").contains("Ash")
   expect not screen_after(desk_with(one_out()), "g+++").contains("Ash")
   expect screen_after(desk_with(one_out()), "g+++---").contains("Ash")

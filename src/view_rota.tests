@@ -1,7 +1,8 @@
 // What the rota adds to the forecasts, the moves and the problems on the screen.
 import ./desk { Desk }
 import ./feed { Mode }
-import ./lists { Tab }
+import ./lists { Listing }
+import ./pick { Pick }
 import ./samples {
   busy_line, demo, demo_desk, free_line, moment, rota_desk, rota_header, shift_row, stamp,
   status_line,
@@ -61,7 +62,8 @@ test "a crew is listed once, as expected only in a forecast within its next shif
   expect listed(desk, :crews).contains(at_first)
   desk.show_later()
   expect listed(desk, :crews).ends_with("M1 expected 13:00 to 21:00 at Stonebridge")
-  expect Tab.crews.size(desk) == 1 and Tab.crews.marks(0, desk).focus == demo().find("Stonebridge")
+  expect Listing.new(:crews, desk).size() == 1
+    and Listing.new(:crews, desk).marks(Pick.new()).focus == demo().find("Stonebridge")
   desk.show_later()
   expect listed(desk, :crews).contains(at_last)
 }
@@ -258,12 +260,12 @@ test "only a crew that's off duty or has no report is missing, from its start un
   desk = rota_desk(line, shift_row("M1", "Harbor", start, end))
   expect listed(desk, :crews).contains("missing") == (is_away and is_running)
   expect listed(desk, :problems).contains("missing") == (is_away and is_running)
-  expect Tab.crews.size(desk) == Int(line != "" or is_running)
+  expect Listing.new(:crews, desk).size() == Int(line != "" or is_running)
 }
 
 test "nobody is expected or missing while the status file can't be read" {
   var desk = rota_desk("", handover_rows())
-  expect Tab.problems.size(desk) == 2 and desk.shift_changes.size == 2
+  expect lists.problem_count(desk) == 2 and desk.shift_changes.size == 2
   desk.lose_file("it's gone", moment("12:00"))
   expect has_no_problem(desk) and timeline_of(desk) == "Now 0.0%"
 }

@@ -15,35 +15,11 @@ pub fn wrap(text: Str, style: Style, columns: Size) -> Rows {
 // The items that are in view.
 pub data Window { first: Size = 0, size: Size = 0 }
 
-// It takes the same keys as `ui.list`, and returns the item that's now selected. With none, it
-// takes no keys. `item` is called with a position and a width.
-pub fn show(
-  edit window: Window,
-  count: Size,
-  selected: Size?,
-  item: fn(Size, Size) -> Rows,
-) -> Size? {
-  require count > 0
+// It scrolls to keep the `picked` item in view. `item` is called with a position and a width.
+pub fn show(edit window: Window, count: Size, picked: Size?, item: fn(Size, Size) -> Rows) {
+  require (picked else 0) < count
 
-  var moved = selected.map(position => Size(min(position, count - 1)))
-  if moved is some(position) { moved = after_keys(position, count, max(window.size, 1)) }
-  ui.canvas((edit frame) => { window = draw(edit frame, count, moved, window.first, item) })
-  moved
-}
-
-fn after_keys(selected: Size, count: Size, page: Size) -> Size {
-  for (key, step) in [
-    (tui.Key.up, -1),
-    (tui.Key.down, 1),
-    (tui.Key.page_up, -page),
-    (tui.Key.page_down, page),
-    (tui.Key.home, -count),
-    (tui.Key.end, count),
-  ] {
-    if ui.is_pressed(key) { return (selected + step).clamp(0, count - 1) }
-  }
-
-  selected
+  ui.canvas((edit frame) => { window = draw(edit frame, count, picked, window.first, item) })
 }
 
 // The rows and columns that are left for items.
@@ -82,7 +58,7 @@ fn top_for(last: Size, room: Room, item: fn(Size, Size) -> Rows) -> Size {
 fn draw(
   edit frame: Frame,
   count: Size,
-  selected: Size?,
+  picked: Size?,
   first: Size,
   item: fn(Size, Size) -> Rows,
 ) -> Window {
@@ -93,7 +69,7 @@ fn draw(
   if items.size < count {
     // The last column is for the scroll bar.
     room.columns = max(room.columns - 1, 1)
-    top = if selected is some(kept) { first.clamp(top_for(kept, room, item), kept) } else { first }
+    top = if picked is some(kept) { first.clamp(top_for(kept, room, item), kept) } else { first }
     if top > 0 { top = min(top, top_for(count - 1, room, item)) }
     items = items_from(top, count, room, item)
     if items.is_empty() { items.push(cut_short(item(top, room.columns), room)) }
@@ -103,7 +79,7 @@ fn draw(
   var row = 0
   for offset, rows in items {
     for runs in rows {
-      put_row(edit frame, row, room.columns, runs, top + offset == selected)
+      put_row(edit frame, row, room.columns, runs, top + offset == picked)
       row += 1
     }
   }
@@ -117,12 +93,12 @@ fn cut_short(rows: Rows, room: Room) -> Rows {
   rows.first_items(max(room.rows - ending.size, 0)) + ending
 }
 
-fn put_row(edit frame: Frame, row: Size, columns: Size, runs: [Run], is_selected: Bool) {
+fn put_row(edit frame: Frame, row: Size, columns: Size, runs: [Run], is_picked: Bool) {
   var line = Frame.new((columns, 1))
-  line.put(0, 0, " ".repeat(columns), Style { reverse: is_selected })
+  line.put(0, 0, " ".repeat(columns), Style { reverse: is_picked })
   line.put_row(0, 0, runs.map(run => Run {
     ..run,
-    style: Style { ..run.style, reverse: is_selected },
+    style: Style { ..run.style, reverse: is_picked },
   }))
 
   frame.put_frame(0, row, line)
