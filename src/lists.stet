@@ -5,10 +5,11 @@ import extra/tui { Run, Style }
 import ./county { name_key }
 import ./crews { FreeCrew, Report, Standing }
 import ./desk { Desk }
+import ./item { Item }
 import ./map { Marks }
 import ./pick { Pick }
 import ./rota { Shift }
-import ./whole_list { Rows, Window }
+import ./whole_list { Window }
 import ./words
 
 pub table Tab | key: Char | title: Str | if_empty: Str {
@@ -18,8 +19,7 @@ pub table Tab | key: Char | title: Str | if_empty: Str {
   problems    | 'p'       | "Problems" | "Every status line was understood."
 }
 
-const faint = Style { dim: true }
-const caution = Style { color: :yellow }
+const warning_style = Style { color: :yellow }
 
 // What the list of crews says of one of them.
 type Entry = reported(Report) | missing(Shift) | expected(FreeCrew)
@@ -97,7 +97,7 @@ pub fn Listing.show(self, edit picked: Pick, edit moves_in_view: Window, local: 
   desk = @desk
   count = @size()
   held = if @tab is :moves { desk.holds.names(desk.when().at) } else { List<Text>() }
-  if not held.is_empty() { ui.text("Held: {held.join(", ")}", style: caution) }
+  if not held.is_empty() { ui.text("Held: {held.join(", ")}", style: warning_style) }
   picked.keep_within(count)
   if count == 0 {
     ui.text(@tab.if_empty)
@@ -110,81 +110,62 @@ pub fn Listing.show(self, edit picked: Pick, edit moves_in_view: Window, local: 
     :moves => {
       picked.take_keys(count, page: max(moves_in_view.size, 1))
       whole_list.show(edit moves_in_view, count, picked.row, (row, columns) => {
-        suggestion(desk, row, local, columns)
+        move_item(desk, row, local).rows(columns)
       })
     }
-    :gaps => picked.show_list(@tab.name, count, row => gap(desk, desk.shown.gaps[row]))
-    :crews => picked.show_list(@tab.name, count, row => crew_entry(desk, @entries[row], local))
+    :gaps => picked.show_list(@tab.name, count, row => gap_item(desk, desk.shown.gaps[row]).show())
+    :crews =>
+      picked.show_list(@tab.name, count, row => crew_item(desk, @entries[row], local).show())
     :problems => picked.show_list(@tab.name, count, row => ui.text(problem(desk, row, local)))
   }
 }
 
-fn heading(left: Str, right: Str, right_style: Style = Style {}) {
-  ui.row(gap: 1, () => {
-    ui.text(left, style: Style { bold: true }, width: :fill)
-    ui.label(right, style: right_style, width: :fixed(tui.display_width(right)))
-  })
-}
+fn note(text: Str) -> Run { Run { text, style: Style { dim: true } } }
 
-// It wraps, since a time or a name that's cut short would be of no use.
-fn detail(text: Str, style: Style = faint) {
-  ui.row(() => {
-    ui.label("", width: :fixed(2))
-    ui.text(text, style, width: :fill)
-  })
-}
+fn caution(text: Str) -> Run { Run { text, style: warning_style } }
 
-// A move is laid out here and not by the widgets, so that its list knows whether all of it fits.
-fn suggestion(desk: Desk, number: Size, local: Zone, columns: Size) -> Rows {
+fn move_item(desk: Desk, number: Size, local: Zone) -> Item {
   advised = desk.advice.suggestions[number]
   (from, to) =
     (desk.land.places[advised.crew.duty.place], desk.land.places[advised.move.post.place])
-  title = "{number + 1}. {advised.crew.name} to {to.name}"
-  gain = Run { text: "+{advised.move.gain.with_commas()}", style: Style { color: :green } }
   arrival = words.clock(local, desk.when().at + advised.move.drive_there, desk.now)
-  var details: List<(Text, Style)> = [
-    ("{words.minutes(advised.move.drive_there)} from {from.name}", faint),
-    ("there {arrival}, leave by {words.clock(local, advised.leave_by(), desk.now)}", faint),
+  var details: List<Run> = [
+    note("{words.minutes(advised.move.drive_there)} from {from.name}"),
+    note("there {arrival}, leave by {words.clock(local, advised.leave_by(), desk.now)}"),
   ]
 
   uncovered = advised.move.lost.sum(area => Int(desk.land.places[area].population))
   if uncovered > 0 {
-    details.push(("but {uncovered.with_commas()} lose cover", caution))
+    details.push(caution("but {uncovered.with_commas()} lose cover"))
   }
 
   relying = desk.relying_on_relief(number)
   if relying > 0 {
-    details.push(("{relying.with_commas()} rely on relief", caution))
+    details.push(caution("{relying.with_commas()} rely on relief"))
   }
 
-  if desk.needs_moves_above(number) { details.push(("only after the moves above", caution)) }
-  heading_rows(title, gain, columns)
-    + details.flat_map(((text, style)) => detail_rows(text, style, columns))
+  if desk.needs_moves_above(number) { details.push(caution("only after the moves above")) }
+  Item {
+    title: "{number + 1}. {advised.crew.name} to {to.name}",
+    tag: Run { text: "+{advised.move.gain.with_commas()}", style: Style { color: :green } },
+    details,
+  }
 }
 
-fn heading_rows(left: Str, right: Run, columns: Size) -> Rows {
-  room = max(columns - tui.display_width(right.text) - 1, 1)
-  var rows = whole_list.wrap(left, Style { bold: true }, room)
-  padding = " ".repeat(max(room - tui.row_width(rows[0]), 0) + 1)
-  rows[0] += [Run { text: padding }, right]
-  rows
-}
-
-fn detail_rows(text: Str, style: Style, columns: Size) -> Rows {
-  whole_list.wrap(text, style, max(columns - 2, 1)).map(row => [Run { text: "  " }] + row)
-}
-
-fn gap(desk: Desk, area: county.PlaceId) {
+fn gap_item(desk: Desk, area: county.PlaceId) -> Item {
   place = desk.land.places[area]
   residents = Int(place.population).with_commas()
   is_covered_now = desk.present.depths[area] > 0
-  heading(place.name, if is_covered_now { "new gap, {residents}" } else { residents })
   nearest = match desk.shown.nearest(area) {
     some((name, drive)) => "{name} is {words.minutes(drive)} away"
     none => "no free crew can get there"
   }
 
-  detail(nearest)
+  Item {
+    title: place.name,
+    tag: Run { text: if is_covered_now { "new gap, {residents}" } else { residents } },
+    details: [note(nearest)],
+  }
 }
 
 table standing_color(standing: Standing) -> tui.Color {
@@ -193,22 +174,28 @@ table standing_color(standing: Standing) -> tui.Color {
   :busy or :resting or :off => :usual
 }
 
-fn crew_entry(desk: Desk, entry: Entry, local: Zone) {
-  match entry {
-    :reported(report) => crew(desk, report, local)
-    :missing(shift) => missing_crew(desk, shift, local)
-    :expected(relief) => expected_crew(desk, relief, local)
+fn crew_item(desk: Desk, entry: Entry, local: Zone) -> Item {
+  (tag, news) = match entry {
+    :reported(report) => {
+      standing = report.standing(desk.when())
+      style = Style { color: standing_color(standing) }
+      (Run { text: standing.label, style }, last_news(desk, report, standing, local))
+    }
+    :missing(shift) => (caution("missing"), due(desk, shift, local))
+    :expected(relief) =>
+      (Run { text: "expected", style: Style { color: :cyan } }, hours(desk, relief, local))
   }
 
+  var details: List<Run> = [note(news)]
   if desk.holds.until(entry.name(), desk.when().at) is some(end) {
-    detail("held until {words.clock(local, end, desk.now)}", caution)
+    details.push(caution("held until {words.clock(local, end, desk.now)}"))
   }
+
+  Item { title: entry.name(), tag, details }
 }
 
-fn crew(desk: Desk, report: Report, local: Zone) {
-  standing = report.standing(desk.when())
-  heading(report.crew, standing.label, Style { color: standing_color(standing) })
-  news = match report.status {
+fn last_news(desk: Desk, report: Report, standing: Standing, local: Zone) -> Text {
+  match report.status {
     :free(duty) if standing is :free => {
       "until {words.clock(local, duty.shift_end, desk.now)} at {desk.land.places[duty.place].name}"
     }
@@ -216,25 +203,17 @@ fn crew(desk: Desk, report: Report, local: Zone) {
     :unclear | :tied => "see Problems"
     else => "last heard {words.clock(local, report.at, desk.now)}"
   }
-
-  detail(news)
 }
 
-fn expected_crew(desk: Desk, relief: FreeCrew, local: Zone) {
+fn hours(desk: Desk, relief: FreeCrew, local: Zone) -> Text {
   start = relief.expected_from else panic("it's listed as expected")
   (from, to) =
     (words.clock(local, start, desk.now), words.clock(local, relief.duty.shift_end, desk.now))
-  heading(relief.name, "expected", Style { color: :cyan })
-  detail("{from} to {to} at {desk.land.places[relief.duty.base].name}")
+  "{from} to {to} at {desk.land.places[relief.duty.base].name}"
 }
 
 fn due(desk: Desk, shift: Shift, local: Zone) -> Text {
   "due at {desk.land.places[shift.base].name} at {words.clock(local, shift.start, desk.now)}"
-}
-
-fn missing_crew(desk: Desk, shift: Shift, local: Zone) {
-  heading(shift.crew, "missing", caution)
-  detail(due(desk, shift, local))
 }
 
 pub fn problem_count(desk: Desk) -> Size { rota_problem_count(desk) + desk.lines.problem_count() }
