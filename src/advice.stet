@@ -1,6 +1,6 @@
 // The suggestions for one team, and how long they can be kept.
 import ./county { County, Post }
-import ./crews { FreeCrew }
+import ./crews { CoverCrew }
 import ./extra_crew { Posting }
 import ./moves { Move, Setting, is_sound }
 import ./outlook { Outlook }
@@ -11,7 +11,7 @@ import ./units { Unit }
 // A better move has to appear within a minute, which includes the time that planning takes.
 const replan_interval = 50s
 
-pub data Suggestion { crew: FreeCrew, move: Move }
+pub data Suggestion { crew: CoverCrew, move: Move }
 
 pub type Advice {
   start: Moment,
@@ -46,12 +46,12 @@ pub spec fn Advice.is_sound_in(self, setting: Setting) -> Bool {
   every i in 0..@suggestions.size { is_sound(setting, @moves()[..i], @moves()[i]) }
 }
 
-// What stays true of it, whatever the time, while the `free` crews are the same.
-pub spec fn Advice.is_for(self, land: County, free: [FreeCrew], target: Duration) -> Bool {
-  extra_crew.is_best(@extra, land, free, target)
+// What stays true of it, whatever the time, while the `team` is the same.
+pub spec fn Advice.is_for(self, land: County, team: [CoverCrew], target: Duration) -> Bool {
+  extra_crew.is_best(@extra, land, team, target)
     and reach.are_of(@relief, land, @relief.map(other => other.crew), target)
     and every suggestion in @suggestions {
-      free.get(suggestion.move.unit) == suggestion.crew
+      team.get(suggestion.move.unit) == suggestion.crew
         and suggestion.move.post.are_outward(land)
         and land.places.get(suggestion.move.post.place)?.is_post == true
     }
@@ -59,8 +59,8 @@ pub spec fn Advice.is_for(self, land: County, free: [FreeCrew], target: Duration
 
 // Whether, at `arrival`, the setting's relief is just the `expected` crews that have come on since
 // its start.
-pub spec fn has_relief_at(setting: Setting, expected: [FreeCrew], arrival: Moment) -> Bool {
-  every crew: FreeCrew {
+pub spec fn has_relief_at(setting: Setting, expected: [CoverCrew], arrival: Moment) -> Bool {
+  every crew: CoverCrew {
     if crews.is_on_shift(crew, arrival) {
       setting.relief.any(other => other.crew == crew)
         == (expected.has(crew) and crew.expected_from is some(from) and from > setting.start)
@@ -69,7 +69,7 @@ pub spec fn has_relief_at(setting: Setting, expected: [FreeCrew], arrival: Momen
 }
 
 // Whether each move is judged among all the `expected` crews that start during its drive.
-pub spec fn Advice.allows_for(self, expected: [FreeCrew], setting: Setting) -> Bool {
+pub spec fn Advice.allows_for(self, expected: [CoverCrew], setting: Setting) -> Bool {
   every suggestion in @suggestions {
     has_relief_at(setting, expected, setting.start + suggestion.move.drive_there)
   }
@@ -78,7 +78,7 @@ pub spec fn Advice.allows_for(self, expected: [FreeCrew], setting: Setting) -> B
 // A move arrives within its crew's shift, and within the `longest` drive.
 proof fn relief_is_whole(
   setting: Setting,
-  expected: [FreeCrew],
+  expected: [CoverCrew],
   longest: Duration,
   unit: Unit,
   drive: Duration,
@@ -110,7 +110,7 @@ pub fn Advice.new(
   posts: [Post],
   shown: Outlook,
   held: [Size],
-  expected: [FreeCrew],
+  expected: [CoverCrew],
   start: Moment,
   target: Duration,
 ) -> Advice {
@@ -156,11 +156,11 @@ pub fn Advice.new(
 // of a long rota would only slow the planner.
 fn starting_within(
   longest: Duration,
-  expected: [FreeCrew],
+  expected: [CoverCrew],
   team: [Unit],
   start: Moment,
-) -> List<FreeCrew> {
-  claim every crew: FreeCrew {
+) -> List<CoverCrew> {
+  claim every crew: CoverCrew {
     result.has(crew)
       == (expected.has(crew)
         and crew.expected_from is some(from)
@@ -194,7 +194,7 @@ fn longest_drive(team: [Unit], posts: [Post]) -> Duration {
 // `setting.start`. The listed moves have to be true just as they are. Waiting only makes another
 // move better if it would then arrive after a shift change, and planning is slow, so that's only
 // looked for now and then.
-pub fn Advice.holds_in(self, setting: Setting, expected: [FreeCrew]) -> Bool {
+pub fn Advice.can_be_kept(self, setting: Setting, expected: [CoverCrew]) -> Bool {
   claim if result { @is_sound_in(setting) and @allows_for(expected, setting) }
 
   coming = starting_within(@longest_drive, expected, setting.team, setting.start)
@@ -204,7 +204,7 @@ pub fn Advice.holds_in(self, setting: Setting, expected: [FreeCrew]) -> Bool {
   is_change_near = not coming.is_empty()
     or setting.team.any(unit => unit.crew.duty.shift_end <= setting.start + @longest_drive)
   if waited < 0s or (is_change_near and waited >= replan_interval) { return false }
-  if not moves.still_hold(setting, @moves()) { return false }
+  if not moves.are_still_sound(setting, @moves()) { return false }
 
   prove every suggestion in @suggestions {
     has_relief_at(setting, expected, setting.start + suggestion.move.drive_there)

@@ -1,7 +1,7 @@
-// Who is within quick reach of the free crews. `stations` has the drives from where each one
+// Who is within quick reach of a team's crews. `stations` has the drives from where each one
 // stands.
 import ./county { County, Drives, Place, PlaceId }
-import ./crews { FreeCrew }
+import ./crews { CoverCrew }
 
 pub spec fn is_in_reach(station: Drives, area: Int, target: Duration) -> Bool {
   area >= 0 and station.time(area) is some(drive) and drive <= target
@@ -19,13 +19,13 @@ pub spec fn residents_covered(places: [Place], stations: [Drives], target: Durat
 }
 
 // The same in terms of the roads, with no drive times in between.
-pub spec fn can_cover(land: County, crew: FreeCrew, area: Int, target: Duration) -> Bool {
+pub spec fn can_cover(land: County, crew: CoverCrew, area: Int, target: Duration) -> Bool {
   0 <= area < land.places.size and land.is_within(crew.duty.place, area, target)
 }
 
-pub spec fn residents_near(land: County, free: [FreeCrew], target: Duration) -> Int {
+pub spec fn residents_near(land: County, team: [CoverCrew], target: Duration) -> Int {
   range_list(0, land.places.size).sum(area => {
-    if free.any(crew => can_cover(land, crew, area, target)) {
+    if team.any(crew => can_cover(land, crew, area, target)) {
       Int(land.places[area].population)
     } else {
       0

@@ -4,7 +4,7 @@ import ./county { PlaceId, name_key }
 // How far ahead of our clock a sender's may run.
 pub const max_clock_skew = 1m
 
-// Where a free crew is, and where it has to be by the end of its shift.
+// Where a crew stands, and where it has to be by the end of its shift.
 pub data Duty { place: PlaceId, base: PlaceId, shift_end: Moment }
 
 // `unclear` stands for a line that named the crew but couldn't be understood, and `tied` for a free
@@ -40,16 +40,17 @@ pub fn Report.standing(self, when: When) -> Standing {
   }
 }
 
-// A crew that has reported free, or else one that the rota has at its base from `expected_from`.
-pub data FreeCrew { name: Text, duty: Duty, expected_from: Moment? = none }
+// A crew that gives cover while it's on shift. It has reported free, or else the rota has it at its
+// base from `expected_from`.
+pub data CoverCrew { name: Text, duty: Duty, expected_from: Moment? = none }
 
-pub fn FreeCrew.is_expected(self) -> Bool { @expected_from is not none }
+pub fn CoverCrew.is_expected(self) -> Bool { @expected_from is not none }
 
-pub spec fn is_on_shift(crew: FreeCrew, at: Moment) -> Bool {
+pub spec fn is_on_shift(crew: CoverCrew, at: Moment) -> Bool {
   crew.duty.shift_end > at and if crew.expected_from is some(start) { start <= at }
 }
 
-pub fn FreeCrew.is_on(self, at: Moment) -> Bool {
+pub fn CoverCrew.is_on(self, at: Moment) -> Bool {
   claim result == is_on_shift(self, at)
 
   (@expected_from else at) <= at < @duty.shift_end
@@ -61,7 +62,7 @@ pub spec fn is_cover(report: Report, when: When) -> Bool {
     and -max_clock_skew <= when.now - report.at <= when.silent_after
 }
 
-pub spec fn is_report_of(report: Report, crew: FreeCrew) -> Bool {
+pub spec fn is_report_of(report: Report, crew: CoverCrew) -> Bool {
   report.crew == crew.name
     and report.status is :free(duty)
     and duty == crew.duty
@@ -74,13 +75,13 @@ pub spec fn is_one_for_each_crew(reports: [Report]) -> Bool {
   }
 }
 
-spec fn are_different_crews(team: [FreeCrew]) -> Bool {
+spec fn are_different_crews(team: [CoverCrew]) -> Bool {
   every i in 0..team.size {
     every j in 0..i { name_key(team[i].name) != name_key(team[j].name) }
   }
 }
 
-pub fn free_crews(newest: [Report], when: When) -> List<FreeCrew> {
+pub fn free_crews(newest: [Report], when: When) -> List<CoverCrew> {
   // A crew that's busy, resting, silent or off its shift is never cover, and every other one is.
   claim every crew in result {
     any report in newest { is_report_of(report, crew) and is_cover(report, when) }
@@ -97,10 +98,10 @@ pub fn free_crews(newest: [Report], when: When) -> List<FreeCrew> {
   // No crew is counted twice, even if its name has been written in two ways.
   claim if is_one_for_each_crew(newest) { are_different_crews(result) }
 
-  var found = List<FreeCrew>()
+  var found = List<CoverCrew>()
   for report in newest {
     if report.status is :free(duty) and report.standing(when) is :free {
-      found.push(FreeCrew { name: report.crew, duty })
+      found.push(CoverCrew { name: report.crew, duty })
     }
   }
 
@@ -108,12 +109,12 @@ pub fn free_crews(newest: [Report], when: When) -> List<FreeCrew> {
 }
 
 // A forecast only ends shifts, and starts those that are expected.
-pub spec fn on_shift(team: [FreeCrew], at: Moment) -> [FreeCrew] {
+pub spec fn on_shift(team: [CoverCrew], at: Moment) -> [CoverCrew] {
   team.filter(crew => is_on_shift(crew, at))
 }
 
 // They're in order of their names, as they will be once they've all reported.
-pub fn lineup_at(team: [FreeCrew], at: Moment) -> List<FreeCrew> {
+pub fn lineup_at(team: [CoverCrew], at: Moment) -> List<CoverCrew> {
   claim is_permutation(result, on_shift(team, at))
 
   team.filter(crew => crew.is_on(at)).sorted_by(crew => crew.name[..])
@@ -124,7 +125,7 @@ pub proof fn forecast_agrees(newest: [Report], present: When, later: When) {
   require present.now == later.now
     and present.silent_after == later.silent_after
     and present.at <= later.at
-  claim every crew: FreeCrew {
+  claim every crew: CoverCrew {
     on_shift(free_crews(newest, present), later.at).has(crew) == free_crews(newest, later).has(crew)
   }
 }

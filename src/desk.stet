@@ -230,7 +230,9 @@ fn Desk.settle(
   @holds.forget_ended(now)
   held = @holds.among(@shown.team, at)
   setting = @advice.setting(@land, @shown.team, at, target)
-  if has_team_changed or held != @advice.held or not @advice.holds_in(setting, @findings.expected) {
+  if has_team_changed
+      or held != @advice.held
+      or not @advice.can_be_kept(setting, @findings.expected) {
     @advice = Advice.new(@land, @posts, @shown, held, @findings.expected, at, target)
   }
 

@@ -1,4 +1,4 @@
-import ./crews { FreeCrew }
+import ./crews { CoverCrew }
 import ./samples {
   Member, Minutes, Sketch, Spot, busy_line, desk_with, free_line, moment, still_on, two_free,
   valley,
@@ -172,7 +172,7 @@ fn Desk.summary(self) -> List<(Text, Int, Int, Moment)> {
 
 test "nothing that the desk keeps goes stale" (steps: [Step; 12]) {
   var desk = desk_with(""), lines = "", now = moment("12:00")
-  var recent = List<(Moment, (List<FreeCrew>, List<Size>), List<(Text, Int, Int, Moment)>)>()
+  var recent = List<(Moment, (List<CoverCrew>, List<Size>), List<(Text, Int, Int, Moment)>)>()
   var called = Set<(Few, Moment)>(), tie_count = 0
   names = valley().places.map(place => place.name)
   for step in steps {
@@ -200,9 +200,9 @@ test "nothing that the desk keeps goes stale" (steps: [Step; 12]) {
 
     // The moves may be the ones that the same crews were given less than a minute earlier, with
     // the same ones held.
-    (at, free, held) = (fresh.when().at, fresh.shown.crews(), fresh.advice.held)
-    recent.retain(((start, team, _)) => team == (free, held) and 0s <= at - start < 1m)
-    recent.push((at, (free, held), fresh.summary()))
+    (at, on_show, held) = (fresh.when().at, fresh.shown.crews(), fresh.advice.held)
+    recent.retain(((start, team, _)) => team == (on_show, held) and 0s <= at - start < 1m)
+    recent.push((at, (on_show, held), fresh.summary()))
     expect recent.any(((_, _, summary)) => summary == desk.summary())
 
     for advised in desk.advice.suggestions {

@@ -1,7 +1,7 @@
 // Where one extra crew would help most.
 import ./county { County, Place, PlaceId, Post }
 import ./coverage { can_cover }
-import ./crews { FreeCrew }
+import ./crews { CoverCrew }
 import ./outlook { Outlook }
 import ./units
 
@@ -48,11 +48,11 @@ pub fn best(places: [Place], posts: [Post], depths: [Size]) -> Posting? {
   found
 }
 
-// The residents that a crew at `post` could reach along the roads, and no free crew could.
-spec fn residents_added(land: County, free: [FreeCrew], post: PlaceId, target: Duration) -> Int {
+// The residents that a crew at `post` could reach along the roads, and none of the `team` could.
+spec fn residents_added(land: County, team: [CoverCrew], post: PlaceId, target: Duration) -> Int {
   range_list(0, land.places.size).sum(area => {
     if land.is_within(post, area, target)
-        and not free.any(crew => can_cover(land, crew, area, target)) {
+        and not team.any(crew => can_cover(land, crew, area, target)) {
       Int(land.places[area].population)
     } else {
       0
@@ -61,24 +61,24 @@ spec fn residents_added(land: County, free: [FreeCrew], post: PlaceId, target: D
 }
 
 // Rule 6.
-pub spec fn is_best(found: Posting?, land: County, free: [FreeCrew], target: Duration) -> Bool {
+pub spec fn is_best(found: Posting?, land: County, team: [CoverCrew], target: Duration) -> Bool {
   (every post in 0..land.places.size {
     not land.places[post].is_post
-      or residents_added(land, free, post, target) <= (found?.gain else 0)
+      or residents_added(land, team, post, target) <= (found?.gain else 0)
   })
     and if found is some(chosen) {
       land.places.get(chosen.place)?.is_post == true
-        and 0 < chosen.gain == residents_added(land, free, chosen.place, target)
+        and 0 < chosen.gain == residents_added(land, team, chosen.place, target)
     }
 }
 
 proof fn areas_follow_roads(land: County, shown: Outlook, post: Post, target: Duration) {
-  spec free = units.crews_of(shown.team)
+  spec team = units.crews_of(shown.team)
 
-  require post.is_true(land, target) and shown.is_of(land, free, target)
+  require post.is_true(land, target) and shown.is_of(land, team, target)
 
   claim uncovered_near(post, land.places, shown.depths)
-    == residents_added(land, free, post.place, target)
+    == residents_added(land, team, post.place, target)
 
   county.sum_of_areas(
     post.areas,
@@ -86,18 +86,18 @@ proof fn areas_follow_roads(land: County, shown: Outlook, post: Post, target: Du
     area => uncovered_in(area, land.places, shown.depths),
   )
   prove every area in 0..land.places.size {
-    (shown.depths[area] == 0) == not free.any(crew => can_cover(land, crew, area, target))
+    (shown.depths[area] == 0) == not team.any(crew => can_cover(land, crew, area, target))
   }
 }
 
 pub fn best_for(land: County, posts: [Post], shown: Outlook, target: Duration) -> Posting? {
-  spec free = units.crews_of(shown.team)
-  proved require land.has_posts(posts, target) and shown.is_of(land, free, target)
-  claim is_best(result, land, free, target)
+  spec team = units.crews_of(shown.team)
+  proved require land.has_posts(posts, target) and shown.is_of(land, team, target)
+  claim is_best(result, land, team, target)
 
   prove every post in posts {
     uncovered_near(post, land.places, shown.depths)
-      == residents_added(land, free, post.place, target)
+      == residents_added(land, team, post.place, target)
   } by {
     areas_follow_roads(land, shown, post, target)
   }

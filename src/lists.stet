@@ -3,7 +3,7 @@ import zone { Zone }
 import extra/term_ui as ui
 import extra/tui { Run, Style }
 import ./county { name_key }
-import ./crews { FreeCrew, Report, Standing }
+import ./crews { CoverCrew, Report, Standing }
 import ./desk { Desk }
 import ./item { Item }
 import ./map { Marks }
@@ -22,7 +22,7 @@ pub table Tab | key: Char | title: Str | if_empty: Str {
 const warning_style = Style { color: :yellow }
 
 // What the list of crews says of one of them.
-type Entry = reported(Report) | missing(Shift) | expected(FreeCrew)
+type Entry = reported(Report) | missing(Shift) | expected(CoverCrew)
 
 fn Entry.name(self) -> Str {
   match self {
@@ -205,7 +205,7 @@ fn last_news(desk: Desk, report: Report, standing: Standing, local: Zone) -> Tex
   }
 }
 
-fn hours(desk: Desk, relief: FreeCrew, local: Zone) -> Text {
+fn hours(desk: Desk, relief: CoverCrew, local: Zone) -> Text {
   start = relief.expected_from else panic("it's listed as expected")
   (from, to) =
     (words.clock(local, start, desk.now), words.clock(local, relief.duty.shift_end, desk.now))

@@ -1,7 +1,7 @@
-// Draws the county, shaded by how many free crews could reach each area.
+// Draws the county, shaded by how many of the crews on show could reach each area.
 import extra/tui { Frame, Run, Style }
 import ./county { County, PlaceId }
-import ./crews { FreeCrew }
+import ./crews { CoverCrew }
 import ./outlook { Outlook }
 import ./raster { Raster }
 import ./words
@@ -188,7 +188,7 @@ fn Sheet.label(
 }
 
 // The crews at one place, with the expected ones in brackets.
-fn team_name(team: [FreeCrew]) -> Text {
+fn team_name(team: [CoverCrew]) -> Text {
   free = team.filter(crew => not crew.is_expected()).map(crew => crew.name)
   expected = team.filter(crew => crew.is_expected()).map(crew => crew.name)
   (words.few_names(free) + words.few_names(expected).map(name => "({name})")).join("+")

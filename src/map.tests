@@ -1,19 +1,19 @@
-import ./crews { Duty, FreeCrew }
+import ./crews { Duty, CoverCrew }
 import ./samples { valley }
 import ./units
 
 // Draws the valley with a free crew at each of these places.
 fn drawn(places: [PlaceId], marks: Marks = Marks {}) -> Frame {
-  var free = List<FreeCrew>()
+  var team = List<CoverCrew>()
   for number, place in places {
-    free.push(FreeCrew {
+    team.push(CoverCrew {
       name: "M{number}",
       duty: Duty { place, base: 3 - place, shift_end: Moment.epoch() },
     })
   }
 
   var frame = Frame.new((60, 12))
-  draw(edit frame, valley(), Outlook.new(valley(), units.locate(free, valley()), 8m), marks, 0)
+  draw(edit frame, valley(), Outlook.new(valley(), units.locate(team, valley()), 8m), marks, 0)
   frame
 }
 
@@ -43,7 +43,7 @@ test "expected crews are in brackets, and are counted apart from free ones" {
     (2, 1, "M0+M1+(M2)"),
     (3, 1, "3 crews+(M3)"),
   )
-  team = List.filled_by(free + expected, number => FreeCrew {
+  team = List.filled_by(free + expected, number => CoverCrew {
     name: "M{number}",
     duty: Duty { place: 0, base: 0, shift_end: Moment.epoch() + 8h },
     expected_from: if number < free { none } else { Moment.epoch() },

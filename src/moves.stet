@@ -336,7 +336,7 @@ pub fn vet(setting: Setting, earlier: [Move], unit: Size, post: Drives) -> Move?
 }
 
 // Whether moves that were planned earlier could still be suggested just as they are.
-pub fn still_hold(setting: Setting, listed: [Move]) -> Bool {
+pub fn are_still_sound(setting: Setting, listed: [Move]) -> Bool {
   claim if result {
     every i in 0..listed.size { is_sound(setting, listed[..i], listed[i]) }
   }

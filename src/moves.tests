@@ -1,11 +1,11 @@
-import ./crews { FreeCrew }
+import ./crews { CoverCrew }
 import ./samples { crew, expected_crew, moment, valley }
 
 // Vets each crew's move to a place in turn, and returns the gains, with none for a refusal.
 fn gains(
-  free: [FreeCrew],
+  free: [CoverCrew],
   wanted: [(Size, PlaceId)],
-  expected: [FreeCrew] = [],
+  expected: [CoverCrew] = [],
   held: [Size] = [],
 ) -> List<Int?> {
   land = valley()

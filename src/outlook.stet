@@ -1,7 +1,7 @@
-// The cover that one team of free crews gives.
+// The cover that one team gives. In a forecast, that has expected crews as well as free ones.
 import ./county { County, PlaceId }
 import ./coverage { can_cover, is_in_reach, residents_near }
-import ./crews { FreeCrew }
+import ./crews { CoverCrew }
 import ./units { Unit }
 
 pub type Outlook {
@@ -14,13 +14,13 @@ pub type Outlook {
 }
 
 // Rules 2 and 3, of just these crews.
-pub spec fn Outlook.is_of(self, land: County, free: [FreeCrew], target: Duration) -> Bool {
-  units.crews_of(@team) == free
+pub spec fn Outlook.is_of(self, land: County, lineup: [CoverCrew], target: Duration) -> Bool {
+  units.crews_of(@team) == lineup
     and units.are_on_roads(@team, land)
-    and @covered == residents_near(land, free, target)
+    and @covered == residents_near(land, lineup, target)
     and @depths.size == land.places.size
     and (every area in 0..land.places.size {
-      @depths[area] == free.count(crew => can_cover(land, crew, area, target))
+      @depths[area] == lineup.count(crew => can_cover(land, crew, area, target))
     })
     and every area: PlaceId {
       @gaps.has(area)
@@ -60,7 +60,7 @@ pub fn Outlook.new(land: County, take team: List<Unit>, target: Duration) -> Out
   Outlook { team, depths, covered: covered_by(land, team, target), gaps }
 }
 
-pub fn Outlook.crews(self) -> List<FreeCrew> { @team.map(unit => unit.crew) }
+pub fn Outlook.crews(self) -> List<CoverCrew> { @team.map(unit => unit.crew) }
 
 // The crew that would get to `area` first, and how long it would take.
 pub fn Outlook.nearest(self, area: PlaceId) -> (Text, Duration)? {

@@ -1,6 +1,6 @@
 import random
 import ./county { Road }
-import ./crews { Duty, FreeCrew }
+import ./crews { Duty, CoverCrew }
 import ./reach
 import ./samples { Member, Minutes, Relief, Sketch, crew, expected_crew, moment, on_shift, valley }
 import ./units
@@ -8,9 +8,9 @@ import ./units
 // Each move's crew, post and gain.
 fn planned(
   land: County,
-  free: [FreeCrew],
+  free: [CoverCrew],
   target: Duration,
-  expected: [FreeCrew] = [],
+  expected: [CoverCrew] = [],
   held: [Size] = [],
 ) -> List<(Int, Int, Int)> {
   (team, relief) = (units.locate(free, land), reach.find(land, expected, target))
@@ -139,11 +139,11 @@ test "in larger counties, the plan is the one that the check alone would give" (
   land = drawn_county(edit rng, size)
 
   // The crews start in a few places, so that most have a move, and many go off during the drives.
-  var free = List<FreeCrew>()
+  var free = List<CoverCrew>()
   for number in 0..5 + rng.below(10) {
     shift_end = moment("12:00") + 30s * (1 + rng.below(if rng.below(2) == 0 { 30 } else { 120 }))
     duty = Duty { place: rng.below(5), base: rng.below(size), shift_end }
-    free.push(FreeCrew { name: "M{number}", duty })
+    free.push(CoverCrew { name: "M{number}", duty })
   }
 
   (team, target) = (units.locate(free, land), 30s * rng.below(14))

@@ -2,12 +2,12 @@
 // drives, and is enough for a crew that won't be moved.
 import ./county { County, PlaceId }
 import ./coverage { can_cover, residents_near }
-import ./crews { FreeCrew }
+import ./crews { CoverCrew }
 
-pub data Reach { crew: FreeCrew, areas: List<PlaceId> }
+pub data Reach { crew: CoverCrew, areas: List<PlaceId> }
 
 // Whether there's one of these for each of the `team`, with just the places within the target.
-pub spec fn are_of(reaches: [Reach], land: County, team: [FreeCrew], target: Duration) -> Bool {
+pub spec fn are_of(reaches: [Reach], land: County, team: [CoverCrew], target: Duration) -> Bool {
   reaches.size == team.size and every i in 0..team.size {
     reaches[i].crew == team[i] and every area in 0..land.places.size {
       reaches[i].areas.has(area) == can_cover(land, team[i], area, target)
@@ -15,7 +15,7 @@ pub spec fn are_of(reaches: [Reach], land: County, team: [FreeCrew], target: Dur
   }
 }
 
-pub fn find(land: County, team: [FreeCrew], target: Duration) -> List<Reach> {
+pub fn find(land: County, team: [CoverCrew], target: Duration) -> List<Reach> {
   claim are_of(result, land, team, target)
 
   var found = List<Reach>()
@@ -27,7 +27,7 @@ pub fn find(land: County, team: [FreeCrew], target: Duration) -> List<Reach> {
 }
 
 // Whether each place is covered by one of the crews that `counts`.
-pub fn cover(reaches: [Reach], place_count: Size, counts: fn(FreeCrew) -> Bool) -> List<Bool> {
+pub fn cover(reaches: [Reach], place_count: Size, counts: fn(CoverCrew) -> Bool) -> List<Bool> {
   claim result.size == place_count
   claim every area in 0..place_count {
     result[area] == reaches.any(reach => counts(reach.crew) and reach.areas.has(area))
@@ -46,7 +46,7 @@ pub fn cover(reaches: [Reach], place_count: Size, counts: fn(FreeCrew) -> Bool) 
 pub fn covered_at(
   land: County,
   reaches: [Reach],
-  team: ProofOnly<List<FreeCrew>>,
+  team: ProofOnly<List<CoverCrew>>,
   at: Moment,
   target: ProofOnly<Duration>,
 ) -> Int {

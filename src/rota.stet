@@ -2,7 +2,7 @@
 part proofs/rota
 
 import ./county { PlaceId, name_key }
-import ./crews { Duty, FreeCrew, Report, When }
+import ./crews { Duty, CoverCrew, Report, When }
 
 pub data Shift { crew: Text, base: PlaceId, start: Moment, end: Moment } where start < end
 
@@ -41,7 +41,7 @@ pub fn Rota.add(edit self, shift: Shift) -> Bool {
 // that are running without their crews. `unlisted` has the crews that aren't off duty, and have no
 // shift at all.
 pub data Findings {
-  expected: List<FreeCrew> = [],
+  expected: List<CoverCrew> = [],
   missing: List<Shift> = [],
   unlisted: List<Text> = [],
 }
@@ -65,7 +65,7 @@ spec fn is_unstaffed(shift: Shift, reports: [Report], now: Moment) -> Bool {
   }
 }
 
-spec fn is_crew_of(shift: Shift, crew: FreeCrew) -> Bool {
+spec fn is_crew_of(shift: Shift, crew: CoverCrew) -> Bool {
   crew.name == shift.crew
     and crew.expected_from == shift.start
     and crew.duty == Duty { place: shift.base, base: shift.base, shift_end: shift.end }
@@ -88,13 +88,13 @@ pub spec fn Findings.are_of(self, rota: Rota, reports: [Report], when: When) -> 
 }
 
 // Whether no two of the `team` that are on shift together are the same crew.
-spec fn counts_once(team: [FreeCrew]) -> Bool {
+spec fn counts_once(team: [CoverCrew]) -> Bool {
   every i in 0..team.size {
     every j in 0..i { not are_on_together(team[i], team[j]) }
   }
 }
 
-spec fn are_on_together(a: FreeCrew, b: FreeCrew) -> Bool {
+spec fn are_on_together(a: CoverCrew, b: CoverCrew) -> Bool {
   name_key(a.name) == name_key(b.name)
     and (if a.expected_from is some(start) { start < b.duty.shift_end })
     and if b.expected_from is some(start) { start < a.duty.shift_end }
@@ -161,8 +161,8 @@ fn Shift.is_expected(self, newest: read Report?, when: When) -> Bool {
   }
 }
 
-fn Shift.at_base(self) -> FreeCrew {
-  FreeCrew {
+fn Shift.at_base(self) -> CoverCrew {
+  CoverCrew {
     name: @crew,
     duty: Duty { place: @base, base: @base, shift_end: @end },
     expected_from: @start,

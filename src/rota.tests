@@ -1,4 +1,4 @@
-// Holds the whole desk to a slow model of the rota's rules, as the clock runs. Times here are whole
+// Compares the desk with a slow model of the rota's rules, as the clock runs. Times here are whole
 // minutes after noon.
 import ./desk { Desk, Limits }
 import ./samples { Brief, Member, Minutes, Relief, Sketch, Spot, minute, rota_header }

@@ -2,7 +2,7 @@
 import time
 import ./county { County, Place, Road }
 import ./county_files
-import ./crews { Duty, FreeCrew }
+import ./crews { Duty, CoverCrew }
 import ./desk { Desk, Limits }
 import ./feed { Mode }
 
@@ -173,13 +173,13 @@ pub fn shift_row(crew: Str, base: Str, start: Str, end: Str) -> Text {
 }
 
 // A free crew whose shift ends `minutes` after noon.
-pub fn crew(name: Str, place: Size, base: Size, minutes: Int) -> FreeCrew {
-  FreeCrew { name, duty: Duty { place, base, shift_end: minute(minutes) } }
+pub fn crew(name: Str, place: Size, base: Size, minutes: Int) -> CoverCrew {
+  CoverCrew { name, duty: Duty { place, base, shift_end: minute(minutes) } }
 }
 
 // A crew that's expected at its base from `start` until `end` minutes after noon.
-pub fn expected_crew(name: Str, base: Size, start: Int, end: Int) -> FreeCrew {
-  FreeCrew { ..crew(name, base, base, end), expected_from: minute(start) }
+pub fn expected_crew(name: Str, base: Size, start: Int, end: Int) -> CoverCrew {
+  CoverCrew { ..crew(name, base, base, end), expected_from: minute(start) }
 }
 
 // A desk with the default options, which has read these status lines.

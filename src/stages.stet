@@ -1,6 +1,6 @@
 // Divides the time after the crews set off into stages, in each of which the same crews are on
 // shift.
-import ./crews { FreeCrew }
+import ./crews { CoverCrew }
 import ./moves { Setting }
 import ./reach
 
@@ -29,7 +29,7 @@ pub proof fn keep_order(setting: Setting, change: Moment, at: Moment) {
   }
 }
 
-spec fn is_on_in(setting: Setting, crew: FreeCrew, stage: Int) -> Bool {
+spec fn is_on_in(setting: Setting, crew: CoverCrew, stage: Int) -> Bool {
   stage < stage_of(setting, crew.duty.shift_end)
     and if crew.expected_from is some(start) { stage_of(setting, start) <= stage }
 }
@@ -156,7 +156,7 @@ fn stage_at(sorted: [Moment], at: Moment) -> Stage {
   sorted.partition_point(change => change <= at)
 }
 
-fn is_on(changes: [Moment], crew: FreeCrew, stage: Stage) -> Bool {
+fn is_on(changes: [Moment], crew: CoverCrew, stage: Stage) -> Bool {
   if crew.expected_from is some(start) and stage < stage_at(changes, start) { return false }
   stage < stage_at(changes, crew.duty.shift_end)
 }

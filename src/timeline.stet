@@ -2,7 +2,7 @@
 // free now, and a crew for each shift that's expected.
 import ./county { County }
 import ./coverage { residents_near }
-import ./crews { FreeCrew }
+import ./crews { CoverCrew }
 import ./reach
 
 // How far ahead an expected start or end gets a forecast of its own.
@@ -12,19 +12,19 @@ const horizon = 24h
 // come, if nothing else changes.
 pub data ShiftChange { at: Moment, leaving: List<Text>, arriving: List<Text> = [], covered: Int }
 
-spec fn calls_for_forecast(crew: FreeCrew, at: Moment, now: Moment) -> Bool {
+spec fn calls_for_forecast(crew: CoverCrew, at: Moment, now: Moment) -> Bool {
   start = crew.expected_from else return at == crew.duty.shift_end
   (at == start or at == crew.duty.shift_end) and at - now <= 24h
 }
 
 // Whether these are just the times that get a forecast, in order.
-pub spec fn are_times_of(times: [Moment], team: [FreeCrew], now: Moment) -> Bool {
+pub spec fn are_times_of(times: [Moment], team: [CoverCrew], now: Moment) -> Bool {
   (every i in 1..times.size { times[i - 1] < times[i] }) and every at: Moment {
     times.has(at) == team.any(crew => calls_for_forecast(crew, at, now))
   }
 }
 
-pub fn change_times(team: [FreeCrew], now: Moment) -> List<Moment> {
+pub fn change_times(team: [CoverCrew], now: Moment) -> List<Moment> {
   claim are_times_of(result, team, now)
 
   var times = List<Moment>()
@@ -43,7 +43,7 @@ pub fn change_times(team: [FreeCrew], now: Moment) -> List<Moment> {
   times
 }
 
-pub spec fn ShiftChange.is_true(self, land: County, team: [FreeCrew], target: Duration) -> Bool {
+pub spec fn ShiftChange.is_true(self, land: County, team: [CoverCrew], target: Duration) -> Bool {
   @leaving == team.filter(crew => crew.duty.shift_end == @at).map(crew => crew.name)
     and @arriving == team.filter(crew => crew.expected_from == @at).map(crew => crew.name)
     and @covered == residents_near(land, crews.on_shift(team, @at), target)
@@ -51,8 +51,8 @@ pub spec fn ShiftChange.is_true(self, land: County, team: [FreeCrew], target: Du
 
 proof fn same_cover(
   land: County,
-  some_of: [FreeCrew],
-  team: [FreeCrew],
+  some_of: [CoverCrew],
+  team: [CoverCrew],
   at: Moment,
   target: Duration,
 ) {
@@ -69,7 +69,7 @@ proof fn same_cover(
 
 pub fn forecast(
   land: County,
-  team: [FreeCrew],
+  team: [CoverCrew],
   times: [Moment],
   target: Duration,
 ) -> List<ShiftChange> {

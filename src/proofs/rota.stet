@@ -18,7 +18,7 @@ pub proof fn nobody_counts_twice(found: Findings, reports: [Report], when: When,
   on_shift_are_distinct(free + found.expected, at)
 }
 
-proof fn on_shift_are_distinct(team: [FreeCrew], at: Moment) {
+proof fn on_shift_are_distinct(team: [CoverCrew], at: Moment) {
   require counts_once(team)
   claim crews.on_shift(team, at).all_distinct(crew => name_key(crew.name))
 
