@@ -2,7 +2,7 @@
 // here, so the caller reads the file and says what time it is.
 import ./advice { Advice }
 import ./county { County, Post }
-import ./crews { Report, When }
+import ./crews { CoverCrew, Report, When }
 import ./extra_crew
 import ./feed { Feed }
 import ./holds { Holds }
@@ -180,7 +180,8 @@ pub fn Desk.tick(edit self, now: Moment) {
   @settle(if @outage is none { reports } else { [] }, @outage, now, @chosen)
 }
 
-// Works out again whatever depends on something that has changed.
+// Takes the news, and brings each part up to date from those before it. A part is only worked out
+// again if what it depends on has changed.
 fn Desk.settle(
   edit self,
   take reports: List<Report>,
@@ -195,48 +196,62 @@ fn Desk.settle(
 
   (@reports, @outage, @now) = (reports, outage, now)
   @chosen = if chosen is some(time) and time > now { time } else { none }
+  (when, at, target) = (@limits.asked(now, now), @chosen else now, @limits.target)
 
-  // While the status file is lost, having no report says nothing of where a crew is.
-  findings = if @outage is none and @rota_file.rota is some(known) {
-    known.compare(@reports, @limits.asked(now, now))
-  } else {
-    Findings {}
-  }
+  free = crews.free_crews(@reports, when)
+  has_free_changed = @present.change_team(free, @land, [], target)
 
-  target = @limits.target
-  free = crews.free_crews(@reports, @limits.asked(now, now))
-  has_free_changed = free != @present.crews()
-  if has_free_changed {
-    @present = Outlook.new(@land, units.locate(free, @land, @present.team), target)
-  }
-
+  findings = compare_rota(@rota_file, @outage, @reports, when)
   everyone = free + findings.expected
-  times = timeline.change_times(everyone, now)
-  if has_free_changed
-      or findings.expected != @findings.expected
-      or times != @shift_changes.map(change => change.at) {
-    @shift_changes = timeline.forecast(@land, everyone, times, target)
-  }
-
+  has_anyone_changed = has_free_changed or findings.expected != @findings.expected
+  timeline.refresh(edit @shift_changes, has_anyone_changed, @land, everyone, now, target)
   @findings = findings
-  at = @chosen else now
+
   team = if @chosen is none { free } else { crews.lineup_at(everyone, at) }
-  proof rota.nobody_counts_twice(@findings, @reports, @limits.asked(now, now), at)
-  has_team_changed = team != @shown.crews()
-  if has_team_changed {
-    @shown = Outlook.new(@land, units.locate(team, @land, @present.team + @shown.team), target)
-  }
+  proof rota.nobody_counts_twice(@findings, @reports, when, at)
+  has_team_changed = @shown.change_team(team, @land, @present.team, target)
 
   @holds.forget_ended(now)
-  held = @holds.among(@shown.team, at)
-  setting = @advice.setting(@land, @shown.team, at, target)
   if has_team_changed
-      or held != @advice.held
-      or not @advice.can_be_kept(setting, @findings.expected) {
-    @advice = Advice.new(@land, @posts, @shown, held, @findings.expected, at, target)
+      or @holds.among(@shown.team, at) != @advice.held
+      or not @advice.can_be_kept(
+        @advice.setting(@land, @shown.team, at, target),
+        @findings.expected,
+      ) {
+    @advice = advise(@land, @posts, @shown, @holds, @findings.expected, at, target)
   }
 
   proof advice.every_crew_gets_home(@advice, @land, @advice.setting(@land, @shown.team, at, target))
+}
+
+// While the status file is lost, having no report says nothing of where a crew is.
+fn compare_rota(file: RotaFile, outage: Text?, reports: [Report], when: When) -> Findings {
+  proved require crews.is_one_for_each_crew(reports) and when.at == when.now
+
+  if outage is none and file.rota is some(known) {
+    known.compare(reports, when)
+  } else {
+    Findings {}
+  }
+}
+
+// Plans the moves for the team on show, without the crews that are held when they'd set off.
+fn advise(
+  land: County,
+  posts: [Post],
+  shown: Outlook,
+  holds: Holds,
+  expected: [CoverCrew],
+  start: Moment,
+  target: Duration,
+) -> Advice {
+  proved require land.has_posts(posts, target)
+    and shown.is_of(land, units.crews_of(shown.team), target)
+  claim every suggestion in result.suggestions { suggestion.gets_home(land, start) }
+
+  made = Advice.new(land, posts, shown, holds.among(shown.team, start), expected, start, target)
+  proof advice.every_crew_gets_home(made, land, made.setting(land, shown.team, start, target))
+  made
 }
 
 // Releases the crew if it's held, and otherwise holds it if it's free.
@@ -259,10 +274,8 @@ pub fn Desk.toggle_hold(edit self, crew: Str) {
     return
   }
 
-  (at, target) = (@chosen else @now, @limits.target)
-  held = @holds.among(@shown.team, at)
-  @advice = Advice.new(@land, @posts, @shown, held, @findings.expected, at, target)
-  proof advice.every_crew_gets_home(@advice, @land, @advice.setting(@land, @shown.team, at, target))
+  @advice =
+    advise(@land, @posts, @shown, @holds, @findings.expected, @chosen else @now, @limits.target)
 }
 
 fn Desk.show(edit self, chosen: Moment?) {

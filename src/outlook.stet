@@ -60,6 +60,24 @@ pub fn Outlook.new(land: County, take team: List<Unit>, target: Duration) -> Out
   Outlook { team, depths, covered: covered_by(land, team, target), gaps }
 }
 
+// Makes this the outlook of the `lineup`, and returns whether that's a change. The drives of the
+// `known` units are used again, as its own are.
+pub fn Outlook.change_team(
+  edit self,
+  lineup: [CoverCrew],
+  land: County,
+  known: [Unit],
+  target: Duration,
+) -> Bool {
+  proved require @is_of(land, units.crews_of(@team), target) and units.are_on_roads(known, land)
+  claim @is_of(land, lineup, target)
+  claim result or identical(self, old self)
+
+  if lineup == @crews() { return false }
+  self = Outlook.new(land, units.locate(lineup, land, known + @team), target)
+  true
+}
+
 pub fn Outlook.crews(self) -> List<CoverCrew> { @team.map(unit => unit.crew) }
 
 // The crew that would get to `area` first, and how long it would take.

@@ -24,7 +24,7 @@ pub spec fn are_times_of(times: [Moment], team: [CoverCrew], now: Moment) -> Boo
   }
 }
 
-pub fn change_times(team: [CoverCrew], now: Moment) -> List<Moment> {
+fn change_times(team: [CoverCrew], now: Moment) -> List<Moment> {
   claim are_times_of(result, team, now)
 
   var times = List<Moment>()
@@ -67,7 +67,26 @@ proof fn same_cover(
   }
 }
 
-pub fn forecast(
+// Brings the `changes` up to date. Unless the team has changed, only their times can have.
+pub fn refresh(
+  edit changes: List<ShiftChange>,
+  has_team_changed: Bool,
+  land: County,
+  team: [CoverCrew],
+  now: Moment,
+  target: Duration,
+) {
+  proved require has_team_changed or every change in changes { change.is_true(land, team, target) }
+  claim are_times_of(changes.map(change => change.at), team, now)
+  claim every change in changes { change.is_true(land, team, target) }
+
+  times = change_times(team, now)
+  if has_team_changed or times != changes.map(change => change.at) {
+    changes = forecast(land, team, times, target)
+  }
+}
+
+fn forecast(
   land: County,
   team: [CoverCrew],
   times: [Moment],
