@@ -8,10 +8,12 @@ import ./feed { Feed }
 import ./holds { Holds }
 import ./moves { Setting }
 import ./outlook { Outlook }
+import ./relief
 import ./rota { Findings }
 import ./rota_file { RotaFile }
 import ./timeline { ShiftChange }
 import ./units
+import ./warnings
 
 pub data Limits { target: Duration, silent_after: Duration }
 
@@ -151,26 +153,26 @@ fn Desk.setting(self) -> Setting {
 pub fn Desk.needs_moves_above(self, number: Size) -> Bool {
   require number < @advice.suggestions.size
   claim result
-    or moves.gains_regardless(
+    or warnings.gains_regardless(
       @setting(),
       @advice.moves()[..number],
       @advice.suggestions[number].move,
     )
 
-  moves.needs_moves_above(@setting(), @advice.moves(), number)
+  warnings.needs_moves_above(@setting(), @advice.moves(), number)
 }
 
 // How many residents a listed move leaves to relief crews. This too can change with the clock.
 pub fn Desk.relying_on_relief(self, number: Size) -> Int {
   require number < @advice.suggestions.size
-  claim result == moves.residents_relying(
+  claim result == relief.residents_relying(
     @setting(),
     @advice.moves()[..number],
     @advice.suggestions[number].move,
   )
 
   listed = @advice.moves()
-  moves.relying_on_relief(@setting(), listed[..number], listed[number])
+  relief.relying_on_relief(@setting(), listed[..number], listed[number])
 }
 
 pub fn Desk.tick(edit self, now: Moment) {

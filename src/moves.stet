@@ -1,6 +1,4 @@
 // What makes a standby move fit to suggest. Finding good ones is the planner's job.
-part proofs/moves
-
 import ./county { DriveTime, Drives, Place, PlaceId }
 import ./coverage { is_in_reach }
 import ./crews { is_on_shift }
@@ -37,7 +35,7 @@ pub spec fn is_relieved(setting: Setting, at: Moment, area: PlaceId) -> Bool {
   setting.relief.any(other => is_on_shift(other.crew, at) and other.areas.has(area))
 }
 
-fn relieved_at(setting: Setting, at: Moment) -> List<Bool> {
+pub fn relieved_at(setting: Setting, at: Moment) -> List<Bool> {
   claim result.size == setting.places.size
   claim every area in 0..setting.places.size { result[area] == is_relieved(setting, at, area) }
 
@@ -54,7 +52,7 @@ pub spec fn standing_after(team: [Unit], made: [Move]) -> [Drives] {
 }
 
 // The `stations` of the crews whose shifts end after `at`.
-spec fn on_shift(team: [Unit], stations: [Drives], at: Moment) -> [Drives] {
+pub spec fn on_shift(team: [Unit], stations: [Drives], at: Moment) -> [Drives] {
   range_list(0, min(team.size, stations.size))
     .filter(unit => team[unit].crew.duty.shift_end > at)
     .map(unit => stations[unit])
@@ -71,7 +69,7 @@ pub spec fn covered_at(setting: Setting, made: [Move], at: Moment) -> Int {
   covered_from(setting, standing_after(setting.team, made), at)
 }
 
-spec fn has_cover(setting: Setting, stations: [Drives], at: Moment, area: PlaceId) -> Bool {
+pub spec fn has_cover(setting: Setting, stations: [Drives], at: Moment, area: PlaceId) -> Bool {
   is_relieved(setting, at, area)
     or on_shift(setting.team, stations, at)
       .any(station => is_in_reach(station, area, setting.target))
@@ -175,7 +173,7 @@ pub spec fn gain_near(
 }
 
 // Whether one of the team other than `unit` covers `area` at `at`.
-fn has_other_cover(
+pub fn has_other_cover(
   setting: Setting,
   stations: [Drives],
   unit: Size,
@@ -190,7 +188,7 @@ fn has_other_cover(
   false
 }
 
-proof fn cover_by_position(setting: Setting, stations: [Drives], at: Moment, area: PlaceId) {
+pub proof fn cover_by_position(setting: Setting, stations: [Drives], at: Moment, area: PlaceId) {
   require stations.size == setting.team.size
   claim has_cover(setting, stations, at, area)
     == (is_relieved(setting, at, area) or any unit in 0..stations.size {
@@ -346,115 +344,4 @@ pub fn are_still_sound(setting: Setting, listed: [Move]) -> Bool {
   }
 
   true
-}
-
-// Whether `move`'s crew leaves `area`, and on its arrival that's covered only by relief crews, once
-// the `earlier` moves have been made.
-spec fn is_relying(setting: Setting, earlier: [Move], move: Move, area: PlaceId) -> Bool {
-  unit = setting.team.get(move.unit) else return false
-  arrival = setting.start + move.drive_there
-  staying = on_shift(setting.team, standing_after(setting.team, earlier + [move]), arrival)
-  is_in_reach(unit.from_here, area, setting.target)
-    and is_relieved(setting, arrival, area)
-    and not staying.any(station => is_in_reach(station, area, setting.target))
-}
-
-pub spec fn residents_relying(setting: Setting, earlier: [Move], move: Move) -> Int {
-  range_list(0, setting.places.size).sum(area => {
-    if is_relying(setting, earlier, move, area) { Int(setting.places[area].population) } else { 0 }
-  })
-}
-
-pub fn relying_on_relief(setting: Setting, earlier: [Move], move: Move) -> Int {
-  proved require is_sound(setting, earlier, move)
-  claim result == residents_relying(setting, earlier, move)
-
-  if setting.relief.is_empty() { return 0 }
-  arrival = setting.start + move.drive_there
-  (stations, relieved) = (stations_after(setting.team, earlier), relieved_at(setting, arrival))
-  var relying = 0
-  for area, place in setting.places {
-    proof others_after_move(setting, earlier, move, area)
-    is_left = coverage.reaches(setting.team[move.unit].from_here, area, setting.target)
-      and not coverage.reaches(move.post, area, setting.target)
-    relies = is_left
-      and relieved[area]
-      and not has_other_cover(setting, stations, move.unit, arrival, area)
-    prove relies == is_relying(setting, earlier, move, area)
-    if relies { relying += place.population }
-  }
-
-  relying
-}
-
-// Whether `move` raises the total on arrival, whichever of the `earlier` moves are made.
-pub spec fn gains_regardless(setting: Setting, earlier: [Move], move: Move) -> Bool {
-  arrival = setting.start + move.drive_there
-  every made: List<Move> {
-    if made.all(other => earlier.has(other)) {
-      covered_at(setting, made + [move], arrival) > covered_at(setting, made, arrival)
-    }
-  }
-}
-
-// Whether the move at `number` may not gain if some of those above it are skipped.
-pub fn needs_moves_above(setting: Setting, listed: [Move], number: Size) -> Bool {
-  require number < listed.size
-  proved require every i in 0..listed.size { is_sound(setting, listed[..i], listed[i]) }
-  claim result or gains_regardless(setting, listed[..number], listed[number])
-
-  proof first_two_gain(setting, listed[..number], listed[number])
-  proof worst_case_bounds_gain(setting, listed[..number], listed[number])
-
-  // The first two have been vetted for every choice: alone, and after all that's above them.
-  number >= 2 and worst_gain(setting, listed[..number], listed[number]) <= 0
-}
-
-// The residents that `move` wins under every choice of the `earlier` moves, less those that it
-// loses under any. Each place has its own worst choice, so no one choice need be this bad.
-fn worst_gain(setting: Setting, earlier: [Move], move: Move) -> Int {
-  proved require move.unit < setting.team.size
-  claim result
-    == range_list(0, setting.places.size).sum(area => worst_in(setting, earlier, move, area))
-
-  (stayed, moved) = (stations_after(setting.team, []), stations_after(setting.team, earlier))
-  (unit, arrival) = (move.unit, setting.start + move.drive_there)
-  relieved = relieved_at(setting, arrival)
-  var gain = 0
-  for area, place in setting.places {
-    is_near_post = coverage.reaches(move.post, area, setting.target)
-    if is_near_post == coverage.reaches(stayed[unit], area, setting.target) { continue }
-    if relieved[area] { continue }
-    if is_near_post {
-      if not has_other_cover(setting, stayed, unit, arrival, area)
-          and not has_other_cover(setting, moved, unit, arrival, area) {
-        gain += place.population
-      }
-    } else if not has_sure_cover(setting, stayed, moved, unit, arrival, area) {
-      gain -= place.population
-    }
-  }
-
-  gain
-}
-
-// Whether a crew other than `unit` covers `area` at `at`, both if it has `stayed` and if it has
-// `moved`.
-fn has_sure_cover(
-  setting: Setting,
-  stayed: [Drives],
-  moved: [Drives],
-  unit: Size,
-  at: Moment,
-  area: PlaceId,
-) -> Bool {
-  for other, station in stayed {
-    if other == unit or setting.team[other].crew.duty.shift_end <= at { continue }
-    if coverage.reaches(station, area, setting.target)
-        and coverage.reaches(moved[other], area, setting.target) {
-      return true
-    }
-  }
-
-  false
 }
