@@ -31,6 +31,8 @@ These are the ones that neither SPEC.md nor README.md gives.
 - Case, spaces, hyphens and underscores don't matter in the header of a county file or the rota. Other
   columns are ignored, but a county file's that says yes or no is refused if there's no `standby` or
   `one_way` column.
+- Two rows that join two different places in opposite directions must have the same minutes, unless both are
+  marked one way. Of several roads in the same direction, the quickest counts.
 - The status file and the rota are read twice a second. The status file has to exist at the start, and
   is read again from the top if it does anything but grow.
 - Blank lines, lines that start with `#` and a header are skipped in the status file. But one with a
@@ -110,10 +112,12 @@ These are the ones that neither SPEC.md nor README.md gives.
   was when the crew was held. If no move is listed, Moves adds that held crews are left out.
 
 ### The screen
-- **The pick** keeps its row, or takes the last, after `h` or a change of forecast, and always on Gaps and
-  Problems. A list's letter picks its first row, and if it's empty, the first to come. Once the picked crew
-  has left the list, nothing is picked even if it comes back or the forecast is changed. Up, Down, Page Up,
+- **The pick** stays with its crew when Moves or Crews changes by itself, or by `n`. It keeps its row, or
+  takes the last, after `h` or a change of forecast, and always on Gaps and Problems. A list's letter picks
+  its first row, and if it's empty, the first to come. Once the picked crew has left the list, nothing is
+  picked and `h` does nothing, even if the crew comes back or the forecast is changed. Up, Down, Page Up,
   Page Down and Home then pick the first row, and End the last.
+- A move that doesn't fit in the list is left out until it's scrolled to.
 - Problems lists the rota's mistake, then the missing crews, then those that aren't off duty and have no
   row in the rota, and then the status lines.
 - A percentage is rounded down, and a drive time up.

@@ -1,214 +1,233 @@
 # Gaps in Ambulance Cover
-A full-screen terminal map of the neighborhoods that no free ambulance crew could reach in time. It
-follows a file of crew statuses, forecasts the cover after each shift change, suggests standby moves,
-and stars the post where one extra crew would help most. It only reads files.
+This is a terminal program for the person who staffs a county's ambulances. It follows a file of crew
+statuses, and draws a live map of the neighborhoods that no free crew could reach in time. It also shows
+how cover will change as shifts end, suggests where crews could wait to close the gaps, and marks where one
+extra crew would help most. It only reads files.
 
-Build it with `stet build`, and then replay an evening in the demo county:
+## Try it
+Build the program, and replay an evening in the demo county:
 
-    tmp/main demo/places.csv demo/roads.csv demo/status.csv --replay 2027-01-08T17:40Z
+    stet build
+    TZ=UTC tmp/main demo/places.csv demo/roads.csv demo/status.csv --replay 2027-01-08T17:40Z
 
-Add `--rota demo/rota.csv`, and the forecasts count on relief crews too. One of them, M10, is due at
-18:00 and never reports.
+In a window of 80 by 24, the screen starts like this:
 
-Or follow a live file, and add lines to it from another terminal:
+    REPLAY 17:40:00 80.4% covered in 8 min: 83,800 of 104,200, 6 of 9 crews free
+    Now 80.4% → 18:00 M3 off 75.4% → 18:30 M7 off 73.6% → 19:00 M4 off 52.4% → 22:0…
+    Moves  Gaps  Crews  Problems
+    ────────────────────────────────                     ░░░░░░   //////
+    1. M1 to Eastwick         +9,000   ///// ░░░░░░    ░░░░░░░░░/////////
+      25.5 min from Old Town         ////////░░░░░░░▒▒▒▒░░░⡠⡀░░░Pinewood// ++++++++
+      there 18:05, leave by 22:34    /Quarry/░░⣀⣀⣀⣀▒▒▒▒⢀⡠⠒⠉░⠈⠢⡀░░//⡰⠁///++++++++++++
+    2. M7 to Brookvale        +7,600 ////⠸⡀//⢀⠔⠁░░░⠉⠉M6⡁▒▒░░░░⠈⠒⢄░⡔⠁░+++++Foxholes++
+      20 min from Harbor             /////⢣/⢠⠊/░░░░▒▒⡜▒⠈⠢⡀▓▓▓▓⣀⡠⠴⡟⠒⠒Newlands+⡜+++++
+      there 18:00, leave by 18:10     /Fernhill/▒▒▒▒⢠⠃▒▓⣀⡨⠦⡒⠊⠉▓░⢸░░░░++++⠱⡀░⡜░░+++
+      but 1,900 lose cover             /////⠱⡀▓▓▒▒▒M3⠒⠊⠉▓▓▓⠈⠒⢄▓⢀⠇░░░░░+░⢀⣀ ★ ░░+++++
 
-    echo "$(date -Iseconds),M1,free,Old Town,Harbor,$(date -Iseconds -d '+4 hours')" > tmp/live.csv
-    tmp/main demo/places.csv demo/roads.csv tmp/live.csv --target 10m --silent-after 15m
+The first line says that 83,800 of the 104,200 residents are **covered**, which means that a free crew could
+drive to them within 8 minutes. The second line is the timeline, which says that cover will fall to 75.4%
+when M3's shift ends at 18:00. The list suggests sending M1 to wait at Eastwick, which would cover 9,000
+more residents. M1 would get there at 18:05, and has to leave by 22:34 to be at its base when its shift ends.
 
-    echo "$(date -Iseconds),M1,busy" >> tmp/live.csv
+The map shades each area by how many free crews could reach it in time. The dotted lines are roads, and the
+free crews are named where they stand.
 
-`--target` is the longest drive that counts as cover (8m by default). `--silent-after` is how long a
-free crew counts without a new line (30m), so a crew that stays free has to keep reporting.
+| On the map | What it means |
+|-|-|
+| `//`, red | No crew could reach the area in time, so it's a gap. |
+| `░░`, amber | One crew could. |
+| `▒▒`, green | Two crews could. |
+| `▓▓`, blue | Three or more could. |
+| `+` and `x` | The picked move would win this area, or lose it. |
+| `★` | One extra crew would help most here. |
+
+Press `n` to skip five minutes. M4 has then gone out on a call, and cover is down to 59.3%.
 
 | Key | What it does |
 |-|-|
-| Right, Left, Esc | Shows the next shift change, the one before, or the present |
-| m, g, c, p | Lists the moves, the gaps, the crews, or the problems with the status file and the rota |
-| Up, Down | Picks an item, which the map points out. A move's gains are marked `+`, and its losses `x` |
-| h | Holds the picked move's crew for 20 minutes. On Crews, holds a free crew or releases a held one |
-| +, - | Zooms in on that item, or out |
-| n | Skips five minutes of a replay |
-| q | Quits |
+| Right, Left, Esc | Shows the forecast for the next shift change, the one before, or the present. |
+| m, g, c, p | Lists the moves, the gaps, the crews, or the problems in the files. |
+| Up, Down | Picks an item in the list, which the map points out. |
+| h | Holds the picked crew, or releases it. |
+| +, - | Zooms in on the picked item, or out. |
+| n | Skips five minutes of a replay. |
+| q | Quits. |
 
-A move is judged at its arrival, without the crews whose shifts have ended by then, so it may take
-over from a crew that's about to go off. **Shifts that end after the arrival don't affect its gain,**
-even a minute after, so look at the forecasts for what follows.
+## Follow a live file
+Without `--replay`, the program follows the status file as it grows. Start it with one free crew:
 
-A move's number assumes that those above it are made. **One that's marked `only after the moves above`
-may gain nothing, or lose cover, if you skip some of them.** Any other gains whichever of them are
-made, though the amount may differ. The warning takes the worst case for each place separately, so it
-may warn of a move that would have been safe.
+    echo "$(date -Iseconds),M1,free,Old Town,Harbor,$(date -Iseconds -d '+4 hours')" > tmp/live.csv
+    tmp/main demo/places.csv demo/roads.csv tmp/live.csv
 
-A move that doesn't fit in the list is left out until you scroll to it. If the window is too small for it
-even then, it ends with `cut short`, and may have a warning that you can't see.
+It shows 37,900 residents covered. Send that crew on a call from another terminal, and the total drops to 0:
 
-## Holding a crew
-A crew that's restocking or refuelling can take a call, but can't be sent to standby. Pick its move, or
-pick it on Crews, and press `h`. It keeps its status and its cover, and is offered no move for 20 minutes
-by the program's clock, whatever it reports. **The other moves are planned again without it,** so another
-crew may be offered its post. Moves says `Held: M1`, and Crews says `held until 12:20`, as do forecasts
-for a time before then. Press `h` on it in Crews to release it early.
+    echo "$(date -Iseconds),M1,busy" >> tmp/live.csv
 
-The pick stays with its crew when Moves or Crews changes by itself, or by `n`. If that crew leaves the list,
-nothing is picked, and `h` does nothing until you pick again with Up, Down or the list's letter.
-
-`h` does nothing in a forecast. Holds are forgotten when the program ends.
-
-## The rota
-With `--rota FILE`, live or in a replay, a shift is **expected** if it starts later than now, and its
-crew has no report, is off duty, or is free with a reported shift end no later than that start. In a
-forecast, an expected crew counts like a free one at its rota base, and the map has it in brackets:
-`(M3)`. Each expected start and end up to 24 hours ahead has a forecast. The rota never changes the
-present's total, shading, gaps or star.
-
-A move, even in the present, also counts the expected crews that start by its arrival, though it can't
-move them. **`27,800 rely on relief` means that those residents lose their cover if such a crew is
-late.**
-
-Problems names each crew that's `missing`, because it's off duty or has no report while its shift is
-running. It also names each one that isn't off duty and has no row in the rota.
+`--target 10m` changes the longest drive that counts as cover, which is 8 minutes by default.
+`--silent-after 15m` changes how long a free crew counts without a new line, which is 30 minutes by default.
+After that the crew is **silent**, so one that stays free has to keep reporting.
 
 ## The files
-All are CSV. All but the status file need a header, and a mistake in one stops the program at the start.
+All the files are CSV. All but the status file need a header, and a mistake in one of those stops the
+program at the start.
 
-- **Places:** `name,x,y,population,standby`. x runs east and y north, in any one unit, and they're
-  only for drawing. A junction has a population of 0. `standby` is `yes` where a crew can wait. If
-  that column is missing or all blank, a crew can wait anywhere.
-- **Roads:** `from,to,minutes,one_way`. A road runs both ways unless the optional `one_way` is `yes`.
-  Two rows that join the same two different places in opposite directions must have the same minutes,
-  unless both are marked one way. Of several rows in the same direction, the quickest counts.
-- **Status:** `time,crew,status,place,base,shift_end`, in that order, with a line ending on every
-  line. `status` is `free`, `busy`, `resting` or `off`, and only `free` needs the last three cells.
-  Times need a `Z` or an offset, and are shown in the local zone. To correct a line, add a new one.
-  A free line never undoes a busy or resting one with the same time, and any other tie goes to the
-  later line.
-- **Rota:** `crew,base,start,end`, one shift to a row, in any order, with names and times as in the
-  status file. A crew's shifts may be back to back, but can't overlap. Edits are followed. While it has a
-  mistake or can't be read, Problems says why, and all else is as with no rota.
+- **Places** has `name,x,y,population,standby`. x runs east and y north, in any one unit, and they're only
+  for drawing. A junction has a population of 0. `standby` is `yes` where a crew can wait. If that column is
+  missing or all blank, a crew can wait anywhere.
+- **Roads** has `from,to,minutes,one_way`. A road runs both ways unless the optional `one_way` is `yes`.
+- **Status** has `time,crew,status,place,base,shift_end`, in that order, with a line ending on every line.
+  `status` is `free`, `busy`, `resting` or `off`, and only `free` needs the last three cells. Times need a
+  `Z` or an offset, and are shown in the local zone.
+- **The rota** is optional, and has `crew,base,start,end`, one shift to a row, in any order. Names and times
+  are written as in the status file. A crew's shifts may be back to back, but can't overlap.
+
+A crew's status is that of its line with the latest time, so to correct a line, add a new one. A line is
+**bad** if it can't be parsed, or if a live file dates it over a minute ahead. It may have been a call, so
+each crew that it names is **unclear**, and isn't cover until it has a good line. No crew counts while the
+status file can't be read. NOTES.md has the exact rules for late, tied, bad and deleted lines.
+
+## Moves
+Moves are chosen one at a time, greatest gain first, with at most one for each crew. That may not be the
+best set of moves, and one that only helps after another is never listed.
+
+A move's gain is for the moment when the crew arrives, so it may take over from a crew that's about to go
+off. A shift that ends after the arrival doesn't affect the gain, so look at the forecasts for what follows.
+
+The gain also assumes that the moves above it are made. **A move that says `only after the moves above` may
+gain nothing, or lose cover, if you skip some of them.** That warning is cautious, so the move may have been
+safe. Any other move gains whichever of them are made, though the amount may differ.
+
+A move that's too tall for the window ends with `cut short`, and may have a warning that you can't see.
+
+## Holding a crew
+A crew that's restocking or refuelling can take a call, but can't be sent to standby. Pick its move, or pick
+it on Crews, and press `h`. It's still cover, but for 20 minutes the moves are planned without it, whatever
+it reports. Moves then says `Held: M1`, and Crews says when the hold ends. Press `h` on it in Crews to release
+it early. `h` does nothing in a forecast, and holds are forgotten when the program ends.
+
+## The rota
+With `--rota FILE`, the forecasts and the moves count on relief crews too. To see that, add
+`--rota demo/rota.csv` to the replay above. M10 is then due at 18:00, and never reports.
+
+A shift is **expected** if it starts later than now, and its crew has no report, is off duty, or is free with
+a reported shift end no later than that start. In a forecast, an expected crew counts like a free one at its
+rota base, and the map has it in brackets, as `(M3)`. Each expected start and end up to 24 hours ahead has a
+forecast.
+
+A move counts the expected crews that start during its drive, though it can't move them. If it says
+`10,400 rely on relief`, those residents lose their cover if such a crew is late.
+
+A crew is **missing** if it's off duty or has no report while its shift is running, and Problems names it.
+Edits to the rota are followed. While it has a mistake or can't be read, Problems says why, and the program
+does without it.
 
 ## Limits
-- **A crew that's stood down within the same minute needs a later time** on its free line, if only by
-  a second.
-- **A line that's dated over a minute ahead is a problem,** and takes its crew out of cover. If it's at
-  most 15 minutes ahead when it's read, whatever it says, no free line for that crew with an earlier time
-  counts from then on, even if the file is replaced. One that's further ahead may have a mistyped date, so
-  it's dated like a line with no time, and a late or repeated free line can then show a busy crew as cover.
-- A misspelled name, such as `Ml` for `M1`, is taken for a new crew with no problem listed unless
-  there's a rota, so the real one stays cover, or counts twice, until it falls silent.
-- Lines that were already in the file at a start or an edit, or are replayed, can only be dated by what
-  the file says, so a late free line below an undated bad one may count, as may one that was refused as
-  dated ahead once its time has come.
-- A correction that's dated before an undated bad line was read is refused, so a sender that stamps
-  whole minutes may have to send it again.
-- Deleting a call from a live file doesn't free its crew, which needs a new line with a later time.
-- A line that has gone from a live file only counts against free lines. So its crew may be shown by an older
-  busy or off line, or have no report, and its next shift in the rota may then be expected.
-- A free line that's sent again undoes a bad line with the same time or an earlier one, even after the file
-  has been emptied. Only a copy of the file that's put back in one go leaves the crew unclear.
-- A free crew counts until its shift ends, even if it has to leave for its base sooner, so the map and
-  the forecasts overstate cover for as long as that drive takes. So does an expected crew that's moved.
-- **Forecasts and moves trust expected crews to start on time, at their bases.** Once a shift has
-  started, it counts only by its crew's own report, so the cover drops until that comes. A missing crew's
-  later shifts are still expected.
-- A crew that's busy, resting, silent or unclear has no expected shift, even tomorrow's. Nor is a shift
-  expected if its crew has reported a shift end after its start. Forecasts then understate cover.
-- A misspelled name in the rota is taken for another crew, which is expected and then missing. So is a
-  row that starts with `#`, since the rota has no comments.
-- Only the first mistake in the rota is given, and nobody is expected or missing while the status file
-  can't be read.
-- A crew that isn't off duty is never missing, so one that's at the wrong base, or working outside its
-  rota hours, isn't flagged.
-- A held crew that Crews doesn't list, as when the status file can't be read, can't be released until
-  it's listed again. Its hold still ends on time.
+Status lines:
+- A crew that's stood down in the same minute as its call needs a later time on its free line, if only by a
+  second.
+- A line that's over a minute ahead takes its crew out of cover. If it's at most 15 minutes ahead when it's
+  read, that crew's free lines with an earlier time no longer count, even if the file is replaced. One that's
+  further ahead is treated as having no time, so a late or repeated free line can then show a busy crew as cover.
+- A misspelled name, such as `Ml` for `M1`, is taken for a new crew, and is only a problem if there's a rota.
+  The real crew stays cover, or counts twice, until it falls silent.
 - Names that look the same, as with a doubled or no-break space, may be two crews.
 - The status file's header isn't read, so columns in another order may go unnoticed.
-- A call with no line ending is forgotten if it's cut from the file.
+- Lines that were already in the file at a start or an edit, or are replayed, can only be dated by what the
+  file says. So a late free line below a bad one with no time may count. So may a free line that was refused
+  for being dated ahead, once its time has come.
+- A correction is refused if it's dated before the program read a bad line with no time, so a sender that
+  stamps whole minutes may have to send it again.
+- A free line that's sent again undoes a bad line with the same time or an earlier one, even after the file
+  has been emptied. Only a copy of the file that's put back in one go leaves the crew unclear.
+- Deleting a call from a live file doesn't free its crew, which needs a new line with a later time. But a call
+  with no line ending is forgotten if it's cut from the file.
+- A line that has gone from a live file only counts against free lines. So its crew may be shown by an older
+  busy or off line, or have no report, and its next shift in the rota may then be expected.
+
+Forecasts and the rota:
+- A crew counts until its shift ends, even if it has to leave for its base sooner, so the map and the
+  forecasts overstate cover for as long as that drive takes. That goes for an expected crew that's moved, too.
+- Expected crews are trusted to start on time, at their bases. Once a shift has started, it counts only by its
+  crew's own report, so the cover drops until that comes. A missing crew's later shifts are still expected.
+- A crew that's busy, resting, silent or unclear has no expected shift, even tomorrow's. Nor is a shift
+  expected if its crew has reported a shift end after its start. Forecasts then understate cover.
+- A misspelled name in the rota is taken for another crew, which is expected and then missing. So is a row
+  that starts with `#`, since the rota has no comments.
+- Only the first mistake in the rota is given. Nobody is expected or missing while the status file can't be read.
+- A crew that isn't off duty is never missing, even if it's at the wrong base or outside its rota hours.
+
+The county and the screen:
 - A county file that's cut short may be accepted, and so is a misnamed one-way column that says `true`.
+- A held crew that Crews doesn't list, as when the status file can't be read, can't be released until it's
+  listed again. Its hold still ends on time.
 - Times show no offset on the night that the clocks go back.
+- The screen waits while cover is worked out again. That takes about 0.1 s for 2,500 places and 40 crews, and
+  2 s for 10,000 places and 100 crews that all have a move to make. A month's rota adds about half a second.
+  There's a wait when the free or held crews change, when a listed move changes, and when an expected start
+  comes within a drive's time or passes. While a shift change is that near, there's also one every 50 s.
 - In a very large county, each press of Right has its own wait.
 
-## What's proved, and what's tested
-The proofs start from the county, the status lines and the rota's rows as they've been parsed, and end
-at the numbers that the desk keeps for the screen. They cover the calls that return, so they don't rule
-out a crash.
+## What's proved
+The proofs start from the files' rows as they've been parsed, and end at the numbers that are kept for the
+screen. They don't rule out a crash. `stet prove --thorough` checks them.
 
-Proved, of the roads:
+For a live status file:
+- Each look at the file reads what's in it, and takes each new whole line once, in order. Any that isn't bad
+  is good, and a bad one puts just the names that were found in it in doubt.
+- A crew is only free if a good line says so, and none of these is true:
+  - A good line about the crew has a later time.
+  - A bad line that names it has a later date. A bad line with no usable time is as new as the good lines
+    above it and, if it was added, as the moment when it was read. One that was up to 15 minutes ahead is as
+    new as its own time.
+  - A whole line says that it's busy or resting at the same time, even one that was dated ahead.
+  - A line below names it, and is bad, is half written or says anything but free.
+- The first three still apply after the other line has gone from the file. For a bad line, that's proved of the
+  names and times that were found in it when it was read.
+- A crew's newest good line becomes its status, unless one of those rules, or what's remembered of the file
+  before it changed, stops it. No crew counts while the file is known to be lost.
+
+For the cover and the forecasts, after every line, tick and key, live or in a replay:
 - A drive time is that of the quickest route, with one-way roads taken only in their own direction.
-  A post's areas are just the inhabited places within the target of it.
-
-Proved, of a live status file:
-- Each look at the file reads what's in it, and each whole line is taken once, in order, as it grows.
-- A line is bad if it can't be parsed, or is dated over a minute ahead when it's read. It only puts the
-  crews that it names in doubt. Any other whole line is good.
-- A crew is free only on the word of a good line. No good line about it is newer, and no bad line above
-  counts as newer (NOTES.md says how those are dated). No line below names it and is bad, is half written
-  or says anything but free.
-- A whole line that's dated ahead when it's read, by 15 minutes at most, counts as newer than its crew's
-  free lines with an earlier time. For a garbled line, that's proved of the names and times that were
-  picked out of it then.
-- A free line never undoes a whole busy or resting line with the same time, even one that was dated ahead.
-- A whole line that has been read, and that counts as newer than a free line or wins such a tie, still
-  does so if the file is edited, cut short or replaced. For a bad line, that's proved of the names that were
-  picked out of it when it was read. No crew counts while the desk knows the file is lost.
-- A crew's newest good line becomes its report, unless one of those rules holds it back, or what the desk
-  remembers of the file before it changed.
-
-Proved, of the desk after every line, tick and key, in a replay too:
-- It has one report for each crew. A crew is cover exactly when that report says it's free, it isn't
-  silent or dated over a minute ahead, and its shift hasn't ended. The present has just those crews,
-  whatever the rota says. A forecast has just those of them whose shifts end later, and the expected
-  crews that are on shift then. No crew is in it twice.
-- A shift is expected, and a crew is missing, exactly when "The rota" above says so, and never while the
-  rota or the status file is unusable. No two of a crew's shifts in the rota overlap.
-- An area's count is how many of the crews that are cover can drive to it within the target, and the gaps
-  are the inhabited places with none. The covered total counts each resident in reach once, and nobody else.
-- Each free crew's shift end has a forecast, with its true total, as does each expected start and end up
-  to 24 hours ahead, and no other time.
+- Each crew has one status. It's cover exactly when that says free, it isn't silent or dated over a minute
+  ahead, and its shift hasn't ended. The present has just those crews. A forecast has those whose shifts end
+  later, and the expected crews that are on shift then, with no crew twice.
+- An area's count is how many of those crews can reach it within the target, and the gaps are the inhabited
+  places with none. The covered total counts each resident in reach once, and nobody else.
+- A shift is expected, and a crew is missing, exactly as "The rota" says, and never while either file is
+  unusable. No two of a crew's shifts overlap.
+- Each free crew's shift end has a forecast with its true total, as does each expected start and end up to 24
+  hours ahead, and no other time.
 - No standby post would add more residents than the starred one, which adds the number shown.
-- Each listed move sends a crew that's on shift to a standby post. The roads take it there and on to its
-  base before its shift ends.
-- Once the moves above it are made, a move raises the total on arrival by the number shown, and wins and
-  loses just the places that it names. It also raises that total if it's made alone. The total counts the
-  free and expected crews that are on shift then. A proved check tries each move and its return again at
+
+For the moves and the holds:
+- Each listed move sends a crew that's on shift, and isn't held, to a standby post. The roads take it there and
+  on to its base before its shift ends.
+- Once the moves above it are made, it raises the total on arrival by the number shown, and wins and loses just
+  the places that it names. It also raises the total if it's made alone. A proved check tries each move again at
   each tick, and the moves are planned again if one fails.
-- A listed move with no warning raises that total whichever of the moves above it are made. Making one
-  from below it first isn't covered.
-- Those who rely on relief are just the residents whom the move leaves, and whom only crews that start
-  during its drive cover on arrival.
-- No listed move is for a crew that's held when it sets off. A crew is back in the planning as soon as
-  its hold ends or is released.
-- Only a free crew can be held, and its hold is for 20 minutes. Lines, ticks, a lost status file and other
-  crews' holds don't change its end. A release ends it at once.
-- Holding or releasing a crew changes neither the totals, the counts, the gaps, the star nor the
-  timeline, and all that's said of them above is true whoever is held.
+- A move with no warning raises the total whichever of the moves above it are made. Making one from below it
+  first isn't covered.
+- Those who rely on relief are just the residents whom the move leaves, and whom only crews that start during
+  its drive cover on arrival.
+- When the moves are planned, each is the best that's left, and the list only ends when none is left.
+- Only a free crew can be held. Its hold lasts 20 minutes unless it's released, and then the crew is back in the
+  planning at once. A hold changes neither the totals, the counts, the gaps, the star nor the timeline.
 
-Proved, at the moment when moves are planned: of the moves that meet the rules above, each listed one is
-the best that's left, with at most one for each crew, and the list only ends when none is left. **That may
-not be the best set of moves.** A move that only helps after another, as by filling the gap that it
-leaves, is never listed.
-
-Only tested:
-- Parsing all four files, refusing roads that clash, telling a comment from a line that has run into one,
-  matching names, and picking names and times out of a bad line, even those of a crew that's yet to report.
-  **A line whose crew's name is itself garbled or misspelled can't take that crew out of cover.**
+## What's only tested
+`stet test --thorough --scripts` runs the tests. These are the jobs that no proof covers:
+- Parsing the four files, refusing roads that clash, telling a comment from a line that has run into one,
+  matching names, and finding names and times in a bad line. **A line whose crew's name is itself garbled or
+  misspelled can't take that crew out of cover.**
 - When a replay's lines take effect, and so what late, tied and bad lines do in a replay.
-- That a bad line that's in the file at the start, with no good line after it, counts as written then.
-- That a bad line counts just as long once it has gone from the file as if it had stayed. What isn't proved
-  is a name that was only found in it later, and a free line above it that isn't dated before it.
-- That a bad or deleted line holds a crew back no longer than it should, and that the desk still
-  remembers the old lines when a lost file comes back.
-- That the desk's rota is the one in the file, that only a shift that overlaps is refused as one, and
-  which crews have no row in it.
-- Looking at the files twice a second, telling the desk when one is lost, and giving it the right time.
+- Dating a bad line by the start of the program, if it was in the file then and no good line follows it.
+- That a deleted bad line still counts against a name that's only found in it later, and against a free line
+  above it that isn't dated before it.
+- That a bad or deleted line keeps a crew out of cover no longer than it should, and that old lines are still
+  remembered when a lost file comes back.
+- That the rota in use is the one in the file, that only a shift that overlaps is refused as one, and which
+  crews have no row in it.
+- Looking at the files twice a second, noticing that one is lost, and reading the clock.
 - That just the moves whose worst case doesn't gain have the warning.
 - Looking for better moves as soon as the free crews change, and within a minute as time passes.
-- The keys, including which crew is picked and which `h` acts on, and all that's drawn or written on the
-  screen, including the order of the gaps, their nearest crews, the names after `Held:`, a move's "there"
-  and "leave by" times, and that a move is either whole or says that it's cut short.
-
-The screen waits while cover is worked out again after a change. That takes about 0.1 s for 2,500
-places and 40 crews, and 2 s for 10,000 places and 100 crews that all have a move to make. A month's rota
-adds about half a second, so in such a county an edit that changes the moves can take over two seconds to
-show. While a shift change is within a drive's time, the wait also comes every 50 s, whenever a listed
-move changes, and whenever an expected start comes within that time or passes. It comes too when a
-crew is held or released, or a free crew's hold ends.
+- The keys, the pick, and all that's drawn or written on the screen. That includes the order of the gaps, their
+  nearest crews, a move's times, and that a move is either whole or says that it's cut short.

@@ -285,7 +285,11 @@ fn replay_demo(start: Str) {
 test "the demo loses the east of the county to a call, and suggests a move there" {
   replay_demo("2027-01-08T17:40Z")
   while_running(() => {
-    expect shown().contains("80.4% covered") and not shown().contains("!")
+    // This is README.md's example.
+    expect shown().contains("80.4% covered in 8 min: 83,800 of 104,200, 6 of 9 crews free")
+    expect words_shown().contains("1. M1 to Eastwick +9,000") and not shown().contains("!")
+    expect shown().contains("18:00 M3 off 75.4%")
+      and shown().contains("there 18:05, leave by 22:34")
     Stdin.after(0s, "n")
     expect shown().contains("59.3% covered") and shown().contains("1. M1 to Eastwick")
   })
