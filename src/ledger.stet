@@ -23,7 +23,8 @@ pub data Verdict { report: Report, own_time: Moment, objection: Objection? = non
 pub type Ledger {
   pub readonly roster: Roster = Roster.new(),
   pub readonly evidence: Evidence = Evidence.new(),
-  // The newest free line of each crew that was taken at its word, whatever has come since.
+  // The newest free line of each crew that was taken at its word, whatever has come since. If
+  // the crew is unclear when the file goes, a problem below that line had overruled it.
   trusted: Roster = Roster.new(),
   // The latest time of any good line.
   latest: Moment = Moment.epoch(),
@@ -114,17 +115,18 @@ fn judge(report: Report, roster: Roster, above: Evidence) -> Verdict {
 }
 
 // A problem makes its crew unclear, and the crew's `known` report can't outrank it.
-fn unclear(known: Report, own_time: Moment) -> Verdict {
+fn unclear(known: Report, at: Moment?) -> Verdict {
+  own_time = at else known.at
   Verdict {
     report: Report { crew: known.crew, at: max(own_time, known.at), status: :unclear },
     own_time,
   }
 }
 
-// What a bad line would count as, if the name in it is a known crew's.
+// What a bad line counts as, if the name in it is a known crew's.
 pub fn Ledger.verdict_on(self, named: Mention, arrival: Arrival) -> Verdict? {
   known = try @roster.newest.get(name_key(named.name))
-  unclear(known, arrival.own_time(named.at()) else known.at)
+  unclear(known, arrival.own_time(named.at()))
 }
 
 // The date of a bad line that comes next in the file, for one name in it.
@@ -145,8 +147,9 @@ fn Ledger.doubt(edit self, named: Mention, arrival: Arrival) -> Verdict? {
     }
   }
 
-  (date, verdict) = (@date(named, arrival), @verdict_on(named, arrival))
-  start = @evidence.doubt(name_key(named.name), date)
+  (key, date) = (name_key(named.name), @date(named, arrival))
+  verdict = @roster.newest.get(key).map(known => unclear(known, arrival.own_time(named.at())))
+  start = @evidence.doubt(key, date)
   if verdict is some(found) { @roster.record(found.report) }
   @history = proof_only(@history + [:doubted(named.name, start)])
   verdict
