@@ -72,7 +72,7 @@ pub fn Ledger.hear(edit self, report: Report) -> Verdict {
   @evidence.meet(name_key(report.crew), report.at)
   verdict = judge(report, @roster, @evidence)
 
-  // Without this step, the proof needs the longer search.
+  // If it becomes its crew's report and says free, no line above is against it.
   prove if verdict.report.status is :free(_)
       and (@roster.newest.get(key)?.at else report.at) <= report.at {
     every event in @history { leaves_free(event, false, report) }
@@ -201,9 +201,7 @@ pub fn Ledger.hand_over(self, edit earlier: Evidence, gone: ProofOnly<List<Event
 
   earlier.absorb(@evidence)
   proof evidence.joining_keeps_up(earlier.calls, old earlier.calls, @evidence.calls, gone, @history)
-  prove every event in @history { evidence.is_reached(event, earlier.free_from) } by {
-    prove is_remembered(event, @roster, @evidence.free_from)
-  }
+  prove every event in @history { evidence.is_reached(event, earlier.free_from) }
 
   for key, free in @trusted.newest {
     if @roster.newest.get(key)?.status is some(:unclear) { earlier.overrule(free) }
